@@ -1,0 +1,33 @@
+# Notes
+
+## Open questions
+The brief is silent on these. Each has the answer that the app gives today.
+- **How close is steady?** Within 0.5% of the earlier weight, up or down. A conservator can choose another figure for each object.
+- **How far apart must the two weighings be?** On different days. Two readings a minute apart would always agree, so a second one on the same day at the same strength is refused until the first is struck out.
+- **Does a steady weight go stale?** No. The last two weights count however old they are, and the screens show their dates.
+- **May an object be moved into a stronger tank before it's ready?** No, since that would get round the rule for tanks.
+- **Do old weights count when an object comes back to a strength?** No. It keeps its days there, but has to be weighed afresh.
+
+## Rules that must always hold
+
+### Who may do what
+- Only people who have been invited can sign in, and nobody else sees anything. Everyone in the lab sees every tank and object.
+- A **technician** logs weighings, and can strike out their own. They can change nothing else.
+- A **conservator** can also set up tanks, register objects, set their days, move them, advance tanks and strike out anyone's weighing. They can invite technicians, and see people's email addresses.
+- An **admin** is a conservator who can also give out roles.
+
+### Tanks
+- A tank advances only when every object in it has enough days and a steady weight.
+- If two conservators advance a tank at once, it moves up only one strength.
+- A tank that has objects in it changes strength only by advancing one step.
+- An object in a tank is always counted at that tank's strength.
+
+### Objects
+- An object keeps its exact credited days when it changes tanks. Nothing else adds to them or takes from them either: only time in a bath does.
+- No object goes into a stronger bath than it has been in until it's ready, or skips a strength that's in its plan.
+- An object's treatment is finished only when it's ready at the last strength in its plan.
+
+### Records
+- A weighing is never erased or rewritten. A wrong one is struck out, with a reason, and then no longer counts.
+- A weighing is in the name of whoever logged it, and is never dated in the future.
+- The journal of who did what is never changed.
