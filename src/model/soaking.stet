@@ -1,0 +1,72 @@
+// Where an object has soaked, and for how long. Its credit is worked out from these stays and is
+// never stored, so there's no total that could be rounded or fall out of step.
+import ./ladder { Strength }
+
+pub data Bath { tank_id: Text, strength: Strength }
+
+// A stay ends when the object leaves the tank, or when the tank advances.
+pub data Stay { bath: Bath, since: Moment, until: Moment } where since <= until
+
+pub data Soaking {
+  past: List<Stay> = [],  // oldest first
+  bath: Bath? = none,
+  since: Moment,  // when it went into `bath`, or else when it was last taken out
+}
+
+pub fn Stay.time_at(self, strength: Int) -> Duration {
+  if @bath.strength == strength { @until - @since } else { 0s }
+}
+
+// The present stay, as if it ended now. If the clock has been set back to before it began, it has
+// no length yet.
+pub fn Soaking.present_stay(self, now: Moment) -> Stay? {
+  Stay { bath: try @bath, since: @since, until: max(now, @since) }
+}
+
+// Every stay so far, oldest first.
+pub fn Soaking.stays(self, now: Moment) -> List<Stay> {
+  var stays = copy @past
+  if @present_stay(now) is some(stay) { stays.push(stay) }
+  stays
+}
+
+// How long the object has spent at this strength, in all tanks together.
+pub fn Soaking.credit(self, strength: Int, now: Moment) -> Duration {
+  @stays(now).sum(stay => stay.time_at(strength))
+}
+
+// Puts the object in another bath, or in none.
+pub fn Soaking.move_to(edit self, take bath: Bath?, now: Moment) {
+  claim @bath == old bath
+  claim every strength: Int { @credit(strength, now) == (old self).credit(strength, now) }
+
+  // From here on, it earns just the time that passes, and only at the new bath's strength.
+  claim every strength: Int {
+    every later: Moment {
+      if (old @since) <= now <= later {
+        earned = if @bath?.strength == strength { later - now } else { 0s }
+        @credit(strength, later) == (old self).credit(strength, now) + earned
+      }
+    }
+  }
+
+  @past = @stays(now)
+  @bath = bath
+  @since = max(now, @since)
+}
+
+// The strength that the object is soaking at, or was when it was taken out.
+pub fn Soaking.strength(self) -> Strength? {
+  if @bath is some(bath) { bath.strength } else { @past.last()?.bath.strength }
+}
+
+// The strongest bath that the object has been in, or 0 if it hasn't been in any.
+pub fn Soaking.strongest(self) -> Int {
+  max(@past.map(stay => Int(stay.bath.strength)).max() else 0, @bath?.strength else 0)
+}
+
+// When the object came to its present strength from another. That's none if it has known no other.
+pub fn Soaking.arrival(self) -> Moment? {
+  strength = try @strength()
+  @past.last_where(stay => stay.bath.strength != strength)?.until
+}
