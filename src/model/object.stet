@@ -1,0 +1,101 @@
+// A piece of wood, with its plan and its record.
+import ./ladder { Strength }
+import ./soaking { Soaking }
+import ./weights { Tolerance, Weighing }
+
+pub type ObjectNumber = Text
+  where not it.is_blank() and it.char_count() <= 30, "Enter a number of up to 30 characters."
+
+pub type ObjectName = Text
+  where not it.is_blank() and it.char_count() <= 80, "Enter a name of up to 80 characters."
+
+pub type Remark = Text where it.char_count() <= 80, "Keep this to 80 characters."
+pub type Notes = Text where it.char_count() <= 2_000, "Keep the notes to 2,000 characters."
+
+// What the object is. None of this affects its treatment.
+pub data Label {
+  number: ObjectNumber,
+  name: ObjectName,
+  wood: Remark = "",
+  site: Remark = "",
+  notes: Notes = "",
+}
+
+pub type Days = Int where 0 <= it <= 9_999, "Enter a whole number of days, up to 9,999."
+
+pub data Step { strength: Strength, days: Days }
+
+pub data Plan { steps: List<Step>, tolerance: Tolerance = 0.5 }
+
+pub fn Plan.time_at(self, strength: Int) -> Duration? {
+  step = try @steps.first_where(step => step.strength == strength)
+  24h * step.days
+}
+
+pub fn Plan.has(self, strength: Int) -> Bool { @steps.any(step => step.strength == strength) }
+
+pub fn Plan.next_after(self, strength: Int) -> Strength? {
+  claim if result is some(next) { next > strength and @has(next) }
+  claim every step in @steps {
+    step.strength <= strength or (result is some(next) and next <= step.strength)
+  }
+
+  @steps.map(step => step.strength).filter(other => other > strength).min()
+}
+
+pub data Object {
+  label: Label,
+  plan: Plan,
+  soaking: Soaking,
+  weighings: List<Weighing> = [],  // in the order that they were logged
+  is_finished: Bool = false,
+}
+
+pub fn Object.tank_id(self) -> Text? { @soaking.bath?.tank_id }
+
+// Whether this weighing says anything about the object at its present strength.
+pub fn Object.counts(self, weighing: Weighing) -> Bool {
+  weighing.strike is none
+    and @soaking.strength() == weighing.strength
+    and (@soaking.arrival() else weighing.at) <= weighing.at
+}
+
+pub fn Object.counted_weighings(self) -> List<Weighing> {
+  @weighings.filter(weighing => @counts(weighing))
+}
+
+pub fn Object.is_steady(self) -> Bool {
+  (earlier, later) = weights.last_two(@counted_weighings()) else return false
+  weights.are_close(earlier.grams, later.grams, @plan.tolerance)
+}
+
+// How much longer it needs at its present strength. That's none if its plan doesn't say.
+pub fn Object.time_left(self, now: Moment) -> Duration? {
+  strength = try @soaking.strength()
+  max(0s, (try @plan.time_at(strength)) - @soaking.credit(strength, now))
+}
+
+pub fn Object.is_ready(self, now: Moment) -> Bool {
+  // It has had all the days that its plan gives for this strength.
+  claim if result {
+    @soaking.strength() is some(strength) and any step in @plan.steps {
+      step.strength == strength and @soaking.credit(strength, now) >= 24h * step.days
+    }
+  }
+
+  // It has been weighed twice at this strength, leaving out the weighings that were struck out.
+  claim if result {
+    @weighings.count(it => it.strike is none and @soaking.strength() == it.strength) >= 2
+  }
+
+  @time_left(now) == 0s and @is_steady()
+}
+
+// The strength that its plan has next, which is the first if it hasn't been in a bath yet.
+pub fn Object.next_strength(self) -> Strength? { @plan.next_after(@soaking.strength() else 0) }
+
+pub fn Object.may_go_up_to(self, strength: Int, now: Moment) -> Bool {
+  @next_strength() == strength and (@soaking.strength() is none or @is_ready(now))
+}
+
+pub fn Object.may_finish(self, now: Moment) -> Bool { @is_ready(now) and @next_strength() is none }
