@@ -2,6 +2,8 @@
 // user themselves. Everyone who has been invited may see every row, so reading only takes a User.
 import calls
 import server/backend { Tx, User }
+import ./model/object { Object }
+import ./model/spelling
 import ./model/tank { Tank }
 import ./roles { Role }
 import ./state { State }
@@ -15,3 +17,17 @@ pub fn check_conservator(tx: Tx, deed: Str) {
 
 // Returns every tank with its id, oldest first.
 pub fn tanks(db: State, _user: User) -> List<(Text, Tank)> { db.tanks.all().to_list() }
+
+pub fn tank(db: State, _user: User, id: Str) -> Tank {
+  db.tanks.get(id) else fail calls.not_found("There's no such tank.")
+}
+
+pub fn objects(db: State, _user: User) -> List<(Text, Object)> { db.objects.all().to_list() }
+
+pub fn objects_in(db: State, _user: User, tank_id: Str) -> List<(Text, Object)> {
+  db.objects.all_with_key(it => it.tank, tank_id).to_list()
+}
+
+pub fn object_numbered(db: State, _user: User, number: Str) -> (Text, Object)? {
+  db.objects.find(it => it.number, spelling.key_of(number))
+}

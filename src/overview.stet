@@ -1,11 +1,13 @@
-// What the screens show of the tanks.
+// The lists of tanks and objects that the screens show.
 import time
 import extra/text_order
-import server/backend { User }
+import server/backend { Now, User }
 import ../share/lab_time
 import ./access
 import ./model/ladder { Strength }
+import ./model/object { Object }
 import ./model/tank { Tank }
+import ./progress { ObjectSummary }
 import ./state { State }
 
 pub data TankSummary {
@@ -14,20 +16,32 @@ pub data TankSummary {
   ladder: List<Strength>,
   strength: Strength,
   since: time.Date,
+  objects: List<ObjectSummary>,
 }
 
-export query tanks(user: User, db: State) -> List<TankSummary> {
-  var summaries = access.tanks(db, user).map(((id, tank)) => summarize(id, tank))
+export query tanks(user: User, db: State, now: Now) -> List<TankSummary> {
+  var summaries = access.tanks(db, user).map(((id, tank)) => summarize(db, user, id, tank, now))
   text_order.sort_by(edit summaries, summary => summary.name)
   summaries
 }
 
-fn summarize(id: Str, tank: Tank) -> TankSummary {
+export query objects(user: User, db: State, now: Now) -> List<ObjectSummary> {
+  by_number(db, user, access.objects(db, user), now)
+}
+
+fn summarize(db: State, user: User, id: Str, tank: Tank, now: Moment) -> TankSummary {
   TankSummary {
     id,
     name: tank.name,
     ladder: tank.ladder,
     strength: tank.strength,
     since: lab_time.date(tank.since),
+    objects: by_number(db, user, access.objects_in(db, user, id), now),
   }
+}
+
+fn by_number(db: State, user: User, rows: [(Text, Object)], now: Moment) -> List<ObjectSummary> {
+  var summaries = rows.map(((id, object)) => progress.summarize(db, user, id, object, now))
+  text_order.sort_by(edit summaries, summary => summary.number)
+  summaries
 }

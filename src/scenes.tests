@@ -1,7 +1,10 @@
 // What the scenes share. Each starts on 2027-03-01, just after 18:00 in Japan.
 import time
 import server/scenarios { TestClient }
+import ./objects { Entry, StepEntry }
+import ./overview
 import ./people { invited }
+import ./progress { ObjectSummary }
 import ./tanks { Setup }
 
 pub fn conservator(name: Str = "Aiko") -> TestClient { invited(name, :conservator).0 }
@@ -13,4 +16,18 @@ pub fn day(text: Str) -> time.Date { time.Date.parse(text) else panic("that isn'
 // Adds a tank that goes through 20%, 40% and 60%, and returns its id.
 pub fn add_tank(client: TestClient, name: Str, strength: Int = 20) -> Text {
   client.send(Server.tanks.add(Setup { name, strengths: "20, 40, 60" }, strength, none))
+}
+
+// An object that needs the same number of days at each of these strengths.
+pub fn entry(number: Str, days: Int = 10, strengths: [Int] = [20, 40, 60]) -> Entry {
+  Entry { number, name: "Bowl", steps: strengths.map(strength => StepEntry { strength, days }) }
+}
+
+// Puts a new object in a tank that's at 20%, and returns its id.
+pub fn add_object(client: TestClient, tank_id: Str, number: Str, days: Int = 10) -> Text {
+  client.send(Server.objects.register(entry(number, days), tank_id, none))
+}
+
+pub fn summary(client: TestClient, id: Str) -> ObjectSummary {
+  client.send(Server.overview.objects()).first_where(it => it.id == id) else panic("not listed")
 }

@@ -3,21 +3,39 @@
 import server/members
 import server/saved_state
 import server/store
+import ./model/object { Object }
+import ./model/spelling
 import ./model/tank { Tank }
 import ./roles { Role }
+import ./rules
 
 // A form shows the message that follows each `where`.
 pub type UserName = Text
   where not it.is_blank() and it.char_count() <= 100, "Enter a name of up to 100 characters."
 
+pub data ObjectIndexes { tank: store.Index<Text>, number: store.Index<Text> }
+
+pub ObjectIndexes is store.Indexes<Text, Object> {
+  fn add_keys(edit self, _id: Text, object: Object) {
+    if object.soaking.bath is some(bath) { @tank.add(bath.tank_id) }
+    @number.add_unique(spelling.key_of(object.label.number))
+  }
+}
+
 // Everyone in the lab may see all of these rows.
 pub type State {
   // By user id. Show these to others, and not email addresses.
   pub names: store.Table<Text, UserName> = store.Table(),
-  pub tanks: store.Table<Text, Tank> = store.Table(),  // by id
+  pub tanks: store.Table<Text, Tank> = store.Table(),                                     // by id
+  pub objects: store.Table<Text, Object, store.InMemory, ObjectIndexes> = store.Table(),  // by id
 }
 
 pub State is store.Tables
+
+// The objects that are in a tank.
+pub fn State.contents(self, tank_id: Str) -> List<Object> {
+  @objects.all_with_key(it => it.tank, tank_id).values()
+}
 
 pub const database = saved_state.Database<State>.new()
 
@@ -39,7 +57,7 @@ pub State is saved_state.Stored {
   // This runs after every change, whichever mutation made it. If a rule is broken, nothing is
   // saved.
   fn rules(before: State, after: State, edit tx: saved_state.Tx) {
-    State { names, tanks } = after
+    State { names, tanks, objects } = after
     is_conservator = tx.role >= Role.conservator.rank()
 
     only_own_name = names.all_changes(before.names, (member_id, _, _) => member_id == tx.user_id)
@@ -48,5 +66,30 @@ pub State is saved_state.Stored {
     may_change_tanks = tanks.all_changes(before.tanks, (_, _, _) => is_conservator)
     kept_tanks = tx.keeps_rule("only a conservator can change a tank", may_change_tanks)
     proved require kept_tanks
+
+    may_change_objects = objects.all_changes(before.objects, (_, old_object, new_object) => {
+      is_conservator or rules.only_weighings_differ(old_object, new_object)
+    })
+
+    kept_objects = tx.keeps_rule("a technician can only change weighings", may_change_objects)
+    proved require kept_objects
+  }
+
+  fn invariants(before: State, after: State, edit checks: saved_state.Checks) {
+    State { tanks, objects, .. } = after
+
+    // This takes two tests, since either an object or its tank may change.
+    objects_match = objects.all_new_values(
+      before.objects,
+      object => object.soaking.bath,
+      bath => bath is none or tanks.get(bath?.tank_id else "")?.strength == bath?.strength,
+    )
+    tanks_match = tanks.all_changes(before.tanks, (id, old_tank, new_tank) => {
+      old_tank is none
+        or old_tank?.strength == new_tank?.strength
+        or after.contents(id).all(object => object.soaking.bath?.strength == new_tank?.strength)
+    })
+
+    checks.guard_rule("an object is counted at its tank's strength", objects_match and tanks_match)
   }
 }

@@ -1,18 +1,30 @@
 // These tests break each rule on purpose. The mutations never do, so nothing else would notice if a
 // rule were weakened or removed.
 
-const start = Moment.from_seconds(1_800_000_000)
+import ./model/object { bowl, on_day, start, steady_bowl, weigh }
+import ./model/soaking { Bath }
 
+const now = on_day(10)
+
+// Tank A has a bowl that's ready, and tank B has one that hasn't been weighed. Both are at 20%.
 fn sample_lab() -> State {
   var lab = State {}
-  lab.tanks.insert("a", Tank { name: "A", ladder: [20, 40, 60], strength: 20, since: start })
+  for id in ["a", "b"] {
+    lab.tanks.insert(id, Tank { name: id, ladder: [20, 40, 60], strength: 20, since: start })
+  }
+
+  var unweighed = bowl()
+  unweighed.label.number = "W-2"
+  unweighed.soaking.bath = Bath { tank_id: "b", strength: 20 }
+  lab.objects.insert("ready", steady_bowl())
+  lab.objects.insert("unweighed", unweighed)
   lab
 }
 
 // Returns the name of the rule that refuses this edit of the sample lab, or "" if none does.
 fn refusal(role: Role, make_edit: fn(edit State)) -> Text {
   before = sample_lab()
-  var after = copy before, tx = saved_state.fake_tx("me", start, role.rank())
+  var after = copy before, tx = saved_state.fake_tx("me", now, role.rank())
   make_edit(edit after)
   saved_state.run_rules(before, after, edit tx)
   tx.broken_rule?.text() else ""
@@ -33,4 +45,26 @@ test "only a conservator can change a tank" {
   expect refusal(:conservator, lab => rename_tank(edit lab)) == ""
   expect refusal(:technician, lab => rename_tank(edit lab))
     == "only a conservator can change a tank"
+}
+
+// Returns the rule that refuses this edit of one of the sample lab's objects.
+fn object_refusal(role: Role, id: Str, make_edit: fn(edit Object)) -> Text {
+  refusal(role, lab => { _ = lab.objects.update(id, object => make_edit(edit object)) })
+}
+
+test "a technician can only change weighings" {
+  rule = "a technician can only change weighings"
+  expect object_refusal(:technician, "ready", object => weigh(edit object, 10, 1006)) == ""
+  expect object_refusal(:technician, "ready", object => { object.plan.tolerance = 5 }) == rule
+  expect object_refusal(:conservator, "ready", object => { object.plan.tolerance = 5 }) == ""
+  expect refusal(:technician, lab => lab.objects.remove("unweighed")) == rule
+}
+
+test "an object is counted at its tank's strength" {
+  rule = "an object is counted at its tank's strength"
+  wrong = each(Bath { tank_id: "b", strength: 40 }, Bath { tank_id: "gone", strength: 20 })
+  expect object_refusal(:conservator, "ready", object => object.soaking.move_to(wrong, now)) == rule
+  expect refusal(:conservator, lab => {
+    _ = lab.tanks.update("a", tank => { tank.strength = 40 })
+  }) == rule
 }

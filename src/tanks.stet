@@ -6,6 +6,7 @@ import server/backend { Tx, User }
 import ../share/lab_time
 import ./access
 import ./model/ladder { Ladder, Strength }
+import ./model/spelling
 import ./model/tank { Tank, TankName }
 import ./state { State }
 
@@ -43,7 +44,7 @@ export mutation add(
 fn free_name(db: State, user: User, id: Str, typed: TankName) -> TankName {
   name = TankName.of(unicode.trim(typed)) else fail calls.invalid("Enter a name.", field: "name")
   for (other_id, other) in access.tanks(db, user) {
-    if other_id != id and unicode.name_key(other.name) == unicode.name_key(name) {
+    if other_id != id and spelling.key_of(other.name) == spelling.key_of(name) {
       fail calls.invalid("There's already a tank called {other.name}.", field: "name")
     }
   }

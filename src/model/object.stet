@@ -50,6 +50,8 @@ pub data Object {
   weighings: List<Weighing> = [],  // in the order that they were logged
   is_finished: Bool = false,
 }
+  // It's never at a strength for which nobody has set its days.
+  where soaking.strength() is none or plan.has(soaking.strength() else 0)
 
 pub fn Object.tank_id(self) -> Text? { @soaking.bath?.tank_id }
 

@@ -1,0 +1,57 @@
+import server/scenarios { wait }
+import ./main { play }
+import ./scenes { add_object, add_tank, conservator, day, entry, summary, technician }
+import ./tanks { Setup }
+
+with scenarios
+
+test "an object's days are counted from when it goes into a tank" {
+  play(() => {
+    aiko = conservator()
+    bowl = add_object(aiko, add_tank(aiko, "Tank A"), "W-1")
+    wait(61h)
+    shown = summary(aiko, bowl)
+    expect shown.progress?.days == 2.5 and shown.progress?.days_needed == 10
+    expect shown.holdup == "needs 8 more days and 2 more weighings"
+  })
+}
+
+test "an object that was already soaking is credited from then, but not from before its bath" {
+  play(() => {
+    aiko = conservator()
+    setup = Setup { name: "Tank A", strengths: "20, 40" }
+    tank = aiko.send(Server.tanks.add(setup, none, day("2027-02-01")))
+    bowl = aiko.send(Server.objects.register(entry("W-1"), tank, day("2027-02-20")))
+    expect summary(aiko, bowl).progress?.days == 9.7
+
+    expect aiko.send(Server.objects.register(entry("W-2"), tank, day("2027-01-31"))) fails e
+      and e.message == "Tank A has only been at 20% since 2027-02-01."
+    expect aiko.send(Server.objects.register(entry("W-2"), tank, day("2027-03-02"))) fails e
+      and e.message == "That day hasn't come yet."
+  })
+}
+
+test "a registration that makes no sense is refused, with the reason" {
+  play(() => {
+    aiko = conservator()
+    tank = add_tank(aiko, "Tank A")
+    _ = add_object(aiko, tank, "W-1")
+    (mistake, reason) = each(
+      (entry("ｗ-1 "), "That's already the number of “Bowl”."),
+      (entry("W-2", strengths: []), "Set its days for at least one strength."),
+      (entry("W-2", strengths: [20, 40, 20]), "The plan has 20% twice."),
+      (entry("W-2", strengths: [10, 20]), "Tank A is at 20%, but this plan begins at 10%."),
+      (entry("W-2", strengths: [40]), "Tank A is at 20%, but this plan begins at 40%."),
+    )
+
+    expect aiko.send(Server.objects.register(mistake, tank, none)) fails e and e.message == reason
+  })
+}
+
+test "a technician can't register an object" {
+  play(() => {
+    tank = add_tank(conservator(), "Tank A")
+    expect add_object(technician(), tank, "W-1") fails e
+      and e.message == "Only a conservator can register an object."
+  })
+}

@@ -1,0 +1,89 @@
+// How far an object has come, as the screens show it.
+import time
+import server/backend { User }
+import ../share/lab_time
+import ./access
+import ./model/holdups
+import ./model/object { Object }
+import ./model/weights { Grams, Hundredths }
+import ./state { State }
+
+// Days as they're shown. They're rounded down, so that 30.0 means that 30 have passed.
+pub type ShownDays = Decimal(1)
+
+pub fn shown_days(time: Duration) -> ShownDays { ShownDays.units(time / (24h / 10)) }
+
+pub data LastWeight { grams: Grams, day: time.Date }
+
+// An object at its present strength.
+pub data Progress {
+  strength: Int,
+  days: ShownDays,
+  days_needed: Int,
+  has_days: Bool,
+  last_weight: LastWeight?,
+  change: Hundredths?,  // between its last two weights, as a percentage
+  is_steady: Bool,
+}
+
+pub type Status = ready | ready_to_finish | soaking | out_of_bath | finished
+
+pub data TankLink { id: Text, name: Text }
+
+pub data ObjectSummary {
+  key id: Text,
+  number: Text,
+  name: Text,
+  wood: Text,
+  site: Text,
+  status: Status,
+  tank: TankLink?,
+  progress: Progress?,  // none until it has been in a bath
+  holdup: Text?,        // why its tank can't advance, or at the last strength, why it isn't ready
+}
+
+pub fn summarize(db: State, user: User, id: Str, object: Object, now: Moment) -> ObjectSummary {
+  tank = object.tank_id().map(tank_id => (copy tank_id, access.tank(db, user, tank_id)))
+  waiting_for = match tank {
+    some((_, its_tank)) if its_tank.next_strength() is some(next) =>
+      holdups.until_stronger(object, next, now)
+    some(_) => holdups.until_ready(object, now)
+    none => []
+  }
+
+  ObjectSummary {
+    id,
+    number: object.label.number,
+    name: object.label.name,
+    wood: object.label.wood,
+    site: object.label.site,
+    status: status_of(object, now),
+    tank: tank.map(((tank_id, its_tank)) => TankLink { id: tank_id, name: its_tank.name }),
+    progress: progress_of(object, now),
+    holdup: if waiting_for.is_empty() { none } else { holdups.describe(waiting_for) },
+  }
+}
+
+fn status_of(object: Object, now: Moment) -> Status {
+  if object.is_finished { return :finished }
+  if object.may_finish(now) { return :ready_to_finish }
+  if object.tank_id() is none { return :out_of_bath }
+  if object.is_ready(now) { :ready } else { :soaking }
+}
+
+fn progress_of(object: Object, now: Moment) -> Progress? {
+  strength = try object.soaking.strength()
+  counted = object.counted_weighings()
+  Progress {
+    strength,
+    days: shown_days(object.soaking.credit(strength, now)),
+    days_needed: (try object.plan.time_at(strength)) / 24h,
+    has_days: object.time_left(now) == 0s,
+    last_weight: counted
+      .max_by(weighing => weighing.at)
+      .map(weighing => LastWeight { grams: weighing.grams, day: lab_time.date(weighing.at) }),
+    change: weights.last_two(counted)
+      .map(((earlier, later)) => weights.percent_change(earlier.grams, later.grams)),
+    is_steady: object.is_steady(),
+  }
+}
