@@ -11,6 +11,17 @@
 .me { color: inherit; text-decoration: none }
 .pair { display: grid; grid-template-columns: 1fr 1fr; gap: 1rem }
 .short-form { max-width: 30rem }
+.long-form { max-width: 48rem }
+.plan-fields { display: grid; grid-template-columns: repeat(auto-fill, minmax(7rem, 1fr)); gap: 1rem }
+
+/* A name, with its details under it */
+.titled { display: grid }
+.titled small { color: var(--muted-foreground); font-weight: 400 }
+
+.days { display: inline-grid; gap: .2rem; min-width: 6.5rem; text-align: start }
+.meter { display: block; height: 5px; border-radius: 3px; background: var(--border); overflow: hidden }
+.meter > span { display: block; height: 100%; background: var(--wax) }
+.complete .meter > span { background: var(--success-mark) }
 
 .tank-cards { display: grid; grid-template-columns: repeat(auto-fill, minmax(min(100%, 26rem), 1fr)); gap: 1.25rem }
 

@@ -1,3 +1,4 @@
+import test_tabs { css }
 import server/scenarios { wait }
 import ./main { play }
 import ./scenes { add_object, add_tank, conservator, day, entry, summary, technician }
@@ -53,5 +54,40 @@ test "a technician can't register an object" {
     tank = add_tank(conservator(), "Tank A")
     expect add_object(technician(), tank, "W-1") fails e
       and e.message == "Only a conservator can register an object."
+  })
+}
+
+// ## Through the page
+
+test "a conservator registers an object, and finds it in the list" with test_tabs {
+  play(() => {
+    aiko = conservator()
+    _ = add_object(aiko, add_tank(aiko, "Tank A"), "W-10")
+    _ = add_tank(aiko, "Tank B", strength: 40)
+    tab = aiko.open_tab("/objects")
+    tab.click("Register an object")
+    tab.type("Number", "W-9")
+    tab.type("Name", "Paddle")
+    tab.type("Wood", "Cedar")
+    tab.type("Days at 40%", "30")
+    tab.type("Days at 60%", "45")
+    tab.type("Tank", "Tank A (20%)")
+    tab.click("Register")
+    expect tab.is_visible("Tank A is at 20%, but this plan begins at 40%.")
+    tab.type("Tank", "Tank B (40%)")
+    tab.click("Register")
+
+    tab.visit("/objects")
+    expect tab.texts(css("tbody .days")) == ["0.0 of 30", "0.0 of 10"]
+    tab.visit("/objects?search=cedar")
+    expect tab.count(css("tbody tr")) == 1 and tab.has_text(css("tbody tr"), "Tank B")
+  })
+}
+
+test "a technician sees the list, but isn't offered the form" with test_tabs {
+  play(() => {
+    tab = technician().open_tab("/objects")
+    expect tab.is_visible("No objects have been registered yet.")
+    expect not tab.is_visible("Register an object")
   })
 }

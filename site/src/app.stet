@@ -3,6 +3,8 @@ import calls { CallError }
 import site
 import ./layout { Layout }
 import ./account_screen
+import ./object_form
+import ./objects_screen
 import ./people_screen
 import ./reset_screens
 import ./sign_in { SignInForm }

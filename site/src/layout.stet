@@ -33,6 +33,7 @@ pub view Shell(children: view()) in Layout {
       <a class="brand" href="/"><Icon name={icons.waves}/>"Wood Treatment Calendar"</a>
       <nav>
         <NavLink section="tanks" href="/"><Icon name={icons.cylinder}/>"Tanks"</NavLink>
+        <NavLink section="objects" href="/objects"><Icon name={icons.boxes}/>"Objects"</NavLink>
       </nav>
       <a class="row me" href="/account" aria-label="Your account">
         <Avatar name={@me.name}/>

@@ -1,0 +1,88 @@
+// The screen on which a conservator registers an object.
+import editing { Draft }
+import router
+import ../../src/objects { Entry, StepEntry }
+import ../../src/overview
+import ./layout { Field, FormButtons, Shell }
+
+view NewObjectScreen(tank: Text = "") at "/objects/new" in Shell {
+  live tanks = await Server.overview.tanks()
+  live strengths = await Server.objects.strengths()
+  var draft = Draft<Entry>.blank().preset((edit new) => {
+    new.steps.set(@strengths.map(strength => StepEntry { strength, days: none }))
+  })
+
+  <title>"Register an object"</title>
+  <h1>"Register an object"</h1>
+  <form
+    class="card long-form"
+    edits={edit @draft}
+    key={1}
+    on.submit={
+      _ = await Server.objects.register(form)
+      form.reset()
+      router.push("/objects")
+    }
+  >
+    <EntryFields entry={edit @draft}/>
+    <fieldset>
+      <legend>"Where it goes"</legend>
+      <div class="pair">
+        <div>
+          <label>
+            "Tank"
+            <select name="tank_id" value={tank}>
+              <option value="">"Not in a tank yet"</option>
+              for choice in @tanks {
+                <option value={choice.id}>"{choice.name} ({choice.strength}%)"</option>
+              }
+            </select>
+          </label>
+        </div>
+        <Field
+          label="Soaking since"
+          hint="Leave this blank if it goes in now."
+          name="since"
+          type="date"
+        />
+      </div>
+    </fieldset>
+    <FormButtons label="Register" on.cancel={router.return_to("/objects")}/>
+  </form>
+}
+
+view EntryFields(edit entry: Draft<Entry>) {
+  <div class="pair">
+    <Field label="Number" value={edit @entry.number} required autocomplete="off"/>
+    <Field label="Name" value={edit @entry.name} required autocomplete="off"/>
+    <Field label="Wood" value={edit @entry.wood}/>
+    <Field label="Site" value={edit @entry.site}/>
+  </div>
+  <label>"Notes" <textarea value={edit @entry.notes}></textarea></label>
+  <fieldset>
+    <legend>"Days that it needs at each strength"</legend>
+    if @entry.steps.is_empty() {
+      <p class="alert warning">"Add a tank first. Its strengths will be listed here."</p>
+    } else {
+      <small class="muted">"Leave a strength blank if this object won't go through it."</small>
+    }
+    <div class="plan-fields">
+      for i, step in @entry.steps {
+        <Field
+          label="Days at {step.strength.text()}%"
+          inputmode="numeric"
+          value={edit @entry.steps[i].days}
+        />
+      }
+    </div>
+    <div class="pair">
+      <Field
+        label="Steady within (%)"
+        hint="How close its last two weights have to be."
+        inputmode="decimal"
+        value={edit @entry.tolerance}
+        required
+      />
+    </div>
+  </fieldset>
+}

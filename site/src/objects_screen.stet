@@ -1,0 +1,102 @@
+// Every object in the lab, to search, filter and sort.
+import fields
+import icons { Icon }
+import extra/data_table { DataTable, Query }
+import ../../src/account
+import ../../src/overview
+import ../../src/progress { ObjectSummary, ShownDays }
+import ./layout { Shell }
+import ./object_parts { DaysMeter, StatusBadge, WeightStatus, status_text }
+
+// The table sorts, filters and searches by these fields.
+data Row {
+  number: Text,
+  name: Text,
+  wood: Text,
+  site: Text,
+  tank: Text,
+  strength: Int?,
+  days: ShownDays?,
+  status: Text,
+  object: ObjectSummary,
+}
+
+Row is fields.Fields
+
+fn Row.new(object: ObjectSummary) -> Row {
+  Row {
+    number: object.number,
+    name: object.name,
+    wood: object.wood,
+    site: object.site,
+    tank: object.tank?.name else "",
+    strength: object.progress?.strength,
+    days: object.progress?.days,
+    status: status_text(object.status),
+    object,
+  }
+}
+
+view ObjectsScreen(
+  edit search: Text = "",
+  edit filter: Text = "",
+  edit sort: Text = "",
+  edit page: Int = 1,
+  edit page_size: Int = 25,
+) at "/objects" in Shell {
+  live me = await Server.account.me()
+  live objects = await Server.overview.objects()
+  live columns = [
+    data_table.column("number", "Number"),
+    data_table.column("name", "Object", cell_class: "wrap", also_shows: ["wood", "site"]),
+    data_table.column("tank", "Tank", filter: true),
+    data_table.column("strength", "Strength"),
+    data_table.column("days", "Days"),
+    data_table.column("weight", "Weight", has_data: false),
+    data_table.column("status", "Status", filter: true),
+  ]
+  live query = Query {
+    search: @search,
+    filter: @filter,
+    sort: @sort,
+    page: @page,
+    page_size: @page_size,
+  }
+
+  live table = data_table.table(
+    @objects.map(object => Row(object)),
+    row => row.object.id,
+    @columns,
+    @query,
+    on.query: (@search, @filter, @sort, @page, @page_size) = value.parts(),
+  )
+
+  <title>"Objects"</title>
+  <header>
+    <h1>"Objects"</h1>
+    if @me.is_conservator {
+      <a class="button primary" href="/objects/new">
+        <Icon name={icons.plus}/>"Register an object"
+      </a>
+    }
+  </header>
+  <DataTable table={@table} label="Objects" empty="No objects have been registered yet.">
+    view cell(row, field) { <ObjectCell object={row.object} field={field}/> }
+  </DataTable>
+}
+
+view ObjectCell(object: ObjectSummary, field: Str) {
+  match (field, object.progress) {
+    ("number", _) => "{object.number}"
+    ("name", _) => <span class="titled">
+      {object.name}
+      <small>{[object.wood, object.site].filter(part => not part.is_blank()).join(" · ")}</small>
+    </span>
+    ("tank", _) => if object.tank is some(tank) { "{tank.name}" }
+    ("status", _) => <StatusBadge status={object.status}/>
+    ("strength", some(progress)) => "{progress.strength}%"
+    ("days", some(progress)) => <DaysMeter progress={progress}/>
+    ("weight", some(progress)) => <WeightStatus progress={progress}/>
+    else => ""
+  }
+}
