@@ -5,6 +5,7 @@ import server/backend { Tx, User }
 import ./model/object { Object }
 import ./model/spelling
 import ./model/tank { Tank }
+import ./model/weights { Weighing }
 import ./roles { Role }
 import ./state { State }
 
@@ -15,6 +16,10 @@ pub fn check_conservator(tx: Tx, deed: Str) {
   if not is_conservator(tx.role) { fail calls.forbidden("Only a conservator can {deed}.") }
 }
 
+pub fn may_strike(user_id: Str, rank: Int, weighing: Weighing) -> Bool {
+  weighing.author_id == user_id or is_conservator(rank)
+}
+
 // Returns every tank with its id, oldest first.
 pub fn tanks(db: State, _user: User) -> List<(Text, Tank)> { db.tanks.all().to_list() }
 
@@ -23,6 +28,10 @@ pub fn tank(db: State, _user: User, id: Str) -> Tank {
 }
 
 pub fn objects(db: State, _user: User) -> List<(Text, Object)> { db.objects.all().to_list() }
+
+pub fn object(db: State, _user: User, id: Str) -> Object {
+  db.objects.get(id) else fail calls.not_found("There's no such object. It may have been deleted.")
+}
 
 pub fn objects_in(db: State, _user: User, tank_id: Str) -> List<(Text, Object)> {
   db.objects.all_with_key(it => it.tank, tank_id).to_list()

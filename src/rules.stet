@@ -1,6 +1,7 @@
 // The tests that `State.rules` makes of each row that a change touches. A row is none before it's
 // added, and after it's removed. No mutation calls these, so they're a second opinion.
 import ./model/object { Object }
+import ./model/weights { Weighing }
 
 pub fn only_weighings_differ(before: Object?, after: Object?) -> Bool {
   (some(was), some(now)) = (before, after) else return false
@@ -9,4 +10,32 @@ pub fn only_weighings_differ(before: Object?, after: Object?) -> Bool {
     and plan == was.plan
     and soaking == was.soaking
     and is_finished == was.is_finished
+}
+
+// All that can happen to a weighing is to be struck out, once, by its author or a conservator.
+pub fn keeps_weighings(
+  before: Object?,
+  after: Object?,
+  user_id: Str,
+  is_conservator: Bool,
+) -> Bool {
+  was = before else return true
+  kept = after else return was.weighings.is_empty()
+  was.weighings.size <= kept.weighings.size and every i in 0..was.weighings.size {
+    kept.weighings[i] == was.weighings[i]
+      or is_struck_out(was.weighings[i], kept.weighings[i], user_id, is_conservator)
+  }
+}
+
+fn is_struck_out(was: Weighing, now: Weighing, user_id: Str, is_conservator: Bool) -> Bool {
+  was == Weighing { ..now, strike: none }
+    and now.strike?.author_id == user_id
+    and (is_conservator or was.author_id == user_id)
+}
+
+pub fn signs_new_weighings(before: Object?, after: Object?, user_id: Str, now: Moment) -> Bool {
+  object = after else return true
+  every i in (before?.weighings.size else 0)..object.weighings.size {
+    object.weighings[i].author_id == user_id and object.weighings[i].at <= now
+  }
 }

@@ -1,11 +1,14 @@
 // What the scenes share. Each starts on 2027-03-01, just after 18:00 in Japan.
+import calls { Seen }
 import time
 import server/scenarios { TestClient }
+import ./model/weights { Grams }
 import ./objects { Entry, StepEntry }
 import ./overview
 import ./people { invited }
 import ./progress { ObjectSummary }
 import ./tanks { Setup }
+import ./weighings { OnScale }
 
 pub fn conservator(name: Str = "Aiko") -> TestClient { invited(name, :conservator).0 }
 
@@ -30,4 +33,8 @@ pub fn add_object(client: TestClient, tank_id: Str, number: Str, days: Int = 10)
 
 pub fn summary(client: TestClient, id: Str) -> ObjectSummary {
   client.send(Server.overview.objects()).first_where(it => it.id == id) else panic("not listed")
+}
+
+pub fn weigh(client: TestClient, object_id: Str, grams: Grams, strength: Int = 20) {
+  client.send(Server.weighings.log(Seen.of(OnScale { object_id, strength }), grams))
 }

@@ -73,6 +73,21 @@ pub State is saved_state.Stored {
 
     kept_objects = tx.keeps_rule("a technician can only change weighings", may_change_objects)
     proved require kept_objects
+
+    weighings_stand = objects.all_changes(before.objects, (_, old_object, new_object) => {
+      rules.keeps_weighings(old_object, new_object, tx.user_id, is_conservator)
+    })
+
+    kept_weighings = tx.keeps_rule("a weighing is never erased or rewritten", weighings_stand)
+    proved require kept_weighings
+
+    weighings_are_honest = objects.all_changes(before.objects, (_, old_object, new_object) => {
+      rules.signs_new_weighings(old_object, new_object, tx.user_id, tx.now)
+    })
+
+    kept_honest =
+      tx.keeps_rule("a weighing is its author's, and isn't postdated", weighings_are_honest)
+    proved require kept_honest
   }
 
   fn invariants(before: State, after: State, edit checks: saved_state.Checks) {

@@ -3,6 +3,7 @@
 
 import ./model/object { bowl, on_day, start, steady_bowl, weigh }
 import ./model/soaking { Bath }
+import ./model/weights { Strike }
 
 const now = on_day(10)
 
@@ -16,7 +17,9 @@ fn sample_lab() -> State {
   var unweighed = bowl()
   unweighed.label.number = "W-2"
   unweighed.soaking.bath = Bath { tank_id: "b", strength: 20 }
-  lab.objects.insert("ready", steady_bowl())
+  var ready = steady_bowl()
+  ready.weighings[0].author_id = "other"
+  lab.objects.insert("ready", ready)
   lab.objects.insert("unweighed", unweighed)
   lab
 }
@@ -66,5 +69,31 @@ test "an object is counted at its tank's strength" {
   expect object_refusal(:conservator, "ready", object => object.soaking.move_to(wrong, now)) == rule
   expect refusal(:conservator, lab => {
     _ = lab.tanks.update("a", tank => { tank.strength = 40 })
+  }) == rule
+}
+
+fn strike(edit object: Object, position: Int, author_id: Str = "me") {
+  object.weighings[position].strike = Strike { reason: "A slip", author_id }
+}
+
+test "a weighing is never erased or rewritten" {
+  rule = "a weighing is never erased or rewritten"
+  expect object_refusal(:admin, "ready", object => { object.weighings[1].grams = 1 }) == rule
+  expect object_refusal(:admin, "ready", object => object.weighings.truncate(1)) == rule
+  expect refusal(:admin, lab => lab.objects.remove("ready")) == rule
+  expect refusal(:admin, lab => lab.objects.remove("unweighed")) == ""
+
+  expect object_refusal(:technician, "ready", object => strike(edit object, 1)) == ""
+  expect object_refusal(:technician, "ready", object => strike(edit object, 0)) == rule
+  expect object_refusal(:conservator, "ready", object => strike(edit object, 0)) == ""
+  expect object_refusal(:conservator, "ready", object => strike(edit object, 0, "other")) == rule
+}
+
+test "a weighing is its author's, and isn't postdated" {
+  rule = "a weighing is its author's, and isn't postdated"
+  expect object_refusal(:admin, "ready", object => weigh(edit object, 11, 1006)) == rule
+  expect object_refusal(:admin, "ready", object => {
+    weigh(edit object, 10, 1006)
+    object.weighings[2].author_id = "other"
   }) == rule
 }

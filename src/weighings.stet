@@ -1,0 +1,93 @@
+// Logging weighings, and striking out the wrong ones.
+import calls { Seen }
+import time
+import server/backend { Tx, User }
+import ../share/lab_time
+import ./access
+import ./model/object { Object }
+import ./model/weights { Grams, Reason, Strike, Weighing }
+import ./state { State }
+
+// An object, and the strength that it was shown at when it was weighed.
+pub data OnScale { object_id: Text, strength: Int }
+
+// If the tank advances while the weight is being typed, the weight belongs to the old strength. So
+// it's refused, and not counted at the new one.
+export mutation log(user: User, edit db: State, edit tx: Tx, seen: Seen<OnScale>, grams: Grams) {
+  id = seen.value.object_id
+  var object = access.object(db, user, id)
+  bath = object.soaking.bath
+    else fail calls.invalid("{object.label.number} isn't in a bath, so its weight wouldn't count.")
+  seen.check_unchanged(
+    OnScale { object_id: id, strength: bath.strength },
+    message: "{object.label.number} has just gone to {bath.strength}%. If you weighed it before that, log it on its own page, with the time.",
+  )
+
+  add(edit object, Weighing { grams, at: tx.now, strength: bath.strength, author_id: tx.user_id })
+  db.objects.put(id, object)
+}
+
+// Logs a weighing that was written down at the time. It counts at the strength that the object was
+// in then.
+export mutation log_earlier(
+  user: User,
+  edit db: State,
+  edit tx: Tx,
+  id: Text,
+  grams: Grams,
+  day: time.Date,
+  time_of_day: time.TimeOfDay,
+) {
+  var object = access.object(db, user, id)
+  at = lab_time.moment(day, time_of_day)
+  if at > tx.now {
+    fail calls.invalid("That time hasn't come yet in Japan.", field: "day")
+  }
+
+  stay = object.soaking.stays(tx.now).last_where(stay => stay.since <= at <= stay.until)
+    else fail calls.invalid("{object.label.number} wasn't in a bath then.", field: "day")
+
+  add(edit object, Weighing { grams, at, strength: stay.bath.strength, author_id: tx.user_id })
+  db.objects.put(id, object)
+}
+
+// Two readings on one day would always agree, and make any object look steady.
+fn add(edit object: Object, take weighing: Weighing) {
+  if object.is_finished {
+    fail calls.invalid("{object.label.number} has finished its treatment.")
+  }
+
+  same_day = object.weighings.first_where(other => {
+    other.strike is none
+      and other.strength == weighing.strength
+      and lab_time.date(other.at) == lab_time.date(weighing.at)
+  })
+
+  if same_day is some(other) {
+    fail calls.invalid(
+      "{object.label.number} was already weighed that day, at {other.grams} g. If that was wrong, strike it out first."
+    )
+  }
+
+  object.weighings.push(weighing)
+}
+
+// Weighings are never removed or reordered, so a `position` always means the same one.
+export mutation strike_out(
+  user: User,
+  edit db: State,
+  edit tx: Tx,
+  id: Text,
+  position: Int,
+  reason: Reason,
+) {
+  var object = access.object(db, user, id)
+  weighing = object.weighings.get(position) else fail calls.not_found("There's no such weighing.")
+  if not access.may_strike(tx.user_id, tx.role, weighing) {
+    fail calls.forbidden("Only a conservator can strike out someone else's weighing.")
+  }
+
+  if weighing.strike is not none { fail calls.invalid("That has already been struck out.") }
+  object.weighings[position].strike = Strike { reason, author_id: tx.user_id }
+  db.objects.put(id, object)
+}

@@ -1,0 +1,87 @@
+import tasks
+import server/scenarios { TestClient, kill, start, wait }
+import ./main { play }
+import ./scenes { add_object, add_tank, conservator, day, summary, technician, weigh }
+
+with scenarios
+
+fn bowl_in_a_tank(aiko: TestClient) -> Text { add_object(aiko, add_tank(aiko, "Tank A"), "W-1") }
+
+fn log_at(client: TestClient, id: Str, grams: Grams, date: Str, clock: Str) {
+  time_of_day = time.TimeOfDay.parse(clock) else panic("that isn't a time")
+  client.send(Server.weighings.log_earlier(id, grams, day(date), time_of_day))
+}
+
+test "an object is steady once its last two weights are close" {
+  play(() => {
+    (bowl, taro) = (bowl_in_a_tank(conservator()), technician())
+    for (grams, is_steady) in [(1000, false), (1020, false), (1025, true)] {
+      weigh(taro, bowl, Grams(grams))
+      expect summary(taro, bowl).progress?.is_steady == is_steady
+      wait(24h)
+    }
+
+    expect summary(taro, bowl).progress?.change == 0.5
+  })
+}
+
+test "of two technicians who weigh the same object at once, the second is told" {
+  play(() => {
+    simulate(only: [], () => {
+      bowl = bowl_in_a_tank(conservator())
+      both = [technician("Taro"), technician("Yui")]
+      logging = Server.weighings.log(Seen.of(OnScale { object_id: bowl, strength: 20 }), 1000)
+      replies = tasks.map_index(2, i => both[i].post_call(logging))
+      expect replies.count(reply => reply.status() == 200 or reply.status() == 204) == 1
+      expect replies.any(reply => reply.contains("was already weighed that day, at 1000.00 g"))
+      expect summary(both[0], bowl).holdup == "needs 10 more days and 1 more weighing"
+    })
+  })
+}
+
+test "a weighing that's sent again after a restart is saved once" {
+  play(() => {
+    (bowl, taro) = (bowl_in_a_tank(conservator()), technician())
+    same_call = taro.with_header("idempotency-key", "first")
+    weigh(same_call, bowl, 1000)
+    kill()
+    start([])
+    wait(7h)  // It's now the next day in Japan.
+    weigh(same_call, bowl, 1000)
+    expect summary(taro, bowl).holdup == "needs 10 more days and 1 more weighing"
+  })
+}
+
+test "an earlier weighing has to be from a time when the object was in a bath" {
+  play(() => {
+    (bowl, taro) = (bowl_in_a_tank(conservator()), technician())
+    wait(48h)
+    weigh(taro, bowl, 1004)
+    log_at(taro, bowl, 1000, "2027-03-02", "08:30")
+    expect summary(taro, bowl).progress?.change == 0.4
+    expect summary(taro, bowl).progress?.last_weight?.grams == 1004
+
+    expect log_at(taro, bowl, 1000, "2027-03-01", "17:59") fails e
+      and e.message == "W-1 wasn't in a bath then."
+    expect log_at(taro, bowl, 1000, "2027-03-03", "18:30") fails e
+      and e.message == "That time hasn't come yet in Japan."
+    expect log_at(taro, bowl, 1000, "2027-03-02", "23:59") fails e
+      and e.message.contains("already weighed that day")
+  })
+}
+
+test "a wrong weighing is struck out by its author or a conservator, and can be logged again" {
+  play(() => {
+    (aiko, taro, yui) = (conservator(), technician("Taro"), technician("Yui"))
+    bowl = bowl_in_a_tank(aiko)
+    weigh(taro, bowl, 10_000)
+    striking = Server.weighings.strike_out(bowl, 0, "One zero too many")
+    expect yui.send(striking) fails e and e.kind is :forbidden
+
+    each(copy aiko, copy taro).send(striking)
+    expect summary(taro, bowl).progress?.last_weight is none
+    expect aiko.send(striking) fails e and e.message == "That has already been struck out."
+    expect aiko.send(Server.weighings.strike_out(bowl, -1, "No")) fails e and e.kind is :not_found
+    weigh(taro, bowl, 1000)
+  })
+}
