@@ -30,6 +30,17 @@
 .ladder .reached { border-color: var(--wax) }
 .ladder [aria-current] { min-width: fit-content; color: var(--foreground); font-weight: 700 }
 
+/* The weighing sheet */
+.fitted { width: auto }
+.weigh-sheet > li { display: grid; grid-template-columns: 2fr 1fr 11rem 13rem; gap: .5rem 1rem; align-items: center; min-height: 4rem }
+.weigh-sheet .badge { justify-self: start }
+.weigh-sheet form { display: grid; grid-template-columns: 1fr auto; gap: .5rem }
+.weigh-sheet form > :is(.field-error, .form-error) { grid-column: 1 / -1; order: 1 }
+.weigh-sheet input { min-width: 0; width: 100%; text-align: end }
+@media (max-width: 48rem) {
+  .weigh-sheet > li { grid-template-columns: 1fr 10rem }
+}
+
 /* Signing in */
 .sign-in { width: 100%; max-width: 26rem; margin-inline: auto }
 .signed-out { visibility: hidden }

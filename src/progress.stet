@@ -13,7 +13,7 @@ pub type ShownDays = Decimal(1)
 
 pub fn shown_days(time: Duration) -> ShownDays { ShownDays.units(time / (24h / 10)) }
 
-pub data LastWeight { grams: Grams, day: time.Date }
+pub data LastWeight { grams: Grams, day: time.Date, strength: Int }
 
 // An object at its present strength.
 pub data Progress {
@@ -21,7 +21,8 @@ pub data Progress {
   days: ShownDays,
   days_needed: Int,
   has_days: Bool,
-  last_weight: LastWeight?,
+  weighings: Int,
+  is_weighed_today: Bool,
   change: Hundredths?,  // between its last two weights, as a percentage
   is_steady: Bool,
 }
@@ -38,6 +39,7 @@ pub data ObjectSummary {
   site: Text,
   status: Status,
   tank: TankLink?,
+  last_weight: LastWeight?,
   progress: Progress?,  // none until it has been in a bath
   holdup: Text?,        // why its tank can't advance, or at the last strength, why it isn't ready
 }
@@ -59,6 +61,7 @@ pub fn summarize(db: State, user: User, id: Str, object: Object, now: Moment) ->
     site: object.label.site,
     status: status_of(object, now),
     tank: tank.map(((tank_id, its_tank)) => TankLink { id: tank_id, name: its_tank.name }),
+    last_weight: last_weight(object),
     progress: progress_of(object, now),
     holdup: if waiting_for.is_empty() { none } else { holdups.describe(waiting_for) },
   }
@@ -71,6 +74,11 @@ fn status_of(object: Object, now: Moment) -> Status {
   if object.is_ready(now) { :ready } else { :soaking }
 }
 
+fn last_weight(object: Object) -> LastWeight? {
+  last = try object.weighings.filter(it => it.strike is none).max_by(it => it.at)
+  LastWeight { grams: last.grams, day: lab_time.date(last.at), strength: last.strength }
+}
+
 fn progress_of(object: Object, now: Moment) -> Progress? {
   strength = try object.soaking.strength()
   counted = object.counted_weighings()
@@ -79,9 +87,8 @@ fn progress_of(object: Object, now: Moment) -> Progress? {
     days: shown_days(object.soaking.credit(strength, now)),
     days_needed: (try object.plan.time_at(strength)) / 24h,
     has_days: object.time_left(now) == 0s,
-    last_weight: counted
-      .max_by(weighing => weighing.at)
-      .map(weighing => LastWeight { grams: weighing.grams, day: lab_time.date(weighing.at) }),
+    weighings: counted.size,
+    is_weighed_today: counted.any(weighing => lab_time.date(weighing.at) == lab_time.date(now)),
     change: weights.last_two(counted)
       .map(((earlier, later)) => weights.percent_change(earlier.grams, later.grams)),
     is_steady: object.is_steady(),

@@ -1,4 +1,5 @@
 import tasks
+import test_tabs { css }
 import server/scenarios { TestClient, kill, start, wait }
 import ./main { play }
 import ./scenes { add_object, add_tank, conservator, day, summary, technician, weigh }
@@ -59,7 +60,7 @@ test "an earlier weighing has to be from a time when the object was in a bath" {
     weigh(taro, bowl, 1004)
     log_at(taro, bowl, 1000, "2027-03-02", "08:30")
     expect summary(taro, bowl).progress?.change == 0.4
-    expect summary(taro, bowl).progress?.last_weight?.grams == 1004
+    expect summary(taro, bowl).last_weight?.grams == 1004
 
     expect log_at(taro, bowl, 1000, "2027-03-01", "17:59") fails e
       and e.message == "W-1 wasn't in a bath then."
@@ -79,9 +80,71 @@ test "a wrong weighing is struck out by its author or a conservator, and can be 
     expect yui.send(striking) fails e and e.kind is :forbidden
 
     each(copy aiko, copy taro).send(striking)
-    expect summary(taro, bowl).progress?.last_weight is none
+    expect summary(taro, bowl).last_weight is none
     expect aiko.send(striking) fails e and e.message == "That has already been struck out."
     expect aiko.send(Server.weighings.strike_out(bowl, -1, "No")) fails e and e.kind is :not_found
     weigh(taro, bowl, 1000)
+  })
+}
+
+// ## Through the page
+
+test "a technician goes round a tank, and sees what each weight shows" with test_tabs {
+  play(() => {
+    (aiko, taro) = (conservator(), technician())
+    tank = add_tank(aiko, "Tank A")
+    for number in ["W-1", "W-2", "W-3"] { weigh(taro, add_object(aiko, tank, number), 2000) }
+    wait(24h)
+
+    tab = taro.open_tab("/weigh")
+    expect tab.is_visible("0 of 3 weighed today")
+    for (number, typed) in [("W-1", "2008.5"), ("W-2", "1980")] {
+      tab.type("Weight of {number}", typed)
+      tab.press_in("Weight of {number}", "enter")
+    }
+
+    expect tab.is_visible("2 of 3 weighed today")
+    expect tab.texts(css(".status")) == ["Steady, +0.43%", "Changing, -1.00%", "Weighed once"]
+    expect tab.texts(css(".last-weight .number")) == ["2,008.5 g", "1,980 g", "2,000 g"]
+    tab.close()
+
+    wait(24h)
+    next_day = taro.open_tab("/weigh")
+    next_day.click("Hide steady objects")
+    expect next_day.texts(css(".status")) == ["Changing, -1.00%", "Weighed once"]
+  })
+}
+
+test "a weight that looks like a slip is queried before it's logged" with test_tabs {
+  play(() => {
+    (bowl, taro) = (bowl_in_a_tank(conservator()), technician())
+    weigh(taro, bowl, 1000)
+    wait(24h)
+    tab = taro.open_tab("/weigh")
+    tab.type("Weight of W-1", "0")
+    tab.click("Log W-1")
+    expect tab.is_visible("Enter a weight in grams, such as 1250.5.")
+
+    tab.type("Weight of W-1", "10020")
+    tab.click("Log W-1")
+    expect tab.is_visible("Is 10,020 g right?")
+    tab.click("Go back")
+    expect tab.value("Weight of W-1") == "10020" and summary(taro, bowl).last_weight?.grams == 1000
+    tab.click("Log W-1")
+    tab.click("Log it")
+    expect summary(taro, bowl).last_weight?.grams == 10_020
+  })
+}
+
+test "a weight is logged once, whatever the network does" with test_tabs {
+  play(() => {
+    (bowl, taro) = (bowl_in_a_tank(conservator()), technician())
+    tab = taro.open_tab("/weigh")
+    tab.type("Weight of W-1", "1000")
+    tab.set_network(each(:lost_request(1), :lost_reply(1), :repeat(5s)))
+    tab.click("Log W-1")
+    wait(45s)
+    expect summary(taro, bowl).progress?.weighings == 1
+    expect tab.is_visible("Weighed today") and not tab.screen().contains("already weighed")
   })
 }

@@ -34,6 +34,7 @@ pub view Shell(children: view()) in Layout {
       <nav>
         <NavLink section="tanks" href="/"><Icon name={icons.cylinder}/>"Tanks"</NavLink>
         <NavLink section="objects" href="/objects"><Icon name={icons.boxes}/>"Objects"</NavLink>
+        <NavLink section="weigh" href="/weigh"><Icon name={icons.scale}/>"Weigh"</NavLink>
       </nav>
       <a class="row me" href="/account" aria-label="Your account">
         <Avatar name={@me.name}/>

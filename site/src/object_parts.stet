@@ -48,7 +48,7 @@ pub view WeightStatus(progress: Progress) {
     } else {
       <span class="status warning">"Changing, {change_text(percent)}"</span>
     }
-  } else if progress.last_weight is none {
+  } else if progress.weighings == 0 {
     <span class="status">"Not weighed yet"</span>
   } else {
     <span class="status">"Weighed once"</span>

@@ -1,0 +1,111 @@
+// The sheet that a technician takes round the tanks, with a field for each object.
+import calls
+import locale
+import widgets/dialog
+import ../../src/model/weights { Grams }
+import ../../src/overview { TankSummary }
+import ../../src/progress { LastWeight, ObjectSummary, Progress }
+import ../../src/weighings { OnScale }
+import ./layout { Shell }
+import ./object_parts { WeightStatus, grams_text }
+
+view WeighScreen(edit tank: Text = "", edit only_unsteady: Bool = false) at "/weigh" in Shell {
+  live tanks = await Server.overview.tanks()
+  live in_use = @tanks.filter(it => not it.objects.is_empty())
+
+  <title>"Weigh"</title>
+  <header>
+    <hgroup><h1>"Weigh"</h1><p>"Type each weight in grams, and press Enter."</p></hgroup>
+    <label>
+      <input type="checkbox" role="switch" checked={edit @only_unsteady}/>
+      "Hide steady objects"
+    </label>
+    <select aria-label="Tank" class="fitted" value={edit @tank}>
+      <option value="">"All tanks"</option>
+      for choice in @in_use { <option value={choice.id}>{choice.name}</option> }
+    </select>
+  </header>
+  if @in_use.is_empty() {
+    <p class="empty">"There's nothing in the tanks to weigh."</p>
+  }
+  for shown in @in_use if @tank.is_empty() or shown.id == @tank {
+    <TankSheet tank={shown} only_unsteady={@only_unsteady}/>
+  }
+}
+
+view TankSheet(tank: TankSummary, only_unsteady: Bool) {
+  live done = tank.objects.count(object => object.progress?.is_weighed_today == true)
+
+  <article class="card stack">
+    <hgroup>
+      <h2>"{tank.name}, {tank.strength}%"</h2>
+      <p>"{@done} of {tank.objects.size} weighed today"</p>
+    </hgroup>
+    <ul class="list weigh-sheet">
+      for object in tank.objects {
+        progress = object.progress else continue
+
+        // One that has just become steady stays, so that the rows don't move under the technician.
+        if not only_unsteady or not progress.is_steady or progress.is_weighed_today {
+          <WeighRow object={object} progress={progress}/>
+        }
+      }
+    </ul>
+  </article>
+}
+
+view WeighRow(object: ObjectSummary, progress: Progress) {
+  live decision = calls.deciding_on(OnScale { object_id: object.id, strength: progress.strength })
+
+  action log(grams: Grams) {
+    skip if running
+
+    if object.last_weight is some(last) and is_surprising(last, grams) {
+      if not await confirm_weight(object.number, last, grams) { return }
+    }
+
+    await Server.weighings.log(@decision.seen, grams)
+  }
+
+  <li tabindex="-1">
+    <div class="titled">{object.name}<small>{object.number}</small></div>
+    <div class="titled last-weight">
+      if object.last_weight is some(last) {
+        <span class="number">{grams_text(last.grams)}</span>
+        <small>"{locale.date(last.day, :month_and_day)}, at {last.strength}%"</small>
+      }
+    </div>
+    <WeightStatus progress={progress}/>
+    if progress.is_weighed_today {
+      <span class="badge success">"Weighed today"</span>
+    } else {
+      <form class="row" on.submit={log(form)}>
+        <span class="input">
+          <input
+            name="grams"
+            aria-label="Weight of {object.number}"
+            inputmode="decimal"
+            autocomplete="off"
+            required
+          />
+          "g"
+        </span>
+        <button aria-label="Log {object.number}">"Log"</button>
+      </form>
+    }
+  </li>
+}
+
+// A change of more than a tenth is likelier to be a slip of the finger than a real one.
+fn is_surprising(last: LastWeight, grams: Grams) -> Bool {
+  (grams.units - last.grams.units).abs() * 10 > last.grams.units
+}
+
+fn confirm_weight(number: Str, last: LastWeight, grams: Grams) -> Bool {
+  await dialog.confirm(
+    "Is {grams_text(grams)} right?",
+    detail: "{number} was {grams_text(last.grams)} when it was last weighed.",
+    accept: "Log it",
+    decline: "Go back",
+  )
+}
