@@ -37,6 +37,10 @@ pub fn objects_in(db: State, _user: User, tank_id: Str) -> List<(Text, Object)> 
   db.objects.all_with_key(it => it.tank, tank_id).to_list()
 }
 
+pub fn object_ids_in(db: State, _user: User, tank_id: Str) -> List<Text> {
+  db.objects.all_with_key(it => it.tank, tank_id).keys()
+}
+
 pub fn object_numbered(db: State, _user: User, number: Str) -> (Text, Object)? {
   db.objects.find(it => it.number, spelling.key_of(number))
 }

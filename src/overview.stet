@@ -4,6 +4,7 @@ import extra/text_order
 import server/backend { Now, User }
 import ../share/lab_time
 import ./access
+import ./advancing { Advance }
 import ./model/ladder { Strength }
 import ./model/object { Object }
 import ./model/tank { Tank }
@@ -16,6 +17,7 @@ pub data TankSummary {
   ladder: List<Strength>,
   strength: Strength,
   since: time.Date,
+  advance: Advance?,  // none at its last strength
   objects: List<ObjectSummary>,
 }
 
@@ -36,6 +38,7 @@ fn summarize(db: State, user: User, id: Str, tank: Tank, now: Moment) -> TankSum
     ladder: tank.ladder,
     strength: tank.strength,
     since: lab_time.date(tank.since),
+    advance: advancing.next_advance(id, tank),
     objects: by_number(db, user, access.objects_in(db, user, id), now),
   }
 }

@@ -1,7 +1,23 @@
 // The tests that `State.rules` makes of each row that a change touches. A row is none before it's
 // added, and after it's removed. No mutation calls these, so they're a second opinion.
 import ./model/object { Object }
+import ./model/tank { Tank }
 import ./model/weights { Weighing }
+
+// Whether a tank may change strength like this while the object is in it. A tank that's being added
+// has no objects yet.
+pub fn may_follow(object: Object, before: Tank?, after: Tank?, now: Moment) -> Bool {
+  was = before else return true
+  tank = after else return false
+  was.next_strength() == tank.strength and object.is_ready(now)
+}
+
+pub fn keeps_credit(before: Object?, after: Object?, now: Moment) -> Bool {
+  (some(was), some(object)) = (before, after) else return true
+  every strength in 1..=100 {
+    object.soaking.credit(strength, now) == was.soaking.credit(strength, now)
+  }
+}
 
 pub fn only_weighings_differ(before: Object?, after: Object?) -> Bool {
   (some(was), some(now)) = (before, after) else return false

@@ -1,10 +1,11 @@
 // What the scenes share. Each starts on 2027-03-01, just after 18:00 in Japan.
-import calls { Seen }
+import calls { ExportCall, Seen }
 import time
-import server/scenarios { TestClient }
+import server/scenarios { TestClient, wait }
+import ./advancing
 import ./model/weights { Grams }
 import ./objects { Entry, StepEntry }
-import ./overview
+import ./overview { TankSummary }
 import ./people { invited }
 import ./progress { ObjectSummary }
 import ./tanks { Setup }
@@ -38,3 +39,22 @@ pub fn summary(client: TestClient, id: Str) -> ObjectSummary {
 pub fn weigh(client: TestClient, object_id: Str, grams: Grams, strength: Int = 20) {
   client.send(Server.weighings.log(Seen.of(OnScale { object_id, strength }), grams))
 }
+
+// Weighs each object on two days running, so this takes 24 hours.
+pub fn make_steady(client: TestClient, ids: [Text], strength: Int = 20) {
+  for id in ids { weigh(client, id, 1000, strength) }
+  wait(24h)
+  for id in ids { weigh(client, id, 1001, strength) }
+}
+
+pub fn tank_summary(client: TestClient, id: Str) -> TankSummary {
+  client.send(Server.overview.tanks()).first_where(it => it.id == id) else panic("not listed")
+}
+
+// The call that this tank's Advance button would make if it were pressed now.
+pub fn advance_call(client: TestClient, tank_id: Str) -> ExportCall<()> {
+  offered = tank_summary(client, tank_id).advance else panic("it's at its last strength")
+  Server.advancing.advance(Seen.of(offered))
+}
+
+pub fn advance_tank(client: TestClient, tank_id: Str) { client.send(advance_call(client, tank_id)) }

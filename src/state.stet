@@ -67,6 +67,24 @@ pub State is saved_state.Stored {
     kept_tanks = tx.keeps_rule("only a conservator can change a tank", may_change_tanks)
     proved require kept_tanks
 
+    advances_are_earned = tanks.all_changes(before.tanks, (id, old_tank, new_tank) => {
+      old_tank?.strength == new_tank?.strength
+        or before.contents(id).all(object => rules.may_follow(object, old_tank, new_tank, tx.now))
+    })
+
+    kept_advances = tx.keeps_rule(
+      "a tank advances one step, when every object in it is ready",
+      advances_are_earned,
+    )
+    proved require kept_advances
+
+    credit_is_exact = objects.all_changes(before.objects, (_, old_object, new_object) => {
+      rules.keeps_credit(old_object, new_object, tx.now)
+    })
+
+    kept_credit = tx.keeps_rule("an object keeps its exact credited days", credit_is_exact)
+    proved require kept_credit
+
     may_change_objects = objects.all_changes(before.objects, (_, old_object, new_object) => {
       is_conservator or rules.only_weighings_differ(old_object, new_object)
     })

@@ -67,9 +67,7 @@ test "an object is counted at its tank's strength" {
   rule = "an object is counted at its tank's strength"
   wrong = each(Bath { tank_id: "b", strength: 40 }, Bath { tank_id: "gone", strength: 20 })
   expect object_refusal(:conservator, "ready", object => object.soaking.move_to(wrong, now)) == rule
-  expect refusal(:conservator, lab => {
-    _ = lab.tanks.update("a", tank => { tank.strength = 40 })
-  }) == rule
+  expect refusal(:conservator, lab => set_strength(edit lab, "a", 40)) == rule
 }
 
 fn strike(edit object: Object, position: Int, author_id: Str = "me") {
@@ -96,4 +94,27 @@ test "a weighing is its author's, and isn't postdated" {
     weigh(edit object, 10, 1006)
     object.weighings[2].author_id = "other"
   }) == rule
+}
+
+fn set_strength(edit lab: State, id: Str, strength: Int) {
+  _ = lab.tanks.update(id, tank => { tank.strength = strength })
+}
+
+fn force_advance(edit lab: State, tank_id: Str, object_id: Str, strength: Int) {
+  set_strength(edit lab, tank_id, strength)
+  _ = lab.objects.update(object_id, it => it.soaking.move_to(Bath { tank_id, strength }, now))
+}
+
+test "a tank advances one step, when every object in it is ready" {
+  rule = "a tank advances one step, when every object in it is ready"
+  expect refusal(:conservator, lab => force_advance(edit lab, "a", "ready", 40)) == ""
+  expect refusal(:conservator, lab => force_advance(edit lab, "a", "ready", 60)) == rule
+  expect refusal(:conservator, lab => force_advance(edit lab, "b", "unweighed", 40)) == rule
+}
+
+test "an object keeps its exact credited days" {
+  other_tank = Bath { tank_id: "b", strength: 20 }
+  expect object_refusal(:conservator, "ready", it => it.soaking.move_to(other_tank, now)) == ""
+  expect object_refusal(:conservator, "ready", it => { it.soaking.since += each(-1ms, 1ms) })
+    == "an object keeps its exact credited days"
 }

@@ -1,0 +1,80 @@
+// Taking a tank to its next strength.
+import calls { Seen }
+import server/backend { Tx, User }
+import ./access
+import ./model/holdups
+import ./model/ladder { Strength }
+import ./model/soaking { Bath }
+import ./model/tank { Tank }
+import ./state { State }
+
+// The step that a conservator agrees to. `since` tells this bath from a later one of the same
+// strength.
+pub data Advance { tank_id: Text, strength: Int, since: Moment, next: Strength }
+
+pub fn next_advance(tank_id: Str, tank: Tank) -> Advance? {
+  Advance { tank_id, strength: tank.strength, since: tank.since, next: try tank.next_strength() }
+}
+
+export mutation advance(user: User, edit db: State, edit tx: Tx, seen: Seen<Advance>) {
+  access.check_conservator(tx, "advance a tank")
+  make_advance(edit db, user, seen.value, tx.now)
+}
+
+fn make_advance(edit db: State, user: User, asked: Advance, now: Moment) {
+  var tank = access.tank(db, user, asked.tank_id)
+  check_still_offered(asked, tank)
+  check_all_ready(db, user, asked, now)
+
+  bath = Bath { tank_id: asked.tank_id, strength: asked.next }
+  for id in access.object_ids_in(db, user, asked.tank_id) {
+    var object = access.object(db, user, id)
+    object.soaking.move_to(bath, now)
+    db.objects.put(id, object)
+  }
+
+  tank.strength = asked.next
+  tank.since = now
+  db.tanks.put(asked.tank_id, tank)
+}
+
+fn check_still_offered(asked: Advance, tank: Tank) {
+  if tank.strength == asked.next {
+    fail calls.invalid(
+      "{tank.name} has already been advanced to {tank.strength}%, so it wasn't advanced again."
+    )
+  }
+
+  if next_advance(asked.tank_id, tank) != asked {
+    fail calls.invalid("{tank.name} has changed since you looked, so it wasn't advanced.")
+  }
+}
+
+fn check_all_ready(db: State, user: User, asked: Advance, now: Moment) {
+  for id in access.object_ids_in(db, user, asked.tank_id) {
+    object = access.object(db, user, id)
+    if not object.may_go_up_to(asked.next, now) {
+      reasons = holdups.describe(holdups.until_stronger(object, asked.next, now))
+      fail calls.invalid("This tank can't advance yet: {object.label.number} {reasons}.")
+    }
+  }
+}
+
+// Nothing calls this. It proves that if two conservators agree to the same step, the second is
+// refused, and the tank is one strength above where they both saw it.
+pub fn advances_once(
+  edit db: State,
+  users: (User, User),
+  asked: Advance,
+  times: (Moment, Moment),
+) -> Bool fails nothing {
+  claim result
+
+  before = db.tanks.get(asked.tank_id) else return true
+  make_advance(edit db, users.0, asked, times.0) catch _ { return true }
+  make_advance(edit db, users.1, asked, times.1) catch _ {
+    return db.tanks.get(asked.tank_id)?.strength == before.next_strength()
+  }
+
+  false
+}
