@@ -4,6 +4,7 @@ import server/backend { Tx, User }
 import ./access
 import ./model/holdups
 import ./model/ladder { Strength }
+import ./model/object { Object }
 import ./model/soaking { Bath }
 import ./model/tank { Tank }
 import ./state { State }
@@ -24,7 +25,7 @@ export mutation advance(user: User, edit db: State, edit tx: Tx, seen: Seen<Adva
 fn make_advance(edit db: State, user: User, asked: Advance, now: Moment) {
   var tank = access.tank(db, user, asked.tank_id)
   check_still_offered(asked, tank)
-  check_all_ready(db, user, asked, now)
+  check_all_ready(db.contents(asked.tank_id), asked.next, now)
 
   bath = Bath { tank_id: asked.tank_id, strength: asked.next }
   for id in access.object_ids_in(db, user, asked.tank_id) {
@@ -50,14 +51,15 @@ fn check_still_offered(asked: Advance, tank: Tank) {
   }
 }
 
-fn check_all_ready(db: State, user: User, asked: Advance, now: Moment) {
-  for id in access.object_ids_in(db, user, asked.tank_id) {
-    object = access.object(db, user, id)
-    if not object.may_go_up_to(asked.next, now) {
-      reasons = holdups.describe(holdups.until_stronger(object, asked.next, now))
-      fail calls.invalid("This tank can't advance yet: {object.label.number} {reasons}.")
-    }
+fn check_all_ready(objects: [Object], next: Strength, now: Moment) {
+  require every object in objects { object.soaking.bath is not none }
+  claim if succeeds {
+    every object in objects { object.is_ready(now) }
   }
+
+  behind = objects.first_where(object => not object.may_go_up_to(next, now)) else return
+  reasons = holdups.describe(holdups.until_stronger(behind, next, now))
+  fail calls.invalid("This tank can't advance yet: {behind.label.number} {reasons}.")
 }
 
 // Nothing calls this. It proves that if two conservators agree to the same step, the second is

@@ -34,6 +34,8 @@ pub State is store.Tables
 
 // The objects that are in a tank.
 pub fn State.contents(self, tank_id: Str) -> List<Object> {
+  claim every object in result { object.tank_id() == tank_id }
+
   @objects.all_with_key(it => it.tank, tank_id).values()
 }
 

@@ -32,7 +32,8 @@ pub fn Soaking.stays(self, now: Moment) -> List<Stay> {
 
 // How long the object has spent at this strength, in all tanks together.
 pub fn Soaking.credit(self, strength: Int, now: Moment) -> Duration {
-  @stays(now).sum(stay => stay.time_at(strength))
+  present = @present_stay(now)?.time_at(strength) else 0s
+  @past.sum(stay => stay.time_at(strength)) + present
 }
 
 // Puts the object in another bath, or in none.
