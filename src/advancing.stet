@@ -53,9 +53,8 @@ fn check_still_offered(asked: Advance, tank: Tank) {
 
 fn check_all_ready(objects: [Object], next: Strength, now: Moment) {
   require every object in objects { object.soaking.bath is not none }
-  claim if succeeds {
-    every object in objects { object.is_ready(now) }
-  }
+  claim succeeds
+    == every object in objects { object.is_ready(now) and object.next_strength() == next }
 
   behind = objects.first_where(object => not object.may_go_up_to(next, now)) else return
   reasons = holdups.describe(holdups.until_stronger(behind, next, now))

@@ -19,6 +19,13 @@ pub fn keeps_credit(before: Object?, after: Object?, now: Moment) -> Bool {
   }
 }
 
+pub fn goes_on_when_ready(before: Object?, after: Object?, now: Moment) -> Bool {
+  (some(was), some(object)) = (before, after) else return true
+  if object.is_finished and not was.is_finished and not was.may_finish(now) { return false }
+  bath = object.soaking.bath else return true
+  bath.strength <= was.soaking.strongest() or was.may_go_up_to(bath.strength, now)
+}
+
 pub fn only_weighings_differ(before: Object?, after: Object?) -> Bool {
   (some(was), some(now)) = (before, after) else return false
   Object { label, plan, soaking, is_finished, weighings: _ } = now

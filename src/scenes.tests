@@ -4,6 +4,7 @@ import time
 import server/scenarios { TestClient, wait }
 import ./advancing
 import ./model/weights { Grams }
+import ./moves
 import ./objects { Entry, StepEntry }
 import ./overview { TankSummary }
 import ./people { invited }
@@ -58,3 +59,12 @@ pub fn advance_call(client: TestClient, tank_id: Str) -> ExportCall<()> {
 }
 
 pub fn advance_tank(client: TestClient, tank_id: Str) { client.send(advance_call(client, tank_id)) }
+
+pub fn move_call(client: TestClient, id: Str, tank_id: Str) -> ExportCall<()> {
+  offered = client.send(Server.moves.destinations(id)).first_where(it => it.tank_id == tank_id)
+  Server.moves.move(Seen.of(offered?.move else panic("that tank isn't offered")))
+}
+
+pub fn move_object(client: TestClient, id: Str, tank_id: Str) {
+  client.send(move_call(client, id, tank_id))
+}

@@ -87,6 +87,14 @@ pub State is saved_state.Stored {
     kept_credit = tx.keeps_rule("an object keeps its exact credited days", credit_is_exact)
     proved require kept_credit
 
+    steps_are_earned = objects.all_changes(before.objects, (_, old_object, new_object) => {
+      rules.goes_on_when_ready(old_object, new_object, tx.now)
+    })
+
+    kept_steps =
+      tx.keeps_rule("an object goes up or finishes only when it's ready", steps_are_earned)
+    proved require kept_steps
+
     may_change_objects = objects.all_changes(before.objects, (_, old_object, new_object) => {
       is_conservator or rules.only_weighings_differ(old_object, new_object)
     })

@@ -118,3 +118,16 @@ test "an object keeps its exact credited days" {
   expect object_refusal(:conservator, "ready", it => { it.soaking.since += each(-1ms, 1ms) })
     == "an object keeps its exact credited days"
 }
+
+fn move_to_stronger_tank(edit lab: State, id: Str, strength: Int) {
+  lab.tanks.insert("c", Tank { name: "C", ladder: [strength], strength, since: start })
+  _ = lab.objects.update(id, it => it.soaking.move_to(Bath { tank_id: "c", strength }, now))
+}
+
+test "an object goes up or finishes only when it's ready" {
+  rule = "an object goes up or finishes only when it's ready"
+  expect refusal(:conservator, lab => move_to_stronger_tank(edit lab, "ready", 40)) == ""
+  expect refusal(:conservator, lab => move_to_stronger_tank(edit lab, "ready", 60)) == rule
+  expect refusal(:conservator, lab => move_to_stronger_tank(edit lab, "unweighed", 40)) == rule
+  expect object_refusal(:conservator, "ready", it => { it.is_finished = true }) == rule
+}

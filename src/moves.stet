@@ -1,0 +1,101 @@
+// Moving an object between tanks, lifting it out, and finishing its treatment.
+import calls { Seen }
+import extra/text_order
+import server/backend { Now, Tx, User }
+import ./access
+import ./model/holdups
+import ./model/object { Object }
+import ./model/soaking { Bath }
+import ./state { State }
+
+// Where an object was when a conservator decided what to do with it.
+pub data Whereabouts { object_id: Text, bath: Bath?, is_finished: Bool }
+
+pub fn whereabouts(object_id: Str, object: Object) -> Whereabouts {
+  Whereabouts { object_id, bath: object.soaking.bath, is_finished: object.is_finished }
+}
+
+pub data Move { from: Whereabouts, to: Bath }
+
+pub data Destination { key tank_id: Text, name: Text, move: Move, refusal: Text? }
+
+// Every other tank, with the reason if the object can't go there.
+export query destinations(user: User, db: State, now: Now, id: Text) -> List<Destination> {
+  object = access.object(db, user, id)
+  var found = List<Destination>()
+  for (tank_id, tank) in access.tanks(db, user) {
+    if object.tank_id() == tank_id { continue }
+    found.push(Destination {
+      tank_id,
+      name: tank.name,
+      move: Move { from: whereabouts(id, object), to: Bath { tank_id, strength: tank.strength } },
+      refusal: refusal(object, tank.strength, now),
+    })
+  }
+
+  text_order.sort_by(edit found, destination => destination.name)
+  found
+}
+
+// An object may always go back to a strength that it has been at, which is how a wrong move is
+// undone. To go any higher it has to be ready, or a move would get round the rule for tanks.
+fn refusal(object: Object, strength: Int, now: Moment) -> Text? {
+  number = object.label.number
+  if not object.plan.has(strength) { return "{number} has no days planned at {strength}%." }
+  if strength <= object.soaking.strongest() or object.may_go_up_to(strength, now) { return none }
+  reasons = holdups.describe(holdups.until_stronger(object, strength, now))
+  "{number} can't go up to {strength}% yet: it {reasons}."
+}
+
+// This also takes a finished object back into treatment.
+export mutation move(user: User, edit db: State, edit tx: Tx, seen: Seen<Move>) {
+  access.check_conservator(tx, "move an object")
+  (id, to) = (seen.value.from.object_id, seen.value.to)
+  var object = access.object(db, user, id)
+  tank = access.tank(db, user, to.tank_id)
+  bath = Bath { tank_id: to.tank_id, strength: tank.strength }
+  seen.check_unchanged(Move { from: whereabouts(id, object), to: bath })
+  if object.tank_id() == to.tank_id { fail calls.invalid("It's already in {tank.name}.") }
+  if refusal(object, tank.strength, tx.now) is some(reason) { fail calls.invalid(reason) }
+
+  object.is_finished = false
+  object.soaking.move_to(bath, tx.now)
+  db.objects.put(id, object)
+}
+
+// Its days stop until it goes back in, as for an examination.
+export mutation lift_out(user: User, edit db: State, edit tx: Tx, seen: Seen<Whereabouts>) {
+  access.check_conservator(tx, "lift an object out")
+  id = seen.value.object_id
+  var object = access.object(db, user, id)
+  seen.check_unchanged(whereabouts(id, object))
+  if object.tank_id() is none { fail calls.invalid("It isn't in a tank.") }
+
+  object.soaking.move_to(none, tx.now)
+  db.objects.put(id, object)
+}
+
+export mutation finish(user: User, edit db: State, edit tx: Tx, seen: Seen<Whereabouts>) {
+  access.check_conservator(tx, "finish a treatment")
+  id = seen.value.object_id
+  var object = access.object(db, user, id)
+  seen.check_unchanged(whereabouts(id, object))
+  if object.is_finished {
+    fail calls.invalid("Its treatment has already been finished.")
+  }
+
+  if not object.may_finish(tx.now) { fail calls.invalid(why_unfinished(object, tx.now)) }
+
+  object.soaking.move_to(none, tx.now)
+  object.is_finished = true
+  db.objects.put(id, object)
+}
+
+fn why_unfinished(object: Object, now: Moment) -> Text {
+  reasons = match object.next_strength() {
+    some(next) => "still has to go through {next}%"
+    none => holdups.describe(holdups.until_ready(object, now))
+  }
+
+  "{object.label.number} can't be finished yet: it {reasons}."
+}
