@@ -7,7 +7,7 @@ import ./model/spelling
 import ./model/tank { Tank }
 import ./model/weights { Weighing }
 import ./roles { Role }
-import ./state { State }
+import ./state { JournalEntry, State }
 
 pub fn is_conservator(rank: Int) -> Bool { rank >= Role.conservator.rank() }
 
@@ -43,4 +43,9 @@ pub fn object_ids_in(db: State, _user: User, tank_id: Str) -> List<Text> {
 
 pub fn object_numbered(db: State, _user: User, number: Str) -> (Text, Object)? {
   db.objects.find(it => it.number, spelling.key_of(number))
+}
+
+// Returns the oldest entries first.
+pub fn journal_about(db: State, _user: User, id: Str) -> List<(Text, JournalEntry)> {
+  db.journal.all_with_key(it => it.subject, id).to_list()
 }

@@ -2,6 +2,7 @@
 import calls { Seen }
 import server/backend { Tx, User }
 import ./access
+import ./journal
 import ./model/holdups
 import ./model/ladder { Strength }
 import ./model/object { Object }
@@ -19,7 +20,12 @@ pub fn next_advance(tank_id: Str, tank: Tank) -> Advance? {
 
 export mutation advance(user: User, edit db: State, edit tx: Tx, seen: Seen<Advance>) {
   access.check_conservator(tx, "advance a tank")
+  Advance { tank_id, strength, next, .. } = seen.value
   make_advance(edit db, user, seen.value, tx.now)
+
+  subjects = access.object_ids_in(db, user, tank_id) + [tank_id]
+  name = access.tank(db, user, tank_id).name
+  journal.write(edit db, edit tx, subjects, "Advanced {name} from {strength}% to {next}%")
 }
 
 fn make_advance(edit db: State, user: User, asked: Advance, now: Moment) {

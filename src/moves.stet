@@ -3,6 +3,7 @@ import calls { Seen }
 import extra/text_order
 import server/backend { Now, Tx, User }
 import ./access
+import ./journal
 import ./model/holdups
 import ./model/object { Object }
 import ./model/soaking { Bath }
@@ -58,6 +59,8 @@ export mutation move(user: User, edit db: State, edit tx: Tx, seen: Seen<Move>) 
   if object.tank_id() == to.tank_id { fail calls.invalid("It's already in {tank.name}.") }
   if refusal(object, tank.strength, tx.now) is some(reason) { fail calls.invalid(reason) }
 
+  text: Text = "Moved {object.label.number} to {tank.name} at {tank.strength}%"
+  journal.write(edit db, edit tx, journal.subjects_of(id, object) + [to.tank_id], text)
   object.is_finished = false
   object.soaking.move_to(bath, tx.now)
   db.objects.put(id, object)
@@ -71,6 +74,7 @@ export mutation lift_out(user: User, edit db: State, edit tx: Tx, seen: Seen<Whe
   seen.check_unchanged(whereabouts(id, object))
   if object.tank_id() is none { fail calls.invalid("It isn't in a tank.") }
 
+  journal.write_about(edit db, edit tx, id, object, "Lifted {object.label.number} out of its bath")
   object.soaking.move_to(none, tx.now)
   db.objects.put(id, object)
 }
@@ -86,6 +90,7 @@ export mutation finish(user: User, edit db: State, edit tx: Tx, seen: Seen<Where
 
   if not object.may_finish(tx.now) { fail calls.invalid(why_unfinished(object, tx.now)) }
 
+  journal.write_about(edit db, edit tx, id, object, "Finished {object.label.number}'s treatment")
   object.soaking.move_to(none, tx.now)
   object.is_finished = true
   db.objects.put(id, object)

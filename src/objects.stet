@@ -5,6 +5,7 @@ import unicode
 import server/backend { Tx, User }
 import ../share/lab_time
 import ./access
+import ./journal
 import ./model/ladder { Strength }
 import ./model/object { Days, Label, Object, ObjectNumber, Plan, Step }
 import ./model/soaking { Bath, Soaking }
@@ -60,7 +61,10 @@ export mutation register(
     fail calls.invalid("Choose the tank that it has been in since then.", field: "tank_id")
   }
 
-  db.objects.insert(id, Object { label, plan, soaking })
+  backdating = if since is some(day) { ", soaking since {day}" } else { "" }
+  object = Object { label, plan, soaking }
+  journal.write_about(edit db, edit tx, id, object, "Registered {label.number}{backdating}")
+  db.objects.insert(id, object)
   id
 }
 

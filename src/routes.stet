@@ -4,6 +4,7 @@ import server/http
 import ./account
 import ./account_mail
 import ./advancing
+import ./journal
 import ./moves
 import ./objects
 import ./overview
@@ -24,6 +25,7 @@ pub fn config() -> http.Config {
 pub fn add(edit router: backend.Router) {
   account.add_routes(edit router)
   advancing.add_routes(edit router)
+  journal.add_routes(edit router)
   moves.add_routes(edit router)
   objects.add_routes(edit router)
   overview.add_routes(edit router)

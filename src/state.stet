@@ -22,12 +22,23 @@ pub ObjectIndexes is store.Indexes<Text, Object> {
   }
 }
 
+pub data JournalEntry { at: Moment, author_id: Text, subjects: List<Text>, text: Text }
+
+pub data JournalIndexes { subject: store.Index<Text> }
+
+pub JournalIndexes is store.Indexes<Text, JournalEntry> {
+  fn add_keys(edit self, _id: Text, entry: JournalEntry) {
+    for subject in entry.subjects { @subject.add(subject) }
+  }
+}
+
 // Everyone in the lab may see all of these rows.
 pub type State {
   // By user id. Show these to others, and not email addresses.
   pub names: store.Table<Text, UserName> = store.Table(),
   pub tanks: store.Table<Text, Tank> = store.Table(),                                     // by id
   pub objects: store.Table<Text, Object, store.InMemory, ObjectIndexes> = store.Table(),  // by id
+  pub journal: store.Table<Text, JournalEntry, store.InMemory, JournalIndexes> = store.Table(),
 }
 
 pub State is store.Tables
@@ -59,7 +70,7 @@ pub State is saved_state.Stored {
   // This runs after every change, whichever mutation made it. If a rule is broken, nothing is
   // saved.
   fn rules(before: State, after: State, edit tx: saved_state.Tx) {
-    State { names, tanks, objects } = after
+    State { names, tanks, objects, journal } = after
     is_conservator = tx.role >= Role.conservator.rank()
 
     only_own_name = names.all_changes(before.names, (member_id, _, _) => member_id == tx.user_id)
@@ -116,6 +127,10 @@ pub State is saved_state.Stored {
     kept_honest =
       tx.keeps_rule("a weighing is its author's, and isn't postdated", weighings_are_honest)
     proved require kept_honest
+
+    journal_stands = journal.all_old_rows(before.journal, _ => false)
+    kept_journal = tx.keeps_rule("the journal is never changed", journal_stands)
+    proved require kept_journal
   }
 
   fn invariants(before: State, after: State, edit checks: saved_state.Checks) {

@@ -21,7 +21,12 @@ fn sample_lab() -> State {
   ready.weighings[0].author_id = "other"
   lab.objects.insert("ready", ready)
   lab.objects.insert("unweighed", unweighed)
+  lab.journal.insert("1", line("Added A"))
   lab
+}
+
+fn line(text: Str) -> JournalEntry {
+  JournalEntry { at: start, author_id: "me", subjects: ["a"], text }
 }
 
 // Returns the name of the rule that refuses this edit of the sample lab, or "" if none does.
@@ -130,4 +135,11 @@ test "an object goes up or finishes only when it's ready" {
   expect refusal(:conservator, lab => move_to_stronger_tank(edit lab, "ready", 60)) == rule
   expect refusal(:conservator, lab => move_to_stronger_tank(edit lab, "unweighed", 40)) == rule
   expect object_refusal(:conservator, "ready", it => { it.is_finished = true }) == rule
+}
+
+test "the journal is never changed" {
+  rule = "the journal is never changed"
+  expect refusal(:technician, lab => lab.journal.put("2", line("Something new"))) == ""
+  expect refusal(:admin, lab => lab.journal.put("1", line("Something else"))) == rule
+  expect refusal(:admin, lab => lab.journal.remove("1")) == rule
 }

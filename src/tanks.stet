@@ -5,6 +5,7 @@ import unicode
 import server/backend { Tx, User }
 import ../share/lab_time
 import ./access
+import ./journal
 import ./model/ladder { Ladder, Strength }
 import ./model/spelling
 import ./model/tank { Tank, TankName }
@@ -36,6 +37,7 @@ export mutation add(
     fail calls.invalid("That day hasn't come yet.", field: "since")
   }
 
+  journal.write(edit db, edit tx, [id], "Added {name} at {first}%")
   db.tanks.insert(id, Tank { name, ladder: steps, strength: first, since: start })
   id
 }

@@ -4,6 +4,7 @@ import time
 import server/backend { Tx, User }
 import ../share/lab_time
 import ./access
+import ./journal
 import ./model/object { Object }
 import ./model/weights { Grams, Reason, Strike, Weighing }
 import ./state { State }
@@ -88,6 +89,8 @@ export mutation strike_out(
   }
 
   if weighing.strike is not none { fail calls.invalid("That has already been struck out.") }
+  text: Text = "Struck out {object.label.number}'s weight of {weighing.grams} g: {reason}"
+  journal.write(edit db, edit tx, [id], text)
   object.weighings[position].strike = Strike { reason, author_id: tx.user_id }
   db.objects.put(id, object)
 }
