@@ -10,6 +10,7 @@ import ./objects
 import ./overview
 import ./people
 import ./reset
+import ./sample
 import ./state { database }
 import ./tanks
 import ./weighings
@@ -31,6 +32,7 @@ pub fn add(edit router: backend.Router) {
   overview.add_routes(edit router)
   people.add_routes(edit router)
   reset.add_routes(edit router)
+  sample.add_routes(edit router)
   tanks.add_routes(edit router)
   weighings.add_routes(edit router)
   backend.add_sign_out(edit router, database)

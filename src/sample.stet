@@ -1,0 +1,171 @@
+// A made-up lab, some months into its work, for trying the app out.
+import calls
+import server/backend { Tx, User }
+import ./access
+import ./journal
+import ./model/ladder { Ladder }
+import ./model/object { Label, Object, Plan, Step }
+import ./model/soaking { Bath, Soaking }
+import ./model/tank { Tank }
+import ./model/weights { Hundredths, Weighing }
+import ./rules
+import ./state { State }
+
+// `stages` has the days that the tank has spent at each of its strengths so far.
+data SampleTank { name: Text, ladder: Ladder, stages: List<Int>, finds: List<Find> }
+
+// It needs the same `days` at every strength. One that's `slow` is still gaining weight.
+data Find { name: Text, wood: Text, site: Text, grams: Int, days: Int, is_slow: Bool }
+
+fn find(name: Str, wood: Str, site: Str, grams: Int, days: Int, is_slow: Bool = false) -> Find {
+  Find { name, wood, site, grams, days, is_slow }
+}
+
+fn sample_tanks() -> List<SampleTank> {
+  usual: Ladder = [20, 40, 60, 80, 100]
+  [
+    SampleTank {
+      name: "Tank 1",
+      ladder: usual,
+      stages: [49, 47],
+      finds: [
+        find("Hoe blade", "Evergreen oak", "Kawabe paddy", 1_240, 45),
+        find("Field clog", "Cedar", "Kawabe paddy", 860, 30),
+        find("Rice pestle", "Camellia", "Kawabe paddy", 3_150, 45),
+        find("Ladle", "Mulberry", "Higashino well", 310, 30),
+      ],
+    },
+    SampleTank {
+      name: "Tank 2",
+      ladder: usual,
+      stages: [63, 62, 38],
+      finds: [
+        find("Well frame plank", "Hinoki cypress", "Higashino well", 14_800, 60),
+        find("Mortar", "Camphor", "Kawabe paddy", 22_400, 35, is_slow: true),
+        find("Bentwood box", "Hinoki cypress", "Higashino well", 540, 30),
+        find("Loom beam", "Yew", "Shiohama shore", 1_980, 35),
+        find("Paddle", "Chinquapin", "Shiohama shore", 2_620, 30),
+      ],
+    },
+    SampleTank {
+      name: "Tank 3",
+      ladder: usual,
+      stages: [30, 5],
+      finds: [
+        find("Ritual doll", "Hinoki cypress", "Higashino well", 46, 14),
+        find("Comb", "Boxwood", "Higashino well", 28, 21),
+        find("Spindle whorl", "Zelkova", "Shiohama shore", 72, 28),
+      ],
+    },
+    SampleTank {
+      name: "Tank 4",
+      ladder: usual,
+      stages: [42, 42, 44, 42, 33],
+      finds: [
+        find("Footed tray", "Zelkova", "Kawabe paddy", 1_730, 30),
+        find("Bird figure", "Umbrella pine", "Kawabe paddy", 920, 40),
+      ],
+    },
+    SampleTank {
+      name: "Long trough",
+      ladder: [10, 20, 40, 60, 80],
+      stages: [124, 71],
+      finds: [
+        find("Dugout canoe", "Camphor", "Shiohama shore", 186_000, 120, is_slow: true),
+        find("Granary ladder", "Chestnut", "Kawabe paddy", 19_300, 90),
+      ],
+    },
+    SampleTank { name: "Spare tank", ladder: usual, stages: [9, 6, 3], finds: [] },
+  ]
+}
+
+export mutation load(user: User, edit db: State, edit tx: Tx) {
+  access.check_conservator(tx, "load the sample lab")
+  if not (access.tanks(db, user).is_empty() and access.objects(db, user).is_empty()) {
+    fail calls.invalid("The sample can only be loaded into an empty lab.")
+  }
+
+  add_sample(edit db, tx.user_id, tx.now)
+  everything = db.tanks.all().keys() + db.objects.all().keys()
+  journal.write(edit db, edit tx, everything, "Loaded the sample lab")
+}
+
+fn add_sample(edit db: State, author_id: Str, now: Moment) {
+  claim only_adds_to(old db, db, author_id, now)
+
+  for i, sample in sample_tanks() {
+    invariant only_adds_to(old db, db, author_id, now)
+
+    tank_id: Text = "sample-tank-{i + 1}"
+    db.tanks.insert(tank_id, tank_from(sample, now))
+    for found in sample.finds {
+      invariant only_adds_to(old db, db, author_id, now)
+
+      number: Text = "W-{101 + db.objects.size()}"
+      db.objects.insert("sample-{number}", soaked(found, number, sample, tank_id, author_id, now))
+    }
+  }
+}
+
+// This is why the sample keeps the rules in `State.rules`, though it comes with a past.
+spec fn only_adds_to(before: State, after: State, author_id: Str, now: Moment) -> Bool {
+  keeps_tanks = every id: Text {
+    before.tanks.row(id) is none or identical(before.tanks.row(id), after.tanks.row(id))
+  }
+
+  keeps_tanks and every id: Text {
+    identical(before.objects.row(id), after.objects.row(id))
+      or (before.objects.row(id) is none
+        and rules.signs_new_weighings(none, after.objects.row(id), author_id, now))
+  }
+}
+
+fn tank_from(sample: SampleTank, now: Moment) -> Tank {
+  stage = sample.stages.size - 1
+  Tank {
+    name: sample.name,
+    ladder: sample.ladder,
+    strength: sample.ladder[stage],
+    since: now - 24h * sample.stages[stage],
+  }
+}
+
+// Replays an object's treatment so far, with a weighing each week.
+fn soaked(
+  found: Find,
+  number: Str,
+  sample: SampleTank,
+  tank_id: Str,
+  author_id: Str,
+  now: Moment,
+) -> Object {
+  claim every it in result.weighings { it.author_id == author_id and it.at <= now }
+
+  var start = now - 24h * sample.stages.sum(), weight = found.grams * 100
+  var soaking = Soaking { since: start }, weighings = List<Weighing>()
+  for stage, days in sample.stages {
+    strength = sample.ladder[stage]
+    soaking.move_to(Bath { tank_id, strength }, start)
+    is_slow = found.is_slow and stage == sample.stages.size - 1
+    for day in 1..days by 7 {
+      weight += weight * weekly_gain(day / 7, is_slow, found.grams) / 10_000
+      at = min(start + 24h * day, now)
+      weighings.push(Weighing { grams: Hundredths.units(weight), at, strength, author_id })
+    }
+
+    start += 24h * days
+  }
+
+  Object {
+    label: Label { number, name: found.name, wood: found.wood, site: found.site },
+    plan: Plan { steps: sample.ladder.map(strength => Step { strength, days: found.days }) },
+    soaking,
+    weighings,
+  }
+}
+
+// In hundredths of a percent. `seed` keeps the objects from all gaining alike.
+fn weekly_gain(week: Int, is_slow: Bool, seed: Int) -> Int {
+  usual = ([40, 150, 65, 30, 12].get(week) else 3) + (seed + week * 5) % 13
+  if is_slow { usual + 70 } else { usual }
+}
