@@ -6,24 +6,47 @@
 :root {
   --font-heading: "Iowan Old Style", "Hiragino Mincho ProN", "Yu Mincho", Georgia, "Liberation Serif", serif;
   --wax: light-dark(#c98a1b, #e0a63c);
+  --moss: light-dark(#5b8a4e, #86b577);
+  --wet-wood: light-dark(#fffaf0, #3a332b);
+  --waxed-wood: light-dark(#5c3d1e, #e8cfa6);
 }
 
 .me { color: inherit; text-decoration: none }
 .pair { display: grid; grid-template-columns: 1fr 1fr; gap: 1rem }
 .short-form { max-width: 30rem }
 .long-form { max-width: 48rem }
-.plan-fields { display: grid; grid-template-columns: repeat(auto-fill, minmax(7rem, 1fr)); gap: 1rem }
+.plan-fields { display: grid; grid-template-columns: repeat(auto-fill, minmax(6.5rem, 1fr)); gap: 1rem; margin-bottom: .5rem }
+legend { font-weight: 700 }
 
 /* A name, with its details under it */
 .titled { display: grid }
 .titled small { color: var(--muted-foreground); font-weight: 400 }
 
-.days { display: inline-grid; gap: .2rem; min-width: 6.5rem; text-align: start }
+.days { display: inline-grid; gap: .2rem; min-width: 6.5rem }
 .meter { display: block; height: 5px; border-radius: 3px; background: var(--border); overflow: hidden }
 .meter > span { display: block; height: 100%; background: var(--wax) }
-.complete .meter > span { background: var(--success-mark) }
+.complete .meter > span { background: var(--moss) }
 
 .tank-cards { display: grid; grid-template-columns: repeat(auto-fill, minmax(min(100%, 26rem), 1fr)); gap: 1.25rem }
+.tank-card { --gap: .9rem }
+.tank-card.ready { border-color: var(--moss) }
+.tank-card h2, .tank-card p { margin: 0 }
+.tank-card > footer { margin-top: auto }
+.tank-top { display: grid; grid-template-columns: 6.5rem minmax(0, 1fr); gap: 1.1rem; align-items: end }
+.tank-top .stack { --gap: .4rem }
+.all-ready { display: flex; gap: .5rem; align-items: center; color: var(--success) }
+.holdups { display: grid; gap: .35rem; margin: 0; padding: 0; list-style: none }
+.holdups:not(:has(li)) { display: none }
+.holdups li { margin: 0; padding-inline-start: .7rem; border-inline-start: 3px solid var(--warning-mark); overflow-wrap: anywhere }
+.holdups .done { border-color: var(--moss) }
+
+.tank-drawing { position: relative; height: 6rem; border: 3px solid var(--input); border-top: 0; border-radius: 0 0 .8rem .8rem; overflow: hidden }
+.bath { position: absolute; inset: .7rem 0 0; background: var(--wax) }
+.planks { position: absolute; inset: 1.5rem .5rem .45rem; display: flex; justify-content: center }
+.plank { flex: 0 1 .8rem; display: flex; align-items: end; margin-inline: 2%; border-radius: 3px; background: var(--wet-wood); overflow: hidden }
+.plank > span { flex: 1; background: var(--waxed-wood) }
+.plank.ready > span { background: var(--moss) }
+.planks:has(.plank:nth-child(12)) .plank { margin-inline: 0; border-radius: 0 }
 
 .ladder { display: flex; gap: 3px; margin: 0; padding: 0; list-style: none; font-size: .8rem; color: var(--muted-foreground) }
 .ladder li { flex: 1; min-width: 0; margin: 0; padding-top: .25rem; border-top: 5px solid var(--border); overflow: hidden }

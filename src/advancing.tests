@@ -1,4 +1,5 @@
 import tasks
+import test_tabs { css }
 import server/scenarios { kill, start, wait }
 import ./main { play }
 import ./scenes {
@@ -118,5 +119,40 @@ test "a weight that was taken before an advance isn't counted after it" {
     advance_tank(aiko, tank)
     expect weigh(technician(), bowl, 1000, strength: 20) fails e
       and e.message.starts_with("W-1 has just gone to 40%.")
+  })
+}
+
+// ## Through the page
+
+test "a conservator advances a tank, once, whatever the network does" with test_tabs {
+  play(() => {
+    aiko = conservator()
+    tank = add_tank(aiko, "Tank A")
+    make_steady(aiko, [add_object(aiko, tank, "W-1", days: 1)])
+    tab = aiko.open_tab("/")
+    tab.click("Advance to 40%: Tank A")
+    tab.set_network(each(:ok, :lost_reply(1), :repeat(5s)))
+    tab.click("Advance")
+    wait(45s)
+    expect tab.is_visible("At 40% since Mar 2, 2027") and tab.is_disabled("Advance to 60%: Tank A")
+    expect not tab.screen().contains("already been advanced")
+  })
+}
+
+test "of two conservators who both press Advance, the second is told what happened" with test_tabs {
+  play(() => {
+    (aiko, ken) = (conservator("Aiko"), conservator("Ken"))
+    tank = add_tank(aiko, "Tank A")
+    make_steady(aiko, [add_object(aiko, tank, "W-1", days: 1)])
+    (first, second) = (aiko.open_tab("/"), ken.open_tab("/"))
+    first.click("Advance to 40%: Tank A")
+    second.click("Advance to 40%: Tank A")
+
+    second.set_network(:late_request(2s))
+    second.click("Advance")
+    first.click("Advance")
+    wait(5s)
+    expect second.has_text(css("body"), "Tank A has already been advanced to 40%")
+    expect tank_summary(aiko, tank).strength == 40
   })
 }

@@ -28,16 +28,16 @@ pub view StatusBadge(status: Status) {
   </span>
 }
 
-pub view DaysMeter(progress: Progress) {
-  live percent = if progress.has_days {
-    100
-  } else {
-    progress.days.units * 10 / progress.days_needed
-  }
+pub fn percent_done(progress: Progress) -> Int {
+  if progress.has_days { 100 } else { progress.days.units * 10 / progress.days_needed }
+}
 
+pub view DaysMeter(progress: Progress) {
   <span class="days" class.complete={progress.has_days}>
     <span class="number">"{progress.days} of {progress.days_needed}"</span>
-    <span class="meter" aria-hidden="true"><span style.width="{@percent}%"></span></span>
+    <span class="meter" aria-hidden="true">
+      <span style.width="{percent_done(progress)}%"></span>
+    </span>
   </span>
 }
 

@@ -1,4 +1,41 @@
 // The parts that show a tank, on its card and on its own screen.
+import calls
+import icons { Icon }
+import widgets/dialog
+import widgets/toasts
+import ../../src/advancing { Advance }
+import ../../src/overview { TankSummary }
+import ../../src/progress { ObjectSummary }
+import ./object_parts { percent_done }
+
+// The objects that the tank is waiting for, with the one that needs the most days first.
+pub fn holding_up(tank: TankSummary) -> List<ObjectSummary> {
+  tank.objects.filter(object => object.holdup is not none).sorted_by(object => -tenths_left(object))
+}
+
+fn tenths_left(object: ObjectSummary) -> Int {
+  progress = object.progress else return 0
+  max(0, progress.days_needed * 10 - progress.days.units)
+}
+
+// An empty tank could advance too, but nobody needs to be told so.
+pub fn is_ready(tank: TankSummary) -> Bool {
+  tank.advance is not none and not tank.objects.is_empty() and holding_up(tank).is_empty()
+}
+
+pub view TankBadge(tank: TankSummary) {
+  live waiting = holding_up(tank).size
+
+  if tank.objects.is_empty() {
+    <span class="badge">"Empty"</span>
+  } else if tank.advance is none {
+    <span class="badge primary">"Last strength"</span>
+  } else if @waiting == 0 {
+    <span class="badge success">"Ready to advance"</span>
+  } else {
+    <span class="badge warning">"Waiting for {@waiting} of {tank.objects.size}"</span>
+  }
+}
 
 // A tank's strengths, with the ones that it has been through filled in.
 pub view LadderSteps(ladder: [Int], strength: Int) {
@@ -9,4 +46,49 @@ pub view LadderSteps(ladder: [Int], strength: Int) {
       </li>
     }
   </ol>
+}
+
+// The bath darkens with its strength. Each object is a plank, which fills up as its days pass.
+pub view TankDrawing(tank: TankSummary) {
+  <div class="tank-drawing" aria-hidden="true">
+    <div class="bath" style.opacity="{15 + tank.strength * 7 / 10}%"></div>
+    <div class="planks">
+      for object in tank.objects {
+        progress = object.progress else continue
+        <span class="plank" class.ready={object.holdup is none}>
+          <span style.height="{percent_done(progress)}%"></span>
+        </span>
+      }
+    </div>
+  </div>
+}
+
+// This stays drawn while the tank isn't ready, so that it notices if someone else advances it.
+pub view AdvanceButton(tank: TankSummary, advance: Advance) {
+  live decision = calls.deciding_on(advance)
+
+  action confirm_and_advance() {
+    skip if running
+
+    (name, next) = (copy tank.name, advance.next)
+    is_sure = await dialog.confirm(
+      "Advance {name} to {next}%?",
+      detail: "Its objects start their days at {next}%, and will need weighing afresh. This can't be undone.",
+      accept: "Advance",
+    )
+
+    if not is_sure { return }
+    await Server.advancing.advance(@decision.seen)
+    toasts.show("{name} is now at {next}%.", kind: :success)
+  }
+
+  <button
+    class.primary={is_ready(tank)}
+    disabled={not holding_up(tank).is_empty()}
+    aria-label="Advance to {advance.next}%: {tank.name}"
+    on.click={confirm_and_advance()}
+  >
+    <Icon name={icons.chevrons_up}/>
+    "Advance to {advance.next}%"
+  </button>
 }

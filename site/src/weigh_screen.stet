@@ -88,7 +88,7 @@ view WeighRow(object: ObjectSummary, progress: Progress) {
             autocomplete="off"
             required
           />
-          "g"
+          <span>"g"</span>
         </span>
         <button aria-label="Log {object.number}">"Log"</button>
       </form>
