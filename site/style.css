@@ -53,6 +53,20 @@ legend { font-weight: 700 }
 .ladder .reached { border-color: var(--wax) }
 .ladder [aria-current] { min-width: fit-content; color: var(--foreground); font-weight: 700 }
 
+/* An object's screen, and a tank's */
+.object-link { color: inherit; font-weight: 600; text-decoration: none }
+.object-link:hover { text-decoration: underline }
+.notes { white-space: pre-wrap; overflow-wrap: anywhere }
+.main-and-side { display: grid; grid-template-columns: minmax(0, 1fr) 20rem; gap: 2.5rem; align-items: start }
+.main-and-side > .stack { --gap: 2rem }
+.main-and-side section { display: grid; grid-template-columns: minmax(0, 1fr); gap: .6rem }
+.steps li { display: grid; grid-template-columns: 3rem 1fr; align-items: center }
+.steps [aria-current] { font-weight: 700 }
+.journal { overflow-wrap: anywhere }
+@media (max-width: 64rem) {
+  .main-and-side { grid-template-columns: minmax(0, 1fr) }
+}
+
 /* The weighing sheet */
 .fitted { width: auto }
 .weigh-sheet > li { display: grid; grid-template-columns: 2fr 1fr 11rem 13rem; gap: .5rem 1rem; align-items: center; min-height: 4rem }

@@ -4,6 +4,7 @@ import server/two_worlds
 import ./account { joined, signed_in }
 import ./main { play }
 import ./people { invited }
+import ./scenes { add_object, add_tank, move_object, weigh }
 
 // The whole lab works on the same data, so this is about roles and people who have left. It finds
 // each export by itself, and fails if one lets in somebody whom `set_up_users` lists as refused.
@@ -36,7 +37,7 @@ const only_for_admins = """
 const closed_to_technicians = """
   /_calls/* except /_calls/account/* /_calls/reset/* /_calls/session /_calls/sign_out
   /_calls/overview/* /_calls/objects/strengths /_calls/weighings/* /_calls/moves/destinations
-  /_calls/journal/about
+  /_calls/journal/about /_calls/records/*
   """
 
 const closed_to_strangers = """
@@ -52,6 +53,12 @@ fn set_up_users(name: Str) -> Customer {
     (invited("left-{name}", :conservator), invited("keeper-{name}", :conservator))
   admin.send(Server.people.set_disabled(leaver_id, true))
   helper = joined(name)
+
+  // The test needs rows to work on, and a move that works, to copy.
+  (first, second) = (add_tank(keeper, "{name} 1"), add_tank(keeper, "{name} 2"))
+  bowl = add_object(keeper, first, "{name}-1")
+  move_object(keeper, bowl, second)
+  weigh(helper, bowl, 1000)
 
   Customer {
     people: [admin, copy keeper, copy helper],

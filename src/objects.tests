@@ -77,6 +77,7 @@ test "a conservator registers an object, and finds it in the list" with test_tab
     tab.type("Tank", "Tank B (40%)")
     tab.click("Register")
 
+    expect tab.is_visible("W-9 Paddle")
     tab.visit("/objects")
     expect tab.texts(css("tbody .days")) == ["0.0 of 30", "0.0 of 10"]
     tab.visit("/objects?search=cedar")

@@ -9,6 +9,7 @@ import ./moves
 import ./objects
 import ./overview
 import ./people
+import ./records
 import ./reset
 import ./sample
 import ./state { database }
@@ -31,6 +32,7 @@ pub fn add(edit router: backend.Router) {
   objects.add_routes(edit router)
   overview.add_routes(edit router)
   people.add_routes(edit router)
+  records.add_routes(edit router)
   reset.add_routes(edit router)
   sample.add_routes(edit router)
   tanks.add_routes(edit router)

@@ -4,6 +4,7 @@ import site
 import ./layout { Layout }
 import ./account_screen
 import ./object_form
+import ./object_screen
 import ./objects_screen
 import ./people_screen
 import ./reset_screens

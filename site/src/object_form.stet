@@ -19,9 +19,9 @@ view NewObjectScreen(tank: Text = "") at "/objects/new" in Shell {
     edits={edit @draft}
     key={1}
     on.submit={
-      _ = await Server.objects.register(form)
+      id = await Server.objects.register(form)
       form.reset()
-      router.push("/objects")
+      router.replace("/objects/{id}")
     }
   >
     <EntryFields entry={edit @draft}/>

@@ -1,12 +1,21 @@
 // The parts that show how far an object has come.
 import locale
 import ../../src/model/weights { Grams, Hundredths }
-import ../../src/progress { Progress, Status }
+import ../../src/progress { ObjectSummary, Progress, ShownDays, Status }
 
 pub fn grams_text(grams: Grams) -> Text { "{locale.number(grams)} g" }
 
 pub fn change_text(percent: Hundredths) -> Text {
   if percent > 0 { "+{percent}%" } else { "{percent}%" }
+}
+
+// Its wood and its site, if they're known.
+pub fn origin_text(object: ObjectSummary) -> Text {
+  [object.wood, object.site].filter(part => not part.is_blank()).join(" · ")
+}
+
+pub view ObjectLink(object: ObjectSummary) {
+  <a class="object-link" href="/objects/{object.id}">"{object.number} {object.name}"</a>
 }
 
 pub table status_text(status: Status) -> Str {
@@ -28,15 +37,15 @@ pub view StatusBadge(status: Status) {
   </span>
 }
 
-pub fn percent_done(progress: Progress) -> Int {
-  if progress.has_days { 100 } else { progress.days.units * 10 / progress.days_needed }
+pub fn percent_done(days: ShownDays, needed: Int) -> Int {
+  if needed == 0 { 100 } else { min(100, days.units * 10 / needed) }
 }
 
-pub view DaysMeter(progress: Progress) {
-  <span class="days" class.complete={progress.has_days}>
-    <span class="number">"{progress.days} of {progress.days_needed}"</span>
+pub view DaysMeter(days: ShownDays, needed: Int, is_complete: Bool) {
+  <span class="days" class.complete={is_complete}>
+    <span class="number">"{days} of {needed}"</span>
     <span class="meter" aria-hidden="true">
-      <span style.width="{percent_done(progress)}%"></span>
+      <span style.width="{percent_done(days, needed)}%"></span>
     </span>
   </span>
 }

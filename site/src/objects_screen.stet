@@ -6,7 +6,7 @@ import ../../src/account
 import ../../src/overview
 import ../../src/progress { ObjectSummary, ShownDays }
 import ./layout { Shell }
-import ./object_parts { DaysMeter, StatusBadge, WeightStatus, status_text }
+import ./object_parts { DaysMeter, StatusBadge, WeightStatus, origin_text, status_text }
 
 // The table sorts, filters and searches by these fields.
 data Row {
@@ -87,15 +87,19 @@ view ObjectsScreen(
 
 view ObjectCell(object: ObjectSummary, field: Str) {
   match (field, object.progress) {
-    ("number", _) => "{object.number}"
+    ("number", _) => <a class="row-link" href="/objects/{object.id}">{object.number}</a>
     ("name", _) => <span class="titled">
       {object.name}
-      <small>{[object.wood, object.site].filter(part => not part.is_blank()).join(" · ")}</small>
+      <small>{origin_text(object)}</small>
     </span>
     ("tank", _) => if object.tank is some(tank) { "{tank.name}" }
     ("status", _) => <StatusBadge status={object.status}/>
     ("strength", some(progress)) => "{progress.strength}%"
-    ("days", some(progress)) => <DaysMeter progress={progress}/>
+    ("days", some(progress)) => <DaysMeter
+      days={progress.days}
+      needed={progress.days_needed}
+      is_complete={progress.has_days}
+    />
     ("weight", some(progress)) => <WeightStatus progress={progress}/>
     else => ""
   }

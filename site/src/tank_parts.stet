@@ -56,7 +56,7 @@ pub view TankDrawing(tank: TankSummary) {
       for object in tank.objects {
         progress = object.progress else continue
         <span class="plank" class.ready={object.holdup is none}>
-          <span style.height="{percent_done(progress)}%"></span>
+          <span style.height="{percent_done(progress.days, progress.days_needed)}%"></span>
         </span>
       }
     </div>

@@ -6,6 +6,7 @@ import ../../src/account
 import ../../src/overview { TankSummary }
 import ../../src/sample
 import ./layout { Shell }
+import ./object_parts { ObjectLink }
 import ./tank_forms { NewTankDialog }
 import ./tank_parts { AdvanceButton, LadderSteps, TankBadge, TankDrawing, holding_up, is_ready }
 
@@ -105,10 +106,10 @@ view Holdups(tank: TankSummary) {
   }
   <ul class="holdups">
     for object in tank.objects if object.status is :ready_to_finish and object.holdup is none {
-      <li class="done"><strong>"{object.number} {object.name}"</strong>" is ready to finish"</li>
+      <li class="done"><ObjectLink object={object}/>" is ready to finish"</li>
     }
     for object in @waiting[..min(most_holdups, @waiting.size)] {
-      <li><strong>"{object.number} {object.name}"</strong>" {object.holdup else ""}"</li>
+      <li><ObjectLink object={object}/>" {object.holdup else ""}"</li>
     }
     if @waiting.size > most_holdups {
       <li class="muted">"and {@waiting.size - most_holdups} more"</li>

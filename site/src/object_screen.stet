@@ -1,0 +1,100 @@
+// One object, with its plan, its weighings and where it has been.
+import locale
+import ../../src/journal
+import ../../src/progress { ObjectSummary }
+import ../../src/records { Record, StayLine, StepLine }
+import ./journal_list { JournalList }
+import ./layout { Shell }
+import ./object_parts { DaysMeter, StatusBadge, WeightStatus, grams_text, origin_text }
+import ./weighings_table { WeighingsTable }
+
+view ObjectScreen(id: Text) at "/objects/{id}" in Shell {
+  live record = await Server.records.of_object(id)
+  live lines = await Server.journal.about(id)
+  live object = @record.summary
+
+  <title>"{@object.number} {@object.name}"</title>
+  <header>
+    <hgroup>
+      <h1>"{@object.number} {@object.name}"</h1>
+      <p>{origin_text(@object)}</p>
+    </hgroup>
+  </header>
+  <Figures record={@record}/>
+  if @object.holdup is some(holdup) { <p class="alert warning">"This object {holdup}."</p> }
+  if not @record.notes.is_blank() { <p class="notes">{@record.notes}</p> }
+  <div class="main-and-side">
+    <section>
+      <h2>"Weighings"</h2>
+      <WeighingsTable weighings={@record.weighings}/>
+    </section>
+    <div class="stack">
+      <Steps steps={@record.steps} object={@object}/>
+      <Stays stays={@record.stays}/>
+      <JournalList lines={@lines}/>
+    </div>
+  </div>
+}
+
+view Figures(record: Record) {
+  live object = record.summary
+
+  <dl class="stats">
+    <div>
+      <dt>"Where it is"</dt>
+      <dd>
+        if @object.tank is some(tank) { "{tank.name}" } else { "No tank" }
+      </dd>
+      <dd><StatusBadge status={@object.status}/></dd>
+    </div>
+    if @object.progress is some(progress) {
+      <div>
+        <dt>"Days at {progress.strength}%"</dt>
+        <dd>"{progress.days}"</dd>
+        <dd>"of {progress.days_needed} needed"</dd>
+      </div>
+      <div>
+        <dt>"Last weight"</dt>
+        <dd>{@object.last_weight.map(last => grams_text(last.grams)) else "None"}</dd>
+        <dd><WeightStatus progress={progress}/></dd>
+      </div>
+    }
+    <div>
+      <dt>"Steady within"</dt>
+      <dd>"{locale.number(record.tolerance)}%"</dd>
+      <dd>"between its last two weights"</dd>
+    </div>
+  </dl>
+}
+
+view Steps(steps: [StepLine], object: ObjectSummary) {
+  <section>
+    <h2>"Days at each strength"</h2>
+    <ul class="list steps">
+      for step in steps {
+        <li aria-current={if object.progress?.strength == step.strength { "step" }}>
+          <span>"{step.strength}%"</span>
+          <DaysMeter days={step.days} needed={step.days_needed} is_complete={step.has_days}/>
+        </li>
+      }
+    </ul>
+  </section>
+}
+
+view Stays(stays: [StayLine]) {
+  <section>
+    <h2>"Where it has soaked"</h2>
+    if stays.is_empty() { <p class="muted">"It hasn't been in a bath yet."</p> }
+    <ul class="list stays">
+      for i, stay in stays.reversed() key i {
+        <li>
+          <div>
+            "{stay.tank}, {stay.strength}%"
+            <small>"{locale.date(stay.first_day)} to {locale.date(stay.last_day)}"</small>
+          </div>
+          <span class="number">"{stay.days} days"</span>
+        </li>
+      }
+    </ul>
+  </section>
+}
