@@ -1,4 +1,5 @@
 import tasks
+import test_tabs { css }
 import server/scenarios { TestClient, kill, start, wait }
 import ./main { play }
 import ./scenes {
@@ -121,5 +122,37 @@ test "a technician can't move an object, lift it out or finish it" {
     for call in [move_call(aiko, bowl, b), Server.moves.lift_out(seen), Server.moves.finish(seen)] {
       expect taro.send(call) fails e and e.message.starts_with("Only a conservator can")
     }
+  })
+}
+
+// ## Through the page
+
+test "a conservator moves an object, lifts it out and finishes it" with test_tabs {
+  play(() => {
+    aiko = conservator()
+    (a, _, _) = (add_tank(aiko, "Tank A"), add_tank(aiko, "Tank B"), add_tank(aiko, "Tank C", 40))
+    bowl = aiko.send(Server.objects.register(entry("W-1", 1, [20]), a, none))
+    make_steady(aiko, [bowl])
+    tab = aiko.open_tab("/objects/{bowl}")
+    tab.click("Move")
+    expect tab.is_visible("W-1 has no days planned at 40%.")
+      and not tab.is_visible("Move here: Tank C")
+    tab.click("Move here: Tank B")
+    expect tab.texts(css(".stats dd:first-of-type"))[..2] == ["Tank B", "1.0"]
+
+    tab.click("Lift out")
+    tab.click("Lift it out")
+    expect tab.is_visible("No tank") and tab.is_visible("Put in a tank")
+    tab.click("Finish treatment")
+    tab.click("Finish it")
+    expect tab.is_visible("Finished") and not tab.is_visible("Finish treatment")
+  })
+}
+
+test "a technician isn't offered any of that" with test_tabs {
+  play(() => {
+    aiko = conservator()
+    bowl = add_object(aiko, add_tank(aiko, "Tank A"), "W-1")
+    expect technician().open_tab("/objects/{bowl}").count(css("main > header button")) == 0
   })
 }

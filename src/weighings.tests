@@ -148,3 +148,25 @@ test "a weight is logged once, whatever the network does" with test_tabs {
     expect tab.is_visible("Weighed today") and not tab.screen().contains("already weighed")
   })
 }
+
+test "a technician logs yesterday's weighing, and can strike out only their own" with test_tabs {
+  play(() => {
+    (aiko, taro) = (conservator(), technician())
+    bowl = bowl_in_a_tank(aiko)
+    wait(48h)
+    weigh(aiko, bowl, 1002)
+    tab = taro.open_tab("/objects/{bowl}")
+    tab.click("Log an earlier weighing")
+    expect tab.value("Date") == "2027-03-03"
+    tab.type("Weight (g)", "1000")
+    tab.type("Date", "2027-03-02")
+    tab.type("Time in Japan", "09:15")
+    tab.click("Log it")
+    expect tab.is_visible("Steady, +0.20%") and tab.count(css("tbody button")) == 1
+
+    tab.click("Strike out 1,000 g on Mar 2, 2027")
+    tab.type("What was wrong with it?", "It was another bowl")
+    tab.click("Strike it out")
+    expect tab.is_visible("Weighed once") and tab.texts(css("del")) == ["1,000 g"]
+  })
+}

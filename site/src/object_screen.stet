@@ -1,17 +1,22 @@
 // One object, with its plan, its weighings and where it has been.
 import locale
+import ../../src/account
 import ../../src/journal
 import ../../src/progress { ObjectSummary }
 import ../../src/records { Record, StayLine, StepLine }
 import ./journal_list { JournalList }
 import ./layout { Shell }
+import ./move_controls { MoveControls }
 import ./object_parts { DaysMeter, StatusBadge, WeightStatus, grams_text, origin_text }
+import ./weighing_forms { EarlierWeighingDialog }
 import ./weighings_table { WeighingsTable }
 
 view ObjectScreen(id: Text) at "/objects/{id}" in Shell {
+  live me = await Server.account.me()
   live record = await Server.records.of_object(id)
   live lines = await Server.journal.about(id)
   live object = @record.summary
+  var is_logging = false
 
   <title>"{@object.number} {@object.name}"</title>
   <header>
@@ -19,14 +24,26 @@ view ObjectScreen(id: Text) at "/objects/{id}" in Shell {
       <h1>"{@object.number} {@object.name}"</h1>
       <p>{origin_text(@object)}</p>
     </hgroup>
+    if @me.is_conservator {
+      <MoveControls object={@object} whereabouts={@record.whereabouts}/>
+    }
   </header>
   <Figures record={@record}/>
   if @object.holdup is some(holdup) { <p class="alert warning">"This object {holdup}."</p> }
   if not @record.notes.is_blank() { <p class="notes">{@record.notes}</p> }
   <div class="main-and-side">
     <section>
-      <h2>"Weighings"</h2>
-      <WeighingsTable weighings={@record.weighings}/>
+      <div class="row">
+        <h2>"Weighings"</h2>
+        <span class="end"></span>
+        if @object.progress is not none and @object.status is not :finished {
+          <button class="ghost" on.click={@is_logging = true}>"Log an earlier weighing"</button>
+        }
+        if @object.tank is some(tank) {
+          <a class="button" href="/weigh?tank={tank.id}">"Weigh now"</a>
+        }
+      </div>
+      <WeighingsTable object_id={id} weighings={@record.weighings}/>
     </section>
     <div class="stack">
       <Steps steps={@record.steps} object={@object}/>
@@ -34,6 +51,9 @@ view ObjectScreen(id: Text) at "/objects/{id}" in Shell {
       <JournalList lines={@lines}/>
     </div>
   </div>
+  if @is_logging {
+    <EarlierWeighingDialog object_id={id} on.close={@is_logging = false}/>
+  }
 }
 
 view Figures(record: Record) {

@@ -1,0 +1,91 @@
+// The buttons with which a conservator moves an object, lifts it out or finishes it.
+import calls
+import icons { Icon }
+import widgets/dialog
+import ../../src/moves { Destination, Whereabouts }
+import ../../src/progress { ObjectSummary }
+
+pub view MoveControls(object: ObjectSummary, whereabouts: Whereabouts) {
+  live decision = calls.deciding_on(whereabouts)
+  live may_finish = object.status is :ready_to_finish
+  var is_moving = false
+
+  action lift_out() {
+    skip if running
+
+    detail = "Its days stop until it goes back into a tank."
+    if await dialog.confirm("Lift {object.number} out?", detail: detail, accept: "Lift it out") {
+      await Server.moves.lift_out(@decision.seen)
+    }
+  }
+
+  action finish() {
+    skip if running
+
+    detail = "It leaves its tank, and its record is kept."
+    if await dialog.confirm("Finish {object.number}?", detail: detail, accept: "Finish it") {
+      await Server.moves.finish(@decision.seen)
+    }
+  }
+
+  if object.tank is not none { <button on.click={lift_out()}>"Lift out"</button> }
+  <button
+    class.primary={not @may_finish and object.status is not :finished}
+    on.click={@is_moving = true}
+  >
+    <Icon name={icons.arrow_right_left}/>
+    if object.tank is none { "Put in a tank" } else { "Move" }
+  </button>
+  if @may_finish {
+    <button class="primary" on.click={finish()}>
+      <Icon name={icons.check}/>"Finish treatment"
+    </button>
+  }
+  if @is_moving {
+    <MoveDialog object={object} on.close={@is_moving = false}/>
+  }
+}
+
+view MoveDialog(object: ObjectSummary, on.close) {
+  live found = Server.moves.destinations(object.id)
+
+  <dialog.Dialog aria-label="Choose a tank" on.close={on.close()}>
+    <div class="stack">
+      <hgroup>
+        <h2>"Where should {object.number} go?"</h2>
+        <p>"It keeps all the days that it has been credited."</p>
+      </hgroup>
+      if @found is some(destinations) {
+        if destinations.is_empty() { <p class="empty">"There's no other tank."</p> }
+        <ul class="list destinations">
+          for destination in destinations.sorted_by(it => it.refusal is not none) {
+            <DestinationRow destination={destination} on.moved={on.close()}/>
+          }
+        </ul>
+      }
+      <div class="row"><button class="end" on.click={on.close()}>"Cancel"</button></div>
+    </div>
+  </dialog.Dialog>
+}
+
+view DestinationRow(destination: Destination, on.moved) {
+  live decision = calls.deciding_on(destination.move)
+
+  <li>
+    <div>
+      "{destination.name}, {destination.move.to.strength}%"
+      if destination.refusal is some(reason) { <small>{reason}</small> }
+    </div>
+    if destination.refusal is none {
+      <button
+        aria-label="Move here: {destination.name}"
+        on.click={
+          await Server.moves.move(@decision.seen)
+          await on.moved()
+        }
+      >
+        "Move here"
+      </button>
+    }
+  </li>
+}
