@@ -1,5 +1,5 @@
 // Registering objects, and setting the days that they need.
-import calls
+import calls { Edit, Seen }
 import time
 import unicode
 import server/backend { Tx, User }
@@ -11,6 +11,7 @@ import ./model/object { Days, Label, Object, ObjectNumber, Plan, Step }
 import ./model/soaking { Bath, Soaking }
 import ./model/tank { Tank }
 import ./model/weights { Tolerance }
+import ./moves { Whereabouts }
 import ./state { State }
 
 // A strength whose days are blank isn't part of the plan.
@@ -28,8 +29,10 @@ pub data Entry {
 }
 
 // The strengths that a plan can have, which are those of all the tanks.
-export query strengths(user: User, db: State) -> List<Strength> {
-  var found = List<Strength>()
+export query strengths(user: User, db: State) -> List<Strength> { all_strengths(db, user, []) }
+
+fn all_strengths(db: State, user: User, planned: [Strength]) -> List<Strength> {
+  var found: List<Strength> = copy planned
   for (_, tank) in access.tanks(db, user) {
     for strength in tank.ladder {
       if not found.has(strength) { found.push(strength) }
@@ -37,6 +40,17 @@ export query strengths(user: User, db: State) -> List<Strength> {
   }
 
   found.sorted()
+}
+
+export query entry_of(user: User, db: State, id: Text) -> Entry {
+  to_entry(db, user, access.object(db, user, id))
+}
+
+fn to_entry(db: State, user: User, object: Object) -> Entry {
+  Label { number, name, wood, site, notes } = object.label
+  steps = all_strengths(db, user, object.plan.steps.map(step => step.strength))
+    .map(strength => StepEntry { strength, days: object.plan.days_at(strength) })
+  Entry { number, name, wood, site, notes, steps, tolerance: object.plan.tolerance }
 }
 
 // An object that was soaking before it was registered can say `since` which day.
@@ -66,6 +80,75 @@ export mutation register(
   journal.write_about(edit db, edit tx, id, object, "Registered {label.number}{backdating}")
   db.objects.insert(id, object)
   id
+}
+
+export mutation update(
+  user: User,
+  edit db: State,
+  edit tx: Tx,
+  id: Text,
+  change: Edit<Entry>,
+) -> Entry {
+  access.check_conservator(tx, "change an object")
+  saved = access.object(db, user, id)
+  entry = change.over(to_entry(db, user, saved))
+  (label, plan) = (read_label(db, user, id, entry), read_plan(entry))
+  if saved.soaking.strength() is some(strength) and not plan.has(strength) {
+    fail calls.invalid("It's at {strength}% now, so set its days at {strength}%.")
+  }
+
+  object = Object { ..saved, label, plan }
+  differences = describe_changes(saved, object)
+  if not differences.is_empty() {
+    journal.write_about(
+      edit db,
+      edit tx,
+      id,
+      object,
+      "Changed {label.number}: {differences.join("; ")}",
+    )
+    db.objects.put(id, object)
+  }
+
+  to_entry(db, user, object)
+}
+
+// Shortening a plan can make a tank ready, so the journal says just what was changed.
+fn describe_changes(was: Object, now: Object) -> List<Text> {
+  var changes = List<Text>()
+  for strength in 1..=100 {
+    (before, after) = (days_text(was.plan, strength), days_text(now.plan, strength))
+    if before != after { changes.push("days at {strength}% from {before} to {after}") }
+  }
+
+  if was.plan.tolerance != now.plan.tolerance {
+    changes.push("steady within {now.plan.tolerance}%, not {was.plan.tolerance}%")
+  }
+
+  if was.label.number != now.label.number { changes.push("its number, from {was.label.number}") }
+  if was.label != Label { ..now.label, number: was.label.number } {
+    changes.push("its description")
+  }
+
+  changes
+}
+
+fn days_text(plan: Plan, strength: Int) -> Text {
+  if plan.days_at(strength) is some(days) { "{days}" } else { "none" }
+}
+
+// This is for an object that was registered by mistake.
+export mutation delete(user: User, edit db: State, edit tx: Tx, seen: Seen<Whereabouts>) {
+  access.check_conservator(tx, "delete an object")
+  id = seen.value.object_id
+  object = access.object(db, user, id)
+  seen.check_unchanged(moves.whereabouts(id, object))
+  if not object.weighings.is_empty() {
+    fail calls.invalid("{object.label.number} has been weighed, so its record has to be kept.")
+  }
+
+  journal.write_about(edit db, edit tx, id, object, "Deleted {object.label.number}")
+  db.objects.remove(id)
 }
 
 fn read_label(db: State, user: User, id: Str, entry: Entry) -> Label {

@@ -1,7 +1,9 @@
 import test_tabs { css }
 import server/scenarios { wait }
 import ./main { play }
-import ./scenes { add_object, add_tank, conservator, day, entry, summary, technician }
+import ./journal
+import ./records
+import ./scenes { add_object, add_tank, conservator, day, entry, make_steady, summary, technician }
 import ./tanks { Setup }
 
 with scenarios
@@ -57,6 +59,29 @@ test "a technician can't register an object" {
   })
 }
 
+test "a plan has to keep the strength that its object is at" {
+  play(() => {
+    aiko = conservator()
+    bowl = add_object(aiko, add_tank(aiko, "Tank A"), "W-1")
+    change = Edit.of(entry("W-1"), entry("W-1", strengths: [40, 60]))
+    expect aiko.send(Server.objects.update(bowl, change)) fails e
+      and e.message == "It's at 20% now, so set its days at 20%."
+    expect technician().send(Server.objects.update(bowl, change)) fails e and e.kind is :forbidden
+  })
+}
+
+test "an object that has been weighed can't be deleted" {
+  play(() => {
+    aiko = conservator()
+    bowl = add_object(aiko, add_tank(aiko, "Tank A"), "W-1")
+    seen = Seen.of(aiko.send(Server.records.of_object(bowl)).whereabouts)
+    expect technician().send(Server.objects.delete(seen)) fails e and e.kind is :forbidden
+    make_steady(aiko, [bowl])
+    expect aiko.send(Server.objects.delete(seen)) fails e
+      and e.message == "W-1 has been weighed, so its record has to be kept."
+  })
+}
+
 // ## Through the page
 
 test "a conservator registers an object, and finds it in the list" with test_tabs {
@@ -90,5 +115,42 @@ test "a technician sees the list, but isn't offered the form" with test_tabs {
     tab = technician().open_tab("/objects")
     expect tab.is_visible("No objects have been registered yet.")
     expect not tab.is_visible("Register an object")
+  })
+}
+
+test "two conservators edit one plan, and neither undoes the other" with test_tabs {
+  play(() => {
+    (aiko, ken) = (conservator("Aiko"), conservator("Ken"))
+    bowl = add_object(aiko, add_tank(aiko, "Tank A"), "W-1")
+    make_steady(aiko, [bowl])
+    (first, second) = (aiko.open_tab("/objects/{bowl}"), ken.open_tab("/objects/{bowl}/edit"))
+    second.type("Days at 60%", "")
+    first.click("Edit plan")
+    first.type("Days at 20%", "1")
+    first.type("Steady within (%)", "0.2")
+    first.click("Save")
+    expect first.is_visible("Ready")
+
+    // The first press is stopped, to show what has changed.
+    wait(3s)
+    second.click("Save")
+    second.click("Save")
+    expect second.texts(css(".steps .days")) == ["1.0 of 1", "0.0 of 10"]
+    expect aiko.send(Server.journal.about(bowl))[..2].map(line => line.text) == [
+      "Changed W-1: days at 60% from 10 to none",
+      "Changed W-1: days at 20% from 10 to 1; steady within 0.20%, not 0.50%",
+    ]
+  })
+}
+
+test "an object that was registered by mistake is deleted, which frees its number" with test_tabs {
+  play(() => {
+    aiko = conservator()
+    tank = add_tank(aiko, "Tank A")
+    tab = aiko.open_tab("/objects/{add_object(aiko, tank, "W-1")}/edit")
+    tab.click("Delete")
+    tab.click("Delete it")
+    expect tab.address() == "/objects" and tab.is_visible("No objects have been registered yet.")
+    _ = add_object(aiko, tank, "W-1")
   })
 }

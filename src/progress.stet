@@ -85,7 +85,7 @@ fn progress_of(object: Object, now: Moment) -> Progress? {
   Progress {
     strength,
     days: shown_days(object.soaking.credit(strength, now)),
-    days_needed: (try object.plan.time_at(strength)) / 24h,
+    days_needed: try object.plan.days_at(strength),
     has_days: object.time_left(now) == 0s,
     weighings: counted.size,
     is_weighed_today: counted.any(weighing => lab_time.date(weighing.at) == lab_time.date(now)),

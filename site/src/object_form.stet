@@ -1,8 +1,11 @@
-// The screen on which a conservator registers an object.
+// The screens on which a conservator registers an object, and edits one.
+import calls
 import editing { Draft }
 import router
+import widgets/dialog
 import ../../src/objects { Entry, StepEntry }
 import ../../src/overview
+import ../../src/records { Record }
 import ./layout { Field, FormButtons, Shell }
 
 view NewObjectScreen(tank: Text = "") at "/objects/new" in Shell {
@@ -49,6 +52,47 @@ view NewObjectScreen(tank: Text = "") at "/objects/new" in Shell {
     </fieldset>
     <FormButtons label="Register" on.cancel={router.return_to("/objects")}/>
   </form>
+}
+
+view EditObjectScreen(id: Text) at "/objects/{id}/edit" in Shell {
+  live entry = await Server.objects.entry_of(id)
+  live record = await Server.records.of_object(id)
+  var draft = Draft.of(@entry)
+
+  <title>"Edit {@entry.number}"</title>
+  <header>
+    <h1>"Edit {@entry.number} {@entry.name}"</h1>
+    if @record.weighings.is_empty() { <DeleteButton record={@record}/> }
+  </header>
+  <form
+    class="card long-form"
+    edits={edit @draft}
+    key={id}
+    on.submit={
+      await Server.objects.update(id, form)
+      router.return_to("/objects/{id}")
+    }
+  >
+    <EntryFields entry={edit @draft}/>
+    <FormButtons label="Save" on.cancel={router.return_to("/objects/{id}")}/>
+  </form>
+}
+
+view DeleteButton(record: Record) {
+  live decision = calls.deciding_on(record.whereabouts)
+
+  <button
+    on.click={
+      question: Text = "Delete {record.summary.number}?"
+      detail = "Any days that it has been credited go with it."
+      if await dialog.confirm(question, detail: detail, accept: "Delete it", is_destructive: true) {
+        await Server.objects.delete(@decision.seen)
+        router.replace("/objects")
+      }
+    }
+  >
+    "Delete"
+  </button>
 }
 
 view EntryFields(edit entry: Draft<Entry>) {

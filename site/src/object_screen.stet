@@ -25,6 +25,7 @@ view ObjectScreen(id: Text) at "/objects/{id}" in Shell {
       <p>{origin_text(@object)}</p>
     </hgroup>
     if @me.is_conservator {
+      <a class="button" href="/objects/{id}/edit">"Edit plan"</a>
       <MoveControls object={@object} whereabouts={@record.whereabouts}/>
     }
   </header>

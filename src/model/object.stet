@@ -27,10 +27,11 @@ pub data Step { strength: Strength, days: Days }
 
 pub data Plan { steps: List<Step>, tolerance: Tolerance = 0.5 }
 
-pub fn Plan.time_at(self, strength: Int) -> Duration? {
-  step = try @steps.first_where(step => step.strength == strength)
-  24h * step.days
+pub fn Plan.days_at(self, strength: Int) -> Days? {
+  @steps.first_where(step => step.strength == strength)?.days
 }
+
+pub fn Plan.time_at(self, strength: Int) -> Duration? { 24h * (try @days_at(strength)) }
 
 pub fn Plan.has(self, strength: Int) -> Bool { @steps.any(step => step.strength == strength) }
 
