@@ -54,8 +54,10 @@ legend { font-weight: 700 }
 .ladder [aria-current] { min-width: fit-content; color: var(--foreground); font-weight: 700 }
 
 /* An object's screen, and a tank's */
-.object-link { color: inherit; font-weight: 600; text-decoration: none }
-.object-link:hover { text-decoration: underline }
+.name-link { color: var(--primary-text); font-weight: 600; text-decoration: none }
+.name-link:hover { text-decoration: underline }
+.holdup { display: block; color: var(--warning) }
+.holdup::first-letter { text-transform: uppercase }
 .notes { white-space: pre-wrap; overflow-wrap: anywhere }
 .main-and-side { display: grid; grid-template-columns: minmax(0, 1fr) 20rem; gap: 2.5rem; align-items: start }
 .main-and-side > .stack { --gap: 2rem }

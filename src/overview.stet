@@ -27,6 +27,10 @@ export query tanks(user: User, db: State, now: Now) -> List<TankSummary> {
   summaries
 }
 
+export query tank(user: User, db: State, now: Now, id: Text) -> TankSummary {
+  summarize(db, user, id, access.tank(db, user, id), now)
+}
+
 export query objects(user: User, db: State, now: Now) -> List<ObjectSummary> {
   by_number(db, user, access.objects(db, user), now)
 }

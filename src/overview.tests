@@ -3,6 +3,7 @@ import test_tabs { css }
 import server/scenarios { wait }
 import ./main { play }
 import ./scenes { add_object, add_tank, conservator, make_steady, technician }
+import ./sample
 
 with scenarios, test_tabs
 
@@ -52,5 +53,23 @@ test "a screen that's left open shows when the days are complete" {
     expect tab.is_visible("W-1 Bowl needs 1 more hour")
     wait(40s)
     expect tab.is_visible("Ready to advance") and not tab.screen().contains("Advance to")
+  })
+}
+
+test "a tank's screen lists its own objects, with those that hold it up first" {
+  play(() => {
+    conservator().send(Server.sample.load())
+    tab = technician().open_tab("/")
+    tab.click("Tank 2")
+    expect tab.texts(css("tbody .row-link")) == ["W-105", "W-106", "W-107", "W-108", "W-109"]
+    expect tab.texts(css("tbody .days"))
+      == ["38.0 of 60", "38.0 of 35", "38.0 of 30", "38.0 of 35", "38.0 of 30"]
+    expect tab.texts(css("tbody .holdup"))[0] == "needs 22 more days"
+    expect tab.texts(css("tbody .badge")) == ["Ready", "Ready", "Ready"]
+    expect tab.count(css("main > header button")) == 0
+
+    tab.visit("/")
+    tab.click("Tank 3")
+    expect tab.texts(css("tbody .row-link")) == ["W-112", "W-111", "W-110"]
   })
 }

@@ -9,6 +9,7 @@ import ./objects_screen
 import ./people_screen
 import ./reset_screens
 import ./sign_in { SignInForm }
+import ./tank_screen
 import ./tanks_screen
 import ./weigh_screen
 

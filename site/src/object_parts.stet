@@ -15,7 +15,7 @@ pub fn origin_text(object: ObjectSummary) -> Text {
 }
 
 pub view ObjectLink(object: ObjectSummary) {
-  <a class="object-link" href="/objects/{object.id}">"{object.number} {object.name}"</a>
+  <a class="name-link" href="/objects/{object.id}">"{object.number} {object.name}"</a>
 }
 
 pub table status_text(status: Status) -> Str {

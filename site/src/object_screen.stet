@@ -64,7 +64,11 @@ view Figures(record: Record) {
     <div>
       <dt>"Where it is"</dt>
       <dd>
-        if @object.tank is some(tank) { "{tank.name}" } else { "No tank" }
+        if @object.tank is some(tank) {
+          <a class="name-link" href="/tanks/{tank.id}">{tank.name}</a>
+        } else {
+          "No tank"
+        }
       </dd>
       <dd><StatusBadge status={@object.status}/></dd>
     </div>

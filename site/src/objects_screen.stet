@@ -1,41 +1,10 @@
 // Every object in the lab, to search, filter and sort.
-import fields
 import icons { Icon }
 import extra/data_table { DataTable, Query }
 import ../../src/account
 import ../../src/overview
-import ../../src/progress { ObjectSummary, ShownDays }
 import ./layout { Shell }
-import ./object_parts { DaysMeter, StatusBadge, WeightStatus, origin_text, status_text }
-
-// The table sorts, filters and searches by these fields.
-data Row {
-  number: Text,
-  name: Text,
-  wood: Text,
-  site: Text,
-  tank: Text,
-  strength: Int?,
-  days: ShownDays?,
-  status: Text,
-  object: ObjectSummary,
-}
-
-Row is fields.Fields
-
-fn Row.new(object: ObjectSummary) -> Row {
-  Row {
-    number: object.number,
-    name: object.name,
-    wood: object.wood,
-    site: object.site,
-    tank: object.tank?.name else "",
-    strength: object.progress?.strength,
-    days: object.progress?.days,
-    status: status_text(object.status),
-    object,
-  }
-}
+import ./object_table { ObjectCell, Row }
 
 view ObjectsScreen(
   edit search: Text = "",
@@ -83,24 +52,4 @@ view ObjectsScreen(
   <DataTable table={@table} label="Objects" empty="No objects have been registered yet.">
     view cell(row, field) { <ObjectCell object={row.object} field={field}/> }
   </DataTable>
-}
-
-view ObjectCell(object: ObjectSummary, field: Str) {
-  match (field, object.progress) {
-    ("number", _) => <a class="row-link" href="/objects/{object.id}">{object.number}</a>
-    ("name", _) => <span class="titled">
-      {object.name}
-      <small>{origin_text(object)}</small>
-    </span>
-    ("tank", _) => if object.tank is some(tank) { "{tank.name}" }
-    ("status", _) => <StatusBadge status={object.status}/>
-    ("strength", some(progress)) => "{progress.strength}%"
-    ("days", some(progress)) => <DaysMeter
-      days={progress.days}
-      needed={progress.days_needed}
-      is_complete={progress.has_days}
-    />
-    ("weight", some(progress)) => <WeightStatus progress={progress}/>
-    else => ""
-  }
 }

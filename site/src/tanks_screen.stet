@@ -79,7 +79,10 @@ view TankCard(tank: TankSummary, is_conservator: Bool) {
     <div class="tank-top">
       <TankDrawing tank={tank}/>
       <div class="stack">
-        <div class="row"><h2>{tank.name}</h2><span class="end"><TankBadge tank={tank}/></span></div>
+        <div class="row">
+          <h2><a class="name-link" href="/tanks/{tank.id}">{tank.name}</a></h2>
+          <span class="end"><TankBadge tank={tank}/></span>
+        </div>
         <p class="muted">"At {tank.strength}% since {locale.date(tank.since)}"</p>
         <LadderSteps ladder={tank.ladder} strength={tank.strength}/>
       </div>

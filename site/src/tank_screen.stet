@@ -1,0 +1,66 @@
+// One tank, with the objects that are in it.
+import icons { Icon }
+import locale
+import extra/data_table
+import ../../src/account
+import ../../src/journal
+import ../../src/overview { TankSummary }
+import ./journal_list { JournalList }
+import ./layout { Shell }
+import ./object_table { ObjectCell, Row }
+import ./tank_parts { AdvanceButton, LadderSteps, TankBadge, TankDrawing, holding_up }
+
+view TankScreen(id: Text) at "/tanks/{id}" in Shell {
+  live me = await Server.account.me()
+  live tank = await Server.overview.tank(id)
+  live lines = await Server.journal.about(id)
+
+  <title>{@tank.name}</title>
+  <header>
+    <hgroup><h1>{@tank.name}</h1></hgroup>
+    if not @tank.objects.is_empty() {
+      <a class="button" href="/weigh?tank={id}"><Icon name={icons.scale}/>"Weigh these"</a>
+    }
+    if @me.is_conservator and not @tank.objects.is_empty() and @tank.advance is some(advance) {
+      <AdvanceButton tank={@tank} advance={advance}/>
+    }
+  </header>
+  <div class="card tank-top">
+    <TankDrawing tank={@tank}/>
+    <div class="stack">
+      <div class="row">
+        <p>"At {@tank.strength}% since {locale.date(@tank.since)}"</p>
+        <span class="end"><TankBadge tank={@tank}/></span>
+      </div>
+      <LadderSteps ladder={@tank.ladder} strength={@tank.strength}/>
+    </div>
+  </div>
+  <div class="row">
+    <h2>"In this tank"</h2>
+    if @me.is_conservator {
+      <a class="button ghost end" href="/objects/new?tank={id}">
+        <Icon name={icons.plus}/>
+        "Register an object"
+      </a>
+    }
+  </div>
+  <Contents tank={@tank}/>
+  <JournalList lines={@lines}/>
+}
+
+view Contents(tank: TankSummary) {
+  live columns = [
+    data_table.column("number", "Number"),
+    data_table.column("name", "Object", cell_class: "wrap"),
+    data_table.column("days", "Days at {tank.strength}%"),
+    data_table.column("weight", "Weight", has_data: false),
+    data_table.column("holdup", "Holding up the tank?", cell_class: "wrap", has_data: false),
+  ]
+  live objects = holding_up(tank) + tank.objects.filter(object => object.holdup is none)
+  live table = data_table.table(@objects.map(object => Row(object)), row => row.object.id, @columns)
+
+  <data_table.Table table={@table} label="Objects" empty="There's nothing in this tank.">
+    view cell(row, field) { <ObjectCell object={row.object} field={field}/> }
+  </data_table.Table>
+  if @table.page_count > 1 { <data_table.Footer table={@table}/> }
+}
