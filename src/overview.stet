@@ -10,10 +10,12 @@ import ./model/object { Object }
 import ./model/tank { Tank }
 import ./progress { ObjectSummary }
 import ./state { State }
+import ./tanks { Setup }
 
 pub data TankSummary {
   key id: Text,
   name: Text,
+  setup: Setup,
   ladder: List<Strength>,
   strength: Strength,
   since: time.Date,
@@ -39,6 +41,7 @@ fn summarize(db: State, user: User, id: Str, tank: Tank, now: Moment) -> TankSum
   TankSummary {
     id,
     name: tank.name,
+    setup: Setup(tank),
     ladder: tank.ladder,
     strength: tank.strength,
     since: lab_time.date(tank.since),

@@ -1,7 +1,10 @@
 import test_tabs { css }
-import server/scenarios
+import server/scenarios { wait }
 import ./main { play }
-import ./scenes { add_tank, conservator, technician }
+import ./scenes {
+  add_object, add_tank, advance_call, advance_tank, conservator, move_object, tank_summary,
+  technician,
+}
 import ./overview
 
 with scenarios
@@ -48,5 +51,66 @@ test "a technician can't add a tank" with test_tabs {
     taro = technician()
     expect not taro.open_tab("/").is_visible("Add a tank")
     expect add_tank(taro, "Tank A") fails e and e.message == "Only a conservator can add a tank."
+  })
+}
+
+test "a conservator changes a tank's strengths, but has to keep the present one" with test_tabs {
+  play(() => {
+    aiko = conservator()
+    tab = aiko.open_tab("/tanks/{add_tank(aiko, "Tank A")}")
+    tab.click("Edit")
+    tab.type("Strengths (%)", "30, 50")
+    tab.click("Save")
+    expect tab.is_visible("It's at 20% now, so keep that in the list.")
+    tab.type("Strengths (%)", "50 20 30")
+    tab.click("Save")
+    expect tab.texts(css(".ladder li")) == ["20%", "30%", "50%"]
+    expect tab.has_text(css(".journal"), "Set Tank A's strengths to 20, 30, 50")
+  })
+}
+
+test "an empty tank is refilled, and an advance from its last bath no longer works" with test_tabs {
+  play(() => {
+    aiko = conservator()
+    tank = add_tank(aiko, "Tank A")
+    decided = advance_call(aiko, tank)
+    advance_tank(aiko, tank)
+    wait(24h)
+    tab = aiko.open_tab("/tanks/{tank}")
+    tab.click("Refill")
+    tab.type("Strength", "20%")
+    tab.click("Refill it")
+    expect tab.is_visible("At 20% since Mar 2, 2027")
+    expect aiko.send(decided) fails e and e.message.contains("has changed since you looked")
+  })
+}
+
+test "a tank with an object in it can't be refilled, and one with a past can't be deleted" {
+  play(() => {
+    aiko = conservator()
+    (a, b) = (add_tank(aiko, "Tank A"), add_tank(aiko, "Tank B"))
+    move_object(aiko, add_object(aiko, a, "W-1"), b)
+    expect aiko.send(Server.tanks.refill(Seen.of(Bath { tank_id: b, strength: 20 }), 60)) fails e
+      and e.message == "Tank B has objects in it. Move them out before you refill it."
+    expect aiko.send(Server.tanks.delete(each(copy a, copy b))) fails e
+      and e.message.ends_with("is part of an object's record, so it has to be kept.")
+  })
+}
+
+test "only a conservator can change, refill or delete a tank" with test_tabs {
+  play(() => {
+    (aiko, taro) = (conservator(), technician())
+    tank = add_tank(aiko, "Tank A")
+    (setup, bath) = (tank_summary(taro, tank).setup, Bath { tank_id: tank, strength: 20 })
+    expect taro.send(Server.tanks.update(tank, Edit.of(setup, setup))) fails e
+      and e.kind is :forbidden
+    expect taro.send(Server.tanks.refill(Seen.of(bath), 40)) fails e and e.kind is :forbidden
+    expect taro.send(Server.tanks.delete(tank)) fails e and e.kind is :forbidden
+
+    tab = aiko.open_tab("/tanks/{tank}")
+    tab.click("Edit")
+    tab.click("Delete this tank")
+    tab.click("Delete it")
+    expect tab.address() == "/" and tab.is_visible("There are no tanks yet.")
   })
 }

@@ -8,6 +8,7 @@ import ../../src/overview { TankSummary }
 import ./journal_list { JournalList }
 import ./layout { Shell }
 import ./object_table { ObjectCell, Row }
+import ./tank_forms { EditTankDialog, RefillDialog }
 import ./tank_parts { AdvanceButton, LadderSteps, TankBadge, TankDrawing, holding_up }
 
 view TankScreen(id: Text) at "/tanks/{id}" in Shell {
@@ -21,9 +22,7 @@ view TankScreen(id: Text) at "/tanks/{id}" in Shell {
     if not @tank.objects.is_empty() {
       <a class="button" href="/weigh?tank={id}"><Icon name={icons.scale}/>"Weigh these"</a>
     }
-    if @me.is_conservator and not @tank.objects.is_empty() and @tank.advance is some(advance) {
-      <AdvanceButton tank={@tank} advance={advance}/>
-    }
+    if @me.is_conservator { <TankControls tank={@tank}/> }
   </header>
   <div class="card tank-top">
     <TankDrawing tank={@tank}/>
@@ -46,6 +45,24 @@ view TankScreen(id: Text) at "/tanks/{id}" in Shell {
   </div>
   <Contents tank={@tank}/>
   <JournalList lines={@lines}/>
+}
+
+view TankControls(tank: TankSummary) {
+  var is_editing = false
+  var is_refilling = false
+
+  <button on.click={@is_editing = true}>"Edit"</button>
+  if tank.objects.is_empty() {
+    <button class="primary" on.click={@is_refilling = true}>"Refill"</button>
+  } else if tank.advance is some(advance) {
+    <AdvanceButton tank={tank} advance={advance}/>
+  }
+  if @is_editing {
+    <EditTankDialog tank={tank} on.close={@is_editing = false}/>
+  }
+  if @is_refilling {
+    <RefillDialog tank={tank} on.close={@is_refilling = false}/>
+  }
 }
 
 view Contents(tank: TankSummary) {

@@ -71,3 +71,7 @@ pub fn Soaking.arrival(self) -> Moment? {
   strength = try @strength()
   @past.last_where(stay => stay.bath.strength != strength)?.until
 }
+
+pub fn Soaking.has_left(self, tank_id: Str) -> Bool {
+  @past.any(stay => stay.bath.tank_id == tank_id)
+}
