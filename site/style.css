@@ -69,6 +69,17 @@ legend { font-weight: 700 }
   .main-and-side { grid-template-columns: minmax(0, 1fr) }
 }
 
+.weight-chart { display: grid; grid-template-columns: auto minmax(0, 1fr); gap: .3rem .6rem; margin: .5rem 0; font-size: .8rem }
+.weight-chart > svg { width: 100%; height: 13rem; overflow: visible }
+.weight-chart rect { fill: var(--wax) }
+.weight-chart text { fill: var(--foreground) }
+.weight-chart line { stroke: var(--primary-text); stroke-width: 1.5 }
+.weight-chart circle { fill: var(--primary-text) }
+.weight-chart figcaption { grid-column: 2; display: flex; justify-content: space-between }
+/* The padding puts these labels level with the highest point and the lowest. */
+.weight-axis { display: grid; align-content: space-between; justify-items: end; padding: 2.3rem 0 .7rem }
+.weight-axis.single { align-content: center }
+
 /* The weighing sheet */
 .fitted { width: auto }
 .weigh-sheet > li { display: grid; grid-template-columns: 2fr 1fr 11rem 13rem; gap: .5rem 1rem; align-items: center; min-height: 4rem }

@@ -1,6 +1,7 @@
 import test_tabs { BrowserTab, css }
 import server/scenarios { wait }
 import ./main { play }
+import ./model/weights { Grams }
 import ./scenes { add_object, add_tank, advance_tank, conservator, move_object, technician, weigh }
 import ./weighings
 
@@ -50,4 +51,29 @@ test "an address that names no object says so" {
     tab = technician().open_tab("/objects/nothing")
     expect tab.is_visible("There's no such object. It may have been deleted.")
   })
+}
+
+test "the chart puts each weight at its day and its height, and leaves out a struck one" {
+  play(() => {
+    aiko = conservator()
+    bowl = add_object(aiko, add_tank(aiko, "Tank A"), "W-1")
+    for grams in [1000, 1075, 5000, 1100] {
+      weigh(aiko, bowl, Grams(grams))
+      wait(24h)
+    }
+
+    aiko.send(Server.weighings.strike_out(bowl, 2, "A slip"))
+    tab = aiko.open_tab("/objects/{bowl}")
+    expect tab.texts(css(".weight-axis span")) == ["1,100 g", "1,000 g"]
+    expect tab.count(css(".weight-chart circle")) == 3
+
+    // Five days share the width, and the weights span from 90% down the chart up to 22%.
+    (number, x, y) = each((1, 10.0, 90.0), (2, 30.0, 39.0), (3, 70.0, 22.0))
+    dot = css(".weight-chart circle:nth-of-type({number})")
+    expect percentage(tab, dot, "cx") == x and percentage(tab, dot, "cy") == y
+  })
+}
+
+fn percentage(tab: BrowserTab, target: Str, attribute: Str) -> F64? {
+  (try tab.attribute(target, attribute)).replace("%", "").to_float()
 }

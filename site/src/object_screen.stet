@@ -10,6 +10,7 @@ import ./move_controls { MoveControls }
 import ./object_parts { DaysMeter, StatusBadge, WeightStatus, grams_text, origin_text }
 import ./weighing_forms { EarlierWeighingDialog }
 import ./weighings_table { WeighingsTable }
+import ./weight_chart { WeightChart }
 
 view ObjectScreen(id: Text) at "/objects/{id}" in Shell {
   live me = await Server.account.me()
@@ -44,6 +45,7 @@ view ObjectScreen(id: Text) at "/objects/{id}" in Shell {
           <a class="button" href="/weigh?tank={tank.id}">"Weigh now"</a>
         }
       </div>
+      <WeightChart weighings={@record.weighings} stays={@record.stays}/>
       <WeighingsTable object_id={id} weighings={@record.weighings}/>
     </section>
     <div class="stack">

@@ -48,10 +48,13 @@ pub view LadderSteps(ladder: [Int], strength: Int) {
   </ol>
 }
 
-// The bath darkens with its strength. Each object is a plank, which fills up as its days pass.
+// A stronger bath is drawn darker.
+pub fn wax_opacity(strength: Int) -> F64 { 0.15 + F64(strength) * 0.007 }
+
+// Each object is a plank, which fills up as its days pass.
 pub view TankDrawing(tank: TankSummary) {
   <div class="tank-drawing" aria-hidden="true">
-    <div class="bath" style.opacity="{15 + tank.strength * 7 / 10}%"></div>
+    <div class="bath" style.opacity={wax_opacity(tank.strength)}></div>
     <div class="planks">
       for object in tank.objects {
         progress = object.progress else continue
