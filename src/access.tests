@@ -37,7 +37,7 @@ const only_for_admins = """
 const closed_to_technicians = """
   /_calls/* except /_calls/account/* /_calls/reset/* /_calls/session /_calls/sign_out
   /_calls/overview/* /_calls/objects/strengths /_calls/weighings/* /_calls/moves/destinations
-  /_calls/journal/about /_calls/records/* /_calls/objects/entry_of
+  /_calls/journal/about /_calls/records/* /_calls/calendar/* /_calls/objects/entry_of
   """
 
 const closed_to_strangers = """

@@ -1,7 +1,6 @@
 // An object's weight over time, on a band for each bath that it has been in. Positions are
 // percentages, so the chart fits any width without stretching its text.
 import locale
-import time
 import ../../src/records { StayLine, WeighingLine }
 import ./object_parts { grams_text }
 import ./scales { DayScale }
@@ -50,7 +49,9 @@ pub view WeightChart(weighings: [WeighingLine], stays: [StayLine]) {
         <circle cx="{dot.x}%" cy="{dot.y}%" r="3.5" data-tip={dot.label}/>
       }
     </svg>
-    <figcaption class="muted"><span>{locale.date(first)}</span><span>{locale.date(last)}</span></figcaption>
+    <figcaption class="muted">
+      <span>{locale.date(first)}</span><span>{locale.date(last)}</span>
+    </figcaption>
   </figure>
 }
 

@@ -72,10 +72,13 @@ pub fn Object.is_steady(self) -> Bool {
   weights.are_close(earlier.grams, later.grams, @plan.tolerance)
 }
 
-// How much longer it needs at its present strength. That's none if its plan doesn't say.
-pub fn Object.time_left(self, now: Moment) -> Duration? {
-  strength = try @soaking.strength()
+// How much longer it needs at a strength. That's none if the strength isn't in its plan.
+pub fn Object.time_left_at(self, strength: Int, now: Moment) -> Duration? {
   max(0s, (try @plan.time_at(strength)) - @soaking.credit(strength, now))
+}
+
+pub fn Object.time_left(self, now: Moment) -> Duration? {
+  @time_left_at(try @soaking.strength(), now)
 }
 
 pub fn Object.is_ready(self, now: Moment) -> Bool {

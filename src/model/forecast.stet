@@ -1,0 +1,19 @@
+// The earliest that a tank could go through its remaining strengths. It goes by days alone, since
+// nobody can tell when a weight will settle.
+import ./object { Object }
+import ./tank { Tank }
+
+pub data Stage { strength: Int, since: Moment, until: Moment }
+
+// Begins with the present strength, and ends before the first that's in no object's plan.
+pub fn stages(tank: Tank, objects: [Object], now: Moment) -> List<Stage> {
+  var found = List<Stage>(), start = now
+  for strength in tank.ladder.filter(step => step >= tank.strength) {
+    longest = objects.filter_map(object => object.time_left_at(strength, now)).max() else break
+    since = if found.is_empty() { tank.since } else { start }
+    found.push(Stage { strength, since, until: start + longest })
+    start += longest
+  }
+
+  found
+}
