@@ -80,6 +80,36 @@ legend { font-weight: 700 }
 .weight-axis { display: grid; align-content: space-between; justify-items: end; padding: 2.3rem 0 .7rem }
 .weight-axis.single { align-content: center }
 
+/* The calendar */
+.timeline { overflow-x: auto }
+.timeline-rows { display: grid; grid-template-columns: fit-content(10rem) 1fr; gap: .4rem 1rem; align-items: center; min-width: 46rem; padding-inline-end: 2.5rem }
+.track { position: relative; height: 1.9rem; font-size: .8rem }
+.track > * { position: absolute; inset-block: 0 }
+.months { grid-column: 2; height: 1.3rem; color: var(--muted-foreground); white-space: nowrap }
+.months > span { padding-inline-start: .3rem; border-inline-start: 1px solid var(--input) }
+.bar { display: flex; align-items: center; min-width: 4px; border-inline-end: 2px solid var(--card); border-radius: 4px; overflow: hidden }
+.bar > span { position: relative; padding-inline-start: .4rem }
+.bar > .wax { position: absolute; inset: 0; background: var(--wax) }
+.today { inset-block: -.2rem; border-inline-start: 2px solid var(--primary-text) }
+
+.month-heading { margin-top: 1.75rem }
+.month { display: grid; grid-template-columns: repeat(7, minmax(0, 1fr)); gap: 4px }
+.month .weekday { padding: 0 .5rem; color: var(--muted-foreground); font-size: .85rem }
+.day { display: grid; align-content: start; gap: 3px; min-height: 5.5rem; padding: .4rem; border: 1px solid var(--border); border-radius: var(--radius); background: var(--card) }
+.day time { padding-inline: .2rem; color: var(--muted-foreground); font-size: .85rem }
+.day[aria-current] { border-color: var(--primary-text); box-shadow: 0 0 0 1px var(--primary-text) }
+.day[aria-current] time { color: var(--primary-text); font-weight: 700 }
+.event { padding: .15rem .35rem; border-radius: 4px; background: var(--muted); color: inherit; font-size: .8rem; text-decoration: none; overflow-wrap: anywhere }
+.event.of-tank { background: var(--selected); color: var(--primary-text); font-weight: 600 }
+.event:hover { text-decoration: underline }
+.weekday-2 { grid-column: 2 } .weekday-3 { grid-column: 3 } .weekday-4 { grid-column: 4 }
+.weekday-5 { grid-column: 5 } .weekday-6 { grid-column: 6 } .weekday-7 { grid-column: 7 }
+@media (max-width: 48rem) {
+  .month { display: flex; flex-direction: column }
+  .month .weekday, .day.quiet { display: none }
+  .day { min-height: 0 }
+}
+
 /* The weighing sheet */
 .fitted { width: auto }
 .weigh-sheet > li { display: grid; grid-template-columns: 2fr 1fr 11rem 13rem; gap: .5rem 1rem; align-items: center; min-height: 4rem }

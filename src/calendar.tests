@@ -1,5 +1,7 @@
+import test_tabs { css }
 import server/scenarios { wait }
 import ./main { play }
+import ./sample
 import ./scenes { add_object, add_tank, conservator, make_steady }
 
 with scenarios
@@ -23,5 +25,36 @@ test "a tank that has its days is listed today, as ready only if it is" {
       "2027-03-05 Tank A: last day at 60%",
       "2027-03-05 Tank B: last day at 60%",
     ]
+  })
+}
+
+test "the calendar shows the sample lab's months and timeline" with test_tabs {
+  play(() => {
+    aiko = conservator()
+    aiko.send(Server.sample.load())
+    tab = aiko.open_tab("/calendar")
+    expect tab.is_visible("March 2027") and tab.is_disabled("Previous month")
+    expect tab.texts(css(".day[aria-current] .event")) == ["Tank 1: ready for 60%"]
+
+    // Tank 2's slowest object needs 22 more days at 60%, and then 60 at each strength.
+    // The seven weekdays' names come before the days.
+    expect tab.texts(css(".day:nth-child({7 + 23}) .event"))
+      == ["Tank 2: earliest for 80%", "W-105 has its days"]
+    for bar in ["60%: Jan 22, 2027 to Mar 23, 2027", "100%: May 22, 2027 to Jul 21, 2027"] {
+      expect tab.count(css(".bar[aria-label='{bar}']")) == 1
+    }
+
+    tab.click("Next month")
+    tab.click("Next month")
+    expect tab.is_visible("May 2027")
+    expect tab.texts(css(".day.weekday-6:nth-child({7 + 22}) .event"))
+      == ["Tank 2: earliest for 100%"]
+  })
+}
+
+test "an empty lab has nothing to forecast" with test_tabs {
+  play(() => {
+    tab = conservator().open_tab("/calendar")
+    expect tab.is_visible("Nothing is soaking, so there's nothing to forecast.")
   })
 }
