@@ -5,7 +5,7 @@
 
 :root {
   --font-heading: "Iowan Old Style", "Hiragino Mincho ProN", "Yu Mincho", Georgia, "Liberation Serif", serif;
-  --wax: light-dark(#c98a1b, #e0a63c);
+  --wax: light-dark(#c98a1b, #a3701a);
   --moss: light-dark(#5b8a4e, #86b577);
   --wet-wood: light-dark(#fffaf0, #3a332b);
   --waxed-wood: light-dark(#5c3d1e, #e8cfa6);
@@ -31,9 +31,10 @@ legend { font-weight: 700 }
 .tank-card { --gap: .9rem }
 .tank-card.ready { border-color: var(--moss) }
 .tank-card h2, .tank-card p { margin: 0 }
-.tank-card > footer { margin-top: auto }
+.tank-foot { justify-content: space-between; margin-top: auto }
 .tank-top { display: grid; grid-template-columns: 6.5rem minmax(0, 1fr); gap: 1.1rem; align-items: end }
 .tank-top .stack { --gap: .4rem }
+.tank-top .row { justify-content: space-between }
 .all-ready { display: flex; gap: .5rem; align-items: center; color: var(--success) }
 .holdups { display: grid; gap: .35rem; margin: 0; padding: 0; list-style: none }
 .holdups:not(:has(li)) { display: none }
@@ -59,12 +60,15 @@ legend { font-weight: 700 }
 .holdup { display: block; color: var(--warning) }
 .holdup::first-letter { text-transform: uppercase }
 .notes { white-space: pre-wrap; overflow-wrap: anywhere }
-.main-and-side { display: grid; grid-template-columns: minmax(0, 1fr) 20rem; gap: 2.5rem; align-items: start }
+.main-and-side { display: grid; grid-template-columns: minmax(0, 1fr) 20rem; gap: 2.5rem; align-items: start; margin-top: 2rem }
+.tank-journal { margin-top: 2rem }
+.flow > .alert { max-width: none }
 .main-and-side > .stack { --gap: 2rem }
 .main-and-side section { display: grid; grid-template-columns: minmax(0, 1fr); gap: .6rem }
 .steps li { display: grid; grid-template-columns: 3rem 1fr; align-items: center }
 .steps [aria-current] { font-weight: 700 }
 .journal { overflow-wrap: anywhere }
+:is(.journal, .destinations, .stays) :is(div, small) { white-space: normal }
 @media (max-width: 64rem) {
   .main-and-side { grid-template-columns: minmax(0, 1fr) }
 }
@@ -82,7 +86,7 @@ legend { font-weight: 700 }
 
 /* The calendar */
 .timeline { overflow-x: auto }
-.timeline-rows { display: grid; grid-template-columns: fit-content(10rem) 1fr; gap: .4rem 1rem; align-items: center; min-width: 46rem; padding-inline-end: 2.5rem }
+.timeline-rows { display: grid; grid-template-columns: fit-content(10rem) 1fr; gap: .4rem 1rem; align-items: center; min-width: 56rem; padding-inline-end: 2.5rem }
 .track { position: relative; height: 1.9rem; font-size: .8rem }
 .track > * { position: absolute; inset-block: 0 }
 .months { grid-column: 2; height: 1.3rem; color: var(--muted-foreground); white-space: nowrap }
@@ -123,6 +127,7 @@ legend { font-weight: 700 }
 
 /* Signing in */
 .sign-in { width: 100%; max-width: 26rem; margin-inline: auto }
+.emblem { width: 2.5rem; height: 2.5rem; color: var(--wax) }
 .signed-out { visibility: hidden }
 .sign-in-again { width: 26rem; border: 0; background: none; box-shadow: none }
 .sign-in-again[open] { display: grid; gap: 1rem }

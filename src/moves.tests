@@ -137,6 +137,7 @@ test "a conservator moves an object, lifts it out and finishes it" with test_tab
     tab.click("Move")
     expect tab.is_visible("W-1 has no days planned at 40%.")
       and not tab.is_visible("Move here: Tank C")
+    expect tab.has_text(css(".destinations li:first-child"), "The same strength.")
     tab.click("Move here: Tank B")
     expect tab.texts(css(".stats dd:first-of-type"))[..2] == ["Tank B", "1.0"]
 

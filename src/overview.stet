@@ -19,7 +19,8 @@ pub data TankSummary {
   ladder: List<Strength>,
   strength: Strength,
   since: time.Date,
-  advance: Advance?,  // none at its last strength
+  days_complete: time.Date?,  // when its objects will all have their days, unless they have now
+  advance: Advance?,          // none at its last strength
   objects: List<ObjectSummary>,
 }
 
@@ -38,6 +39,8 @@ export query objects(user: User, db: State, now: Now) -> List<ObjectSummary> {
 }
 
 fn summarize(db: State, user: User, id: Str, tank: Tank, now: Moment) -> TankSummary {
+  rows = access.objects_in(db, user, id)
+  longest = rows.filter_map(((_, object)) => object.time_left(now)).max() else 0s
   TankSummary {
     id,
     name: tank.name,
@@ -45,8 +48,9 @@ fn summarize(db: State, user: User, id: Str, tank: Tank, now: Moment) -> TankSum
     ladder: tank.ladder,
     strength: tank.strength,
     since: lab_time.date(tank.since),
+    days_complete: if longest > 0s { lab_time.date(now + longest) } else { none },
     advance: advancing.next_advance(id, tank),
-    objects: by_number(db, user, access.objects_in(db, user, id), now),
+    objects: by_number(db, user, rows, now),
   }
 }
 

@@ -28,6 +28,8 @@ test "the first screen shows which objects are holding up each tank" {
     expect tab.attribute(css(".tank-card:nth-child(3) .plank:first-child span"), "style")
         ?.contains("63%")
       == true
+    expect tab.texts(css(".days-complete"))[..3]
+      == ["Days complete on Apr 19, 2027", "", "Days complete on Mar 23, 2027"]
     expect tab.is_visible("W-113 Footed tray is ready to finish")
     expect tab.is_disabled("Advance to 80%: Tank 2") and tab.is_enabled("Advance to 60%: Tank 1")
   })

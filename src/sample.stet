@@ -150,7 +150,7 @@ fn soaked(
     for day in 1..days by 7 {
       weight += weight * weekly_gain(day / 7, is_slow, found.grams) / 10_000
       at = min(start + 24h * day, now)
-      weighings.push(Weighing { grams: Hundredths.units(weight), at, strength, author_id })
+      weighings.push(Weighing { grams: as_read(weight), at, strength, author_id })
     }
 
     start += 24h * days
@@ -168,4 +168,10 @@ fn soaked(
 fn weekly_gain(week: Int, is_slow: Bool, seed: Int) -> Int {
   usual = ([40, 150, 65, 30, 12].get(week) else 3) + (seed + week * 5) % 13
   if is_slow { usual + 70 } else { usual }
+}
+
+// A larger object goes on a coarser scale.
+fn as_read(hundredths: Int) -> Hundredths {
+  step = if hundredths < 10_000 { 1 } else if hundredths < 500_000 { 10 } else { 500 }
+  Hundredths.units(hundredths / step * step)
 }

@@ -103,7 +103,7 @@ test "a technician goes round a tank, and sees what each weight shows" with test
       tab.press_in("Weight of {number}", "enter")
     }
 
-    expect tab.is_visible("2 of 3 weighed today")
+    expect tab.is_visible("2 of 3 weighed today") and tab.is_focused("Weight of W-3")
     expect tab.texts(css(".status")) == ["Steady, +0.43%", "Changing, -1.00%", "Weighed once"]
     expect tab.texts(css(".last-weight .number")) == ["2,008.5 g", "1,980 g", "2,000 g"]
     tab.close()

@@ -9,7 +9,6 @@ view AccountScreen() at "/account" in Shell {
   <title>"Your account"</title>
   <header>
     <hgroup><h1>"Your account"</h1><p>"{@me.name}, {@me.role.name}"</p></hgroup>
-    if @me.is_conservator { <a class="button" href="/people">"People"</a> }
     // This waits for unfinished saves itself, and holds even if the tab is closed meanwhile.
     <button on.click={Server.sign_out("/")}>"Sign out"</button>
   </header>

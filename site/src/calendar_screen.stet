@@ -15,7 +15,9 @@ view CalendarScreen(edit month: time.YearMonth? = none) at "/calendar" in Shell 
   <header>
     <hgroup>
       <h1>"Calendar"</h1>
-      <p>"These are the earliest dates, by days alone. A weight that hasn't settled will delay them."</p>
+      <p>
+        "These are the earliest dates, by days alone. A weight that hasn't settled will delay them."
+      </p>
     </hgroup>
   </header>
   if @ahead.courses.is_empty() {

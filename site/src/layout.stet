@@ -34,9 +34,14 @@ pub view Shell(children: view()) in Layout {
       <a class="brand" href="/"><Icon name={icons.waves}/>"Wood Treatment Calendar"</a>
       <nav>
         <NavLink section="tanks" href="/"><Icon name={icons.cylinder}/>"Tanks"</NavLink>
-        <NavLink section="calendar" href="/calendar"><Icon name={icons.calendar_days}/>"Calendar"</NavLink>
+        <NavLink section="calendar" href="/calendar">
+          <Icon name={icons.calendar_days}/>"Calendar"
+        </NavLink>
         <NavLink section="objects" href="/objects"><Icon name={icons.boxes}/>"Objects"</NavLink>
         <NavLink section="weigh" href="/weigh"><Icon name={icons.scale}/>"Weigh"</NavLink>
+        if @me.is_conservator {
+          <NavLink section="people" href="/people"><Icon name={icons.users}/>"People"</NavLink>
+        }
       </nav>
       <a class="row me" href="/account" aria-label="Your account">
         <Avatar name={@me.name}/>

@@ -58,8 +58,12 @@ view MoveDialog(object: ObjectSummary, on.close) {
       if @found is some(destinations) {
         if destinations.is_empty() { <p class="empty">"There's no other tank."</p> }
         <ul class="list destinations">
-          for destination in destinations.sorted_by(it => it.refusal is not none) {
-            <DestinationRow destination={destination} on.moved={on.close()}/>
+          for destination in destinations.sorted_by(it => order_of(it, object)) {
+            <DestinationRow
+              destination={destination}
+              from={object.progress?.strength}
+              on.moved={on.close()}
+            />
           }
         </ul>
       }
@@ -68,13 +72,30 @@ view MoveDialog(object: ObjectSummary, on.close) {
   </dialog.Dialog>
 }
 
-view DestinationRow(destination: Destination, on.moved) {
+// The likeliest choices come first: tanks at the object's own strength, and then the strongest.
+fn order_of(destination: Destination, object: ObjectSummary) -> (Bool, Bool, Int) {
+  strength = destination.move.to.strength
+  (destination.refusal is not none, object.progress?.strength != strength, -strength)
+}
+
+fn effect_text(from: Int?, to: Int) -> Str {
+  strength = from else return "Its first bath."
+  if to == strength {
+    "The same strength. Its weights still count."
+  } else if to > strength {
+    "Stronger. It will need weighing afresh."
+  } else {
+    "Weaker. It will need weighing afresh."
+  }
+}
+
+view DestinationRow(destination: Destination, from: Int?, on.moved) {
   live decision = calls.deciding_on(destination.move)
 
   <li>
     <div>
       "{destination.name}, {destination.move.to.strength}%"
-      if destination.refusal is some(reason) { <small>{reason}</small> }
+      <small>{destination.refusal else effect_text(from, destination.move.to.strength)}</small>
     </div>
     if destination.refusal is none {
       <button

@@ -1,5 +1,6 @@
 // Signing in and joining. Either one loads the page afresh, at the same address.
 import calls
+import icons { Icon }
 import ../../share/joining { anyone_may_join }
 import ../../src/account
 import ./layout { Field }
@@ -8,6 +9,7 @@ pub view SignInForm() {
   var is_joining = false
 
   <div class="card stack sign-in">
+    <Icon name={icons.waves} class="emblem"/>
     <hgroup>
       <h1>"Wood Treatment Calendar"</h1>
       <p>"Sign in to see the lab's tanks. If you're new, ask a conservator to invite you."</p>

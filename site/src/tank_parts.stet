@@ -1,6 +1,7 @@
 // The parts that show a tank, on its card and on its own screen.
 import calls
 import icons { Icon }
+import locale
 import widgets/dialog
 import widgets/toasts
 import ../../src/advancing { Advance }
@@ -35,6 +36,12 @@ pub view TankBadge(tank: TankSummary) {
   } else {
     <span class="badge warning">"Waiting for {@waiting} of {tank.objects.size}"</span>
   }
+}
+
+pub view DaysComplete(tank: TankSummary) {
+  <span class="muted days-complete">
+    if tank.days_complete is some(day) { "Days complete on {locale.date(day)}" }
+  </span>
 }
 
 // A tank's strengths, with the ones that it has been through filled in.

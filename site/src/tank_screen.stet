@@ -9,7 +9,7 @@ import ./journal_list { JournalList }
 import ./layout { Shell }
 import ./object_table { ObjectCell, Row }
 import ./tank_forms { EditTankDialog, RefillDialog }
-import ./tank_parts { AdvanceButton, LadderSteps, TankBadge, TankDrawing, holding_up }
+import ./tank_parts { AdvanceButton, DaysComplete, LadderSteps, TankBadge, TankDrawing, holding_up }
 
 view TankScreen(id: Text) at "/tanks/{id}" in Shell {
   live me = await Server.account.me()
@@ -18,7 +18,7 @@ view TankScreen(id: Text) at "/tanks/{id}" in Shell {
 
   <title>{@tank.name}</title>
   <header>
-    <hgroup><h1>{@tank.name}</h1></hgroup>
+    <hgroup><h1>{@tank.name}</h1><p><DaysComplete tank={@tank}/></p></hgroup>
     if not @tank.objects.is_empty() {
       <a class="button" href="/weigh?tank={id}"><Icon name={icons.scale}/>"Weigh these"</a>
     }
@@ -29,7 +29,7 @@ view TankScreen(id: Text) at "/tanks/{id}" in Shell {
     <div class="stack">
       <div class="row">
         <p>"At {@tank.strength}% since {locale.date(@tank.since)}"</p>
-        <span class="end"><TankBadge tank={@tank}/></span>
+        <TankBadge tank={@tank}/>
       </div>
       <LadderSteps ladder={@tank.ladder} strength={@tank.strength}/>
     </div>
@@ -44,7 +44,7 @@ view TankScreen(id: Text) at "/tanks/{id}" in Shell {
     }
   </div>
   <Contents tank={@tank}/>
-  <JournalList lines={@lines}/>
+  <div class="tank-journal"><JournalList lines={@lines}/></div>
 }
 
 view TankControls(tank: TankSummary) {

@@ -8,7 +8,9 @@ import ../../src/sample
 import ./layout { Shell }
 import ./object_parts { ObjectLink }
 import ./tank_forms { NewTankDialog }
-import ./tank_parts { AdvanceButton, LadderSteps, TankBadge, TankDrawing, holding_up, is_ready }
+import ./tank_parts {
+  AdvanceButton, DaysComplete, LadderSteps, TankBadge, TankDrawing, holding_up, is_ready,
+}
 
 view TanksScreen() at "/" in Shell {
   live me = await Server.account.me()
@@ -81,16 +83,19 @@ view TankCard(tank: TankSummary, is_conservator: Bool) {
       <div class="stack">
         <div class="row">
           <h2><a class="name-link" href="/tanks/{tank.id}">{tank.name}</a></h2>
-          <span class="end"><TankBadge tank={tank}/></span>
+          <TankBadge tank={tank}/>
         </div>
         <p class="muted">"At {tank.strength}% since {locale.date(tank.since)}"</p>
         <LadderSteps ladder={tank.ladder} strength={tank.strength}/>
       </div>
     </div>
     <Holdups tank={tank}/>
-    if is_conservator and not tank.objects.is_empty() and tank.advance is some(advance) {
-      <footer class="row"><AdvanceButton tank={tank} advance={advance}/></footer>
-    }
+    <div class="row tank-foot">
+      <DaysComplete tank={tank}/>
+      if is_conservator and not tank.objects.is_empty() and tank.advance is some(advance) {
+        <AdvanceButton tank={tank} advance={advance}/>
+      }
+    </div>
   </article>
 }
 

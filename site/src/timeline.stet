@@ -32,7 +32,8 @@ pub view Timeline(courses: [Course], today: time.Date) {
 
 view Bar(span: Span, days: DayScale) {
   live left = max(0.0, days.middle_of(span.first_day))
-  live dates: Text = "{span.strength}%: {locale.date(span.first_day)} to {locale.date(span.last_day)}"
+  live dates: Text =
+    "{span.strength}%: {locale.date(span.first_day)} to {locale.date(span.last_day)}"
 
   <span
     class="bar"
@@ -49,7 +50,8 @@ view Bar(span: Span, days: DayScale) {
 
 // The months that begin within these days, thinned out so that their names fit.
 fn labeled_months(days: DayScale) -> List<time.YearMonth> {
-  months = days.first.year_month().through(days.last.year_month())
+  months = days.first.year_month()
+    .through(days.last.year_month())
     .filter(month => month.first_day() >= days.first)
   months.chunks(max(1, months.size.ceil_div(most_month_labels))).map(group => group[0])
 }

@@ -34,27 +34,37 @@ view WeighScreen(edit tank: Text = "", edit only_unsteady: Bool = false) at "/we
 }
 
 view TankSheet(tank: TankSummary, only_unsteady: Bool) {
-  live done = tank.objects.count(object => object.progress?.is_weighed_today == true)
+  live done = tank.objects.count(object => is_weighed(object))
+
+  // One that has just become steady stays, so that the rows don't move under the technician.
+  live listed =
+    tank.objects.filter(it => not only_unsteady or it.progress?.is_steady != true or is_weighed(it))
+
+  fn focus_after(position: Int) {
+    rest = @listed[min(position + 1, @listed.size)..]
+    if rest.first_where(object => not is_weighed(object)) is some(next) {
+      Window.focus("weight-{next.id}")
+    }
+  }
 
   <article class="card stack">
     <hgroup>
       <h2>"{tank.name}, {tank.strength}%"</h2>
       <p>"{@done} of {tank.objects.size} weighed today"</p>
     </hgroup>
+    if @listed.is_empty() { <p class="muted">"Every object in this tank is steady."</p> }
     <ul class="list weigh-sheet">
-      for object in tank.objects {
+      for position, object in @listed {
         progress = object.progress else continue
-
-        // One that has just become steady stays, so that the rows don't move under the technician.
-        if not only_unsteady or not progress.is_steady or progress.is_weighed_today {
-          <WeighRow object={object} progress={progress}/>
-        }
+        <WeighRow object={object} progress={progress} on.logged={focus_after(position)}/>
       }
     </ul>
   </article>
 }
 
-view WeighRow(object: ObjectSummary, progress: Progress) {
+fn is_weighed(object: ObjectSummary) -> Bool { object.progress?.is_weighed_today == true }
+
+view WeighRow(object: ObjectSummary, progress: Progress, on.logged) {
   live decision = calls.deciding_on(OnScale { object_id: object.id, strength: progress.strength })
 
   action log(grams: Grams) {
@@ -65,6 +75,7 @@ view WeighRow(object: ObjectSummary, progress: Progress) {
     }
 
     await Server.weighings.log(@decision.seen, grams)
+    await on.logged()
   }
 
   <li tabindex="-1">
@@ -82,6 +93,7 @@ view WeighRow(object: ObjectSummary, progress: Progress) {
       <form class="row" on.submit={log(form)}>
         <span class="input">
           <input
+            id="weight-{object.id}"
             name="grams"
             aria-label="Weight of {object.number}"
             inputmode="decimal"

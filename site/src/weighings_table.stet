@@ -18,7 +18,12 @@ pub view WeighingsTable(object_id: Text, weighings: List<WeighingLine>) {
   ]
   live table = data_table.table(weighings.reversed(), line => "{line.position}", @columns)
 
-  <data_table.Table table={@table} label="Weighings" empty="It hasn't been weighed yet.">
+  <data_table.Table
+    table={@table}
+    label="Weighings"
+    cards={false}
+    empty="It hasn't been weighed yet."
+  >
     view cell(line, field) {
       <WeighingCell line={line} field={field} on.strike={@striking = line}/>
     }
@@ -31,7 +36,9 @@ pub view WeighingsTable(object_id: Text, weighings: List<WeighingLine>) {
 
 view WeighingCell(line: WeighingLine, field: Str, on.strike) {
   match field {
-    "day" => "{locale.date(line.day)}, {locale.time(line.time_of_day)}"
+    "day" => <span>
+      {locale.date(line.day)}<span class="wide-only">", {locale.time(line.time_of_day)}"</span>
+    </span>
     "strength" => "{line.strength}%"
     "grams" if line.strike is none => "{grams_text(line.grams)}"
     "grams" => <del>{grams_text(line.grams)}</del>
