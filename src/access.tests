@@ -41,7 +41,7 @@ const closed_to_technicians = """
   """
 
 const closed_to_strangers = """
-  /_calls/* except /_calls/account/join /_calls/account/sign_in /_calls/reset/* /_calls/session
+  /downloads/* /_calls/* except /_calls/account/join /_calls/account/sign_in /_calls/reset/* /_calls/session
   /_calls/sign_out
   """
 

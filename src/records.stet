@@ -80,7 +80,7 @@ fn stay_lines(db: State, user: User, object: Object, now: Moment) -> List<StayLi
   })
 }
 
-fn weighing_lines(db: State, user: User, object: Object) -> List<WeighingLine> {
+pub fn weighing_lines(db: State, user: User, object: Object) -> List<WeighingLine> {
   positions = List.filled_by(object.weighings.size, i => i).sorted_by(i => object.weighings[i].at)
   var lines = List<WeighingLine>(), previous: Weighing? = none
   for position in positions {

@@ -5,6 +5,7 @@ import ./account
 import ./account_mail
 import ./advancing
 import ./calendar
+import ./downloads
 import ./journal
 import ./moves
 import ./objects
@@ -39,6 +40,7 @@ pub fn add(edit router: backend.Router) {
   sample.add_routes(edit router)
   tanks.add_routes(edit router)
   weighings.add_routes(edit router)
+  downloads.add(edit router)
   backend.add_sign_out(edit router, database)
   router.background(() => account_mail.send_codes(database))
   router.background(() => account_mail.send_links(database))

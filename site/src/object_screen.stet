@@ -47,6 +47,9 @@ view ObjectScreen(id: Text) at "/objects/{id}" in Shell {
       </div>
       <WeightChart weighings={@record.weighings} stays={@record.stays}/>
       <WeighingsTable object_id={id} weighings={@record.weighings}/>
+      if not @record.weighings.is_empty() {
+        <p><a href="/downloads/weighings/{id}" download="">"Download these as a spreadsheet"</a></p>
+      }
     </section>
     <div class="stack">
       <Steps steps={@record.steps} object={@object}/>
