@@ -8,6 +8,7 @@ import ./model/ladder { Strength }
 import ./model/object { Object }
 import ./model/soaking { Bath }
 import ./model/tank { Tank }
+import ./rules
 import ./state { State }
 
 // The step that a conservator agrees to. `since` tells this bath from a later one of the same
@@ -29,20 +30,56 @@ export mutation advance(user: User, edit db: State, edit tx: Tx, seen: Seen<Adva
 }
 
 fn make_advance(edit db: State, user: User, asked: Advance, now: Moment) {
+  // The rules would all hold if every advance were refused, so this says when one goes through.
+  claim succeeds
+    == ((old db).tanks.row(asked.tank_id) is some(was)
+      and next_advance(asked.tank_id, was) == asked
+      and every it in (old db).contents(asked.tank_id) {
+        it.is_ready(now) and it.next_strength() == asked.next
+      })
+
   var tank = access.tank(db, user, asked.tank_id)
   check_still_offered(asked, tank)
   check_all_ready(db.contents(asked.tank_id), asked.next, now)
 
-  bath = Bath { tank_id: asked.tank_id, strength: asked.next }
-  for id in access.object_ids_in(db, user, asked.tank_id) {
+  take_contents_to(edit db, user, Bath { tank_id: asked.tank_id, strength: asked.next }, now)
+  tank.strength = asked.next
+  tank.since = now
+  db.tanks.put(asked.tank_id, tank)
+}
+
+// Starts a new stay for each object in the tank.
+fn take_contents_to(edit db: State, user: User, bath: Bath, now: Moment) {
+  claim succeeds and identical(db, State { ..old db, objects: db.objects })
+  claim every id: Text {
+    follows((old db).objects.row(id), db.objects.row(id), bath, now)
+  }
+
+  ids = access.object_ids_in(db, user, bath.tank_id)
+  for done, id in ids {
+    invariant every other: Text {
+      if ids[..done].has(other) {
+        follows((old db).objects.row(other), db.objects.row(other), bath, now)
+      } else {
+        identical((old db).objects.row(other), db.objects.row(other))
+      }
+    }
+
     var object = access.object(db, user, id)
     object.soaking.move_to(bath, now)
     db.objects.put(id, object)
   }
+}
 
-  tank.strength = asked.next
-  tank.since = now
-  db.tanks.put(asked.tank_id, tank)
+// An object in the tank goes into the new bath with its credit, and any other is left alone.
+spec fn follows(before: Object?, after: Object?, bath: Bath, now: Moment) -> Bool {
+  was = before else return after is none
+  if was.tank_id() != bath.tank_id { return identical(before, after) }
+  after is some(object)
+    and object.soaking.bath == bath
+    and rules.keeps_credit(before, after, now)
+    and identical(object.weighings, was.weighings)
+    and object.is_finished == was.is_finished
 }
 
 fn check_still_offered(asked: Advance, tank: Tank) {

@@ -3,7 +3,7 @@ import calls
 import server/backend { Tx, User }
 import ./access
 import ./journal
-import ./model/ladder { Ladder }
+import ./model/ladder { Ladder, Strength }
 import ./model/object { Label, Object, Plan, Step }
 import ./model/soaking { Bath, Soaking }
 import ./model/tank { Tank }
@@ -13,6 +13,9 @@ import ./state { State }
 
 // `stages` has the days that the tank has spent at each of its strengths so far.
 data SampleTank { name: Text, ladder: Ladder, stages: List<Int>, finds: List<Find> }
+  where 1 <= stages.size <= ladder.size
+
+fn SampleTank.strength(self) -> Strength { @ladder[@stages.size - 1] }
 
 // It needs the same `days` at every strength. One that's `slow` is still gaining weight.
 data Find { name: Text, wood: Text, site: Text, grams: Int, days: Int, is_slow: Bool }
@@ -99,6 +102,7 @@ fn add_sample(edit db: State, author_id: Str, now: Moment) {
     tank_id: Text = "sample-tank-{i + 1}"
     db.tanks.insert(tank_id, tank_from(sample, now))
     for found in sample.finds {
+      invariant db.tanks.row(tank_id)?.strength == sample.strength()
       invariant only_adds_to(old db, db, author_id, now)
 
       number: Text = "W-{101 + db.objects.size()}"
@@ -116,17 +120,18 @@ spec fn only_adds_to(before: State, after: State, author_id: Str, now: Moment) -
   keeps_tanks and every id: Text {
     identical(before.objects.row(id), after.objects.row(id))
       or (before.objects.row(id) is none
-        and rules.signs_new_weighings(none, after.objects.row(id), author_id, now))
+        and rules.signs_new_weighings(none, after.objects.row(id), author_id, now)
+        and after.objects.row(id)?.soaking.bath is some(bath)
+        and after.tanks.row(bath.tank_id)?.strength == bath.strength)
   }
 }
 
 fn tank_from(sample: SampleTank, now: Moment) -> Tank {
-  stage = sample.stages.size - 1
   Tank {
     name: sample.name,
     ladder: sample.ladder,
-    strength: sample.ladder[stage],
-    since: now - 24h * sample.stages[stage],
+    strength: sample.strength(),
+    since: now - 24h * sample.stages[sample.stages.size - 1],
   }
 }
 
@@ -139,11 +144,14 @@ fn soaked(
   author_id: Str,
   now: Moment,
 ) -> Object {
+  claim result.soaking.bath == Bath { tank_id, strength: sample.strength() }
   claim every it in result.weighings { it.author_id == author_id and it.at <= now }
 
   var start = now - 24h * sample.stages.sum(), weight = found.grams * 100
   var soaking = Soaking { since: start }, weighings = List<Weighing>()
   for stage, days in sample.stages {
+    invariant stage == 0 or soaking.bath == Bath { tank_id, strength: sample.ladder[stage - 1] }
+
     strength = sample.ladder[stage]
     soaking.move_to(Bath { tank_id, strength }, start)
     is_slow = found.is_slow and stage == sample.stages.size - 1

@@ -148,6 +148,10 @@ pub State is saved_state.Stored {
         or after.contents(id).all(object => object.soaking.bath?.strength == new_tank?.strength)
     })
 
-    checks.guard_rule("an object is counted at its tank's strength", objects_match and tanks_match)
+    kept_strengths = checks.keeps_rule(
+      "an object is counted at its tank's strength",
+      objects_match and tanks_match,
+    )
+    proved require kept_strengths
   }
 }

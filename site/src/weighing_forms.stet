@@ -13,6 +13,7 @@ pub view EarlierWeighingDialog(object_id: Text, on.close) {
   <dialog.Dialog aria-label="Log an earlier weighing" on.close={on.close()}>
     <form
       on.submit={
+        // allow(unchecked-edit): The form only suggests today's date, and replaces nothing.
         await Server.weighings.log_earlier(object_id, form)
         on.close()
       }

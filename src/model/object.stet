@@ -64,6 +64,17 @@ pub fn Object.counts(self, weighing: Weighing) -> Bool {
 }
 
 pub fn Object.counted_weighings(self) -> List<Weighing> {
+  // A weight from another strength, or one that was struck out, never makes an object steady.
+  claim every it in result {
+    @weighings.has(it) and it.strike is none and @soaking.strength() == it.strength
+  }
+
+  // Nor is one left out, unless it's from before the object last came to this strength.
+  claim every it in @weighings {
+    is_current = @soaking.arrival() is none or (@soaking.arrival() is some(at) and at <= it.at)
+    if it.strike is none and @soaking.strength() == it.strength and is_current { result.has(it) }
+  }
+
   @weighings.filter(weighing => @counts(weighing))
 }
 
@@ -89,9 +100,17 @@ pub fn Object.is_ready(self, now: Moment) -> Bool {
     }
   }
 
-  // It has been weighed twice at this strength, leaving out the weighings that were struck out.
+  // Its last two weights there are within its tolerance.
   claim if result {
-    @weighings.count(it => it.strike is none and @soaking.strength() == it.strength) >= 2
+    weights.last_two(@counted_weighings()) is some((earlier, later))
+      and (later.grams.units - earlier.grams.units).abs() * 10_000
+        <= earlier.grams.units * @plan.tolerance.units
+  }
+
+  // Nothing else is asked of it.
+  claim if @is_steady() and @soaking.strength() is some(strength) {
+    result
+      == (@plan.days_at(strength) is some(days) and @soaking.credit(strength, now) >= 24h * days)
   }
 
   @time_left(now) == 0s and @is_steady()
