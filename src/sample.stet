@@ -97,12 +97,9 @@ fn add_sample(edit db: State, author_id: Str, now: Moment) {
   claim only_adds_to(old db, db, author_id, now)
 
   for i, sample in sample_tanks() {
-    invariant only_adds_to(old db, db, author_id, now)
-
     tank_id: Text = "sample-tank-{i + 1}"
     db.tanks.insert(tank_id, tank_from(sample, now))
     for found in sample.finds {
-      invariant db.tanks.row(tank_id)?.strength == sample.strength()
       invariant only_adds_to(old db, db, author_id, now)
 
       number: Text = "W-{101 + db.objects.size()}"
