@@ -126,6 +126,7 @@ legend { font-weight: 700 }
 }
 
 /* Signing in */
+main > .sign-in { margin-top: 8vh }
 .sign-in { width: 100%; max-width: 26rem; margin-inline: auto }
 .emblem { width: 2.5rem; height: 2.5rem; color: var(--wax) }
 .signed-out { visibility: hidden }

@@ -156,3 +156,35 @@ test "of two conservators who both press Advance, the second is told what happen
     expect tank_summary(aiko, tank).strength == 40
   })
 }
+
+test "an answer to a question that another conservator has overtaken does nothing" with test_tabs {
+  play(() => {
+    (aiko, ken) = (conservator("Aiko"), conservator("Ken"))
+    tank = add_tank(aiko, "Tank A")
+    make_steady(aiko, [add_object(aiko, tank, "W-1", days: 0)])
+    tab = ken.open_tab("/")
+    tab.click("Advance to 40%: Tank A")
+    advance_tank(aiko, tank)
+    wait(5s)
+    tab.click("Advance")
+    expect tab.has_text(css("body"), "has changed since")
+    expect tank_summary(aiko, tank).strength == 40 and not tab.is_visible("Tank A is now at 40%.")
+  })
+}
+
+test "a technician who was typing a weight is stopped if the tank advances" with test_tabs {
+  play(() => {
+    (aiko, taro) = (conservator(), technician())
+    tank = add_tank(aiko, "Tank A")
+    bowl = add_object(aiko, tank, "W-1", days: 0)
+    make_steady(aiko, [bowl])
+    wait(24h)
+    tab = taro.open_tab("/weigh")
+    tab.type("Weight of W-1", "1002")
+    advance_tank(aiko, tank)
+    wait(5s)
+    tab.click("Log W-1")
+    expect tab.has_text(css("body"), "has changed since") and tab.value("Weight of W-1") == "1002"
+    expect summary(taro, bowl).progress?.weighings == 0
+  })
+}

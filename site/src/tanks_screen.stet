@@ -43,6 +43,7 @@ view TanksScreen() at "/" in Shell {
 
 view EmptyLab(is_conservator: Bool) {
   <div class="empty">
+    <Icon name={icons.cylinder}/>
     <p>"There are no tanks yet."</p>
     if is_conservator {
       <button

@@ -91,7 +91,7 @@ view WeighRow(object: ObjectSummary, progress: Progress, on.logged) {
       <span class="badge success">"Weighed today"</span>
     } else {
       <form class="row" on.submit={log(form)}>
-        <span class="input">
+        <label class="input">
           <input
             id="weight-{object.id}"
             name="grams"
@@ -101,7 +101,7 @@ view WeighRow(object: ObjectSummary, progress: Progress, on.logged) {
             required
           />
           <span>"g"</span>
-        </span>
+        </label>
         <button aria-label="Log {object.number}">"Log"</button>
       </form>
     }
