@@ -58,3 +58,16 @@ test "an empty lab has nothing to forecast" with test_tabs {
     expect tab.is_visible("Nothing is soaking, so there's nothing to forecast.")
   })
 }
+
+test "the timeline puts each bar, and today, in its place" with test_tabs {
+  play(() => {
+    aiko = conservator()
+    _ = add_object(aiko, add_tank(aiko, "Tank A"), "W-1", days: 23)
+    tab = aiko.open_tab("/calendar")
+
+    // It shows 30 days back, today and 69 ahead, so each day takes 1% of the width.
+    style = (tab.attribute(css(".bar:nth-child(2)"), "style") else "").replace(" ", "")
+    expect style.contains("left:53.5%") and style.contains("width:23%")
+    expect tab.attribute(css(".today"), "style")?.contains("30.5%") == true
+  })
+}

@@ -2,8 +2,9 @@
 import test_tabs { css }
 import server/scenarios { wait }
 import ./main { play }
-import ./scenes { add_object, add_tank, conservator, make_steady, technician }
+import ./scenes { add_object, add_tank, conservator, entry, make_steady, technician }
 import ./sample
+import ./objects
 
 with scenarios, test_tabs
 
@@ -73,5 +74,34 @@ test "a tank's screen lists its own objects, with those that hold it up first" {
     tab.visit("/")
     tab.click("Tank 3")
     expect tab.texts(css("tbody .row-link")) == ["W-112", "W-111", "W-110"]
+  })
+}
+
+test "each total counts its own kind of object" {
+  play(() => {
+    aiko = conservator()
+    (a, b) = (add_tank(aiko, "Tank A"), add_tank(aiko, "Tank B"))
+    var steady: List<Text> = [
+      add_object(aiko, a, "ready", days: 1),
+      add_object(aiko, b, "young", days: 9),
+    ]
+    for i in 0..2 {
+      steady.push(aiko.send(Server.objects.register(entry("last {i}", 1, [20]), b, none)))
+    }
+
+    for i in 0..3 { _ = add_object(aiko, b, "unweighed {i}", days: 1) }
+    _ = aiko.send(Server.objects.register(entry("on the shelf"), none, none))
+    make_steady(aiko, steady)
+    expect aiko.open_tab("/").texts(css(".stats dd")) == ["7", "1", "3", "2"]
+  })
+}
+
+test "the list of objects shows each one's place and progress" {
+  play(() => {
+    aiko = conservator()
+    aiko.send(Server.sample.load())
+    tab = aiko.open_tab("/objects?search=W-111")
+    expect tab.texts(css("tbody tr > *"))[2..]
+      == ["Tank 3", "40%", "5.0 of 21", "Weighed once", "Soaking"]
   })
 }

@@ -94,3 +94,5 @@ fn progress_of(object: Object, now: Moment) -> Progress? {
     is_steady: object.is_steady(),
   }
 }
+
+expect shown_days(24h * 30 - 1ms) == 29.9 and shown_days(24h * 30) == 30

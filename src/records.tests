@@ -68,6 +68,8 @@ test "the chart puts each weight at its day and its height, and leaves out a str
     expect tab.count(css(".weight-chart circle")) == 3
 
     // Five days share the width, and the weights span from 90% down the chart up to 22%.
+    band = css(".weight-chart rect")
+    expect percentage(tab, band, "x") == 10.0 and percentage(tab, band, "width") == 80.0
     (number, x, y) = each((1, 10.0, 90.0), (2, 30.0, 39.0), (3, 70.0, 22.0))
     dot = css(".weight-chart circle:nth-of-type({number})")
     expect percentage(tab, dot, "cx") == x and percentage(tab, dot, "cy") == y

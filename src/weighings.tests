@@ -2,7 +2,9 @@ import tasks
 import test_tabs { css }
 import server/scenarios { TestClient, kill, start, wait }
 import ./main { play }
-import ./scenes { add_object, add_tank, conservator, day, summary, technician, weigh }
+import ./scenes {
+  add_object, add_tank, advance_tank, conservator, day, make_steady, summary, technician, weigh,
+}
 
 with scenarios
 
@@ -68,6 +70,20 @@ test "an earlier weighing has to be from a time when the object was in a bath" {
       and e.message == "That time hasn't come yet in Japan."
     expect log_at(taro, bowl, 1000, "2027-03-02", "23:59") fails e
       and e.message.contains("already weighed that day")
+  })
+}
+
+test "a weighing from before an advance is filed at the old strength" {
+  play(() => {
+    aiko = conservator()
+    tank = add_tank(aiko, "Tank A")
+    bowl = add_object(aiko, tank, "W-1", days: 1)
+    make_steady(aiko, [bowl])
+    wait(24h)
+    advance_tank(aiko, tank)
+    log_at(aiko, bowl, 1002, "2027-03-03", "09:00")
+    expect summary(aiko, bowl).last_weight?.strength == 20
+    expect summary(aiko, bowl).progress?.weighings == 0
   })
 }
 
@@ -168,5 +184,17 @@ test "a technician logs yesterday's weighing, and can strike out only their own"
     tab.type("What was wrong with it?", "It was another bowl")
     tab.click("Strike it out")
     expect tab.is_visible("Weighed once") and tab.texts(css("del")) == ["1,000 g"]
+  })
+}
+
+test "a tank's screen leads to a sheet of just its objects" with test_tabs {
+  play(() => {
+    aiko = conservator()
+    _ = bowl_in_a_tank(aiko)
+    other = add_tank(aiko, "Tank B")
+    _ = add_object(aiko, other, "W-2")
+    tab = technician().open_tab("/tanks/{other}")
+    tab.click("Weigh these")
+    expect tab.texts(css(".weigh-sheet a")) == ["W-2 Bowl"]
   })
 }
