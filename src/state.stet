@@ -46,6 +46,9 @@ pub State is store.Tables
 // The objects that are in a tank.
 pub fn State.contents(self, tank_id: Str) -> List<Object> {
   claim every object in result { object.tank_id() == tank_id }
+  claim every id: Text {
+    if @objects.row(id) is some(object) and object.tank_id() == tank_id { result.has(object) }
+  }
 
   @objects.all_with_key(it => it.tank, tank_id).values()
 }

@@ -100,6 +100,11 @@ pub fn Object.is_ready(self, now: Moment) -> Bool {
     }
   }
 
+  // It has really been weighed twice there, so one weighing is never compared with itself.
+  claim if result {
+    @weighings.count(it => it.strike is none and @soaking.strength() == it.strength) >= 2
+  }
+
   // Its last two weights there are within its tolerance.
   claim if result {
     weights.last_two(@counted_weighings()) is some((earlier, later))

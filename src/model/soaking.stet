@@ -58,11 +58,18 @@ pub fn Soaking.move_to(edit self, take bath: Bath?, now: Moment) {
 
 // The strength that the object is soaking at, or was when it was taken out.
 pub fn Soaking.strength(self) -> Strength? {
+  claim if @bath is some(bath) { result == bath.strength }
+  claim if @bath is none and @past.last() is some(stay) { result == stay.bath.strength }
+  claim (result is none) == (@bath is none and @past.is_empty())
+
   if @bath is some(bath) { bath.strength } else { @past.last()?.bath.strength }
 }
 
 // The strongest bath that the object has been in, or 0 if it hasn't been in any.
 pub fn Soaking.strongest(self) -> Int {
+  claim result == 0 or @bath?.strength == result or @past.any(it => it.bath.strength == result)
+  claim (@bath?.strength else 0) <= result and @past.all(it => it.bath.strength <= result)
+
   max(@past.map(stay => Int(stay.bath.strength)).max() else 0, @bath?.strength else 0)
 }
 
