@@ -23,11 +23,27 @@ The brief is silent on these. Each has the answer that the app gives today.
 - An object in a tank is always counted at that tank's strength.
 
 ### Objects
-- An object keeps its exact credited days when it changes tanks. Nothing else adds to them or takes from them either: only time in a bath does.
-- No object goes into a stronger bath than it has been in until it's ready, or skips a strength that's in its plan.
+- An object keeps its exact credited days when it changes tanks. Nothing else adds to them or takes from them either: only time in a bath does, once it has been registered.
+- No object goes into a stronger bath than it has been in until it's ready, or skips a strength that's in its plan to get there.
 - An object's treatment is finished only when it's ready at the last strength in its plan.
 
 ### Records
 - A weighing is never erased or rewritten. A wrong one is struck out, with a reason, and then no longer counts.
 - A weighing is in the name of whoever logged it, and is never dated in the future.
 - The journal of who did what is never changed.
+
+## Other things that a user would notice
+- A day is 24 hours in a bath. Days are shown rounded down to a tenth, and a change in weight is rounded up, so nothing looks ready before it is.
+- Dates and times are Japan's, wherever the reader is. The screens are in English.
+- Each tank has its own list of strengths. An object whose plan doesn't have the tank's next strength next holds the tank up, until it's finished, moved or replanned.
+- An object can only be at a strength that's in its plan. It can go back to any such strength up to the strongest that it has known, ready or not.
+- An advance can't be undone. An empty tank can be refilled at any of its strengths.
+- An object that's lifted out earns no days, and can't be weighed until it goes back.
+- Putting a finished object in a tank reopens its treatment.
+- A tank or an object that was in use before the app can be given the day that it began. An object's days then count from the start of that day, and never from before its tank came to that strength.
+- A weighing can be logged later, with its date and time. It counts at the strength that the object was in then.
+- The weighing sheet asks before it logs a weight that's more than a tenth away from the last.
+- Tanks' names and objects' numbers are unique, ignoring case and full-width letters.
+- An object can be deleted only if it has never been weighed, and a tank only if no object's record has it.
+- The calendar goes by days alone. It assumes that each tank advances as soon as it can, and that objects leave when their plans end.
+- The sample can be loaded only into an empty lab, and its records can't be erased afterwards.
