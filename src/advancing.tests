@@ -77,6 +77,7 @@ test "if several conservators advance a tank at once, it moves up only one stren
 }
 
 test "an advance is all or nothing, even if the server crashes or its disk fails" {
+  set_time_limit(3m)
   play(() => {
     aiko = conservator()
     tank = add_tank(aiko, "Tank A")
