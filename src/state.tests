@@ -29,9 +29,12 @@ fn line(text: Str) -> JournalEntry {
   JournalEntry { at: start, author_id: "me", subjects: ["a"], text }
 }
 
-// Returns the name of the rule that refuses this edit of the sample lab, or "" if none does.
+// Returns the name of the rule that refuses this edit of the lab, or "" if none does.
 fn refusal(role: Role, make_edit: fn(edit State)) -> Text {
-  before = sample_lab()
+  refusal_in(sample_lab(), role, make_edit)
+}
+
+fn refusal_in(before: State, role: Role, make_edit: fn(edit State)) -> Text {
   var after = copy before, tx = saved_state.fake_tx("me", now, role.rank())
   make_edit(edit after)
   saved_state.run_rules(before, after, edit tx)
@@ -135,6 +138,21 @@ test "an object goes up or finishes only when it's ready" {
   expect refusal(:conservator, lab => move_to_stronger_tank(edit lab, "ready", 60)) == rule
   expect refusal(:conservator, lab => move_to_stronger_tank(edit lab, "unweighed", 40)) == rule
   expect object_refusal(:conservator, "ready", it => { it.is_finished = true }) == rule
+}
+
+fn finish(edit lab: State, id: Str) {
+  _ = lab.objects.update(id, object => {
+    object.soaking.move_to(none, now)
+    object.is_finished = true
+  })
+}
+
+test "an object that has all its days isn't finished without a steady weight" {
+  var lab = sample_lab()
+  for id in ["ready", "unweighed"] { _ = lab.objects.update(id, it => it.plan.steps.truncate(1)) }
+  expect refusal_in(lab, :conservator, it => finish(edit it, "ready")) == ""
+  expect refusal_in(lab, :conservator, it => finish(edit it, "unweighed"))
+    == "an object goes up or finishes only when it's ready"
 }
 
 test "the journal is never changed" {

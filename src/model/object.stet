@@ -28,6 +28,11 @@ pub data Step { strength: Strength, days: Days }
 pub data Plan { steps: List<Step>, tolerance: Tolerance = 0.5 }
 
 pub fn Plan.days_at(self, strength: Int) -> Days? {
+  claim (result is none) == every step in @steps { step.strength != strength }
+  claim if result is some(days) {
+    @steps.any(it => it.strength == strength and it.days == days)
+  }
+
   @steps.first_where(step => step.strength == strength)?.days
 }
 
@@ -79,6 +84,10 @@ pub fn Object.counted_weighings(self) -> List<Weighing> {
 }
 
 pub fn Object.is_steady(self) -> Bool {
+  claim result
+    == (weights.last_two(@counted_weighings()) is some((earlier, later))
+      and weights.are_close(earlier.grams, later.grams, @plan.tolerance))
+
   (earlier, later) = weights.last_two(@counted_weighings()) else return false
   weights.are_close(earlier.grams, later.grams, @plan.tolerance)
 }
@@ -124,8 +133,25 @@ pub fn Object.is_ready(self, now: Moment) -> Bool {
 // The strength that its plan has next, which is the first if it hasn't been in a bath yet.
 pub fn Object.next_strength(self) -> Strength? { @plan.next_after(@soaking.strength() else 0) }
 
+// The mutations and `State.rules` both ask this and `may_finish`, so only these claims would notice
+// a slip in either.
 pub fn Object.may_go_up_to(self, strength: Int, now: Moment) -> Bool {
+  // It's ready, unless this is its first bath, and it skips nothing in its plan to get there.
+  spec present = @soaking.strength() else 0
+  claim result
+    == ((present == 0 or @is_ready(now))
+      and present < strength
+      and (any step in @plan.steps { step.strength == strength })
+      and every step in @plan.steps { step.strength <= present or strength <= step.strength })
+
   @next_strength() == strength and (@soaking.strength() is none or @is_ready(now))
 }
 
-pub fn Object.may_finish(self, now: Moment) -> Bool { @is_ready(now) and @next_strength() is none }
+pub fn Object.may_finish(self, now: Moment) -> Bool {
+  // It's ready, and its plan has nothing stronger.
+  claim result
+    == (@is_ready(now)
+      and every step in @plan.steps { step.strength <= (@soaking.strength() else 0) })
+
+  @is_ready(now) and @next_strength() is none
+}

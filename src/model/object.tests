@@ -81,4 +81,6 @@ test "an object can finish only when it's ready at its last strength" {
   expect not object.may_finish(on_day(10))
   object.plan.steps.truncate(1)
   expect object.may_finish(on_day(10)) and not object.may_finish(on_day(9))
+  weigh(edit object, 10, 1100)
+  expect not object.may_finish(on_day(10))
 }

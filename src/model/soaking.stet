@@ -32,6 +32,11 @@ pub fn Soaking.stays(self, now: Moment) -> List<Stay> {
 
 // How long the object has spent at this strength, in all tanks together.
 pub fn Soaking.credit(self, strength: Int, now: Moment) -> Duration {
+  // With no stays behind it, it has just the time since it went in. `move_to` says the rest.
+  claim if @past.is_empty() {
+    result == if @bath?.strength == strength and @since <= now { now - @since } else { 0s }
+  }
+
   present = @present_stay(now)?.time_at(strength) else 0s
   @past.sum(stay => stay.time_at(strength)) + present
 }
