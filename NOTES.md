@@ -24,6 +24,7 @@ The brief is silent on these. Each has the answer that the app gives today.
 
 ### Objects
 - An object keeps its exact credited days when it changes tanks. Nothing else adds to them or takes from them either: only time in a bath does, once it has been registered.
+- An object's record of where it has soaked is never rewritten. A move ends one stay and begins the next at the same moment.
 - No object goes into a stronger bath than it has been in until it's ready, or skips a strength that's in its plan to get there.
 - An object's treatment is finished only when it's ready at the last strength in its plan.
 

@@ -38,6 +38,24 @@ fn make_advance(edit db: State, user: User, asked: Advance, now: Moment) {
         it.is_ready(now) and it.next_strength() == asked.next
       })
 
+  // Then the tank and its objects are at the next strength from now, and nothing else changes.
+  claim if succeeds {
+    (old db).tanks.row(asked.tank_id) is some(was)
+      and identical(
+        db.tanks.row(asked.tank_id),
+        some(Tank { ..was, strength: asked.next, since: now }),
+      )
+      and db.tanks.differs_only_at((old db).tanks, asked.tank_id)
+      and identical(db, State { ..old db, tanks: db.tanks, objects: db.objects })
+  }
+
+  spec bath = Bath { tank_id: asked.tank_id, strength: asked.next }
+  claim if succeeds {
+    every id: Text {
+      follows((old db).objects.row(id), db.objects.row(id), bath, now)
+    }
+  }
+
   var tank = access.tank(db, user, asked.tank_id)
   check_still_offered(asked, tank)
   check_all_ready(db.contents(asked.tank_id), asked.next, now)
@@ -78,6 +96,7 @@ spec fn follows(before: Object?, after: Object?, bath: Bath, now: Moment) -> Boo
   after is some(object)
     and object.soaking.bath == bath
     and rules.keeps_credit(before, after, now)
+    and rules.keeps_stays(before, after, now)
     and identical(object.weighings, was.weighings)
     and object.is_finished == was.is_finished
 }

@@ -1,6 +1,7 @@
 // The tests that `State.rules` makes of each row that a change touches. A row is none before it's
 // added, and after it's removed. No mutation calls these, so they're a second opinion.
 import ./model/object { Object }
+import ./model/soaking { Soaking, Stay }
 import ./model/tank { Tank }
 import ./model/weights { Weighing }
 
@@ -17,6 +18,40 @@ pub fn keeps_credit(before: Object?, after: Object?, now: Moment) -> Bool {
   every strength in 1..=100 {
     object.soaking.credit(strength, now) == was.soaking.credit(strength, now)
   }
+}
+
+// All that can happen to an object's stays is that the present one ends now, and the next begins.
+// `keeps_credit` alone would let a change rewrite the past, or put off when the next stay begins.
+pub fn keeps_stays(before: Object?, after: Object?, now: Moment) -> Bool {
+  (some(was), some(object)) = (before, after) else return true
+  object.soaking == was.soaking or has_just_moved(was.soaking, object.soaking, now)
+}
+
+pub fn has_just_moved(before: Soaking, after: Soaking, now: Moment) -> Bool {
+  // A move between tanks of one strength never gains or loses it any time, now or later.
+  claim if result and after.bath?.strength == before.bath?.strength {
+    every strength: Int {
+      every later: Moment {
+        later < now or after.credit(strength, later) == before.credit(strength, later)
+      }
+    }
+  }
+
+  // After any move, it earns just the time that passes, and only at its new bath's strength.
+  claim if result and before.since <= now {
+    every strength: Int {
+      every later: Moment {
+        earned = if after.bath?.strength == strength { later - now } else { 0s }
+        later < now or after.credit(strength, later) == before.credit(strength, now) + earned
+      }
+    }
+  }
+
+  // If the clock has been set back, no time is credited twice.
+  if after.since != max(now, before.since) { return false }
+  bath = before.bath else return after.past == before.past
+  after.past.last() == Stay { bath, since: before.since, until: after.since }
+    and after.past[..after.past.size - 1] == before.past
 }
 
 pub fn goes_on_when_ready(before: Object?, after: Object?, now: Moment) -> Bool {

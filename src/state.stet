@@ -46,6 +46,10 @@ pub State is store.Tables
 // The objects that are in a tank.
 pub fn State.contents(self, tank_id: Str) -> List<Object> {
   claim every object in result { object.tank_id() == tank_id }
+  claim every object in result {
+    any id: Text { identical(@objects.row(id), some(object)) }
+  }
+
   claim every id: Text {
     if @objects.row(id) is some(object) and object.tank_id() == tank_id { result.has(object) }
   }
@@ -100,6 +104,13 @@ pub State is saved_state.Stored {
 
     kept_credit = tx.keeps_rule("an object keeps its exact credited days", credit_is_exact)
     proved require kept_credit
+
+    stays_stand = objects.all_changes(before.objects, (_, old_object, new_object) => {
+      rules.keeps_stays(old_object, new_object, tx.now)
+    })
+
+    kept_stays = tx.keeps_rule("a stay begins at the move, and is never rewritten", stays_stand)
+    proved require kept_stays
 
     steps_are_earned = objects.all_changes(before.objects, (_, old_object, new_object) => {
       rules.goes_on_when_ready(old_object, new_object, tx.now)

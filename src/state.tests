@@ -2,7 +2,7 @@
 // rule were weakened or removed.
 
 import ./model/object { bowl, on_day, start, steady_bowl, weigh }
-import ./model/soaking { Bath }
+import ./model/soaking { Bath, Stay }
 import ./model/weights { Strike }
 
 const now = on_day(10)
@@ -126,6 +126,39 @@ test "an object keeps its exact credited days" {
   expect object_refusal(:conservator, "ready", it => { it.soaking.since += each(-1ms, 1ms) })
     == "an object keeps its exact credited days"
 }
+
+test "a stay begins at the move" {
+  expect object_refusal(:conservator, "ready", object => {
+    object.soaking.move_to(Bath { tank_id: "b", strength: 20 }, now)
+    object.soaking.since += each(1ms, 240h)
+  }) == "a stay begins at the move, and is never rewritten"
+}
+
+test "a stay is never rewritten, dropped or made up, even if the credit is the same" {
+  var lab = sample_lab()
+  _ = lab.objects.update("ready", object => {
+    object.soaking.move_to(Bath { tank_id: "b", strength: 20 }, start)
+    object.soaking.move_to(Bath { tank_id: "a", strength: 20 }, on_day(4))
+  })
+
+  var soaking = (lab.objects.get("ready") else never).soaking
+  match each(Forgery.all) {
+    :other_tank => soaking.past[1].bath.tank_id = "a"
+    :other_days => soaking.past[1] = Stay { ..soaking.past[1], since: on_day(-1), until: on_day(3) }
+    :dropped => soaking.past = soaking.past[1..]
+    // This would let it go straight into any bath.
+    :made_up => soaking.past.push(Stay { bath: strongest_bath(), since: now, until: now })
+    :unrecorded_move => soaking.bath = Bath { tank_id: "b", strength: 20 }
+  }
+
+  expect refusal_in(lab, :admin, it => {
+    _ = it.objects.update("ready", object => { object.soaking = soaking })
+  }) == "a stay begins at the move, and is never rewritten"
+}
+
+type Forgery = other_tank | other_days | dropped | made_up | unrecorded_move
+
+fn strongest_bath() -> Bath { Bath { tank_id: "b", strength: 100 } }
 
 fn move_to_stronger_tank(edit lab: State, id: Str, strength: Int) {
   lab.tanks.insert("c", Tank { name: "C", ladder: [strength], strength, since: start })
