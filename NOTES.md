@@ -31,6 +31,7 @@ The brief is silent on these. Each has the answer that the app gives today.
 ### Records
 - A weighing is never erased or rewritten. A wrong one is struck out, with a reason, and then no longer counts.
 - A weighing is in the name of whoever logged it, and is never dated in the future.
+- A weighing is filed at the strength that the object was in when it was taken. Only one a day counts at each strength.
 - The journal of who did what is never changed.
 
 ## Other things that a user would notice
@@ -43,6 +44,7 @@ The brief is silent on these. Each has the answer that the app gives today.
 - Putting a finished object in a tank reopens its treatment.
 - A tank or an object that was in use before the app can be given the day that it began. An object's days then count from the start of that day, and never from before its tank came to that strength.
 - A weighing can be logged later, with its date and time. It counts at the strength that the object was in then.
+- If the server's clock is set back to before an object's last move, the weighing sheet refuses its weight until the clock has caught up.
 - The weighing sheet asks before it logs a weight that's more than a tenth away from the last.
 - Tanks' names and objects' numbers are unique, ignoring case and full-width letters.
 - An object can be deleted only if it has never been weighed, and a tank only if no object's record has it.

@@ -1,5 +1,6 @@
 // The tests that `State.rules` makes of each row that a change touches. A row is none before it's
 // added, and after it's removed. No mutation calls these, so they're a second opinion.
+import ../share/lab_time
 import ./model/object { Object }
 import ./model/soaking { Soaking, Stay }
 import ./model/tank { Tank }
@@ -94,6 +95,34 @@ fn is_struck_out(was: Weighing, now: Weighing, user_id: Str, is_conservator: Boo
 pub fn signs_new_weighings(before: Object?, after: Object?, user_id: Str, now: Moment) -> Bool {
   object = after else return true
   every i in (before?.weighings.size else 0)..object.weighings.size {
-    object.weighings[i].author_id == user_id and object.weighings[i].at <= now
+    weighing = object.weighings[i]
+    weighing.author_id == user_id and weighing.at <= now and weighing.strike is none
   }
+}
+
+pub fn files_new_weighings(before: Object?, after: Object?) -> Bool {
+  object = after else return true
+  every i in (before?.weighings.size else 0)..object.weighings.size {
+    is_from_its_bath(object.weighings[i], object.soaking)
+  }
+}
+
+fn is_from_its_bath(weighing: Weighing, soaking: Soaking) -> Bool {
+  Weighing { strength, at, .. } = weighing
+  (soaking.bath?.strength == strength and soaking.since <= at)
+    or soaking.past.any(stay => stay.bath.strength == strength and stay.since <= at <= stay.until)
+}
+
+pub fn spaces_new_weighings(before: Object?, after: Object?) -> Bool {
+  object = after else return true
+  every later in (before?.weighings.size else 0)..object.weighings.size {
+    every earlier in 0..later { are_apart(object.weighings[earlier], object.weighings[later]) }
+  }
+}
+
+fn are_apart(one: Weighing, other: Weighing) -> Bool {
+  one.strike is not none
+    or other.strike is not none
+    or one.strength != other.strength
+    or lab_time.date(one.at) != lab_time.date(other.at)
 }

@@ -7,15 +7,20 @@ import ./model/ladder { Ladder, Strength }
 import ./model/object { Label, Object, Plan, Step }
 import ./model/soaking { Bath, Soaking }
 import ./model/tank { Tank }
-import ./model/weights { Hundredths, Weighing }
+import ./model/weights { Hundredths }
 import ./rules
 import ./state { State }
+import ./weighings
 
 // `stages` has the days that the tank has spent at each of its strengths so far.
 data SampleTank { name: Text, ladder: Ladder, stages: List<Int>, finds: List<Find> }
   where 1 <= stages.size <= ladder.size
 
 fn SampleTank.strength(self) -> Strength { @ladder[@stages.size - 1] }
+
+fn SampleTank.start_of(self, stage: Int, now: Moment) -> Moment {
+  now - 24h * @stages[stage..].sum()
+}
 
 // It needs the same `days` at every strength. One that's `slow` is still gaining weight.
 data Find { name: Text, wood: Text, site: Text, grams: Int, days: Int, is_slow: Bool }
@@ -117,8 +122,9 @@ spec fn only_adds_to(before: State, after: State, author_id: Str, now: Moment) -
   keeps_tanks and every id: Text {
     identical(before.objects.row(id), after.objects.row(id))
       or (before.objects.row(id) is none
-        and rules.signs_new_weighings(none, after.objects.row(id), author_id, now)
-        and after.objects.row(id)?.soaking.bath is some(bath)
+        and after.objects.row(id) is some(object)
+        and is_well_weighed(object, author_id, now)
+        and object.soaking.bath is some(bath)
         and after.tanks.row(bath.tank_id)?.strength == bath.strength)
   }
 }
@@ -141,32 +147,49 @@ fn soaked(
   author_id: Str,
   now: Moment,
 ) -> Object {
-  claim result.soaking.bath == Bath { tank_id, strength: sample.strength() }
-  claim every it in result.weighings { it.author_id == author_id and it.at <= now }
-
-  var start = now - 24h * sample.stages.sum(), weight = found.grams * 100
-  var soaking = Soaking { since: start }, weighings = List<Weighing>()
-  for stage, days in sample.stages {
-    invariant stage == 0 or soaking.bath == Bath { tank_id, strength: sample.ladder[stage - 1] }
-
-    strength = sample.ladder[stage]
-    soaking.move_to(Bath { tank_id, strength }, start)
-    is_slow = found.is_slow and stage == sample.stages.size - 1
-    for day in 1..days by 7 {
-      weight += weight * weekly_gain(day / 7, is_slow, found.grams) / 10_000
-      at = min(start + 24h * day, now)
-      weighings.push(Weighing { grams: as_read(weight), at, strength, author_id })
-    }
-
-    start += 24h * days
+  claim if succeeds {
+    result.soaking.bath == Bath { tank_id, strength: sample.strength() }
+      and is_well_weighed(result, author_id, now)
   }
 
-  Object {
+  var object = Object {
     label: Label { number, name: found.name, wood: found.wood, site: found.site },
     plan: Plan { steps: sample.ladder.map(strength => Step { strength, days: found.days }) },
-    soaking,
-    weighings,
+    soaking: stays_in(sample, tank_id, now),
   }
+
+  var weight = found.grams * 100
+  for stage, days in sample.stages {
+    is_slow = found.is_slow and stage == sample.stages.size - 1
+    for day in 1..days by 7 {
+      invariant is_well_weighed(object, author_id, now)
+
+      weight += weight * weekly_gain(day / 7, is_slow, found.grams) / 10_000
+      at = min(sample.start_of(stage, now) + 24h * day, now)
+      weighings.add(edit object, as_read(weight), at, author_id, now)
+    }
+  }
+
+  object
+}
+
+spec fn is_well_weighed(object: Object, author_id: Str, now: Moment) -> Bool {
+  rules.signs_new_weighings(none, object, author_id, now)
+    and rules.files_new_weighings(none, object)
+    and rules.spaces_new_weighings(none, object)
+}
+
+fn stays_in(sample: SampleTank, tank_id: Str, now: Moment) -> Soaking {
+  claim result.bath == Bath { tank_id, strength: sample.strength() }
+
+  var soaking = Soaking { since: sample.start_of(0, now) }
+  for stage in 0..sample.stages.size {
+    invariant stage == 0 or soaking.bath == Bath { tank_id, strength: sample.ladder[stage - 1] }
+
+    soaking.move_to(Bath { tank_id, strength: sample.ladder[stage] }, sample.start_of(stage, now))
+  }
+
+  soaking
 }
 
 // In hundredths of a percent. `seed` keeps the objects from all gaining alike.

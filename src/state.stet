@@ -142,6 +142,21 @@ pub State is saved_state.Stored {
       tx.keeps_rule("a weighing is its author's, and isn't postdated", weighings_are_honest)
     proved require kept_honest
 
+    weighings_are_filed = objects.all_changes(before.objects, (_, old_object, new_object) => {
+      rules.files_new_weighings(old_object, new_object)
+    })
+
+    kept_filing =
+      tx.keeps_rule("a weighing is filed at the strength that it was taken at", weighings_are_filed)
+    proved require kept_filing
+
+    weighings_are_apart = objects.all_changes(before.objects, (_, old_object, new_object) => {
+      rules.spaces_new_weighings(old_object, new_object)
+    })
+
+    kept_apart = tx.keeps_rule("only one weighing a day counts at a strength", weighings_are_apart)
+    proved require kept_apart
+
     journal_stands = journal.all_old_rows(before.journal, _ => false)
     kept_journal = tx.keeps_rule("the journal is never changed", journal_stands)
     proved require kept_journal

@@ -3,7 +3,8 @@
 
 import ./model/object { bowl, on_day, start, steady_bowl, weigh }
 import ./model/soaking { Bath, Stay }
-import ./model/weights { Strike }
+import ../share/lab_time
+import ./model/weights { Strike, Weighing }
 
 const now = on_day(10)
 
@@ -102,6 +103,65 @@ test "a weighing is its author's, and isn't postdated" {
     weigh(edit object, 10, 1006)
     object.weighings[2].author_id = "other"
   }) == rule
+}
+
+test "a weighing can't come already struck out, in anyone's name" {
+  expect object_refusal(:admin, "ready", object => {
+    weigh(edit object, 10, 1006)
+    strike(edit object, 2, "other")
+  }) == "a weighing is its author's, and isn't postdated"
+}
+
+// The bowl in tank A has been at 20% for five days, out for one, and at 40% for four.
+fn lab_with_a_past() -> State {
+  var lab = sample_lab(), object = bowl()
+  object.soaking.move_to(none, on_day(5))
+  object.soaking.move_to(Bath { tank_id: "a", strength: 40 }, on_day(6))
+  set_strength(edit lab, "a", 40)
+  lab.objects.put("ready", object)
+  lab
+}
+
+fn add_weighing(edit lab: State, at: Moment, strength: Int) {
+  weighing = Weighing { grams: 1000, at, strength, author_id: "me" }
+  _ = lab.objects.update("ready", object => object.weighings.push(weighing))
+}
+
+test "a weighing is filed at the strength that it was taken at" {
+  rule = "a weighing is filed at the strength that it was taken at"
+  expect refusal(:admin, lab => add_weighing(edit lab, now, 40)) == rule
+
+  (at, strength, verdict) = each(
+    (start, 20, ""),
+    (on_day(5), 20, ""),
+    (on_day(6), 40, ""),
+    (start - 1ms, 20, rule),
+    (on_day(5) + 1ms, 20, rule),
+    (on_day(6) - 1ms, 40, rule),
+    (on_day(3), 40, rule),
+    (now, 20, rule),
+  )
+
+  expect refusal_in(lab_with_a_past(), :admin, lab => add_weighing(edit lab, at, strength))
+    == verdict
+}
+
+test "only one weighing a day counts at a strength" {
+  rule = "only one weighing a day counts at a strength"
+  midnight = lab_time.start_of(lab_time.date(on_day(9))) + 24h
+  for at in [on_day(9), on_day(8), midnight - 1ms] {
+    expect refusal(:admin, lab => add_weighing(edit lab, at, 20)) == rule
+  }
+
+  expect refusal(:admin, lab => add_weighing(edit lab, midnight, 20)) == ""
+  expect refusal(:admin, lab => {
+    for _ in 0..2 { add_weighing(edit lab, now, 20) }
+  }) == rule
+
+  expect object_refusal(:admin, "ready", object => {
+    strike(edit object, 1)
+    weigh(edit object, 9, 1004)
+  }) == ""
 }
 
 fn set_strength(edit lab: State, id: Str, strength: Int) {

@@ -24,7 +24,14 @@ export mutation log(user: User, edit db: State, edit tx: Tx, seen: Seen<OnScale>
     message: "{object.label.number} has just gone to {bath.strength}%. If you weighed it before that, log it on its own page, with the time.",
   )
 
-  add(edit object, Weighing { grams, at: tx.now, strength: bath.strength, author_id: tx.user_id })
+  // Its record has it somewhere else at this time, so the weight would be filed wrongly.
+  if tx.now < object.soaking.since {
+    fail calls.invalid(
+      "The server's clock is behind {object.label.number}'s last move. Log this once it has caught up."
+    )
+  }
+
+  add(edit object, grams, tx.now, tx.user_id, tx.now)
   db.objects.put(id, object)
 }
 
@@ -45,19 +52,20 @@ export mutation log_earlier(
     fail calls.invalid("That time hasn't come yet in Japan.", field: "day")
   }
 
-  stay = object.soaking.stays(tx.now).last_where(stay => stay.since <= at <= stay.until)
-    else fail calls.invalid("{object.label.number} wasn't in a bath then.", field: "day")
-
-  add(edit object, Weighing { grams, at, strength: stay.bath.strength, author_id: tx.user_id })
+  add(edit object, grams, at, tx.user_id, tx.now)
   db.objects.put(id, object)
 }
 
-// Two readings on one day would always agree, and make any object look steady.
-fn add(edit object: Object, take weighing: Weighing) {
+// Files a weighing at the strength that the object was in when it was taken.
+pub fn add(edit object: Object, grams: Grams, at: Moment, author_id: Str, now: Moment) {
+  stay = object.soaking.stays(now).last_where(stay => stay.since <= at <= stay.until)
+    else fail calls.invalid("{object.label.number} wasn't in a bath then.", field: "day")
   if object.is_finished {
     fail calls.invalid("{object.label.number} has finished its treatment.")
   }
 
+  // Two readings on one day would always agree, and make any object look steady.
+  weighing = Weighing { grams, at, strength: stay.bath.strength, author_id }
   same_day = object.weighings.first_where(other => {
     other.strike is none
       and other.strength == weighing.strength

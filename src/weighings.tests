@@ -1,6 +1,6 @@
 import tasks
 import test_tabs { css }
-import server/scenarios { TestClient, kill, start, wait }
+import server/scenarios { TestClient, kill, move_clock, start, wait }
 import ./main { play }
 import ./scenes {
   add_object, add_tank, advance_tank, conservator, day, make_steady, summary, technician, weigh,
@@ -84,6 +84,23 @@ test "a weighing from before an advance is filed at the old strength" {
     log_at(aiko, bowl, 1002, "2027-03-03", "09:00")
     expect summary(aiko, bowl).last_weight?.strength == 20
     expect summary(aiko, bowl).progress?.weighings == 0
+  })
+}
+
+test "a weight isn't filed at a strength that, by the server's clock, it hasn't come to yet" {
+  play(() => {
+    aiko = conservator()
+    tank = add_tank(aiko, "Tank A")
+    bowl = add_object(aiko, tank, "W-1", days: 1)
+    make_steady(aiko, [bowl])
+    advance_tank(aiko, tank)
+    move_clock(-10m)
+    expect weigh(aiko, bowl, 1002, strength: 40) fails e
+      and e.message.starts_with("The server's clock is behind W-1's last move")
+
+    wait(11m)
+    weigh(aiko, bowl, 1002, strength: 40)
+    expect summary(aiko, bowl).progress?.weighings == 1
   })
 }
 
