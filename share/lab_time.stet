@@ -4,7 +4,12 @@ import time
 // Japan has no daylight saving time.
 const utc_offset = 9h
 
-pub fn date(moment: Moment) -> time.Date { time.date(moment + utc_offset) }
+pub fn date(moment: Moment) -> time.Date {
+  // The rule of one weighing a day shares this with the code that it checks.
+  claim result == time.date(moment + 9h)
+
+  time.date(moment + utc_offset)
+}
 
 pub fn time_of_day(moment: Moment) -> time.TimeOfDay { time.time_of_day(moment + utc_offset) }
 

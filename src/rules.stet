@@ -116,7 +116,9 @@ fn is_from_its_bath(weighing: Weighing, soaking: Soaking) -> Bool {
 pub fn spaces_new_weighings(before: Object?, after: Object?) -> Bool {
   object = after else return true
   every later in (before?.weighings.size else 0)..object.weighings.size {
-    every earlier in 0..later { are_apart(object.weighings[earlier], object.weighings[later]) }
+    every earlier in 0..later {
+      are_apart(object.weighings[earlier], object.weighings[later])
+    }
   }
 }
 
@@ -125,4 +127,45 @@ fn are_apart(one: Weighing, other: Weighing) -> Bool {
     or other.strike is not none
     or one.strength != other.strength
     or lab_time.date(one.at) != lab_time.date(other.at)
+}
+
+// ## What the rules for weighings add up to
+
+spec fn are_all_apart(weighings: [Weighing]) -> Bool {
+  every later in 0..weighings.size {
+    every earlier in 0..later { are_apart(weighings[earlier], weighings[later]) }
+  }
+}
+
+// The rule only tests new weighings, but that's enough, since the old ones can only be struck out.
+pub proof fn weighings_stay_apart(
+  before: Object?,
+  after: Object,
+  user_id: Str,
+  is_conservator: Bool,
+) {
+  require if before is some(was) { are_all_apart(was.weighings) }
+  require keeps_weighings(before, after, user_id, is_conservator)
+  require spaces_new_weighings(before, after)
+  claim are_all_apart(after.weighings)
+}
+
+// So the two weights that make an object steady are never from one day, or from one moment.
+pub proof fn steadiness_takes_two_days(object: Object) {
+  require are_all_apart(object.weighings)
+  claim if weights.last_two(object.counted_weighings()) is some((earlier, later)) {
+    earlier.at < later.at and lab_time.date(earlier.at) != lab_time.date(later.at)
+  }
+
+  if weights.last_two(object.counted_weighings()) is some((earlier, later)) {
+    counts_once_a_day(object.weighings, earlier)
+    prove object.counted_weighings().count(it => not are_apart(it, earlier)) <= 1
+  }
+}
+
+proof fn counts_once_a_day(weighings: [Weighing], one: Weighing) {
+  require are_all_apart(weighings)
+  claim weighings.count(it => not are_apart(it, one)) <= 1
+
+  if weighings.size > 0 { counts_once_a_day(weighings[..weighings.size - 1], one) }
 }

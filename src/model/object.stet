@@ -61,26 +61,24 @@ pub data Object {
 
 pub fn Object.tank_id(self) -> Text? { @soaking.bath?.tank_id }
 
-// Whether this weighing says anything about the object at its present strength.
-pub fn Object.counts(self, weighing: Weighing) -> Bool {
-  weighing.strike is none
-    and @soaking.strength() == weighing.strength
-    and (@soaking.arrival() else weighing.at) <= weighing.at
+// The weighings that say anything about the object at its present strength.
+pub fn Object.counted_weighings(self) -> List<Weighing> {
+  claim result == @weighings.filter(it => @counts(it))
+
+  (strength, arrival) = (@soaking.strength(), @soaking.arrival())
+  @weighings.filter(
+    it => it.strike is none and strength == it.strength and (arrival else it.at) <= it.at
+  )
 }
 
-pub fn Object.counted_weighings(self) -> List<Weighing> {
-  // A weight from another strength, or one that was struck out, never makes an object steady.
-  claim every it in result {
-    @weighings.has(it) and it.strike is none and @soaking.strength() == it.strength
-  }
-
-  // Nor is one left out, unless it's from before the object last came to this strength.
-  claim every it in @weighings {
-    is_current = @soaking.arrival() is none or (@soaking.arrival() is some(at) and at <= it.at)
-    if it.strike is none and @soaking.strength() == it.strength and is_current { result.has(it) }
-  }
-
-  @weighings.filter(weighing => @counts(weighing))
+// A weighing counts unless it was struck out, is from another strength, or the object has been at
+// another since.
+pub spec fn Object.counts(self, weighing: Weighing) -> Bool {
+  weighing.strike is none
+    and @soaking.strength() == weighing.strength
+    and every stay in @soaking.past {
+      stay.bath.strength == weighing.strength or stay.until <= weighing.at
+    }
 }
 
 pub fn Object.is_steady(self) -> Bool {
@@ -110,9 +108,7 @@ pub fn Object.is_ready(self, now: Moment) -> Bool {
   }
 
   // It has really been weighed twice there, so one weighing is never compared with itself.
-  claim if result {
-    @weighings.count(it => it.strike is none and @soaking.strength() == it.strength) >= 2
-  }
+  claim if result { @weighings.count(it => @counts(it)) >= 2 }
 
   // Its last two weights there are within its tolerance.
   claim if result {

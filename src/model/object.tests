@@ -67,6 +67,18 @@ test "weights follow an object to a tank of the same strength, but not to anothe
   expect object.time_left(on_day(30)) == 0s and not object.is_steady()
 }
 
+test "each time that an object comes back to a strength, it has to be weighed afresh" {
+  var object = bowl()
+  for day in [10, 20] {
+    object.soaking.move_to(Bath { tank_id: "c", strength: 40 }, on_day(day))
+    object.soaking.move_to(Bath { tank_id: "a", strength: 20 }, on_day(day + 1))
+    weigh(edit object, day + 2, 1000)
+    expect not object.is_steady()
+    weigh(edit object, day + 3, 1000)
+    expect object.is_steady()
+  }
+}
+
 test "an object only goes up to the next strength in its plan" {
   expect steady_bowl().may_go_up_to(40, on_day(10))
   expect not steady_bowl().may_go_up_to(each(30, 60), on_day(10))

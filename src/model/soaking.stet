@@ -80,8 +80,18 @@ pub fn Soaking.strongest(self) -> Int {
 
 // When the object came to its present strength from another. That's none if it has known no other.
 pub fn Soaking.arrival(self) -> Moment? {
+  // No stay at another strength ends later.
+  claim every stay in @past {
+    stay.bath.strength == @strength() or (result is some(at) and stay.until <= at)
+  }
+
+  // And one ends just then, so a move between tanks of one strength doesn't count.
+  claim if result is some(at) {
+    @past.any(stay => stay.bath.strength != @strength() and stay.until == at)
+  }
+
   strength = try @strength()
-  @past.last_where(stay => stay.bath.strength != strength)?.until
+  @past.filter(stay => stay.bath.strength != strength).map(stay => stay.until).max()
 }
 
 pub fn Soaking.has_left(self, tank_id: Str) -> Bool {

@@ -45,6 +45,7 @@ pub fn last_two(weighings: [Weighing]) -> (Weighing, Weighing)? {
       and weighings.count(other => other.at > later.at) == 0
       and weighings.count(other => other.at > earlier.at) <= 1
       and weighings.count(other => other.at >= earlier.at) >= 2
+      and weighings.count(other => other == earlier or other == later) >= 2
   }
 
   if weighings.size < 2 { return none }
