@@ -70,7 +70,10 @@ export mutation register(
     tank = access.tank(db, user, chosen)
     check_first_bath(plan, tank)
     soaking.bath = Bath { tank_id: chosen, strength: tank.strength }
-    if since is some(day) { soaking.since = backdated(day, tank, tx.now) }
+    start = if since is some(day) { backdated(day, tank, tx.now) } else { tx.now }
+
+    // It can't have soaked at this strength for longer than the tank has been at it.
+    soaking.since = max(start, tank.since)
   } else if since is not none {
     fail calls.invalid("Choose the tank that it has been in since then.", field: "tank_id")
   }
@@ -189,9 +192,8 @@ fn check_first_bath(plan: Plan, tank: Tank) {
   }
 }
 
-// It can't have soaked at this strength for longer than the tank has been at it.
 fn backdated(day: time.Date, tank: Tank, now: Moment) -> Moment {
-  if day > lab_time.date(now) {
+  if lab_time.start_of(day) > now {
     fail calls.invalid("That day hasn't come yet.", field: "since")
   }
 
@@ -202,5 +204,5 @@ fn backdated(day: time.Date, tank: Tank, now: Moment) -> Moment {
     )
   }
 
-  max(lab_time.start_of(day), tank.since)
+  lab_time.start_of(day)
 }

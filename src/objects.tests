@@ -1,9 +1,11 @@
 import test_tabs { css }
-import server/scenarios { wait }
+import server/scenarios { move_clock, wait }
 import ./main { play }
 import ./journal
 import ./records
-import ./scenes { add_object, add_tank, conservator, day, entry, make_steady, summary, technician }
+import ./scenes {
+  add_object, add_tank, advance_tank, conservator, day, entry, make_steady, summary, technician,
+}
 import ./tanks { Setup }
 
 with scenarios
@@ -31,6 +33,30 @@ test "an object that was already soaking is credited from then, but not from bef
       and e.message == "Tank A has only been at 20% since 2027-02-01."
     expect aiko.send(Server.objects.register(entry("W-2"), tank, day("2027-03-02"))) fails e
       and e.message == "That day hasn't come yet."
+  })
+}
+
+test "an object that's backdated to the day of an advance is credited from the advance" {
+  play(() => {
+    aiko = conservator()
+    tank = add_tank(aiko, "Tank A")
+    advance_tank(aiko, tank)
+    wait(24h)
+    bowl = aiko.send(Server.objects.register(entry("W-1", 10, [40]), tank, day("2027-03-01")))
+    expect summary(aiko, bowl).progress?.days == 1.0
+  })
+}
+
+test "a clock that's wrong for a while gives an object no days from before its tank's advance" {
+  play(() => {
+    aiko = conservator()
+    tank = add_tank(aiko, "Tank A")
+    advance_tank(aiko, tank)
+    move_clock(-72h)
+    bowl = aiko.send(Server.objects.register(entry("W-1", 10, [40]), tank, none))
+    move_clock(72h)
+    wait(24h)
+    expect summary(aiko, bowl).progress?.days == 1.0
   })
 }
 

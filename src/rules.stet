@@ -14,6 +14,23 @@ pub fn may_follow(object: Object, before: Tank?, after: Tank?, now: Moment) -> B
   was.next_strength() == tank.strength and object.is_ready(now)
 }
 
+// A tank's date limits how far back an object in it can be credited, so it has to be true.
+pub fn dates_its_bath(before: Tank?, after: Tank?, now: Moment) -> Bool {
+  tank = after else return true
+  was = before else return tank.since <= now
+  tank.since == now or (tank.since == was.since and tank.strength == was.strength)
+}
+
+// A new object has no past. If it's in a bath, that's the first in its plan, and it's credited from
+// no earlier than when `tank` came to that strength, and no later than now.
+pub fn starts_afresh(object: Object, tank: Tank?, now: Moment) -> Bool {
+  Soaking { past, bath, since } = object.soaking
+  if object.is_finished or not past.is_empty() { return false }
+  strength = bath?.strength else return since == now
+  filled = tank?.since else return false
+  object.plan.steps.all(step => strength <= step.strength) and filled <= since <= max(now, filled)
+}
+
 pub fn keeps_credit(before: Object?, after: Object?, now: Moment) -> Bool {
   (some(was), some(object)) = (before, after) else return true
   every strength in 1..=100 {

@@ -4,7 +4,7 @@ import server/backend { Tx, User }
 import ./access
 import ./journal
 import ./model/ladder { Ladder, Strength }
-import ./model/object { Label, Object, Plan, Step }
+import ./model/object { Days, Label, Object, Plan, Step }
 import ./model/soaking { Bath, Soaking }
 import ./model/tank { Tank }
 import ./model/weights { Hundredths }
@@ -13,7 +13,7 @@ import ./state { State }
 import ./weighings
 
 // `stages` has the days that the tank has spent at each of its strengths so far.
-data SampleTank { name: Text, ladder: Ladder, stages: List<Int>, finds: List<Find> }
+data SampleTank { name: Text, ladder: Ladder, stages: List<Days>, finds: List<Find> }
   where 1 <= stages.size <= ladder.size
 
 fn SampleTank.strength(self) -> Strength { @ladder[@stages.size - 1] }
@@ -116,7 +116,8 @@ fn add_sample(edit db: State, author_id: Str, now: Moment) {
 // This is why the sample keeps the rules in `State.rules`, though it comes with a past.
 spec fn only_adds_to(before: State, after: State, author_id: Str, now: Moment) -> Bool {
   keeps_tanks = every id: Text {
-    before.tanks.row(id) is none or identical(before.tanks.row(id), after.tanks.row(id))
+    identical(before.tanks.row(id), after.tanks.row(id))
+      or (before.tanks.row(id) is none and rules.dates_its_bath(none, after.tanks.row(id), now))
   }
 
   keeps_tanks and every id: Text {

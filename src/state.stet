@@ -98,6 +98,29 @@ pub State is saved_state.Stored {
     )
     proved require kept_advances
 
+    baths_are_dated = tanks.all_changes(before.tanks, (_, old_tank, new_tank) => {
+      rules.dates_its_bath(old_tank, new_tank, tx.now)
+    })
+
+    kept_dates = tx.keeps_rule("a tank's date is when it came to its strength", baths_are_dated)
+    proved require kept_dates
+
+    starts_are_fair = objects.all_changes(before.objects, (_, old_object, new_object) => {
+      (none, some(object)) = (old_object, new_object) else return true
+      tank = if object.tank_id() is some(id) { tanks.get(id) } else { none }
+
+      // Only the sample's objects have a past. They come with their tanks, into a lab that had
+      // none.
+      is_sample = tank is not none and before.tanks.size() == 0
+      is_sample or rules.starts_afresh(object, tank, tx.now)
+    })
+
+    kept_starts = tx.keeps_rule(
+      "an object starts at its first strength, with no unearned days",
+      starts_are_fair,
+    )
+    proved require kept_starts
+
     credit_is_exact = objects.all_changes(before.objects, (_, old_object, new_object) => {
       rules.keeps_credit(old_object, new_object, tx.now)
     })

@@ -1,8 +1,8 @@
 // These tests break each rule on purpose. The mutations never do, so nothing else would notice if a
 // rule were weakened or removed.
 
-import ./model/object { bowl, on_day, start, steady_bowl, weigh }
-import ./model/soaking { Bath, Stay }
+import ./model/object { Label, Step, bowl, on_day, start, steady_bowl, weigh }
+import ./model/soaking { Bath, Soaking, Stay }
 import ../share/lab_time
 import ./model/weights { Strike, Weighing }
 
@@ -164,8 +164,61 @@ test "only one weighing a day counts at a strength" {
   }) == ""
 }
 
-fn set_strength(edit lab: State, id: Str, strength: Int) {
-  _ = lab.tanks.update(id, tank => { tank.strength = strength })
+fn set_strength(edit lab: State, id: Str, strength: Int, since: Moment = now) {
+  _ = lab.tanks.update(id, tank => { tank = Tank { ..tank, strength, since } })
+}
+
+test "a tank's date is when it came to its strength" {
+  rule = "a tank's date is when it came to its strength"
+  var lab = sample_lab()
+  lab.objects.remove("unweighed")
+  expect refusal_in(lab, :admin, it => set_strength(edit it, "b", 40)) == ""
+  expect refusal_in(lab, :admin, it => set_strength(edit it, "b", 40, since: start)) == rule
+  expect refusal_in(lab, :admin, it => set_strength(edit it, "b", 20, since: start - 1ms)) == rule
+
+  postdated = Tank { name: "C", ladder: [20], strength: 20, since: now + 1ms }
+  expect refusal(:admin, it => it.tanks.insert("c", postdated)) == rule
+}
+
+// Returns the rule that refuses a new bowl, which is in tank A since `start` until it's edited.
+fn registration_refusal(make_edit: fn(edit Object)) -> Text {
+  var object = bowl()
+  object.label.number = "W-3"
+  make_edit(edit object)
+  refusal(:conservator, lab => lab.objects.insert("new", object))
+}
+
+test "an object starts at its first strength, with no unearned days" {
+  rule = "an object starts at its first strength, with no unearned days"
+  expect registration_refusal(_ => {}) == ""
+  expect registration_refusal(it => { it.soaking.since = now }) == ""
+  expect registration_refusal(it => { it.soaking = Soaking { since: now } }) == ""
+
+  expect registration_refusal(it => it.plan.steps.push(Step { strength: 10, days: 5 })) == rule
+  expect registration_refusal(it => { it.soaking.since = start - 1ms }) == rule
+  expect registration_refusal(it => { it.soaking.since = now + 1ms }) == rule
+  expect registration_refusal(it => { it.soaking = Soaking { since: now + 1ms } }) == rule
+  expect registration_refusal(it => it.soaking.move_to(none, now)) == rule
+  expect registration_refusal(it => {
+    it.soaking = Soaking { since: now }
+    it.is_finished = true
+  }) == rule
+}
+
+test "only an object that comes with the lab's first tanks may have a past" {
+  rule = "an object starts at its first strength, with no unearned days"
+  var object = bowl()
+  object.soaking.move_to(Bath { tank_id: "c", strength: 40 }, now)
+  expect refusal_in(State {}, :admin, lab => add_with_tank(edit lab, object)) == ""
+  expect refusal(:admin, lab => add_with_tank(edit lab, object)) == rule
+
+  object.soaking.move_to(none, now)
+  expect refusal_in(State {}, :admin, lab => add_with_tank(edit lab, object)) == rule
+}
+
+fn add_with_tank(edit lab: State, object: Object) {
+  lab.tanks.insert("c", Tank { name: "C", ladder: [20, 40], strength: 40, since: now })
+  lab.objects.insert("new", Object { ..object, label: Label { number: "W-3", name: "Bowl" } })
 }
 
 fn force_advance(edit lab: State, tank_id: Str, object_id: Str, strength: Int) {
