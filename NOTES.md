@@ -26,13 +26,13 @@ The brief is silent on these. Each has the answer that the app gives today.
 - An object keeps its exact credited days when it changes tanks. Nothing else adds to them or takes from them either: only time in a bath does, once it has been registered.
 - An object's record of where it has soaked is never rewritten. A move ends one stay and begins the next at the same moment.
 - No object goes into a stronger bath than it has been in until it's ready, or skips a strength that's in its plan to get there.
-- An object's treatment is finished only when it's ready at the last strength in its plan.
+- An object's treatment is finished only when it's ready at the last strength in its plan. A finished object is never in a bath.
 
 ### Records
 - A weighing is never erased or rewritten. A wrong one is struck out, with a reason, and then no longer counts.
 - A weighing is in the name of whoever logged it, and is never dated in the future.
 - A weighing is filed at the strength that the object was in when it was taken. Only one a day counts at each strength.
-- The journal of who did what is never changed.
+- The journal of who did what is never changed. Each line has the name of whoever made the change, and its time.
 
 ## Other things that a user would notice
 - A day is 24 hours in a bath. Days are shown rounded down to a tenth, and a change in weight is rounded up, so nothing looks ready before it is.

@@ -11,6 +11,9 @@ pub table Role.rank(self) -> Int {
   :admin       => 5
 }
 
+// The rules and the mutations both go by rank, so neither would notice if these were out of order.
+claim Role.technician.rank() < Role.conservator.rank() < Role.admin.rank()
+
 pub fn with_rank(rank: Int) -> Role {
   Role.all.filter(role => role.rank() <= rank).max_by(role => role.rank()) else :technician
 }

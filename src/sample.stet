@@ -125,6 +125,7 @@ spec fn only_adds_to(before: State, after: State, author_id: Str, now: Moment) -
       or (before.objects.row(id) is none
         and after.objects.row(id) is some(object)
         and is_well_weighed(object, author_id, now)
+        and not object.is_finished
         and object.soaking.bath is some(bath)
         and after.tanks.row(bath.tank_id)?.strength == bath.strength)
   }
@@ -151,6 +152,7 @@ fn soaked(
   claim if succeeds {
     result.soaking.bath == Bath { tank_id, strength: sample.strength() }
       and is_well_weighed(result, author_id, now)
+      and not result.is_finished
   }
 
   var object = Object {

@@ -98,6 +98,15 @@ pub State is saved_state.Stored {
     )
     proved require kept_advances
 
+    used_tanks_stay = tanks.all_changes(before.tanks, (id, _, new_tank) => {
+      new_tank is not none or objects.all()
+        .to_list()
+        .all(((_, object)) => { object.soaking.past.all(stay => stay.bath.tank_id != id) })
+    })
+
+    kept_used = tx.keeps_rule("a tank that's in an object's record is kept", used_tanks_stay)
+    proved require kept_used
+
     baths_are_dated = tanks.all_changes(before.tanks, (_, old_tank, new_tank) => {
       rules.dates_its_bath(old_tank, new_tank, tx.now)
     })
@@ -183,6 +192,15 @@ pub State is saved_state.Stored {
     journal_stands = journal.all_old_rows(before.journal, _ => false)
     kept_journal = tx.keeps_rule("the journal is never changed", journal_stands)
     proved require kept_journal
+
+    journal_is_signed = journal.all_new_values(
+      before.journal,
+      entry => (copy entry.author_id, entry.at),
+      ((author_id, at)) => author_id == tx.user_id and at == tx.now,
+    )
+
+    kept_signed = tx.keeps_rule("the journal says who made a change, and when", journal_is_signed)
+    proved require kept_signed
   }
 
   fn invariants(before: State, after: State, edit checks: saved_state.Checks) {
@@ -205,5 +223,14 @@ pub State is saved_state.Stored {
       objects_match and tanks_match,
     )
     proved require kept_strengths
+
+    finished_ones_are_out = objects.all_new_values(
+      before.objects,
+      object => object.is_finished and object.soaking.bath is not none,
+      is_left_in => not is_left_in,
+    )
+
+    kept_finished = checks.keeps_rule("a finished object isn't in a bath", finished_ones_are_out)
+    proved require kept_finished
   }
 }

@@ -27,7 +27,7 @@ fn sample_lab() -> State {
 }
 
 fn line(text: Str) -> JournalEntry {
-  JournalEntry { at: start, author_id: "me", subjects: ["a"], text }
+  JournalEntry { at: now, author_id: "me", subjects: ["a"], text }
 }
 
 // Returns the name of the rule that refuses this edit of the lab, or "" if none does.
@@ -62,6 +62,13 @@ test "only a conservator can change a tank" {
 // Returns the rule that refuses this edit of one of the sample lab's objects.
 fn object_refusal(role: Role, id: Str, make_edit: fn(edit Object)) -> Text {
   refusal(role, lab => { _ = lab.objects.update(id, object => make_edit(edit object)) })
+}
+
+// The same for an admin's edit of the bowl in tank A, in a lab that the test has prepared.
+fn object_refusal_in(lab: State, make_edit: fn(edit Object)) -> Text {
+  refusal_in(lab, :admin, it => {
+    _ = it.objects.update("ready", object => make_edit(edit object))
+  })
 }
 
 test "a technician can only change weighings" {
@@ -264,9 +271,8 @@ test "a stay is never rewritten, dropped or made up, even if the credit is the s
     :unrecorded_move => soaking.bath = Bath { tank_id: "b", strength: 20 }
   }
 
-  expect refusal_in(lab, :admin, it => {
-    _ = it.objects.update("ready", object => { object.soaking = soaking })
-  }) == "a stay begins at the move, and is never rewritten"
+  expect object_refusal_in(lab, it => { it.soaking = soaking })
+    == "a stay begins at the move, and is never rewritten"
 }
 
 type Forgery = other_tank | other_days | dropped | made_up | unrecorded_move
@@ -299,6 +305,38 @@ test "an object that has all its days isn't finished without a steady weight" {
   expect refusal_in(lab, :conservator, it => finish(edit it, "ready")) == ""
   expect refusal_in(lab, :conservator, it => finish(edit it, "unweighed"))
     == "an object goes up or finishes only when it's ready"
+}
+
+test "a finished object isn't in a bath" {
+  rule = "a finished object isn't in a bath"
+  var lab = sample_lab()
+  _ = lab.objects.update("ready", it => it.plan.steps.truncate(1))
+  expect object_refusal_in(lab, it => { it.is_finished = true }) == rule
+
+  finish(edit lab, "ready")
+  bath = Bath { tank_id: "a", strength: 20 }
+  expect object_refusal_in(lab, it => it.soaking.move_to(bath, now)) == rule
+  expect object_refusal_in(lab, it => {
+    it.soaking.move_to(bath, now)
+    it.is_finished = false
+  }) == ""
+}
+
+test "a tank that's in an object's record is kept" {
+  var lab = sample_lab()
+  lab.objects.remove("unweighed")
+  expect refusal_in(lab, :admin, it => it.tanks.remove("b")) == ""
+
+  _ = lab.objects.update("ready", it => it.soaking.move_to(none, now))
+  expect refusal_in(lab, :admin, it => it.tanks.remove("a"))
+    == "a tank that's in an object's record is kept"
+}
+
+test "the journal says who made a change, and when" {
+  honest = line("Something new")
+  forged = each(JournalEntry { ..honest, author_id: "other" }, JournalEntry { ..honest, at: start })
+  expect refusal(:admin, lab => lab.journal.put("2", forged))
+    == "the journal says who made a change, and when"
 }
 
 test "the journal is never changed" {
