@@ -41,6 +41,10 @@ export query destinations(user: User, db: State, now: Now, id: Text) -> List<Des
 // An object may always go back to a strength that it has been at, which is how a wrong move is
 // undone. To go any higher it has to be ready, or a move would get round the rule for tanks.
 fn refusal(object: Object, strength: Int, now: Moment) -> Text? {
+  claim (result is none)
+    == (object.plan.has(strength)
+      and (strength <= object.soaking.strongest() or object.may_go_up_to(strength, now)))
+
   number = object.label.number
   if not object.plan.has(strength) { return "{number} has no days planned at {strength}%." }
   if strength <= object.soaking.strongest() or object.may_go_up_to(strength, now) { return none }
@@ -50,6 +54,19 @@ fn refusal(object: Object, strength: Int, now: Moment) -> Text? {
 
 // This also takes a finished object back into treatment.
 export mutation move(user: User, edit db: State, edit tx: Tx, seen: Seen<Move>) {
+  // The rules would all hold if every move were refused, so this says when one goes through.
+  spec asked = seen.value
+  claim succeeds
+    == (access.is_conservator(tx.role)
+      and (old db).objects.row(asked.from.object_id) is some(was)
+      and asked.from == whereabouts(asked.from.object_id, was)
+      and (old db).tanks.row(asked.to.tank_id)?.strength == asked.to.strength
+      and was.tank_id() != asked.to.tank_id
+      and refusal(was, asked.to.strength, tx.now) is none)
+  claim if succeeds {
+    db.objects.row(asked.from.object_id)?.soaking.bath == asked.to
+  }
+
   access.check_conservator(tx, "move an object")
   (id, to) = (seen.value.from.object_id, seen.value.to)
   var object = access.object(db, user, id)
@@ -80,6 +97,14 @@ export mutation lift_out(user: User, edit db: State, edit tx: Tx, seen: Seen<Whe
 }
 
 export mutation finish(user: User, edit db: State, edit tx: Tx, seen: Seen<Whereabouts>) {
+  claim succeeds
+    == (access.is_conservator(tx.role)
+      and (old db).objects.row(seen.value.object_id) is some(was)
+      and seen.value == whereabouts(seen.value.object_id, was)
+      and not was.is_finished
+      and was.may_finish(tx.now))
+  claim if succeeds { db.objects.row(seen.value.object_id)?.is_finished == true }
+
   access.check_conservator(tx, "finish a treatment")
   id = seen.value.object_id
   var object = access.object(db, user, id)

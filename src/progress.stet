@@ -45,6 +45,13 @@ pub data ObjectSummary {
 }
 
 pub fn summarize(db: State, user: User, id: Str, object: Object, now: Moment) -> ObjectSummary {
+  // It's listed as holding up its tank just when it would make an advance be refused.
+  claim if succeeds
+      and object.soaking.bath is some(bath)
+      and db.tanks.row(bath.tank_id)?.next_strength() is some(next) {
+    (result.holdup is none) == (object.is_ready(now) and object.next_strength() == next)
+  }
+
   tank = object.tank_id().map(tank_id => (copy tank_id, access.tank(db, user, tank_id)))
   waiting_for = match tank {
     some((_, its_tank)) if its_tank.next_strength() is some(next) =>

@@ -15,6 +15,26 @@ pub data OnScale { object_id: Text, strength: Int }
 // If the tank advances while the weight is being typed, the weight belongs to the old strength. So
 // it's refused, and not counted at the new one.
 export mutation log(user: User, edit db: State, edit tx: Tx, seen: Seen<OnScale>, grams: Grams) {
+  // Anyone can weigh an object in a bath once a day, at the strength that they saw it at.
+  claim succeeds
+    == ((old db).objects.row(seen.value.object_id) is some(was)
+      and was.soaking.bath?.strength == seen.value.strength
+      and was.soaking.since <= tx.now
+      and not was.is_finished
+      and every it in was.weighings {
+        it.strike is not none
+          or it.strength != seen.value.strength
+          or lab_time.date(it.at) != lab_time.date(tx.now)
+      })
+
+  // What's saved is the weight that they typed.
+  claim if succeeds {
+    db.objects.row(seen.value.object_id)?.weighings.last() is some(saved)
+      and saved.grams == grams
+      and saved.at == tx.now
+      and saved.strength == seen.value.strength
+  }
+
   id = seen.value.object_id
   var object = access.object(db, user, id)
   bath = object.soaking.bath
