@@ -1,0 +1,296 @@
+// Takes the server and a plain model of the lab through the same generated steps, and compares what
+// each accepts and shows. The model is written from NOTES.md, and calls none of the app's code.
+import calls { ExportCall, Seen }
+import time
+import server/scenarios { TestClient, kill, start, wait }
+import ./account { signed_in }
+import ./advancing
+import ./main { play }
+import ./model/soaking { Bath }
+import ./model/weights { Grams }
+import ./moves { Move, Whereabouts }
+import ./objects
+import ./overview
+import ./progress { ShownDays }
+import ./records
+import ./scenes { add_tank, conservator, day, entry, tank_summary, technician }
+import ./weighings { OnScale }
+
+type Piece = bowl | paddle
+type Vat = a | b | c
+
+// Each is within 0.5% of the next, but the lightest and the heaviest aren't.
+table Weight | grams: Int {
+  light      | 1000
+  middle     | 1005
+  heavy      | 1010
+}
+
+type Deed =
+  | wait_half_a_day
+  | weigh(Piece, Weight)
+  | weigh_six_hours_ago(Piece, Weight)
+  | weigh_all_for_two_days
+  | strike_last(Piece)
+  | move(Piece, Vat)
+  | lift_out(Piece)
+  | finish(Piece)
+  | advance(Vat)
+  | restart
+
+type Deeds = List<Deed> where 25 <= it.size <= 40
+
+// A spell at one strength. Its `number` goes up whenever the object comes to another.
+data Spell { strength: Int, number: Int }
+
+data Reading { grams: Int, day: Int, spell: Spell, is_struck: Bool = false }
+
+data PlainObject {
+  days: Int,  // at each strength
+  last_strength: Int,
+  vat: Vat? = :a,
+  spell: Spell = Spell { strength: 20, number: 0 },
+  strongest: Int = 20,
+  half_days: List<Spell?> = [],  // where it has spent each one
+  readings: List<Reading> = [],
+  is_finished: Bool = false,
+}
+
+fn PlainObject.half_days_at(self, strength: Int) -> Int {
+  @half_days.count(spell => spell?.strength == strength)
+}
+
+fn PlainObject.is_steady(self) -> Bool {
+  counted = @readings.filter(it => not it.is_struck and it.spell == @spell).sorted_by(it => -it.day)
+  [last, before, ..] = counted else return false
+  (last.grams - before.grams).abs() * 200 <= before.grams
+}
+
+fn PlainObject.is_ready(self) -> Bool {
+  @is_steady() and @half_days_at(@spell.strength) >= 2 * @days
+}
+
+fn PlainObject.may_go_up_to(self, strength: Int) -> Bool {
+  @is_ready() and strength == @spell.strength + 20 and strength <= @last_strength
+}
+
+fn PlainObject.go_into(edit self, vat: Vat, strength: Int) {
+  if strength != @spell.strength { @spell = Spell { strength, number: @spell.number + 1 } }
+  @vat = vat
+  @strongest = max(@strongest, strength)
+  @is_finished = false
+}
+
+// `spell` is none if it was out of its bath then.
+fn PlainObject.weigh(edit self, grams: Int, hour: Int, spell: Spell?) -> Bool {
+  reading = Reading { grams, day: hour / 24, spell: spell else return false }
+  is_repeat = @readings.any(it => {
+    not it.is_struck and it.day == reading.day and it.spell.strength == reading.spell.strength
+  })
+
+  if @is_finished or is_repeat { return false }
+  @readings.push(reading)
+  true
+}
+
+fn PlainObject.present_spell(self) -> Spell? {
+  if @vat is none { none } else { @spell }
+}
+
+data PlainLab {
+  hour: Int = 18,  // since the first day began in Japan
+  strengths: List<Int> = [20, 20, 40],
+  objects: List<PlainObject> = [
+    PlainObject { days: 1, last_strength: 40 },
+    PlainObject { days: 2, last_strength: 60 },
+  ],
+}
+
+// Returns whether the deed is allowed.
+fn PlainLab.apply(edit self, deed: Deed) -> Bool {
+  match deed {
+    :wait_half_a_day => {
+      @hour += 12
+      for edit object in @objects { object.half_days.push(object.present_spell()) }
+    }
+    :weigh(piece, weight) => {
+      edit object = @objects[Int(piece)]
+      return object.weigh(weight.grams, @hour, object.present_spell())
+    }
+    :weigh_six_hours_ago(piece, weight) => {
+      edit object = @objects[Int(piece)]
+      return object.weigh(weight.grams, @hour - 6, copy (object.half_days.last() else none))
+    }
+    :strike_last(piece) => {
+      edit readings = @objects[Int(piece)].readings
+      if readings.last()?.is_struck != false { return false }
+      readings[readings.size - 1].is_struck = true
+    }
+    :move(piece, vat) => {
+      edit object = @objects[Int(piece)]
+      strength = @strengths[Int(vat)]
+      if object.vat == vat { return false }
+      if strength > object.strongest and not object.may_go_up_to(strength) { return false }
+      object.go_into(vat, strength)
+    }
+    :lift_out(piece) => return @objects[Int(piece)].vat.take() is not none
+    :finish(piece) => {
+      edit object = @objects[Int(piece)]
+      is_done = object.is_ready() and object.spell.strength == object.last_strength
+      if object.is_finished or not is_done { return false }
+      object.vat = none
+      object.is_finished = true
+    }
+    :advance(vat) => {
+      next = @strengths[Int(vat)] + 20
+      if next > 60 or @objects.any(it => it.vat == vat and not it.may_go_up_to(next)) {
+        return false
+      }
+
+      @strengths[Int(vat)] = next
+      for edit object in @objects {
+        if object.vat == vat { object.go_into(vat, next) }
+      }
+    }
+    :weigh_all_for_two_days | :restart => {}
+  }
+
+  true
+}
+
+// ## The real lab
+
+data RealLab { aiko: TestClient, taro: TestClient, tank_ids: List<Text>, object_ids: List<Text> }
+
+fn RealLab.new(plain: PlainLab) -> RealLab {
+  aiko = conservator()
+  tank_ids = Vat.all.map(vat => add_tank(aiko, vat.name, plain.strengths[Int(vat)]))
+  object_ids = Piece.all.map(piece => {
+    PlainObject { days, last_strength, .. } = plain.objects[Int(piece)]
+    planned = entry(piece.name, days, [20, 40, 60].filter(it => it <= last_strength))
+    aiko.send(Server.objects.register(planned, tank_ids[0], none))
+  })
+
+  RealLab { aiko, taro: technician(), tank_ids, object_ids }
+}
+
+// A refusal has to come from the mutation. One from `State.rules` is a bug, and fails the test.
+fn is_accepted(client: TestClient, call: ExportCall<()>) -> Bool {
+  client.send(call) catch e {
+    expect e.kind is :invalid | :not_found
+    return false
+  }
+
+  true
+}
+
+// `plain` is as it was before the deed, and stands for what's on the person's screen.
+fn RealLab.apply(self, deed: Deed, plain: PlainLab) -> Bool {
+  match deed {
+    :wait_half_a_day => wait(12h)
+    :weigh(piece, weight) => {
+      seen = OnScale { object_id: @id(piece), strength: plain.objects[Int(piece)].spell.strength }
+      return is_accepted(@taro, Server.weighings.log(Seen.of(seen), Grams(weight.grams)))
+    }
+    :weigh_six_hours_ago(piece, weight) => {
+      then = day("2027-03-01").start_of_day() + 1h * (plain.hour - 6)
+      (date, clock) = (time.date(then), time.time_of_day(then))
+      return is_accepted(
+        @taro,
+        Server.weighings.log_earlier(@id(piece), Grams(weight.grams), date, clock),
+      )
+    }
+    :strike_last(piece) => {
+      position = plain.objects[Int(piece)].readings.size - 1
+      return is_accepted(@taro, Server.weighings.strike_out(@id(piece), position, "A slip"))
+    }
+    :move(piece, vat) => {
+      to = Bath { tank_id: @tank_ids[Int(vat)], strength: plain.strengths[Int(vat)] }
+      return is_accepted(@aiko, Server.moves.move(Seen.of(Move { from: @whereabouts(piece), to })))
+    }
+    :lift_out(piece) =>
+      return is_accepted(@aiko, Server.moves.lift_out(Seen.of(@whereabouts(piece))))
+    :finish(piece) => return is_accepted(@aiko, Server.moves.finish(Seen.of(@whereabouts(piece))))
+    :advance(vat) => {
+      offered = tank_summary(@aiko, @tank_ids[Int(vat)]).advance else return false
+      return is_accepted(@aiko, Server.advancing.advance(Seen.of(offered)))
+    }
+    :restart => {
+      kill()
+      start([])
+    }
+    :weigh_all_for_two_days => {}
+  }
+
+  true
+}
+
+fn RealLab.id(self, piece: Piece) -> Text { @object_ids[Int(piece)] }
+
+fn RealLab.whereabouts(self, piece: Piece) -> Whereabouts {
+  @aiko.send(Server.records.of_object(@id(piece))).whereabouts
+}
+
+fn RealLab.expect_to_show(self, plain: PlainLab) {
+  expect @taro.send(Server.overview.tanks()).map(tank => Int(tank.strength)) == plain.strengths
+  for piece in Piece.all {
+    object = plain.objects[Int(piece)]
+    record = @taro.send(Server.records.of_object(@id(piece)))
+    shown = record.summary
+    expect shown.tank?.name == object.vat.map(vat => Text(vat.name))
+    expect shown.progress?.strength == object.spell.strength
+    expect shown.progress?.is_steady == object.is_steady()
+    expect (shown.status is :finished) == object.is_finished
+    for step in record.steps {
+      expect step.days == ShownDays.units(5 * object.half_days_at(step.strength))
+    }
+
+    if object.vat is not none and object.spell.strength < 60 {
+      expect (shown.holdup is none) == object.may_go_up_to(object.spell.strength + 20)
+    }
+  }
+}
+
+// Random weighings would seldom make an object ready, so one deed stands for several.
+fn spelled_out(deed: Deed) -> List<Deed> {
+  if deed is not :weigh_all_for_two_days { return [deed] }
+  one_day: List<Deed> = [
+    :wait_half_a_day, :wait_half_a_day, :weigh(:bowl, :middle), :weigh(:paddle, :middle),
+  ]
+  one_day + one_day
+}
+
+fn compare(deeds: [Deed]) {
+  play(() => {
+    var plain = PlainLab {}
+    var real = RealLab(plain)
+    for i, deed in deeds {
+      // A sign-in lasts 30 days, and ten deeds can take 20.
+      if i % 10 == 9 {
+        real = RealLab { ..real, aiko: signed_in("Aiko"), taro: signed_in("Taro") }
+      }
+
+      for part in spelled_out(deed) {
+        was_accepted = real.apply(part, plain)
+        expect was_accepted == plain.apply(part)
+      }
+
+      real.expect_to_show(plain)
+    }
+  })
+}
+
+test "the server agrees with a plain model of the lab" (deeds: Deeds) with scenarios {
+  set_time_limit(3m)
+  compare(deeds)
+}
+
+test "they agree on a whole treatment, with a step back and a reopening" with scenarios {
+  compare([
+    :weigh_all_for_two_days, :advance(:a), :move(:bowl, :b), :weigh(:bowl, :light),
+    :weigh_six_hours_ago(:bowl, :light), :move(:bowl, :c), :weigh_all_for_two_days,
+    :lift_out(:bowl), :finish(:bowl), :weigh_six_hours_ago(:bowl, :heavy), :advance(:a), :restart,
+    :weigh_all_for_two_days, :finish(:paddle), :move(:paddle, :c), :move(:paddle, :a),
+    :finish(:paddle),
+  ])
+}
