@@ -1,10 +1,17 @@
+import calls { ExportCall, Seen }
+import time
 import server/access_test { Customer }
-import server/scenarios { anonymous }
+import server/scenarios { Reply, TestClient, anonymous, checkpoint, wait }
 import server/two_worlds
-import ./account { joined, signed_in }
+import ./account { joined, mailed_code, signed_in }
 import ./main { play }
+import ./moves
+import ./objects
 import ./people { invited }
-import ./scenes { add_object, add_tank, move_object, weigh }
+import ./records
+import ./reset
+import ./scenes { add_object, add_tank, advance_call, advance_tank, day, entry, move_object, weigh }
+import ./weighings { OnScale }
 
 // The whole lab works on the same data, so this is about roles and people who have left. It finds
 // each export by itself, and fails if one lets in somebody whom `set_up_users` lists as refused.
@@ -26,6 +33,58 @@ test "only conservators can tell what a member's email address is" with scenario
       () => admin.post_call(Server.people.invite("Ann", "amy@example.com", :technician)),
     )
   })
+}
+
+// Outsiders copy the scene's requests, and one has Ann's password. So signing in is left to the
+// test above, where she hasn't chosen one.
+test "nor does an address show in the records of its owner's work" with scenarios {
+  set_time_limit(5m)
+  two_worlds.run(play, except: ["POST /_calls/account/sign_in"], worlds => {
+    (admin, (bo, _)) = (signed_in("admin"), invited("bo"))
+    (tank, _) = (add_tank(admin, "Tank A"), add_tank(admin, "Tank B"))
+    bowl = add_object(admin, tank, "W-1")
+    wait(48h)
+    _ = worlds.secretly_either(
+      owner: admin,
+      outsiders: [copy bo, anonymous()],
+      () => join_and_work("ann", admin, bowl),
+      () => join_and_work("amy", admin, bowl),
+    )
+
+    // These are refused, and a refusal might say too much about who got there first.
+    seen = Seen.of(bo.send(Server.records.of_object(bowl)).whereabouts)
+    for outsider in [copy bo, anonymous()] {
+      for call in [
+        logging_now(bowl),
+        logging_earlier(bowl, "2027-03-03"),
+        Server.weighings.strike_out(bowl, 1, "Not mine"),
+        Server.moves.lift_out(seen),
+        Server.moves.finish(seen),
+        advance_call(bo, tank),
+      ] {
+        expect outsider.send(call) fails _
+      }
+    }
+  })
+}
+
+// Ann leaves her name on weighings, a correction and the journal, where her address could follow.
+fn join_and_work(mailbox: Str, admin: TestClient, bowl: Str) -> Reply {
+  since = checkpoint()
+  admin.send(Server.people.invite("Ann", "{mailbox}@example.com", :technician))
+  anonymous().send(Server.reset.set_password(mailed_code(mailbox, since), "a-password"))
+  ann = signed_in(mailbox)
+  ann.send(logging_earlier(bowl, "2027-03-02"))
+  ann.send(Server.weighings.strike_out(bowl, 0, "A slip"))
+  ann.post_call(logging_now(bowl))
+}
+
+fn logging_now(object_id: Str) -> ExportCall<()> {
+  Server.weighings.log(Seen.of(OnScale { object_id, strength: 20 }), 1000)
+}
+
+fn logging_earlier(id: Str, date: Str) -> ExportCall<()> {
+  Server.weighings.log_earlier(id, 1000, day(date), time.TimeOfDay.parse("09:00") else never)
 }
 
 // List what a lower role may use after `except`, so that a route that's added later is refused too.
@@ -54,11 +113,13 @@ fn set_up_users(name: Str) -> Customer {
   admin.send(Server.people.set_disabled(leaver_id, true))
   helper = joined(name)
 
-  // The test needs rows to work on, and a move that works, to copy.
+  // The test needs rows to work on, and calls that work, to copy.
   (first, second) = (add_tank(keeper, "{name} 1"), add_tank(keeper, "{name} 2"))
   bowl = add_object(keeper, first, "{name}-1")
   move_object(keeper, bowl, second)
   weigh(helper, bowl, 1000)
+  _ = keeper.send(Server.objects.register(entry("{name}-2"), first, day("2027-03-01")))
+  advance_tank(keeper, add_tank(keeper, "{name} 3"))
 
   Customer {
     people: [admin, copy keeper, copy helper],
