@@ -49,6 +49,22 @@ test "a conservator can't give a role, or change their equals or an admin" with 
   })
 }
 
+test "a conservator invites a technician, but can't use an invitation to demote anyone"
+    with scenarios {
+  play(() => {
+    ((ann, _), _) = (invited("ann", :conservator), invited("bo", :conservator))
+    signed_in("admin").send(Server.people.invite("cy", "cy@example.com", :conservator))
+    for name in ["admin", "bo", "cy"] {
+      expect ann.send(Server.people.invite("Renamed", "{name}@example.com", :technician)) fails _
+    }
+
+    ann.send(Server.people.invite("di", "di@example.com", :technician))
+    expect ann.send(Server.people.list()).map(it => "{it.name}: {it.role.name}").sorted() == [
+      "Admin: admin", "ann: conservator", "bo: conservator", "cy: conservator", "di: technician",
+    ]
+  })
+}
+
 test "an admin can disable another, even the first, but not themselves" with scenarios {
   play(() => {
     ((ann, ann_id), first) = (invited("ann", :admin), signed_in("admin"))
