@@ -14,6 +14,10 @@ pub fn may_follow(object: Object, before: Tank?, after: Tank?, now: Moment) -> B
   was.next_strength() == tank.strength and object.is_ready(now)
 }
 
+pub fn has_no_stay_in(object: Object, tank_id: Str) -> Bool {
+  object.soaking.past.all(stay => stay.bath.tank_id != tank_id)
+}
+
 // A tank's date limits how far back an object in it can be credited, so it has to be true.
 pub fn dates_its_bath(before: Tank?, after: Tank?, now: Moment) -> Bool {
   tank = after else return true

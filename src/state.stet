@@ -99,9 +99,8 @@ pub State is saved_state.Stored {
     proved require kept_advances
 
     used_tanks_stay = tanks.all_changes(before.tanks, (id, _, new_tank) => {
-      new_tank is not none or objects.all()
-        .to_list()
-        .all(((_, object)) => { object.soaking.past.all(stay => stay.bath.tank_id != id) })
+      new_tank is not none
+        or objects.all().to_list().all(((_, object)) => rules.has_no_stay_in(object, id))
     })
 
     kept_used = tx.keeps_rule("a tank that's in an object's record is kept", used_tanks_stay)
@@ -118,8 +117,7 @@ pub State is saved_state.Stored {
       (none, some(object)) = (old_object, new_object) else return true
       tank = if object.tank_id() is some(id) { tanks.get(id) } else { none }
 
-      // Only the sample's objects have a past. They come with their tanks, into a lab that had
-      // none.
+      // Only the sample's objects have a past. They come with the lab's first tanks.
       is_sample = tank is not none and before.tanks.size() == 0
       is_sample or rules.starts_afresh(object, tank, tx.now)
     })
