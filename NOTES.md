@@ -4,9 +4,11 @@
 The brief is silent on these. Each has the answer that the app gives today.
 - **How close is steady?** Within 0.5% of the earlier weight, up or down. A conservator can choose another figure for each object.
 - **How far apart must the two weighings be?** On different days. Two readings a minute apart would always agree, so a second one on the same day at the same strength is refused until the first is struck out.
+- **Should there be a least gap between them too?** There's none, so weighings at 23:59 and at 00:00 are on different days, and can make an object steady. Closing that needs a number of hours from the lab.
 - **Does a steady weight go stale?** No. The last two weights count however old they are, and the screens show their dates.
 - **May an object be moved into a stronger tank before it's ready?** No, since that would get round the rule for tanks.
 - **Do old weights count when an object comes back to a strength?** No. It keeps its days there, but has to be weighed afresh.
+- **Does a correction reopen a finished treatment?** No. It stays finished if a weighing is later struck out or its plan is lengthened, until a conservator puts it back in a tank.
 
 ## Rules that must always hold
 
@@ -24,6 +26,7 @@ The brief is silent on these. Each has the answer that the app gives today.
 
 ### Objects
 - An object keeps its exact credited days when it changes tanks. Nothing else adds to them or takes from them either: only time in a bath does, once it has been registered.
+- A new object that's put in a tank starts at the first strength in its plan, with no days from before the tank came to that strength. Only the sample's objects come with a past.
 - An object's record of where it has soaked is never rewritten. A move ends one stay and begins the next at the same moment.
 - No object goes into a stronger bath than it has been in until it's ready, or skips a strength that's in its plan to get there.
 - An object's treatment is finished only when it's ready at the last strength in its plan. A finished object is never in a bath.
@@ -42,7 +45,7 @@ The brief is silent on these. Each has the answer that the app gives today.
 - An advance can't be undone. An empty tank can be refilled at any of its strengths.
 - An object that's lifted out earns no days, and can't be weighed until it goes back.
 - Putting a finished object in a tank reopens its treatment.
-- A tank or an object that was in use before the app can be given the day that it began. An object's days then count from the start of that day, and never from before its tank came to that strength.
+- A tank or an object that was in use before the app can be given the day that it began. An object's days then count from the start of that day, or from when its tank came to that strength if that's later.
 - A weighing can be logged later, with its date and time. It counts at the strength that the object was in then.
 - If the server's clock is set back to before an object's last move, the weighing sheet refuses its weight until the clock has caught up.
 - The weighing sheet asks before it logs a weight that's more than a tenth away from the last.

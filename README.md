@@ -8,20 +8,39 @@ Open http://127.0.0.1:8081 and sign in with those. That needs Node 22.15 or late
 
 ## What's proved
 `stet prove` shows these for every change that the server can make, and each is checked again before a change is saved.
-- A tank that holds objects changes strength only by one step up, and only when every object in it is ready. Ready means that it has the days in its plan, and that its last two weights at this strength are within its tolerance.
-- No change adds to or takes from an object's credited time at any strength, by even a microsecond. The two exceptions are registering it, which may be backdated, and deleting one that was never weighed.
-- An object goes into a stronger bath than it has known only when it's ready and its plan has that strength next. It's finished only when it's ready at the last strength in its plan. An object's first bath needs no readiness, and the check of it at registration is only tested.
-- An object is always counted at its tank's strength.
+- A tank that holds objects changes strength only by one step up, and only when every object in it is ready.
+- Whenever a tank's strength changes, it's dated from that moment, and no change backdates it afterwards.
+- An object goes into a stronger bath than it has known only when it's ready and its plan has that strength next. Its first bath needs no readiness. It's finished only when it's ready at the last strength in its plan.
+- A new object has no past. If it's registered in a tank, that's at the first strength in its plan, and it has no days from before the tank came to that strength. This leaves out objects that arrive in the same change as the lab's first tanks, as the sample's do.
+- After that, its stays are never rewritten. All that can happen is that one ends and the next begins, at the time of the change. So no change adds to or takes from its credited time, by even a microsecond, and a move between tanks of one strength makes no difference later either. The one exception is deleting an object that was never weighed.
+- An object is always counted at its tank's strength, a finished one is never in a bath, and a tank that's in an object's record isn't deleted.
+- A weighing is filed at the strength that the object was in when it was taken, and no two that count are from the same day and strength. It's in the name of whoever logged it, isn't dated in the future, and is never erased or rewritten. A technician can strike out only their own.
 - Only a conservator or an admin changes a tank, or anything about an object but its weighings.
-- A weighing is never erased or rewritten, is in the name of whoever logged it, and isn't dated in the future. A technician can strike out only their own. The journal is only added to.
+- The journal is only added to, and each line has the name of whoever made the change, and its time.
 
 These are proved of the functions that decide them.
-- If two conservators agree to the same advance, one straight after the other, the second is refused and the tank is one strength higher. That the server takes simultaneous calls in turn is Stet's doing, and is tested.
-- A conservator's advance does go through if it's the one on offer, and every object is ready and planned for that strength.
-- After a move, an object earns exactly the time that passes, and only at its new bath's strength, unless the server's clock has been set back.
+- An object is ready just when it has the days in its plan, and the last two weights that count are within its tolerance. Those two are from different days. A weight counts unless it was struck out, is from another strength, or the object has been at another strength since.
+- After a move, an object earns exactly the time that passes, and only at its new bath's strength.
+- If two conservators agree to the same advance, one straight after the other, the second is refused and the tank is one strength higher.
+- An advance, a move, a finish or a weight from the weighing sheet does go through, and is saved as it was asked for, if the rules in NOTES.md allow it and what the person saw is still true.
+- In a tank that has a next strength, an object is given a holdup just when it would stop the advance.
+
+### Where the proofs stop
+- All times are the server's. If its clock is set back to before an object's last move, that object earns nothing until the clock catches up. If an object leaves a strength and comes back while the clock is behind its last weighings, those still count.
+- The rules are about changes, so they say nothing of rows that an earlier release saved. Only two are also tested on every row when a new release starts: that an object is counted at its tank's strength, and that a finished one isn't in a bath.
+- They take Stet's store on trust, including that it runs simultaneous changes in turn.
+
+## What's only checked at run time
+That only a conservator sets someone else's name, and that no two objects have the same number.
 
 ## What's only tested
-Everything that the screens show, including the calendar, the chart and the wording of holdups. So is who can sign in and see things, which strength a weighing is filed at, the limit of one weighing a day, when an object is taken to have come back to a strength, and what the journal says. The tests also cover races, lost replies, crashes and restarts, and test/large_lab.py runs 300 objects through the built server.
+- Everything that the screens show, including the calendar, the chart and the wording of holdups and of the journal, and that a change gets a line in the journal at all.
+- Who can sign in, see things, invite people and give roles, and that only conservators can tell an email address.
+- That the other requests go through and save what was typed, such as a plan, a backdated registration or an earlier weighing.
+- The sample's made-up past.
+- Races, lost replies, crashes and restarts.
+
+src/plain_lab.tests takes the server and a plain model through the same generated steps, and test/large_lab.py runs 300 objects through the built server.
 
     stet prove --thorough && stet test --thorough --scripts
 
