@@ -215,3 +215,21 @@ test "a tank's screen leads to a sheet of just its objects" with test_tabs {
     expect tab.texts(css(".weigh-sheet a")) == ["W-2 Bowl"]
   })
 }
+
+test "a weight that was left unsent isn't filed at the tank's new strength" with test_tabs {
+  play(() => {
+    (aiko, taro) = (conservator(), technician())
+    tank = add_tank(aiko, "Tank A")
+    bowl = add_object(aiko, tank, "W-1", days: 0)
+    make_steady(aiko, [bowl])
+    wait(24h)
+    tab = taro.open_tab("/weigh")
+    tab.type("Weight of W-1", "1002")
+    tab.click("Objects")
+    advance_tank(aiko, tank)
+    tab.back()
+    tab.click("Log W-1")
+    expect summary(taro, bowl).progress?.weighings == 0
+    expect tab.has_text(css("body"), "You had typed: “1002”")
+  })
+}
