@@ -3,7 +3,8 @@ import test_tabs { css }
 import server/scenarios { TestClient, kill, move_clock, start, wait }
 import ./main { play }
 import ./scenes {
-  add_object, add_tank, advance_tank, conservator, day, make_steady, summary, technician, weigh,
+  add_object, add_tank, advance_tank, conservator, day, make_steady, move_object, summary,
+  technician, weigh,
 }
 
 with scenarios
@@ -231,5 +232,54 @@ test "a weight that was left unsent isn't filed at the tank's new strength" with
     tab.click("Log W-1")
     expect summary(taro, bowl).progress?.weighings == 0
     expect tab.has_text(css("body"), "You had typed: “1002”")
+  })
+}
+
+type Absence = stays | goes_back | follows_link | reloads | closes_tab
+type Meanwhile = nothing | advance | stronger_tank | midnight
+
+test "a typed weight is logged only for the strength and day that it was typed on" with test_tabs {
+  set_time_limit(2m)
+  (absence, meanwhile) = (each(Absence.all), each(Meanwhile.all))
+  play(() => {
+    (aiko, taro) = (conservator(), technician())
+    (tank, stronger) = (add_tank(aiko, "Tank A"), add_tank(aiko, "Tank B", 40))
+    bowl = add_object(aiko, tank, "W-1", days: 0)
+    make_steady(aiko, [bowl])
+    wait(24h)
+    first_tab = taro.open_tab("/weigh")
+    first_tab.type("Weight of W-1", "1002")
+    if absence is :goes_back | :follows_link { first_tab.click("Objects") }
+    if absence is :closes_tab { first_tab.close() }
+
+    // A hidden tab doesn't hear of changes, and a phone may reload it when it's next shown.
+    if absence is :reloads { first_tab.hide() }
+    match meanwhile {
+      :nothing => {}
+      :advance => advance_tank(aiko, tank)
+      :stronger_tank => move_object(aiko, bowl, stronger)
+      :midnight => move_clock(7h)
+    }
+
+    tab = if absence is :closes_tab { taro.open_tab("/weigh") } else { first_tab }
+    match absence {
+      :stays | :closes_tab => wait(5s)
+      :goes_back => tab.back()
+      :follows_link => tab.click("Weigh")
+      :reloads => {
+        tab.reload()
+        tab.show()
+      }
+    }
+
+    tab.click("Log W-1")
+    if meanwhile is :nothing {
+      expect summary(taro, bowl).last_weight?.grams == 1002
+    } else {
+      // Pressing again doesn't get it through, and the figure isn't lost.
+      if tab.is_visible("Log W-1") { tab.click("Log W-1") }
+      expect summary(taro, bowl).last_weight?.grams == 1001
+      expect tab.has_text(css("body"), "You had typed: “1002”")
+    }
   })
 }
