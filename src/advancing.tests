@@ -173,7 +173,7 @@ test "an answer to a question that another conservator has overtaken does nothin
   })
 }
 
-test "a technician who was typing a weight is stopped if the tank advances" with test_tabs {
+test "a technician who was weighing an object is stopped if the tank advances" with test_tabs {
   play(() => {
     (aiko, taro) = (conservator(), technician())
     tank = add_tank(aiko, "Tank A")
@@ -181,9 +181,9 @@ test "a technician who was typing a weight is stopped if the tank advances" with
     make_steady(aiko, [bowl])
     wait(24h)
     tab = taro.open_tab("/weigh")
-    tab.type("Weight of W-1", "1002")
     advance_tank(aiko, tank)
     wait(5s)
+    tab.type("Weight of W-1", "1002")
     tab.click("Log W-1")
     expect tab.has_text(css("body"), "has changed since") and tab.value("Weight of W-1") == "1002"
     expect summary(taro, bowl).progress?.weighings == 0

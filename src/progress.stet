@@ -22,6 +22,7 @@ pub data Progress {
   days_needed: Int,
   has_days: Bool,
   weighings: Int,
+  today: time.Date,
   is_weighed_today: Bool,
   change: Hundredths?,  // between its last two weights, as a percentage
   is_steady: Bool,
@@ -88,14 +89,15 @@ fn last_weight(object: Object) -> LastWeight? {
 
 fn progress_of(object: Object, now: Moment) -> Progress? {
   strength = try object.soaking.strength()
-  counted = object.counted_weighings()
+  (counted, today) = (object.counted_weighings(), lab_time.date(now))
   Progress {
     strength,
     days: shown_days(object.soaking.credit(strength, now)),
     days_needed: try object.plan.days_at(strength),
     has_days: object.time_left(now) == 0s,
     weighings: counted.size,
-    is_weighed_today: counted.any(weighing => lab_time.date(weighing.at) == lab_time.date(now)),
+    today,
+    is_weighed_today: counted.any(weighing => lab_time.date(weighing.at) == today),
     change: weights.last_two(counted)
       .map(((earlier, later)) => weights.percent_change(earlier.grams, later.grams)),
     is_steady: object.is_steady(),

@@ -90,7 +90,9 @@ view WeighRow(object: ObjectSummary, progress: Progress, on.logged) {
     if progress.is_weighed_today {
       <span class="badge success">"Weighed today"</span>
     } else {
-      <form class="row" on.submit={log(form)}>
+      // A weight belongs to one strength and one day. If either changes before it's sent, the key
+      // has the page quote it in a notice, and not leave it in the field or put it back there.
+      <form class="row" key="{progress.strength}% on {progress.today}" on.submit={log(form)}>
         <label class="input">
           <input
             id="weight-{object.id}"
