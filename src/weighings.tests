@@ -149,6 +149,19 @@ test "a technician goes round a tank, and sees what each weight shows" with test
   })
 }
 
+test "the sheet doesn't ask again for an object that left and came back today" with test_tabs {
+  play(() => {
+    aiko = conservator()
+    (weak, strong) = (add_tank(aiko, "Tank A"), add_tank(aiko, "Tank B", 40))
+    bowl = add_object(aiko, weak, "W-1", days: 0)
+    make_steady(aiko, [bowl])
+    move_object(aiko, bowl, strong)
+    move_object(aiko, bowl, weak)
+    tab = technician().open_tab("/weigh")
+    expect tab.is_visible("1 of 1 weighed today") and not tab.is_visible("Log W-1")
+  })
+}
+
 test "a weight that looks like a slip is queried before it's logged" with test_tabs {
   play(() => {
     (bowl, taro) = (bowl_in_a_tank(conservator()), technician())
