@@ -245,6 +245,11 @@ fn RealLab.expect_to_show(self, plain: PlainLab) {
       expect step.days == ShownDays.units(5 * object.half_days_at(step.strength))
     }
 
+    // The sheet asks for a weight just when one would be taken.
+    var weighed = copy object
+    expect (shown.tank is not none and shown.progress?.is_weighed_today == false)
+      == weighed.weigh(1000, plain.hour, object.present_spell())
+
     if object.vat is not none and object.spell.strength < 60 {
       expect (shown.holdup is none) == object.may_go_up_to(object.spell.strength + 20)
     }
