@@ -7,7 +7,7 @@ The brief is silent on these. Each has the answer that the app gives today.
 - **Should there be a least gap between them too?** There's none, so weighings at 23:59 and at 00:00 are on different days, and can make an object steady. Closing that needs a number of hours from the lab.
 - **Does a steady weight go stale?** No. The last two weights count however old they are, and the screens show their dates.
 - **May an object be moved into a stronger tank before it's ready?** No, since that would get round the rule for tanks.
-- **Do old weights count when an object comes back to a strength?** No. It keeps its days there, but has to be weighed afresh.
+- **Do old weights count when an object comes back to a strength?** No. It keeps its days there, but has to be weighed afresh. If it was weighed there earlier that day, that begins the next day.
 - **Does a correction reopen a finished treatment?** No. It stays finished if a weighing is later struck out or its plan is lengthened, until a conservator puts it back in a tank.
 
 ## Rules that must always hold

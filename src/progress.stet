@@ -97,7 +97,7 @@ fn progress_of(object: Object, now: Moment) -> Progress? {
     has_days: object.time_left(now) == 0s,
     weighings: counted.size,
     today,
-    is_weighed_today: counted.any(weighing => lab_time.date(weighing.at) == today),
+    is_weighed_today: object.weighing_on(today, strength) is not none,
     change: weights.last_two(counted)
       .map(((earlier, later)) => weights.percent_change(earlier.grams, later.grams)),
     is_steady: object.is_steady(),

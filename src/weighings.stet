@@ -86,13 +86,7 @@ pub fn add(edit object: Object, grams: Grams, at: Moment, author_id: Str, now: M
 
   // Two readings on one day would always agree, and make any object look steady.
   weighing = Weighing { grams, at, strength: stay.bath.strength, author_id }
-  same_day = object.weighings.first_where(other => {
-    other.strike is none
-      and other.strength == weighing.strength
-      and lab_time.date(other.at) == lab_time.date(weighing.at)
-  })
-
-  if same_day is some(other) {
+  if object.weighing_on(lab_time.date(at), weighing.strength) is some(other) {
     fail calls.invalid(
       "{object.label.number} was already weighed that day, at {other.grams} g. If that was wrong, strike it out first."
     )

@@ -1,4 +1,6 @@
 // A piece of wood, with its plan and its record.
+import time
+import ../../share/lab_time
 import ./ladder { Strength }
 import ./soaking { Soaking }
 import ./weights { Tolerance, Weighing }
@@ -79,6 +81,14 @@ pub spec fn Object.counts(self, weighing: Weighing) -> Bool {
     and every stay in @soaking.past {
       stay.bath.strength == weighing.strength or stay.until <= weighing.at
     }
+}
+
+// The weighing that rules out another on this day at this strength. It does so even if it no longer
+// counts, because the object has been at another strength since.
+pub fn Object.weighing_on(self, day: time.Date, strength: Int) -> Weighing? {
+  @weighings.first_where(
+    it => it.strike is none and it.strength == strength and lab_time.date(it.at) == day
+  )
 }
 
 pub fn Object.is_steady(self) -> Bool {
