@@ -1,8 +1,9 @@
 import test_tabs { css }
 import server/scenarios { wait }
 import ./main { play }
+import ./objects
 import ./sample
-import ./scenes { add_object, add_tank, conservator, make_steady }
+import ./scenes { add_object, add_tank, conservator, entry, make_steady }
 
 with scenarios
 
@@ -24,6 +25,22 @@ test "a tank that has its days is listed today, as ready only if it is" {
       "2027-03-04 Tank B: earliest for 60%",
       "2027-03-05 Tank A: last day at 60%",
       "2027-03-05 Tank B: last day at 60%",
+    ]
+  })
+}
+
+test "a tank's later dates don't wait for an object that can't advance with it" {
+  play(() => {
+    aiko = conservator()
+    tank = add_tank(aiko, "Tank A")
+    _ = add_object(aiko, tank, "W-1", days: 5)
+    _ = aiko.send(Server.objects.register(entry("W-2", 20, [20, 30, 40, 60]), tank, none))
+
+    events = aiko.send(Server.calendar.ahead()).events.filter(event => event.subject is :tank)
+    expect events.map(event => "{event.day} {event.text}") == [
+      "2027-03-21 Tank A: earliest for 40%",
+      "2027-03-26 Tank A: earliest for 60%",
+      "2027-03-31 Tank A: last day at 60%",
     ]
   })
 }
