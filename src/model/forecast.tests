@@ -1,4 +1,4 @@
-import ./object { Step, bowl, on_day, start }
+import ./object { Step, bowl, on_day, start, weigh }
 import ./soaking { Bath }
 
 const tank_a = Tank { name: "A", ladder: [10, 20, 40, 60, 80], strength: 20, since: start }
@@ -25,3 +25,52 @@ test "days that were earned at a later strength shorten it" {
 }
 
 expect ends([], start).is_empty()
+
+type FewDays = Int where 0 <= it <= 9
+
+// An object's days at each strength. Tank A has no 30%, and doesn't go on to 90%.
+data Needs {
+  at_20: FewDays,
+  at_30: FewDays?,
+  at_40: FewDays?,
+  at_60: FewDays?,
+  at_80: FewDays?,
+  at_90: FewDays?,
+}
+
+fn bowl_that(needs: Needs) -> Object {
+  Needs { at_20, at_30, at_40, at_60, at_80, at_90 } = needs
+  var object = bowl()
+  object.plan.steps = [Step { strength: 20, days: at_20 }]
+  for (strength, days) in [(30, at_30), (40, at_40), (60, at_60), (80, at_80), (90, at_90)] {
+    object.plan.steps.push(Step { strength, days: days else continue })
+  }
+
+  object
+}
+
+// Runs tank A a day at a time by the rules for advancing, with weights that are steady at once.
+// An object that the rules won't let advance is taken out.
+fn ends_when_run(take objects: List<Object>) -> List<(Int, Int)> {
+  var found = List<(Int, Int)>(), tank = copy tank_a, day = 0
+  while not objects.is_empty() {
+    for edit object in objects {
+      for _ in 0..2 { weigh(edit object, day, 1000) }
+    }
+
+    while not objects.all(object => object.is_ready(on_day(day))) { day += 1 }
+    found.push((tank.strength, day))
+    tank.strength = tank.next_strength() else break
+    objects.retain(object => object.may_go_up_to(tank.strength, on_day(day)))
+    for edit object in objects {
+      object.soaking.move_to(Bath { tank_id: "a", strength: tank.strength }, on_day(day))
+    }
+  }
+
+  found
+}
+
+test "the forecast is what happens if the tank advances as soon as it can" (plans: List<Needs>) {
+  objects = plans.map(bowl_that)
+  expect ends(objects, start) == ends_when_run(objects)
+}
