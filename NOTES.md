@@ -52,5 +52,5 @@ The brief is silent on these. Each has the answer that the app gives today.
 - The weighing sheet asks before it logs a weight that's more than a tenth away from the last.
 - Tanks' names and objects' numbers are unique, ignoring case and full-width letters.
 - An object can be deleted only if it has never been weighed, and a tank only if no object's record has it.
-- The calendar goes by days alone. It assumes that each tank advances as soon as it can, and that objects leave when their plans end.
+- The calendar goes by days alone. It assumes that each tank advances as soon as it can, and that an object leaves for good once it has its days, if its plan doesn't have the tank's next strength next.
 - The sample can be loaded only into an empty lab, and its records can't be erased afterwards.
