@@ -1,6 +1,6 @@
 import tasks
 import test_tabs { css }
-import server/scenarios { TestClient, kill, start, wait }
+import server/scenarios { TestClient, kill, move_clock, start, wait }
 import ./main { play }
 import ./scenes {
   add_object, add_tank, advance_call, advance_tank, conservator, entry, make_steady, move_call,
@@ -63,6 +63,24 @@ test "an object goes to a stronger tank only when it's ready, and a wrong move c
     move_object(aiko, bowl, weak)
     move_object(aiko, bowl, middle)
     expect summary(aiko, bowl).progress?.days == 0.5
+  })
+}
+
+test "old weights don't count after a return, even if the server's clock was set back" {
+  play(() => {
+    aiko = conservator()
+    (weak, strong) = (add_tank(aiko, "Tank A"), add_tank(aiko, "Tank B", 40))
+    bowl = add_object(aiko, weak, "W-1", days: 0)
+    wait(1h)
+    make_steady(aiko, [bowl])
+    move_clock(-24h - 30m)
+    expect move_object(aiko, bowl, strong) fails e
+      and e.message.starts_with("The server's clock is behind W-1's last weighing")
+
+    wait(25h)
+    move_object(aiko, bowl, strong)
+    move_object(aiko, bowl, weak)
+    expect summary(aiko, bowl).holdup == "needs 2 more weighings"
   })
 }
 
