@@ -128,6 +128,17 @@ pub fn files_new_weighings(before: Object?, after: Object?) -> Bool {
   }
 }
 
+// No later change has the object somewhere else at the time of a weighing that stands. Otherwise a
+// weight from before it left a strength could pass for one from after it came back.
+pub fn keeps_weighings_filed(before: Object?, after: Object?) -> Bool {
+  (some(was), some(object)) = (before, after) else return true
+  object.soaking == was.soaking or was.weighings.all(weighing => {
+    weighing.strike is not none
+      or not is_from_its_bath(weighing, was.soaking)
+      or is_from_its_bath(weighing, object.soaking)
+  })
+}
+
 fn is_from_its_bath(weighing: Weighing, soaking: Soaking) -> Bool {
   Weighing { strength, at, .. } = weighing
   (soaking.bath?.strength == strength and soaking.since <= at)

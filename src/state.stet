@@ -180,6 +180,13 @@ pub State is saved_state.Stored {
       tx.keeps_rule("a weighing is filed at the strength that it was taken at", weighings_are_filed)
     proved require kept_filing
 
+    weighings_stay_filed = objects.all_changes(before.objects, (_, old_object, new_object) => {
+      rules.keeps_weighings_filed(old_object, new_object)
+    })
+
+    kept_filed = tx.keeps_rule("a move doesn't misfile a weighing", weighings_stay_filed)
+    proved require kept_filed
+
     weighings_are_apart = objects.all_changes(before.objects, (_, old_object, new_object) => {
       rules.spaces_new_weighings(old_object, new_object)
     })

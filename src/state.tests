@@ -153,6 +153,21 @@ test "a weighing is filed at the strength that it was taken at" {
     == verdict
 }
 
+test "a move doesn't misfile a weighing" {
+  (rule, bath) = ("a move doesn't misfile a weighing", Bath { tank_id: "b", strength: 20 })
+  var lab = sample_lab()
+  add_weighing(edit lab, now, 20)
+  expect object_refusal_in(lab, it => it.soaking.move_to(none, now)) == ""
+
+  // The clock has been set back since this one.
+  add_weighing(edit lab, now + 24h, 20)
+  expect object_refusal_in(lab, it => it.soaking.move_to(none, now)) == rule
+  expect object_refusal_in(lab, it => it.soaking.move_to(bath, now)) == ""
+
+  _ = lab.objects.update("ready", it => strike(edit it, 3))
+  expect object_refusal_in(lab, it => it.soaking.move_to(none, now)) == ""
+}
+
 test "only one weighing a day counts at a strength" {
   rule = "only one weighing a day counts at a strength"
   midnight = lab_time.start_of(lab_time.date(on_day(9))) + 24h
