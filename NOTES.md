@@ -48,6 +48,7 @@ The brief is silent on these. Each has the answer that the app gives today.
 - A tank or an object that was in use before the app can be given the day that it began. An object's days then count from the start of that day, or from when its tank came to that strength if that's later.
 - A weighing can be logged later, with its date and time. It counts at the strength that the object was in then.
 - If the server's clock is set back to before an object's last move, the weighing sheet refuses its weight until the clock has caught up.
+- If the clock is behind an object's last weighing, the object can't be moved, lifted out or finished, and its tank can't advance, until the clock has caught up or that weighing is struck out.
 - If an object changes strength or the day ends while a weight is typed but not logged, the sheet empties its field and quotes the weight in a notice. It can then be logged as an earlier weighing.
 - The weighing sheet asks before it logs a weight that's more than a tenth away from the last.
 - Tanks' names and objects' numbers are unique, ignoring case and full-width letters.

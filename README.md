@@ -14,7 +14,7 @@ Open http://127.0.0.1:8081 and sign in with those. That needs Node 22.15 or late
 - A new object has no past. If it's registered in a tank, that's at the first strength in its plan, and it has no days from before the tank came to that strength. This leaves out objects that arrive in the same change as the lab's first tanks, as the sample's do.
 - After that, its stays are never rewritten. All that can happen is that one ends and the next begins, at the time of the change. So no change adds to or takes from its credited time, by even a microsecond, and a move between tanks of one strength makes no difference later either. The one exception is deleting an object that was never weighed.
 - An object is always counted at its tank's strength, a finished one is never in a bath, and a tank that's in an object's record isn't deleted.
-- A weighing is filed at the strength that the object was in when it was taken, and no two that count are from the same day and strength. It's in the name of whoever logged it, isn't dated in the future, and is never erased or rewritten. A technician can strike out only their own.
+- A weighing is filed at the strength that the object was in when it was taken, and no later move puts the object at another strength at that time, unless the weighing has been struck out. No two that count are from the same day and strength. Each is in the name of whoever logged it, isn't dated in the future, and is never erased or rewritten. A technician can strike out only their own.
 - Only a conservator or an admin changes a tank, or anything about an object but its weighings.
 - The journal is only added to, and each line has the name of whoever made the change, and its time.
 
@@ -23,10 +23,10 @@ These are proved of the functions that decide them.
 - After a move, an object earns exactly the time that passes, and only at its new bath's strength.
 - If two conservators agree to the same advance, one straight after the other, the second is refused and the tank is one strength higher.
 - An advance, a move, a finish or a weight from the weighing sheet does go through, and is saved as it was asked for, if the rules in NOTES.md allow it and what the person saw is still true.
-- In a tank that has a next strength, an object is given a holdup just when it would stop the advance.
+- In a tank that has a next strength, an object is given a holdup just when its days, its weights or its plan would stop the advance.
 
 ### Where the proofs stop
-- All times are the server's. If its clock is set back to before an object's last move, that object earns nothing until the clock catches up. If an object leaves a strength and comes back while the clock is behind its last weighings, those still count.
+- All times are the server's. If its clock is set back to before an object's last move, that object earns nothing until the clock catches up. If it's set back to before an object's last weighing, a move or an advance is refused, though no holdup is shown.
 - The rules are about changes, so they say nothing of rows that an earlier release saved. Only two are also tested on every row when a new release starts: that an object is counted at its tank's strength, and that a finished one isn't in a bath.
 - They take Stet's store on trust, including that it runs simultaneous changes in turn.
 

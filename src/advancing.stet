@@ -8,6 +8,7 @@ import ./model/ladder { Strength }
 import ./model/object { Object }
 import ./model/soaking { Bath }
 import ./model/tank { Tank }
+import ./moves
 import ./rules
 import ./state { State }
 
@@ -35,7 +36,7 @@ fn make_advance(edit db: State, user: User, asked: Advance, now: Moment) {
     == ((old db).tanks.row(asked.tank_id) is some(was)
       and next_advance(asked.tank_id, was) == asked
       and every it in (old db).contents(asked.tank_id) {
-        it.is_ready(now) and it.next_strength() == asked.next
+        it.is_ready(now) and it.next_strength() == asked.next and not it.is_weighed_after(now)
       })
 
   // Then the tank and its objects are at the next strength from now, and nothing else changes.
@@ -58,7 +59,9 @@ fn make_advance(edit db: State, user: User, asked: Advance, now: Moment) {
 
   var tank = access.tank(db, user, asked.tank_id)
   check_still_offered(asked, tank)
-  check_all_ready(db.contents(asked.tank_id), asked.next, now)
+  contents = db.contents(asked.tank_id)
+  check_all_ready(contents, asked.next, now)
+  for object in contents { moves.check_clock(object, now) }
 
   take_contents_to(edit db, user, Bath { tank_id: asked.tank_id, strength: asked.next }, now)
   tank.strength = asked.next

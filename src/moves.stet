@@ -52,6 +52,15 @@ fn refusal(object: Object, strength: Int, now: Moment) -> Text? {
   "{number} can't go up to {strength}% yet: it {reasons}."
 }
 
+// A move that was dated before a weighing would have the object in another bath at that time.
+pub fn check_clock(object: Object, now: Moment) {
+  if object.is_weighed_after(now) {
+    fail calls.invalid(
+      "The server's clock is behind {object.label.number}'s last weighing. Try again once it has caught up, or strike that weighing out if its date is wrong."
+    )
+  }
+}
+
 // This also takes a finished object back into treatment.
 export mutation move(user: User, edit db: State, edit tx: Tx, seen: Seen<Move>) {
   // The rules would all hold if every move were refused, so this says when one goes through.
@@ -62,7 +71,8 @@ export mutation move(user: User, edit db: State, edit tx: Tx, seen: Seen<Move>) 
       and asked.from == whereabouts(asked.from.object_id, was)
       and (old db).tanks.row(asked.to.tank_id)?.strength == asked.to.strength
       and was.tank_id() != asked.to.tank_id
-      and refusal(was, asked.to.strength, tx.now) is none)
+      and refusal(was, asked.to.strength, tx.now) is none
+      and not was.is_weighed_after(tx.now))
   claim if succeeds {
     db.objects.row(asked.from.object_id)?.soaking.bath == asked.to
   }
@@ -75,6 +85,7 @@ export mutation move(user: User, edit db: State, edit tx: Tx, seen: Seen<Move>) 
   seen.check_unchanged(Move { from: whereabouts(id, object), to: bath })
   if object.tank_id() == to.tank_id { fail calls.invalid("It's already in {tank.name}.") }
   if refusal(object, tank.strength, tx.now) is some(reason) { fail calls.invalid(reason) }
+  check_clock(object, tx.now)
 
   text: Text = "Moved {object.label.number} to {tank.name} at {tank.strength}%"
   journal.write(edit db, edit tx, journal.subjects_of(id, object) + [to.tank_id], text)
@@ -90,6 +101,7 @@ export mutation lift_out(user: User, edit db: State, edit tx: Tx, seen: Seen<Whe
   var object = access.object(db, user, id)
   seen.check_unchanged(whereabouts(id, object))
   if object.tank_id() is none { fail calls.invalid("It isn't in a tank.") }
+  check_clock(object, tx.now)
 
   journal.write_about(edit db, edit tx, id, object, "Lifted {object.label.number} out of its bath")
   object.soaking.move_to(none, tx.now)
@@ -102,7 +114,8 @@ export mutation finish(user: User, edit db: State, edit tx: Tx, seen: Seen<Where
       and (old db).objects.row(seen.value.object_id) is some(was)
       and seen.value == whereabouts(seen.value.object_id, was)
       and not was.is_finished
-      and was.may_finish(tx.now))
+      and was.may_finish(tx.now)
+      and not was.is_weighed_after(tx.now))
   claim if succeeds { db.objects.row(seen.value.object_id)?.is_finished == true }
 
   access.check_conservator(tx, "finish a treatment")
@@ -114,6 +127,7 @@ export mutation finish(user: User, edit db: State, edit tx: Tx, seen: Seen<Where
   }
 
   if not object.may_finish(tx.now) { fail calls.invalid(why_unfinished(object, tx.now)) }
+  check_clock(object, tx.now)
 
   journal.write_about(edit db, edit tx, id, object, "Finished {object.label.number}'s treatment")
   object.soaking.move_to(none, tx.now)

@@ -4,9 +4,10 @@ import server/scenarios { TestClient, kill, move_clock, start, wait }
 import ./main { play }
 import ./scenes {
   add_object, add_tank, advance_call, advance_tank, conservator, entry, make_steady, move_call,
-  move_object, summary, tank_summary, technician,
+  move_object, summary, tank_summary, technician, weigh,
 }
 import ./objects
+import ./weighings
 
 with scenarios
 
@@ -81,6 +82,31 @@ test "old weights don't count after a return, even if the server's clock was set
     move_object(aiko, bowl, strong)
     move_object(aiko, bowl, weak)
     expect summary(aiko, bowl).holdup == "needs 2 more weighings"
+  })
+}
+
+test "a weighing that a fast clock dated stops every kind of move, until it's struck out" {
+  play(() => {
+    aiko = conservator()
+    (a, b) = (add_tank(aiko, "Tank A"), add_tank(aiko, "Tank B"))
+    way = each("move", "lift out", "finish", "advance")
+    plan: List<Int> = if way == "finish" { [20] } else { [20, 40] }
+    bowl = aiko.send(Server.objects.register(entry("W-1", 1, plan), a, none))
+    make_steady(aiko, [bowl])
+    move_clock(48h)
+    weigh(aiko, bowl, 1002)
+    move_clock(-48h)
+
+    call = match way {
+      "move" => move_call(aiko, bowl, b)
+      "lift out" => Server.moves.lift_out(seen_now(aiko, bowl))
+      "finish" => Server.moves.finish(seen_now(aiko, bowl))
+      else => advance_call(aiko, a)
+    }
+
+    expect aiko.send(call) fails e and e.message.starts_with("The server's clock is behind W-1's")
+    aiko.send(Server.weighings.strike_out(bowl, 2, "The clock was fast"))
+    aiko.send(call)
   })
 }
 

@@ -46,7 +46,7 @@ pub data ObjectSummary {
 }
 
 pub fn summarize(db: State, user: User, id: Str, object: Object, now: Moment) -> ObjectSummary {
-  // It's listed as holding up its tank just when it would make an advance be refused.
+  // It's listed as holding up its tank just when its days, weights or plan would stop an advance.
   claim if succeeds
       and object.soaking.bath is some(bath)
       and db.tanks.row(bath.tank_id)?.next_strength() is some(next) {

@@ -91,6 +91,11 @@ pub fn Object.weighing_on(self, day: time.Date, strength: Int) -> Weighing? {
   )
 }
 
+// This can only be true of the present if the clock has been set back.
+pub fn Object.is_weighed_after(self, moment: Moment) -> Bool {
+  @weighings.any(it => it.strike is none and it.at > moment)
+}
+
 pub fn Object.is_steady(self) -> Bool {
   claim result
     == (weights.last_two(@counted_weighings()) is some((earlier, later))
