@@ -22,7 +22,7 @@ These are proved of the functions that decide them.
 - An object is ready just when it has the days in its plan, and the last two weights that count are within its tolerance. Those two are from different days. A weight counts unless it was struck out, is from another strength, or the object has been at another strength since.
 - After a move, an object earns exactly the time that passes, and only at its new bath's strength.
 - If two conservators agree to the same advance, one straight after the other, the second is refused and the tank is one strength higher.
-- An advance, a move, a finish or a weight from the weighing sheet does go through, and is saved as it was asked for, if the rules in NOTES.md allow it and what the person saw is still true.
+- An advance, a move, a finish or a weight from the weighing sheet does go through, and is saved as it was asked for, if the rules in NOTES.md allow it and what the person saw is still true. Advancing, moving, lifting out and finishing never change an object's plan.
 - In a tank that has a next strength, an object is given a holdup just when its days, its weights or its plan would stop the advance.
 
 ### Where the proofs stop

@@ -100,8 +100,8 @@ spec fn follows(before: Object?, after: Object?, bath: Bath, now: Moment) -> Boo
     and object.soaking.bath == bath
     and rules.keeps_credit(before, after, now)
     and rules.keeps_stays(before, after, now)
-    and identical(object.weighings, was.weighings)
-    and object.is_finished == was.is_finished
+    and (was.is_weighed_after(now) or rules.keeps_weighings_filed(before, after))
+    and identical(object, Object { ..was, soaking: object.soaking })
 }
 
 fn check_still_offered(asked: Advance, tank: Tank) {

@@ -61,6 +61,13 @@ pub fn check_clock(object: Object, now: Moment) {
   }
 }
 
+// The rules let a conservator change a plan, so they wouldn't notice a move that did.
+spec fn keeps_plans(before: State, after: State) -> Bool {
+  every id: Text {
+    identical(after.objects.row(id)?.plan, before.objects.row(id)?.plan)
+  }
+}
+
 // This also takes a finished object back into treatment.
 export mutation move(user: User, edit db: State, edit tx: Tx, seen: Seen<Move>) {
   // The rules would all hold if every move were refused, so this says when one goes through.
@@ -76,6 +83,8 @@ export mutation move(user: User, edit db: State, edit tx: Tx, seen: Seen<Move>) 
   claim if succeeds {
     db.objects.row(asked.from.object_id)?.soaking.bath == asked.to
   }
+
+  claim if succeeds { keeps_plans(old db, db) }
 
   access.check_conservator(tx, "move an object")
   (id, to) = (seen.value.from.object_id, seen.value.to)
@@ -96,6 +105,8 @@ export mutation move(user: User, edit db: State, edit tx: Tx, seen: Seen<Move>) 
 
 // Its days stop until it goes back in, as for an examination.
 export mutation lift_out(user: User, edit db: State, edit tx: Tx, seen: Seen<Whereabouts>) {
+  claim if succeeds { keeps_plans(old db, db) }
+
   access.check_conservator(tx, "lift an object out")
   id = seen.value.object_id
   var object = access.object(db, user, id)
@@ -117,6 +128,7 @@ export mutation finish(user: User, edit db: State, edit tx: Tx, seen: Seen<Where
       and was.may_finish(tx.now)
       and not was.is_weighed_after(tx.now))
   claim if succeeds { db.objects.row(seen.value.object_id)?.is_finished == true }
+  claim if succeeds { keeps_plans(old db, db) }
 
   access.check_conservator(tx, "finish a treatment")
   id = seen.value.object_id
