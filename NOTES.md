@@ -5,8 +5,11 @@ The brief is silent on these. Each has the answer that the app gives today.
 - **How close is steady?** Within 0.5% of the earlier weight, up or down. A conservator can choose another figure for each object.
 - **How far apart must the two weighings be?** On different days. Two readings a minute apart would always agree, so a second one on the same day at the same strength is refused until the first is struck out.
 - **Should there be a least gap between them too?** There's none, so weighings at 23:59 and at 00:00 are on different days, and can make an object steady. Closing that needs a number of hours from the lab.
-- **Does a steady weight go stale?** No. The last two weights count however old they are, and the screens show their dates.
-- **May an object be moved into a stronger tank before it's ready?** No, since that would get round the rule for tanks.
+- **Does a steady weight go stale?** No. The last two weights count however old they are, and the screens show their dates. So two from an object's first days at a strength are enough, months later.
+- **Should a weighing that's logged later be marked?** It isn't, and the time that it was typed isn't saved. So two earlier weighings can make an object steady at one sitting, and its record won't show that.
+- **May an object be moved into a stronger tank before it's ready?** No, since that would get round the rule for tanks. But it may return to any strength that it has been at, ready or not, even if that was for a minute and its plan has since been lengthened.
+- **Does an object that's lifted out hold up its tank?** No. The tank can advance without it, and then it can't go back in until it's ready.
+- **How much credit does "Soaking since" give?** From the start of that day, so up to a day more than the object has had. There's no earliest date for a tank, so a mistyped year is accepted, and the date can't be corrected once the tank is in use.
 - **Do old weights count when an object comes back to a strength?** No. It keeps its days there, but has to be weighed afresh. If it was weighed there earlier that day, that begins the next day.
 - **Does a correction reopen a finished treatment?** No. It stays finished if a weighing is later struck out or its plan is lengthened, until a conservator puts it back in a tank.
 
@@ -15,7 +18,7 @@ The brief is silent on these. Each has the answer that the app gives today.
 ### Who may do what
 - Only people who have been invited can sign in, and nobody else sees anything. Everyone in the lab sees every tank and object.
 - A **technician** logs weighings, and can strike out their own. They can change nothing else.
-- A **conservator** can also set up tanks, register objects, set their days, move them, advance tanks and strike out anyone's weighing. They can invite technicians, and see people's email addresses.
+- A **conservator** can also set up tanks, register objects, set their days, move them, advance tanks and strike out anyone's weighing. They can invite, disable and enable technicians, and see people's email addresses.
 - An **admin** is a conservator who can also give out roles.
 
 ### Tanks
