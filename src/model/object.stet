@@ -93,6 +93,9 @@ pub fn Object.weighing_on(self, day: time.Date, strength: Int) -> Weighing? {
 
 // This can only be true of the present if the clock has been set back.
 pub fn Object.is_weighed_after(self, moment: Moment) -> Bool {
+  // The claims that a move goes through share this with the code, and would allow it to say true.
+  claim (not result) == every it in @weighings { it.strike is not none or it.at <= moment }
+
   @weighings.any(it => it.strike is none and it.at > moment)
 }
 
