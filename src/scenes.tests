@@ -1,7 +1,8 @@
 // What the scenes share. Each starts on 2027-03-01, just after 18:00 in Japan.
 import calls { ExportCall, Seen }
 import time
-import server/scenarios { TestClient, wait }
+import server/scenarios { TestClient, checkpoint, wait }
+import ../share/lab_time
 import ./advancing
 import ./model/weights { Grams }
 import ./moves
@@ -9,6 +10,7 @@ import ./objects { Entry, StepEntry }
 import ./overview { TankSummary }
 import ./people { invited }
 import ./progress { ObjectSummary }
+import ./records
 import ./tanks { Setup }
 import ./weighings { OnScale }
 
@@ -17,6 +19,17 @@ pub fn conservator(name: Str = "Aiko") -> TestClient { invited(name, :conservato
 pub fn technician(name: Str = "Taro") -> TestClient { invited(name, :technician).0 }
 
 pub fn day(text: Str) -> time.Date { time.Date.parse(text) else panic("that isn't a date") }
+
+fn time_of(clock: Str) -> time.TimeOfDay {
+  time.TimeOfDay.parse(clock) else panic("that isn't a time")
+}
+
+pub fn server_time() -> Moment { Moment.from_ms(checkpoint().at) }
+
+// `clock` is the time in Japan.
+pub fn wait_until(date: Str, clock: Str) {
+  wait(lab_time.moment(day(date), time_of(clock)) - server_time())
+}
 
 // Adds a tank that goes through 20%, 40% and 60%, and returns its id.
 pub fn add_tank(client: TestClient, name: Str, strength: Int = 20) -> Text {
@@ -39,6 +52,22 @@ pub fn summary(client: TestClient, id: Str) -> ObjectSummary {
 
 pub fn weigh(client: TestClient, object_id: Str, grams: Grams, strength: Int = 20) {
   client.send(Server.weighings.log(Seen.of(OnScale { object_id, strength }), grams))
+}
+
+pub fn log_at(client: TestClient, id: Str, grams: Grams, date: Str, clock: Str) {
+  client.send(Server.weighings.log_earlier(id, grams, day(date), time_of(clock)))
+}
+
+pub fn lift_out(client: TestClient, id: Str) {
+  client.send(Server.moves.lift_out(Seen.of(whereabouts_of(client, id))))
+}
+
+pub fn finish(client: TestClient, id: Str) {
+  client.send(Server.moves.finish(Seen.of(whereabouts_of(client, id))))
+}
+
+fn whereabouts_of(client: TestClient, id: Str) -> moves.Whereabouts {
+  client.send(Server.records.of_object(id)).whereabouts
 }
 
 // Weighs each object on two days running, so this takes 24 hours.

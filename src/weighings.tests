@@ -3,18 +3,13 @@ import test_tabs { css }
 import server/scenarios { TestClient, kill, move_clock, start, wait }
 import ./main { play }
 import ./scenes {
-  add_object, add_tank, advance_tank, conservator, day, make_steady, move_object, summary,
+  add_object, add_tank, advance_tank, conservator, log_at, make_steady, move_object, summary,
   technician, weigh,
 }
 
 with scenarios
 
 fn bowl_in_a_tank(aiko: TestClient) -> Text { add_object(aiko, add_tank(aiko, "Tank A"), "W-1") }
-
-fn log_at(client: TestClient, id: Str, grams: Grams, date: Str, clock: Str) {
-  time_of_day = time.TimeOfDay.parse(clock) else panic("that isn't a time")
-  client.send(Server.weighings.log_earlier(id, grams, day(date), time_of_day))
-}
 
 test "an object is steady once its last two weights are close" {
   play(() => {
