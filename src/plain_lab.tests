@@ -13,7 +13,7 @@ import ./objects
 import ./overview
 import ./progress { ShownDays }
 import ./records
-import ./scenes { add_tank, conservator, day, entry, tank_summary, technician }
+import ./scenes { add_tank, conservator, entry, server_time, tank_summary, technician }
 import ./weighings { OnScale }
 
 type Piece = bowl | paddle
@@ -43,7 +43,8 @@ type Deeds = List<Deed> where 25 <= it.size <= 40
 // A spell at one strength. Its `number` goes up whenever the object comes to another.
 data Spell { strength: Int, number: Int }
 
-data Reading { grams: Int, day: Int, spell: Spell, is_struck: Bool = false }
+// `soaked` is how many hours the object had spent in a bath by then.
+data Reading { grams: Int, day: Int, soaked: Int, spell: Spell, is_struck: Bool = false }
 
 data PlainObject {
   days: Int,  // at each strength
@@ -60,10 +61,12 @@ fn PlainObject.half_days_at(self, strength: Int) -> Int {
   @half_days.count(spell => spell?.strength == strength)
 }
 
+fn PlainObject.hours_soaked(self) -> Int { 12 * @half_days.count(spell => spell is not none) }
+
 fn PlainObject.is_steady(self) -> Bool {
   counted = @readings.filter(it => not it.is_struck and it.spell == @spell).sorted_by(it => -it.day)
   [last, before, ..] = counted else return false
-  (last.grams - before.grams).abs() * 200 <= before.grams
+  (last.grams - before.grams).abs() * 200 <= before.grams and last.soaked - before.soaked >= 12
 }
 
 fn PlainObject.is_ready(self) -> Bool {
@@ -82,8 +85,9 @@ fn PlainObject.go_into(edit self, vat: Vat, strength: Int) {
 }
 
 // `spell` is none if it was out of its bath then.
-fn PlainObject.weigh(edit self, grams: Int, hour: Int, spell: Spell?) -> Bool {
-  reading = Reading { grams, day: hour / 24, spell: spell else return false }
+fn PlainObject.weigh(edit self, grams: Int, hour: Int, spell: Spell?, hours_ago: Int = 0) -> Bool {
+  (date, soaked) = ((hour - hours_ago) / 24, @hours_soaked() - hours_ago)
+  reading = Reading { grams, day: date, soaked, spell: spell else return false }
   is_repeat = @readings.any(it => {
     not it.is_struck and it.day == reading.day and it.spell.strength == reading.spell.strength
   })
@@ -119,7 +123,12 @@ fn PlainLab.apply(edit self, deed: Deed) -> Bool {
     }
     :weigh_six_hours_ago(piece, weight) => {
       edit object = @objects[Int(piece)]
-      return object.weigh(weight.grams, @hour - 6, copy (object.half_days.last() else none))
+      return object.weigh(
+        weight.grams,
+        @hour,
+        copy (object.half_days.last() else none),
+        hours_ago: 6,
+      )
     }
     :strike_last(piece) => {
       edit readings = @objects[Int(piece)].readings
@@ -160,7 +169,14 @@ fn PlainLab.apply(edit self, deed: Deed) -> Bool {
 
 // ## The real lab
 
-data RealLab { aiko: TestClient, taro: TestClient, tank_ids: List<Text>, object_ids: List<Text> }
+data RealLab {
+  aiko: TestClient,
+  taro: TestClient,
+  tank_ids: List<Text>,
+  object_ids: List<Text>,
+  // When the last wait ended. Calls take a moment, so this is a little after the model's hour.
+  resumed: Moment,
+}
 
 fn RealLab.new(plain: PlainLab) -> RealLab {
   aiko = conservator()
@@ -171,7 +187,7 @@ fn RealLab.new(plain: PlainLab) -> RealLab {
     aiko.send(Server.objects.register(planned, tank_ids[0], none))
   })
 
-  RealLab { aiko, taro: technician(), tank_ids, object_ids }
+  RealLab { aiko, taro: technician(), tank_ids, object_ids, resumed: server_time() }
 }
 
 // A refusal has to come from the mutation. One from `State.rules` is a bug, and fails the test.
@@ -185,15 +201,18 @@ fn is_accepted(client: TestClient, call: ExportCall<()>) -> Bool {
 }
 
 // `plain` is as it was before the deed, and stands for what's on the person's screen.
-fn RealLab.apply(self, deed: Deed, plain: PlainLab) -> Bool {
+fn RealLab.apply(edit self, deed: Deed, plain: PlainLab) -> Bool {
   match deed {
-    :wait_half_a_day => wait(12h)
+    :wait_half_a_day => {
+      wait(12h)
+      @resumed = server_time()
+    }
     :weigh(piece, weight) => {
       seen = OnScale { object_id: @id(piece), strength: plain.objects[Int(piece)].spell.strength }
       return is_accepted(@taro, Server.weighings.log(Seen.of(seen), Grams(weight.grams)))
     }
     :weigh_six_hours_ago(piece, weight) => {
-      then = day("2027-03-01").start_of_day() + 1h * (plain.hour - 6)
+      then = @resumed + 9h - 6h  // in Japan
       (date, clock) = (time.date(then), time.time_of_day(then))
       return is_accepted(
         @taro,
@@ -297,5 +316,13 @@ test "they agree on a whole treatment, with a step back and a reopening" with sc
     :lift_out(:bowl), :finish(:bowl), :weigh_six_hours_ago(:bowl, :heavy), :advance(:a), :restart,
     :weigh_all_for_two_days, :finish(:paddle), :move(:paddle, :c), :move(:paddle, :a),
     :finish(:paddle),
+  ])
+}
+
+test "they agree on weighings with 6 and with 12 hours in a bath between them" with scenarios {
+  compare([
+    :weigh(:bowl, :light), :wait_half_a_day, :weigh_six_hours_ago(:bowl, :light), :wait_half_a_day,
+    :weigh_six_hours_ago(:paddle, :light), :lift_out(:paddle), :wait_half_a_day,
+    :move(:paddle, :b), :wait_half_a_day, :weigh_six_hours_ago(:paddle, :light),
   ])
 }

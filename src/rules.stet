@@ -69,6 +69,8 @@ pub fn has_just_moved(before: Soaking, after: Soaking, now: Moment) -> Bool {
     }
   }
 
+  claim if result and before.is_in_order() { after.is_in_order() }
+
   // If the clock has been set back, no time is credited twice.
   if after.since != max(now, before.since) { return false }
   bath = before.bath else return after.past == before.past
@@ -192,6 +194,17 @@ pub proof fn steadiness_takes_two_days(object: Object) {
   if weights.last_two(object.counted_weighings()) is some((earlier, later)) {
     counts_once_a_day(object.weighings, earlier)
     prove object.counted_weighings().count(it => not are_apart(it, earlier)) <= 1
+  }
+}
+
+// Nor is an object ever ready on weights from the same 12 hours, however it was moved about.
+pub proof fn readiness_takes_12_hours(object: Object, now: Moment) {
+  require object.soaking.is_in_order() and object.is_ready(now)
+  claim weights.last_two(object.counted_weighings()) is some((earlier, later))
+    and later.at - earlier.at >= 12h
+
+  if weights.last_two(object.counted_weighings()) is some((earlier, later)) {
+    object.soaking.fits_between(earlier.at, later.at)
   }
 }
 

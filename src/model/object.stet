@@ -135,6 +135,12 @@ pub fn Object.is_ready(self, now: Moment) -> Bool {
         <= earlier.grams.units * @plan.tolerance.units
   }
 
+  // It spent at least 12 hours in a bath between them.
+  claim if result {
+    weights.last_two(@counted_weighings()) is some((earlier, later))
+      and @soaking.time_between(earlier.at, later.at) >= 12h
+  }
+
   // Nothing else is asked of it.
   claim if @is_steady() and @soaking.strength() is some(strength) {
     result

@@ -17,6 +17,10 @@ pub fn Stay.time_at(self, strength: Int) -> Duration {
   if @bath.strength == strength { @until - @since } else { 0s }
 }
 
+fn Stay.time_between(self, from: Moment, to: Moment) -> Duration {
+  max(0s, min(@until, to) - max(@since, from))
+}
+
 // The present stay, as if it ended now. If the clock has been set back to before it began, it has
 // no length yet.
 pub fn Soaking.present_stay(self, now: Moment) -> Stay? {
@@ -41,6 +45,18 @@ pub fn Soaking.credit(self, strength: Int, now: Moment) -> Duration {
   @past.sum(stay => stay.time_at(strength)) + present
 }
 
+// How much of the time between two moments the object spent in a bath, in all tanks together.
+pub fn Soaking.time_between(self, from: Moment, to: Moment) -> Duration {
+  // With no stays behind it, that's the part since it went in. `move_to` says the rest.
+  claim if @past.is_empty() {
+    result
+      == if @bath is not none and @since <= to and from <= to { to - max(from, @since) } else { 0s }
+  }
+
+  present = @present_stay(to)?.time_between(from, to) else 0s
+  @past.sum(stay => stay.time_between(from, to)) + present
+}
+
 // Puts the object in another bath, or in none.
 pub fn Soaking.move_to(edit self, take bath: Bath?, now: Moment) {
   claim @bath == old bath
@@ -52,6 +68,25 @@ pub fn Soaking.move_to(edit self, take bath: Bath?, now: Moment) {
       if (old @since) <= now <= later {
         earned = if @bath?.strength == strength { later - now } else { 0s }
         @credit(strength, later) == (old self).credit(strength, now) + earned
+      }
+    }
+  }
+
+  // Its time in a bath so far stands. From here on, it grows in any bath, and not out of one.
+  claim if (old self).is_in_order() and (old @since) <= now {
+    every from: Moment {
+      every to: Moment {
+        added = if @bath is not none and max(from, now) <= to { to - max(from, now) } else { 0s }
+        @time_between(from, to) == (old self).time_between(from, min(to, now)) + added
+      }
+    }
+  }
+
+  prove if @is_in_order() and @since <= now {
+    every from: Moment {
+      every to: Moment {
+        @past.sum(it => it.time_between(from, to))
+          == @past.sum(it => it.time_between(from, min(to, now)))
       }
     }
   }
@@ -96,4 +131,33 @@ pub fn Soaking.arrival(self) -> Moment? {
 
 pub fn Soaking.has_left(self, tank_id: Str) -> Bool {
   @past.any(stay => stay.bath.tank_id == tank_id)
+}
+
+// ## No time is counted twice
+
+// No stay begins before an earlier one has ended.
+pub spec fn Soaking.is_in_order(self) -> Bool { are_in_order(@past, @since) }
+
+spec fn are_in_order(stays: [Stay], end: Moment) -> Bool {
+  every later in 0..stays.size {
+    stays[later].until <= end
+      and every earlier in 0..later { stays[earlier].until <= stays[later].since }
+  }
+}
+
+// So an object is never in a bath for longer than the time that passed.
+pub proof fn Soaking.fits_between(self, from: Moment, to: Moment) {
+  require @is_in_order() and from <= to
+  claim @time_between(from, to) <= to - from
+
+  stays_fit_between(@past, @since, from, to)
+}
+
+proof fn stays_fit_between(stays: [Stay], end: Moment, from: Moment, to: Moment) {
+  require are_in_order(stays, end)
+  claim stays.sum(stay => stay.time_between(from, to)) <= max(0s, min(end, to) - from)
+
+  if stays.last() is some(last) {
+    stays_fit_between(stays[..stays.size - 1], last.since, from, to)
+  }
 }

@@ -48,3 +48,22 @@ test "the credit matches a stopwatch for each strength" (legs: List<Leg>) {
     expect soaking.credit(strength, now) == (stopwatches.get(strength) else 0s)
   }
 }
+
+type Hour = Int where 0 <= it <= 30
+
+test "the time between two moments is that of the hours spent in a bath" (
+  steps: List<u8?>,
+  from: Hour,
+  to: Hour,
+) {
+  var soaking = Soaking { since: start }, hours_in = 0
+  for hour in 0..30 {
+    if steps.get(hour / 3) is some(step) and hour % 3 == 0 {
+      soaking.move_to(step.map(it => bath("{it}", 20)), start + 1h * hour)
+    }
+
+    if soaking.bath is not none and from <= hour < to { hours_in += 1 }
+  }
+
+  expect soaking.time_between(start + 1h * from, start + 1h * to) == 1h * hours_in
+}
