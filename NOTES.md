@@ -3,8 +3,6 @@
 ## Open questions
 The brief is silent on these. Each has the answer that the app gives today.
 - **How close is steady?** Within 0.5% of the earlier weight, up or down. A conservator can choose another figure for each object.
-- **How far apart must the two weighings be?** On different days. Two readings a minute apart would always agree, so a second one on the same day at the same strength is refused until the first is struck out.
-- **Should there be a least gap between them too?** There's none, so weighings at 23:59 and at 00:00 are on different days, and can make an object steady. Closing that needs a number of hours from the lab.
 - **Does a steady weight go stale?** No. The last two weights count however old they are, and the screens show their dates. So two from an object's first days at a strength are enough, months later.
 - **Should a weighing that's logged later be marked?** It isn't, and the time that it was typed isn't saved. So two earlier weighings can make an object steady at one sitting, and its record won't show that.
 - **May an object be moved into a stronger tank before it's ready?** No, since that would get round the rule for tanks. But it may return to any strength that it has been at, ready or not, even if that was for a minute and its plan has since been lengthened.
@@ -32,6 +30,7 @@ The brief is silent on these. Each has the answer that the app gives today.
 - A new object that's put in a tank starts at the first strength in its plan, with no days from before the tank came to that strength. Only the sample's objects come with a past.
 - An object's record of where it has soaked is never rewritten. A move ends one stay and begins the next at the same moment.
 - No object goes into a stronger bath than it has been in until it's ready, or skips a strength that's in its plan to get there.
+- No tank advances, and no object moves up or is finished, on two weights with under 12 hours' soaking between them. Exactly 12 is enough. Time in any tank counts, and time lifted out doesn't.
 - An object's treatment is finished only when it's ready at the last strength in its plan. A finished object is never in a bath.
 
 ### Records
@@ -49,6 +48,7 @@ The brief is silent on these. Each has the answer that the app gives today.
 - An object that's lifted out earns no days, and can't be weighed until it goes back.
 - Putting a finished object in a tank reopens its treatment.
 - A tank or an object that was in use before the app can be given the day that it began. An object's days then count from the start of that day, or from when its tank came to that strength if that's later.
+- A second weighing on one day at one strength is refused until the first is struck out. One on the next day is accepted however soon it comes, and is one of the last two.
 - A weighing can be logged later, with its date and time. It counts at the strength that the object was in then.
 - If the server's clock is set back to before an object's last move, the weighing sheet refuses its weight until the clock has caught up.
 - If the clock is behind an object's last weighing, the object can't be moved, lifted out or finished, and its tank can't advance, until the clock has caught up or that weighing is struck out.

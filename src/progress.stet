@@ -5,7 +5,7 @@ import ../share/lab_time
 import ./access
 import ./model/holdups
 import ./model/object { Object }
-import ./model/weights { Grams, Hundredths }
+import ./model/weights { Grams, Hundredths, Steadiness }
 import ./state { State }
 
 // Days as they're shown. They're rounded down, so that 30.0 means that 30 have passed.
@@ -25,6 +25,7 @@ pub data Progress {
   today: time.Date,
   is_weighed_today: Bool,
   change: Hundredths?,  // between its last two weights, as a percentage
+  steadiness: Steadiness,
   is_steady: Bool,
 }
 
@@ -90,6 +91,7 @@ fn last_weight(object: Object) -> LastWeight? {
 fn progress_of(object: Object, now: Moment) -> Progress? {
   strength = try object.soaking.strength()
   (counted, today) = (object.counted_weighings(), lab_time.date(now))
+  steadiness = object.steadiness()
   Progress {
     strength,
     days: shown_days(object.soaking.credit(strength, now)),
@@ -100,7 +102,8 @@ fn progress_of(object: Object, now: Moment) -> Progress? {
     is_weighed_today: object.weighing_on(today, strength) is not none,
     change: weights.last_two(counted)
       .map(((earlier, later)) => weights.percent_change(earlier.grams, later.grams)),
-    is_steady: object.is_steady(),
+    steadiness,
+    is_steady: steadiness is :steady,
   }
 }
 

@@ -51,15 +51,16 @@ pub view DaysMeter(days: ShownDays, needed: Int, is_complete: Bool) {
 }
 
 pub view WeightStatus(progress: Progress) {
-  if progress.change is some(percent) {
-    if progress.is_steady {
-      <span class="status success">"Steady, {change_text(percent)}"</span>
-    } else {
-      <span class="status warning">"Changing, {change_text(percent)}"</span>
-    }
-  } else if progress.weighings == 0 {
-    <span class="status">"Not weighed yet"</span>
-  } else {
-    <span class="status">"Weighed once"</span>
+  match (progress.change, progress.steadiness) {
+    (none, _) | (_, :too_few) => <span class="status">
+      if progress.weighings == 0 { "Not weighed yet" } else { "Weighed once" }
+    </span>
+    (some(percent), :steady) => <span class="status success">"Steady, {change_text(percent)}"</span>
+    (some(percent), :changing) => <span class="status warning">
+      "Changing, {change_text(percent)}"
+    </span>
+    (_, :too_close) => <span class="status warning">
+      "Weigh again: last two too close together"
+    </span>
   }
 }

@@ -1,4 +1,4 @@
-import ./object { Step, bowl, on_day, start, weigh }
+import ./object { Step, bowl, on_day, start, weigh_at }
 import ./soaking { Bath }
 
 const tank_a = Tank { name: "A", ladder: [10, 20, 40, 60, 80], strength: 20, since: start }
@@ -49,21 +49,24 @@ fn bowl_that(needs: Needs) -> Object {
   object
 }
 
-// Runs tank A a day at a time by the rules for advancing, with weights that are steady at once.
+// Runs tank A half a day at a time by the rules for advancing, with weights that never change. Only
+// a stage's whole days are counted, since one that needs none still waits for its second weighing.
 // An object that the rules won't let advance is taken out.
 fn ends_when_run(take objects: List<Object>) -> List<(Int, Int)> {
-  var found = List<(Int, Int)>(), tank = copy tank_a, day = 0
+  var found = List<(Int, Int)>(), tank = copy tank_a, now = start, days = 0
   while not objects.is_empty() {
-    for edit object in objects {
-      for _ in 0..2 { weigh(edit object, day, 1000) }
+    loop {
+      for edit object in objects { weigh_at(edit object, now, 1000) }
+      if objects.all(object => object.is_ready(now)) { break }
+      now += 12h
     }
 
-    while not objects.all(object => object.is_ready(on_day(day))) { day += 1 }
-    found.push((tank.strength, day))
-    tank.strength = tank.next_strength() else break
-    objects.retain(object => object.may_go_up_to(tank.strength, on_day(day)))
+    days += (now - tank.since) / 24h
+    found.push((tank.strength, days))
+    tank = Tank { ..tank, strength: tank.next_strength() else break, since: now }
+    objects.retain(object => object.may_go_up_to(tank.strength, now))
     for edit object in objects {
-      object.soaking.move_to(Bath { tank_id: "a", strength: tank.strength }, on_day(day))
+      object.soaking.move_to(Bath { tank_id: "a", strength: tank.strength }, now)
     }
   }
 

@@ -6,6 +6,7 @@ pub type Holdup =
   | time(left: Duration)
   | weighings(missing: Int)
   | unsteady(percent: Hundredths)
+  | too_close
   | other_plan(planned: Int?, offered: Int)
 
 // What keeps it from being ready at its present strength.
@@ -15,11 +16,12 @@ pub fn until_ready(object: Object, now: Moment) -> List<Holdup> {
   var found = List<Holdup>()
   if object.time_left(now) is some(left) and left > 0s { found.push(:time(left)) }
   counted = object.counted_weighings()
-  match weights.last_two(counted) {
-    none => found.push(:weighings(2 - counted.size))
-    some((earlier, later)) => if not object.is_steady() {
+  match (weights.last_two(counted), object.steadiness()) {
+    (none, _) | (_, :too_few) => found.push(:weighings(2 - counted.size))
+    (some((earlier, later)), :changing) =>
       found.push(:unsteady(weights.percent_change(earlier.grams, later.grams)))
-    }
+    (_, :too_close) => found.push(:too_close)
+    (_, :steady) => {}
   }
 
   found
@@ -44,6 +46,7 @@ pub fn Holdup.text(self) -> Text {
     :weighings(missing) => "needs {more(missing, "weighing")}"
     :unsteady(percent) if percent < 0 => "is still losing weight ({percent}%)"
     :unsteady(percent) => "is still gaining weight (+{percent}%)"
+    :too_close => "needs another weighing (its last two weighings are too close together)"
     :other_plan(some(planned), offered) => "is planned for {planned}% next, not {offered}%"
     :other_plan(none, offered) => "has no days planned at {offered}%"
   }

@@ -3,7 +3,7 @@ import time
 import ../../share/lab_time
 import ./ladder { Strength }
 import ./soaking { Soaking }
-import ./weights { Tolerance, Weighing }
+import ./weights { Steadiness, Tolerance, Weighing }
 
 pub type ObjectNumber = Text
   where not it.is_blank() and it.char_count() <= 30, "Enter a number of up to 30 characters."
@@ -99,13 +99,21 @@ pub fn Object.is_weighed_after(self, moment: Moment) -> Bool {
   @weighings.any(it => it.strike is none and it.at > moment)
 }
 
+// If several reasons apply, this gives the first.
+pub fn Object.steadiness(self) -> Steadiness {
+  (earlier, later) = weights.last_two(@counted_weighings()) else return :too_few
+  if not weights.are_close(earlier.grams, later.grams, @plan.tolerance) { return :changing }
+  if @soaking.time_between(earlier.at, later.at) < weights.least_time_between { return :too_close }
+  :steady
+}
+
 pub fn Object.is_steady(self) -> Bool {
   claim result
     == (weights.last_two(@counted_weighings()) is some((earlier, later))
-      and weights.are_close(earlier.grams, later.grams, @plan.tolerance))
+      and weights.are_close(earlier.grams, later.grams, @plan.tolerance)
+      and @soaking.time_between(earlier.at, later.at) >= 12h)
 
-  (earlier, later) = weights.last_two(@counted_weighings()) else return false
-  weights.are_close(earlier.grams, later.grams, @plan.tolerance)
+  @steadiness() is :steady
 }
 
 // How much longer it needs at a strength. That's none if the strength isn't in its plan.

@@ -15,8 +15,12 @@ pub fn bowl() -> Object {
 }
 
 pub fn weigh(edit object: Object, day: Int, grams: Grams) {
+  weigh_at(edit object, on_day(day), grams)
+}
+
+pub fn weigh_at(edit object: Object, at: Moment, grams: Grams) {
   strength = object.soaking.strength() else never
-  object.weighings.push(Weighing { grams, at: on_day(day), strength, author_id: "me" })
+  object.weighings.push(Weighing { grams, at, strength, author_id: "me" })
 }
 
 pub fn steady_bowl() -> Object {
@@ -39,6 +43,13 @@ test "it takes two weights to be steady, and only the last two count" {
   expect object.is_ready(on_day(99))
   weigh(edit object, 3, 1010)
   expect not object.is_ready(on_day(99))
+}
+
+test "exactly 12 hours between the last two are enough, and an older one doesn't stand in" {
+  (gap, verdict) = each((12h, Steadiness.steady), (12h - 1us, Steadiness.too_close))
+  var object = steady_bowl()
+  weigh_at(edit object, on_day(9) + gap, 1005)
+  expect object.steadiness() == verdict
 }
 
 test "a weighing that's logged late takes its place by date" {

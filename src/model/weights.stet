@@ -23,6 +23,12 @@ pub data Weighing {
   strike: Strike? = none,
 }
 
+// Wax goes in slowly, so weights with less soaking than this between them would agree anyway.
+pub const least_time_between = 12h
+
+// Whether an object's weight is steady, or else why not.
+pub type Steadiness = steady | too_few | changing | too_close
+
 // This compares whole numbers, so a change that's just over the limit isn't rounded down to it.
 pub fn are_close(earlier: Grams, later: Grams, tolerance: Tolerance) -> Bool {
   // A loss counts as much as a gain.
