@@ -1,17 +1,21 @@
 // When two close weights can be trusted. src/model/object.tests has the limits to the microsecond.
 import test_tabs { css }
-import server/scenarios { wait }
+import server/scenarios { TestClient, wait }
+import ./account { signed_in }
 import ./main { play }
 import ./model/weights { Grams }
 import ./objects
+import ./calendar
 import ./scenes {
   add_object, add_tank, advance_tank, conservator, entry, finish, lift_out, log_at, move_object,
-  summary, tank_summary, wait_until, weigh,
+  make_steady, summary, tank_summary, wait_until, weigh,
 }
+import ./weighings
 
 with scenarios
 
 const too_close = "needs another weighing (its last two weighings are too close together)"
+const too_old = "needs another weighing (its last weighing is too old)"
 
 test "weighings on either side of midnight hold up a tank until the next" with test_tabs {
   play(() => {
@@ -99,5 +103,97 @@ test "an object doesn't move up or finish on weighings that are too close togeth
       and e.message == "W-1 can't go up to 40% yet: it {too_close}."
     expect finish(aiko, paddle) fails e
       and e.message == "W-2 can't be finished yet: it {too_close}."
+  })
+}
+
+// It needs 20 days, and is last weighed on 2 March, just after 18:00.
+fn neglected_bowl(aiko: TestClient, tank: Str) -> Text {
+  bowl = add_object(aiko, tank, "W-1", days: 20)
+  weigh(aiko, bowl, 1000)
+  wait(24h)
+  weigh(aiko, bowl, 1004)
+  bowl
+}
+
+test "the sheet stops hiding an object once its last weighing is too old" with test_tabs {
+  play(() => {
+    aiko = conservator()
+    tank = add_tank(aiko, "Tank A")
+    bowl = neglected_bowl(aiko, tank)
+    wait_until("2027-03-16", "18:00")
+    expect summary(aiko, bowl).progress?.is_steady == true
+    tab = aiko.open_tab("/weigh")
+    tab.click("Hide steady objects")
+    expect tab.is_visible("Every object in this tank is steady.")
+
+    wait_until("2027-03-16", "18:01")
+    expect tab.is_visible("Log W-1")
+    for address in ["/objects", "/objects/{bowl}", "/tanks/{tank}", "/weigh?only_unsteady=true"] {
+      tab.visit(address)
+      expect tab.texts(css(".status")) == ["Weigh again: last weighing too old"]
+    }
+
+    tab.visit("/")
+    expect tab.is_visible(
+      "W-1 Bowl needs 5 more days and another weighing (its last weighing is too old)"
+    )
+  })
+}
+
+test "an object whose last weighing is too old goes no further until it's weighed" {
+  play(() => {
+    aiko = conservator()
+    (tank, stronger) = (add_tank(aiko, "Tank A"), add_tank(aiko, "Tank B", 40))
+    bowl = neglected_bowl(aiko, tank)
+    wait_until("2027-03-22", "09:00")
+    expect advance_tank(aiko, tank) fails e
+      and e.message == "This tank can't advance yet: W-1 {too_old}."
+    expect move_object(aiko, bowl, stronger) fails e
+      and e.message == "W-1 can't go up to 40% yet: it {too_old}."
+    expect aiko.send(Server.calendar.ahead()).events[0].text
+      == "Tank A: has its days, but is held up"
+
+    weigh(aiko, bowl, 1006)
+    expect summary(aiko, bowl).status == :ready
+    aiko.send(Server.weighings.strike_out(bowl, 2, "It was another bowl"))
+    expect summary(aiko, bowl).holdup == too_old
+    weigh(aiko, bowl, 1030)
+    expect summary(aiko, bowl).holdup == "is still gaining weight (+2.59%)"
+  })
+}
+
+test "an object isn't finished on an old weighing, but one that was finished stays so" {
+  play(() => {
+    aiko = conservator()
+    tank = add_tank(aiko, "Tank A")
+    ids = ["W-1", "W-2"].map(
+      it => aiko.send(Server.objects.register(entry(it, 1, [20]), tank, none))
+    )
+    make_steady(aiko, ids)
+    finish(aiko, ids[0])
+    wait(24h * 15)
+    expect finish(aiko, ids[1]) fails e and e.message == "W-2 can't be finished yet: it {too_old}."
+    expect ids.map(id => summary(aiko, id).status) == [:finished, :soaking]
+  })
+}
+
+test "a weighing doesn't age while its object is lifted out" {
+  goes_up = each(true, false)
+  play(() => {
+    var aiko = conservator()
+    (weak, strong) = (add_tank(aiko, "Tank A"), add_tank(aiko, "Tank B", 40))
+    bowl = add_object(aiko, weak, "W-1", days: 1)
+    make_steady(aiko, [bowl])
+    wait(24h)
+    lift_out(aiko, bowl)
+    wait(24h * 20)
+    aiko = signed_in("Aiko")  // A sign-in lasts 30 days.
+    move_object(aiko, bowl, if goes_up { strong } else { weak })
+    if goes_up { return }
+
+    wait(24h * 13 - 1s)
+    expect summary(aiko, bowl).status == :ready
+    wait(1s)
+    expect summary(aiko, bowl).holdup == too_old
   })
 }
