@@ -28,6 +28,7 @@ table Weight | grams: Int {
 
 type Deed =
   | wait_half_a_day
+  | wait_13_days
   | weigh(Piece, Weight)
   | weigh_six_hours_ago(Piece, Weight)
   | weigh_all_for_two_days
@@ -63,11 +64,17 @@ fn PlainObject.half_days_at(self, strength: Int) -> Int {
 
 fn PlainObject.hours_soaked(self) -> Int { 12 * @half_days.count(spell => spell is not none) }
 
-fn PlainObject.is_steady(self) -> Bool {
+fn PlainObject.steadiness(self) -> Str {
   counted = @readings.filter(it => not it.is_struck and it.spell == @spell).sorted_by(it => -it.day)
-  [last, before, ..] = counted else return false
-  (last.grams - before.grams).abs() * 200 <= before.grams and last.soaked - before.soaked >= 12
+  [last, before, ..] = counted else return "too_few"
+  if (last.grams - before.grams).abs() * 200 > before.grams { return "changing" }
+
+  // Calls take a moment, so 14 days here are just over 14 on the server.
+  if @hours_soaked() - last.soaked >= 14 * 24 { return "too_old" }
+  if last.soaked - before.soaked < 12 { "too_close" } else { "steady" }
 }
+
+fn PlainObject.is_steady(self) -> Bool { @steadiness() == "steady" }
 
 fn PlainObject.is_ready(self) -> Bool {
   @is_steady() and @half_days_at(@spell.strength) >= 2 * @days
@@ -117,6 +124,7 @@ fn PlainLab.apply(edit self, deed: Deed) -> Bool {
       @hour += 12
       for edit object in @objects { object.half_days.push(object.present_spell()) }
     }
+    :wait_13_days => for _ in 0..26 { _ = @apply(:wait_half_a_day) }
     :weigh(piece, weight) => {
       edit object = @objects[Int(piece)]
       return object.weigh(weight.grams, @hour, object.present_spell())
@@ -203,8 +211,8 @@ fn is_accepted(client: TestClient, call: ExportCall<()>) -> Bool {
 // `plain` is as it was before the deed, and stands for what's on the person's screen.
 fn RealLab.apply(edit self, deed: Deed, plain: PlainLab) -> Bool {
   match deed {
-    :wait_half_a_day => {
-      wait(12h)
+    :wait_half_a_day | :wait_13_days => {
+      wait(if deed is :wait_13_days { 24h * 13 } else { 12h })
       @resumed = server_time()
     }
     :weigh(piece, weight) => {
@@ -258,6 +266,7 @@ fn RealLab.expect_to_show(self, plain: PlainLab) {
     shown = record.summary
     expect shown.tank?.name == object.vat.map(vat => Text(vat.name))
     expect shown.progress?.strength == object.spell.strength
+    expect shown.progress?.steadiness.name == object.steadiness()
     expect shown.progress?.is_steady == object.is_steady()
     expect (shown.status is :finished) == object.is_finished
     for step in record.steps {
@@ -289,8 +298,8 @@ fn compare(deeds: [Deed]) {
     var plain = PlainLab {}
     var real = RealLab(plain)
     for i, deed in deeds {
-      // A sign-in lasts 30 days, and ten deeds can take 20.
-      if i % 10 == 9 {
+      // A sign-in lasts 30 days. A long wait and seven other deeds can take 27.
+      if i % 8 == 7 or deed is :wait_13_days {
         real = RealLab { ..real, aiko: signed_in("Aiko"), taro: signed_in("Taro") }
       }
 
@@ -324,5 +333,13 @@ test "they agree on weighings with 6 and with 12 hours in a bath between them" w
     :weigh(:bowl, :light), :wait_half_a_day, :weigh_six_hours_ago(:bowl, :light), :wait_half_a_day,
     :weigh_six_hours_ago(:paddle, :light), :lift_out(:paddle), :wait_half_a_day,
     :move(:paddle, :b), :wait_half_a_day, :weigh_six_hours_ago(:paddle, :light),
+  ])
+}
+
+test "they agree on when a weighing is too old, and on the next one" with scenarios {
+  compare([
+    :weigh_all_for_two_days, :wait_half_a_day, :lift_out(:paddle), :wait_13_days, :wait_half_a_day,
+    :advance(:a), :move(:paddle, :b), :wait_13_days, :wait_half_a_day, :move(:paddle, :c),
+    :weigh(:bowl, :heavy), :advance(:a), :weigh(:paddle, :light), :strike_last(:paddle),
   ])
 }

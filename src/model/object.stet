@@ -149,6 +149,17 @@ pub fn Object.is_ready(self, now: Moment) -> Bool {
       and @soaking.time_between(earlier.at, later.at) >= 12h
   }
 
+  // It has spent at most 14 days in a bath since, even if the clock has been set back past a move.
+  claim if result {
+    weights.last_two(@counted_weighings()) is some((_, later))
+      and @soaking.time_between(later.at, max(now, @soaking.since)) <= 24h * 14
+  }
+
+  // So one that's left in its bath is never ready unless someone has weighed it in the last 14 days.
+  claim if result and @soaking.bath is not none and now - @soaking.since > 24h * 14 {
+    @weighings.any(it => it.strike is none and now - it.at <= 24h * 14)
+  }
+
   // Nothing else is asked of it.
   claim if @is_steady() and @soaking.strength() is some(strength) {
     result
