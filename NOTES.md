@@ -3,7 +3,6 @@
 ## Open questions
 The brief is silent on these. Each has the answer that the app gives today.
 - **How close is steady?** Within 0.5% of the earlier weight, up or down. A conservator can choose another figure for each object.
-- **Does a steady weight go stale?** No. The last two weights count however old they are, and the screens show their dates. So two from an object's first days at a strength are enough, months later.
 - **Should a weighing that's logged later be marked?** It isn't, and the time that it was typed isn't saved. So two earlier weighings can make an object steady at one sitting, and its record won't show that.
 - **May an object be moved into a stronger tank before it's ready?** No, since that would get round the rule for tanks. But it may return to any strength that it has been at, ready or not, even if that was for a minute and its plan has since been lengthened.
 - **Does an object that's lifted out hold up its tank?** No. The tank can advance without it, and then it can't go back in until it's ready.
@@ -30,7 +29,7 @@ The brief is silent on these. Each has the answer that the app gives today.
 - A new object that's put in a tank starts at the first strength in its plan, with no days from before the tank came to that strength. Only the sample's objects come with a past.
 - An object's record of where it has soaked is never rewritten. A move ends one stay and begins the next at the same moment.
 - No object goes into a stronger bath than it has been in until it's ready, or skips a strength that's in its plan to get there.
-- No tank advances, and no object moves up or is finished, on two weights with under 12 hours' soaking between them. Exactly 12 is enough. Time in any tank counts, and time lifted out doesn't.
+- No tank advances, and no object moves up or is finished, on two weights with under 12 hours' soaking between them, or after more than 14 days' soaking unweighed. Exactly 12 hours and exactly 14 days are allowed. Only weighings that count are looked at, by when they were taken. Time in any tank counts, and time lifted out doesn't.
 - An object's treatment is finished only when it's ready at the last strength in its plan. A finished object is never in a bath.
 
 ### Records
@@ -49,6 +48,9 @@ The brief is silent on these. Each has the answer that the app gives today.
 - Putting a finished object in a tank reopens its treatment.
 - A tank or an object that was in use before the app can be given the day that it began. An object's days then count from the start of that day, or from when its tank came to that strength if that's later.
 - A second weighing on one day at one strength is refused until the first is struck out. One on the next day is accepted however soon it comes, and is one of the last two.
+- A weight is compared with the one before, however old that is.
+- An object that isn't steady is given the first reason that applies: it has fewer than two weighings, its weight is still changing, its last weighing is too old, or its last two are too close together. The last two reasons ask for another weighing.
+- The 12 hours and the 14 days apply to every saved weighing, but an advance or a finish that was made without them stands.
 - A weighing can be logged later, with its date and time. It counts at the strength that the object was in then.
 - If the server's clock is set back to before an object's last move, the weighing sheet refuses its weight until the clock has caught up.
 - If the clock is behind an object's last weighing, the object can't be moved, lifted out or finished, and its tank can't advance, until the clock has caught up or that weighing is struck out.

@@ -19,14 +19,14 @@ Open http://127.0.0.1:8081 and sign in with those. That needs Node 22.15 or late
 - The journal is only added to, and each line has the name of whoever made the change, and its time.
 
 These are proved of the functions that decide them.
-- An object is ready just when it has the days in its plan, and the last two weights that count are within its tolerance. Those two are from different days. A weight counts unless it was struck out, is from another strength, or the object has been at another strength since.
+- An object is ready just when it has the days in its plan, the last two weights that count are within its tolerance, and it has been in a bath for at least 12 hours between them and at most 14 days since. Time in any tank counts, and time lifted out doesn't. Those two weights are from different days. A weight counts unless it was struck out, is from another strength, or the object has been at another strength since.
 - After a move, an object earns exactly the time that passes, and only at its new bath's strength.
 - If two conservators agree to the same advance, one straight after the other, the second is refused and the tank is one strength higher.
 - An advance, a move, a finish or a weight from the weighing sheet does go through, and is saved as it was asked for, if the rules in NOTES.md allow it and what the person saw is still true. Advancing, moving, lifting out and finishing never change an object's plan.
 - In a tank that has a next strength, an object is given a holdup just when its days, its weights or its plan would stop the advance.
 
 ### Where the proofs stop
-- All times are the server's. If its clock is set back to before an object's last move, that object earns nothing until the clock catches up. If it's set back to before an object's last weighing, a move or an advance is refused, though no holdup is shown.
+- All times are the server's. If its clock is set back to before an object's last move, that object earns nothing, and its last weighing gets no older, until the clock catches up. If it's set back to before an object's last weighing, a move or an advance is refused, though no holdup is shown.
 - The rules are about changes, so they say nothing of rows that an earlier release saved. Only two are also tested on every row when a new release starts: that an object is counted at its tank's strength, and that a finished one isn't in a bath.
 - They take Stet's store on trust, including that it runs simultaneous changes in turn.
 
@@ -34,7 +34,7 @@ These are proved of the functions that decide them.
 That only a conservator sets someone else's name, and that no two objects have the same number.
 
 ## What's only tested
-- Everything that the screens show, including the calendar, the chart and the wording of holdups and of the journal, and that a change gets a line in the journal at all.
+- Everything that the screens show, including the calendar, the chart and which reason is given for a weight that isn't steady, the wording of holdups and of the journal, and that a change gets a line in the journal at all.
 - Who can sign in, see things, invite people and give roles, and that only conservators can tell an email address.
 - That the other requests go through and save what was typed, such as a plan, a backdated registration or an earlier weighing.
 - The sample's made-up past.

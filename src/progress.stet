@@ -91,7 +91,7 @@ fn last_weight(object: Object) -> LastWeight? {
 fn progress_of(object: Object, now: Moment) -> Progress? {
   strength = try object.soaking.strength()
   (counted, today) = (object.counted_weighings(), lab_time.date(now))
-  steadiness = object.steadiness()
+  steadiness = object.steadiness(now)
   Progress {
     strength,
     days: shown_days(object.soaking.credit(strength, now)),

@@ -59,6 +59,7 @@ pub view WeightStatus(progress: Progress) {
     (some(percent), :changing) => <span class="status warning">
       "Changing, {change_text(percent)}"
     </span>
+    (_, :too_old) => <span class="status warning">"Weigh again: last weighing too old"</span>
     (_, :too_close) => <span class="status warning">
       "Weigh again: last two too close together"
     </span>

@@ -6,6 +6,7 @@ pub type Holdup =
   | time(left: Duration)
   | weighings(missing: Int)
   | unsteady(percent: Hundredths)
+  | too_old
   | too_close
   | other_plan(planned: Int?, offered: Int)
 
@@ -16,10 +17,11 @@ pub fn until_ready(object: Object, now: Moment) -> List<Holdup> {
   var found = List<Holdup>()
   if object.time_left(now) is some(left) and left > 0s { found.push(:time(left)) }
   counted = object.counted_weighings()
-  match (weights.last_two(counted), object.steadiness()) {
+  match (weights.last_two(counted), object.steadiness(now)) {
     (none, _) | (_, :too_few) => found.push(:weighings(2 - counted.size))
     (some((earlier, later)), :changing) =>
       found.push(:unsteady(weights.percent_change(earlier.grams, later.grams)))
+    (_, :too_old) => found.push(:too_old)
     (_, :too_close) => found.push(:too_close)
     (_, :steady) => {}
   }
@@ -46,6 +48,7 @@ pub fn Holdup.text(self) -> Text {
     :weighings(missing) => "needs {more(missing, "weighing")}"
     :unsteady(percent) if percent < 0 => "is still losing weight ({percent}%)"
     :unsteady(percent) => "is still gaining weight (+{percent}%)"
+    :too_old => "needs another weighing (its last weighing is too old)"
     :too_close => "needs another weighing (its last two weighings are too close together)"
     :other_plan(some(planned), offered) => "is planned for {planned}% next, not {offered}%"
     :other_plan(none, offered) => "has no days planned at {offered}%"

@@ -100,20 +100,22 @@ pub fn Object.is_weighed_after(self, moment: Moment) -> Bool {
 }
 
 // If several reasons apply, this gives the first.
-pub fn Object.steadiness(self) -> Steadiness {
+pub fn Object.steadiness(self, now: Moment) -> Steadiness {
   (earlier, later) = weights.last_two(@counted_weighings()) else return :too_few
   if not weights.are_close(earlier.grams, later.grams, @plan.tolerance) { return :changing }
+  if @soaking.time_since(later.at, now) > weights.most_time_unweighed { return :too_old }
   if @soaking.time_between(earlier.at, later.at) < weights.least_time_between { return :too_close }
   :steady
 }
 
-pub fn Object.is_steady(self) -> Bool {
+pub fn Object.is_steady(self, now: Moment) -> Bool {
   claim result
     == (weights.last_two(@counted_weighings()) is some((earlier, later))
       and weights.are_close(earlier.grams, later.grams, @plan.tolerance)
-      and @soaking.time_between(earlier.at, later.at) >= 12h)
+      and @soaking.time_between(earlier.at, later.at) >= 12h
+      and @soaking.time_between(later.at, max(now, @soaking.since)) <= 24h * 14)
 
-  @steadiness() is :steady
+  @steadiness(now) is :steady
 }
 
 // How much longer it needs at a strength. That's none if the strength isn't in its plan.
@@ -155,18 +157,18 @@ pub fn Object.is_ready(self, now: Moment) -> Bool {
       and @soaking.time_between(later.at, max(now, @soaking.since)) <= 24h * 14
   }
 
-  // So one that's left in its bath is never ready unless someone has weighed it in the last 14 days.
+  // So one that's left in its bath is never ready without a weighing from the last 14 days.
   claim if result and @soaking.bath is not none and now - @soaking.since > 24h * 14 {
     @weighings.any(it => it.strike is none and now - it.at <= 24h * 14)
   }
 
   // Nothing else is asked of it.
-  claim if @is_steady() and @soaking.strength() is some(strength) {
+  claim if @is_steady(now) and @soaking.strength() is some(strength) {
     result
       == (@plan.days_at(strength) is some(days) and @soaking.credit(strength, now) >= 24h * days)
   }
 
-  @time_left(now) == 0s and @is_steady()
+  @time_left(now) == 0s and @is_steady(now)
 }
 
 // The strength that its plan has next, which is the first if it hasn't been in a bath yet.

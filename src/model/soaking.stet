@@ -53,8 +53,16 @@ pub fn Soaking.time_between(self, from: Moment, to: Moment) -> Duration {
       == if @bath is not none and @since <= to and from <= to { to - max(from, @since) } else { 0s }
   }
 
+  // Earlier stays can only add to that.
+  claim if @bath is not none { result >= to - max(from, @since) }
+
   present = @present_stay(to)?.time_between(from, to) else 0s
   @past.sum(stay => stay.time_between(from, to)) + present
+}
+
+// Like `credit`, this has all of each stay that has ended, even if the clock has been set back.
+pub fn Soaking.time_since(self, from: Moment, now: Moment) -> Duration {
+  @time_between(from, max(now, @since))
 }
 
 // Puts the object in another bath, or in none.

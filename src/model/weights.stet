@@ -26,8 +26,11 @@ pub data Weighing {
 // Wax goes in slowly, so weights with less soaking than this between them would agree anyway.
 pub const least_time_between = 12h
 
+// After more soaking than this, a weighing no longer says what the object's weight is doing.
+pub const most_time_unweighed = 24h * 14
+
 // Whether an object's weight is steady, or else why not.
-pub type Steadiness = steady | too_few | changing | too_close
+pub type Steadiness = steady | too_few | changing | too_old | too_close
 
 // This compares whole numbers, so a change that's just over the limit isn't rounded down to it.
 pub fn are_close(earlier: Grams, later: Grams, tolerance: Tolerance) -> Bool {
