@@ -2,6 +2,7 @@ import test_tabs { css }
 import server/scenarios { move_clock, wait }
 import ./main { play }
 import ./journal
+import ./overview
 import ./records
 import ./scenes {
   add_object, add_tank, advance_tank, conservator, day, entry, make_steady, summary, technician,
@@ -133,6 +134,28 @@ test "a conservator registers an object, and finds it in the list" with test_tab
     expect tab.texts(css("tbody .days")) == ["0.0 of 30", "0.0 of 10"]
     tab.visit("/objects?search=cedar")
     expect tab.count(css("tbody tr")) == 1 and tab.has_text(css("tbody tr"), "Tank B")
+  })
+}
+
+test "an object can have been soaking since 2000, but a mistyped year is refused" with test_tabs {
+  play(() => {
+    aiko = conservator()
+    setup = Setup { name: "Tank A", strengths: "20, 40" }
+    tank = aiko.send(Server.tanks.add(setup, none, day("2000-01-01")))
+    tab = aiko.open_tab("/objects/new?tank={tank}")
+    for (field, typed) in [("Number", "W-1"), ("Name", "Plank"), ("Days at 20%", "30")] {
+      tab.type(field, typed)
+    }
+
+    tab.type("Soaking since", each("1027-01-05", "1999-12-31"))
+    tab.click("Register")
+    expect tab.texts(css("div:has(> label > [name=since]) > .field-error"))
+      == ["Check the year: the earliest date is 2000-01-01."]
+    expect aiko.send(Server.overview.objects()).is_empty()
+
+    tab.type("Soaking since", "2000-01-01")
+    tab.click("Register")
+    expect tab.texts(css(".steps .days")) == ["9921.7 of 30"]
   })
 }
 

@@ -2,7 +2,7 @@ import test_tabs { css }
 import server/scenarios { wait }
 import ./main { play }
 import ./scenes {
-  add_object, add_tank, advance_call, advance_tank, conservator, move_object, tank_summary,
+  add_object, add_tank, advance_call, advance_tank, conservator, day, move_object, tank_summary,
   technician,
 }
 import ./overview
@@ -34,6 +34,8 @@ test "each mistake in a new tank is explained" with test_tabs {
       ("Strengths (%)", "20, 120", "List each strength once"),
       ("Strength now (%)", "30", "Choose one of this tank's strengths."),
       ("At that strength since", "2027-03-02", "That day hasn't come yet."),
+      ("At that strength since", "0027-01-05", "Enter the year in full."),
+      ("At that strength since", "1999-12-31", "Check the year: the earliest date is 2000-01-01."),
     )
 
     tab = aiko.open_tab("/")
@@ -43,6 +45,16 @@ test "each mistake in a new tank is explained" with test_tabs {
     tab.click("Add tank")
     expect tab.has_text(css(".field-error"), reason)
     expect aiko.send(Server.overview.tanks()).size == 1
+  })
+}
+
+test "the server refuses a tank with a mistyped year, whatever the page lets through" {
+  play(() => {
+    aiko = conservator()
+    setup = Setup { name: "Tank A", strengths: "20, 40" }
+    expect aiko.send(Server.tanks.add(setup, none, day("0027-01-05"))) fails e
+      and e.field == "since"
+    expect aiko.send(Server.overview.tanks()).is_empty()
   })
 }
 
