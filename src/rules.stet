@@ -6,6 +6,10 @@ import ./model/soaking { Soaking, Stay }
 import ./model/tank { Tank }
 import ./model/weights { Weighing }
 
+pub const start_of_2000 = Moment.from_seconds(946_652_400)  // in Japan
+
+expect "{start_of_2000 + 9h}".starts_with("2000-01-01T00:00:00")
+
 // Whether a tank may change strength like this while the object is in it. A tank that's being added
 // has no objects yet.
 pub fn may_follow(object: Object, before: Tank?, after: Tank?, now: Moment) -> Bool {
@@ -26,13 +30,16 @@ pub fn dates_its_bath(before: Tank?, after: Tank?, now: Moment) -> Bool {
 }
 
 // A new object has no past. If it's in a bath, that's the first in its plan, and it's credited from
-// no earlier than when `tank` came to that strength, and no later than now.
+// no earlier than when `tank` came to that strength, and no later than now. It's never backdated to
+// before 2000, even in a tank whose saved date is earlier.
 pub fn starts_afresh(object: Object, tank: Tank?, now: Moment) -> Bool {
   Soaking { past, bath, since } = object.soaking
   if object.is_finished or not past.is_empty() { return false }
   strength = bath?.strength else return since == now
   filled = tank?.since else return false
-  object.plan.steps.all(step => strength <= step.strength) and filled <= since <= max(now, filled)
+  object.plan.steps.all(step => strength <= step.strength)
+    and filled <= since <= max(now, filled)
+    and min(now, start_of_2000) <= since
 }
 
 pub fn keeps_credit(before: Object?, after: Object?, now: Moment) -> Bool {

@@ -227,6 +227,16 @@ test "an object starts at its first strength, with no unearned days" {
   }) == rule
 }
 
+test "a tank that was saved with a date before 2000 gives a new object no days from then" {
+  rule = "an object starts at its first strength, with no unearned days"
+  (since, verdict) = each((rules.start_of_2000, ""), (rules.start_of_2000 - 1us, rule))
+  var lab = sample_lab(), object = bowl()
+  set_strength(edit lab, "a", 20, since: Moment.from_seconds(0))
+  object.label.number = "W-3"
+  object.soaking.since = since
+  expect refusal_in(lab, :conservator, it => it.objects.insert("new", object)) == verdict
+}
+
 test "only an object that comes with the lab's first tanks may have a past" {
   rule = "an object starts at its first strength, with no unearned days"
   var object = bowl()

@@ -10,6 +10,7 @@ import ./model/ladder { Ladder, Strength }
 import ./model/soaking { Bath }
 import ./model/spelling
 import ./model/tank { Tank, TankName }
+import ./rules
 import ./state { State }
 
 // `strengths` is a list as it's typed, such as "20, 40, 60".
@@ -28,6 +29,11 @@ export mutation add(
   strength: Strength?,
   since: time.Date?,
 ) -> Text {
+  // It's never backdated to before 2000. The rules can't say so, as the sample's tanks have a past.
+  claim if succeeds {
+    db.tanks.row(result) is some(tank) and min(tx.now, rules.start_of_2000) <= tank.since
+  }
+
   access.check_conservator(tx, "add a tank")
   id = tx.new_id()
   name = free_name(db, user, id, setup.name)
