@@ -6,7 +6,6 @@ The brief is silent on these. Each has the answer that the app gives today.
 - **Should a weighing that's logged later be marked?** It isn't, and the time that it was typed isn't saved. So two earlier weighings can make an object steady at one sitting, and its record won't show that.
 - **May an object be moved into a stronger tank before it's ready?** No, since that would get round the rule for tanks. But it may return to any strength that it has been at, ready or not, even if that was for a minute and its plan has since been lengthened.
 - **Does an object that's lifted out hold up its tank?** No. The tank can advance without it, and then it can't go back in until it's ready.
-- **How much credit does "Soaking since" give?** From the start of that day, so up to a day more than the object has had. There's no earliest date for a tank, so a mistyped year is accepted, and the date can't be corrected once the tank is in use.
 - **Do old weights count when an object comes back to a strength?** No. It keeps its days there, but has to be weighed afresh. If it was weighed there earlier that day, that begins the next day.
 - **Does a correction reopen a finished treatment?** No. It stays finished if a weighing is later struck out or its plan is lengthened, until a conservator puts it back in a tank.
 
@@ -27,6 +26,7 @@ The brief is silent on these. Each has the answer that the app gives today.
 ### Objects
 - An object keeps its exact credited days when it changes tanks. Nothing else adds to them or takes from them either: only time in a bath does, once it has been registered.
 - A new object that's put in a tank starts at the first strength in its plan, with no days from before the tank came to that strength. Only the sample's objects come with a past.
+- A new tank or object isn't dated before 2000-01-01. An earlier date that's already saved stays, with the days that it gave.
 - An object's record of where it has soaked is never rewritten. A move ends one stay and begins the next at the same moment.
 - No object goes into a stronger bath than it has been in until it's ready, or skips a strength that's in its plan to get there.
 - No tank advances, and no object moves up or is finished, on two weights with under 12 hours' soaking between them, or after more than 14 days' soaking unweighed. Exactly 12 hours and exactly 14 days are allowed. Only weighings that count are looked at, by when they were taken. Time in any tank counts, and time lifted out doesn't.
@@ -46,7 +46,7 @@ The brief is silent on these. Each has the answer that the app gives today.
 - An advance can't be undone. An empty tank can be refilled at any of its strengths.
 - An object that's lifted out earns no days, and can't be weighed until it goes back.
 - Putting a finished object in a tank reopens its treatment.
-- A tank or an object that was in use before the app can be given the day that it began. An object's days then count from the start of that day, or from when its tank came to that strength if that's later.
+- A tank or an object that was in use before the app can be given the day that it began. An object's days then count from the start of that day, or from when its tank came to that strength if that's later. So "Soaking since" can give up to a day more than the object has had.
 - A second weighing on one day at one strength is refused until the first is struck out. One on the next day is accepted however soon it comes, and is one of the last two.
 - A weight is compared with the one before, however old that is.
 - An object that isn't steady is given the first reason that applies: it has fewer than two weighings, its weight is still changing, its last weighing is too old, or its last two are too close together. The last two reasons ask for another weighing.

@@ -6,12 +6,14 @@ A conservation lab's tracker for excavated wood that soaks in ever stronger bath
 
 Open http://127.0.0.1:8081 and sign in with those. That needs Node 22.15 or later. An empty lab offers a sample to try. Invite the others from People: `stet run` prints the mail that it would send. Any admin can demote or disable any other.
 
+A tank or an object that was in use before the app can be given the day that it began, from 2000-01-01 up to today. A wrong date in that range can't be caught, such as 2017 for 2027, and it gives the object those days. So check the year before you save.
+
 ## What's proved
 `stet prove` shows these for every change that the server can make, and each is checked again before a change is saved.
 - A tank that holds objects changes strength only by one step up, and only when every object in it is ready.
 - Whenever a tank's strength changes, it's dated from that moment, and no change backdates it afterwards.
 - An object goes into a stronger bath than it has known only when it's ready and its plan has that strength next. Its first bath needs no readiness. It's finished only when it's ready at the last strength in its plan.
-- A new object has no past. If it's registered in a tank, that's at the first strength in its plan, and it has no days from before the tank came to that strength. This leaves out objects that arrive in the same change as the lab's first tanks, as the sample's do.
+- A new object has no past. If it's registered in a tank, that's at the first strength in its plan, and it has no days from before the tank came to that strength, and isn't backdated to before 2000. This leaves out objects that arrive in the same change as the lab's first tanks, as the sample's do.
 - After that, its stays are never rewritten. All that can happen is that one ends and the next begins, at the time of the change. So no change adds to or takes from its credited time, by even a microsecond, and a move between tanks of one strength makes no difference later either. The one exception is deleting an object that was never weighed.
 - An object is always counted at its tank's strength, a finished one is never in a bath, and a tank that's in an object's record isn't deleted.
 - A weighing is filed at the strength that the object was in when it was taken, and no later move puts the object at another strength at that time, unless the weighing has been struck out. No two that count are from the same day and strength. Each is in the name of whoever logged it, isn't dated in the future, and is never erased or rewritten. A technician can strike out only their own.
@@ -20,6 +22,7 @@ Open http://127.0.0.1:8081 and sign in with those. That needs Node 22.15 or late
 
 These are proved of the functions that decide them.
 - An object is ready just when it has the days in its plan, the last two weights that count are within its tolerance, and it has been in a bath for at least 12 hours between them and at most 14 days since. Time in any tank counts, and time lifted out doesn't. Those two weights are from different days. A weight counts unless it was struck out, is from another strength, or the object has been at another strength since.
+- A tank that a conservator adds isn't backdated to before 2000.
 - After a move, an object earns exactly the time that passes, and only at its new bath's strength.
 - If two conservators agree to the same advance, one straight after the other, the second is refused and the tank is one strength higher.
 - An advance, a move, a finish or a weight from the weighing sheet does go through, and is saved as it was asked for, if the rules in NOTES.md allow it and what the person saw is still true. Advancing, moving, lifting out and finishing never change an object's plan.

@@ -5,6 +5,7 @@ import unicode
 import server/backend { Tx, User }
 import ../share/lab_time
 import ./access
+import ./backdating
 import ./journal
 import ./model/ladder { Strength }
 import ./model/object { Days, Label, Object, ObjectNumber, Plan, Step }
@@ -78,9 +79,9 @@ export mutation register(
     fail calls.invalid("Choose the tank that it has been in since then.", field: "tank_id")
   }
 
-  backdating = if since is some(day) { ", soaking since {day}" } else { "" }
+  since_text = if since is some(day) { ", soaking since {day}" } else { "" }
   object = Object { label, plan, soaking }
-  journal.write_about(edit db, edit tx, id, object, "Registered {label.number}{backdating}")
+  journal.write_about(edit db, edit tx, id, object, "Registered {label.number}{since_text}")
   db.objects.insert(id, object)
   id
 }
@@ -193,10 +194,7 @@ fn check_first_bath(plan: Plan, tank: Tank) {
 }
 
 fn backdated(day: time.Date, tank: Tank, now: Moment) -> Moment {
-  if lab_time.start_of(day) > now {
-    fail calls.invalid("That day hasn't come yet.", field: "since")
-  }
-
+  start = backdating.start_of(day, now)
   if day < lab_time.date(tank.since) {
     fail calls.invalid(
       "{tank.name} has only been at {tank.strength}% since {lab_time.date(tank.since)}.",
@@ -204,5 +202,5 @@ fn backdated(day: time.Date, tank: Tank, now: Moment) -> Moment {
     )
   }
 
-  lab_time.start_of(day)
+  start
 }

@@ -3,8 +3,8 @@ import calls { Edit, Seen }
 import time
 import unicode
 import server/backend { Tx, User }
-import ../share/lab_time
 import ./access
+import ./backdating
 import ./journal
 import ./model/ladder { Ladder, Strength }
 import ./model/soaking { Bath }
@@ -41,11 +41,7 @@ export mutation add(
   first = strength else steps[0]
   check_listed(steps, first)
 
-  start = since.map(day => lab_time.start_of(day)) else tx.now
-  if start > tx.now {
-    fail calls.invalid("That day hasn't come yet.", field: "since")
-  }
-
+  start = since.map(day => backdating.start_of(day, tx.now)) else tx.now
   journal.write(edit db, edit tx, [id], "Added {name} at {first}%")
   db.tanks.insert(id, Tank { name, ladder: steps, strength: first, since: start })
   id
