@@ -78,6 +78,23 @@ test "a registration that makes no sense is refused, with the reason" {
   })
 }
 
+test "a number with another kind of dash is taken, and a free one is shown as it was typed" {
+  play(() => {
+    aiko = conservator()
+    tank = add_tank(aiko, "Tank A")
+    _ = add_object(aiko, tank, "W-1")
+    other = add_object(aiko, tank, "W1")
+    for twin in ["Wー1", "W−1", "W–1", "ｗｰ１"] {
+      expect add_object(aiko, tank, twin) fails e
+        and e.message == "That's already the number of “Bowl”."
+      expect aiko.send(Server.objects.update(other, Edit.of(entry("W1"), entry(twin)))) fails e
+        and e.message == "That's already the number of “Bowl”."
+    }
+
+    expect summary(aiko, add_object(aiko, tank, "Wー2")).number == "Wー2"
+  })
+}
+
 test "a technician can't register an object" {
   play(() => {
     tank = add_tank(conservator(), "Tank A")

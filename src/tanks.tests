@@ -58,6 +58,14 @@ test "the server refuses a tank with a mistyped year, whatever the page lets thr
   })
 }
 
+test "a name with another kind of dash is taken" {
+  play(() => {
+    aiko = conservator()
+    _ = add_tank(aiko, "A-1")
+    expect add_tank(aiko, "Aー1") fails e and e.message == "There's already a tank called A-1."
+  })
+}
+
 test "a technician can't add a tank" with test_tabs {
   play(() => {
     taro = technician()
