@@ -1,0 +1,43 @@
+// A name is built from these, each of which can be typed in several ways.
+type Symbol = letter | digit | dash | kanji_one | underscore
+
+fn ways_to_type(symbol: Symbol) -> List<Str> {
+  match symbol {
+    :letter => ["W", "w", "Ｗ", "ｗ"]
+    :digit => ["1", "１"]
+    :dash => [
+      "-", "\u{2010}", "\u{2011}", "\u{2012}", "\u{2013}", "\u{2014}", "\u{2015}", "\u{2212}",
+      "\u{30FC}", "\u{FF0D}", "\u{FF70}",
+    ]
+    // These only look like a dash.
+    :kanji_one => ["一"]
+    :underscore => ["_", "＿"]
+  }
+}
+
+// The number beside each symbol picks a way to type it.
+fn typed(name: [(Symbol, u8)]) -> Text {
+  name
+    .map(((symbol, choice)) => {
+      ways = ways_to_type(symbol)
+      Text(ways[Int(choice) % ways.size])
+    })
+    .join("")
+}
+
+test "a name is the same however each symbol is typed" (name: List<(Symbol, u8)>) {
+  expect key_of(typed(name)) == key_of(typed(name.map(((symbol, _)) => (symbol, u8(0)))))
+}
+
+test "names with different symbols are never the same" (
+  one: List<(Symbol, u8)>,
+  other: List<(Symbol, u8)>,
+) {
+  if one.map(it => it.0) != other.map(it => it.0) {
+    expect key_of(typed(one)) != key_of(typed(other))
+  }
+}
+
+test "every kind of dash is the same as a hyphen" {
+  expect key_of("W{each(ways_to_type(:dash))}1") == key_of("W-1")
+}
