@@ -1,39 +1,12 @@
 #!/usr/bin/env python3
 """Fills the built server with a large lab, and checks its answers, before and after a restart."""
 import datetime
-import json
-import os
-import subprocess
 import time
-import urllib.request
-import uuid
 from concurrent.futures import ThreadPoolExecutor
 
+from lab_server import ADMIN, call, start_server
+
 TANKS, OBJECTS_PER_TANK, WEEKS = 5, 60, 20
-URL = os.environ["URL"]
-ADMIN = {"email": "admin@example.com", "password": "a-long-password"}
-browser = urllib.request.build_opener(urllib.request.HTTPCookieProcessor())
-
-
-def start_server():
-    settings = {"ADMIN_EMAIL": ADMIN["email"], "ADMIN_PASSWORD": ADMIN["password"]}
-    server = subprocess.Popen(
-        [os.environ["PROGRAM"]], env=os.environ | settings, stderr=subprocess.DEVNULL
-    )
-    for _ in range(300):
-        try:
-            browser.open(f"{URL}/healthz")
-            return server
-        except OSError:
-            time.sleep(0.1)
-    server.kill()
-    raise SystemExit("the server didn't start")
-
-
-def call(export, **arguments):
-    headers = {"Content-Type": "application/json", "Idempotency-Key": str(uuid.uuid4())}
-    request = urllib.request.Request(f"{URL}/_calls/{export}", json.dumps(arguments).encode(), headers)
-    return json.loads(browser.open(request, timeout=60).read() or "null")
 
 
 def weeks_ago(weeks):

@@ -1,0 +1,97 @@
+#!/usr/bin/env python3
+"""Opens a lab that was saved under looser rules, and checks that it's whole and can be worked on.
+
+old_lab.zip is the store that the server wrote at commit 12b0922, so today's couldn't make it again.
+    Tank A-1 has W-1, with two equal weights from 2 and 3 January 2020.
+    Tank Aー1 has Wー1, with one weight. Both are dated 0027-01-05.
+    W-2 was finished, and tank C advanced with W-3, each on weights two minutes apart.
+"""
+import datetime
+import pathlib
+import urllib.error
+import zipfile
+
+from lab_server import ADMIN, call, start_server
+
+
+def objects():
+    return {it["number"]: it for it in call("overview/objects")}
+
+
+def tanks():
+    return {it["name"]: it for it in call("overview/tanks")}
+
+
+def edit_object(object_id, **changes):
+    entry = call("objects/entry_of", id=object_id)
+    call("objects/update", id=object_id, change={"was": entry, "now": entry | changes})
+
+
+def edit_tank(tank, **changes):
+    setup = call("overview/tank", id=tank["id"])["setup"]
+    call("tanks/update", id=tank["id"], change={"was": setup, "now": setup | changes})
+
+
+def expect_refusal(reason, action):
+    try:
+        action()
+    except urllib.error.HTTPError as error:
+        reply = error.read().decode()
+        assert reason in reply, reply
+    else:
+        raise AssertionError(f"it wasn't refused with “{reason}”")
+
+
+def check_records():
+    found = objects()
+    weighings = {number: call("records/of_object", id=it["id"])["weighings"] for number, it in found.items()}
+    assert {number: len(it) for number, it in weighings.items()} == {"W-1": 2, "Wー1": 1, "W-2": 2, "W-3": 2}
+    assert {name: it["strength"] for name, it in tanks().items()} == {"A-1": 20, "Aー1": 20, "C": 40}
+    assert found["W-2"]["status"] == "finished" and found["W-3"]["progress"]["strength"] == 40
+    assert found["W-2"]["progress"]["steadiness"] == "too_old"
+    assert found["W-1"]["holdup"] == "needs another weighing (its last weighing is too old)"
+
+
+def check_old_dates():
+    tank, progress = tanks()["Aー1"], objects()["Wー1"]["progress"]
+    days = datetime.date.fromisoformat(progress["today"]) - datetime.date(27, 1, 5)
+    assert tank["since"] == "0027-01-05" and int(progress["days"]) == days.days
+
+    entry = {"number": "W-4", "name": "Stake", "steps": [{"strength": 20, "days": 1}]}
+    expect_refusal(
+        "the earliest date is 2000-01-01",
+        lambda: call("objects/register", entry=entry, tank_id=tank["id"], since="0027-01-05"),
+    )
+
+
+def check_twins():
+    for number, other_tank in [("W-1", "Aー1"), ("Wー1", "A-1")]:
+        object_id = objects()[number]["id"]
+        call("weighings/log", seen={"object_id": object_id, "strength": 20}, grams=1001)
+        moves = {it["name"]: it["move"] for it in call("moves/destinations", id=object_id)}
+        call("moves/move", seen=moves[other_tank])
+        edit_object(object_id, name="Board", steps=[{"strength": 20, "days": 5}])
+        edit_tank(tanks()[other_tank], strengths="20, 30")
+
+        shown = objects()[number]
+        assert (shown["name"], shown["progress"]["days_needed"]) == ("Board", 5)
+        assert shown["progress"]["is_steady"] and shown["tank"]["name"] == other_tank
+        assert tanks()[other_tank]["ladder"] == [20, 30]
+
+    edit_object(objects()["Wー1"]["id"], number="W-5")
+    edit_tank(tanks()["A-1"], name="B")
+    assert set(objects()) == {"W-1", "W-2", "W-3", "W-5"} and set(tanks()) == {"Aー1", "B", "C"}
+
+
+with zipfile.ZipFile(pathlib.Path(__file__).with_name("old_lab.zip")) as saved:
+    saved.extractall("data")
+
+server = start_server()
+try:
+    call("account/sign_in", **ADMIN)
+    check_records()
+    check_old_dates()
+    check_twins()
+finally:
+    server.kill()
+    server.wait()
