@@ -36,6 +36,7 @@ The brief is silent on these. Each has the answer that the app gives today.
 - A weighing is never erased or rewritten. A wrong one is struck out, with a reason, and then no longer counts.
 - A weighing is in the name of whoever logged it, and is never dated in the future.
 - A weighing is filed at the strength that the object was in when it was taken. Only one a day counts at each strength.
+- Every lab that an earlier release saved still opens, with all its records.
 - The journal of who did what is never changed. Each line has the name of whoever made the change, and its time.
 
 ## Other things that a user would notice
@@ -56,7 +57,8 @@ The brief is silent on these. Each has the answer that the app gives today.
 - If the clock is behind an object's last weighing, the object can't be moved, lifted out or finished, and its tank can't advance, until the clock has caught up or that weighing is struck out.
 - If an object changes strength or the day ends while a weight is typed but not logged, the sheet empties its field and quotes the weight in a notice. It can then be logged as an earlier weighing.
 - The weighing sheet asks before it logs a weight that's more than a tenth away from the last.
-- Tanks' names and objects' numbers are unique, ignoring case and full-width letters.
+- A tank's name or an object's number is taken if another has it, ignoring case, full-width letters and the kind of dash. U+2010 to U+2015, U+2212, U+30FC (ー) and their wide and narrow forms all count as "-". It's shown as it was typed.
+- Saved twins, such as W-1 and Wー1, can each keep their number or name and be worked on as usual. A new one has to be free, so a twin can't be changed to another spelling of the same.
 - An object can be deleted only if it has never been weighed, and a tank only if no object's record has it.
 - The calendar goes by days alone. It assumes that each tank advances as soon as it can, and that an object leaves for good once it has its days, if its plan doesn't have the tank's next strength next.
 - The sample can be loaded only into an empty lab, and its records can't be erased afterwards.

@@ -34,16 +34,17 @@ These are proved of the functions that decide them.
 - They take Stet's store on trust, including that it runs simultaneous changes in turn.
 
 ## What's only checked at run time
-That only a conservator sets someone else's name, and that no two objects have the same number.
+That only a conservator sets someone else's name, and that no object is given a number that another has. Two that were saved with the same one but for the kind of dash keep it until one is changed.
 
 ## What's only tested
 - Everything that the screens show, including the calendar, the chart and which reason is given for a weight that isn't steady, the wording of holdups and of the journal, and that a change gets a line in the journal at all.
 - Who can sign in, see things, invite people and give roles, and that only conservators can tell an email address.
 - That the other requests go through and save what was typed, such as a plan, a backdated registration or an earlier weighing.
+- Which spellings count as the same number or name, and that a tank's name isn't taken.
 - The sample's made-up past.
 - Races, lost replies, crashes and restarts.
 
-src/plain_lab.tests takes the server and a plain model through the same generated steps, and test/large_lab.py runs 300 objects through the built server.
+src/plain_lab.tests takes the server and a plain model through the same generated steps, test/large_lab.py runs 300 objects through the built server, and test/old_lab.py starts it on a lab that an earlier release saved.
 
     stet prove --thorough && stet test --thorough --scripts
 

@@ -41,8 +41,8 @@ pub fn object_ids_in(db: State, _user: User, tank_id: Str) -> List<Text> {
   db.objects.all_with_key(it => it.tank, tank_id).keys()
 }
 
-pub fn object_numbered(db: State, _user: User, number: Str) -> (Text, Object)? {
-  db.objects.find(it => it.number, spelling.key_of(number))
+pub fn objects_numbered(db: State, _user: User, number: Str) -> List<(Text, Object)> {
+  db.objects.all_with_key(it => it.number, spelling.key_of(number)).to_list()
 }
 
 // Returns the oldest entries first.

@@ -158,7 +158,11 @@ export mutation delete(user: User, edit db: State, edit tx: Tx, seen: Seen<Where
 fn read_label(db: State, user: User, id: Str, entry: Entry) -> Label {
   number = ObjectNumber.of(unicode.trim(entry.number))
     else fail calls.invalid("Enter a number.", field: "number")
-  if access.object_numbered(db, user, number) is some((other_id, other)) and other_id != id {
+
+  // An object may keep the number that it has, even if it was saved with a twin.
+  holders = access.objects_numbered(db, user, number)
+  is_kept = holders.any(((holder_id, holder)) => holder_id == id and holder.label.number == number)
+  if not is_kept and holders.first_where(((holder_id, _)) => holder_id != id) is some((_, other)) {
     fail calls.invalid("That's already the number of “{other.label.name}”.", field: "number")
   }
 

@@ -18,7 +18,9 @@ pub data ObjectIndexes { tank: store.Index<Text>, number: store.Index<Text> }
 pub ObjectIndexes is store.Indexes<Text, Object> {
   fn add_keys(edit self, _id: Text, object: Object) {
     if object.soaking.bath is some(bath) { @tank.add(bath.tank_id) }
-    @number.add_unique(spelling.key_of(object.label.number))
+
+    // This can't be unique, since a lab may have twins that were saved when dashes were told apart.
+    @number.add(spelling.key_of(object.label.number))
   }
 }
 
@@ -82,6 +84,14 @@ pub State is saved_state.Stored {
 
     only_own_name = names.all_changes(before.names, (member_id, _, _) => member_id == tx.user_id)
     tx.guard_rule("only a conservator can set someone else's name", only_own_name or is_conservator)
+
+    numbers_are_free = objects.all_changes(before.objects, (_, old_object, new_object) => {
+      number = new_object?.label.number else return true
+      old_object?.label.number == number
+        or objects.count_by(it => it.number, spelling.key_of(number)) == 1
+    })
+
+    tx.guard_rule("an object isn't given a number that's taken", numbers_are_free)
 
     may_change_tanks = tanks.all_changes(before.tanks, (_, _, _) => is_conservator)
     kept_tanks = tx.keeps_rule("only a conservator can change a tank", may_change_tanks)

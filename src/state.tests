@@ -49,6 +49,19 @@ test "only a conservator can set someone else's name" {
     == "only a conservator can set someone else's name"
 }
 
+test "an object isn't given a number that's taken, but may keep one that it was saved with" {
+  rule = "an object isn't given a number that's taken"
+  twin = each("W-2", "w-2", "Wー2")
+  expect object_refusal(:admin, "ready", it => { it.label.number = twin }) == rule
+  expect registration_refusal(it => { it.label.number = twin }) == rule
+
+  var lab = sample_lab()
+  _ = lab.objects.update("ready", it => { it.label.number = "W−2" })
+  expect object_refusal_in(lab, it => { it.plan.tolerance = 1 }) == ""
+  expect object_refusal_in(lab, it => { it.label.number = "W-3" }) == ""
+  expect object_refusal_in(lab, it => { it.label.number = twin }) == rule
+}
+
 fn rename_tank(edit lab: State) {
   _ = lab.tanks.update("a", tank => { tank.name = "B" })
 }

@@ -130,7 +130,11 @@ fn check_listed(steps: Ladder, strength: Strength) {
 // Returns the name as it's to be saved, unless a tank other than `id` has it.
 fn free_name(db: State, user: User, id: Str, typed: TankName) -> TankName {
   name = TankName.of(unicode.trim(typed)) else fail calls.invalid("Enter a name.", field: "name")
-  for (other_id, other) in access.tanks(db, user) {
+
+  // A tank may keep the name that it has, even if it was saved with a twin.
+  tanks = access.tanks(db, user)
+  if tanks.any(((tank_id, tank)) => tank_id == id and tank.name == name) { return name }
+  for (other_id, other) in tanks {
     if other_id != id and spelling.key_of(other.name) == spelling.key_of(name) {
       fail calls.invalid("There's already a tank called {other.name}.", field: "name")
     }

@@ -78,6 +78,10 @@ def check_twins():
         assert shown["progress"]["is_steady"] and shown["tank"]["name"] == other_tank
         assert tanks()[other_tank]["ladder"] == [20, 30]
 
+    for number, taken in [("W-1", "Wー1"), ("Wー1", "W-1"), ("W-3", "W−1")]:
+        expect_refusal("already the number", lambda: edit_object(objects()[number]["id"], number=taken))
+    expect_refusal("already a tank", lambda: edit_tank(tanks()["Aー1"], name="A-1"))
+
     edit_object(objects()["Wー1"]["id"], number="W-5")
     edit_tank(tanks()["A-1"], name="B")
     assert set(objects()) == {"W-1", "W-2", "W-3", "W-5"} and set(tanks()) == {"Aー1", "B", "C"}
