@@ -6,6 +6,7 @@ import ./scenes {
   add_object, add_tank, advance_tank, conservator, log_at, make_steady, move_object, summary,
   technician, weigh,
 }
+import ./tanks
 
 with scenarios
 
@@ -222,6 +223,33 @@ test "a tank's screen leads to a sheet of just its objects" with test_tabs {
     tab = technician().open_tab("/tanks/{other}")
     tab.click("Weigh these")
     expect tab.texts(css(".weigh-sheet a")) == ["W-2 Bowl"]
+  })
+}
+
+test "a sheet whose tank is emptied says so, and leads on to another" with test_tabs {
+  play(() => {
+    aiko = conservator()
+    (a, b) = (add_tank(aiko, "Tank A"), add_tank(aiko, "Tank B"))
+    bowl = add_object(aiko, a, "W-1")
+    tab = technician().open_tab("/weigh?tank={a}")
+    move_object(aiko, bowl, b)
+    wait(5s)
+    expect tab.is_visible("The chosen tank has nothing to weigh. Tank A is empty.")
+    tab.click("Go to Tank B")
+    expect tab.texts(css(".weigh-sheet a")) == ["W-1 Bowl"] and tab.address() == "/weigh?tank={b}"
+  })
+}
+
+test "a link to the sheet of a deleted tank says so, and leads on to another" with test_tabs {
+  play(() => {
+    aiko = conservator()
+    gone = add_tank(aiko, "Tank A")
+    _ = add_object(aiko, add_tank(aiko, "Tank B"), "W-1")
+    aiko.send(Server.tanks.delete(gone))
+    tab = technician().open_tab("/weigh?tank={gone}")
+    expect tab.is_visible("The chosen tank has nothing to weigh. It may have been deleted.")
+    tab.click("Go to Tank B")
+    expect tab.texts(css(".weigh-sheet a")) == ["W-1 Bowl"]
   })
 }
 
