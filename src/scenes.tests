@@ -66,7 +66,7 @@ pub fn finish(client: TestClient, id: Str) {
   client.send(Server.moves.finish(Seen.of(whereabouts_of(client, id))))
 }
 
-fn whereabouts_of(client: TestClient, id: Str) -> moves.Whereabouts {
+pub fn whereabouts_of(client: TestClient, id: Str) -> moves.Whereabouts {
   client.send(Server.records.of_object(id)).whereabouts
 }
 

@@ -2,9 +2,10 @@ import tasks
 import test_tabs { css }
 import server/scenarios { TestClient, kill, move_clock, start, wait }
 import ./main { play }
+import ./objects
 import ./scenes {
   add_object, add_tank, advance_tank, conservator, log_at, make_steady, move_object, summary,
-  technician, weigh,
+  technician, weigh, whereabouts_of,
 }
 import ./tanks
 
@@ -250,6 +251,49 @@ test "a link to the sheet of a deleted tank says so, and leads on to another" wi
     expect tab.is_visible("The chosen tank has nothing to weigh. It may have been deleted.")
     tab.click("Go to Tank B")
     expect tab.texts(css(".weigh-sheet a")) == ["W-1 Bowl"]
+  })
+}
+
+type Choice = all_tanks | in_use | emptied | deleted
+
+test "the sheet always lists objects or says why not, and offers every tank in use" with test_tabs {
+  set_time_limit(2m)
+  (choice, others, was_open) = (each(Choice.all), each(0..3), each(true, false))
+  play(() => {
+    aiko = conservator()
+    tank = add_tank(aiko, "Chosen")
+    bowl = add_object(aiko, tank, "W-1")
+    var in_use = List.filled_by(others, i => Text("Other {i}"))
+    for name in in_use { _ = add_object(aiko, add_tank(aiko, name), name) }
+    address: Text = if choice is :all_tanks { "/weigh" } else { "/weigh?tank={tank}" }
+    tab = technician().open_tab(if was_open { address } else { "/" })
+
+    if choice is :in_use {
+      in_use.insert(0, "Chosen")
+    } else {
+      aiko.send(Server.objects.delete(Seen.of(whereabouts_of(aiko, bowl))))
+    }
+
+    if choice is :deleted { aiko.send(Server.tanks.delete(tank)) }
+    if was_open { wait(5s) } else { tab.visit(address) }
+    rows = match choice {
+      :all_tanks => others
+      :in_use => 1
+      :emptied | :deleted => 0
+    }
+
+    expect tab.count(css(".weigh-sheet a")) == rows
+    expect tab.texts(css("main .empty")).is_empty() == (rows > 0)
+    expect tab.value("Tank") == if choice is :all_tanks { "" } else { tank }
+    if choice is :emptied | :deleted {
+      expect tab.has_text(css("main .empty"), "The chosen tank has nothing to weigh.")
+      expect tab.texts(css("main .empty button")) == in_use.map(name => "Go to {name}")
+    }
+
+    for name in in_use {
+      tab.type("Tank", name)
+      expect tab.texts(css("main h2")) == ["{name}, 20%"] and tab.count(css("main .empty")) == 0
+    }
   })
 }
 
