@@ -56,6 +56,7 @@ The brief is silent on these. Each has the answer that the app gives today.
 - If the server's clock is set back to before an object's last move, the weighing sheet refuses its weight until the clock has caught up.
 - If the clock is behind an object's last weighing, the object can't be moved, lifted out or finished, and its tank can't advance, until the clock has caught up or that weighing is struck out.
 - If an object changes strength or the day ends while a weight is typed but not logged, the sheet empties its field and quotes the weight in a notice. It can then be logged as an earlier weighing.
+- If the tank that's chosen on the weighing sheet is empty or gone, the sheet says so, and offers each tank that has something to weigh.
 - The weighing sheet asks before it logs a weight that's more than a tenth away from the last.
 - A tank's name or an object's number is taken if another has it, ignoring case, full-width letters and the kind of dash. U+2010 to U+2015, U+2212, U+30FC (ー) and their wide and narrow forms all count as "-". It's shown as it was typed.
 - Saved twins, such as W-1 and Wー1, can each keep their number or name and be worked on as usual. A new one has to be free, so a twin can't be changed to another spelling of the same.

@@ -116,6 +116,7 @@ legend { font-weight: 700 }
 
 /* The weighing sheet */
 .fitted { width: auto }
+.other-tanks { justify-content: center; margin-top: .5rem }
 .weigh-sheet > li { display: grid; grid-template-columns: 2fr 1fr 11rem 13rem; gap: .5rem 1rem; align-items: center; min-height: 4rem }
 .weigh-sheet .badge { justify-self: start }
 .weigh-sheet form { display: grid; grid-template-columns: 1fr auto; gap: .5rem }

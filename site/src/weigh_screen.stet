@@ -12,6 +12,8 @@ import ./object_parts { ObjectLink, WeightStatus, grams_text, origin_text }
 view WeighScreen(edit tank: Text = "", edit only_unsteady: Bool = false) at "/weigh" in Shell {
   live tanks = await Server.overview.tanks()
   live in_use = @tanks.filter(it => not it.objects.is_empty())
+  live chosen = @tanks.first_where(it => it.id == @tank)
+  live is_empty_or_gone = not @tank.is_empty() and not @in_use.any(it => it.id == @tank)
 
   <title>"Weigh"</title>
   <header>
@@ -22,15 +24,35 @@ view WeighScreen(edit tank: Text = "", edit only_unsteady: Bool = false) at "/we
     </label>
     <select aria-label="Tank" class="fitted" value={edit @tank}>
       <option value="">"All tanks"</option>
+      if @is_empty_or_gone { <option value={@tank}>{@chosen?.name else "Unknown tank"}</option> }
       for choice in @in_use { <option value={choice.id}>{choice.name}</option> }
     </select>
   </header>
-  if @in_use.is_empty() {
+  if @is_empty_or_gone {
+    <NothingToWeigh chosen={@chosen} others={@in_use} on.choose={@tank = value}/>
+  } else if @in_use.is_empty() {
     <p class="empty">"There's nothing in the tanks to weigh."</p>
   }
   for shown in @in_use if @tank.is_empty() or shown.id == @tank {
     <TankSheet tank={shown} only_unsteady={@only_unsteady}/>
   }
+}
+
+// `chosen` is none if the tank is gone.
+view NothingToWeigh(chosen: TankSummary?, others: [TankSummary], on.choose: Text) {
+  <div class="empty">
+    <p>
+      "The chosen tank has nothing to weigh. "
+      if chosen is some(tank) { "{tank.name} is empty." } else { "It may have been deleted." }
+    </p>
+    if others.is_empty() {
+      <p>"There's nothing in any other tank either."</p>
+    } else {
+      <div class="row other-tanks">
+        for other in others { <button on.click={on.choose(other.id)}>"Go to {other.name}"</button> }
+      </div>
+    }
+  </div>
 }
 
 view TankSheet(tank: TankSummary, only_unsteady: Bool) {
