@@ -119,6 +119,7 @@ legend { font-weight: 700 }
 .other-tanks { justify-content: center; margin-top: .5rem }
 .weigh-sheet > li { display: grid; grid-template-columns: 2fr 1fr 11rem 13rem; gap: .5rem 1rem; align-items: center; min-height: 4rem }
 .weigh-sheet .badge { justify-self: start }
+:is(.weigh-sheet, .stats) .status { white-space: normal }
 .weigh-sheet form { display: grid; grid-template-columns: 1fr auto; gap: .5rem }
 .weigh-sheet form > :is(.field-error, .form-error) { grid-column: 1 / -1; order: 1 }
 .weigh-sheet input { min-width: 0; width: 100%; text-align: end }
