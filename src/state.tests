@@ -1,7 +1,7 @@
 // These tests break each rule on purpose. The mutations never do, so nothing else would notice if a
 // rule were weakened or removed.
 
-import ./model/object { Label, Step, bowl, on_day, start, steady_bowl, weigh }
+import ./model/object { Label, Step, bowl, on_day, start, steady_bowl, weigh, weigh_at }
 import ./model/soaking { Bath, Soaking, Stay }
 import ../share/lab_time
 import ./model/weights { Strike, Weighing }
@@ -343,6 +343,21 @@ test "an object that has all its days isn't finished without a steady weight" {
   expect refusal_in(lab, :conservator, it => finish(edit it, "ready")) == ""
   expect refusal_in(lab, :conservator, it => finish(edit it, "unweighed"))
     == "an object goes up or finishes only when it's ready"
+}
+
+test "nothing advances, moves up or is finished on weights that are too close or too old" {
+  (earlier, later) = each((on_day(9), on_day(9) + 12h - 1us), (on_day(-9), on_day(-4) - 1us))
+  var lab = sample_lab(), object = bowl()
+  object.soaking.since = on_day(-10)
+  for at in [earlier, later] { weigh_at(edit object, at, 1000) }
+  lab.objects.put("ready", object)
+  expect refusal_in(lab, :conservator, it => force_advance(edit it, "a", "ready", 40))
+    == "a tank advances one step, when every object in it is ready"
+
+  rule = "an object goes up or finishes only when it's ready"
+  expect refusal_in(lab, :conservator, it => move_to_stronger_tank(edit it, "ready", 40)) == rule
+  _ = lab.objects.update("ready", it => it.plan.steps.truncate(1))
+  expect refusal_in(lab, :conservator, it => finish(edit it, "ready")) == rule
 }
 
 test "a finished object isn't in a bath" {
