@@ -1,13 +1,7 @@
 # Notes
 
 ## Open questions
-The brief is silent on these. Each has the answer that the app gives today.
-- **How close is steady?** Within 0.5% of the earlier weight, up or down. A conservator can choose another figure for each object.
-- **Should a weighing that's logged later be marked?** It isn't, and the time that it was typed isn't saved. So two earlier weighings can make an object steady at one sitting, and its record won't show that.
-- **May an object be moved into a stronger tank before it's ready?** No, since that would get round the rule for tanks. But it may return to any strength that it has been at, ready or not, even if that was for a minute and its plan has since been lengthened.
-- **Does an object that's lifted out hold up its tank?** No. The tank can advance without it, and then it can't go back in until it's ready.
-- **Do old weights count when an object comes back to a strength?** No. It keeps its days there, but has to be weighed afresh. If it was weighed there earlier that day, that begins the next day.
-- **Does a correction reopen a finished treatment?** No. It stays finished if a weighing is later struck out or its plan is lengthened, until a conservator puts it back in a tank.
+- **Should a finished object show a weight status?** It does, as any other. So one that was finished on weights that are now too old or too close together says "Weigh again", though it stays finished, and can't be weighed unless it's put back in a tank.
 
 ## Rules that must always hold
 
@@ -41,18 +35,20 @@ The brief is silent on these. Each has the answer that the app gives today.
 
 ## Other things that a user would notice
 - A day is 24 hours in a bath. Days are shown rounded down to a tenth, and a change in weight is rounded up, so nothing looks ready before it is.
+- Two weights are close enough if the later is within 0.5% of the earlier, up or down, unless a conservator sets another tolerance for the object.
 - Dates and times are Japan's, wherever the reader is. The screens are in English.
 - Each tank has its own list of strengths. An object whose plan doesn't have the tank's next strength next holds the tank up, until it's finished, moved or replanned.
 - An object can only be at a strength that's in its plan. It can go back to any such strength up to the strongest that it has known, ready or not.
+- An object that comes back to a strength keeps its days there, but has to be weighed afresh. If it was weighed there earlier that day, that begins the next day.
 - An advance can't be undone. An empty tank can be refilled at any of its strengths.
-- An object that's lifted out earns no days, and can't be weighed until it goes back.
-- Putting a finished object in a tank reopens its treatment.
+- An object that's lifted out earns no days, and can't be weighed until it goes back. It doesn't hold up its tank. If the tank advances without it, it can't go back in until it's ready.
+- A correction doesn't reopen a finished treatment. It stays finished if a weighing is struck out or its plan is lengthened, until a conservator puts it back in a tank.
 - A tank or an object that was in use before the app can be given the day that it began. An object's days then count from the start of that day, or from when its tank came to that strength if that's later. So "Soaking since" can give up to a day more than the object has had.
 - A second weighing on one day at one strength is refused until the first is struck out. One on the next day is accepted however soon it comes, and is one of the last two.
 - A weight is compared with the one before, however old that is.
 - An object that isn't steady is given the first reason that applies: it has fewer than two weighings, its weight is still changing, its last weighing is too old, or its last two are too close together. The last two reasons ask for another weighing.
 - The 12 hours and the 14 days apply to every saved weighing, but an advance or a finish that was made without them stands.
-- A weighing can be logged later, with its date and time. It counts at the strength that the object was in then.
+- A weighing can be logged later, with its date and time. It counts at the strength that the object was in then, and isn't marked as logged later.
 - If the server's clock is set back to before an object's last move, the weighing sheet refuses its weight until the clock has caught up.
 - If the clock is behind an object's last weighing, the object can't be moved, lifted out or finished, and its tank can't advance, until the clock has caught up or that weighing is struck out.
 - If an object changes strength or the day ends while a weight is typed but not logged, the sheet empties its field and quotes the weight in a notice. It can then be logged as an earlier weighing.

@@ -1,6 +1,6 @@
 # Wood Treatment Calendar
 
-A conservation lab's tracker for excavated wood that soaks in ever stronger baths of wax. It counts each object's days, says whether its weight is steady, shows which objects are holding up each tank, and forecasts when each tank can advance. Conservators set plans, move objects and advance tanks. Technicians log weighings. NOTES.md has the rules, and the questions that the brief left open.
+A conservation lab's tracker for excavated wood that soaks in ever stronger baths of wax. It counts each object's days, says whether its weight is steady, shows which objects are holding up each tank, and forecasts when each tank can advance. Conservators set plans, move objects and advance tanks. Technicians log weighings. NOTES.md has the rules, and any question that's still open.
 
     ADMIN_EMAIL=you@example.com ADMIN_PASSWORD=a-long-password stet run --watch
 
