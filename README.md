@@ -29,7 +29,7 @@ These are proved of the functions that decide them.
 - In a tank that has a next strength, an object is given a holdup just when its days, its weights or its plan would stop the advance.
 
 ### Where the proofs stop
-- All times are the server's. If its clock is set back to before an object's last move, that object earns nothing, and its last weighing gets no older, until the clock catches up. If it's set back to before an object's last weighing, a move or an advance is refused, though no holdup is shown.
+- All times are the server's. If its clock is set back to before an object's last move, that object earns nothing, and its last weighing gets no older, until the clock catches up. If it's set back to before an object's last weighing, a move or an advance is refused, though no holdup is shown. The proof of how much time an object has spent in a bath leaves out a move that's made while the clock is behind its last.
 - The rules are about changes, so they say nothing of rows that an earlier release saved. Only two are also tested on every row when a new release starts: that an object is counted at its tank's strength, and that a finished one isn't in a bath.
 - They take Stet's store on trust, including that it runs simultaneous changes in turn.
 
