@@ -11,10 +11,16 @@ pub fn start_of(day: time.Date, now: Moment) -> Moment {
   claim succeeds == (day.year >= 2000 and lab_time.start_of(day) <= now)
 
   if day.year < earliest_year {
-    fail calls.invalid("Check the year: the earliest date is {earliest_year}-01-01.", field: "since")
+    fail calls.invalid(
+      "Check the year: the earliest date is {earliest_year}-01-01.",
+      field: "since",
+    )
   }
 
   start = lab_time.start_of(day)
-  if start > now { fail calls.invalid("That day hasn't come yet.", field: "since") }
+  if start > now {
+    fail calls.invalid("That day hasn't come yet.", field: "since")
+  }
+
   start
 }

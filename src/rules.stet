@@ -76,6 +76,7 @@ pub fn has_just_moved(before: Soaking, after: Soaking, now: Moment) -> Bool {
     }
   }
 
+  // Its stays never come to overlap.
   claim if result and before.is_in_order() { after.is_in_order() }
 
   // If the clock has been set back, no time is credited twice.

@@ -24,7 +24,9 @@ view WeighScreen(edit tank: Text = "", edit only_unsteady: Bool = false) at "/we
     </label>
     <select aria-label="Tank" class="fitted" value={edit @tank}>
       <option value="">"All tanks"</option>
-      if @is_empty_or_gone { <option value={@tank}>{@chosen?.name else "Unknown tank"}</option> }
+      if @is_empty_or_gone {
+        <option value={@tank}>{@chosen?.name else "Unknown tank"}</option>
+      }
       for choice in @in_use { <option value={choice.id}>{choice.name}</option> }
     </select>
   </header>
@@ -49,7 +51,9 @@ view NothingToWeigh(chosen: TankSummary?, others: [TankSummary], on.choose: Text
       <p>"There's nothing in any other tank either."</p>
     } else {
       <div class="row other-tanks">
-        for other in others { <button on.click={on.choose(other.id)}>"Go to {other.name}"</button> }
+        for other in others {
+          <button on.click={on.choose(other.id)}>"Go to {other.name}"</button>
+        }
       </div>
     }
   </div>

@@ -90,6 +90,7 @@ pub fn Soaking.move_to(edit self, take bath: Bath?, now: Moment) {
     }
   }
 
+  // The stays that have ended have nothing after now.
   prove if @is_in_order() and @since <= now {
     every from: Moment {
       every to: Moment {
