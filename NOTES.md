@@ -1,14 +1,14 @@
 # Notes
 
 ## Open questions
-- **Should a finished object show a weight status?** It does, as any other. So one that was finished on weights that are now too old or too close together says "Weigh again", though it stays finished, and can't be weighed unless it's put back in a tank.
+None.
 
 ## Rules that must always hold
 
 ### Who may do what
 - Only people who have been invited can sign in, and nobody else sees anything. Everyone in the lab sees every tank and object.
 - A **technician** logs weighings, and can strike out their own. They can change nothing else.
-- A **conservator** can also set up tanks, register objects, set their days, move them, advance tanks and strike out anyone's weighing. They can invite, disable and enable technicians, and see people's email addresses.
+- A **conservator** can also set up tanks, register objects, set their days, move them, work on batches, advance tanks and strike out anyone's weighing. They can invite, disable and enable technicians, and see people's email addresses.
 - An **admin** is a conservator who can also give out roles.
 
 ### Tanks
@@ -26,6 +26,12 @@
 - No tank advances, and no object moves up or is finished, on two weights with under 12 hours' soaking between them, or after more than 14 days' soaking unweighed. Exactly 12 hours and exactly 14 days are allowed. Only weighings that count are looked at, by when they were taken. Time in any tank counts, and time lifted out doesn't.
 - An object's treatment is finished only when it's ready at the last strength in its plan. A finished object is never in a bath.
 
+### Batches
+- A batch has 1 to 500 objects. It's all or nothing, even in a race or a crash. It happens at one moment, and changes no object that wasn't chosen.
+- A batch leaves each object just as the same action on it alone would, so it gets round no rule and changes no credited days.
+- An object stops a batch if the same action on it alone would be refused when the batch is confirmed, or if it's finished.
+- A batch is refused if, since its question was shown, a chosen object has been deleted or has changed tank or strength, or the destination has changed strength. Set days is refused if a chosen plan has changed too.
+
 ### Records
 - A weighing is never erased or rewritten. A wrong one is struck out, with a reason, and then no longer counts.
 - A weighing is in the name of whoever logged it, and is never dated in the future.
@@ -42,6 +48,7 @@
 - An object that comes back to a strength keeps its days there, but has to be weighed afresh. If it was weighed there earlier that day, that begins the next day.
 - An advance can't be undone. An empty tank can be refilled at any of its strengths.
 - An object that's lifted out earns no days, and can't be weighed until it goes back. It doesn't hold up its tank. If the tank advances without it, it can't go back in until it's ready.
+- A finished object shows no weight status, on any screen. Its weighings are still shown.
 - A correction doesn't reopen a finished treatment. It stays finished if a weighing is struck out or its plan is lengthened, until a conservator puts it back in a tank.
 - A tank or an object that was in use before the app can be given the day that it began. An object's days then count from the start of that day, or from when its tank came to that strength if that's later. So "Soaking since" can give up to a day more than the object has had.
 - A second weighing on one day at one strength is refused until the first is struck out. One on the next day is accepted however soon it comes, and is one of the last two.
@@ -59,3 +66,17 @@
 - An object can be deleted only if it has never been weighed, and a tank only if no object's record has it.
 - The calendar goes by days alone. It assumes that each tank advances as soon as it can, and that an object leaves for good once it has its days, if its plan doesn't have the tank's next strength next.
 - The sample can be loaded only into an empty lab, and its records can't be erased afterwards.
+
+### Registering a list
+- A pasted line has a number, a name, and optionally a wood and a site, separated by tabs. There's no heading row, and quotes are ordinary characters. Spaces around cells, empty cells at a line's end and blank lines are ignored.
+- One plan, tolerance, tank and "Soaking since" are given for the whole list. Afterwards each object's plan is its own.
+- The objects are shown as they were read, with their count, before they're saved.
+- Every faulty line is reported at once, with all its reasons: a missing or overlong cell, too many cells, or a number that's taken or is on an earlier line, however it's spelled. Lines are numbered as pasted, blank ones included. A list of over 500 is only told the limit.
+
+### Choosing objects and acting on them
+- On the Objects screen and a tank's, a conservator ticks objects, or adds all that match the search and filters, on every page. Ticks last through paging, sorting and searching, but not after leaving the screen.
+- An object that arrives later isn't chosen. One that's deleted, or leaves the tank whose screen it was ticked on, loses its tick.
+- Move, Lift out, Finish and Set days each ask first, listing the objects and what will happen. A refusal names every object that stops the batch, with its reason, and offers to untick those. The rest then need confirming again.
+- An object that was moved and moved back since the question counts as having changed tank, and a destination that was refilled counts as having changed strength. A plan that was changed and changed back counts as unchanged.
+- Set days gives days at any strengths that a tank or a chosen plan has, takes strengths out, or sets the tolerance. A strength that a plan lacks is added, and whatever is left blank stays as each object has it. A strength can't be both given days and taken out.
+- Each object's journal says what a batch did to it, as if it had been alone. Each tank involved gets one line, with how many of its objects. An object that Set days leaves as it was gets no line, and isn't counted in its tank's.
