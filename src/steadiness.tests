@@ -177,6 +177,26 @@ test "an object isn't finished on an old weighing, but one that was finished sta
   })
 }
 
+test "a finished object shows its weighings but no weight status, until it's put back"
+    with test_tabs {
+  play(() => {
+    aiko = conservator()
+    tank = add_tank(aiko, "Tank A")
+    bowl = aiko.send(Server.objects.register(entry("W-1", 1, [20]), tank, none))
+    make_steady(aiko, [bowl])
+    finish(aiko, bowl)
+    tab = aiko.open_tab("/objects")
+    expect tab.is_visible("Finished") and tab.count(css(".status")) == 0
+    tab.visit("/objects/{bowl}")
+    expect tab.is_visible("Finished") and tab.count(css(".status")) == 0
+    expect tab.has_text(css(".stats"), "1,001") and tab.count(css("tbody tr")) == 2
+
+    move_object(aiko, bowl, tank)
+    wait(5s)
+    expect tab.texts(css(".status")) == ["Steady, +0.10%"]
+  })
+}
+
 test "a weighing doesn't age while its object is lifted out" {
   goes_up = each(true, false)
   play(() => {

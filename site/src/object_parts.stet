@@ -1,7 +1,7 @@
 // The parts that show how far an object has come.
 import locale
 import ../../src/model/weights { Grams, Hundredths }
-import ../../src/progress { ObjectSummary, Progress, ShownDays, Status }
+import ../../src/progress { ObjectSummary, ShownDays, Status }
 
 pub fn grams_text(grams: Grams) -> Text { "{locale.number(grams)} g" }
 
@@ -50,7 +50,11 @@ pub view DaysMeter(days: ShownDays, needed: Int, is_complete: Bool) {
   </span>
 }
 
-pub view WeightStatus(progress: Progress) {
+pub view WeightStatus(object: ObjectSummary) {
+  progress = object.progress else return
+
+  // A finished object can't be weighed, and nothing waits for its weight.
+  if object.status is :finished { return }
   match (progress.change, progress.steadiness) {
     (none, _) | (_, :too_few) => <span class="status">
       if progress.weighings == 0 { "Not weighed yet" } else { "Weighed once" }

@@ -86,7 +86,7 @@ view Figures(record: Record) {
       <div>
         <dt>"Last weight"</dt>
         <dd>{@object.last_weight.map(last => grams_text(last.grams)) else "None"}</dd>
-        <dd><WeightStatus progress={progress}/></dd>
+        <dd><WeightStatus object={@object}/></dd>
       </div>
     }
     <div>

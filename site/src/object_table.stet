@@ -52,7 +52,7 @@ pub view ObjectCell(object: ObjectSummary, field: Str) {
       needed={progress.days_needed}
       is_complete={progress.has_days}
     />
-    ("weight", some(progress)) => <WeightStatus progress={progress}/>
+    ("weight", _) => <WeightStatus object={object}/>
     else => ""
   }
 }

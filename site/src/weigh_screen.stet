@@ -112,7 +112,7 @@ view WeighRow(object: ObjectSummary, progress: Progress, on.logged) {
         <small>"{locale.date(last.day, :month_and_day)}, at {last.strength}%"</small>
       }
     </div>
-    <WeightStatus progress={progress}/>
+    <WeightStatus object={object}/>
     if progress.is_weighed_today {
       <span class="badge success">"Weighed today"</span>
     } else {
