@@ -92,14 +92,10 @@ export mutation move(user: User, edit db: State, edit tx: Tx, seen: Seen<Move>) 
   tank = access.tank(db, user, to.tank_id)
   bath = Bath { tank_id: to.tank_id, strength: tank.strength }
   seen.check_unchanged(Move { from: whereabouts(id, object), to: bath })
-  if object.tank_id() == to.tank_id { fail calls.invalid("It's already in {tank.name}.") }
-  if refusal(object, tank.strength, tx.now) is some(reason) { fail calls.invalid(reason) }
-  check_clock(object, tx.now)
 
-  text: Text = "Moved {object.label.number} to {tank.name} at {tank.strength}%"
-  journal.write(edit db, edit tx, journal.subjects_of(id, object) + [to.tank_id], text)
-  object.is_finished = false
-  object.soaking.move_to(bath, tx.now)
+  subjects = journal.subjects_of(id, object) + [to.tank_id]
+  line = put_in(edit object, bath, tank.name, tx.now)
+  journal.write(edit db, edit tx, subjects, line)
   db.objects.put(id, object)
 }
 
@@ -111,11 +107,10 @@ export mutation lift_out(user: User, edit db: State, edit tx: Tx, seen: Seen<Whe
   id = seen.value.object_id
   var object = access.object(db, user, id)
   seen.check_unchanged(whereabouts(id, object))
-  if object.tank_id() is none { fail calls.invalid("It isn't in a tank.") }
-  check_clock(object, tx.now)
 
-  journal.write_about(edit db, edit tx, id, object, "Lifted {object.label.number} out of its bath")
-  object.soaking.move_to(none, tx.now)
+  subjects = journal.subjects_of(id, object)
+  line = take_out(edit object, tx.now)
+  journal.write(edit db, edit tx, subjects, line)
   db.objects.put(id, object)
 }
 
@@ -134,17 +129,45 @@ export mutation finish(user: User, edit db: State, edit tx: Tx, seen: Seen<Where
   id = seen.value.object_id
   var object = access.object(db, user, id)
   seen.check_unchanged(whereabouts(id, object))
+
+  subjects = journal.subjects_of(id, object)
+  line = end_treatment(edit object, tx.now)
+  journal.write(edit db, edit tx, subjects, line)
+  db.objects.put(id, object)
+}
+
+// ## What's done to the object, whether it's alone or in a batch
+// Each of these fails with the reason, or else returns the line for the object's journal.
+
+pub fn put_in(edit object: Object, bath: Bath, tank_name: Str, now: Moment) -> Text {
+  if object.tank_id() == bath.tank_id { fail calls.invalid("It's already in {tank_name}.") }
+  if refusal(object, bath.strength, now) is some(reason) { fail calls.invalid(reason) }
+  check_clock(object, now)
+
+  object.is_finished = false
+  object.soaking.move_to(bath, now)
+  "Moved {object.label.number} to {tank_name} at {bath.strength}%"
+}
+
+pub fn take_out(edit object: Object, now: Moment) -> Text {
+  if object.tank_id() is none { fail calls.invalid("It isn't in a tank.") }
+  check_clock(object, now)
+
+  object.soaking.move_to(none, now)
+  "Lifted {object.label.number} out of its bath"
+}
+
+pub fn end_treatment(edit object: Object, now: Moment) -> Text {
   if object.is_finished {
     fail calls.invalid("Its treatment has already been finished.")
   }
 
-  if not object.may_finish(tx.now) { fail calls.invalid(why_unfinished(object, tx.now)) }
-  check_clock(object, tx.now)
+  if not object.may_finish(now) { fail calls.invalid(why_unfinished(object, now)) }
+  check_clock(object, now)
 
-  journal.write_about(edit db, edit tx, id, object, "Finished {object.label.number}'s treatment")
-  object.soaking.move_to(none, tx.now)
+  object.soaking.move_to(none, now)
   object.is_finished = true
-  db.objects.put(id, object)
+  "Finished {object.label.number}'s treatment"
 }
 
 fn why_unfinished(object: Object, now: Moment) -> Text {
