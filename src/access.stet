@@ -16,6 +16,13 @@ pub fn check_conservator(tx: Tx, deed: Str) {
   if not is_conservator(tx.role) { fail calls.forbidden("Only a conservator can {deed}.") }
 }
 
+// This takes a rank, since the questions that come before a batch are queries.
+pub fn check_may_batch(rank: Int) {
+  if not is_conservator(rank) {
+    fail calls.forbidden("Only a conservator can work on a batch.")
+  }
+}
+
 pub fn may_strike(user_id: Str, rank: Int, weighing: Weighing) -> Bool {
   weighing.author_id == user_id or is_conservator(rank)
 }
@@ -32,6 +39,8 @@ pub fn objects(db: State, _user: User) -> List<(Text, Object)> { db.objects.all(
 pub fn object(db: State, _user: User, id: Str) -> Object {
   db.objects.get(id) else fail calls.not_found("There's no such object. It may have been deleted.")
 }
+
+pub fn find_object(db: State, _user: User, id: Str) -> Object? { db.objects.get(id) }
 
 pub fn objects_in(db: State, _user: User, tank_id: Str) -> List<(Text, Object)> {
   db.objects.all_with_key(it => it.tank, tank_id).to_list()

@@ -4,6 +4,7 @@ import server/access_test { Customer }
 import server/scenarios { Reply, TestClient, anonymous, checkpoint, wait }
 import server/two_worlds
 import ./account { joined, mailed_code, signed_in }
+import ./batches { act }
 import ./main { play }
 import ./moves
 import ./objects
@@ -119,6 +120,7 @@ fn set_up_users(name: Str) -> Customer {
   move_object(keeper, bowl, second)
   weigh(helper, bowl, 1000)
   _ = keeper.send(Server.objects.register(entry("{name}-2"), first, day("2027-03-01")))
+  expect act(keeper, :lift_out, [3, 4].map(i => add_object(keeper, first, "{name}-{i}"))).is_empty()
   advance_tank(keeper, add_tank(keeper, "{name} 3"))
 
   Customer {

@@ -4,6 +4,7 @@ import server/http
 import ./account
 import ./account_mail
 import ./advancing
+import ./batches
 import ./calendar
 import ./downloads
 import ./journal
@@ -29,6 +30,7 @@ pub fn config() -> http.Config {
 pub fn add(edit router: backend.Router) {
   account.add_routes(edit router)
   advancing.add_routes(edit router)
+  batches.add_routes(edit router)
   calendar.add_routes(edit router)
   journal.add_routes(edit router)
   moves.add_routes(edit router)

@@ -4,6 +4,7 @@ import time
 import server/scenarios { TestClient, checkpoint, wait }
 import ../share/lab_time
 import ./advancing
+import ./journal
 import ./model/weights { Grams }
 import ./moves
 import ./objects { Entry, StepEntry }
@@ -36,6 +37,12 @@ pub fn add_tank(client: TestClient, name: Str, strength: Int = 20) -> Text {
   client.send(Server.tanks.add(Setup { name, strengths: "20, 40, 60" }, strength, none))
 }
 
+// Adds Tanks A and B at 20%, C at 40% and D at 60%, and returns their ids.
+pub fn four_tanks(client: TestClient) -> (Text, Text, Text, Text) {
+  (a, b) = (add_tank(client, "Tank A"), add_tank(client, "Tank B"))
+  (a, b, add_tank(client, "Tank C", 40), add_tank(client, "Tank D", 60))
+}
+
 // An object that needs the same number of days at each of these strengths.
 pub fn entry(number: Str, days: Int = 10, strengths: [Int] = [20, 40, 60]) -> Entry {
   Entry { number, name: "Bowl", steps: strengths.map(strength => StepEntry { strength, days }) }
@@ -48,6 +55,11 @@ pub fn add_object(client: TestClient, tank_id: Str, number: Str, days: Int = 10)
 
 pub fn summary(client: TestClient, id: Str) -> ObjectSummary {
   client.send(Server.overview.objects()).first_where(it => it.id == id) else panic("not listed")
+}
+
+// A tank's or an object's lines, newest first.
+pub fn journal_of(client: TestClient, id: Str) -> List<Text> {
+  client.send(Server.journal.about(id)).map(line => line.text)
 }
 
 pub fn weigh(client: TestClient, object_id: Str, grams: Grams, strength: Int = 20) {

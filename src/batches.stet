@@ -1,0 +1,173 @@
+// Moving, lifting out or finishing many objects at once.
+import calls { Seen }
+import extra/text_order
+import server/backend { Now, Tx, User }
+import ./access
+import ./journal
+import ./model/object { Object }
+import ./model/soaking { Bath }
+import ./moves
+import ./state { State }
+
+const most_objects = 500
+
+pub fn check_size(count: Int) {
+  if not (1 <= count <= most_objects) {
+    fail calls.invalid("A batch has to have 1 to {most_objects} objects, and this has {count}.")
+  }
+}
+
+pub type Action = move(tank_id: Text) | lift_out | finish
+
+// An object as it was when the question was shown. `stays` tells if it has been away and come back
+// since, and `number` names it if it has been deleted.
+pub data Shown { number: Text, bath: Bath?, stays: Int }
+
+// The tank that a batch is moved to. `since` tells this bath from a later one of the same strength.
+pub data Target { bath: Bath, since: Moment }
+
+// What a conservator agrees to. `chosen` is by id.
+pub data Batch { action: Action, target: Target?, chosen: Map<Text, Shown> }
+
+// An object that stops a batch.
+pub data Stop { key id: Text, number: Text, reason: Text }
+
+// One object in a question.
+pub data Listed { key id: Text, number: Text, name: Text, tank: Text?, strength: Int? }
+
+// `stops` has the objects that would stop the batch if it were confirmed now.
+pub data Question { batch: Batch, objects: List<Listed>, stops: List<Stop> }
+
+// An object that has been deleted since it was ticked is left out.
+export query ask(user: User, db: State, now: Now, action: Action, ids: Set<Text>) -> Question {
+  access.check_may_batch(user.role)
+  var rows = List<(Text, Object)>()
+  for id in ids {
+    if access.find_object(db, user, id) is some(object) { rows.push((id, object)) }
+  }
+
+  check_size(rows.size)
+  text_order.sort_by(edit rows, ((_, object)) => object.label.number)
+  chosen = Map.of(rows, ((id, object)) => (id, shown(object)))
+  batch = Batch { action, target: target_of(db, user, action), chosen }
+  Question {
+    batch,
+    objects: rows.map(((id, object)) => listed(db, user, id, object)),
+    stops: try_out(db, user, batch, now).stops,
+  }
+}
+
+fn shown(object: Object) -> Shown {
+  Shown { number: object.label.number, bath: object.soaking.bath, stays: object.soaking.past.size }
+}
+
+fn target_of(db: State, user: User, action: Action) -> Target? {
+  :move(tank_id) = action else return none
+  tank = access.tank(db, user, tank_id)
+  Target { bath: Bath { tank_id, strength: tank.strength }, since: tank.since }
+}
+
+fn listed(db: State, user: User, id: Str, object: Object) -> Listed {
+  Listed {
+    id,
+    number: object.label.number,
+    name: object.label.name,
+    tank: object.tank_id().map(tank_id => access.tank(db, user, tank_id).name),
+    strength: object.soaking.strength(),
+  }
+}
+
+// Returns the objects that stop the batch, and changes nothing if there are any. They aren't a
+// failure, since the page needs their ids to untick them.
+export mutation confirm(user: User, edit db: State, edit tx: Tx, seen: Seen<Batch>) -> List<Stop> {
+  access.check_may_batch(tx.role)
+  batch = seen.value
+  check_size(batch.chosen.size)
+  seen.check_unchanged(
+    Batch { ..batch, target: target_of(db, user, batch.action) },
+    message: "That tank has been refilled or advanced since you were asked, so nothing was moved.",
+  )
+
+  Trial { changes, stops } = try_out(db, user, batch, tx.now)
+  if not stops.is_empty() { return stops }
+
+  write_journal(edit db, edit tx, user, batch.action, changes)
+  for id, change in changes { db.objects.put(id, change.object) }
+  []
+}
+
+// An object as a batch would leave it, with the tank that it was in and the line for its journal.
+data Change { object: Object, was_in: Text?, line: Text }
+
+// Each chosen object is in one of these. `changes` is by id.
+data Trial { changes: Map<Text, Change> = Map(), stops: List<Stop> = [] }
+
+fn try_out(db: State, user: User, batch: Batch, now: Moment) -> Trial {
+  var trial = Trial {}
+  for id, seen in batch.chosen {
+    change = change_of(db, user, id, seen, batch.action, now) catch e {
+      trial.stops.push(Stop { id, number: seen.number, reason: e.message })
+      continue
+    }
+
+    trial.changes[id] = change
+  }
+
+  trial
+}
+
+// Fails with the reason if the object stops the batch.
+fn change_of(db: State, user: User, id: Str, seen: Shown, action: Action, now: Moment) -> Change {
+  var object = access.find_object(db, user, id) else fail calls.invalid("It has been deleted.")
+  if object.is_finished {
+    fail calls.invalid("Its treatment is finished. It can only be changed from its own screen.")
+  }
+
+  if object.soaking.bath != seen.bath or object.soaking.past.size != seen.stays {
+    fail calls.invalid("It has changed tank or strength since you were asked.")
+  }
+
+  was_in = object.tank_id()
+  line = match action {
+    :move(tank_id) => {
+      tank = access.tank(db, user, tank_id)
+      moves.put_in(edit object, Bath { tank_id, strength: tank.strength }, tank.name, now)
+    }
+    :lift_out => moves.take_out(edit object, now)
+    :finish => moves.end_treatment(edit object, now)
+  }
+
+  Change { object, was_in, line }
+}
+
+// Each object gets its own line, and each tank gets one for them all.
+fn write_journal(
+  edit db: State,
+  edit tx: Tx,
+  user: User,
+  action: Action,
+  changes: Map<Text, Change>,
+) {
+  var counts = Map<Text, Int>()
+  for id, change in changes {
+    journal.write(edit db, edit tx, [id], change.line)
+    if change.was_in is some(tank_id) { counts.get_or_insert(tank_id, 0) += 1 }
+  }
+
+  if action is :move(tank_id) { counts[tank_id] = changes.size }
+  for tank_id, count in counts {
+    journal.write(edit db, edit tx, [tank_id], tank_line(db, user, action, count))
+  }
+}
+
+fn tank_line(db: State, user: User, action: Action, count: Int) -> Text {
+  counted = count.with_noun("object", "objects")
+  match action {
+    :move(tank_id) => {
+      tank = access.tank(db, user, tank_id)
+      "Moved {counted} to {tank.name} at {tank.strength}%"
+    }
+    :lift_out => "Lifted {counted} out of the bath"
+    :finish => "Finished the treatment of {counted}"
+  }
+}
