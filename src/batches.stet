@@ -1,12 +1,15 @@
-// Moving, lifting out or finishing many objects at once.
+// Moving, lifting out, finishing or replanning many objects at once.
 import calls { Seen }
 import extra/text_order
 import server/backend { Now, Tx, User }
 import ./access
 import ./journal
-import ./model/object { Object }
+import ./model/ladder { Strength }
+import ./model/object { Object, Plan }
+import ./model/revision { Revision }
 import ./model/soaking { Bath }
 import ./moves
+import ./objects
 import ./state { State }
 
 const most_objects = 500
@@ -17,11 +20,11 @@ pub fn check_size(count: Int) {
   }
 }
 
-pub type Action = move(tank_id: Text) | lift_out | finish
+pub type Action = move(tank_id: Text) | lift_out | finish | set_days(Revision)
 
 // An object as it was when the question was shown. `stays` tells if it has been away and come back
-// since, and `number` names it if it has been deleted.
-pub data Shown { number: Text, bath: Bath?, stays: Int }
+// since, and `number` names it if it has been deleted. Only Set days looks at its plan.
+pub data Shown { number: Text, bath: Bath?, stays: Int, plan: Plan? = none }
 
 // The tank that a batch is moved to. `since` tells this bath from a later one of the same strength.
 pub data Target { bath: Bath, since: Moment }
@@ -33,10 +36,29 @@ pub data Batch { action: Action, target: Target?, chosen: Map<Text, Shown> }
 pub data Stop { key id: Text, number: Text, reason: Text }
 
 // One object in a question.
-pub data Listed { key id: Text, number: Text, name: Text, tank: Text?, strength: Int? }
+pub data Listed {
+  key id: Text,
+  number: Text,
+  name: Text,
+  tank: Text?,
+  strength: Int?,
+  plan_changes: List<Text>,
+}
 
 // `stops` has the objects that would stop the batch if it were confirmed now.
 pub data Question { batch: Batch, objects: List<Listed>, stops: List<Stop> }
+
+// The strengths that Set days offers. A plan may have one that no tank has any longer.
+export query strengths(user: User, db: State, ids: Set<Text>) -> List<Strength> {
+  access.check_may_batch(user.role)
+  var planned = Set<Strength>()
+  for id in ids {
+    object = access.find_object(db, user, id) else continue
+    for step in object.plan.steps { planned.add(step.strength) }
+  }
+
+  objects.all_strengths(db, user, planned.into_list())
+}
 
 // An object that has been deleted since it was ticked is left out.
 export query ask(user: User, db: State, now: Now, action: Action, ids: Set<Text>) -> Question {
@@ -47,18 +69,31 @@ export query ask(user: User, db: State, now: Now, action: Action, ids: Set<Text>
   }
 
   check_size(rows.size)
+  check_clear(action)
   text_order.sort_by(edit rows, ((_, object)) => object.label.number)
-  chosen = Map.of(rows, ((id, object)) => (id, shown(object)))
+  chosen = Map.of(rows, ((id, object)) => (id, shown(object, action)))
   batch = Batch { action, target: target_of(db, user, action), chosen }
+  Trial { changes, stops } = try_out(db, user, batch, now)
   Question {
     batch,
-    objects: rows.map(((id, object)) => listed(db, user, id, object)),
-    stops: try_out(db, user, batch, now).stops,
+    objects: rows.map(((id, object)) => listed(db, user, id, object, changes.get(id)?.object)),
+    stops,
   }
 }
 
-fn shown(object: Object) -> Shown {
-  Shown { number: object.label.number, bath: object.soaking.bath, stays: object.soaking.past.size }
+fn check_clear(action: Action) {
+  if action is :set_days(asked) and asked.unclear_strength() is some(strength) {
+    fail calls.invalid("Choose one thing for {strength}%: give it days, or take it out.")
+  }
+}
+
+fn shown(object: Object, action: Action) -> Shown {
+  Shown {
+    number: object.label.number,
+    bath: object.soaking.bath,
+    stays: object.soaking.past.size,
+    plan: if action is :set_days(_) { object.plan } else { none },
+  }
 }
 
 fn target_of(db: State, user: User, action: Action) -> Target? {
@@ -67,13 +102,15 @@ fn target_of(db: State, user: User, action: Action) -> Target? {
   Target { bath: Bath { tank_id, strength: tank.strength }, since: tank.since }
 }
 
-fn listed(db: State, user: User, id: Str, object: Object) -> Listed {
+// `after` is none if the object stops the batch.
+fn listed(db: State, user: User, id: Str, object: Object, after: Object?) -> Listed {
   Listed {
     id,
     number: object.label.number,
     name: object.label.name,
     tank: object.tank_id().map(tank_id => access.tank(db, user, tank_id).name),
     strength: object.soaking.strength(),
+    plan_changes: after.map(changed => objects.describe_changes(object, changed)) else [],
   }
 }
 
@@ -83,6 +120,7 @@ export mutation confirm(user: User, edit db: State, edit tx: Tx, seen: Seen<Batc
   access.check_may_batch(tx.role)
   batch = seen.value
   check_size(batch.chosen.size)
+  check_clear(batch.action)
   seen.check_unchanged(
     Batch { ..batch, target: target_of(db, user, batch.action) },
     message: "That tank has been refilled or advanced since you were asked, so nothing was moved.",
@@ -96,8 +134,9 @@ export mutation confirm(user: User, edit db: State, edit tx: Tx, seen: Seen<Batc
   []
 }
 
-// An object as a batch would leave it, with the tank that it was in and the line for its journal.
-data Change { object: Object, was_in: Text?, line: Text }
+// An object as a batch would leave it, and the tank that it was in. It has no line for its journal
+// if it's as it was.
+data Change { object: Object, was_in: Text?, line: Text? }
 
 // Each chosen object is in one of these. `changes` is by id.
 data Trial { changes: Map<Text, Change> = Map(), stops: List<Stop> = [] }
@@ -128,13 +167,22 @@ fn change_of(db: State, user: User, id: Str, seen: Shown, action: Action, now: M
   }
 
   was_in = object.tank_id()
-  line = match action {
+  line: Text? = match action {
     :move(tank_id) => {
       tank = access.tank(db, user, tank_id)
       moves.put_in(edit object, Bath { tank_id, strength: tank.strength }, tank.name, now)
     }
     :lift_out => moves.take_out(edit object, now)
     :finish => moves.end_treatment(edit object, now)
+    :set_days(asked) => {
+      if object.plan != seen.plan {
+        fail calls.invalid("Its plan has changed since you were asked.")
+      }
+
+      plan = asked.applied_to(object.plan)
+      objects.check_not_empty(plan.steps)
+      objects.amend(edit object, copy object.label, plan)
+    }
   }
 
   Change { object, was_in, line }
@@ -150,7 +198,8 @@ fn write_journal(
 ) {
   var counts = Map<Text, Int>()
   for id, change in changes {
-    journal.write(edit db, edit tx, [id], change.line)
+    line = change.line else continue
+    journal.write(edit db, edit tx, [id], line)
     if change.was_in is some(tank_id) { counts.get_or_insert(tank_id, 0) += 1 }
   }
 
@@ -169,5 +218,6 @@ fn tank_line(db: State, user: User, action: Action, count: Int) -> Text {
     }
     :lift_out => "Lifted {counted} out of the bath"
     :finish => "Finished the treatment of {counted}"
+    :set_days(asked) => "Replanned {counted}: {asked.text()}"
   }
 }

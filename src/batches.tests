@@ -1,8 +1,9 @@
-import calls { ExportCall }
+import calls { Edit, ExportCall }
 import tasks
 import server/scenarios { TestClient, kill, move_clock, start, stored_rows, wait }
 import ./main { play }
-import ./objects
+import ./model/revision { StepChange }
+import ./objects { StepEntry }
 import ./records
 import ./scenes {
   add_object, add_tank, advance_tank, conservator, entry, four_tanks, journal_of, lift_out,
@@ -39,6 +40,19 @@ fn tanks_of(client: TestClient, ids: [Text]) -> List<Text> {
 
 fn days_at_20(client: TestClient, ids: [Text]) -> List<Text> {
   ids.map(id => "{client.send(Server.records.of_object(id)).steps[0].days}")
+}
+
+fn plan_of(client: TestClient, id: Str) -> Text {
+  record = client.send(Server.records.of_object(id))
+  "{record.steps.map(it => "{it.days_needed} at {it.strength}").join(", ")}, {record.tolerance}%"
+}
+
+fn setting(strength: Int, days: Int) -> Action {
+  :set_days(Revision { steps: [StepChange { strength, days }] })
+}
+
+fn taking_out(strength: Int) -> Action {
+  :set_days(Revision { steps: [StepChange { strength, is_taken_out: true }] })
 }
 
 const is_finished = "Its treatment is finished. It can only be changed from its own screen."
@@ -120,12 +134,80 @@ test "an old weighing stops a finish, and a finished object stops any batch" {
     expect journal_of(aiko, d)[..2] == ["Finished the treatment of 2 objects", "Registered W-3"]
     expect journal_of(aiko, one)[0] == "Finished W-1's treatment"
 
-    for action in [Action.move(d), :lift_out, :finish] {
+    for action in [Action.move(d), :lift_out, :finish, setting(60, 20)] {
       expect act(aiko, action, [one]) == ["W-1: {is_finished}"]
     }
 
     move_object(aiko, one, d)
     expect summary(aiko, one).status == :ready_to_finish
+  })
+}
+
+test "Set days changes just what's given, and the journal has each object's own days" {
+  play(() => {
+    aiko = conservator()
+    (a, b, _, _) = four_tanks(aiko)
+    one = add_object(aiko, a, "W-1")
+    var its_own = entry("W-2")
+    its_own.steps = [StepEntry { strength: 20, days: 20 }, StepEntry { strength: 60, days: 30 }]
+    its_own.tolerance = 1
+    two = aiko.send(Server.objects.register(its_own, a, none))
+    wait(36h)
+
+    expect act(aiko, setting(40, 15), [one, two]).is_empty()
+    expect plan_of(aiko, one) == "10 at 20, 15 at 40, 10 at 60, 0.50%"
+    expect plan_of(aiko, two) == "20 at 20, 15 at 40, 30 at 60, 1.00%"
+    expect journal_of(aiko, one)[0] == "Changed W-1: days at 40% from 10 to 15"
+    expect journal_of(aiko, two)[0] == "Changed W-2: days at 40% from none to 15"
+    expect journal_of(aiko, a)[..2] == ["Replanned 2 objects: 15 days at 40%", "Registered W-2"]
+
+    before = lab_rows()
+    expect act(aiko, setting(40, 15), [one, two]).is_empty() and lab_rows() == before
+    expect act(aiko, taking_out(20), [one, two])
+      == ["W-1", "W-2"].map(it => "{it}: It's at 20% now, so set its days at 20%.")
+    expect act(aiko, taking_out(60), [one, two]).is_empty()
+    expect plan_of(aiko, two) == "20 at 20, 15 at 40, 1.00%"
+    expect days_at_20(aiko, [one, two]) == ["1.5", "1.5"]
+
+    // Only the objects that change are counted, so Tank B gets no line.
+    three = aiko.send(Server.objects.register(objects.Entry { ..its_own, number: "W-3" }, b, none))
+    expect act(aiko, :set_days(Revision { tolerance: 1 }), [one, two, three]).is_empty()
+    expect journal_of(aiko, a)[0] == "Replanned 1 object: steady within 1.00%"
+    expect journal_of(aiko, b)[0] == "Registered W-3"
+  })
+}
+
+test "Set days can't empty a plan, or say two things about a strength" {
+  play(() => {
+    aiko = conservator()
+    bowl = aiko.send(Server.objects.register(entry("W-1", 1, [30]), none, none))
+    _ = add_tank(aiko, "Tank A")
+    expect aiko.send(Server.batches.strengths(Set.of([bowl]))) == [20, 30, 40, 60]
+    expect act(aiko, taking_out(30), [bowl]) == ["W-1: Set its days for at least one strength."]
+
+    steps: List<StepChange> = if each(true, false) {
+      [StepChange { strength: 40, days: 5, is_taken_out: true }]
+    } else {
+      [StepChange { strength: 40, days: 5 }, StepChange { strength: 40, days: 6 }]
+    }
+
+    var batch = aiko.send(Server.batches.ask(setting(40, 5), Set.of([bowl]))).batch
+    batch.action = :set_days(Revision { steps })
+    expect aiko.send(Server.batches.confirm(Seen.of(batch))) fails e
+      and e.message == "Choose one thing for 40%: give it days, or take it out."
+  })
+}
+
+test "a plan that has changed since the question stops Set days, but a new name doesn't" {
+  play(() => {
+    aiko = conservator()
+    a = add_tank(aiko, "Tank A")
+    ids = ["W-1", "W-2"].map(number => add_object(aiko, a, number))
+    (replan, lift) = (batch_call(aiko, setting(40, 5), ids), batch_call(aiko, :lift_out, ids))
+    _ = aiko.send(Server.objects.update(ids[0], Edit.of(entry("W-1"), entry("W-9"))))
+    _ = aiko.send(Server.objects.update(ids[1], Edit.of(entry("W-2"), entry("W-2", days: 11))))
+    expect stops_of(aiko, replan) == ["W-2: Its plan has changed since you were asked."]
+    expect stops_of(aiko, lift).is_empty()
   })
 }
 
@@ -167,7 +249,10 @@ test "an object that has been deleted or moved since the question stops the batc
     (a, b, _, _) = four_tanks(aiko)
     spare = add_tank(aiko, "Spare")
     (one, two) = (add_object(aiko, a, "W-1"), add_object(aiko, b, "W-2", days: 1))
-    asked = [Action.move(spare), :lift_out].map(action => batch_call(aiko, action, [one, two]))
+    asked = [Action.move(spare), :lift_out, setting(40, 5)].map(action => batch_call(aiko, action, [
+      one,
+      two,
+    ]))
     meanwhile = each(Meanwhile.all)
     match meanwhile {
       :deleted => aiko.send(Server.objects.delete(Seen.of(whereabouts_of(aiko, two))))
@@ -254,7 +339,7 @@ test "a technician can't ask about a batch or confirm one" {
     (aiko, taro) = (conservator(), technician())
     (a, b, _, _) = four_tanks(aiko)
     ids = [add_object(aiko, a, "W-1")]
-    for action in [Action.move(b), :lift_out, :finish] {
+    for action in [Action.move(b), :lift_out, :finish, setting(40, 5)] {
       expect batch_call(taro, action, ids) fails e and e.kind is :forbidden
       expect taro.send(batch_call(aiko, action, ids)) fails e and e.kind is :forbidden
     }

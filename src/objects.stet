@@ -32,7 +32,7 @@ pub data Entry {
 // The strengths that a plan can have, which are those of all the tanks.
 export query strengths(user: User, db: State) -> List<Strength> { all_strengths(db, user, []) }
 
-fn all_strengths(db: State, user: User, planned: [Strength]) -> List<Strength> {
+pub fn all_strengths(db: State, user: User, planned: [Strength]) -> List<Strength> {
   var found: List<Strength> = copy planned
   for (_, tank) in access.tanks(db, user) {
     for strength in tank.ladder {
@@ -94,31 +94,33 @@ export mutation update(
   change: Edit<Entry>,
 ) -> Entry {
   access.check_conservator(tx, "change an object")
-  saved = access.object(db, user, id)
-  entry = change.over(to_entry(db, user, saved))
+  var object = access.object(db, user, id)
+  entry = change.over(to_entry(db, user, object))
   (label, plan) = (read_label(db, user, id, entry), read_plan(entry))
-  if saved.soaking.strength() is some(strength) and not plan.has(strength) {
-    fail calls.invalid("It's at {strength}% now, so set its days at {strength}%.")
-  }
-
-  object = Object { ..saved, label, plan }
-  differences = describe_changes(saved, object)
-  if not differences.is_empty() {
-    journal.write_about(
-      edit db,
-      edit tx,
-      id,
-      object,
-      "Changed {label.number}: {differences.join("; ")}",
-    )
+  if amend(edit object, label, plan) is some(line) {
+    journal.write_about(edit db, edit tx, id, object, line)
     db.objects.put(id, object)
   }
 
   to_entry(db, user, object)
 }
 
+// Changes an object, whether it's alone or in a batch. Returns the line for its journal, or none if
+// it's as it was.
+pub fn amend(edit object: Object, label: Label, plan: Plan) -> Text? {
+  if object.soaking.strength() is some(strength) and not plan.has(strength) {
+    fail calls.invalid("It's at {strength}% now, so set its days at {strength}%.")
+  }
+
+  amended = Object { ..object, label, plan }
+  differences = describe_changes(object, amended)
+  object = amended
+  if differences.is_empty() { return none }
+  "Changed {label.number}: {differences.join("; ")}"
+}
+
 // Shortening a plan can make a tank ready, so the journal says just what was changed.
-fn describe_changes(was: Object, now: Object) -> List<Text> {
+pub fn describe_changes(was: Object, now: Object) -> List<Text> {
   var changes = List<Text>()
   for strength in 1..=100 {
     (before, after) = (days_text(was.plan, strength), days_text(now.plan, strength))
@@ -180,11 +182,14 @@ fn read_plan(entry: Entry) -> Plan {
     steps.push(Step { strength: typed.strength, days })
   }
 
+  check_not_empty(steps)
+  Plan { steps, tolerance: entry.tolerance }
+}
+
+pub fn check_not_empty(steps: [Step]) {
   if steps.is_empty() {
     fail calls.invalid("Set its days for at least one strength.")
   }
-
-  Plan { steps, tolerance: entry.tolerance }
 }
 
 fn check_first_bath(plan: Plan, tank: Tank) {

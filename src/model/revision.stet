@@ -1,0 +1,63 @@
+// A change to the plans of many objects. Whatever it leaves blank stays as each object has it.
+import ./ladder { Strength }
+import ./object { Days, Plan, Step }
+import ./weights { Tolerance }
+
+pub data StepChange { key strength: Strength, days: Days? = none, is_taken_out: Bool = false }
+
+pub data Revision { steps: List<StepChange> = [], tolerance: Tolerance? = none }
+
+// A strength for which it says two things, so that neither can be taken for what was meant.
+pub fn Revision.unclear_strength(self) -> Strength? {
+  @steps.first_where(step => {
+    (step.is_taken_out and step.days is not none)
+      or @steps.count(other => other.strength == step.strength) > 1
+  })?.strength
+}
+
+pub fn Revision.applied_to(self, plan: Plan) -> Plan {
+  var steps = List<Step>()
+  for strength in 1..=100 {
+    if @days_at(strength, plan) is some(days) { steps.push(Step { strength, days }) }
+  }
+
+  Plan { steps, tolerance: @tolerance else plan.tolerance }
+}
+
+fn Revision.days_at(self, strength: Int, plan: Plan) -> Days? {
+  change = @steps.first_where(step => step.strength == strength) else return plan.days_at(strength)
+  if change.is_taken_out { return none }
+  if change.days is none { plan.days_at(strength) } else { change.days }
+}
+
+// Such as "15 days at 40%; 60% taken out".
+pub fn Revision.text(self) -> Text {
+  var parts = List<Text>()
+  for step in @steps.sorted_by(it => it.strength) {
+    if step.days is some(days) {
+      parts.push("{days.with_noun("day", "days")} at {step.strength}%")
+    }
+
+    if step.is_taken_out { parts.push("{step.strength}% taken out") }
+  }
+
+  if @tolerance is some(tolerance) { parts.push("steady within {tolerance}%") }
+  parts.join("; ")
+}
+
+test "a revision adds, changes and takes out strengths, and leaves the rest" {
+  steps = [20, 60, 80].map(strength => Step { strength, days: 10 })
+  revision = Revision {
+    steps: [
+      StepChange { strength: 80, is_taken_out: true },
+      StepChange { strength: 60, days: 0 },
+      StepChange { strength: 40, days: 1 },
+      StepChange { strength: 20 },
+    ],
+  }
+
+  revised = revision.applied_to(Plan { steps, tolerance: 1 })
+  expect revised.steps.map(it => "{it.days} at {it.strength}") == ["10 at 20", "1 at 40", "0 at 60"]
+  expect revised.tolerance == 1
+  expect revision.text() == "1 day at 40%; 0 days at 60%; 80% taken out"
+}
