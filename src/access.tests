@@ -6,7 +6,9 @@ import server/two_worlds
 import ./account { joined, mailed_code, signed_in }
 import ./batches { act }
 import ./main { play }
+import ./model/revision { Revision, StepChange }
 import ./moves
+import ./object_lists { list_call, listing_of }
 import ./objects
 import ./people { invited }
 import ./records
@@ -62,6 +64,7 @@ test "nor does an address show in the records of its owner's work" with scenario
         Server.moves.lift_out(seen),
         Server.moves.finish(seen),
         advance_call(bo, tank),
+        list_call("W-1\tHoe", tank),
       ] {
         expect outsider.send(call) fails _
       }
@@ -121,6 +124,11 @@ fn set_up_users(name: Str) -> Customer {
   weigh(helper, bowl, 1000)
   _ = keeper.send(Server.objects.register(entry("{name}-2"), first, day("2027-03-01")))
   expect act(keeper, :lift_out, [3, 4].map(i => add_object(keeper, first, "{name}-{i}"))).is_empty()
+  (listing, today) = (listing_of("{name}-5\tHoe"), day("2027-03-01"))
+  _ = keeper.send(Server.object_lists.preview(listing, first, today))
+  keeper.send(Server.object_lists.register(listing, first, today))
+  steps = [40, 60].map(strength => StepChange { strength, days: 5 })
+  expect act(keeper, :set_days(Revision { steps }), [bowl]).is_empty()
   advance_tank(keeper, add_tank(keeper, "{name} 3"))
 
   Customer {

@@ -14,9 +14,9 @@ import ./state { State }
 
 const most_objects = 500
 
-pub fn check_size(count: Int) {
+pub fn check_size(count: Int, field: Str? = none) {
   if not (1 <= count <= most_objects) {
-    fail calls.invalid("A batch has to have 1 to {most_objects} objects, and this has {count}.")
+    fail calls.invalid("A batch has to have 1 to {most_objects} objects, and this has {count}.", field: field)
   }
 }
 

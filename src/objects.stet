@@ -65,13 +65,28 @@ export mutation register(
 ) -> Text {
   access.check_conservator(tx, "register an object")
   id = tx.new_id()
-  (label, plan) = (read_label(db, user, id, entry), read_plan(entry))
-  var soaking = Soaking { since: tx.now }
+  (label, plan) = (read_label(db, user, id, entry), read_plan(entry.steps, entry.tolerance))
+  object = Object { label, plan, soaking: first_soaking(db, user, plan, tank_id, since, tx.now) }
+  journal.write_about(edit db, edit tx, id, object, registration_line(label.number, since))
+  db.objects.insert(id, object)
+  id
+}
+
+// Where a new object starts, and from when, whether it's alone or in a list.
+pub fn first_soaking(
+  db: State,
+  user: User,
+  plan: Plan,
+  tank_id: Text?,
+  since: time.Date?,
+  now: Moment,
+) -> Soaking {
+  var soaking = Soaking { since: now }
   if tank_id is some(chosen) {
     tank = access.tank(db, user, chosen)
     check_first_bath(plan, tank)
     soaking.bath = Bath { tank_id: chosen, strength: tank.strength }
-    start = if since is some(day) { backdated(day, tank, tx.now) } else { tx.now }
+    start = if since is some(day) { backdated(day, tank, now) } else { now }
 
     // It can't have soaked at this strength for longer than the tank has been at it.
     soaking.since = max(start, tank.since)
@@ -79,11 +94,11 @@ export mutation register(
     fail calls.invalid("Choose the tank that it has been in since then.", field: "tank_id")
   }
 
-  since_text = if since is some(day) { ", soaking since {day}" } else { "" }
-  object = Object { label, plan, soaking }
-  journal.write_about(edit db, edit tx, id, object, "Registered {label.number}{since_text}")
-  db.objects.insert(id, object)
-  id
+  soaking
+}
+
+pub fn registration_line(what: Str, since: time.Date?) -> Text {
+  if since is some(day) { "Registered {what}, soaking since {day}" } else { "Registered {what}" }
 }
 
 export mutation update(
@@ -96,7 +111,7 @@ export mutation update(
   access.check_conservator(tx, "change an object")
   var object = access.object(db, user, id)
   entry = change.over(to_entry(db, user, object))
-  (label, plan) = (read_label(db, user, id, entry), read_plan(entry))
+  (label, plan) = (read_label(db, user, id, entry), read_plan(entry.steps, entry.tolerance))
   if amend(edit object, label, plan) is some(line) {
     journal.write_about(edit db, edit tx, id, object, line)
     db.objects.put(id, object)
@@ -171,9 +186,9 @@ fn read_label(db: State, user: User, id: Str, entry: Entry) -> Label {
   Label { number, name: entry.name, wood: entry.wood, site: entry.site, notes: entry.notes }
 }
 
-fn read_plan(entry: Entry) -> Plan {
+pub fn read_plan(entries: [StepEntry], tolerance: Tolerance) -> Plan {
   var steps = List<Step>()
-  for typed in entry.steps.sorted_by(step => step.strength) {
+  for typed in entries.sorted_by(step => step.strength) {
     days = typed.days else continue
     if steps.last()?.strength == typed.strength {
       fail calls.invalid("The plan has {typed.strength}% twice.")
@@ -183,7 +198,7 @@ fn read_plan(entry: Entry) -> Plan {
   }
 
   check_not_empty(steps)
-  Plan { steps, tolerance: entry.tolerance }
+  Plan { steps, tolerance }
 }
 
 pub fn check_not_empty(steps: [Step]) {

@@ -9,6 +9,7 @@ import ./calendar
 import ./downloads
 import ./journal
 import ./moves
+import ./object_lists
 import ./objects
 import ./overview
 import ./people
@@ -34,6 +35,7 @@ pub fn add(edit router: backend.Router) {
   calendar.add_routes(edit router)
   journal.add_routes(edit router)
   moves.add_routes(edit router)
+  object_lists.add_routes(edit router)
   objects.add_routes(edit router)
   overview.add_routes(edit router)
   people.add_routes(edit router)

@@ -1,0 +1,149 @@
+import calls { Edit, ExportCall }
+import tasks
+import server/scenarios { TestClient, kill, start, wait }
+import ./batches { lab_rows }
+import ./main { play }
+import ./overview
+import ./scenes {
+  add_object, add_tank, conservator, day, entry, four_tanks, journal_of, tank_summary, technician,
+}
+import ./tanks { Setup }
+
+with scenarios
+
+// Its plan has 10 days at each of 20%, 40% and 60%.
+pub fn listing_of(lines: Str) -> Listing { Listing { lines, steps: entry("-").steps } }
+
+pub fn list_call(lines: Str, tank_id: Text?) -> ExportCall<()> {
+  Server.object_lists.register(listing_of(lines), tank_id, none)
+}
+
+// Lines for the objects W-1 to W-`count`.
+pub fn stakes(count: Int, site: Str = "Kawabe") -> Text {
+  List.filled_by(count, i => "W-{i + 1}\tStake\tOak\t{site}\n").join("")
+}
+
+fn numbers(client: TestClient) -> List<Text> {
+  client.send(Server.overview.objects()).map(object => object.number)
+}
+
+const three_objects =
+  "W-1\tHoe\tOak\tKawabe\r\n\r\n W-2 \t鍬\r\nW-3\tComb, \"small\"\t\tKawabe\t\t\r\n"
+
+const six_lines = "W-5\tHoe\nｗー１\tBowl\n\nW-6\nw−5\tComb\nW-7\tPeg\tOak\tKawabe\tx"
+
+test "a list is saved as it was shown, and then each object has a plan of its own" {
+  play(() => {
+    aiko = conservator()
+    a = add_tank(aiko, "Tank A")
+    shown = aiko.send(Server.object_lists.preview(listing_of(three_objects), a, none))
+    expect shown.map(it => [it.number, it.name, it.wood, it.site].join("|"))
+      == ["W-1|Hoe|Oak|Kawabe", "W-2|鍬||", "W-3|Comb, \"small\"||Kawabe"]
+    expect numbers(aiko).is_empty()
+
+    aiko.send(list_call(three_objects, a))
+    wait(240h - 1s)
+    expect tank_summary(aiko, a).objects.all(it => it.progress?.has_days == false)
+    wait(1s)
+    saved = tank_summary(aiko, a).objects
+    expect saved.all(it => it.progress?.has_days == true and it.progress?.days == 10.0)
+    expect saved.map(it => Label { number: it.number, name: it.name, wood: it.wood, site: it.site })
+      == shown
+    expect journal_of(aiko, a) == ["Registered 3 objects", "Added Tank A at 20%"]
+    expect journal_of(aiko, saved[1].id) == ["Registered W-2"]
+
+    was = aiko.send(Server.objects.entry_of(saved[1].id))
+    change = Edit.of(was, objects.Entry { ..was, steps: entry("-", days: 30).steps })
+    _ = aiko.send(Server.objects.update(saved[1].id, change))
+    expect tank_summary(aiko, a).objects.map(it => it.progress?.days_needed else 0) == [10, 30, 10]
+  })
+}
+
+test "a list with a faulty line, a wrong tank or too many lines saves nothing" {
+  play(() => {
+    aiko = conservator()
+    (a, _, c, _) = four_tanks(aiko)
+    _ = add_object(aiko, a, "W-1")
+    before = lab_rows()
+    expect aiko.send(list_call(six_lines, a)) fails e
+      and e.message.lines().map(line => line.first_bytes(6))
+        == ["Line 2", "Line 4", "Line 5", "Line 6"]
+    expect aiko.send(list_call("W-5\tHoe", c)) fails e
+      and e.message == "Tank C is at 40%, but this plan begins at 20%."
+    for (lines, count) in [(" \n\t", 0), (stakes(501), 501)] {
+      expect aiko.send(list_call(lines, a)) fails e
+        and e.message == "A batch has to have 1 to 500 objects, and this has {count}."
+    }
+
+    expect lab_rows() == before
+  })
+}
+
+test "a list may have 500 objects, and blank lines besides" {
+  set_time_limit(3m)
+  play(() => {
+    aiko = conservator()
+    a = add_tank(aiko, "Tank A")
+    aiko.send(list_call("\n\n{stakes(500)}", a))
+    expect tank_summary(aiko, a).objects.size == 500
+  })
+}
+
+test "a list is backdated, or left out of any tank, as one object is" {
+  play(() => {
+    aiko = conservator()
+    setup = Setup { name: "Tank A", strengths: "20, 40" }
+    a = aiko.send(Server.tanks.add(setup, none, day("2027-02-01")))
+    listing = listing_of(stakes(2))
+    (tank_id, since, reason): (Text?, Str, Str) = each(
+      (a, "2027-01-31", "Tank A has only been at 20% since 2027-02-01."),
+      (a, "2027-03-02", "That day hasn't come yet."),
+      (a, "1999-12-31", "Check the year: the earliest date is 2000-01-01."),
+      (none, "2027-02-20", "Choose the tank that it has been in since then."),
+    )
+
+    expect aiko.send(Server.object_lists.register(listing, tank_id, day(since))) fails e
+      and e.message == reason
+    aiko.send(Server.object_lists.register(listing, a, day("2027-02-20")))
+    aiko.send(list_call("W-3\tPeg", none))
+    expect aiko.send(Server.overview.objects()).map(it => it.progress?.days) == [9.7, 9.7, none]
+    expect journal_of(aiko, a)[0] == "Registered 2 objects, soaking since 2027-02-20"
+  })
+}
+
+test "of two lists that share a number and are sent at once, just one is saved" {
+  play(() => {
+    both = [conservator("Aiko"), conservator("Ken")]
+    racing = [list_call("W-1\tHoe\nW-2\tPeg", none), list_call("W-3\tComb\nｗー２\tBowl", none)]
+    simulate(only: [], () => {
+      replies = tasks.map_index(2, i => both[i].post_call(racing[i]))
+      expect replies.count(reply => reply.contains("is already the number of")) == 1
+      expect numbers(both[0]).sorted() is ["W-1", "W-2"] | ["W-3", "ｗー２"]
+    })
+  })
+}
+
+test "a list is all or nothing if the server crashes or its disk fails, and is saved once" {
+  set_time_limit(3m)
+  play(() => {
+    aiko = conservator()
+    a = add_tank(aiko, "Tank A")
+    (same_call, sent) = (aiko.with_header("idempotency-key", "once"), list_call(stakes(3), a))
+    _ = simulate(() => same_call.post_call(sent))
+    kill()
+    start([])
+    expect (numbers(aiko).size, journal_of(aiko, a).size) is (0, 1) | (3, 2)
+
+    same_call.send(sent)
+    expect numbers(aiko).size == 3 and journal_of(aiko, a).size == 2
+  })
+}
+
+test "a technician can't preview a list or register one" {
+  play(() => {
+    taro = technician()
+    expect taro.send(Server.object_lists.preview(listing_of(stakes(1)), none, none)) fails e
+      and e.kind is :forbidden
+    expect taro.send(list_call(stakes(1), none)) fails e and e.kind is :forbidden
+  })
+}
