@@ -84,6 +84,10 @@ legend { font-weight: 700 }
 .weight-axis { display: grid; align-content: space-between; justify-items: end; padding: 2.3rem 0 .7rem }
 .weight-axis.single { align-content: center }
 
+/* Batches. A tick is above its row's link, and has room round it for a finger. */
+.tick { position: relative; z-index: 1; display: inline-flex; margin: -.85rem 0 -.65rem -.75rem; padding: .75rem; vertical-align: middle; cursor: pointer }
+.choice-bar { --gap: .5rem }
+
 /* The calendar */
 .timeline { overflow-x: auto }
 .timeline-rows { display: grid; grid-template-columns: fit-content(10rem) 1fr; gap: .4rem 1rem; align-items: center; min-width: 56rem; padding-inline-end: 2.5rem }

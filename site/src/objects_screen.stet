@@ -1,8 +1,9 @@
 // Every object in the lab, to search, filter and sort.
 import icons { Icon }
-import extra/data_table { DataTable, Query }
+import extra/data_table { Query }
 import ../../src/account
 import ../../src/overview
+import ./choosing { ChoiceBar, Tick }
 import ./layout { Shell }
 import ./object_table { ObjectCell, Row }
 
@@ -39,6 +40,7 @@ view ObjectsScreen(
     @query,
     on.query: (@search, @filter, @sort, @page, @page_size) = value.parts(),
   )
+  live chosen = choosing.ticks(@objects)
 
   <title>"Objects"</title>
   <header>
@@ -49,7 +51,15 @@ view ObjectsScreen(
       </a>
     }
   </header>
-  <DataTable table={@table} label="Objects" empty="No objects have been registered yet.">
-    view cell(row, field) { <ObjectCell object={row.object} field={field}/> }
-  </DataTable>
+  <data_table.Toolbar table={@table}/>
+  if @me.is_conservator {
+    <ChoiceBar chosen={@chosen} matching={@table.matching_rows().map(row => row.object.id)}/>
+  }
+  <data_table.Table table={@table} label="Objects" empty="No objects have been registered yet.">
+    view cell(row, field) {
+      if field == "number" and @me.is_conservator { <Tick object={row.object} chosen={@chosen}/> }
+      <ObjectCell object={row.object} field={field}/>
+    }
+  </data_table.Table>
+  <data_table.Footer table={@table}/>
 }

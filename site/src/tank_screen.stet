@@ -5,6 +5,7 @@ import extra/data_table
 import ../../src/account
 import ../../src/journal
 import ../../src/overview { TankSummary }
+import ./choosing { ChoiceBar, Tick }
 import ./journal_list { JournalList }
 import ./layout { Shell }
 import ./object_table { ObjectCell, Row }
@@ -43,7 +44,7 @@ view TankScreen(id: Text) at "/tanks/{id}" in Shell {
       </a>
     }
   </div>
-  <Contents tank={@tank}/>
+  <Contents tank={@tank} is_conservator={@me.is_conservator}/>
   <div class="tank-journal"><JournalList lines={@lines}/></div>
 }
 
@@ -65,19 +66,27 @@ view TankControls(tank: TankSummary) {
   }
 }
 
-view Contents(tank: TankSummary) {
+view Contents(tank: TankSummary, is_conservator: Bool) {
   live columns = [
     data_table.column("number", "Number"),
-    data_table.column("name", "Object", cell_class: "wrap"),
+    data_table.column("name", "Object", cell_class: "wrap", also_shows: ["wood", "site"]),
     data_table.column("days", "Days at {tank.strength}%"),
     data_table.column("weight", "Weight", has_data: false),
     data_table.column("holdup", "Holding up the tank?", cell_class: "wrap", has_data: false),
   ]
   live objects = holding_up(tank) + tank.objects.filter(object => object.holdup is none)
   live table = data_table.table(@objects.map(object => Row(object)), row => row.object.id, @columns)
+  live chosen = choosing.ticks(tank.objects)
 
+  if is_conservator {
+    <div class="row"><data_table.Search table={@table}/></div>
+    <ChoiceBar chosen={@chosen} matching={@table.matching_rows().map(row => row.object.id)}/>
+  }
   <data_table.Table table={@table} label="Objects" empty="There's nothing in this tank.">
-    view cell(row, field) { <ObjectCell object={row.object} field={field}/> }
+    view cell(row, field) {
+      if field == "number" and is_conservator { <Tick object={row.object} chosen={@chosen}/> }
+      <ObjectCell object={row.object} field={field}/>
+    }
   </data_table.Table>
   if @table.page_count > 1 { <data_table.Footer table={@table}/> }
 }
