@@ -68,7 +68,7 @@ legend { font-weight: 700 }
 .steps li { display: grid; grid-template-columns: 3rem 1fr; align-items: center }
 .steps [aria-current] { font-weight: 700 }
 .journal { overflow-wrap: anywhere }
-:is(.journal, .destinations, .stays) :is(div, small) { white-space: normal }
+:is(.journal, .destinations, .stays, .batch-list) :is(div, small) { white-space: normal }
 @media (max-width: 64rem) {
   .main-and-side { grid-template-columns: minmax(0, 1fr) }
 }
@@ -87,6 +87,8 @@ legend { font-weight: 700 }
 /* Batches. A tick is above its row's link, and has room round it for a finger. */
 .tick { position: relative; z-index: 1; display: inline-flex; margin: -.85rem 0 -.65rem -.75rem; padding: .75rem; vertical-align: middle; cursor: pointer }
 .choice-bar { --gap: .5rem }
+.batch-list { max-height: 40dvh; overflow-y: auto; overflow-wrap: anywhere }
+.stops:has(+ .batch-list), .stops + .batch-list { max-height: 24dvh }
 
 /* The calendar */
 .timeline { overflow-x: auto }

@@ -45,8 +45,9 @@ pub data Listed {
   plan_changes: List<Text>,
 }
 
-// `stops` has the objects that would stop the batch if it were confirmed now.
-pub data Question { batch: Batch, objects: List<Listed>, stops: List<Stop> }
+// `tank` is the target's name, and `stops` has the objects that would stop the batch if it were
+// confirmed now.
+pub data Question { batch: Batch, tank: Text?, objects: List<Listed>, stops: List<Stop> }
 
 // The strengths that Set days offers. A plan may have one that no tank has any longer.
 export query strengths(user: User, db: State, ids: Set<Text>) -> List<Strength> {
@@ -76,6 +77,7 @@ export query ask(user: User, db: State, now: Now, action: Action, ids: Set<Text>
   Trial { changes, stops } = try_out(db, user, batch, now)
   Question {
     batch,
+    tank: batch.target.map(target => access.tank(db, user, target.bath.tank_id).name),
     objects: rows.map(((id, object)) => listed(db, user, id, object, changes.get(id)?.object)),
     stops,
   }

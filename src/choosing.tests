@@ -1,9 +1,16 @@
 // Ticking objects, and working on those that are ticked, through the page.
+import calls { Seen }
 import test_tabs { BrowserTab, css }
 import server/scenarios { TestClient, wait }
 import ./main { play }
+import ./model/soaking { Bath }
 import ./object_lists { list_call, stakes }
-import ./scenes { add_object, add_tank, conservator, move_object, technician }
+import ./objects
+import ./scenes {
+  add_object, add_tank, conservator, entry, four_tanks, journal_of, make_steady, move_object,
+  summary, tank_summary, technician, whereabouts_of,
+}
+import ./tanks
 
 with scenarios, test_tabs
 
@@ -71,5 +78,125 @@ test "a technician sees no ticks" {
     tank = fill_tank(conservator())
     tab = technician().open_tab(if each(true, false) { "/tanks/{tank}" } else { "/objects" })
     expect tab.count(css("tbody tr")) == 25 and tab.count(css(".tick, .choice-bar")) == 0
+  })
+}
+
+// ## Acting on them
+
+test "choosing all takes every page of a search, but not an object that arrives later" {
+  (is_on_tank, width) = (each(true, false), each(1280, 390))
+  play(() => {
+    aiko = conservator()
+    tank = fill_tank(aiko)
+    tab = aiko.open_tab(if is_on_tank { "/tanks/{tank}" } else { "/objects" })
+    tab.resize(width, 800)
+    expect tab.is_disabled("Lift out")
+    tab.type("Search", "Kawabe")
+    wait(1s)
+    expect tab.count(css("tbody tr")) == 25
+    tab.click("Choose all 60")
+    conservator("Ken").send(list_call("W-61\tPeg\t\tKawabe", tank))
+    wait(5s)
+    expect count_shown(tab) == "60 chosen" and tab.is_visible("Choose all 61")
+
+    tab.click("Lift out")
+    expect tab.count(css(".batch-list li")) == 60 and tank_summary(aiko, tank).objects.size == 66
+    tab.click("Lift out 60 objects")
+    expect tank_summary(aiko, tank).objects.map(it => it.number)
+      == ["W-61", "X-1", "X-2", "X-3", "X-4", "X-5"]
+    expect count_shown(tab) == "0 chosen" and tab.is_visible("Done for 60 objects.")
+  })
+}
+
+test "a refusal names the objects that stop a move, and the rest are confirmed again" {
+  play(() => {
+    aiko = conservator()
+    (a, b, c, _) = four_tanks(aiko)
+    ids = [(a, "W-1", 1), (b, "W-2", 1), (a, "W-3", 7)].map(
+      ((tank, number, days)) => add_object(aiko, tank, number, days)
+    )
+    make_steady(aiko, ids)
+    _ = add_object(aiko, b, "W-4", days: 0)
+    tab = aiko.open_tab("/objects")
+    tab.click("Choose all 4")
+    tab.click("Move")
+    tab.click("Move here: Tank C")
+    expect tab.has_text(css("dialog hgroup"), "Each goes into Tank C at 40%")
+    tab.click("Move 4 objects")
+    expect tab.is_visible("Nothing was changed")
+      and tab.count(css("button", text: "Move 4 objects")) == 0
+    expect tab.texts(css(".stops small")) == [
+      "W-3 can't go up to 40% yet: it needs 6 more days.",
+      "W-4 can't go up to 40% yet: it needs 2 more weighings.",
+    ]
+
+    tab.click("Untick those 2")
+    expect count_shown(tab) == "2 chosen" and tank_summary(aiko, c).objects.is_empty()
+    expect tab.texts(css(".batch-list small"))
+      == ["A", "B"].map(it => "In Tank {it} at 20%. Stronger. It will need weighing afresh.")
+    tab.click("Move 2 objects")
+    expect tank_summary(aiko, c).objects.map(it => it.number) == ["W-1", "W-2"]
+  })
+}
+
+test "a batch is finished from the page, once, whatever the network does" {
+  play(() => {
+    aiko = conservator()
+    a = add_tank(aiko, "Tank A")
+    ids = ["W-1", "W-2"].map(it => aiko.send(Server.objects.register(entry(it, 1, [20]), a, none)))
+    make_steady(aiko, ids)
+    tab = aiko.open_tab("/tanks/{a}")
+    tab.click("Choose all 2")
+    tab.click("Finish")
+    tab.set_network(each(:ok, :lost_reply(1), :repeat(5s)))
+    tab.click("Finish 2 objects")
+    wait(45s)
+    expect tab.is_visible("There's nothing in this tank.") and tab.count(css("dialog")) == 0
+    expect journal_of(aiko, a)[..2] == ["Finished the treatment of 2 objects", "Registered W-2"]
+  })
+}
+
+test "an open question doesn't follow other people's changes, so they stop its batch" {
+  change = each("deleted", "moved", "refilled")
+  play(() => {
+    (aiko, ken) = (conservator(), conservator("Ken"))
+    (a, b, c, _) = four_tanks(aiko)
+    (one, two) = (add_object(aiko, a, "W-1", days: 1), add_object(aiko, a, "W-2", days: 1))
+    if change != "deleted" { make_steady(aiko, [one, two]) }
+    tab = aiko.open_tab("/tanks/{a}")
+    tab.click("Choose all 2")
+    tab.click("Move")
+    tab.click("Move here: Tank B")
+    match change {
+      "deleted" => ken.send(Server.objects.delete(Seen.of(whereabouts_of(ken, two))))
+      "moved" => move_object(ken, two, c)
+      else => ken.send(Server.tanks.refill(Seen.of(Bath { tank_id: b, strength: 20 }), 40))
+    }
+
+    wait(5s)
+    tab.click("Move 2 objects")
+    expect summary(aiko, one).tank?.name == "Tank A"
+    if change == "refilled" {
+      expect tab.has_text(css("dialog"), "That tank has been refilled or advanced")
+      return
+    }
+
+    expect tab.has_text(css(".stops li"), "W-2")
+    tab.click("Untick it")
+    tab.click("Move 1 object")
+    expect summary(aiko, one).tank?.name == "Tank B"
+  })
+}
+
+test "a choice of 501 is refused with the limit" {
+  set_time_limit(3m)
+  play(() => {
+    aiko = conservator()
+    aiko.send(list_call(stakes(500), none))
+    aiko.send(list_call("X-1\tPeg", none))
+    tab = aiko.open_tab("/objects")
+    tab.click("Choose all 501")
+    tab.click("Lift out")
+    expect tab.has_text(css("body"), "A batch has to have 1 to 500 objects, and this has 501.")
   })
 }

@@ -78,7 +78,7 @@ fn order_of(destination: Destination, object: ObjectSummary) -> (Bool, Bool, Int
   (destination.refusal is not none, object.progress?.strength != strength, -strength)
 }
 
-fn effect_text(from: Int?, to: Int) -> Str {
+pub fn effect_text(from: Int?, to: Int) -> Str {
   strength = from else return "Its first bath."
   if to == strength {
     "The same strength. Its weights still count."

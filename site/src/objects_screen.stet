@@ -3,6 +3,7 @@ import icons { Icon }
 import extra/data_table { Query }
 import ../../src/account
 import ../../src/overview
+import ./batch_controls { BatchControls }
 import ./choosing { ChoiceBar, Tick }
 import ./layout { Shell }
 import ./object_table { ObjectCell, Row }
@@ -53,7 +54,9 @@ view ObjectsScreen(
   </header>
   <data_table.Toolbar table={@table}/>
   if @me.is_conservator {
-    <ChoiceBar chosen={@chosen} matching={@table.matching_rows().map(row => row.object.id)}/>
+    <ChoiceBar chosen={@chosen} matching={@table.matching_rows().map(row => row.object.id)}>
+      <BatchControls chosen={@chosen}/>
+    </ChoiceBar>
   }
   <data_table.Table table={@table} label="Objects" empty="No objects have been registered yet.">
     view cell(row, field) {

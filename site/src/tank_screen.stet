@@ -5,6 +5,7 @@ import extra/data_table
 import ../../src/account
 import ../../src/journal
 import ../../src/overview { TankSummary }
+import ./batch_controls { BatchControls }
 import ./choosing { ChoiceBar, Tick }
 import ./journal_list { JournalList }
 import ./layout { Shell }
@@ -80,7 +81,9 @@ view Contents(tank: TankSummary, is_conservator: Bool) {
 
   if is_conservator {
     <div class="row"><data_table.Search table={@table}/></div>
-    <ChoiceBar chosen={@chosen} matching={@table.matching_rows().map(row => row.object.id)}/>
+    <ChoiceBar chosen={@chosen} matching={@table.matching_rows().map(row => row.object.id)}>
+      <BatchControls chosen={@chosen}/>
+    </ChoiceBar>
   }
   <data_table.Table table={@table} label="Objects" empty="There's nothing in this tank.">
     view cell(row, field) {
