@@ -87,6 +87,7 @@ legend { font-weight: 700 }
 /* Batches. A tick is above its row's link, and has room round it for a finger. */
 .tick { position: relative; z-index: 1; display: inline-flex; margin: -.85rem 0 -.65rem -.75rem; padding: .75rem; vertical-align: middle; cursor: pointer }
 .choice-bar { --gap: .5rem }
+.step-change { display: grid; gap: .5rem; align-content: start }
 .batch-list { max-height: 40dvh; overflow-y: auto; overflow-wrap: anywhere }
 .stops:has(+ .batch-list), .stops + .batch-list { max-height: 24dvh }
 

@@ -188,6 +188,42 @@ test "an open question doesn't follow other people's changes, so they stop its b
   })
 }
 
+test "Set days shows each object's own changes, and leaves what's blank" {
+  play(() => {
+    aiko = conservator()
+    a = add_tank(aiko, "Tank A")
+    ids = [entry("W-1"), entry("W-2", 20, [20, 60, 70]), entry("W-3", 15, [20, 40])].map(
+      it => aiko.send(Server.objects.register(it, a, none))
+    )
+    tab = aiko.open_tab("/objects")
+    tab.click("Choose all 3")
+    tab.click("Set days")
+    tab.type("Days at 40%", "15")
+    tab.click("Take out 40%")
+    tab.click("Continue")
+    expect tab.is_visible("Choose one thing for 40%: give it days, or take it out.")
+    tab.click("Take out 40%")
+    tab.click("Take out 70%")
+    tab.click("Continue")
+    expect tab.texts(css(".batch-list small")) == [
+      "Changes: days at 40% from 10 to 15.",
+      "Changes: days at 40% from none to 15; days at 70% from 20 to none.",
+      "No change.",
+    ]
+    tab.click("Replan 3 objects")
+    expect journal_of(aiko, a)[0] == "Replanned 2 objects: 15 days at 40%; 70% taken out"
+
+    // Nothing that was typed for one batch comes back for the next.
+    tab.click("Choose W-3")
+    tab.click("Set days")
+    expect tab.value("Days at 40%") == ""
+    tab.type("Steady within (%)", "0.2")
+    tab.click("Continue")
+    tab.click("Replan 1 object")
+    expect journal_of(aiko, ids[2])[0] == "Changed W-3: steady within 0.20%, not 0.50%"
+  })
+}
+
 test "a choice of 501 is refused with the limit" {
   set_time_limit(3m)
   play(() => {

@@ -3,13 +3,18 @@ import calls { Seen }
 import widgets/dialog
 import widgets/toasts
 import ../../src/batches { Action, Question }
+import ../../src/model/revision { Revision }
 import ../../src/overview
 import ./batch_question { QuestionDialog }
 import ./choosing { ticks }
+import ./layout { Field, FormButtons }
+
+// What has to be filled in before a question can be asked.
+type Form = tank | days
 
 pub view BatchControls(chosen: ticks) {
   live is_empty = chosen.ids.is_empty()
-  var is_choosing_tank = false
+  var filling: Form? = none
 
   // This doesn't follow other people's changes, so what's confirmed is what was shown.
   var question: Question? = none
@@ -17,7 +22,7 @@ pub view BatchControls(chosen: ticks) {
 
   fn ask(action: Action) {
     asked = await Server.batches.ask(action, chosen.ids)
-    (@question, @is_refused, @is_choosing_tank) = (asked, false, false)
+    (@question, @is_refused, @filling) = (asked, false, none)
   }
 
   fn confirm(asked: Question) {
@@ -38,11 +43,15 @@ pub view BatchControls(chosen: ticks) {
     if chosen.ids.is_empty() { @question = none } else { await ask(asked.batch.action) }
   }
 
-  <button disabled={@is_empty} on.click={@is_choosing_tank = true}>"Move"</button>
+  <button disabled={@is_empty} on.click={@filling = :tank}>"Move"</button>
   <button disabled={@is_empty} on.click={await ask(:lift_out)}>"Lift out"</button>
   <button disabled={@is_empty} on.click={await ask(:finish)}>"Finish"</button>
-  if @is_choosing_tank {
-    <TankDialog on.choose={await ask(:move(value))} on.close={@is_choosing_tank = false}/>
+  <button disabled={@is_empty} on.click={@filling = :days}>"Set days"</button>
+  if @filling is some(:tank) {
+    <TankDialog on.choose={await ask(:move(value))} on.close={@filling = none}/>
+  }
+  if @filling is some(:days) {
+    <DaysDialog ids={chosen.ids} on.revise={await ask(:set_days(value))} on.close={@filling = none}/>
   }
   if @question is some(asked) {
     <QuestionDialog
@@ -79,5 +88,38 @@ view TankDialog(on.choose: Text, on.close) {
       }
       <div class="row"><button class="end" on.click={on.close()}>"Cancel"</button></div>
     </div>
+  </dialog.Dialog>
+}
+
+view DaysDialog(ids: Set<Text>, on.revise: Revision, on.close) {
+  // The fields stay while someone else's change takes an object out of `ids`.
+  live latest = Server.batches.strengths(ids)
+  live found = calls.keep_previous(@latest)
+
+  <dialog.Dialog aria-label="Set days" on.close={on.close()}>
+    <form on.submit={await on.revise(form)}>
+      <hgroup>
+        <h2>"Set days for {ids.size.with_noun("object", "objects")}"</h2>
+        <p>"Whatever you leave blank stays as each object has it."</p>
+      </hgroup>
+      <div class="plan-fields">
+        for strength in @found.value else [] {
+          <div class="step-change">
+            <input type="hidden" name="steps[{strength}].strength" value="{strength}"/>
+            <Field label="Days at {strength}%" name="steps[{strength}].days" inputmode="numeric"/>
+            <label>
+              <input
+                type="checkbox"
+                name="steps[{strength}].is_taken_out"
+                aria-label="Take out {strength}%"
+              />
+              "Take out"
+            </label>
+          </div>
+        }
+      </div>
+      <Field label="Steady within (%)" name="tolerance" inputmode="decimal"/>
+      <FormButtons label="Continue" on.cancel={on.close()}/>
+    </form>
   </dialog.Dialog>
 }
