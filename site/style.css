@@ -87,6 +87,11 @@ legend { font-weight: 700 }
 /* Batches. A tick is above its row's link, and has room round it for a finger. */
 .tick { position: relative; z-index: 1; display: inline-flex; margin: -.85rem 0 -.65rem -.75rem; padding: .75rem; vertical-align: middle; cursor: pointer }
 .choice-bar { --gap: .5rem }
+.list-form { --code-min-height: 10rem; --code-max-height: 24rem }
+.list-form * { tab-size: 12 }
+#faults { max-height: 16rem; overflow-y: auto; overflow-wrap: anywhere }
+#faults ul { margin: 0; padding: 0; list-style: none }
+.list-preview { width: 48rem }
 .step-change { display: grid; gap: .5rem; align-content: start }
 .batch-list { max-height: 40dvh; overflow-y: auto; overflow-wrap: anywhere }
 .stops:has(+ .batch-list), .stops + .batch-list { max-height: 24dvh }

@@ -1,5 +1,6 @@
 import calls { Edit, ExportCall }
 import tasks
+import test_tabs { BrowserTab, css }
 import server/scenarios { TestClient, kill, start, wait }
 import ./batches { lab_rows }
 import ./main { play }
@@ -145,5 +146,88 @@ test "a technician can't preview a list or register one" {
     expect taro.send(Server.object_lists.preview(listing_of(stakes(1)), none, none)) fails e
       and e.kind is :forbidden
     expect taro.send(list_call(stakes(1), none)) fails e and e.kind is :forbidden
+  })
+}
+
+// ## Through the page
+
+fn fill_in(tab: BrowserTab, lines: Str) {
+  tab.paste(css("textarea"), lines)
+  for strength in [20, 40, 60] { tab.type("Days at {strength}%", "10") }
+  tab.click("Check the list")
+}
+
+test "a conservator pastes a list, looks it over, and saves it once" with test_tabs {
+  play(() => {
+    aiko = conservator()
+    a = add_tank(aiko, "Tank A")
+    tab = aiko.open_tab("/tanks/{a}")
+    tab.click("Register a list")
+    fill_in(tab, three_objects)
+    expect tab.texts(css("dialog hgroup > *")) == [
+      "Register 3 objects?",
+      "They go into Tank A now. Each needs 10 days at 20%, 10 days at 40%, 10 days at 60%, and is steady within 0.5%.",
+    ]
+    expect tab.texts(css("dialog tbody tr > *")).join("|")
+      == "W-1|Hoe|Oak|Kawabe|W-2|鍬|||W-3|Comb, \"small\"||Kawabe"
+    expect numbers(aiko).is_empty()
+
+    tab.set_network(each(:ok, :lost_reply(1)))
+    tab.click("Register 3 objects")
+    wait(45s)
+    expect tab.address() == "/tanks/{a}" and tab.texts(css(".row-link")) == ["W-1", "W-2", "W-3"]
+
+    // A list that has been saved isn't offered again.
+    tab.click("Register a list")
+    expect tab.value(css("textarea")) == "" and not tab.screen().contains("Hoe")
+  })
+}
+
+test "the page reports every faulty line, and keeps what was typed" with test_tabs {
+  play(() => {
+    aiko = conservator()
+    _ = add_object(aiko, add_tank(aiko, "Tank A"), "W-1")
+    tab = aiko.open_tab("/objects")
+    tab.click("Register a list")
+    fill_in(tab, six_lines)
+    expect tab.texts(css("#faults li")).map(line => line.first_bytes(6))
+      == ["Line 2", "Line 4", "Line 5", "Line 6"]
+    expect tab.is_focused(css("#faults"))
+    expect tab.value(css("textarea")) == six_lines and tab.value("Days at 20%") == "10"
+    expect numbers(aiko) == ["W-1"] and tab.count(css("dialog")) == 0
+
+    tab.type(css("textarea"), "W-5\tHoe")
+    expect tab.count(css("#faults li")) == 4
+    tab.type("Days at 20%", "")
+    tab.type("Tank", "Tank A (20%)")
+    tab.click("Check the list")
+    expect tab.is_visible("Tank A is at 20%, but this plan begins at 40%.")
+    expect tab.count(css("#faults")) == 0
+  })
+}
+
+test "a number that's taken while the list is being looked over stops it" with test_tabs {
+  play(() => {
+    aiko = conservator()
+    a = add_tank(aiko, "Tank A")
+    tab = aiko.open_tab("/objects/paste")
+    fill_in(tab, stakes(3))
+    _ = add_object(aiko, a, "w-2")
+    tab.click("Register 3 objects")
+    expect tab.texts(css("#faults li")) == ["Line 2: W-2 is already the number of “Bowl”."]
+    expect tab.value(css("textarea")) == stakes(3) and numbers(aiko) == ["w-2"]
+  })
+}
+
+test "a technician has no way to paste a list" with test_tabs {
+  play(() => {
+    a = add_tank(conservator(), "Tank A")
+    tab = technician().open_tab("/objects/paste")
+    expect tab.is_visible("Only a conservator can register objects.")
+    expect tab.count(css("textarea")) == 0
+    for address in ["/objects", "/tanks/{a}"] {
+      tab.visit(address)
+      expect not tab.is_visible("Register a list")
+    }
   })
 }

@@ -4,6 +4,7 @@ import site
 import ./layout { Layout }
 import ./account_screen
 import ./calendar_screen
+import ./list_form
 import ./object_form
 import ./object_screen
 import ./objects_screen

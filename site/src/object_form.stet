@@ -3,8 +3,9 @@ import calls
 import editing { Draft }
 import router
 import widgets/dialog
+import ../../src/model/weights { Tolerance }
 import ../../src/objects { Entry, StepEntry }
-import ../../src/overview
+import ../../src/overview { TankSummary }
 import ../../src/records { Record }
 import ./layout { Field, FormButtons, Shell }
 
@@ -28,28 +29,7 @@ view NewObjectScreen(tank: Text = "") at "/objects/new" in Shell {
     }
   >
     <EntryFields entry={edit @draft}/>
-    <fieldset>
-      <legend>"Where it goes"</legend>
-      <div class="pair">
-        <div>
-          <label>
-            "Tank"
-            <select name="tank_id" value={tank}>
-              <option value="">"Not in a tank yet"</option>
-              for choice in @tanks {
-                <option value={choice.id}>"{choice.name} ({choice.strength}%)"</option>
-              }
-            </select>
-          </label>
-        </div>
-        <Field
-          label="Soaking since"
-          hint="Leave this blank if it goes in now."
-          name="since"
-          type="date"
-        />
-      </div>
-    </fieldset>
+    <PlaceFields tanks={@tanks} tank={tank}/>
     <FormButtons label="Register" on.cancel={router.return_to("/objects")}/>
   </form>
 }
@@ -103,19 +83,23 @@ view EntryFields(edit entry: Draft<Entry>) {
     <Field label="Site" value={edit @entry.site}/>
   </div>
   <label>"Notes" <textarea value={edit @entry.notes}></textarea></label>
+  <PlanFields steps={edit @entry.steps} tolerance={edit @entry.tolerance}/>
+}
+
+pub view PlanFields(edit steps: Draft<List<StepEntry>>, edit tolerance: Draft<Tolerance>) {
   <fieldset>
     <legend>"Days that it needs at each strength"</legend>
-    if @entry.steps.is_empty() {
+    if @steps.is_empty() {
       <p class="alert warning">"Add a tank first. Its strengths will be listed here."</p>
     } else {
       <small class="muted">"Leave a strength blank if this object won't go through it."</small>
     }
     <div class="plan-fields">
-      for i, step in @entry.steps {
+      for i, step in @steps {
         <Field
           label="Days at {step.strength.text()}%"
           inputmode="numeric"
-          value={edit @entry.steps[i].days}
+          value={edit @steps[i].days}
         />
       }
     </div>
@@ -124,8 +108,34 @@ view EntryFields(edit entry: Draft<Entry>) {
         label="Steady within (%)"
         hint="How close its last two weights have to be."
         inputmode="decimal"
-        value={edit @entry.tolerance}
+        value={edit @tolerance}
         required
+      />
+    </div>
+  </fieldset>
+}
+
+// `tank` is the id of the one that's chosen to begin with.
+pub view PlaceFields(tanks: [TankSummary], tank: Str) {
+  <fieldset>
+    <legend>"Where it goes"</legend>
+    <div class="pair">
+      <div>
+        <label>
+          "Tank"
+          <select name="tank_id" value={tank}>
+            <option value="">"Not in a tank yet"</option>
+            for choice in tanks {
+              <option value={choice.id}>"{choice.name} ({choice.strength}%)"</option>
+            }
+          </select>
+        </label>
+      </div>
+      <Field
+        label="Soaking since"
+        hint="Leave this blank if it goes in now."
+        name="since"
+        type="date"
       />
     </div>
   </fieldset>

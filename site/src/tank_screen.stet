@@ -39,7 +39,11 @@ view TankScreen(id: Text) at "/tanks/{id}" in Shell {
   <div class="row">
     <h2>"In this tank"</h2>
     if @me.is_conservator {
-      <a class="button ghost end" href="/objects/new?tank={id}">
+      <a class="button ghost end" href="/objects/paste?tank={id}">
+        <Icon name={icons.clipboard_paste}/>
+        "Register a list"
+      </a>
+      <a class="button ghost" href="/objects/new?tank={id}">
         <Icon name={icons.plus}/>
         "Register an object"
       </a>
