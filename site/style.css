@@ -93,8 +93,8 @@ legend { font-weight: 700 }
 #faults ul { margin: 0; padding: 0; list-style: none }
 .list-preview { width: 48rem }
 .step-change { display: grid; gap: .5rem; align-content: start }
-.batch-list { max-height: 40dvh; overflow-y: auto; overflow-wrap: anywhere }
-.stops:has(+ .batch-list), .stops + .batch-list { max-height: 24dvh }
+.batch-list { max-height: 45dvh; margin-block: 0; padding-inline: .75rem; border: 1px solid var(--border); border-radius: var(--radius); overflow-y: auto; overflow-wrap: anywhere }
+.batch-list .stop small { color: var(--warning) }
 
 /* The calendar */
 .timeline { overflow-x: auto }

@@ -125,7 +125,7 @@ test "a refusal names the objects that stop a move, and the rest are confirmed a
     tab.click("Move 4 objects")
     expect tab.is_visible("Nothing was changed")
       and tab.count(css("button", text: "Move 4 objects")) == 0
-    expect tab.texts(css(".stops small")) == [
+    expect tab.texts(css(".stop small")) == [
       "W-3 can't go up to 40% yet: it needs 6 more days.",
       "W-4 can't go up to 40% yet: it needs 2 more weighings.",
     ]
@@ -181,7 +181,7 @@ test "an open question doesn't follow other people's changes, so they stop its b
       return
     }
 
-    expect tab.has_text(css(".stops li"), "W-2")
+    expect tab.has_text(css(".stop"), "W-2")
     tab.click("Untick it")
     tab.click("Move 1 object")
     expect summary(aiko, one).tank?.name == "Tank B"

@@ -96,6 +96,7 @@ view DaysDialog(ids: Set<Text>, on.revise: Revision, on.close) {
   live latest = Server.batches.strengths(ids)
   live found = calls.keep_previous(@latest)
 
+  strengths = @found.value else return
   <dialog.Dialog aria-label="Set days" on.close={on.close()}>
     <form on.submit={await on.revise(form)}>
       <hgroup>
@@ -103,7 +104,7 @@ view DaysDialog(ids: Set<Text>, on.revise: Revision, on.close) {
         <p>"Whatever you leave blank stays as each object has it."</p>
       </hgroup>
       <div class="plan-fields">
-        for strength in @found.value else [] {
+        for strength in strengths {
           <div class="step-change">
             <input type="hidden" name="steps[{strength}].strength" value="{strength}"/>
             <Field label="Days at {strength}%" name="steps[{strength}].days" inputmode="numeric"/>

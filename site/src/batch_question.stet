@@ -1,11 +1,12 @@
 // The question that comes before a batch, and its refusal.
 import widgets/dialog
-import ../../src/batches { Listed, Question, Stop }
+import ../../src/batches { Listed, Question }
 import ./move_controls { effect_text }
 
 // Once `is_refused`, it can't be confirmed, and the rest have to be asked about afresh.
 pub view QuestionDialog(question: Question, is_refused: Bool, on.confirm, on.untick, on.close) {
   live deed = deed_text(question)
+  live stopped = Set.of(question.stops.map(stop => stop.id))
 
   <dialog.AlertDialog aria-label={@deed} on.close={on.close()}>
     <form on.submit={await on.confirm()}>
@@ -14,38 +15,34 @@ pub view QuestionDialog(question: Question, is_refused: Bool, on.confirm, on.unt
       } else {
         <hgroup><h2>"{@deed}?"</h2><p>{detail_text(question)}</p></hgroup>
       }
-      if not question.stops.is_empty() { <Stops stops={question.stops}/> }
-      if not is_refused {
-        <ul class="list batch-list" aria-label="Chosen objects" tabindex="0">
-          for object in question.objects {
-            <li>
-              <div>"{object.number} {object.name}" <small>{fate_text(question, object)}</small></div>
-            </li>
-          }
-        </ul>
+      if not question.stops.is_empty() {
+        <div class="alert warning row">
+          <span role="alert">
+            "{question.stops.size.with_noun("object stops", "objects stop")} this batch."
+          </span>
+          <button type="button" class="primary end" on.click={await on.untick()}>
+            if question.stops.size == 1 { "Untick it" } else { "Untick those {question.stops.size}" }
+          </button>
+        </div>
       }
+      <ul class="list batch-list" aria-label="Objects" tabindex="0" autofocus>
+        for stop in question.stops {
+          <li class="stop"><div>{stop.number} <small>{stop.reason}</small></div></li>
+        }
+        for object in question.objects if not is_refused and not @stopped.has(object.id) {
+          <li>
+            <div>"{object.number} {object.name}" <small>{fate_text(question, object)}</small></div>
+          </li>
+        }
+      </ul>
       <footer>
         if not is_refused {
           <button class.primary={question.stops.is_empty()}>{@deed}</button>
-        }
-        if not question.stops.is_empty() {
-          <button type="button" class="primary" on.click={await on.untick()}>
-            if question.stops.size == 1 { "Untick it" } else { "Untick those {question.stops.size}" }
-          </button>
         }
         <button type="button" on.click={on.close()}>"Cancel"</button>
       </footer>
     </form>
   </dialog.AlertDialog>
-}
-
-view Stops(stops: [Stop]) {
-  <p class="alert warning" role="alert">
-    "{stops.size.with_noun("object stops", "objects stop")} this batch."
-  </p>
-  <ul class="list batch-list stops" aria-label="Objects that stop this batch" tabindex="0">
-    for stop in stops { <li><div>{stop.number} <small>{stop.reason}</small></div></li> }
-  </ul>
 }
 
 fn deed_text(question: Question) -> Text {
@@ -77,7 +74,6 @@ fn fate_text(question: Question, object: Listed) -> Text {
     else => "In no tank."
   }
 
-  if question.stops.any(stop => stop.id == object.id) { return "{place} It stops this batch." }
   if question.batch.target is some(target) {
     return "{place} {effect_text(object.strength, target.bath.strength)}"
   }
