@@ -5,7 +5,9 @@ import time
 import server/scenarios { TestClient, kill, start, wait }
 import ./account { signed_in }
 import ./advancing
+import ./batches { Action, act }
 import ./main { play }
+import ./model/revision { Revision, StepChange }
 import ./model/soaking { Bath }
 import ./model/weights { Grams }
 import ./moves { Move, Whereabouts }
@@ -26,6 +28,14 @@ table Weight | grams: Int {
   heavy      | 1010
 }
 
+// Each gives the same days at every strength up to its last, and takes out any above that.
+table Replan | days: Int | last_strength: Int {
+  shorter    | 1         | 40
+  longer     | 2         | 60
+}
+
+type BatchDeed = move(Vat) | lift_out | finish | set_days(Replan)
+
 type Deed =
   | wait_half_a_day
   | wait_13_days
@@ -37,6 +47,7 @@ type Deed =
   | lift_out(Piece)
   | finish(Piece)
   | advance(Vat)
+  | for_both(BatchDeed)
   | restart
 
 type Deeds = List<Deed> where 25 <= it.size <= 40
@@ -146,7 +157,7 @@ fn PlainLab.apply(edit self, deed: Deed) -> Bool {
     :move(piece, vat) => {
       edit object = @objects[Int(piece)]
       strength = @strengths[Int(vat)]
-      if object.vat == vat { return false }
+      if object.vat == vat or strength > object.last_strength { return false }
       if strength > object.strongest and not object.may_go_up_to(strength) { return false }
       object.go_into(vat, strength)
     }
@@ -169,10 +180,31 @@ fn PlainLab.apply(edit self, deed: Deed) -> Bool {
         if object.vat == vat { object.go_into(vat, next) }
       }
     }
+    :for_both(batch) => {
+      var after = copy self
+      for piece in Piece.all {
+        if @objects[Int(piece)].is_finished or not after.apply_alone(batch, piece) { return false }
+      }
+
+      self = after
+    }
     :weigh_all_for_two_days | :restart => {}
   }
 
   true
+}
+
+fn PlainLab.apply_alone(edit self, batch: BatchDeed, piece: Piece) -> Bool {
+  match batch {
+    :move(vat) => @apply(:move(piece, vat))
+    :lift_out => @apply(:lift_out(piece))
+    :finish => @apply(:finish(piece))
+    :set_days(replan) => {
+      edit object = @objects[Int(piece)]
+      (object.days, object.last_strength) = (replan.days, replan.last_strength)
+      object.spell.strength <= replan.last_strength
+    }
+  }
 }
 
 // ## The real lab
@@ -242,6 +274,7 @@ fn RealLab.apply(edit self, deed: Deed, plain: PlainLab) -> Bool {
       offered = tank_summary(@aiko, @tank_ids[Int(vat)]).advance else return false
       return is_accepted(@aiko, Server.advancing.advance(Seen.of(offered)))
     }
+    :for_both(batch) => return act(@aiko, @action_for(batch), @object_ids).is_empty()
     :restart => {
       kill()
       start([])
@@ -250,6 +283,20 @@ fn RealLab.apply(edit self, deed: Deed, plain: PlainLab) -> Bool {
   }
 
   true
+}
+
+fn RealLab.action_for(self, batch: BatchDeed) -> Action {
+  match batch {
+    :move(vat) => :move(@tank_ids[Int(vat)])
+    :lift_out => :lift_out
+    :finish => :finish
+    :set_days(replan) => :set_days(Revision {
+      steps: [20, 40, 60].map(strength => {
+        is_taken_out = strength > replan.last_strength
+        StepChange { strength, days: if is_taken_out { none } else { replan.days }, is_taken_out }
+      }),
+    })
+  }
 }
 
 fn RealLab.id(self, piece: Piece) -> Text { @object_ids[Int(piece)] }
@@ -269,7 +316,9 @@ fn RealLab.expect_to_show(self, plain: PlainLab) {
     expect shown.progress?.steadiness.name == object.steadiness()
     expect shown.progress?.is_steady == object.is_steady()
     expect (shown.status is :finished) == object.is_finished
+    expect record.steps.last()?.strength == object.last_strength
     for step in record.steps {
+      expect step.days_needed == object.days
       expect step.days == ShownDays.units(5 * object.half_days_at(step.strength))
     }
 
@@ -325,6 +374,16 @@ test "they agree on a whole treatment, with a step back and a reopening" with sc
     :lift_out(:bowl), :finish(:bowl), :weigh_six_hours_ago(:bowl, :heavy), :advance(:a), :restart,
     :weigh_all_for_two_days, :finish(:paddle), :move(:paddle, :c), :move(:paddle, :a),
     :finish(:paddle),
+  ])
+}
+
+test "they agree on a whole treatment in batches" with scenarios {
+  compare([
+    :for_both(:move(:c)), :weigh_all_for_two_days, :for_both(:lift_out), :wait_half_a_day,
+    :for_both(:move(:c)), :for_both(:set_days(:longer)), :weigh_all_for_two_days, :advance(:c),
+    :for_both(:set_days(:shorter)), :for_both(:move(:b)), :for_both(:set_days(:shorter)),
+    :for_both(:move(:c)), :advance(:a), :for_both(:move(:a)), :weigh_all_for_two_days,
+    :for_both(:finish), :for_both(:move(:a)), :move(:bowl, :a), :for_both(:set_days(:longer)),
   ])
 }
 
