@@ -26,6 +26,7 @@ pub view BatchControls(chosen: ticks) {
   }
 
   fn confirm(asked: Question) {
+    // allow(unchecked-edit): no refresh changes a question, and the server says what has changed
     stops = await Server.batches.confirm(Seen.of(asked.batch))
     if not stops.is_empty() {
       (@question, @is_refused) = (Question { ..asked, stops }, true)
@@ -51,7 +52,11 @@ pub view BatchControls(chosen: ticks) {
     <TankDialog on.choose={await ask(:move(value))} on.close={@filling = none}/>
   }
   if @filling is some(:days) {
-    <DaysDialog ids={chosen.ids} on.revise={await ask(:set_days(value))} on.close={@filling = none}/>
+    <DaysDialog
+      ids={chosen.ids}
+      on.revise={await ask(:set_days(value))}
+      on.close={@filling = none}
+    />
   }
   if @question is some(asked) {
     <QuestionDialog
@@ -97,7 +102,9 @@ view DaysDialog(ids: Set<Text>, on.revise: Revision, on.close) {
   live found = calls.keep_previous(@latest)
 
   strengths = @found.value else return
+
   <dialog.Dialog aria-label="Set days" on.close={on.close()}>
+    // allow(unchecked-edit): the fields start blank, and the question shows what they replace
     <form on.submit={await on.revise(form)}>
       <hgroup>
         <h2>"Set days for {ids.size.with_noun("object", "objects")}"</h2>

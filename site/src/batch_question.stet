@@ -21,7 +21,11 @@ pub view QuestionDialog(question: Question, is_refused: Bool, on.confirm, on.unt
             "{question.stops.size.with_noun("object stops", "objects stop")} this batch."
           </span>
           <button type="button" class="primary end" on.click={await on.untick()}>
-            if question.stops.size == 1 { "Untick it" } else { "Untick those {question.stops.size}" }
+            if question.stops.size == 1 {
+              "Untick it"
+            } else {
+              "Untick those {question.stops.size}"
+            }
           </button>
         </div>
       }

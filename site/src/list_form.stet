@@ -38,6 +38,7 @@ view ListForm(tanks: [TankSummary], strengths: [Int], tank: Str) {
   var draft = Draft<Listing>.blank().preset((edit new) => {
     new.steps.set(strengths.map(strength => StepEntry { strength, days: none }))
   })
+
   var preview: Preview? = none
 
   // A field's own message would go at the first keystroke, and these stay while they're mended.
@@ -64,7 +65,11 @@ view ListForm(tanks: [TankSummary], strengths: [Int], tank: Str) {
     }
 
     toasts.show("Registered {shown.labels.size.with_noun("object", "objects")}.", kind: :success)
-    if shown.tank_id is some(id) { router.replace("/tanks/{id}") } else { router.replace("/objects") }
+    if shown.tank_id is some(id) {
+      router.replace("/tanks/{id}")
+    } else {
+      router.replace("/objects")
+    }
   }
 
   <form
@@ -93,7 +98,7 @@ view ListForm(tanks: [TankSummary], strengths: [Int], tank: Str) {
   if @preview is some(shown) {
     <PreviewDialog
       preview={shown}
-      tank={tanks.first_where(it => it.id == shown.tank_id)}
+      tank_name={tanks.first_where(it => it.id == shown.tank_id)?.name}
       on.confirm={await register(shown)}
       on.close={@preview = none}
     />
@@ -104,7 +109,7 @@ data LabelRow { number: Text, name: Text, wood: Text, site: Text }
 
 LabelRow is fields.Fields
 
-view PreviewDialog(preview: Preview, tank: TankSummary?, on.confirm, on.close) {
+view PreviewDialog(preview: Preview, tank_name: Text?, on.confirm, on.close) {
   live deed: Text = "Register {preview.labels.size.with_noun("object", "objects")}"
   live columns = [
     data_table.column("number", "Number"),
@@ -112,14 +117,18 @@ view PreviewDialog(preview: Preview, tank: TankSummary?, on.confirm, on.close) {
     data_table.column("wood", "Wood", cell_class: "wrap"),
     data_table.column("site", "Site", cell_class: "wrap"),
   ]
-  live rows = preview.labels.map(
-    it => LabelRow { number: it.number, name: it.name, wood: it.wood, site: it.site }
-  )
+  live rows = preview.labels.map(it => LabelRow {
+    number: it.number,
+    name: it.name,
+    wood: it.wood,
+    site: it.site,
+  })
+
   live table = data_table.table(@rows, row => row.number, @columns)
 
   <dialog.AlertDialog class="list-preview" aria-label={@deed} on.close={on.close()}>
     <div class="stack">
-      <hgroup><h2>"{@deed}?"</h2><p>{treatment_text(preview, tank)}</p></hgroup>
+      <hgroup><h2>"{@deed}?"</h2><p>{treatment_text(preview, tank_name)}</p></hgroup>
       <data_table.Table table={@table} label="Objects as read" style.max-height="45dvh"/>
       if @table.page_count > 1 { <data_table.Footer table={@table}/> }
       <form on.submit={await on.confirm()}>
@@ -129,12 +138,13 @@ view PreviewDialog(preview: Preview, tank: TankSummary?, on.confirm, on.close) {
   </dialog.AlertDialog>
 }
 
-fn treatment_text(preview: Preview, tank: TankSummary?) -> Text {
-  days = preview.listing.steps
-    .filter_map(step => step.days.map(it => "{it.with_noun("day", "days")} at {step.strength}%"))
-  place: Text = match (tank, preview.since) {
-    (some(chosen), some(day)) => "They have been in {chosen.name} since {locale.date(day)}."
-    (some(chosen), none) => "They go into {chosen.name} now."
+fn treatment_text(preview: Preview, tank_name: Text?) -> Text {
+  days = preview.listing.steps.filter_map(
+    step => step.days.map(it => "{it.with_noun("day", "days")} at {step.strength}%")
+  )
+  place: Text = match (tank_name, preview.since) {
+    (some(name), some(day)) => "They have been in {name} since {locale.date(day)}."
+    (some(name), none) => "They go into {name} now."
     (none, _) => "They aren't in a tank yet."
   }
 

@@ -47,7 +47,9 @@ view ObjectsScreen(
   <header>
     <h1>"Objects"</h1>
     if @me.is_conservator {
-      <a class="button" href="/objects/paste"><Icon name={icons.clipboard_paste}/>"Register a list"</a>
+      <a class="button" href="/objects/paste">
+        <Icon name={icons.clipboard_paste}/>"Register a list"
+      </a>
       <a class="button primary" href="/objects/new">
         <Icon name={icons.plus}/>"Register an object"
       </a>
