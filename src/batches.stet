@@ -16,7 +16,10 @@ const most_objects = 500
 
 pub fn check_size(count: Int, field: Str? = none) {
   if not (1 <= count <= most_objects) {
-    fail calls.invalid("A batch has to have 1 to {most_objects} objects, and this has {count}.", field: field)
+    fail calls.invalid(
+      "A batch has to have 1 to {most_objects} objects, and this has {count}.",
+      field: field,
+    )
   }
 }
 
@@ -119,6 +122,28 @@ fn listed(db: State, user: User, id: Str, object: Object, after: Object?) -> Lis
 // Returns the objects that stop the batch, and changes nothing if there are any. They aren't a
 // failure, since the page needs their ids to untick them.
 export mutation confirm(user: User, edit db: State, edit tx: Tx, seen: Seen<Batch>) -> List<Stop> {
+  spec asked = seen.value
+  claim succeeds
+    == (access.is_conservator(tx.role)
+      and 1 <= asked.chosen.size <= 500
+      and (asked.action is not :set_days(revision) or revision.unclear_strength() is none)
+      and is_target(old db, asked.action, asked.target))
+
+  // It names just the objects that stop it.
+  claim if succeeds { names_stops(old db, asked, result, tx.now) }
+
+  // It's all or nothing, at one moment, and changes no tank and no object that wasn't chosen.
+  claim if succeeds and not result.is_empty() { identical(db, old db) }
+  claim if succeeds and result.is_empty() {
+    identical(db.tanks, (old db).tanks) and every id: Text {
+      if asked.chosen.has(id) {
+        db.objects.row(id) is some(object) and is_done(old db, id, object, asked.action, tx.now)
+      } else {
+        identical(db.objects.row(id), (old db).objects.row(id))
+      }
+    }
+  }
+
   access.check_may_batch(tx.role)
   batch = seen.value
   check_size(batch.chosen.size)
@@ -132,8 +157,30 @@ export mutation confirm(user: User, edit db: State, edit tx: Tx, seen: Seen<Batc
   if not stops.is_empty() { return stops }
 
   write_journal(edit db, edit tx, user, batch.action, changes)
-  for id, change in changes { db.objects.put(id, change.object) }
+  save(edit db, changes)
   []
+}
+
+fn save(edit db: State, changes: Map<Text, Change>) {
+  claim identical(db, State { ..old db, objects: db.objects })
+  claim every id: Text {
+    identical(
+      db.objects.row(id),
+      if changes.has(id) { changes.get(id)?.object } else { (old db).objects.row(id) },
+    )
+  }
+
+  for id, change in changes {
+    invariant every other: Text {
+      if changes.has(other) and not _rest.has(other) {
+        identical(db.objects.row(other), changes.get(other)?.object)
+      } else {
+        identical(db.objects.row(other), (old db).objects.row(other))
+      }
+    }
+
+    db.objects.put(id, change.object)
+  }
 }
 
 // An object as a batch would leave it, and the tank that it was in. It has no line for its journal
@@ -144,8 +191,34 @@ data Change { object: Object, was_in: Text?, line: Text? }
 data Trial { changes: Map<Text, Change> = Map(), stops: List<Stop> = [] }
 
 fn try_out(db: State, user: User, batch: Batch, now: Moment) -> Trial {
+  claim names_stops(db, batch, result.stops, now)
+  claim if result.stops.is_empty() {
+    every id, _ in batch.chosen { result.changes.has(id) }
+  }
+
+  claim every id, change in result.changes {
+    batch.chosen.has(id) and is_done(db, id, change.object, batch.action, now)
+  }
+
   var trial = Trial {}
   for id, seen in batch.chosen {
+    invariant every stop in trial.stops {
+      batch.chosen.get(stop.id) is some(was) and not may_join(db, stop.id, was, batch.action, now)
+    }
+
+    invariant every other, was in batch.chosen {
+      _rest.has(other)
+        or if may_join(db, other, was, batch.action, now) {
+          trial.changes.has(other)
+        } else {
+          trial.stops.any(stop => stop.id == other)
+        }
+    }
+
+    invariant every other, change in trial.changes {
+      batch.chosen.has(other) and is_done(db, other, change.object, batch.action, now)
+    }
+
     change = change_of(db, user, id, seen, batch.action, now) catch e {
       trial.stops.push(Stop { id, number: seen.number, reason: e.message })
       continue
@@ -159,6 +232,9 @@ fn try_out(db: State, user: User, batch: Batch, now: Moment) -> Trial {
 
 // Fails with the reason if the object stops the batch.
 fn change_of(db: State, user: User, id: Str, seen: Shown, action: Action, now: Moment) -> Change {
+  claim succeeds == may_join(db, id, seen, action, now)
+  claim if succeeds { is_done(db, id, result.object, action, now) }
+
   var object = access.find_object(db, user, id) else fail calls.invalid("It has been deleted.")
   if object.is_finished {
     fail calls.invalid("Its treatment is finished. It can only be changed from its own screen.")
@@ -198,6 +274,8 @@ fn write_journal(
   action: Action,
   changes: Map<Text, Change>,
 ) {
+  claim identical(db, State { ..old db, journal: db.journal })
+
   var counts = Map<Text, Int>()
   for id, change in changes {
     line = change.line else continue
@@ -221,5 +299,54 @@ fn tank_line(db: State, user: User, action: Action, count: Int) -> Text {
     :lift_out => "Lifted {counted} out of the bath"
     :finish => "Finished the treatment of {counted}"
     :set_days(asked) => "Replanned {counted}: {asked.text()}"
+  }
+}
+
+// ## What the claims mean
+
+spec fn is_target(db: State, action: Action, target: Target?) -> Bool {
+  :move(tank_id) = action else return target is none
+  db.tanks.row(tank_id) is some(tank)
+    and target == Target { bath: Bath { tank_id, strength: tank.strength }, since: tank.since }
+}
+
+spec fn names_stops(db: State, batch: Batch, stops: [Stop], now: Moment) -> Bool {
+  stops.all(stop => batch.chosen.has(stop.id)) and every id, seen in batch.chosen {
+    may_join(db, id, seen, batch.action, now) != stops.any(stop => stop.id == id)
+  }
+}
+
+// The object isn't finished, is as it was shown, and could have the same done to it alone.
+spec fn may_join(db: State, id: Text, seen: Shown, action: Action, now: Moment) -> Bool {
+  object = db.objects.row(id) else return false
+  not object.is_finished
+    and object.soaking.bath == seen.bath
+    and object.soaking.past.size == seen.stays
+    and match action {
+      :move(tank_id) => db.tanks.row(tank_id) is some(tank)
+        and moves.may_move(object, Bath { tank_id, strength: tank.strength }, now)
+      :lift_out => object.soaking.bath is not none and not object.is_weighed_after(now)
+      :finish => object.may_finish(now) and not object.is_weighed_after(now)
+      :set_days(asked) => object.plan == seen.plan and match object.soaking.strength() {
+        some(strength) => asked.days_at(strength, object.plan) is not none
+        none => any strength in 1..=100 { asked.days_at(strength, object.plan) is not none }
+      }
+    }
+}
+
+// `after` is the object with the action done to it, and nothing else.
+spec fn is_done(db: State, id: Text, after: Object, action: Action, now: Moment) -> Bool {
+  before = db.objects.row(id) else return false
+  not before.is_finished and after.is_finished == (action is :finish) and match action {
+    :move(tank_id) => db.tanks.row(tank_id) is some(tank)
+      and moves.may_move(before, Bath { tank_id, strength: tank.strength }, now)
+      and moves.is_moved(before, after, Bath { tank_id, strength: tank.strength }, now)
+    :lift_out => moves.is_moved(before, after, none, now)
+    :finish => before.may_finish(now) and moves.is_moved(before, after, none, now)
+    :set_days(asked) => identical(after, Object { ..before, plan: after.plan })
+      and after.plan.tolerance == (asked.tolerance else before.plan.tolerance)
+      and every strength in 1..=100 {
+        after.plan.days_at(strength) == asked.days_at(strength, before.plan)
+      }
   }
 }

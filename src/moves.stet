@@ -7,6 +7,7 @@ import ./journal
 import ./model/holdups
 import ./model/object { Object }
 import ./model/soaking { Bath }
+import ./rules
 import ./state { State }
 
 // Where an object was when a conservator decided what to do with it.
@@ -140,6 +141,11 @@ export mutation finish(user: User, edit db: State, edit tx: Tx, seen: Seen<Where
 // Each of these fails with the reason, or else returns the line for the object's journal.
 
 pub fn put_in(edit object: Object, bath: Bath, tank_name: Str, now: Moment) -> Text {
+  claim succeeds == may_move(old object, bath, now)
+  claim if succeeds {
+    is_moved(old object, object, bath, now) and not object.is_finished
+  }
+
   if object.tank_id() == bath.tank_id { fail calls.invalid("It's already in {tank_name}.") }
   if refusal(object, bath.strength, now) is some(reason) { fail calls.invalid(reason) }
   check_clock(object, now)
@@ -150,6 +156,11 @@ pub fn put_in(edit object: Object, bath: Bath, tank_name: Str, now: Moment) -> T
 }
 
 pub fn take_out(edit object: Object, now: Moment) -> Text {
+  claim succeeds == ((old object).tank_id() is not none and not (old object).is_weighed_after(now))
+  claim if succeeds {
+    is_moved(old object, object, none, now) and object.is_finished == (old object).is_finished
+  }
+
   if object.tank_id() is none { fail calls.invalid("It isn't in a tank.") }
   check_clock(object, now)
 
@@ -158,6 +169,10 @@ pub fn take_out(edit object: Object, now: Moment) -> Text {
 }
 
 pub fn end_treatment(edit object: Object, now: Moment) -> Text {
+  spec was = old object
+  claim succeeds == (not was.is_finished and was.may_finish(now) and not was.is_weighed_after(now))
+  claim if succeeds { is_moved(was, object, none, now) and object.is_finished }
+
   if object.is_finished {
     fail calls.invalid("Its treatment has already been finished.")
   }
@@ -168,6 +183,26 @@ pub fn end_treatment(edit object: Object, now: Moment) -> Text {
   object.soaking.move_to(none, now)
   object.is_finished = true
   "Finished {object.label.number}'s treatment"
+}
+
+pub spec fn may_move(object: Object, bath: Bath, now: Moment) -> Bool {
+  object.tank_id() != bath.tank_id
+    and object.plan.has(bath.strength)
+    and (bath.strength <= object.soaking.strongest() or object.may_go_up_to(bath.strength, now))
+    and not object.is_weighed_after(now)
+}
+
+// It goes into `bath` now with its credit, and keeps its label, its plan and its weighings.
+pub spec fn is_moved(before: Object, after: Object, bath: Bath?, now: Moment) -> Bool {
+  after.soaking.bath == bath
+    and rules.has_just_moved(before.soaking, after.soaking, now)
+    and rules.keeps_credit(before, after, now)
+    and rules.keeps_weighings_filed(before, after)
+    and identical(after, Object {
+      ..before,
+      soaking: after.soaking,
+      is_finished: after.is_finished,
+    })
 }
 
 fn why_unfinished(object: Object, now: Moment) -> Text {

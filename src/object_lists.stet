@@ -57,6 +57,14 @@ fn new_objects(
   since: time.Date?,
   now: Moment,
 ) -> List<Object> {
+  claim if succeeds {
+    every it in result {
+      objects.is_fresh_start(db, it.plan, it.soaking, now)
+        and it.weighings.is_empty()
+        and not it.is_finished
+    }
+  }
+
   labels = read_labels(db, user, listing.lines)
   plan = objects.read_plan(listing.steps, listing.tolerance)
   soaking = objects.first_soaking(db, user, plan, tank_id, since, now)

@@ -13,6 +13,7 @@ import ./model/soaking { Bath, Soaking }
 import ./model/tank { Tank }
 import ./model/weights { Tolerance }
 import ./moves { Whereabouts }
+import ./rules
 import ./state { State }
 
 // A strength whose days are blank isn't part of the plan.
@@ -81,6 +82,10 @@ pub fn first_soaking(
   since: time.Date?,
   now: Moment,
 ) -> Soaking {
+  claim if succeeds {
+    is_fresh_start(db, plan, result, now) and result.bath?.tank_id == tank_id
+  }
+
   var soaking = Soaking { since: now }
   if tank_id is some(chosen) {
     tank = access.tank(db, user, chosen)
@@ -95,6 +100,19 @@ pub fn first_soaking(
   }
 
   soaking
+}
+
+// It has no past, and if it's in a tank, it's at that tank's strength, which is the first in its
+// plan. It's credited from no earlier than the tank came to that, and isn't backdated before 2000.
+pub spec fn is_fresh_start(db: State, plan: Plan, soaking: Soaking, now: Moment) -> Bool {
+  if not soaking.past.is_empty() { return false }
+  bath = soaking.bath else return soaking.since == now
+  db.tanks.row(bath.tank_id) is some(tank)
+    and tank.strength == bath.strength
+    and plan.has(bath.strength)
+    and plan.steps.all(step => bath.strength <= step.strength)
+    and tank.since <= soaking.since <= max(now, tank.since)
+    and min(now, rules.start_of_2000) <= soaking.since
 }
 
 pub fn registration_line(what: Str, since: time.Date?) -> Text {
@@ -123,6 +141,10 @@ export mutation update(
 // Changes an object, whether it's alone or in a batch. Returns the line for its journal, or none if
 // it's as it was.
 pub fn amend(edit object: Object, label: Label, plan: Plan) -> Text? {
+  spec was = old object
+  claim succeeds == (was.soaking.strength() is none or plan.has(was.soaking.strength() else 0))
+  claim if succeeds { identical(object, Object { ..was, label, plan }) }
+
   if object.soaking.strength() is some(strength) and not plan.has(strength) {
     fail calls.invalid("It's at {strength}% now, so set its days at {strength}%.")
   }
@@ -218,6 +240,8 @@ fn check_first_bath(plan: Plan, tank: Tank) {
 }
 
 fn backdated(day: time.Date, tank: Tank, now: Moment) -> Moment {
+  claim if succeeds { rules.start_of_2000 <= result <= now }
+
   start = backdating.start_of(day, now)
   if day < lab_time.date(tank.since) {
     fail calls.invalid(

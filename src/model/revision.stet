@@ -16,15 +16,34 @@ pub fn Revision.unclear_strength(self) -> Strength? {
 }
 
 pub fn Revision.applied_to(self, plan: Plan) -> Plan {
+  claim every strength in 1..=100 { result.days_at(strength) == @days_at(strength, plan) }
+  claim result.tolerance == (@tolerance else plan.tolerance)
+
   var steps = List<Step>()
   for strength in 1..=100 {
+    invariant every step in steps { @days_at(step.strength, plan) == step.days }
+    invariant every done in 1..strength {
+      @days_at(done, plan) is none or steps.any(step => step.strength == done)
+    }
+
     if @days_at(strength, plan) is some(days) { steps.push(Step { strength, days }) }
   }
 
   Plan { steps, tolerance: @tolerance else plan.tolerance }
 }
 
-fn Revision.days_at(self, strength: Int, plan: Plan) -> Days? {
+// The days that a plan is left with at a strength, which are none if it doesn't have that one.
+pub fn Revision.days_at(self, strength: Int, plan: Plan) -> Days? {
+  claim if @steps.all(it => it.strength != strength or (it.days is none and not it.is_taken_out)) {
+    result == plan.days_at(strength)
+  }
+
+  claim every step in @steps {
+    if step.strength == strength and @steps.count(it => it.strength == strength) == 1 {
+      if step.is_taken_out { result is none } else { step.days is none or result == step.days }
+    }
+  }
+
   change = @steps.first_where(step => step.strength == strength) else return plan.days_at(strength)
   if change.is_taken_out { return none }
   if change.days is none { plan.days_at(strength) } else { change.days }
