@@ -69,6 +69,12 @@ spec fn keeps_plans(before: State, after: State) -> Bool {
   }
 }
 
+// A batch claims the same of each of its objects.
+spec fn moves_one(before: State, after: State, id: Text, bath: Bath?, now: Moment) -> Bool {
+  (some(was), some(object)) = (before.objects.row(id), after.objects.row(id)) else return false
+  is_moved(was, object, bath, now)
+}
+
 // This also takes a finished object back into treatment.
 export mutation move(user: User, edit db: State, edit tx: Tx, seen: Seen<Move>) {
   // The rules would all hold if every move were refused, so this says when one goes through.
@@ -86,6 +92,9 @@ export mutation move(user: User, edit db: State, edit tx: Tx, seen: Seen<Move>) 
   }
 
   claim if succeeds { keeps_plans(old db, db) }
+  claim if succeeds {
+    moves_one(old db, db, asked.from.object_id, asked.to, tx.now)
+  }
 
   access.check_conservator(tx, "move an object")
   (id, to) = (seen.value.from.object_id, seen.value.to)
@@ -103,6 +112,7 @@ export mutation move(user: User, edit db: State, edit tx: Tx, seen: Seen<Move>) 
 // Its days stop until it goes back in, as for an examination.
 export mutation lift_out(user: User, edit db: State, edit tx: Tx, seen: Seen<Whereabouts>) {
   claim if succeeds { keeps_plans(old db, db) }
+  claim if succeeds { moves_one(old db, db, seen.value.object_id, none, tx.now) }
 
   access.check_conservator(tx, "lift an object out")
   id = seen.value.object_id
@@ -125,6 +135,7 @@ export mutation finish(user: User, edit db: State, edit tx: Tx, seen: Seen<Where
       and not was.is_weighed_after(tx.now))
   claim if succeeds { db.objects.row(seen.value.object_id)?.is_finished == true }
   claim if succeeds { keeps_plans(old db, db) }
+  claim if succeeds { moves_one(old db, db, seen.value.object_id, none, tx.now) }
 
   access.check_conservator(tx, "finish a treatment")
   id = seen.value.object_id

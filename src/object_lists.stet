@@ -35,6 +35,13 @@ export mutation register(
   tank_id: Text?,
   since: time.Date?,
 ) {
+  // It changes no tank, and no object that was there before.
+  claim if succeeds {
+    identical(db.tanks, (old db).tanks) and every id: Text {
+      (old db).objects.row(id) is none or identical(db.objects.row(id), (old db).objects.row(id))
+    }
+  }
+
   access.check_may_batch(tx.role)
   listed = new_objects(db, user, listing, tank_id, since, tx.now)
   for object in listed {

@@ -9,6 +9,12 @@ pub data Revision { steps: List<StepChange> = [], tolerance: Tolerance? = none }
 
 // A strength for which it says two things, so that neither can be taken for what was meant.
 pub fn Revision.unclear_strength(self) -> Strength? {
+  // The claim that a batch goes through shares this with the code, and would allow it to name any.
+  claim (result is none) == every step in @steps {
+    (step.days is none or not step.is_taken_out)
+      and @steps.count(it => it.strength == step.strength) <= 1
+  }
+
   @steps.first_where(step => {
     (step.is_taken_out and step.days is not none)
       or @steps.count(other => other.strength == step.strength) > 1
