@@ -74,9 +74,9 @@ None.
 - Every faulty line is reported at once, with all its reasons: a missing or overlong cell, too many cells, or a number that's taken or is on an earlier line, however it's spelled. Lines are numbered as pasted, blank ones included. A list of over 500 is only told the limit.
 
 ### Choosing objects and acting on them
-- On the Objects screen and a tank's, a conservator ticks objects, or adds all that match the search and filters, on every page. Ticks last through paging, sorting and searching, but not after leaving the screen.
+- On the Objects screen and a tank's, a conservator ticks objects, or adds all that match the search and filters, on every page. Ticks last through paging, sorting and searching, but not after leaving the screen. A conservator can search a tank's objects too.
 - An object that arrives later isn't chosen. One that's deleted, or leaves the tank whose screen it was ticked on, loses its tick.
-- Move, Lift out, Finish and Set days each ask first, listing the objects and what will happen. A refusal names every object that stops the batch, with its reason, and offers to untick those. The rest then need confirming again.
+- Move, Lift out, Finish and Set days each ask first, listing the objects and what will happen, with any that would stop the batch at the top. A refusal names every object that stops the batch, with its reason, and offers to untick those. The rest then need confirming again.
 - An object that was moved and moved back since the question counts as having changed tank, and a destination that was refilled counts as having changed strength. A plan that was changed and changed back counts as unchanged.
 - Set days gives days at any strengths that a tank or a chosen plan has, takes strengths out, or sets the tolerance. A strength that a plan lacks is added, and whatever is left blank stays as each object has it. A strength can't be both given days and taken out.
 - Each object's journal says what a batch did to it, as if it had been alone. Each tank involved gets one line, with how many of its objects. An object that Set days leaves as it was gets no line, and isn't counted in its tank's.

@@ -73,6 +73,20 @@ test "an object that leaves a tank loses its tick there, even if it comes back" 
   })
 }
 
+// A row's link covers the whole row, so only a real browser can tell that a tick is above it.
+test "on a phone, a tap on a tick chooses its object, and doesn't open it" {
+  play(() => {
+    aiko = conservator()
+    _ = add_object(aiko, add_tank(aiko, "Tank A"), "W-1")
+    tab = aiko.open_tab("/objects")
+    tab.resize(390, 800)
+    expect tab.bounding_box(css(".tick")).height >= 40.0
+    tab.tap(css(".tick"))
+    expect count_shown(tab) == "1 chosen" and tab.address() == "/objects"
+    expect not tab.overflows_horizontally(css("main"))
+  })
+}
+
 test "a technician sees no ticks" {
   play(() => {
     tank = fill_tank(conservator())

@@ -64,6 +64,17 @@ def check_old_dates():
     )
 
 
+def check_batches():
+    twins = [objects()[number]["id"] for number in ("W-1", "Wー1")]
+    revision = {"steps": [{"strength": 20, "days": 7}]}
+    question = call("batches/ask", action={"set_days": revision}, ids=twins)
+    assert call("batches/confirm", seen=question["batch"]) == []
+    assert [objects()[number]["progress"]["days_needed"] for number in ("W-1", "Wー1")] == [7, 7]
+
+    listing = {"lines": "W−1\tStake", **revision}
+    expect_refusal("already the number", lambda: call("object_lists/register", listing=listing))
+
+
 def check_twins():
     for number, other_tank in [("W-1", "Aー1"), ("Wー1", "A-1")]:
         object_id = objects()[number]["id"]
@@ -95,6 +106,7 @@ try:
     call("account/sign_in", **ADMIN)
     check_records()
     check_old_dates()
+    check_batches()
     check_twins()
 finally:
     server.kill()

@@ -8,7 +8,7 @@ test "spaces, blank lines and empty cells at the end are ignored, and quotes are
   lines = [
     "\u{FEFF}W-2\tHoe\tOak\tKawabe",
     "",
-    " W-3　\t鍬",
+    " \u{A0}W-3　\t鍬",
     " \t\t",
     "W-4\t\"Comb\t\tKawabe\"\t\t ",
   ]
