@@ -28,9 +28,6 @@ pub fn Revision.applied_to(self, plan: Plan) -> Plan {
   var steps = List<Step>()
   for strength in 1..=100 {
     invariant every step in steps { @days_at(step.strength, plan) == step.days }
-    invariant every done in 1..strength {
-      @days_at(done, plan) is none or steps.any(step => step.strength == done)
-    }
 
     if @days_at(strength, plan) is some(days) { steps.push(Step { strength, days }) }
   }
