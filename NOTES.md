@@ -8,7 +8,7 @@ None.
 ### Who may do what
 - Only people who have been invited can sign in, and nobody else sees anything. Everyone in the lab sees every tank and object.
 - A **technician** logs weighings, and can strike out their own. They can change nothing else.
-- A **conservator** can also set up tanks, register objects, set their days, move them, work on batches, advance tanks and strike out anyone's weighing. They can invite, disable and enable technicians, and see people's email addresses.
+- A **conservator** can also set up tanks, register objects, set their days, move them, put them back, work on batches, advance tanks and strike out anyone's weighing. They can invite, disable and enable technicians, and see people's email addresses.
 - An **admin** is a conservator who can also give out roles.
 
 ### Tanks
@@ -25,18 +25,19 @@ None.
 - No object goes into a stronger bath than it has been in until it's ready, or skips a strength that's in its plan to get there.
 - No tank advances, and no object moves up or is finished, on two weights with under 12 hours' soaking between them, or after more than 14 days' soaking unweighed. Exactly 12 hours and exactly 14 days are allowed. Only weighings that count are looked at, by when they were taken. Time in any tank counts, and time lifted out doesn't.
 - An object's treatment is finished only when it's ready at the last strength in its plan. A finished object is never in a bath.
+- Put back sends an object to the tank that it was last lifted out of, and never to another.
 
 ### Batches
 - A batch has 1 to 500 objects. It's all or nothing, even in a race or a crash. It happens at one moment, and changes no object that wasn't chosen.
 - A batch leaves each object just as the same action on it alone would, so it gets round no rule and changes no credited days.
 - An object stops a batch if the same action on it alone would be refused when the batch is confirmed, or if it's finished.
-- A batch is refused if, since its question was shown, a chosen object has been deleted or has changed tank or strength, or the destination has changed strength. Set days is refused if a chosen plan has changed too.
+- A batch is refused if, since its question was shown, a chosen object has been deleted or has changed tank or strength, or the destination has changed strength. For Put back, that's each object's own tank. Set days is refused if a chosen plan has changed too.
 
 ### Records
 - A weighing is never erased or rewritten. A wrong one is struck out, with a reason, and then no longer counts.
 - A weighing is in the name of whoever logged it, and is never dated in the future.
 - A weighing is filed at the strength that the object was in when it was taken. Only one a day counts at each strength.
-- Every lab that an earlier release saved still opens, with all its records.
+- Every lab that an earlier release saved still opens, with all its records, and its lifted-out objects know where they came from.
 - The journal of who did what is never changed. Each line has the name of whoever made the change, and its time.
 
 ## Other things that a user would notice
@@ -76,7 +77,16 @@ None.
 ### Choosing objects and acting on them
 - On the Objects screen and a tank's, a conservator ticks objects, or adds all that match the search and filters, on every page. Ticks last through paging, sorting and searching, but not after leaving the screen. A conservator can search a tank's objects too.
 - An object that arrives later isn't chosen. One that's deleted, or leaves the tank whose screen it was ticked on, loses its tick.
-- Move, Lift out, Finish and Set days each ask first, listing the objects and what will happen, with any that would stop the batch at the top. A refusal names every object that stops the batch, with its reason, and offers to untick those. The rest then need confirming again.
+- Move, Lift out, Put back, Finish and Set days each ask first, listing the objects and what will happen, with any that would stop the batch at the top. A refusal names every object that stops the batch, with its reason, and offers to untick those. The rest then need confirming again.
 - An object that was moved and moved back since the question counts as having changed tank, and a destination that was refilled counts as having changed strength. A plan that was changed and changed back counts as unchanged.
 - Set days gives days at any strengths that a tank or a chosen plan has, takes strengths out, or sets the tolerance. A strength that a plan lacks is added, and whatever is left blank stays as each object has it. A strength can't be both given days and taken out.
 - Each object's journal says what a batch did to it, as if it had been alone. Each tank involved gets one line, with how many of its objects. An object that Set days leaves as it was gets no line, and isn't counted in its tank's.
+
+### Putting objects back
+- On the Objects screen, a lifted-out object's tank reads "Out of Tank A", with that tank's present name. That's a choice of its own in the Tank filter.
+- A search for just "Out of Tank A" gives only those objects. Any other search matches each word by itself, so "Tank A" finds them too.
+- A conservator puts an object back from its own screen, or the ticked ones from the Objects screen, each in its own tank. Both ask first. Its days go on from where they stopped, from the moment that it's confirmed.
+- An object that's in a tank, has never been in one, or is finished has nowhere to go back to. It has no "Out of" and no button, and it stops a batch with that reason.
+- Put back is a move, at the strength that the tank has now. So it's refused if the plan lacks that strength, or the tank has advanced and the object isn't ready. The question says so, and says if the bath is stronger or weaker than the one that it left.
+- Put back is refused if, since the question was shown, the object has been in any tank, or its tank has changed strength. In a batch, any refill of that tank since then counts, and stops just the objects that came out of it.
+- The object's journal and its tank's say "Put W-1 back in Tank A at 20%". For a batch, each tank gets one line, such as "Put 2 objects back in Tank A at 20%".
