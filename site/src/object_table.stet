@@ -24,12 +24,17 @@ pub fn Row.new(object: ObjectSummary) -> Row {
     name: object.name,
     wood: object.wood,
     site: object.site,
-    tank: object.tank?.name else "",
+    tank: tank_text(object),
     strength: object.progress?.strength,
     days: object.progress?.days,
     status: status_text(object.status),
     object,
   }
+}
+
+fn tank_text(object: ObjectSummary) -> Text {
+  if object.lifted_from is some(name) { return "Out of {name}" }
+  object.tank?.name else ""
 }
 
 pub view ObjectCell(object: ObjectSummary, field: Str) {
@@ -39,7 +44,7 @@ pub view ObjectCell(object: ObjectSummary, field: Str) {
       {object.name}
       <small>{origin_text(object)}</small>
     </span>
-    ("tank", _) => if object.tank is some(tank) { "{tank.name}" }
+    ("tank", _) => "{tank_text(object)}"
     ("holdup", _) => if object.holdup is some(holdup) {
       <span class="holdup">{holdup}</span>
     } else {

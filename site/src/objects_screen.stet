@@ -3,6 +3,7 @@ import icons { Icon }
 import extra/data_table { Query }
 import ../../src/account
 import ../../src/overview
+import ../../src/progress { ObjectSummary }
 import ./batch_controls { BatchControls }
 import ./choosing { ChoiceBar, Tick }
 import ./layout { Shell }
@@ -35,7 +36,7 @@ view ObjectsScreen(
   }
 
   live table = data_table.table(
-    @objects.map(object => Row(object)),
+    rows_to_search(@objects, @query),
     row => row.object.id,
     @columns,
     @query,
@@ -68,4 +69,15 @@ view ObjectsScreen(
     }
   </data_table.Table>
   <data_table.Footer table={@table}/>
+}
+
+// The table matches each word by itself, so a search for "Out of Tank A" would also find what's out
+// of Tank B, which has an "a" in it.
+fn rows_to_search(objects: [ObjectSummary], query: Query) -> List<Row> {
+  (rows, words) = (objects.map(object => Row(object)), query.search_words())
+  named = rows.filter(
+    row => row.object.lifted_from is not none and Query { search: row.tank }.search_words() == words
+  )
+
+  if named.is_empty() { rows } else { named }
 }

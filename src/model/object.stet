@@ -63,6 +63,12 @@ pub data Object {
 
 pub fn Object.tank_id(self) -> Text? { @soaking.bath?.tank_id }
 
+// The id of the tank that it was last lifted out of, unless it has nowhere to go back to.
+pub fn Object.lifted_from(self) -> Text? {
+  if @is_finished or @soaking.bath is not none { return none }
+  @soaking.past.last()?.bath.tank_id
+}
+
 // The weighings that say anything about the object at its present strength.
 pub fn Object.counted_weighings(self) -> List<Weighing> {
   claim result == @weighings.filter(it => @counts(it))
