@@ -7,13 +7,17 @@ import ./account { joined, mailed_code, signed_in }
 import ./batches { act }
 import ./main { play }
 import ./model/revision { Revision, StepChange }
-import ./moves
+import ./model/soaking { Bath }
+import ./moves { Return }
 import ./object_lists { list_call, listing_of }
 import ./objects
 import ./people { invited }
 import ./records
 import ./reset
-import ./scenes { add_object, add_tank, advance_call, advance_tank, day, entry, move_object, weigh }
+import ./scenes {
+  add_object, add_tank, advance_call, advance_tank, day, entry, lift_out, move_object, put_back,
+  weigh,
+}
 import ./weighings { OnScale }
 
 // The whole lab works on the same data, so this is about roles and people who have left. It finds
@@ -56,6 +60,7 @@ test "nor does an address show in the records of its owner's work" with scenario
 
     // These are refused, and a refusal might say too much about who got there first.
     seen = Seen.of(bo.send(Server.records.of_object(bowl)).whereabouts)
+    way_back = Return { object_id: bowl, stays: 0, to: Bath { tank_id: tank, strength: 20 } }
     for outsider in [copy bo, anonymous()] {
       for call in [
         logging_now(bowl),
@@ -63,6 +68,7 @@ test "nor does an address show in the records of its owner's work" with scenario
         Server.weighings.strike_out(bowl, 1, "Not mine"),
         Server.moves.lift_out(seen),
         Server.moves.finish(seen),
+        Server.moves.put_back(Seen.of(way_back)),
         advance_call(bo, tank),
         list_call("W-1\tHoe", tank),
       ] {
@@ -121,6 +127,8 @@ fn set_up_users(name: Str) -> Customer {
   (first, second) = (add_tank(keeper, "{name} 1"), add_tank(keeper, "{name} 2"))
   bowl = add_object(keeper, first, "{name}-1")
   move_object(keeper, bowl, second)
+  lift_out(keeper, bowl)
+  put_back(keeper, bowl)
   weigh(helper, bowl, 1000)
   _ = keeper.send(Server.objects.register(entry("{name}-2"), first, day("2027-03-01")))
   expect act(keeper, :lift_out, [3, 4].map(i => add_object(keeper, first, "{name}-{i}"))).is_empty()

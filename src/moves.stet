@@ -1,4 +1,4 @@
-// Moving an object between tanks, lifting it out, and finishing its treatment.
+// Moving an object between tanks, lifting it out, putting it back, and finishing its treatment.
 import calls { Seen }
 import extra/text_order
 import server/backend { Now, Tx, User }
@@ -7,6 +7,7 @@ import ./journal
 import ./model/holdups
 import ./model/object { Object }
 import ./model/soaking { Bath }
+import ./model/tank { Tank }
 import ./rules
 import ./state { State }
 
@@ -37,6 +38,36 @@ export query destinations(user: User, db: State, now: Now, id: Text) -> List<Des
 
   text_order.sort_by(edit found, destination => destination.name)
   found
+}
+
+// `stays` tells if the object has been in a tank, and out again, since a conservator was asked.
+pub data Return { object_id: Text, stays: Int, to: Bath }
+
+// What a conservator is asked before an object is put back. `tank` is that tank's name.
+pub data WayBack { tank: Text, offer: Return, refusal: Text? }
+
+pub fn way_back(db: State, user: User, id: Str, object: Object, now: Moment) -> WayBack? {
+  tank_id = try object.lifted_from()
+  tank = access.tank(db, user, tank_id)
+  to = Bath { tank_id, strength: tank.strength }
+  WayBack {
+    tank: tank.name,
+    offer: Return { object_id: id, stays: object.soaking.past.size, to },
+    refusal: refusal(object, tank.strength, now),
+  }
+}
+
+// The tank that an object was last lifted out of, with its id. Fails with the reason if there's
+// none.
+pub fn origin(db: State, user: User, object: Object) -> (Text, Tank) {
+  if object.lifted_from() is some(id) { return (id, access.tank(db, user, id)) }
+  reason = match (object.is_finished, object.soaking.bath) {
+    (true, _) => "Its treatment is finished"
+    (false, some(_)) => "It's in a tank"
+    (false, none) => "It has never been in a tank"
+  }
+
+  fail calls.invalid("{reason}, so it has nowhere to go back to.")
 }
 
 // An object may always go back to a strength that it has been at, which is how a wrong move is
@@ -125,6 +156,25 @@ export mutation lift_out(user: User, edit db: State, edit tx: Tx, seen: Seen<Whe
   db.objects.put(id, object)
 }
 
+export mutation put_back(user: User, edit db: State, edit tx: Tx, seen: Seen<Return>) {
+  access.check_conservator(tx, "put an object back")
+  id = seen.value.object_id
+  var object = access.object(db, user, id)
+  (tank_id, tank) = origin(db, user, object)
+  if object.soaking.past.size != seen.value.stays {
+    fail calls.invalid("It has been in a tank since you were asked, so it wasn't put back.")
+  }
+
+  seen.check_unchanged(
+    Return { ..seen.value, to: Bath { tank_id, strength: tank.strength } },
+    message: "{tank.name} has changed strength since you were asked, so nothing was put back.",
+  )
+
+  line = return_to_origin(db, user, edit object, tx.now)
+  journal.write_about(edit db, edit tx, id, object, line)
+  db.objects.put(id, object)
+}
+
 export mutation finish(user: User, edit db: State, edit tx: Tx, seen: Seen<Whereabouts>) {
   claim succeeds
     == (access.is_conservator(tx.role)
@@ -177,6 +227,16 @@ pub fn take_out(edit object: Object, now: Moment) -> Text {
 
   object.soaking.move_to(none, now)
   "Lifted {object.label.number} out of its bath"
+}
+
+// The tank may have changed strength since the object left it, so this has all of a move's checks.
+pub fn return_to_origin(db: State, user: User, edit object: Object, now: Moment) -> Text {
+  (tank_id, tank) = origin(db, user, object)
+  _ = put_in(edit object, Bath { tank_id, strength: tank.strength }, tank.name, now) catch e {
+    fail calls.invalid("It can't go back in {tank.name}. {e.message}")
+  }
+
+  "Put {object.label.number} back in {tank.name} at {tank.strength}%"
 }
 
 pub fn end_treatment(edit object: Object, now: Moment) -> Text {

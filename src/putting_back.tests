@@ -1,14 +1,18 @@
 // Where a lifted-out object came from, and putting it back there.
-import calls { Edit }
+import calls { Edit, Seen }
+import tasks
 import test_tabs { BrowserTab, css, role }
-import server/scenarios { TestClient, wait }
-import ./batches { act }
+import server/scenarios { TestClient, move_clock, wait }
+import ./account { signed_in }
+import ./batches { act, lab_rows }
 import ./main { play }
+import ./model/soaking { Bath }
+import ./moves { Return }
 import ./object_lists { list_call, stakes }
 import ./objects
 import ./scenes {
-  add_object, conservator, entry, finish, four_tanks, lift_out, make_steady, move_object,
-  tank_summary, technician,
+  add_object, advance_tank, conservator, entry, finish, four_tanks, journal_of, lift_out,
+  make_steady, move_object, put_back, put_back_call, summary, tank_summary, technician, weigh,
 }
 import ./tanks { Setup }
 
@@ -22,6 +26,18 @@ fn tank_filter() -> Text { css("button:not(th *)", text: "Tank") }
 fn rename(client: TestClient, tank_id: Str, name: Str) {
   setup = tank_summary(client, tank_id).setup
   _ = client.send(Server.tanks.update(tank_id, Edit.of(setup, Setup { ..setup, name })))
+}
+
+fn refill(client: TestClient, tank_id: Str, strength: Int) {
+  seen = Seen.of(Bath { tank_id, strength: tank_summary(client, tank_id).strength })
+  client.send(Server.tanks.refill(seen, strength))
+}
+
+// Such as "Tank A, 3.0 days at 20%".
+fn place_of(client: TestClient, id: Str) -> Text {
+  shown = summary(client, id)
+  progress = shown.progress else return "never in a tank"
+  "{shown.tank?.name else "No tank"}, {progress.days} days at {progress.strength}%"
 }
 
 // W-1 was lifted out of the tank, W-2 is in it, W-3 has never been in one, and W-4 is finished.
@@ -50,15 +66,20 @@ fn lift_many_out(client: TestClient) -> Text {
 
 // ## Where it came from
 
-test "only a lifted-out object reads as out of a tank" {
+test "only a lifted-out object reads as out of a tank, and has the button" {
   play(() => {
     aiko = conservator()
-    _ = one_of_each(aiko, four_tanks(aiko).0)
-    expect tanks_shown(aiko.open_tab("/objects")) == ["Out of Tank A", "Tank A", "", ""]
+    ids = one_of_each(aiko, four_tanks(aiko).0)
+    tab = aiko.open_tab("/objects")
+    expect tanks_shown(tab) == ["Out of Tank A", "Tank A", "", ""]
+    for i, id in ids {
+      tab.visit("/objects/{id}")
+      expect tab.screen().contains("Put back") == (i == 0)
+    }
   })
 }
 
-test "it's out of the last tank that it was in, by that tank's present name" {
+test "it's out of the last tank that it was in, by its present name, and goes back there" {
   play(() => {
     aiko = conservator()
     (a, b, _, _) = four_tanks(aiko)
@@ -67,6 +88,15 @@ test "it's out of the last tank that it was in, by that tank's present name" {
     lift_out(aiko, bowl)
     rename(aiko, b, "Trough")
     expect tanks_shown(aiko.open_tab("/objects")) == ["Out of Trough"]
+    put_back(aiko, bowl)
+    expect summary(aiko, bowl).tank?.id == b
+    expect journal_of(aiko, bowl)[0] == "Put W-1 back in Trough at 20%"
+
+    lift_out(aiko, bowl)
+    move_object(aiko, bowl, a)
+    lift_out(aiko, bowl)
+    put_back(aiko, bowl)
+    expect summary(aiko, bowl).tank?.id == a
   })
 }
 
@@ -88,5 +118,174 @@ test "anyone can filter or search for what's out of a tank, apart from what's in
       wait(1s)
       expect tanks_shown(tab).size == count
     }
+  })
+}
+
+// ## One object
+
+test "an object is put back from its own screen, once, and its days go on from the confirming" {
+  play(() => {
+    aiko = conservator()
+    a = four_tanks(aiko).0
+    bowl = add_object(aiko, a, "W-1")
+    wait(72h)
+    lift_out(aiko, bowl)
+    wait(42h)
+    tab = aiko.open_tab("/objects/{bowl}")
+    expect tab.is_visible("Put in a tank")
+    tab.click("Put back in Tank A")
+    tab.click("Cancel")
+    tab.click("Put back in Tank A")
+    expect tab.is_visible("Put W-1 back in Tank A at 20%?")
+    expect tab.has_text(css("dialog"), "The same strength. Its weights still count.")
+    wait(6h)
+    expect place_of(aiko, bowl) == "No tank, 3.0 days at 20%"
+
+    tab.set_network(each(:ok, :lost_reply(1)))
+    tab.click("Put it back")
+    wait(45s)
+    expect tab.is_visible("Lift out") and tab.count(css("dialog")) == 0
+    tab.close()
+    wait(24h)
+    expect place_of(aiko, bowl) == "Tank A, 4.0 days at 20%"
+    expect tanks_shown(aiko.open_tab("/objects")) == ["Tank A"]
+    for id in [bowl, a] {
+      expect journal_of(aiko, id)[..2]
+        == ["Put W-1 back in Tank A at 20%", "Lifted W-1 out of its bath"]
+    }
+  })
+}
+
+test "a ready object that's out while its tank is cleaned is ready as soon as it's back" {
+  play(() => {
+    aiko = conservator()
+    a = four_tanks(aiko).0
+    bowl = add_object(aiko, a, "W-1")
+    wait(24h * 9)
+    weigh(aiko, bowl, 1000)
+    wait(24h)
+    weigh(aiko, bowl, 1002)
+    lift_out(aiko, bowl)
+    refill(aiko, a, 20)
+    wait(24h * 20)
+
+    later = signed_in("Aiko")
+    put_back(later, bowl)
+    expect place_of(later, bowl) == "Tank A, 10.0 days at 20%"
+    expect summary(later, bowl).status == :ready
+  })
+}
+
+test "an object goes back in a tank that has advanced without it only if it's ready" {
+  play(() => {
+    aiko = conservator()
+    a = four_tanks(aiko).0
+    (quick, slow) = (add_object(aiko, a, "W-1", days: 1), add_object(aiko, a, "W-2", days: 3))
+    make_steady(aiko, [quick, slow])
+    for id in [quick, slow] { lift_out(aiko, id) }
+    advance_tank(aiko, a)
+
+    reason = "W-2 can't go up to 40% yet: it needs 2 more days."
+    tab = aiko.open_tab("/objects/{slow}")
+    tab.click("Put back in Tank A")
+    expect tab.has_text(css("dialog"), reason)
+    tab.click("Put it back")
+    expect tab.screen().contains("It can't go back in Tank A. {reason}")
+    expect place_of(aiko, slow) == "No tank, 1.0 days at 20%"
+
+    tab.click("Cancel")
+    tab.visit("/objects/{quick}")
+    tab.click("Put back in Tank A")
+    expect tab.has_text(css("dialog"), "Stronger. It will need weighing afresh.")
+    tab.click("Put it back")
+    expect journal_of(aiko, quick)[0] == "Put W-1 back in Tank A at 40%"
+  })
+}
+
+test "it isn't put back at a strength that its plan lacks, or before its last weighing" {
+  play(() => {
+    aiko = conservator()
+    c = four_tanks(aiko).2
+    bowl = aiko.send(Server.objects.register(entry("W-1", 10, [40, 60]), c, none))
+    wait(2h)
+    weigh(aiko, bowl, 1000, strength: 40)
+    lift_out(aiko, bowl)
+    move_clock(-1h)
+    expect put_back(aiko, bowl) fails e and e.message.contains("The server's clock is behind")
+    move_clock(1h)
+    refill(aiko, c, 20)
+    expect put_back(aiko, bowl) fails e and e.message.ends_with("W-1 has no days planned at 20%.")
+  })
+}
+
+table Meanwhile    | refusal: Str {
+  in_another_tank  | "It's in a tank, so it has nowhere to go back to."
+  out_of_another   | "It has been in a tank since you were asked, so it wasn't put back."
+  out_of_the_same  | "It has been in a tank since you were asked, so it wasn't put back."
+  finished         | "Its treatment is finished, so it has nowhere to go back to."
+  tank_is_stronger | "Tank A has changed strength since you were asked, so nothing was put back."
+}
+
+test "a question that's open on an object's screen is refused once it's out of date" {
+  meanwhile = each(Meanwhile.all)
+  play(() => {
+    (aiko, ken) = (conservator(), conservator("Ken"))
+    (a, b, _, _) = four_tanks(aiko)
+    plan: List<Int> = if meanwhile is :finished { [20] } else { [20, 40] }
+    bowl = aiko.send(Server.objects.register(entry("W-2", 1, plan), a, none))
+    make_steady(aiko, [bowl])
+    lift_out(aiko, bowl)
+    tab = aiko.open_tab("/objects/{bowl}")
+    tab.click("Put back in Tank A")
+    match meanwhile {
+      :in_another_tank | :out_of_another => move_object(ken, bowl, b)
+      :out_of_the_same => put_back(ken, bowl)
+      :finished => finish(ken, bowl)
+      :tank_is_stronger => refill(ken, a, 40)
+    }
+
+    wait(5s)
+    if meanwhile is :out_of_another | :out_of_the_same { lift_out(ken, bowl) }
+    wait(5s)
+    before = lab_rows()
+    tab.click("Put it back")
+    expect tab.screen().contains(meanwhile.refusal) and lab_rows() == before
+  })
+}
+
+test "a call that names another tank is refused" {
+  play(() => {
+    aiko = conservator()
+    (a, b, _, _) = four_tanks(aiko)
+    bowl = add_object(aiko, a, "W-1")
+    lift_out(aiko, bowl)
+    forged = Return { object_id: bowl, stays: 1, to: Bath { tank_id: b, strength: 20 } }
+    expect aiko.send(Server.moves.put_back(Seen.of(forged))) fails e
+      and e.code == "changed_elsewhere"
+  })
+}
+
+test "if two conservators put an object back at once, it goes back once" {
+  play(() => {
+    both = [conservator("Aiko"), conservator("Ken")]
+    bowl = add_object(both[0], four_tanks(both[0]).0, "W-1")
+    lift_out(both[0], bowl)
+    racing = both.map(client => put_back_call(client, bowl))
+    simulate(only: [], () => {
+      replies = tasks.map_index(2, i => both[i].post_call(racing[i]))
+      expect replies.count(reply => reply.contains("nowhere to go back to")) == 1
+      expect journal_of(both[0], bowl)
+        == ["Put W-1 back in Tank A at 20%", "Lifted W-1 out of its bath", "Registered W-1"]
+    })
+  })
+}
+
+test "a technician isn't offered Put back, and is refused it" {
+  play(() => {
+    (aiko, taro) = (conservator(), technician())
+    bowl = add_object(aiko, four_tanks(aiko).0, "W-1")
+    lift_out(aiko, bowl)
+    expect not taro.open_tab("/objects/{bowl}").screen().contains("Put back")
+    expect put_back(taro, bowl) fails e and e.kind is :forbidden
   })
 }

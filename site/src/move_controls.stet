@@ -1,14 +1,18 @@
-// The buttons with which a conservator moves an object, lifts it out or finishes it.
-import calls
+// The buttons with which a conservator moves an object, lifts it out, puts it back or finishes it.
+import calls { Seen }
 import icons { Icon }
 import widgets/dialog
-import ../../src/moves { Destination, Whereabouts }
+import ../../src/moves { Destination, WayBack, Whereabouts }
 import ../../src/progress { ObjectSummary }
+import ./layout { FormButtons }
 
-pub view MoveControls(object: ObjectSummary, whereabouts: Whereabouts) {
+pub view MoveControls(object: ObjectSummary, whereabouts: Whereabouts, way_back: WayBack?) {
   live decision = calls.deciding_on(whereabouts)
   live may_finish = object.status is :ready_to_finish
   var is_moving = false
+
+  // This doesn't follow other people's changes, so what's confirmed is what was shown.
+  var asked: WayBack? = none
 
   action lift_out() {
     skip if running
@@ -29,6 +33,9 @@ pub view MoveControls(object: ObjectSummary, whereabouts: Whereabouts) {
   }
 
   if object.tank is not none { <button on.click={lift_out()}>"Lift out"</button> }
+  if way_back is some(shown) {
+    <button on.click={@asked = shown}>"Put back in {shown.tank}"</button>
+  }
   <button
     class.primary={not @may_finish and object.status is not :finished}
     on.click={@is_moving = true}
@@ -44,6 +51,34 @@ pub view MoveControls(object: ObjectSummary, whereabouts: Whereabouts) {
   if @is_moving {
     <MoveDialog object={object} on.close={@is_moving = false}/>
   }
+  if @asked is some(shown) {
+    <PutBackDialog object={object} way_back={shown} on.close={@asked = none}/>
+  }
+}
+
+// dialog.confirm would drop its question when the button goes, and this stays to give the reason.
+view PutBackDialog(object: ObjectSummary, way_back: WayBack, on.close) {
+  live strength = way_back.offer.to.strength
+
+  <dialog.AlertDialog aria-label="Put back" on.close={on.close()}>
+    <form
+      on.submit={
+        await Server.moves.put_back(Seen.of(way_back.offer))
+        await on.close()
+      }
+    >
+      <hgroup>
+        <h2>"Put {object.number} back in {way_back.tank} at {@strength}%?"</h2>
+        <p>"It keeps all the days that it has been credited."</p>
+      </hgroup>
+      if way_back.refusal is some(reason) {
+        <p class="alert warning">{reason}</p>
+      } else {
+        <p>{effect_text(object.progress?.strength, @strength)}</p>
+      }
+      <FormButtons label="Put it back" on.cancel={on.close()}/>
+    </form>
+  </dialog.AlertDialog>
 }
 
 view MoveDialog(object: ObjectSummary, on.close) {

@@ -27,7 +27,7 @@ view ObjectScreen(id: Text) at "/objects/{id}" in Shell {
     </hgroup>
     if @me.is_conservator {
       <a class="button" href="/objects/{id}/edit">"Edit plan"</a>
-      <MoveControls object={@object} whereabouts={@record.whereabouts}/>
+      <MoveControls object={@object} whereabouts={@record.whereabouts} way_back={@record.way_back}/>
     }
   </header>
   <Figures record={@record}/>
