@@ -1,4 +1,4 @@
-// Moving, lifting out, finishing or replanning many objects at once.
+// Moving, lifting out, putting back, finishing or replanning many objects at once.
 import calls { Seen }
 import extra/text_order
 import server/backend { Now, Tx, User }
@@ -8,6 +8,7 @@ import ./model/ladder { Strength }
 import ./model/object { Object, Plan }
 import ./model/revision { Revision }
 import ./model/soaking { Bath }
+import ./model/tank { Tank }
 import ./moves
 import ./objects
 import ./state { State }
@@ -23,13 +24,15 @@ pub fn check_size(count: Int, field: Str? = none) {
   }
 }
 
-pub type Action = move(tank_id: Text) | lift_out | finish | set_days(Revision)
+pub type Action = move(tank_id: Text) | lift_out | put_back | finish | set_days(Revision)
 
 // An object as it was when the question was shown. `stays` tells if it has been away and come back
-// since, and `number` names it if it has been deleted. Only Set days looks at its plan.
-pub data Shown { number: Text, bath: Bath?, stays: Int, plan: Plan? = none }
+// since, and `number` names it if it has been deleted. Only Set days looks at its plan, and only
+// Put back at the tank that it came from.
+pub data Shown { number: Text, bath: Bath?, stays: Int, plan: Plan? = none, origin: Target? = none }
 
-// The tank that a batch is moved to. `since` tells this bath from a later one of the same strength.
+// A tank that objects are to go into. `since` tells this bath from a later one of the same
+// strength.
 pub data Target { bath: Bath, since: Moment }
 
 // What a conservator agrees to. `chosen` is by id.
@@ -44,6 +47,7 @@ pub data Listed {
   number: Text,
   name: Text,
   tank: Text?,
+  lifted_from: Text?,
   strength: Int?,
   plan_changes: List<Text>,
 }
@@ -75,7 +79,7 @@ export query ask(user: User, db: State, now: Now, action: Action, ids: Set<Text>
   check_size(rows.size)
   check_clear(action)
   text_order.sort_by(edit rows, ((_, object)) => object.label.number)
-  chosen = Map.of(rows, ((id, object)) => (id, shown(object, action)))
+  chosen = Map.of(rows, ((id, object)) => (id, shown(db, user, object, action)))
   batch = Batch { action, target: target_of(db, user, action), chosen }
   Trial { changes, stops } = try_out(db, user, batch, now)
   Question {
@@ -92,18 +96,26 @@ fn check_clear(action: Action) {
   }
 }
 
-fn shown(object: Object, action: Action) -> Shown {
+fn shown(db: State, user: User, object: Object, action: Action) -> Shown {
   Shown {
     number: object.label.number,
     bath: object.soaking.bath,
     stays: object.soaking.past.size,
     plan: if action is :set_days(_) { object.plan } else { none },
+    origin: if action is :put_back and object.lifted_from() is some(tank_id) {
+      Target(tank_id, access.tank(db, user, tank_id))
+    } else {
+      none
+    },
   }
 }
 
 fn target_of(db: State, user: User, action: Action) -> Target? {
   :move(tank_id) = action else return none
-  tank = access.tank(db, user, tank_id)
+  Target(tank_id, access.tank(db, user, tank_id))
+}
+
+fn Target.new(tank_id: Str, tank: Tank) -> Target {
   Target { bath: Bath { tank_id, strength: tank.strength }, since: tank.since }
 }
 
@@ -114,6 +126,7 @@ fn listed(db: State, user: User, id: Str, object: Object, after: Object?) -> Lis
     number: object.label.number,
     name: object.label.name,
     tank: object.tank_id().map(tank_id => access.tank(db, user, tank_id).name),
+    lifted_from: object.lifted_from().map(tank_id => access.tank(db, user, tank_id).name),
     strength: object.soaking.strength(),
     plan_changes: after.map(changed => objects.describe_changes(object, changed)) else [],
   }
@@ -183,9 +196,9 @@ fn save(edit db: State, changes: Map<Text, Change>) {
   }
 }
 
-// An object as a batch would leave it, and the tank that it was in. It has no line for its journal
-// if it's as it was.
-data Change { object: Object, was_in: Text?, line: Text? }
+// An object as a batch would leave it, and the tank that it was in, or else is put back in. It has
+// no line for its journal if it's as it was.
+data Change { object: Object, tank_id: Text?, line: Text? }
 
 // Each chosen object is in one of these. `changes` is by id.
 data Trial { changes: Map<Text, Change> = Map(), stops: List<Stop> = [] }
@@ -236,7 +249,9 @@ fn change_of(db: State, user: User, id: Str, seen: Shown, action: Action, now: M
   claim if succeeds { is_done(db, id, result.object, action, now) }
 
   var object = access.find_object(db, user, id) else fail calls.invalid("It has been deleted.")
-  if object.is_finished {
+
+  // Put back has its own reason for a finished object.
+  if object.is_finished and action is not :put_back {
     fail calls.invalid("Its treatment is finished. It can only be changed from its own screen.")
   }
 
@@ -251,6 +266,14 @@ fn change_of(db: State, user: User, id: Str, seen: Shown, action: Action, now: M
       moves.put_in(edit object, Bath { tank_id, strength: tank.strength }, tank.name, now)
     }
     :lift_out => moves.take_out(edit object, now)
+    :put_back => {
+      (tank_id, tank) = moves.origin(db, user, object)
+      if seen.origin != Target(tank_id, tank) {
+        fail calls.invalid("{tank.name} has been refilled or advanced since you were asked.")
+      }
+
+      moves.return_to_origin(db, user, edit object, now)
+    }
     :finish => moves.end_treatment(edit object, now)
     :set_days(asked) => {
       if object.plan != seen.plan {
@@ -263,7 +286,8 @@ fn change_of(db: State, user: User, id: Str, seen: Shown, action: Action, now: M
     }
   }
 
-  Change { object, was_in, line }
+  tank_id = if action is :put_back { object.tank_id() } else { was_in }
+  Change { object, tank_id, line }
 }
 
 // Each object gets its own line, and each tank gets one for them all.
@@ -280,16 +304,17 @@ fn write_journal(
   for id, change in changes {
     line = change.line else continue
     journal.write(edit db, edit tx, [id], line)
-    if change.was_in is some(tank_id) { counts.get_or_insert(tank_id, 0) += 1 }
+    if change.tank_id is some(tank_id) { counts.get_or_insert(tank_id, 0) += 1 }
   }
 
   if action is :move(tank_id) { counts[tank_id] = changes.size }
   for tank_id, count in counts {
-    journal.write(edit db, edit tx, [tank_id], tank_line(db, user, action, count))
+    journal.write(edit db, edit tx, [tank_id], tank_line(db, user, action, tank_id, count))
   }
 }
 
-fn tank_line(db: State, user: User, action: Action, count: Int) -> Text {
+// `own_id` is the tank whose journal gets the line.
+fn tank_line(db: State, user: User, action: Action, own_id: Str, count: Int) -> Text {
   counted = count.with_noun("object", "objects")
   match action {
     :move(tank_id) => {
@@ -297,6 +322,10 @@ fn tank_line(db: State, user: User, action: Action, count: Int) -> Text {
       "Moved {counted} to {tank.name} at {tank.strength}%"
     }
     :lift_out => "Lifted {counted} out of the bath"
+    :put_back => {
+      tank = access.tank(db, user, own_id)
+      "Put {counted} back in {tank.name} at {tank.strength}%"
+    }
     :finish => "Finished the treatment of {counted}"
     :set_days(asked) => "Replanned {counted}: {asked.text()}"
   }
@@ -306,6 +335,10 @@ fn tank_line(db: State, user: User, action: Action, count: Int) -> Text {
 
 spec fn is_target(db: State, action: Action, target: Target?) -> Bool {
   :move(tank_id) = action else return target is none
+  is_as_shown(db, tank_id, target)
+}
+
+spec fn is_as_shown(db: State, tank_id: Text, target: Target?) -> Bool {
   db.tanks.row(tank_id) is some(tank)
     and target == Target { bath: Bath { tank_id, strength: tank.strength }, since: tank.since }
 }
@@ -326,6 +359,9 @@ spec fn may_join(db: State, id: Text, seen: Shown, action: Action, now: Moment) 
       :move(tank_id) => db.tanks.row(tank_id) is some(tank)
         and moves.may_move(object, Bath { tank_id, strength: tank.strength }, now)
       :lift_out => object.soaking.bath is not none and not object.is_weighed_after(now)
+      :put_back => moves.may_go_back(db, object, now)
+        and object.soaking.past.last() is some(stay)
+        and is_as_shown(db, stay.bath.tank_id, seen.origin)
       :finish => object.may_finish(now) and not object.is_weighed_after(now)
       :set_days(asked) => object.plan == seen.plan and match object.soaking.strength() {
         some(strength) => asked.days_at(strength, object.plan) is not none
@@ -342,6 +378,8 @@ spec fn is_done(db: State, id: Text, after: Object, action: Action, now: Moment)
       and moves.may_move(before, Bath { tank_id, strength: tank.strength }, now)
       and moves.is_moved(before, after, Bath { tank_id, strength: tank.strength }, now)
     :lift_out => moves.is_moved(before, after, none, now)
+    :put_back => moves.may_go_back(db, before, now)
+      and moves.is_moved(before, after, moves.last_tanks_bath(db, before), now)
     :finish => before.may_finish(now) and moves.is_moved(before, after, none, now)
     :set_days(asked) => identical(after, Object { ..before, plan: after.plan })
       and after.plan.tolerance == (asked.tolerance else before.plan.tolerance)

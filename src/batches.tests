@@ -339,7 +339,7 @@ test "a technician can't ask about a batch or confirm one" {
     (aiko, taro) = (conservator(), technician())
     (a, b, _, _) = four_tanks(aiko)
     ids = [add_object(aiko, a, "W-1")]
-    for action in [Action.move(b), :lift_out, :finish, setting(40, 5)] {
+    for action in [Action.move(b), :lift_out, :put_back, :finish, setting(40, 5)] {
       expect batch_call(taro, action, ids) fails e and e.kind is :forbidden
       expect taro.send(batch_call(aiko, action, ids)) fails e and e.kind is :forbidden
     }

@@ -263,6 +263,20 @@ pub spec fn may_move(object: Object, bath: Bath, now: Moment) -> Bool {
     and not object.is_weighed_after(now)
 }
 
+// The bath that's now in the tank where the object's last stay was.
+pub spec fn last_tanks_bath(db: State, object: Object) -> Bath? {
+  tank_id = (try object.soaking.past.last()).bath.tank_id
+  Bath { tank_id, strength: (try db.tanks.row(tank_id)).strength }
+}
+
+// It's out of the bath and isn't finished, and it could be moved to that tank.
+pub spec fn may_go_back(db: State, object: Object, now: Moment) -> Bool {
+  object.soaking.bath is none
+    and not object.is_finished
+    and last_tanks_bath(db, object) is some(bath)
+    and may_move(object, bath, now)
+}
+
 // It goes into `bath` now with its credit, and keeps its label, its plan and its weighings.
 pub spec fn is_moved(before: Object, after: Object, bath: Bath?, now: Moment) -> Bool {
   after.soaking.bath == bath

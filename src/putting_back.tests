@@ -2,9 +2,9 @@
 import calls { Edit, Seen }
 import tasks
 import test_tabs { BrowserTab, css, role }
-import server/scenarios { TestClient, move_clock, wait }
+import server/scenarios { TestClient, kill, move_clock, start, wait }
 import ./account { signed_in }
-import ./batches { act, lab_rows }
+import ./batches { act, batch_call, lab_rows, stops_of }
 import ./main { play }
 import ./model/soaking { Bath }
 import ./moves { Return }
@@ -15,6 +15,7 @@ import ./scenes {
   make_steady, move_object, put_back, put_back_call, summary, tank_summary, technician, weigh,
 }
 import ./tanks { Setup }
+import ./overview
 
 with scenarios, test_tabs
 
@@ -285,7 +286,164 @@ test "a technician isn't offered Put back, and is refused it" {
     (aiko, taro) = (conservator(), technician())
     bowl = add_object(aiko, four_tanks(aiko).0, "W-1")
     lift_out(aiko, bowl)
-    expect not taro.open_tab("/objects/{bowl}").screen().contains("Put back")
+    for address in ["/objects/{bowl}", "/objects"] {
+      expect not taro.open_tab(address).screen().contains("Put back")
+    }
+
+    expect taro.send(batch_call(aiko, :put_back, [bowl])) fails e and e.kind is :forbidden
     expect put_back(taro, bowl) fails e and e.kind is :forbidden
+  })
+}
+
+// ## A batch
+
+test "each object goes back in its own tank, and each tank gets one line" {
+  play(() => {
+    aiko = conservator()
+    (a, b, c, d) = four_tanks(aiko)
+    var ids = [(a, "W-1"), (a, "W-2"), (b, "W-3")].map(((tank, it)) => add_object(aiko, tank, it))
+    ids.push(aiko.send(Server.objects.register(entry("W-4", 10, [40, 60]), c, none)))
+    wait(24h * 5)
+    expect act(aiko, :lift_out, ids).is_empty()
+    wait(24h)
+    earlier = [a, b, c, d].map(tank => journal_of(aiko, tank))
+    tab = aiko.open_tab("/objects")
+    tab.click("Choose all 4")
+    tab.click("Put back")
+    expect tab.texts(css(".batch-list small"))
+      == ["A at 20%", "A at 20%", "B at 20%", "C at 40%"].map(
+        it => "Back in Tank {it}. The same strength. Its weights still count."
+      )
+    tab.click("Put back 4 objects")
+    expect ids.map(id => place_of(aiko, id)) == [
+      "Tank A, 5.0 days at 20%",
+      "Tank A, 5.0 days at 20%",
+      "Tank B, 5.0 days at 20%",
+      "Tank C, 5.0 days at 40%",
+    ]
+    expect journal_of(aiko, a) == ["Put 2 objects back in Tank A at 20%"] + earlier[0]
+    expect journal_of(aiko, b) == ["Put 1 object back in Tank B at 20%"] + earlier[1]
+    expect journal_of(aiko, c) == ["Put 1 object back in Tank C at 40%"] + earlier[2]
+    expect journal_of(aiko, d) == earlier[3]
+    expect journal_of(aiko, ids[3])[..2]
+      == ["Put W-4 back in Tank C at 40%", "Lifted W-4 out of its bath"]
+
+    tab.visit("/tanks/{a}")
+    expect tab.is_visible("Lift out") and not tab.is_visible("Put back")
+  })
+}
+
+test "objects with nowhere to go back to stop a batch, and the rest go once they're unticked" {
+  play(() => {
+    aiko = conservator()
+    _ = one_of_each(aiko, four_tanks(aiko).0)
+    tab = aiko.open_tab("/objects")
+    tab.click("Choose all 4")
+    tab.click("Put back")
+    before = lab_rows()
+    tab.click("Put back 4 objects")
+    expect tab.is_visible("Nothing was changed") and lab_rows() == before
+    expect tab.texts(css(".stop")) == [
+      "W-2 It's in a tank, so it has nowhere to go back to.",
+      "W-3 It has never been in a tank, so it has nowhere to go back to.",
+      "W-4 Its treatment is finished, so it has nowhere to go back to.",
+    ]
+
+    tab.click("Untick those 3")
+    tab.click("Put back 1 object")
+    expect tanks_shown(tab) == ["Tank A", "Tank A", "", ""]
+  })
+}
+
+test "an object that has been in any tank since the question stops the batch" {
+  play(() => {
+    (aiko, ken) = (conservator(), conservator("Ken"))
+    (a, b, _, _) = four_tanks(aiko)
+    ids = ["W-1", "W-2"].map(number => add_object(aiko, a, number))
+    expect act(aiko, :lift_out, ids).is_empty()
+    tab = aiko.open_tab("/objects")
+    tab.click("Choose all 2")
+    tab.click("Put back")
+    move_object(ken, ids[1], if each(true, false) { a } else { b })
+    lift_out(ken, ids[1])
+    wait(5s)
+    before = lab_rows()
+    tab.click("Put back 2 objects")
+    expect tab.texts(css(".stop")) == ["W-2 It has changed tank or strength since you were asked."]
+    expect lab_rows() == before
+  })
+}
+
+test "a tank that has changed since the question stops its own objects, as does one too strong" {
+  play(() => {
+    aiko = conservator()
+    (a, b, _, _) = four_tanks(aiko)
+    ids = [add_object(aiko, a, "W-1"), add_object(aiko, b, "W-2")]
+    expect act(aiko, :lift_out, ids).is_empty()
+    asked = batch_call(aiko, :put_back, ids)
+    rename(aiko, a, "Trough")
+    for strength in [20, 40] {
+      refill(aiko, b, strength)
+      expect stops_of(aiko, asked)
+        == ["W-2: Tank B has been refilled or advanced since you were asked."]
+    }
+
+    expect act(aiko, :put_back, ids) == [
+      "W-2: It can't go back in Tank B. W-2 can't go up to 40% yet: it needs 10 more days and 2 more weighings.",
+    ]
+  })
+}
+
+test "all that's out of one tank is chosen by the filter and put back, on a phone too" {
+  width = each(1280, 390)
+  play(() => {
+    aiko = conservator()
+    a = lift_many_out(aiko)
+    tab = aiko.open_tab("/objects?filter=tank:Out%20of%20Tank%20A")
+    tab.resize(width, 800)
+    tab.click("Choose all 30")
+    expect not tab.overflows_horizontally(css("main"))
+    tab.click("Put back")
+    tab.click("Put back 30 objects")
+    expect tank_summary(aiko, a).objects.size == 40
+    expect aiko.send(Server.overview.objects()).filter_map(it => it.lifted_from)
+      == List.filled(5, Text("Tank B"))
+  })
+}
+
+test "if one conservator puts an object back alone as another does in a batch, just one happens" {
+  play(() => {
+    (aiko, ken) = (conservator(), conservator("Ken"))
+    (a, b, _, _) = four_tanks(aiko)
+    ids = [add_object(aiko, a, "W-1"), add_object(aiko, b, "W-2")]
+    expect act(aiko, :lift_out, ids).is_empty()
+    (alone, together) = (put_back_call(aiko, ids[0]), batch_call(ken, :put_back, ids))
+    simulate(only: [], () => {
+      replies = tasks.map_index(2, i => if i == 0 {
+        aiko.post_call(alone)
+      } else {
+        ken.post_call(together)
+      })
+
+      expect journal_of(aiko, ids[0]).count(line => line.starts_with("Put")) == 1
+      expect (summary(aiko, ids[1]).tank is none) == (replies[0].status() < 300)
+    })
+  })
+}
+
+test "a batch goes back in all its tanks or none if the server crashes or its disk fails" {
+  set_time_limit(3m)
+  play(() => {
+    aiko = conservator()
+    (a, b, _, _) = four_tanks(aiko)
+    ids = [add_object(aiko, a, "W-1"), add_object(aiko, b, "W-2")]
+    expect act(aiko, :lift_out, ids).is_empty()
+    asked = batch_call(aiko, :put_back, ids)
+    _ = simulate(() => aiko.post_call(asked))
+    kill()
+    start([])
+    expect [a, b].map(
+      tank => (tank_summary(aiko, tank).objects.size, journal_of(aiko, tank).size)
+    ) is [(0, 3), (0, 3)] | [(1, 4), (1, 4)]
   })
 }

@@ -12,7 +12,8 @@ import ./layout { Field, FormButtons }
 // What has to be filled in before a question can be asked.
 type Form = tank | days
 
-pub view BatchControls(chosen: ticks) {
+// A tank's screen lists nothing that could be put back.
+pub view BatchControls(chosen: ticks, offers_put_back: Bool = false) {
   live is_empty = chosen.ids.is_empty()
   var filling: Form? = none
 
@@ -46,6 +47,9 @@ pub view BatchControls(chosen: ticks) {
 
   <button disabled={@is_empty} on.click={@filling = :tank}>"Move"</button>
   <button disabled={@is_empty} on.click={await ask(:lift_out)}>"Lift out"</button>
+  if offers_put_back {
+    <button disabled={@is_empty} on.click={await ask(:put_back)}>"Put back"</button>
+  }
   <button disabled={@is_empty} on.click={await ask(:finish)}>"Finish"</button>
   <button disabled={@is_empty} on.click={@filling = :days}>"Set days"</button>
   if @filling is some(:tank) {

@@ -54,6 +54,7 @@ fn deed_text(question: Question) -> Text {
   match question.batch.action {
     :move(_) => "Move {counted}"
     :lift_out => "Lift out {counted}"
+    :put_back => "Put back {counted}"
     :finish => "Finish {counted}"
     :set_days(_) => "Replan {counted}"
   }
@@ -66,6 +67,7 @@ fn detail_text(question: Question) -> Text {
 
   match question.batch.action {
     :lift_out => "Their days stop until they go back into a tank."
+    :put_back => "Each goes into the tank that it was lifted out of, and keeps all the days that it has been credited."
     :finish => "They leave their tanks, and their records are kept."
     else => "The days that they have been credited stay as they are."
   }
@@ -73,6 +75,11 @@ fn detail_text(question: Question) -> Text {
 
 // Where an object is, and what the batch would do to it in particular.
 fn fate_text(question: Question, object: Listed) -> Text {
+  if (object.lifted_from, question.batch.chosen.get(object.id)?.origin) is (some(name), some(origin)) {
+    strength = origin.bath.strength
+    return "Back in {name} at {strength}%. {effect_text(object.strength, strength)}"
+  }
+
   place: Text = match (object.tank, object.strength) {
     (some(name), some(strength)) => "In {name} at {strength}%."
     else => "In no tank."

@@ -59,7 +59,7 @@ view ObjectsScreen(
   <data_table.Toolbar table={@table}/>
   if @me.is_conservator {
     <ChoiceBar chosen={@chosen} matching={@table.matching_rows().map(row => row.object.id)}>
-      <BatchControls chosen={@chosen}/>
+      <BatchControls chosen={@chosen} offers_put_back={true}/>
     </ChoiceBar>
   }
   <data_table.Table table={@table} label="Objects" empty="No objects have been registered yet.">
