@@ -219,6 +219,29 @@ test "a number that's taken while the list is being looked over stops it" with t
   })
 }
 
+test "the list's headings and hints speak of many objects, and the single form's of one"
+    with test_tabs {
+  play(() => {
+    aiko = conservator()
+    _ = add_tank(aiko, "Tank A")
+    wording = css("legend, fieldset small")
+    expect aiko.open_tab("/objects/paste").texts(wording) == [
+      "Days that they need at each strength",
+      "Leave a strength blank if these objects won't go through it.",
+      "How close each one's last two weights have to be.",
+      "Where they go",
+      "Leave this blank if they go in now.",
+    ]
+    expect aiko.open_tab("/objects/new").texts(wording) == [
+      "Days that it needs at each strength",
+      "Leave a strength blank if this object won't go through it.",
+      "How close its last two weights have to be.",
+      "Where it goes",
+      "Leave this blank if it goes in now.",
+    ]
+  })
+}
+
 test "a technician has no way to paste a list" with test_tabs {
   play(() => {
     a = add_tank(conservator(), "Tank A")

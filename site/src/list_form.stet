@@ -91,8 +91,8 @@ view ListForm(tanks: [TankSummary], strengths: [Int], tank: Str) {
         </ul>
       </div>
     }
-    <PlanFields steps={edit @draft.steps} tolerance={edit @draft.tolerance}/>
-    <PlaceFields tanks={tanks} tank={tank}/>
+    <PlanFields steps={edit @draft.steps} tolerance={edit @draft.tolerance} wording={:many}/>
+    <PlaceFields tanks={tanks} tank={tank} wording={:many}/>
     <FormButtons label="Check the list" on.cancel={router.return_to("/objects")}/>
   </form>
   if @preview is some(shown) {

@@ -29,7 +29,7 @@ view NewObjectScreen(tank: Text = "") at "/objects/new" in Shell {
     }
   >
     <EntryFields entry={edit @draft}/>
-    <PlaceFields tanks={@tanks} tank={tank}/>
+    <PlaceFields tanks={@tanks} tank={tank} wording={:one}/>
     <FormButtons label="Register" on.cancel={router.return_to("/objects")}/>
   </form>
 }
@@ -83,16 +83,23 @@ view EntryFields(edit entry: Draft<Entry>) {
     <Field label="Site" value={edit @entry.site}/>
   </div>
   <label>"Notes" <textarea value={edit @entry.notes}></textarea></label>
-  <PlanFields steps={edit @entry.steps} tolerance={edit @entry.tolerance}/>
+  <PlanFields steps={edit @entry.steps} tolerance={edit @entry.tolerance} wording={:one}/>
 }
 
-pub view PlanFields(edit steps: Draft<List<StepEntry>>, edit tolerance: Draft<Tolerance>) {
+// Whether the fields are for one object, or for a list of them.
+pub type Wording = one | many
+
+fn Wording.pick(self, for_one: Str, for_many: Str) -> Text {
+  if self is :one { for_one } else { for_many }
+}
+
+pub view PlanFields(edit steps: Draft<List<StepEntry>>, edit tolerance: Draft<Tolerance>, wording: Wording) {
   <fieldset>
-    <legend>"Days that it needs at each strength"</legend>
+    <legend>"Days that {wording.pick("it needs", "they need")} at each strength"</legend>
     if @steps.is_empty() {
       <p class="alert warning">"Add a tank first. Its strengths will be listed here."</p>
     } else {
-      <small class="muted">"Leave a strength blank if this object won't go through it."</small>
+      <small class="muted">"Leave a strength blank if {wording.pick("this object", "these objects")} won't go through it."</small>
     }
     <div class="plan-fields">
       for i, step in @steps {
@@ -106,7 +113,7 @@ pub view PlanFields(edit steps: Draft<List<StepEntry>>, edit tolerance: Draft<To
     <div class="pair">
       <Field
         label="Steady within (%)"
-        hint="How close its last two weights have to be."
+        hint="How close {wording.pick("its", "each one's")} last two weights have to be."
         inputmode="decimal"
         value={edit @tolerance}
         required
@@ -116,9 +123,9 @@ pub view PlanFields(edit steps: Draft<List<StepEntry>>, edit tolerance: Draft<To
 }
 
 // `tank` is the id of the one that's chosen to begin with.
-pub view PlaceFields(tanks: [TankSummary], tank: Str) {
+pub view PlaceFields(tanks: [TankSummary], tank: Str, wording: Wording) {
   <fieldset>
-    <legend>"Where it goes"</legend>
+    <legend>"Where {wording.pick("it goes", "they go")}"</legend>
     <div class="pair">
       <div>
         <label>
@@ -133,7 +140,7 @@ pub view PlaceFields(tanks: [TankSummary], tank: Str) {
       </div>
       <Field
         label="Soaking since"
-        hint="Leave this blank if it goes in now."
+        hint="Leave this blank if {wording.pick("it goes", "they go")} in now."
         name="since"
         type="date"
       />
