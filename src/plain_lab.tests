@@ -34,7 +34,7 @@ table Replan | days: Int | last_strength: Int {
   longer     | 2         | 60
 }
 
-type BatchDeed = move(Vat) | lift_out | finish | set_days(Replan)
+type BatchDeed = move(Vat) | lift_out | put_back | finish | set_days(Replan)
 
 type Deed =
   | wait_half_a_day
@@ -45,6 +45,7 @@ type Deed =
   | strike_last(Piece)
   | move(Piece, Vat)
   | lift_out(Piece)
+  | put_back(Piece)
   | finish(Piece)
   | advance(Vat)
   | for_both(BatchDeed)
@@ -62,6 +63,7 @@ data PlainObject {
   days: Int,  // at each strength
   last_strength: Int,
   vat: Vat? = :a,
+  out_of: Vat? = none,
   spell: Spell = Spell { strength: 20, number: 0 },
   strongest: Int = 20,
   half_days: List<Spell?> = [],  // where it has spent each one
@@ -98,6 +100,7 @@ fn PlainObject.may_go_up_to(self, strength: Int) -> Bool {
 fn PlainObject.go_into(edit self, vat: Vat, strength: Int) {
   if strength != @spell.strength { @spell = Spell { strength, number: @spell.number + 1 } }
   @vat = vat
+  @out_of = none
   @strongest = max(@strongest, strength)
   @is_finished = false
 }
@@ -161,12 +164,20 @@ fn PlainLab.apply(edit self, deed: Deed) -> Bool {
       if strength > object.strongest and not object.may_go_up_to(strength) { return false }
       object.go_into(vat, strength)
     }
-    :lift_out(piece) => return @objects[Int(piece)].vat.take() is not none
+    :lift_out(piece) => {
+      edit object = @objects[Int(piece)]
+      if object.vat is none { return false }
+      object.out_of = object.vat.take()
+    }
+    :put_back(piece) => {
+      vat = @objects[Int(piece)].out_of else return false
+      return @apply(:move(piece, vat))
+    }
     :finish(piece) => {
       edit object = @objects[Int(piece)]
       is_done = object.is_ready() and object.spell.strength == object.last_strength
       if object.is_finished or not is_done { return false }
-      object.vat = none
+      (object.vat, object.out_of) = (none, none)
       object.is_finished = true
     }
     :advance(vat) => {
@@ -198,6 +209,7 @@ fn PlainLab.apply_alone(edit self, batch: BatchDeed, piece: Piece) -> Bool {
   match batch {
     :move(vat) => @apply(:move(piece, vat))
     :lift_out => @apply(:lift_out(piece))
+    :put_back => @apply(:put_back(piece))
     :finish => @apply(:finish(piece))
     :set_days(replan) => {
       edit object = @objects[Int(piece)]
@@ -269,6 +281,10 @@ fn RealLab.apply(edit self, deed: Deed, plain: PlainLab) -> Bool {
     }
     :lift_out(piece) =>
       return is_accepted(@aiko, Server.moves.lift_out(Seen.of(@whereabouts(piece))))
+    :put_back(piece) => {
+      offered = @aiko.send(Server.records.of_object(@id(piece))).way_back else return false
+      return is_accepted(@aiko, Server.moves.put_back(Seen.of(offered.offer)))
+    }
     :finish(piece) => return is_accepted(@aiko, Server.moves.finish(Seen.of(@whereabouts(piece))))
     :advance(vat) => {
       offered = tank_summary(@aiko, @tank_ids[Int(vat)]).advance else return false
@@ -289,6 +305,7 @@ fn RealLab.action_for(self, batch: BatchDeed) -> Action {
   match batch {
     :move(vat) => :move(@tank_ids[Int(vat)])
     :lift_out => :lift_out
+    :put_back => :put_back
     :finish => :finish
     :set_days(replan) => :set_days(Revision {
       steps: [20, 40, 60].map(strength => {
@@ -312,6 +329,7 @@ fn RealLab.expect_to_show(self, plain: PlainLab) {
     record = @taro.send(Server.records.of_object(@id(piece)))
     shown = record.summary
     expect shown.tank?.name == object.vat.map(vat => Text(vat.name))
+    expect shown.lifted_from == object.out_of.map(vat => Text(vat.name))
     expect shown.progress?.strength == object.spell.strength
     expect shown.progress?.steadiness.name == object.steadiness()
     expect shown.progress?.is_steady == object.is_steady()
@@ -384,6 +402,16 @@ test "they agree on a whole treatment in batches" with scenarios {
     :for_both(:set_days(:shorter)), :for_both(:move(:b)), :for_both(:set_days(:shorter)),
     :for_both(:move(:c)), :advance(:a), :for_both(:move(:a)), :weigh_all_for_two_days,
     :for_both(:finish), :for_both(:move(:a)), :move(:bowl, :a), :for_both(:set_days(:longer)),
+  ])
+}
+
+test "they agree on putting back, in tanks that stay as they were or advance" with scenarios {
+  compare([
+    :put_back(:bowl), :move(:paddle, :b), :for_both(:lift_out), :wait_half_a_day, :restart,
+    :for_both(:put_back), :weigh_all_for_two_days, :lift_out(:bowl), :for_both(:put_back),
+    :advance(:a), :put_back(:bowl), :move(:paddle, :c), :move(:paddle, :b), :for_both(:lift_out),
+    :advance(:b), :for_both(:put_back), :weigh_all_for_two_days, :for_both(:lift_out), :advance(:a),
+    :for_both(:put_back), :put_back(:bowl), :finish(:bowl), :put_back(:bowl), :put_back(:paddle),
   ])
 }
 
