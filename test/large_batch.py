@@ -63,6 +63,10 @@ try:
         list(pool.map(make_steady, ids))
 
     assert act("lift out", "lift_out", ids) == []
+    assert act("put back", "put_back", ids) == []
+    assert len(call("overview/tank", id=first)["objects"]) == COUNT
+    assert len(act("refused put back", "put_back", ids)) == COUNT
+    assert act("lift out again", "lift_out", ids) == []
     assert act("move", {"move": second}, ids) == []
     assert len(act("refused finish", "finish", ids)) == COUNT
     steps = [{"strength": 1, "days": 1}] + [{"strength": it, "is_taken_out": True} for it in range(2, 101)]

@@ -1,0 +1,36 @@
+#!/usr/bin/env python3
+"""Opens a lab that was saved before there was Put back, and puts its objects back.
+
+lifted_lab.zip is the store that the server wrote at commit ffb3382. W-1 and W-2 have 4.1 days each.
+    W-1 was moved from Tank A to Tank B, and lifted out alone.
+    W-2 was lifted out of Tank A as a batch.
+"""
+import pathlib
+import zipfile
+
+from lab_server import ADMIN, call, start_server
+
+
+def places():
+    return [
+        (it.get("tank", {}).get("name"), it.get("lifted_from"), it["progress"]["days"])
+        for it in call("overview/objects")
+    ]
+
+
+with zipfile.ZipFile(pathlib.Path(__file__).with_name("lifted_lab.zip")) as saved:
+    saved.extractall("data")
+
+server = start_server()
+try:
+    call("account/sign_in", **ADMIN)
+    assert places() == [(None, "Tank B", 4.1), (None, "Tank A", 4.1)]
+
+    one, two = [it["id"] for it in call("overview/objects")]
+    call("moves/put_back", seen=call("records/of_object", id=one)["way_back"]["offer"])
+    question = call("batches/ask", action="put_back", ids=[two])
+    assert call("batches/confirm", seen=question["batch"]) == []
+    assert places() == [("Tank B", None, 4.1), ("Tank A", None, 4.1)]
+finally:
+    server.kill()
+    server.wait()
