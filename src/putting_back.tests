@@ -11,7 +11,7 @@ import ./moves { Return }
 import ./object_lists { list_call, stakes }
 import ./objects
 import ./scenes {
-  add_object, advance_tank, conservator, entry, finish, four_tanks, journal_of, lift_out,
+  add_object, add_tank, advance_tank, conservator, entry, finish, four_tanks, journal_of, lift_out,
   make_steady, move_object, put_back, put_back_call, summary, tank_summary, technician, weigh,
 }
 import ./tanks { Setup }
@@ -251,6 +251,18 @@ test "a question that's open on an object's screen is refused once it's out of d
     before = lab_rows()
     tab.click("Put it back")
     expect tab.screen().contains(meanwhile.refusal) and lab_rows() == before
+  })
+}
+
+test "the button fits on a phone, however long its tank's name is" {
+  play(() => {
+    aiko = conservator()
+    bowl = add_object(aiko, add_tank(aiko, "槽".repeat(40)), "W-1")
+    lift_out(aiko, bowl)
+    tab = aiko.open_tab("/objects/{bowl}")
+    tab.resize(390, 800)
+    expect not tab.overflows_horizontally(css("main > header"))
+    expect not tab.overflows_horizontally("Put back in {"槽".repeat(40)}")
   })
 }
 

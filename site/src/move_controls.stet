@@ -63,6 +63,7 @@ view PutBackDialog(object: ObjectSummary, way_back: WayBack, on.close) {
   <dialog.AlertDialog aria-label="Put back" on.close={on.close()}>
     <form
       on.submit={
+        // allow(unchecked-edit): no refresh changes a question, and the server says what has changed
         await Server.moves.put_back(Seen.of(way_back.offer))
         await on.close()
       }
