@@ -210,7 +210,9 @@ fn try_out(db: State, user: User, batch: Batch, now: Moment) -> Trial {
   }
 
   claim every id, change in result.changes {
-    batch.chosen.has(id) and is_done(db, id, change.object, batch.action, now)
+    batch.chosen.has(id)
+      and is_done(db, id, change.object, batch.action, now)
+      and has_its_tank(db, change, batch.action)
   }
 
   var trial = Trial {}
@@ -229,7 +231,9 @@ fn try_out(db: State, user: User, batch: Batch, now: Moment) -> Trial {
     }
 
     invariant every other, change in trial.changes {
-      batch.chosen.has(other) and is_done(db, other, change.object, batch.action, now)
+      batch.chosen.has(other)
+        and is_done(db, other, change.object, batch.action, now)
+        and has_its_tank(db, change, batch.action)
     }
 
     change = change_of(db, user, id, seen, batch.action, now) catch e {
@@ -246,7 +250,9 @@ fn try_out(db: State, user: User, batch: Batch, now: Moment) -> Trial {
 // Fails with the reason if the object stops the batch.
 fn change_of(db: State, user: User, id: Str, seen: Shown, action: Action, now: Moment) -> Change {
   claim succeeds == may_join(db, id, seen, action, now)
-  claim if succeeds { is_done(db, id, result.object, action, now) }
+  claim if succeeds {
+    is_done(db, id, result.object, action, now) and has_its_tank(db, result, action)
+  }
 
   var object = access.find_object(db, user, id) else fail calls.invalid("It has been deleted.")
 
@@ -298,10 +304,15 @@ fn write_journal(
   action: Action,
   changes: Map<Text, Change>,
 ) {
-  claim identical(db, State { ..old db, journal: db.journal })
+  proved require action is not :move(tank_id) or db.tanks.row(tank_id) is not none
+  proved require every _, change in changes { has_its_tank(db, change, action) }
+  claim succeeds and identical(db, State { ..old db, journal: db.journal })
 
   var counts = Map<Text, Int>()
   for id, change in changes {
+    invariant action is not :put_back
+      or every tank_id, _ in counts { db.tanks.row(tank_id) is not none }
+
     line = change.line else continue
     journal.write(edit db, edit tx, [id], line)
     if change.tank_id is some(tank_id) { counts.get_or_insert(tank_id, 0) += 1 }
@@ -341,6 +352,11 @@ spec fn is_target(db: State, action: Action, target: Target?) -> Bool {
 spec fn is_as_shown(db: State, tank_id: Text, target: Target?) -> Bool {
   db.tanks.row(tank_id) is some(tank)
     and target == Target { bath: Bath { tank_id, strength: tank.strength }, since: tank.since }
+}
+
+// Put back's line for a tank has that tank's name.
+spec fn has_its_tank(db: State, change: Change, action: Action) -> Bool {
+  action is not :put_back or (change.tank_id is some(id) and db.tanks.row(id) is not none)
 }
 
 spec fn names_stops(db: State, batch: Batch, stops: [Stop], now: Moment) -> Bool {

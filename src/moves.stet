@@ -157,6 +157,18 @@ export mutation lift_out(user: User, edit db: State, edit tx: Tx, seen: Seen<Whe
 }
 
 export mutation put_back(user: User, edit db: State, edit tx: Tx, seen: Seen<Return>) {
+  spec asked = seen.value
+  claim succeeds
+    == (access.is_conservator(tx.role)
+      and (old db).objects.row(asked.object_id) is some(was)
+      and may_go_back(old db, was, tx.now)
+      and was.soaking.past.size == asked.stays
+      and last_tanks_bath(old db, was) == asked.to)
+  claim if succeeds { moves_one(old db, db, asked.object_id, asked.to, tx.now) }
+  claim if succeeds {
+    db.objects.differs_only_at((old db).objects, asked.object_id)
+  }
+
   access.check_conservator(tx, "put an object back")
   id = seen.value.object_id
   var object = access.object(db, user, id)
@@ -231,12 +243,31 @@ pub fn take_out(edit object: Object, now: Moment) -> Text {
 
 // The tank may have changed strength since the object left it, so this has all of a move's checks.
 pub fn return_to_origin(db: State, user: User, edit object: Object, now: Moment) -> Text {
+  claim succeeds == may_go_back(db, old object, now)
+  claim if succeeds {
+    is_moved(old object, object, last_tanks_bath(db, old object), now) and not object.is_finished
+  }
+
   (tank_id, tank) = origin(db, user, object)
   _ = put_in(edit object, Bath { tank_id, strength: tank.strength }, tank.name, now) catch e {
     fail calls.invalid("It can't go back in {tank.name}. {e.message}")
   }
 
   "Put {object.label.number} back in {tank.name} at {tank.strength}%"
+}
+
+// Nothing calls this. It proves that an object that's lifted out and put back ends up in the tank
+// that it was in, whatever has become of the tanks meanwhile, and earns nothing while it's out.
+pub fn there_and_back(later: State, user: User, edit object: Object, lifted: Moment, back: Moment) {
+  claim if succeeds { object.tank_id() == (old object).tank_id() }
+  claim if succeeds and (old object).soaking.since <= lifted <= back {
+    every strength in 1..=100 {
+      object.soaking.credit(strength, back) == (old object).soaking.credit(strength, lifted)
+    }
+  }
+
+  _ = take_out(edit object, lifted)
+  _ = return_to_origin(later, user, edit object, back)
 }
 
 pub fn end_treatment(edit object: Object, now: Moment) -> Text {

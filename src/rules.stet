@@ -56,6 +56,20 @@ pub fn keeps_stays(before: Object?, after: Object?, now: Moment) -> Bool {
   object.soaking == was.soaking or has_just_moved(was.soaking, object.soaking, now)
 }
 
+// So whatever the change, an object that's out of the bath has the tank that it last left at the
+// end of its record, and one that has been in and out again has more stays. Put back goes by those.
+pub proof fn last_stay_is_where_it_was_lifted(before: Object, after: Object, now: Moment) {
+  require keeps_stays(before, after, now)
+  claim after.soaking.past.size >= before.soaking.past.size
+  claim if after.soaking.bath is none {
+    if before.soaking.bath is some(bath) {
+      after.soaking.past.last()?.bath == bath and after.soaking.past.size > before.soaking.past.size
+    } else {
+      after.soaking.past == before.soaking.past
+    }
+  }
+}
+
 pub fn has_just_moved(before: Soaking, after: Soaking, now: Moment) -> Bool {
   // A move between tanks of one strength never gains or loses it any time, now or later.
   claim if result and after.bath?.strength == before.bath?.strength {

@@ -75,7 +75,8 @@ fn detail_text(question: Question) -> Text {
 
 // Where an object is, and what the batch would do to it in particular.
 fn fate_text(question: Question, object: Listed) -> Text {
-  if (object.lifted_from, question.batch.chosen.get(object.id)?.origin) is (some(name), some(origin)) {
+  if (object.lifted_from, question.batch.chosen.get(object.id)?.origin)
+      is (some(name), some(origin)) {
     strength = origin.bath.strength
     return "Back in {name} at {strength}%. {effect_text(object.strength, strength)}"
   }

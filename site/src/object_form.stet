@@ -93,13 +93,19 @@ fn Wording.pick(self, for_one: Str, for_many: Str) -> Text {
   if self is :one { for_one } else { for_many }
 }
 
-pub view PlanFields(edit steps: Draft<List<StepEntry>>, edit tolerance: Draft<Tolerance>, wording: Wording) {
+pub view PlanFields(
+  edit steps: Draft<List<StepEntry>>,
+  edit tolerance: Draft<Tolerance>,
+  wording: Wording,
+) {
   <fieldset>
     <legend>"Days that {wording.pick("it needs", "they need")} at each strength"</legend>
     if @steps.is_empty() {
       <p class="alert warning">"Add a tank first. Its strengths will be listed here."</p>
     } else {
-      <small class="muted">"Leave a strength blank if {wording.pick("this object", "these objects")} won't go through it."</small>
+      <small class="muted">
+        "Leave a strength blank if {wording.pick("this object", "these objects")} won't go through it."
+      </small>
     }
     <div class="plan-fields">
       for i, step in @steps {

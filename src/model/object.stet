@@ -65,6 +65,15 @@ pub fn Object.tank_id(self) -> Text? { @soaking.bath?.tank_id }
 
 // The id of the tank that it was last lifted out of, unless it has nowhere to go back to.
 pub fn Object.lifted_from(self) -> Text? {
+  claim (result is none) == (@is_finished or @soaking.bath is not none or @soaking.past.is_empty())
+
+  // It hasn't been in another tank since.
+  claim if result is some(tank_id) and @soaking.is_in_order() {
+    any last in @soaking.past {
+      last.bath.tank_id == tank_id and @soaking.past.all(stay => stay.until <= last.until)
+    }
+  }
+
   if @is_finished or @soaking.bath is not none { return none }
   @soaking.past.last()?.bath.tank_id
 }
