@@ -1,6 +1,6 @@
 # Wood Treatment Calendar
 
-A conservation lab's tracker for excavated wood that soaks in ever stronger baths of wax. It counts each object's days, says whether its weight is steady, shows which objects are holding up each tank, and forecasts when each tank can advance. Conservators set plans, move objects and advance tanks. They can paste a list of up to 500 objects from a spreadsheet, and tick up to 500 to move, lift out, finish or replan together. Technicians log weighings. NOTES.md has the rules, and any question that's still open.
+A conservation lab's tracker for excavated wood that soaks in ever stronger baths of wax. It counts each object's days, says whether its weight is steady, shows which objects are holding up each tank, and forecasts when each tank can advance. Conservators set plans, move objects and advance tanks. They can paste a list of up to 500 objects from a spreadsheet, and tick up to 500 to move, lift out, put back, finish or replan together. Technicians log weighings. NOTES.md has the rules, and any question that's still open.
 
     ADMIN_EMAIL=you@example.com ADMIN_PASSWORD=a-long-password stet run --watch
 
@@ -26,8 +26,10 @@ These are proved of the functions that decide them.
 - After a move, an object earns exactly the time that passes, and only at its new bath's strength.
 - If two conservators agree to the same advance, one straight after the other, the second is refused and the tank is one strength higher.
 - An advance, a move, a finish or a weight from the weighing sheet does go through, and is saved as it was asked for, if the rules in NOTES.md allow it and what the person saw is still true. Advancing, moving, lifting out and finishing never change an object's plan.
-- A batch of 1 to 500 that a conservator confirms goes through just when none of its objects stops it, its destination is as it was shown, and it doesn't say two things about one strength. An object stops it just when it's deleted or finished, has moved since it was shown, has been replanned since if this is Set days, or isn't allowed the same action alone. If any does, each of those is named, and nothing changes.
-- A batch that goes through changes no tank and no object that wasn't chosen. Each object that it moves, lifts out or finishes goes at the same moment, and keeps its credit, its label, its plan and its weighings, as it would alone. Set days changes only plans, and in those only the days and the tolerance that were given or taken out.
+- Put back, alone or in a batch, sends an object to the tank that it was last lifted out of, and never to another. It goes in at that tank's present strength when it's confirmed, with its credit, its label, its plan and its weighings, and has earned nothing while it was out.
+- Putting one object back goes through just when a conservator asks, the object was lifted out and isn't finished, it has been in no tank since it was shown, its tank is at the strength that was shown, and it could be moved there. It changes no other object.
+- A batch of 1 to 500 that a conservator confirms goes through just when none of its objects stops it, its destination is as it was shown, and it doesn't say two things about one strength. An object stops it just when it's deleted or finished, has moved since it was shown, has been replanned since if this is Set days, has had its own tank refilled or advanced since if this is Put back, or isn't allowed the same action alone. If any does, each of those is named, and nothing changes.
+- A batch that goes through changes no tank and no object that wasn't chosen. Each object that it moves, lifts out, puts back or finishes goes at the same moment, and keeps its credit, its label, its plan and its weighings, as it would alone. Set days changes only plans, and in those only the days and the tolerance that were given or taken out.
 - Registering a list changes no tank, and no object that was there before.
 - In a tank that has a next strength, an object is given a holdup just when its days, its weights or its plan would stop the advance.
 
@@ -45,15 +47,16 @@ That only a conservator sets someone else's name, and that no object is given a 
 - That the other requests go through and save what was typed, such as a plan, a backdated registration or an earlier weighing.
 - How a pasted list is read, that its faulty lines are reported, its limit of 500, and that each of its objects is saved as it was shown.
 - Which objects are ticked, that a batch's question is about those and shows them as they are, and the reason that's given for each object that stops it.
+- That "Out of" and Put back's questions name the right tank, the search and the filter for it, and that a lab from before Put back knows where its objects came from.
 - Which spellings count as the same number or name, and that a tank's name isn't taken.
 - The sample's made-up past.
 - Races, lost replies, crashes and restarts.
 
-src/plain_lab.tests takes the server and a plain model through the same generated steps, test/large_lab.py runs 300 objects through the built server, test/large_batch.py times each kind of batch with 500, and test/old_lab.py starts it on a lab that an earlier release saved.
+src/plain_lab.tests takes the server and a plain model through the same generated steps, test/large_lab.py runs 300 objects through the built server, test/large_batch.py times each kind of batch with 500, and test/old_lab.py and test/lifted_lab.py start it on labs that earlier releases saved.
 
     stet prove --thorough && stet test --thorough --scripts
 
-The tests of the paste screen, and of a tick on a phone, need Chromium.
+The tests of the paste screen, and of the layout on a phone, need Chromium.
 
 ## The code
 - src/model/ has the treatment as plain values and functions. Start with object.stet.
@@ -61,7 +64,7 @@ The tests of the paste screen, and of a tick on a phone, need Chromium.
 - The rest of src/ exports what the screens in site/src/ call.
 - After changing a saved type, run `stet accept` and commit saved/.
 
-The tables are extra/data_table, and the dialogs, toasts and tooltips are Stet's widgets. A list is pasted into extra/code_view's field, for its line numbers. The ticks aren't data_table's own selection, since a search clears that, and a list isn't read by its clipboard_text, which gives quotes a meaning. The weighing sheet is a list of forms and not data_table's grid, since each weight is added once, with its own checks, and is never edited. Choosing a tank doesn't use the combobox, since a lab has few and each needs its reason shown. Stet has no part for charts, so those are drawn here.
+The tables are extra/data_table, and the dialogs, toasts and tooltips are Stet's widgets. A list is pasted into extra/code_view's field, for its line numbers. The ticks aren't data_table's own selection, since a search clears that, and a list isn't read by its clipboard_text, which gives quotes a meaning. Put back asks in a dialog of its own, since `dialog.confirm` drops its question if someone else moves the object, and doesn't say why. The weighing sheet is a list of forms and not data_table's grid, since each weight is added once, with its own checks, and is never edited. Choosing a tank doesn't use the combobox, since a lab has few and each needs its reason shown. Stet has no part for charts, so those are drawn here.
 
 ## Putting it online
 For a hosting service, run `stet release --verify --target x86_64-linux-gnu` and then `stet deploy docker`, which adds a Dockerfile and out/backup. Ship everything in out/, and give it these settings. `stet doc DEPLOY BACKUPS` has the rest.
