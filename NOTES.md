@@ -84,7 +84,7 @@ None.
 
 ### Putting objects back
 - On the Objects screen, a lifted-out object's tank reads "Out of Tank A", with that tank's present name. That's a choice of its own in the Tank filter.
-- A search for just "Out of Tank A" gives only those objects. Any other search matches each word by itself, so "Tank A" finds them too.
+- A search for just "Out of Tank A" gives only those objects, if Tank A is anywhere in the Tank column. Any other search matches each word by itself, so "Tank A" finds them too.
 - A conservator puts an object back from its own screen, or the ticked ones from the Objects screen, each in its own tank. Both ask first. Its days go on from where they stopped, from the moment that it's confirmed.
 - An object that's in a tank, has never been in one, or is finished has nowhere to go back to. It has no "Out of" and no button, and it stops a batch with that reason.
 - Put back is a move, at the strength that the tank has now. So it's refused if the plan lacks that strength, or the tank has advanced and the object isn't ready. The question says so, and says if the bath is stronger or weaker than the one that it left.

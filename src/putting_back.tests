@@ -423,6 +423,19 @@ test "all that's out of one tank is chosen by the filter and put back, on a phon
   })
 }
 
+test "once they're all back, a search or a filter for what's out of that tank finds no others" {
+  query = each("search=", "filter=tank:")
+  play(() => {
+    aiko = conservator()
+    _ = lift_many_out(aiko)
+    tab = aiko.open_tab("/objects?{query}Out%20of%20Tank%20A")
+    tab.click("Choose all 30")
+    tab.click("Put back")
+    tab.click("Put back 30 objects")
+    expect tab.count(css(".row-link")) == 0 and not tab.screen().contains("registered yet")
+  })
+}
+
 test "if one conservator puts an object back alone as another does in a batch, just one happens" {
   play(() => {
     (aiko, ken) = (conservator(), conservator("Ken"))

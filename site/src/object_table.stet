@@ -32,8 +32,10 @@ pub fn Row.new(object: ObjectSummary) -> Row {
   }
 }
 
+pub fn out_of(tank_name: Str) -> Text { "Out of {tank_name}" }
+
 fn tank_text(object: ObjectSummary) -> Text {
-  if object.lifted_from is some(name) { return "Out of {name}" }
+  if object.lifted_from is some(name) { return out_of(name) }
   object.tank?.name else ""
 }
 
