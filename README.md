@@ -10,33 +10,53 @@ A tank or an object that was in use before the app can be given the day that it 
 
 ## What's proved
 `stet prove` shows these for every change that the server can make, and each is checked again before a change is saved.
-- A tank that holds objects changes strength only by one step up, and only when every object in it is ready.
+- A tank that holds objects changes strength only by one step up, and only when every object in it is ready. One that's lifted out isn't in it.
 - Whenever a tank's strength changes, it's dated from that moment, and no change backdates it afterwards.
 - An object goes into a stronger bath than it has known only when it's ready and its plan has that strength next. Its first bath needs no readiness. It's finished only when it's ready at the last strength in its plan.
-- A new object has no past. If it's registered in a tank, that's at the first strength in its plan, and it has no days from before the tank came to that strength, and isn't backdated to before 2000. This leaves out objects that arrive in the same change as the lab's first tanks, as the sample's do.
-- After that, its stays are never rewritten. All that can happen is that one ends and the next begins, at the time of the change. So no change adds to or takes from its credited time, by even a microsecond, and a move between tanks of one strength makes no difference later either. The one exception is deleting an object that was never weighed.
+- A new object has no past. If it's registered in a tank, that's at the first strength in its plan, with no days from before the tank came to that strength, or from before 2000. This isn't proved of objects that are added together with a lab's first tanks, as the sample's are.
+- An object's record of where it has soaked is never rewritten. A move only ends one stay and begins the next, at that moment. So no change adds to or takes from its credited time, by even a microsecond, and a move between tanks of one strength makes no difference later either. The one exception is deleting an object that was never weighed.
 - An object is always counted at its tank's strength, a finished one is never in a bath, and a tank that's in an object's record isn't deleted.
-- A weighing is filed at the strength that the object was in when it was taken, and no later move puts the object at another strength at that time, unless the weighing has been struck out. No two that count are from the same day and strength. Each is in the name of whoever logged it, isn't dated in the future, and is never erased or rewritten. A technician can strike out only their own.
+- A weighing is filed at the strength that the object was in when it was taken, and no later move makes that untrue while it counts. No two that count are from the same day and strength.
+- A weighing is in the name of whoever logged it, isn't dated in the future, and is never erased or rewritten. A technician can strike out only their own.
 - Only a conservator or an admin changes a tank, or anything about an object but its weighings.
-- The journal is only added to, and each line has the name of whoever made the change, and its time.
+- The journal is only added to, and each line records who made the change, and when.
 
-These are proved of the functions that decide them.
-- An object is ready just when it has the days in its plan, the last two weights that count are within its tolerance, and it has been in a bath for at least 12 hours between them and at most 14 days since. Time in any tank counts, and time lifted out doesn't. Those two weights are from different days. A weight counts unless it was struck out, is from another strength, or the object has been at another strength since.
+The rest are proved of the functions that decide them.
+
+### Being ready
+- An object is ready just when it has the days that its plan gives for its present strength, and its weight is steady.
+- Its weight is steady just when its last two weights are within its tolerance, and it has soaked for at least 12 hours between them and at most 14 days since. For those two limits, time in any tank counts, and time lifted out doesn't.
+- Those two weights are from different days. A weight counts unless it was struck out, is from another strength, or the object has been at another strength since.
+- In a tank that has a next strength, an object is said to hold it up just when its days, its weights or its plan would stop the advance.
+
+### One tank or object
 - A tank that a conservator adds isn't backdated to before 2000.
-- After a move, an object earns exactly the time that passes, and only at its new bath's strength.
 - If two conservators agree to the same advance, one straight after the other, the second is refused and the tank is one strength higher.
-- An advance, a move, a finish or a weight from the weighing sheet does go through, and is saved as it was asked for, if the rules in NOTES.md allow it and what the person saw is still true. Advancing, moving, lifting out and finishing never change an object's plan.
-- Put back, alone or in a batch, sends an object to the tank that it was last lifted out of, and never to another. It goes in at that tank's present strength when it's confirmed, with its credit, its label, its plan and its weighings, and has earned nothing while it was out.
-- Putting one object back goes through just when a conservator asks, the object was lifted out and isn't finished, it has been in no tank since it was shown, its tank is at the strength that was shown, and it could be moved there. It changes no other object.
-- A batch of 1 to 500 that a conservator confirms goes through just when none of its objects stops it, its destination is as it was shown, and it doesn't say two things about one strength. An object stops it just when it's deleted or finished, has moved since it was shown, has been replanned since if this is Set days, has had its own tank refilled or advanced since if this is Put back, or isn't allowed the same action alone. If any does, each of those is named, and nothing changes.
-- A batch that goes through changes no tank and no object that wasn't chosen. Each object that it moves, lifts out, puts back or finishes goes at the same moment, and keeps its credit, its label, its plan and its weighings, as it would alone. Set days changes only plans, and in those only the days and the tolerance that were given or taken out.
+- An advance, a move, a finish or a weight from the weighing sheet goes through, and is saved as it was asked for, if the rules in NOTES.md allow it and what the person saw is still true.
+- After a move, an object earns exactly the time that passes, and only at its new bath's strength.
+- Advancing, moving, lifting out and finishing never change an object's plan.
+- Put back, alone or in a batch, sends an object to the tank that it was last lifted out of, and never to another. It goes in when that's confirmed, at the strength that the tank has then. It keeps its credited days, its description, its plan and its weighings, and has earned nothing while it was out.
+- Putting one object back goes through just when it's lifted out and isn't finished, it has been in no tank since the question was shown, its tank is at the strength that was shown, and it could be moved there. It changes no other object.
+
+### Batches
+- A batch of 1 to 500 goes through just when none of its objects stops it. A Move also needs its tank to be as it was shown, and Set days can't say two things about one strength.
+- If any objects stop a batch, just those are named, and nothing changes. An object stops it just when:
+  - it's deleted or finished, or has moved since the question was shown;
+  - the rules don't allow that action on it;
+  - for Set days, its plan has changed since; or
+  - for Put back, its own tank isn't as it was shown.
+- A batch that goes through changes only the chosen objects, and no tank. Those that it moves, lifts out, puts back or finishes all go at one moment, and keep their credited days, descriptions, plans and weighings.
+- Set days changes only plans, and in those only the days and the tolerance that were given or taken out.
 - Registering a list changes no tank, and no object that was there before.
-- In a tank that has a next strength, an object is given a holdup just when its days, its weights or its plan would stop the advance.
 
 ### Where the proofs stop
-- All times are the server's. If its clock is set back to before an object's last move, that object earns nothing, and its last weighing gets no older, until the clock catches up. If it's set back to before an object's last weighing, a move or an advance is refused, though no holdup is shown. The proof of how much time an object has spent in a bath leaves out a move that's made while the clock is behind its last.
-- The rules are about changes, so they say nothing of rows that an earlier release saved. Only two are also tested on every row when a new release starts: that an object is counted at its tank's strength, and that a finished one isn't in a bath.
-- They take Stet's store on trust, including that it runs simultaneous changes in turn.
+- Technicians are proved to be kept out, but that conservators are let in is only tested. So is that a tank offers its next advance, and that the request for one is passed on to the function that's proved.
+- A batch is proved to notice that a tank has changed strength since its question. That it notices a refill at the same strength is only tested.
+- That Lift out and Set days allow the same for one object as for a batch is only tested.
+- Days are counted by the server's clock, so keep it right. If it runs ahead, objects are credited with days that they haven't had, and one that's moved meanwhile keeps them when the clock is corrected. It can then be ready too soon.
+- While the clock is behind an object's last move, that object earns nothing, and its last weighing gets no older. If it's moved again then, the 12 hours and the 14 days aren't proved to be counted rightly. While the clock is behind its last weighing, a move or an advance is refused, though no holdup is shown.
+- The rules are about changes, so they say nothing of what an earlier release saved. When a new release starts, it checks just two of them on every object: that it's counted at its tank's strength, and that it isn't in a bath if it's finished.
+- The proofs take Stet's store on trust, including that it runs simultaneous changes in turn.
 
 ## What's only checked at run time
 That only a conservator sets someone else's name, and that no object is given a number that another has. Two that were saved with the same one but for the kind of dash keep it until one is changed.
