@@ -1,5 +1,41 @@
 # Reviews
 
+## 2027-01-08, second review, of 9f167b9 (weighing, the calendar, people and storage)
+Three bugs. The first can make an object ready too soon, but needs a slow connection. I found nothing that loses a record or lets a stranger in. The program wasn't changed, so the three bugs in the review below are still there.
+
+### What I tried
+I looked where the review below didn't, with scenes, and the built server with Chromium.
+- The weighing sheet: typing ahead on a slow network, and a weight left unsent while the day ended, the tab slept, the network or the server was down, or the object was moved, lifted out or weighed by someone else.
+- Correcting weighings, odd days and tolerances, forms left open while a tank's strengths came or went, and Back and reload with a form or a dialog open.
+- People: disabled inviters and invitees, odd addresses, double clicks, 40 races of two admins to demote each other, and restarts with another ADMIN_EMAIL.
+- The calendar, odd addresses of screens, browsers in three other languages and time zones, the spreadsheet's file name, and four loads of the sample at once.
+- The saved data cut short, damaged, emptied, removed, linked, and opened by a second server. With a link it worked, when cut short it warned and kept the rest, and otherwise it refused to start.
+- Long records: one object with ten years of daily weighings, and 500 with two years of weekly ones, lifted out and put back 100 times. The four screens that I timed each opened in under 1 s, and a restart took 6 s.
+
+### Bugs, worst first
+1. **A weight that was typed yesterday can be logged as today's, and make an object ready.**
+   - Input: W-1 needs 1 day, and weighed 1000 g on March 1 at 23:00. On March 2 at 08:00, type 1002 on the sheet, don't log it, and leave the tab hidden. On March 3 at 09:00, show the tab and press Log before the sheet has refreshed. In a scene, that's `tab.hide()`, the wait, `tab.set_network(:late_reply(5s), only: "overview/tanks")`, `tab.show()` and the click, with no wait before it.
+   - Right answer: it isn't logged. NOTES.md says that if the day ends while a weight is typed, the sheet empties its field and quotes it. These weights were 9 hours apart, and when Log is pressed on March 2 the object "needs another weighing".
+   - What it did: it saved 1002 g on March 3 at 09:00, with no warning, and W-1 was "Steady" and ready. Once the sheet has refreshed, it does as NOTES.md says. In Chromium, with 3 s of delay on the network, a sheet that was shown again took 4.6 s to refresh, and sent a weight meanwhile.
+2. **A weighing that's logged again at its own time can be filed at the old strength.**
+   - Input: advance Tank A to 40% at 10:00:05, and log W-1 as 1400 g on the sheet at 10:00:45. Its screen shows "10:00 AM, 40%". Strike that out as a typo, and use "Log an earlier weighing" for 1040 g at 10:00 that day.
+   - Right answer: it's filed at 40%, or the page asks which is meant. NOTES.md has a weighing "filed at the strength that the object was in when it was taken", and 10:00 is the only time that the screen gives or the form takes for it.
+   - What it did: it filed it at 20%, with no warning. The table then has 10:00 AM at both strengths, and W-1 is "Not weighed yet" at 40%. Likewise, after Put back at 10:00:05, a weighing at 10:00 is refused with "W-1 wasn't in a bath then."
+3. **A number with a circled digit is refused as another object's.**
+   - Input: register W-11, and then `W-1①`, as the first fragment of find 1 might be numbered. Or paste a list of `R-1①`, `R-1②`, `R-11` and `R-12`.
+   - Right answer: all are accepted. NOTES.md has a number taken only "ignoring case, full-width letters and the kind of dash", and these are plainly different.
+   - What it did: it said "That's already the number of “Bowl”", and for the list, "Line 3: R-11 is the same number as on line 1." and the same of R-12. `Q-1²` is also taken for Q-12.
+
+### For the owner to decide
+I saw each of these. No rule forbids them, and NOTES.md names some, but they could hurt.
+1. **Lifting out the slowest object makes its tank "Ready to advance", with no word about it.** S-1 has 30 of its 60 days, and is lifted out to be photographed. The card says "Every object has its days and a steady weight", and the question doesn't mention S-1. After the advance, which can't be undone, Put back is refused. S-1 can't become ready while it's out, so it needs another tank at 20%. Should the question name what's out of that tank?
+2. **An admin's invitations still work after they're disabled.** Ben invited a second address of his own as an admin, under another name, and was then disabled. He used the link afterwards, and was an admin again. People lists the invitation, but not who sent it.
+3. **A finished object's weighing can be struck out, but not replaced.** A technician struck out their 9000 g, and 900 g was then refused, even from an admin, since the object "has finished its treatment". The only way round is to put it in a tank again, which adds a stay that never happened. Its treatment report is just when such a slip would be noticed.
+4. **Deleting an object that's out of the bath leaves no trace on any screen.** S-1 had 30 days and no weighing. After it was deleted, its tank's journal still ended its story with "Lifted S-1 out of its bath", and nothing showed who had deleted it.
+5. **An earlier weighing has fewer safeguards than the sheet.** It took 20,010 g after 2,001 g without asking. And two that a technician typed together made an object ready at once, with no mark or journal line to say that they were logged later.
+6. **Two people can have one name, and a member's name can't be corrected.** Each ADMIN_EMAIL adds another "Admin", and a second "aiko" can be invited. The journal, the weighings and the spreadsheet show only the name, so they don't say which of them it was.
+7. **A short bar on the calendar cuts its strength to one digit.** Beside a tank with 600 days to go, one with 10 days at each strength has bars that read "4" and "6", for 40% and 60%.
+
 ## 2027-01-08, of bd64d1a (Put back)
 Three small bugs, all with unusual text. I found nothing that loses a record, sends an object to the wrong tank, or lets the wrong person in. The program wasn't changed.
 
