@@ -3,9 +3,10 @@ import test_tabs { css }
 import server/scenarios { TestClient, kill, move_clock, start, wait }
 import ./main { play }
 import ./objects
+import ./records
 import ./scenes {
   add_object, add_tank, advance_tank, conservator, log_at, make_steady, move_object, summary,
-  technician, weigh, whereabouts_of,
+  technician, wait_until, weigh, whereabouts_of,
 }
 import ./tanks
 
@@ -361,5 +362,81 @@ test "a typed weight is logged only for the strength and day that it was typed o
       expect summary(taro, bowl).last_weight?.grams == 1001
       expect tab.has_text(css("body"), "You had typed: “1002”")
     }
+  })
+}
+
+// An object's weighings, oldest first, as in "1000.00 g on 2027-03-01 at 20%".
+fn filed(client: TestClient, id: Str) -> List<Text> {
+  client.send(Server.records.of_object(id)).weighings
+    .map(it => "{it.grams} g on {it.day} at {it.strength}%")
+}
+
+test "a sheet that hasn't refreshed doesn't log yesterday's weight as today's" with test_tabs {
+  play(() => {
+    (aiko, taro) = (conservator(), technician())
+    bowl = add_object(aiko, add_tank(aiko, "Tank A"), "W-1", days: 1)
+    wait_until("2027-03-01", "23:00")
+    weigh(taro, bowl, 1000)
+    wait_until("2027-03-02", "08:00")
+    tab = taro.open_tab("/weigh")
+    tab.type("Weight of W-1", "1002")
+    tab.hide()
+    wait_until("2027-03-03", "09:00")
+    tab.set_network(:late_reply(5s), only: "overview/tanks")
+    tab.show()
+
+    // It's pressed twice before the sheet has refreshed, and once after.
+    for pause in [1s, 10s, 1s] {
+      tab.click("Log W-1")
+      wait(pause)
+      expect filed(taro, bowl) == ["1000.00 g on 2027-03-01 at 20%"]
+      expect tab.has_text(css("body"), "1002")
+    }
+
+    log_at(taro, bowl, 1002, "2027-03-02", "08:00")
+    expect summary(taro, bowl).holdup
+      == "needs another weighing (its last two weighings are too close together)"
+  })
+}
+
+test "a weight that reaches the server after midnight is quoted, and not saved" with test_tabs {
+  play(() => {
+    (bowl, taro) = (bowl_in_a_tank(conservator()), technician())
+    wait_until("2027-03-01", "23:59:58")
+    tab = taro.open_tab("/weigh")
+    tab.type("Weight of W-1", "1002")
+    tab.set_network(:late_request(5s))
+    tab.click("Log W-1")
+    wait(2m)
+    expect filed(taro, bowl).is_empty() and tab.has_text(css("body"), "1002")
+  })
+}
+
+test "a weight that's saved before midnight and sent again after it is saved once" with test_tabs {
+  play(() => {
+    (bowl, taro) = (bowl_in_a_tank(conservator()), technician())
+    wait_until("2027-03-01", "23:59:58")
+    tab = taro.open_tab("/weigh")
+    tab.type("Weight of W-1", "1002")
+    tab.set_network(each(:lost_reply(4), :repeat(5s)))
+    tab.click("Log W-1")
+    wait(2m)
+    expect filed(taro, bowl) == ["1002.00 g on 2027-03-01 at 20%"]
+    expect not tab.screen().contains("wasn't logged") and tab.value("Weight of W-1") == ""
+  })
+}
+
+test "a weight that's queried before midnight isn't logged after it" with test_tabs {
+  play(() => {
+    (bowl, taro) = (bowl_in_a_tank(conservator()), technician())
+    weigh(taro, bowl, 1000)
+    wait_until("2027-03-02", "23:59")
+    tab = taro.open_tab("/weigh")
+    tab.type("Weight of W-1", "1200")
+    tab.click("Log W-1")
+    wait(5m)
+    if tab.is_visible("Log it") { tab.click("Log it") }
+    expect filed(taro, bowl) == ["1000.00 g on 2027-03-01 at 20%"]
+    expect tab.has_text(css("body"), "1,200 g")
   })
 }
