@@ -16,9 +16,9 @@ import ./records
 import ./reset
 import ./scenes {
   add_object, add_tank, advance_call, advance_tank, day, entry, lift_out, move_object, put_back,
-  weigh,
+  weigh, weigh_call,
 }
-import ./weighings { OnScale }
+import ./weighings
 
 // The whole lab works on the same data, so this is about roles and people who have left. It finds
 // each export by itself, and fails if one lets in somebody whom `set_up_users` lists as refused.
@@ -63,7 +63,7 @@ test "nor does an address show in the records of its owner's work" with scenario
     way_back = Return { object_id: bowl, stays: 0, to: Bath { tank_id: tank, strength: 20 } }
     for outsider in [copy bo, anonymous()] {
       for call in [
-        logging_now(bowl),
+        weigh_call(bowl, 1000),
         logging_earlier(bowl, "2027-03-03"),
         Server.weighings.strike_out(bowl, 1, "Not mine"),
         Server.moves.lift_out(seen),
@@ -86,11 +86,7 @@ fn join_and_work(mailbox: Str, admin: TestClient, bowl: Str) -> Reply {
   ann = signed_in(mailbox)
   ann.send(logging_earlier(bowl, "2027-03-02"))
   ann.send(Server.weighings.strike_out(bowl, 0, "A slip"))
-  ann.post_call(logging_now(bowl))
-}
-
-fn logging_now(object_id: Str) -> ExportCall<()> {
-  Server.weighings.log(Seen.of(OnScale { object_id, strength: 20 }), 1000)
+  ann.post_call(weigh_call(bowl, 1000))
 }
 
 fn logging_earlier(id: Str, date: Str) -> ExportCall<()> {

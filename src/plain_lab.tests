@@ -15,8 +15,8 @@ import ./objects
 import ./overview
 import ./progress { ShownDays }
 import ./records
-import ./scenes { add_tank, conservator, entry, server_time, tank_summary, technician }
-import ./weighings { OnScale }
+import ./scenes { add_tank, conservator, entry, server_time, tank_summary, technician, weigh_call }
+import ./weighings
 
 type Piece = bowl | paddle
 type Vat = a | b | c
@@ -260,8 +260,8 @@ fn RealLab.apply(edit self, deed: Deed, plain: PlainLab) -> Bool {
       @resumed = server_time()
     }
     :weigh(piece, weight) => {
-      seen = OnScale { object_id: @id(piece), strength: plain.objects[Int(piece)].spell.strength }
-      return is_accepted(@taro, Server.weighings.log(Seen.of(seen), Grams(weight.grams)))
+      strength = plain.objects[Int(piece)].spell.strength
+      return is_accepted(@taro, weigh_call(@id(piece), Grams(weight.grams), strength))
     }
     :weigh_six_hours_ago(piece, weight) => {
       then = @resumed + 9h - 6h  // in Japan

@@ -62,8 +62,14 @@ pub fn journal_of(client: TestClient, id: Str) -> List<Text> {
   client.send(Server.journal.about(id)).map(line => line.text)
 }
 
+// The call that the weighing sheet would make for a weight that's typed now.
+pub fn weigh_call(object_id: Str, grams: Grams, strength: Int = 20) -> ExportCall<()> {
+  today = lab_time.date(server_time())
+  Server.weighings.log(Seen.of(OnScale { object_id, strength }), today, grams)
+}
+
 pub fn weigh(client: TestClient, object_id: Str, grams: Grams, strength: Int = 20) {
-  client.send(Server.weighings.log(Seen.of(OnScale { object_id, strength }), grams))
+  client.send(weigh_call(object_id, grams, strength))
 }
 
 pub fn log_at(client: TestClient, id: Str, grams: Grams, date: Str, clock: Str) {

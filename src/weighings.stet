@@ -14,10 +14,18 @@ pub data OnScale { object_id: Text, strength: Int }
 
 // If the tank advances while the weight is being typed, the weight belongs to the old strength. So
 // it's refused, and not counted at the new one.
-export mutation log(user: User, edit db: State, edit tx: Tx, seen: Seen<OnScale>, grams: Grams) {
-  // Anyone can weigh an object in a bath once a day, at the strength that they saw it at.
+export mutation log(
+  user: User,
+  edit db: State,
+  edit tx: Tx,
+  seen: Seen<OnScale>,
+  day: time.Date,
+  grams: Grams,
+) {
+  // Anyone can weigh an object in a bath once a day, on the day and at the strength that they saw.
   claim succeeds
     == ((old db).objects.row(seen.value.object_id) is some(was)
+      and day == lab_time.date(tx.now)
       and was.soaking.bath?.strength == seen.value.strength
       and was.soaking.since <= tx.now
       and not was.is_finished
@@ -27,11 +35,13 @@ export mutation log(user: User, edit db: State, edit tx: Tx, seen: Seen<OnScale>
           or lab_time.date(it.at) != lab_time.date(tx.now)
       })
 
-  // What's saved is the weight that they typed.
+  // What's saved is the weight that they typed, for the day and the strength that they typed it
+  // for.
   claim if succeeds {
     db.objects.row(seen.value.object_id)?.weighings.last() is some(saved)
       and saved.grams == grams
       and saved.at == tx.now
+      and lab_time.date(saved.at) == day
       and saved.strength == seen.value.strength
   }
 

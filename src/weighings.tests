@@ -6,7 +6,7 @@ import ./objects
 import ./records
 import ./scenes {
   add_object, add_tank, advance_tank, conservator, log_at, make_steady, move_object, summary,
-  technician, wait_until, weigh, whereabouts_of,
+  technician, wait_until, weigh, weigh_call, whereabouts_of,
 }
 import ./tanks
 
@@ -32,7 +32,7 @@ test "of two technicians who weigh the same object at once, the second is told" 
     simulate(only: [], () => {
       bowl = bowl_in_a_tank(conservator())
       both = [technician("Taro"), technician("Yui")]
-      logging = Server.weighings.log(Seen.of(OnScale { object_id: bowl, strength: 20 }), 1000)
+      logging = weigh_call(bowl, 1000)
       replies = tasks.map_index(2, i => both[i].post_call(logging))
       expect replies.count(reply => reply.status() == 200 or reply.status() == 204) == 1
       expect replies.any(reply => reply.contains("was already weighed that day, at 1000.00 g"))
@@ -44,12 +44,12 @@ test "of two technicians who weigh the same object at once, the second is told" 
 test "a weighing that's sent again after a restart is saved once" {
   play(() => {
     (bowl, taro) = (bowl_in_a_tank(conservator()), technician())
-    same_call = taro.with_header("idempotency-key", "first")
-    weigh(same_call, bowl, 1000)
+    (same_call, logging) = (taro.with_header("idempotency-key", "first"), weigh_call(bowl, 1000))
+    same_call.send(logging)
     kill()
     start([])
     wait(7h)  // It's now the next day in Japan.
-    weigh(same_call, bowl, 1000)
+    same_call.send(logging)
     expect summary(taro, bowl).holdup == "needs 10 more days and 1 more weighing"
   })
 }
@@ -438,5 +438,58 @@ test "a weight that's queried before midnight isn't logged after it" with test_t
     if tab.is_visible("Log it") { tab.click("Log it") }
     expect filed(taro, bowl) == ["1000.00 g on 2027-03-01 at 20%"]
     expect tab.has_text(css("body"), "1,200 g")
+  })
+}
+
+// How far a typed weight has got when its day or its strength changes.
+type Stage = typed | queried | on_its_way | waiting_for_network
+
+test "however slow the network, a weight is logged as it was typed or else quoted" with test_tabs {
+  set_time_limit(3m)
+  (stage, meanwhile, is_stale) = (each(Stage.all), each(Meanwhile.all), each(false, true))
+  play(() => {
+    (aiko, taro) = (conservator(), technician())
+    (tank, stronger) = (add_tank(aiko, "Tank A"), add_tank(aiko, "Tank B", 40))
+    bowl = add_object(aiko, tank, "W-1", days: 0)
+    make_steady(aiko, [bowl])
+    wait_until("2027-03-03", if meanwhile is :midnight { "23:59:55" } else { "12:00" })
+    (tab, before) = (taro.open_tab("/weigh"), filed(taro, bowl))
+
+    // The sheet queries 888, which is more than a tenth away from 1001.
+    weight = if stage is :queried { "888" } else { "999" }
+    tab.type("Weight of W-1", weight)
+    if stage is :on_its_way { tab.set_network(:late_request(8s)) }
+    if stage is :waiting_for_network { tab.set_network(:offline) }
+    if stage is not :typed { tab.click("Log W-1") }
+    tab.hide()
+    match meanwhile {
+      :nothing | :midnight => {}
+      :advance => advance_tank(aiko, tank)
+      :stronger_tank => move_object(aiko, bowl, stronger)
+    }
+
+    wait(10s)
+    tab.set_network(:ok)
+    if is_stale {
+      tab.set_network(:late_reply(5s), only: "overview/tanks", optional: true)
+    }
+
+    tab.show()
+
+    // They press whatever is offered, again and again, and may begin before the sheet refreshes.
+    for pause in [if is_stale { 0s } else { 1m }, 1s, 1m] {
+      wait(pause)
+      if tab.is_visible("Log it") {
+        tab.click("Log it")
+      } else if tab.is_visible("Log W-1") {
+        tab.click("Log W-1")
+      }
+    }
+
+    if meanwhile is :nothing {
+      expect filed(taro, bowl) == before + ["{weight}.00 g on 2027-03-03 at 20%"]
+    } else {
+      expect filed(taro, bowl) == before and tab.has_text(css("body"), weight)
+    }
   })
 }

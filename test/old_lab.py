@@ -78,7 +78,8 @@ def check_batches():
 def check_twins():
     for number, other_tank in [("W-1", "Aー1"), ("Wー1", "A-1")]:
         object_id = objects()[number]["id"]
-        call("weighings/log", seen={"object_id": object_id, "strength": 20}, grams=1001)
+        today = objects()[number]["progress"]["today"]
+        call("weighings/log", seen={"object_id": object_id, "strength": 20}, day=today, grams=1001)
         moves = {it["name"]: it["move"] for it in call("moves/destinations", id=object_id)}
         call("moves/move", seen=moves[other_tank])
         edit_object(object_id, name="Board", steps=[{"strength": 20, "days": 5}])

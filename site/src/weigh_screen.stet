@@ -100,7 +100,7 @@ view WeighRow(object: ObjectSummary, progress: Progress, on.logged) {
       if not await confirm_weight(object.number, last, grams) { return }
     }
 
-    await Server.weighings.log(@decision.seen, grams)
+    await Server.weighings.log(@decision.seen, progress.today, grams)
     await on.logged()
   }
 
