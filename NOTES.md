@@ -37,6 +37,7 @@ None.
 - A weighing is never erased or rewritten. A wrong one is struck out, with a reason, and then no longer counts.
 - A weighing is in the name of whoever logged it, and is never dated in the future.
 - A weighing is filed at the strength that the object was in when it was taken. Only one a day counts at each strength.
+- A weight is filed only on the day and at the strength that it was typed for. On the weighing sheet, those are the ones that the sheet had when it was typed.
 - Every lab that an earlier release saved still opens, with all its records, and its lifted-out objects know where they came from.
 - The journal of who did what is never changed. Each line has the name of whoever made the change, and its time.
 
@@ -59,7 +60,7 @@ None.
 - A weighing can be logged later, with its date and time. It counts at the strength that the object was in then, and isn't marked as logged later.
 - If the server's clock is set back to before an object's last move, the weighing sheet refuses its weight until the clock has caught up.
 - If the clock is behind an object's last weighing, the object can't be moved, lifted out or finished, and its tank can't advance, until the clock has caught up or that weighing is struck out.
-- If an object changes strength or the day ends while a weight is typed but not logged, the sheet empties its field and quotes the weight in a notice. It can then be logged as an earlier weighing.
+- If an object changes strength or the day ends while a weight is typed but not logged, the sheet empties its field and quotes the weight in a notice. If Log is pressed before the sheet has refreshed, or the day ends while the weight is on its way, it's refused and quoted too. It can then be logged as an earlier weighing.
 - If the tank that's chosen on the weighing sheet is empty or gone, the sheet says so, and offers each tank that has something to weigh.
 - The weighing sheet asks before it logs a weight that's more than a tenth away from the last.
 - A tank's name or an object's number is taken if another has it, ignoring case, full-width letters and the kind of dash. U+2010 to U+2015, U+2212, U+30FC (ー) and their wide and narrow forms all count as "-". It's shown as it was typed.

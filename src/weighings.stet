@@ -12,8 +12,8 @@ import ./state { State }
 // An object, and the strength that it was shown at when it was weighed.
 pub data OnScale { object_id: Text, strength: Int }
 
-// If the tank advances while the weight is being typed, the weight belongs to the old strength. So
-// it's refused, and not counted at the new one.
+// `day` is the one that the sheet had when the weight was typed. If that ends or the tank advances
+// before this call arrives, the weight belongs to the old day or strength, so it's refused.
 export mutation log(
   user: User,
   edit db: State,
@@ -47,6 +47,12 @@ export mutation log(
 
   id = seen.value.object_id
   var object = access.object(db, user, id)
+  if day != lab_time.date(tx.now) {
+    fail calls.invalid(
+      "{object.label.number}'s {grams} g wasn't logged, since it was typed on the sheet for {day}, and it's now {lab_time.date(tx.now)} in Japan. Log it on its own page, as an earlier weighing."
+    )
+  }
+
   bath = object.soaking.bath
     else fail calls.invalid("{object.label.number} isn't in a bath, so its weight wouldn't count.")
   seen.check_unchanged(

@@ -1,5 +1,5 @@
 import tasks
-import test_tabs { css }
+import test_tabs { css, role }
 import server/scenarios { TestClient, kill, move_clock, start, wait }
 import ./main { play }
 import ./objects
@@ -435,7 +435,7 @@ test "a weight that's queried before midnight isn't logged after it" with test_t
     tab.type("Weight of W-1", "1200")
     tab.click("Log W-1")
     wait(5m)
-    if tab.is_visible("Log it") { tab.click("Log it") }
+    if tab.is_visible(role(:button, "Log it")) { tab.click("Log it") }
     expect filed(taro, bowl) == ["1000.00 g on 2027-03-01 at 20%"]
     expect tab.has_text(css("body"), "1,200 g")
   })
@@ -452,7 +452,9 @@ test "however slow the network, a weight is logged as it was typed or else quote
     (tank, stronger) = (add_tank(aiko, "Tank A"), add_tank(aiko, "Tank B", 40))
     bowl = add_object(aiko, tank, "W-1", days: 0)
     make_steady(aiko, [bowl])
-    wait_until("2027-03-03", if meanwhile is :midnight { "23:59:55" } else { "12:00" })
+
+    // The page sends a slow request again after two seconds, so that has to be too late as well.
+    wait_until("2027-03-03", if meanwhile is :midnight { "23:59:59" } else { "12:00" })
     (tab, before) = (taro.open_tab("/weigh"), filed(taro, bowl))
 
     // The sheet queries 888, which is more than a tenth away from 1001.
@@ -479,7 +481,7 @@ test "however slow the network, a weight is logged as it was typed or else quote
     // They press whatever is offered, again and again, and may begin before the sheet refreshes.
     for pause in [if is_stale { 0s } else { 1m }, 1s, 1m] {
       wait(pause)
-      if tab.is_visible("Log it") {
+      if tab.is_visible(role(:button, "Log it")) {
         tab.click("Log it")
       } else if tab.is_visible("Log W-1") {
         tab.click("Log W-1")

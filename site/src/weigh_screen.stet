@@ -96,11 +96,12 @@ view WeighRow(object: ObjectSummary, progress: Progress, on.logged) {
   action log(grams: Grams) {
     skip if running
 
+    day = copy progress.today  // The sheet may refresh while its question is open.
     if object.last_weight is some(last) and is_surprising(last, grams) {
       if not await confirm_weight(object.number, last, grams) { return }
     }
 
-    await Server.weighings.log(@decision.seen, progress.today, grams)
+    await Server.weighings.log(@decision.seen, day, grams)
     await on.logged()
   }
 
