@@ -5,14 +5,20 @@ import ./main { play }
 import ./objects
 import ./records
 import ./scenes {
-  add_object, add_tank, advance_tank, conservator, log_at, make_steady, move_object, summary,
-  technician, wait_until, weigh, weigh_call, whereabouts_of,
+  add_object, add_tank, advance_tank, conservator, lift_out, log_at, make_steady, move_object,
+  put_back, summary, technician, wait_until, weigh, weigh_call, whereabouts_of,
 }
 import ./tanks
 
 with scenarios
 
 fn bowl_in_a_tank(aiko: TestClient) -> Text { add_object(aiko, add_tank(aiko, "Tank A"), "W-1") }
+
+// An object's weighings, oldest first, as in "1000.00 g on 2027-03-01 at 20%".
+fn filed(client: TestClient, id: Str) -> List<Text> {
+  client.send(Server.records.of_object(id)).weighings
+    .map(it => "{it.grams} g on {it.day} at {it.strength}%")
+}
 
 test "an object is steady once its last two weights are close" {
   play(() => {
@@ -83,6 +89,56 @@ test "a weighing from before an advance is filed at the old strength" {
     log_at(aiko, bowl, 1002, "2027-03-03", "09:00")
     expect summary(aiko, bowl).last_weight?.strength == 20
     expect summary(aiko, bowl).progress?.weighings == 0
+  })
+}
+
+test "a minute in which a tank advanced is refused, and those beside it are filed" {
+  play(() => {
+    aiko = conservator()
+    tank = add_tank(aiko, "Tank A")
+    bowl = add_object(aiko, tank, "W-1", days: 1)
+    make_steady(aiko, [bowl])
+    wait_until("2027-03-03", "10:00:05")
+    advance_tank(aiko, tank)
+    wait(5m)
+    expect log_at(aiko, bowl, 1040, "2027-03-03", "10:00") fails e
+      and e.message
+        == "W-1 was at 20% and 40% during that minute. Enter the minute before or the minute after, whichever has the strength that it was weighed at."
+
+    log_at(aiko, bowl, 1040, "2027-03-03", "10:01")
+    log_at(aiko, bowl, 1002, "2027-03-03", "09:59")
+    expect filed(aiko, bowl)[2..]
+      == ["1002.00 g on 2027-03-03 at 20%", "1040.00 g on 2027-03-03 at 40%"]
+  })
+}
+
+test "a minute that was spent partly in a bath is filed there, and shown as typed" with test_tabs {
+  play(() => {
+    aiko = conservator()
+    (b, c) = (add_tank(aiko, "Tank B"), add_tank(aiko, "Tank C"))
+    (returned, lifted) = (add_object(aiko, b, "W-2"), add_object(aiko, b, "W-4"))
+    moved = add_object(aiko, c, "W-5")
+    wait_until("2027-03-02", "10:00")
+    lift_out(aiko, returned)
+    wait_until("2027-03-03", "10:00:05")
+    put_back(aiko, returned)
+    registered = add_object(aiko, b, "W-3")
+    wait_until("2027-03-03", "10:00:20")
+    move_object(aiko, moved, b)
+    wait_until("2027-03-03", "10:00:30")
+    lift_out(aiko, lifted)
+    wait(each(0m, 5m))
+    expect log_at(aiko, returned, 1000, "2027-03-03", "09:59") fails e
+      and e.message == "W-2 wasn't in a bath then."
+
+    tab = aiko.open_tab("/")
+    for id in [returned, registered, lifted, moved] {
+      log_at(aiko, id, 1000, "2027-03-03", "10:00")
+      expect filed(aiko, id) == ["1000.00 g on 2027-03-03 at 20%"]
+      expect summary(aiko, id).progress?.weighings == 1
+      tab.visit("/objects/{id}")
+      expect tab.has_text(css("tbody"), "10:00 AM")
+    }
   })
 }
 
@@ -363,12 +419,6 @@ test "a typed weight is logged only for the strength and day that it was typed o
       expect tab.has_text(css("body"), "You had typed: “1002”")
     }
   })
-}
-
-// An object's weighings, oldest first, as in "1000.00 g on 2027-03-01 at 20%".
-fn filed(client: TestClient, id: Str) -> List<Text> {
-  client.send(Server.records.of_object(id)).weighings
-    .map(it => "{it.grams} g on {it.day} at {it.strength}%")
 }
 
 test "a sheet that hasn't refreshed doesn't log yesterday's weight as today's" with test_tabs {
