@@ -228,6 +228,7 @@ data RealLab {
   object_ids: List<Text>,
   // When the last wait ended. Calls take a moment, so this is a little after the model's hour.
   resumed: Moment,
+  typed_times: Int = 0,
 }
 
 fn RealLab.new(plain: PlainLab) -> RealLab {
@@ -264,7 +265,10 @@ fn RealLab.apply(edit self, deed: Deed, plain: PlainLab) -> Bool {
       return is_accepted(@taro, weigh_call(@id(piece), Grams(weight.grams), strength))
     }
     :weigh_six_hours_ago(piece, weight) => {
-      then = @resumed + 9h - 6h  // in Japan
+      // A typed time has no seconds. Each is a minute later than the last, so that dropping them
+      // doesn't bring two weighings under 12 hours apart.
+      @typed_times += 1
+      then = @resumed + 9h - 6h + 1m * @typed_times  // in Japan
       (date, clock) = (time.date(then), time.time_of_day(then))
       return is_accepted(
         @taro,

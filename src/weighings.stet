@@ -83,13 +83,36 @@ export mutation log_earlier(
   time_of_day: time.TimeOfDay,
 ) {
   var object = access.object(db, user, id)
-  at = lab_time.moment(day, time_of_day)
-  if at > tx.now {
+  minute = lab_time.moment(day, time.TimeOfDay { ..time_of_day, second: 0, ms: 0 })
+  add_in_minute(edit object, grams, minute, tx.user_id, tx.now)
+  db.objects.put(id, object)
+}
+
+// Nobody sees or types seconds, so a time stands for all of the minute that begins at `minute`.
+fn add_in_minute(edit object: Object, grams: Grams, minute: Moment, author_id: Str, now: Moment) {
+  claim if succeeds {
+    object.weighings.last() is some(saved)
+      and saved.grams == grams
+      and minute <= saved.at < minute + 1m
+      and saved.at <= now
+  }
+
+  // Whenever in that minute it was really weighed, it's filed at the strength that it was in.
+  claim if succeeds and object.soaking.is_in_order() {
+    every taken: Moment {
+      every strength: Int {
+        if minute <= taken < minute + 1m and object.soaking.is_at(strength, taken) {
+          object.weighings.last()?.strength == strength
+        }
+      }
+    }
+  }
+
+  if minute > now {
     fail calls.invalid("That time hasn't come yet in Japan.", field: "day")
   }
 
-  add(edit object, grams, at, tx.user_id, tx.now)
-  db.objects.put(id, object)
+  add(edit object, grams, minute, author_id, now)
 }
 
 // Files a weighing at the strength that the object was in when it was taken.

@@ -2,6 +2,8 @@ import tasks
 import test_tabs { css, role }
 import server/scenarios { TestClient, kill, move_clock, start, wait }
 import ./main { play }
+import ./model/object
+import ./model/soaking { Bath }
 import ./objects
 import ./records
 import ./scenes {
@@ -140,6 +142,47 @@ test "a minute that was spent partly in a bath is filed there, and shown as type
       expect tab.has_text(css("tbody"), "10:00 AM")
     }
   })
+}
+
+table Place | strength: Int? {
+  out       | none
+  weak      | 20
+  also_weak | 20
+  middle    | 40
+  strong    | 60
+}
+
+type Quarters = Int where 1 <= it <= 6
+
+test "a typed minute is filed just when all its soaking was at one strength" (
+  legs: List<(Place, Quarters)>,
+) {
+  // This has the object's strength in each quarter of a minute. The last has only just begun.
+  var moved = object.bowl(), quarters: List<Int?> = [20]
+  for (place, length) in legs {
+    bath = place.strength.map(strength => Bath { tank_id: place.name, strength })
+    moved.soaking.move_to(bath, object.start + 15s * quarters.size)
+    quarters.grow_by(length, place.strength)
+  }
+
+  now = object.start + 15s * (quarters.size - 1)
+  for i, in_minute in quarters.chunks(4).list() {
+    var weighed = copy moved, refusal = ""
+    add_in_minute(edit weighed, 1000, object.start + 1m * i, "me", now) catch e {
+      refusal = e.message
+    }
+
+    match Set.of(in_minute.filter_map(it => it)).into_list() {
+      [] => expect refusal == "W-1 wasn't in a bath then."
+      [only] => {
+        expect refusal == ""
+        saved = weighed.weighings[0]
+        quarter = (saved.at - object.start) / 15s
+        expect saved.strength == only and quarter / 4 == i and quarters[quarter] == only
+      }
+      several => expect [20, 40, 60].all(it => refusal.contains("{it}%") == several.has(it))
+    }
+  }
 }
 
 test "a weight isn't filed at a strength that, by the server's clock, it hasn't come to yet" {

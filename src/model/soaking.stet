@@ -34,6 +34,11 @@ pub fn Soaking.stays(self, now: Moment) -> List<Stay> {
   stays
 }
 
+pub spec fn Soaking.is_at(self, strength: Int, moment: Moment) -> Bool {
+  (@bath?.strength == strength and @since <= moment)
+    or @past.any(stay => stay.bath.strength == strength and stay.since <= moment < stay.until)
+}
+
 // How long the object has spent at this strength, in all tanks together.
 pub fn Soaking.credit(self, strength: Int, now: Moment) -> Duration {
   // With no stays behind it, it has just the time since it went in. `move_to` says the rest.
