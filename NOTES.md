@@ -58,6 +58,7 @@ None.
 - An object that isn't steady is given the first reason that applies: it has fewer than two weighings, its weight is still changing, its last weighing is too old, or its last two are too close together. The last two reasons ask for another weighing.
 - The 12 hours and the 14 days apply to every saved weighing, but an advance or a finish that was made without them stands.
 - A weighing can be logged later, with its date and time. It counts at the strength that the object was in then, and isn't marked as logged later.
+- That time stands for its whole minute. If the object soaked at just one strength during it, the weighing is filed there, dated at its first moment in the bath in that minute. If it soaked at more, it's refused, with the strengths named, and the minute before or after is asked for. If it was in no bath, it's refused.
 - If the server's clock is set back to before an object's last move, the weighing sheet refuses its weight until the clock has caught up.
 - If the clock is behind an object's last weighing, the object can't be moved, lifted out or finished, and its tank can't advance, until the clock has caught up or that weighing is struck out.
 - If an object changes strength or the day ends while a weight is typed but not logged, the sheet empties its field and quotes the weight in a notice. If Log is pressed before the sheet has refreshed, or the day ends while the weight is on its way, it's refused and quoted too. It can then be logged as an earlier weighing.

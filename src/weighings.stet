@@ -108,17 +108,32 @@ fn add_in_minute(edit object: Object, grams: Grams, minute: Moment, author_id: S
     }
   }
 
-  if minute > now {
+  stays = object.soaking.parts_between(minute, minute + 1m)
+  at = stays.first()?.since else minute
+  if at > now {
     fail calls.invalid("That time hasn't come yet in Japan.", field: "day")
   }
 
-  add(edit object, grams, minute, author_id, now)
+  first = stays.first() else fail not_in_a_bath(object)
+  if stays.any(stay => stay.bath.strength != first.bath.strength) {
+    strengths = Set.of(stays.map(stay => Text("{stay.bath.strength}%"))).into_list().join(" and ")
+    fail calls.invalid(
+      "{object.label.number} was at {strengths} during that minute. Enter the minute before or the minute after, whichever has the strength that it was weighed at.",
+      field: "time_of_day",
+    )
+  }
+
+  add(edit object, grams, at, author_id, now)
+}
+
+fn not_in_a_bath(object: Object) -> calls.CallError {
+  calls.invalid("{object.label.number} wasn't in a bath then.", field: "day")
 }
 
 // Files a weighing at the strength that the object was in when it was taken.
 pub fn add(edit object: Object, grams: Grams, at: Moment, author_id: Str, now: Moment) {
   stay = object.soaking.stays(now).last_where(stay => stay.since <= at <= stay.until)
-    else fail calls.invalid("{object.label.number} wasn't in a bath then.", field: "day")
+    else fail not_in_a_bath(object)
   if object.is_finished {
     fail calls.invalid("{object.label.number} has finished its treatment.")
   }

@@ -34,6 +34,12 @@ pub fn Soaking.stays(self, now: Moment) -> List<Stay> {
   stays
 }
 
+// What it soaked between two moments, oldest first, if it stays where it is until the second.
+pub fn Soaking.parts_between(self, from: Moment, to: Moment) -> List<Stay> {
+  @stays(to).filter(stay => stay.time_between(from, to) > 0s)
+    .map(stay => Stay { ..stay, since: max(stay.since, from), until: min(stay.until, to) })
+}
+
 pub spec fn Soaking.is_at(self, strength: Int, moment: Moment) -> Bool {
   (@bath?.strength == strength and @since <= moment)
     or @past.any(stay => stay.bath.strength == strength and stay.since <= moment < stay.until)
