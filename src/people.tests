@@ -1,5 +1,5 @@
 import test_tabs { open_tab }
-import server/scenarios { TestClient, anonymous, checkpoint }
+import server/scenarios { TestClient, anonymous, checkpoint, wait }
 import ./account { mailed_code, signed_in }
 import ./main { play }
 import ./people
@@ -71,5 +71,57 @@ test "an admin can disable another, even the first, but not themselves" with sce
     ann.send(Server.people.set_disabled(id_of(ann, "admin"), true))
     expect first.send(Server.people.list()) fails e and e.kind is :signed_out
     expect ann.send(Server.people.set_disabled(ann_id, true)) fails e and e.kind is :forbidden
+  })
+}
+
+// Returns the code in their link.
+fn invite_by(sender: TestClient, name: Str, role: Role) -> Text {
+  since = checkpoint()
+  sender.send(Server.people.invite(name, "{name}@example.com", role))
+  mailed_code(name, since)
+}
+
+fn is_let_in(code: Str) -> Bool {
+  anonymous().send(Server.reset.set_password(code, "a-password")) catch e {
+    expect e.code == "bad-link"
+    return false
+  }
+
+  true
+}
+
+test "disabling or demoting someone withdraws the invitations that they were the last to send"
+    with scenarios, test_tabs {
+  play(() => {
+    ((ben, _), (aiko, _)) = (invited("ben", :admin), invited("aiko", :conservator))
+    mikas_link = invite_by(ben, "mika", :admin)
+    expect is_let_in(invite_by(ben, "yui", :technician))
+    _ = invite_by(ben, "ken", :technician)
+    kens_link = invite_by(aiko, "ken", :technician)
+
+    office = signed_in("admin").open_tab("/people")
+    (taking_away, giving_back) = each(
+      ("Disable ben@example.com", "Enable ben@example.com"),
+      ("Make ben@example.com conservator", "Make ben@example.com admin"),
+    )
+    office.click(taking_away)
+    office.click(giving_back)
+    expect not is_let_in(mikas_link) and not office.screen().contains("mika")
+
+    wait(11m)  // so that the limit on mail to one address isn't what stops it
+    since = checkpoint()
+    anonymous().send(Server.reset.send_link("mika@example.com"))
+    wait(1m)
+    expect since.outgoing_calls("MAIL mika@example.com").is_empty()
+    expect signed_in("yui").send(Server.account.me()).name == "yui" and is_let_in(kens_link)
+  })
+}
+
+test "an admin can withdraw an invitation to any role by hand" with scenarios {
+  play(() => {
+    (admin, link) =
+      (signed_in("admin"), invite_by(invited("ben", :admin).0, "mika", each(Role.all)))
+    admin.send(Server.people.withdraw(id_of(admin, "mika")))
+    expect not is_let_in(link)
   })
 }
