@@ -1,5 +1,6 @@
+import tasks
 import test_tabs { open_tab }
-import server/scenarios { TestClient, anonymous, checkpoint, wait }
+import server/scenarios { TestClient, anonymous, checkpoint, kill, start, wait }
 import ./account { mailed_code, signed_in }
 import ./main { play }
 import ./people
@@ -123,5 +124,96 @@ test "an admin can withdraw an invitation to any role by hand" with scenarios {
       (signed_in("admin"), invite_by(invited("ben", :admin).0, "mika", each(Role.all)))
     admin.send(Server.people.withdraw(id_of(admin, "mika")))
     expect not is_let_in(link)
+  })
+}
+
+test "an invitation that's sent as its sender is disabled or demoted doesn't last" with scenarios {
+  play(() => {
+    ((ben, ben_id), admin) = (invited("ben", :admin), signed_in("admin"))
+    racing = [
+      (ben, Server.people.invite("mika", "mika@example.com", :admin)),
+      (
+        copy admin,
+        each(
+          Server.people.set_disabled(ben_id, true),
+          Server.people.set_role(ben_id, :conservator),
+        ),
+      ),
+    ]
+    simulate(only: [], () => {
+      _ = tasks.map_index(2, i => racing[i].0.post_call(racing[i].1))
+      expect admin.send(Server.people.list()).map(it => it.name) == ["Admin", "ben"]
+    })
+  })
+}
+
+// ## Against a plain model
+
+type Inviter = ben | aiko
+type Guest = mika | yui | ken
+
+type Deed =
+  | invite(Inviter, Guest)
+  | accept(Guest)
+  | give_role(Inviter, Role)
+  | disable_and_enable(Inviter)
+  | restart
+
+type Deeds = List<Deed> where 8 <= it.size <= 14
+
+data Link { sender: Inviter, code: Text, is_withdrawn: Bool = false }
+
+fn withdraw_links(edit links: Map<Guest, Link>, sender: Inviter) {
+  for _, edit link in links {
+    if link.sender == sender { link.is_withdrawn = true }
+  }
+}
+
+test "a link works just if its last sender hasn't been disabled or demoted since" (deeds: Deeds)
+    with scenarios {
+  set_time_limit(2m)
+  play(() => {
+    admin = signed_in("admin")
+    var ranks = [Role.admin, :conservator]
+    var inviters = Inviter.all.map(it => invited(it.name, ranks[Int(it)]))
+    var links = Map<Guest, Link>(), joined = Set<Guest>()
+    for deed in deeds + Guest.all.map(guest => Deed.accept(guest)) {
+      match deed {
+        :invite(sender, guest) => if ranks[Int(sender)] is not :technician
+            and not joined.has(guest) {
+          links[guest] = Link {
+            sender,
+            code: invite_by(inviters[Int(sender)].0, guest.name, :technician),
+          }
+        }
+        :accept(guest) => if links.swap_remove(guest) is some(link) {
+          expect is_let_in(link.code) == not link.is_withdrawn
+          if not link.is_withdrawn { _ = joined.add(guest) }
+        }
+        :give_role(who, role) => {
+          admin.send(Server.people.set_role(inviters[Int(who)].1, role))
+          if Int(role) < Int(ranks[Int(who)]) { withdraw_links(edit links, who) }
+          ranks[Int(who)] = role
+        }
+        :disable_and_enable(who) => {
+          for is_disabled in [true, false] {
+            admin.send(Server.people.set_disabled(inviters[Int(who)].1, is_disabled))
+          }
+
+          withdraw_links(edit links, who)
+          inviters[Int(who)].0 = signed_in(who.name)
+        }
+        :restart => {
+          kill()
+          start([])
+        }
+      }
+
+      listed = admin.send(Server.people.list()).map(it => it.name)
+      for guest in Guest.all {
+        expect listed.has(guest.name)
+          == (joined.has(guest) or links.get(guest)?.is_withdrawn == false)
+      }
+    }
   })
 }

@@ -1,5 +1,6 @@
 // The tests that `State.rules` makes of each row that a change touches. A row is none before it's
 // added, and after it's removed. No mutation calls these, so they're a second opinion.
+import server/members { Member }
 import ../share/lab_time
 import ./model/object { Object }
 import ./model/soaking { Soaking, Stay }
@@ -9,6 +10,12 @@ import ./model/weights { Weighing }
 pub const start_of_2000 = Moment.from_seconds(946_652_400)  // in Japan
 
 expect "{start_of_2000 + 9h}".starts_with("2000-01-01T00:00:00")
+
+// Until an invitation is accepted, its sender can sign in, with at least the rank that they sent it
+// with.
+pub fn may_stay_invited(invitee: Member?, sender: Member?, sent_with: Int) -> Bool {
+  invitee?.invited != true or (sender is some(it) and not it.disabled and it.role >= sent_with)
+}
 
 // Whether a tank may change strength like this while the object is in it. A tank that's being added
 // has no objects yet.

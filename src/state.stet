@@ -34,6 +34,9 @@ pub JournalIndexes is store.Indexes<Text, JournalEntry> {
   }
 }
 
+// Who last sent someone's invitation, and the rank that they had then.
+pub data Sender { id: Text, rank: Int }
+
 // Everyone in the lab may see all of these rows.
 pub type State {
   // By user id. Show these to others, and not email addresses.
@@ -41,6 +44,8 @@ pub type State {
   pub tanks: store.Table<Text, Tank> = store.Table(),                                     // by id
   pub objects: store.Table<Text, Object, store.InMemory, ObjectIndexes> = store.Table(),  // by id
   pub journal: store.Table<Text, JournalEntry, store.InMemory, JournalIndexes> = store.Table(),
+  // By the invited person's id. An invitation that was sent before these were saved has no row.
+  pub senders: store.Table<Text, Sender> = store.Table(),
 }
 
 pub State is store.Tables
@@ -79,11 +84,18 @@ pub State is saved_state.Stored {
   // This runs after every change, whichever mutation made it. If a rule is broken, nothing is
   // saved.
   fn rules(before: State, after: State, edit tx: saved_state.Tx) {
-    State { names, tanks, objects, journal } = after
+    State { names, tanks, objects, journal, senders } = after
     is_conservator = tx.role >= Role.conservator.rank()
 
     only_own_name = names.all_changes(before.names, (member_id, _, _) => member_id == tx.user_id)
     tx.guard_rule("only a conservator can set someone else's name", only_own_name or is_conservator)
+
+    // This looks at every row, since it's a change to the sender's account that would break it.
+    senders_stand = senders.all().to_list().all(((id, sender)) => {
+      rules.may_stay_invited(tx.members.get(id), tx.members.get(sender.id), sender.rank)
+    })
+
+    tx.guard_rule("an invitation doesn't outlast its sender's role", senders_stand)
 
     numbers_are_free = objects.all_changes(before.objects, (_, old_object, new_object) => {
       number = new_object?.label.number else return true

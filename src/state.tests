@@ -1,6 +1,7 @@
 // These tests break each rule on purpose. The mutations never do, so nothing else would notice if a
 // rule were weakened or removed.
 
+import server/members { Member }
 import ./model/object { Label, Step, bowl, on_day, start, steady_bowl, weigh, weigh_at }
 import ./model/soaking { Bath, Soaking, Stay }
 import ../share/lab_time
@@ -47,6 +48,16 @@ test "only a conservator can set someone else's name" {
   expect refusal(:conservator, lab => lab.names.put("other", "Taro")) == ""
   expect refusal(:technician, lab => lab.names.put("other", "Taro"))
     == "only a conservator can set someone else's name"
+}
+
+// A test's Tx has no accounts, so this asks the rule's function.
+test "an invitation doesn't outlast its sender's role" {
+  (mika, ben) = (Member { id: "m", name: "", role: 5, invited: true }, Member { id: "b", name: "", role: 5 })
+  expect rules.may_stay_invited(mika, ben, each(1, 5))
+  for sender in [some(Member { ..ben, disabled: true }), Member { ..ben, role: 1 }, none] {
+    expect not rules.may_stay_invited(mika, sender, 5)
+    expect rules.may_stay_invited(Member { ..mika, invited: false }, sender, 5)
+  }
 }
 
 test "an object isn't given a number that's taken, but may keep one that it was saved with" {
