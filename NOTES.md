@@ -10,6 +10,7 @@ None.
 - A **technician** logs weighings, and can strike out their own. They can change nothing else.
 - A **conservator** can also set up tanks, register objects, set their days, move them, put them back, work on batches, advance tanks and strike out anyone's weighing. They can invite, disable and enable technicians, and see people's email addresses.
 - An **admin** is a conservator who can also give out roles.
+- Nobody gets in by an invitation whose known sender has since been disabled or demoted. Its sender is whoever sent it last.
 
 ### Tanks
 - A tank advances only when every object in it has enough days and a steady weight.

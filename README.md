@@ -6,6 +6,10 @@ A conservation lab's tracker for excavated wood that soaks in ever stronger bath
 
 Open http://127.0.0.1:8081 and sign in with those. That needs Node 22.15 or later. An empty lab offers a sample to try. Invite the others from People: `stet run` prints the mail that it would send. Any admin can demote or disable any other.
 
+Disabling someone, or lowering their role, withdraws every unaccepted invitation that they were the last to send. Enabling or promoting them restores none. That has two limits, so look through People afterwards:
+- An invitation that has been accepted stands. Disable that account too if you don't trust it.
+- So does one that was saved before the app recorded senders, unless it has been sent again since. Withdraw it by hand, with its Delete button.
+
 A tank or an object that was in use before the app can be given the day that it began, from 2000-01-01 up to today. A wrong date in that range can't be caught, such as 2017 for 2027, and it gives the object those days. So check the year before you save.
 
 ## What's proved

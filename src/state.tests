@@ -52,7 +52,8 @@ test "only a conservator can set someone else's name" {
 
 // A test's Tx has no accounts, so this asks the rule's function.
 test "an invitation doesn't outlast its sender's role" {
-  (mika, ben) = (Member { id: "m", name: "", role: 5, invited: true }, Member { id: "b", name: "", role: 5 })
+  (mika, ben) =
+    (Member { id: "m", name: "", role: 5, invited: true }, Member { id: "b", name: "", role: 5 })
   expect rules.may_stay_invited(mika, ben, each(1, 5))
   for sender in [some(Member { ..ben, disabled: true }), Member { ..ben, role: 1 }, none] {
     expect not rules.may_stay_invited(mika, sender, 5)
