@@ -20,24 +20,45 @@ pub fn next_advance(tank_id: Str, tank: Tank) -> Advance? {
   Advance { tank_id, strength: tank.strength, since: tank.since, next: try tank.next_strength() }
 }
 
-export mutation advance(user: User, edit db: State, edit tx: Tx, seen: Seen<Advance>) {
+// It was last lifted out of this tank, and couldn't go back if that were at this strength.
+spec fn is_shut_out(object: Object?, tank_id: Text, strength: Int, now: Moment) -> Bool {
+  object is some(it)
+    and it.lifted_from() == tank_id
+    and not (it.plan.has(strength) and (strength <= it.soaking.strongest() or it.may_go_up_to(strength, now)))
+}
+
+// `warned_of` has the ids of the objects that the question said couldn't be put back.
+export mutation advance(user: User, edit db: State, edit tx: Tx, seen: Seen<Advance>, warned_of: List<Text>) {
   access.check_conservator(tx, "advance a tank")
   Advance { tank_id, strength, next, .. } = seen.value
-  make_advance(edit db, user, seen.value, tx.now)
+  make_advance(edit db, user, seen.value, warned_of, tx.now)
 
   subjects = access.object_ids_in(db, user, tank_id) + [tank_id]
   name = access.tank(db, user, tank_id).name
   journal.write(edit db, edit tx, subjects, "Advanced {name} from {strength}% to {next}%")
 }
 
-fn make_advance(edit db: State, user: User, asked: Advance, now: Moment) {
+fn make_advance(edit db: State, user: User, asked: Advance, warned_of: [Text], now: Moment) {
   // The rules would all hold if every advance were refused, so this says when one goes through.
   claim succeeds
     == ((old db).tanks.row(asked.tank_id) is some(was)
       and next_advance(asked.tank_id, was) == asked
       and every it in (old db).contents(asked.tank_id) {
         it.is_ready(now) and it.next_strength() == asked.next and not it.is_weighed_after(now)
+      }
+      and every id: Text {
+        warned_of.has(id) or not is_shut_out((old db).objects.row(id), asked.tank_id, asked.next, now)
       })
+
+  // Afterwards, Put back takes any object that's out of it, unless the conservator was warned, or
+  // the clock is behind its last weighing.
+  claim if succeeds {
+    every id: Text {
+      if db.objects.row(id) is some(it) and it.lifted_from() == asked.tank_id {
+        moves.may_go_back(db, it, now) or warned_of.has(id) or it.is_weighed_after(now)
+      }
+    }
+  }
 
   // Then the tank and its objects are at the next strength from now, and nothing else changes.
   claim if succeeds {
@@ -132,13 +153,14 @@ pub fn advances_once(
   edit db: State,
   users: (User, User),
   asked: Advance,
+  warned_of: (List<Text>, List<Text>),
   times: (Moment, Moment),
 ) -> Bool fails nothing {
   claim result
 
   before = db.tanks.get(asked.tank_id) else return true
-  make_advance(edit db, users.0, asked, times.0) catch _ { return true }
-  make_advance(edit db, users.1, asked, times.1) catch _ {
+  make_advance(edit db, users.0, asked, warned_of.0, times.0) catch _ { return true }
+  make_advance(edit db, users.1, asked, warned_of.1, times.1) catch _ {
     return db.tanks.get(asked.tank_id)?.strength == before.next_strength()
   }
 

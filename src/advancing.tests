@@ -98,7 +98,7 @@ test "a caller can't choose a strength of their own" {
     tank = add_tank(aiko, "Tank A")
     offered = tank_summary(aiko, tank).advance else never
     forged = Advance { ..offered, next: each(10, 30, 60) }
-    expect aiko.send(Server.advancing.advance(Seen.of(forged))) fails e
+    expect aiko.send(Server.advancing.advance(Seen.of(forged), [])) fails e
       and e.message == "Tank A has changed since you looked, so it wasn't advanced."
   })
 }

@@ -292,7 +292,7 @@ fn RealLab.apply(edit self, deed: Deed, plain: PlainLab) -> Bool {
     :finish(piece) => return is_accepted(@aiko, Server.moves.finish(Seen.of(@whereabouts(piece))))
     :advance(vat) => {
       offered = tank_summary(@aiko, @tank_ids[Int(vat)]).advance else return false
-      return is_accepted(@aiko, Server.advancing.advance(Seen.of(offered)))
+      return is_accepted(@aiko, Server.advancing.advance(Seen.of(offered), []))
     }
     :for_both(batch) => return act(@aiko, @action_for(batch), @object_ids).is_empty()
     :restart => {

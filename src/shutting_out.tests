@@ -1,4 +1,5 @@
 // What a conservator is told, before an advance, of the objects that are out of the tank.
+import calls { Edit }
 import test_tabs { css, role }
 import server/scenarios { wait }
 import ./account { signed_in }
@@ -9,6 +10,7 @@ import ./objects
 import ./scenes {
   add_object, add_tank, conservator, entry, finish, lift_out, make_steady, put_back, tank_summary,
 }
+import ./weighings
 
 with scenarios, test_tabs
 
@@ -83,5 +85,43 @@ test "with nothing out, a tank says nothing of it, and an empty one offers no ad
     expect tab.texts(css("dialog p")) == [usual_detail]
     tab.visit("/tanks/{b}")
     expect tab.is_visible("Refill") and not tab.screen().contains("Advance")
+  })
+}
+
+type Meanwhile = lifted_out | struck_out | replanned
+
+test "an advance is asked about again if its question has missed an object" {
+  (meanwhile, has_refreshed) = (each(Meanwhile.all), each(false, true))
+  play(() => {
+    (aiko, ken) = (conservator(), conservator("Ken"))
+    tank = add_tank(aiko, "Tank A")
+    (staying, out) = (add_object(aiko, tank, "S-2", 1), add_object(aiko, tank, "S-3", 1))
+    make_steady(aiko, [staying, out])
+    lift_out(aiko, out)
+    tab = aiko.open_tab("/")
+    tab.click("Advance to 40%: Tank A")
+    expect tab.texts(css("dialog p")) == [usual_detail]
+
+    if not has_refreshed { tab.hide() }
+    match meanwhile {
+      :lifted_out => lift_out(ken, add_object(ken, tank, "S-1"))
+      :struck_out => ken.send(Server.weighings.strike_out(out, 1, "A slip"))
+      :replanned => _ =
+        ken.send(Server.objects.update(out, Edit.of(entry("S-3", 1), entry("S-3", 1, [20, 60]))))
+    }
+
+    wait(5s)
+    tab.show()
+    tab.click("Advance")
+    wait(5s)
+    expect tank_summary(aiko, tank).strength == 20 and tab.has_text(css("body"), "wasn't advanced")
+
+    tab.click("Advance to 40%: Tank A")
+    expect tab.has_text(
+      css("dialog p"),
+      if meanwhile is :lifted_out { "S-1 can't" } else { "S-3 " },
+    )
+    tab.click("Advance")
+    expect tank_summary(aiko, tank).strength == 40
   })
 }

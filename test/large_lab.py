@@ -43,7 +43,7 @@ try:
     call("account/sign_in", **ADMIN)
     fill_lab()
     assert holdups_by_strength() == [(20, 0)] * TANKS
-    call("advancing/advance", seen=call("overview/tanks")[0]["advance"])
+    call("advancing/advance", seen=call("overview/tanks")[0]["advance"], warned_of=[])
 
     server.kill()
     server.wait()

@@ -88,7 +88,7 @@ pub view AdvanceButton(tank: TankSummary, advance: Advance) {
     )
 
     if not is_sure { return }
-    await Server.advancing.advance(@decision.seen)
+    await Server.advancing.advance(@decision.seen, [])
     toasts.show("{name} is now at {next}%.", kind: :success)
   }
 
