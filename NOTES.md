@@ -51,6 +51,8 @@ None.
 - An object that comes back to a strength keeps its days there, but has to be weighed afresh. If it was weighed there earlier that day, that begins the next day.
 - An advance can't be undone. An empty tank can be refilled at any of its strengths.
 - An object that's lifted out earns no days, and can't be weighed until it goes back. It doesn't hold up its tank. If the tank advances without it, it can't go back in until it's ready.
+- A tank's card and screen say how many objects are out of it, if any. Those are the ones that Put back would send there. An empty tank offers an advance only while some are out of it.
+- The question before an advance counts those that couldn't be put back at the new strength, and names the first ten by number, with their reasons. The advance is still allowed. If another has come to be shut out since the question was shown, it's refused, and can be asked for again. Refill has no such warning, since it can be undone while the tank is empty.
 - A finished object shows no weight status, on any screen. Its weighings are still shown.
 - A correction doesn't reopen a finished treatment. It stays finished if a weighing is struck out or its plan is lengthened, until a conservator puts it back in a tank.
 - A tank or an object that was in use before the app can be given the day that it began. An object's days then count from the start of that day, or from when its tank came to that strength if that's later. So "Soaking since" can give up to a day more than the object has had.

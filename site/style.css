@@ -36,6 +36,7 @@ legend { font-weight: 700 }
 .tank-top .stack { --gap: .4rem }
 .tank-top .row { justify-content: space-between }
 .all-ready { display: flex; gap: .5rem; align-items: center; color: var(--success) }
+.lifted-out { color: var(--warning) }
 .holdups { display: grid; gap: .35rem; margin: 0; padding: 0; list-style: none }
 .holdups:not(:has(li)) { display: none }
 .holdups li { margin: 0; padding-inline-start: .7rem; border-inline-start: 3px solid var(--warning-mark); overflow-wrap: anywhere }
@@ -53,6 +54,9 @@ legend { font-weight: 700 }
 .ladder li { flex: 1; min-width: 0; margin: 0; padding-top: .25rem; border-top: 5px solid var(--border); overflow: hidden }
 .ladder .reached { border-color: var(--wax) }
 .ladder [aria-current] { min-width: fit-content; color: var(--foreground); font-weight: 700 }
+
+/* The question before an advance has a line for each object that it names. */
+.question p { max-height: 65dvh; overflow-y: auto; white-space: pre-line; overflow-wrap: anywhere }
 
 /* An object's screen, and a tank's */
 .name-link { color: var(--primary-text); font-weight: 600; text-decoration: none }

@@ -20,15 +20,36 @@ pub fn next_advance(tank_id: Str, tank: Tank) -> Advance? {
   Advance { tank_id, strength: tank.strength, since: tank.since, next: try tank.next_strength() }
 }
 
+// `reason` is a sentence that has its number.
+pub data ShutOut { id: Text, number: Text, reason: Text }
+
+// The objects that are out of a tank, and couldn't be put back if it were at this strength.
+pub fn shut_out(db: State, user: User, tank_id: Str, strength: Int, now: Moment) -> List<ShutOut> {
+  claim every id: Text {
+    result.any(it => it.id == id) == is_shut_out(db.objects.row(id), tank_id, strength, now)
+  }
+
+  access.objects_out_of(db, user, tank_id).filter_map(((id, object)) => {
+    ShutOut { id, number: object.label.number, reason: try moves.refusal(object, strength, now) }
+  })
+}
+
 // It was last lifted out of this tank, and couldn't go back if that were at this strength.
-spec fn is_shut_out(object: Object?, tank_id: Text, strength: Int, now: Moment) -> Bool {
+spec fn is_shut_out(object: Object?, tank_id: Str, strength: Int, now: Moment) -> Bool {
   object is some(it)
     and it.lifted_from() == tank_id
-    and not (it.plan.has(strength) and (strength <= it.soaking.strongest() or it.may_go_up_to(strength, now)))
+    and not (it.plan.has(strength)
+      and (strength <= it.soaking.strongest() or it.may_go_up_to(strength, now)))
 }
 
 // `warned_of` has the ids of the objects that the question said couldn't be put back.
-export mutation advance(user: User, edit db: State, edit tx: Tx, seen: Seen<Advance>, warned_of: List<Text>) {
+export mutation advance(
+  user: User,
+  edit db: State,
+  edit tx: Tx,
+  seen: Seen<Advance>,
+  warned_of: List<Text>,
+) {
   access.check_conservator(tx, "advance a tank")
   Advance { tank_id, strength, next, .. } = seen.value
   make_advance(edit db, user, seen.value, warned_of, tx.now)
@@ -47,7 +68,8 @@ fn make_advance(edit db: State, user: User, asked: Advance, warned_of: [Text], n
         it.is_ready(now) and it.next_strength() == asked.next and not it.is_weighed_after(now)
       }
       and every id: Text {
-        warned_of.has(id) or not is_shut_out((old db).objects.row(id), asked.tank_id, asked.next, now)
+        warned_of.has(id)
+          or not is_shut_out((old db).objects.row(id), asked.tank_id, asked.next, now)
       })
 
   // Afterwards, Put back takes any object that's out of it, unless the conservator was warned, or
@@ -83,6 +105,12 @@ fn make_advance(edit db: State, user: User, asked: Advance, warned_of: [Text], n
   contents = db.contents(asked.tank_id)
   check_all_ready(contents, asked.next, now)
   for object in contents { moves.check_clock(object, now) }
+  if shut_out(db, user, asked.tank_id, asked.next, now).first_where(it => not warned_of.has(it.id))
+      is some(missed) {
+    fail calls.invalid(
+      "{tank.name} wasn't advanced, since the question didn't count {missed.number}, which is out of it and couldn't be put back at {asked.next}%. Look again before you advance it."
+    )
+  }
 
   take_contents_to(edit db, user, Bath { tank_id: asked.tank_id, strength: asked.next }, now)
   tank.strength = asked.next

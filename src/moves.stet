@@ -72,7 +72,7 @@ pub fn origin(db: State, user: User, object: Object) -> (Text, Tank) {
 
 // An object may always go back to a strength that it has been at, which is how a wrong move is
 // undone. To go any higher it has to be ready, or a move would get round the rule for tanks.
-fn refusal(object: Object, strength: Int, now: Moment) -> Text? {
+pub fn refusal(object: Object, strength: Int, now: Moment) -> Text? {
   claim (result is none)
     == (object.plan.has(strength)
       and (strength <= object.soaking.strongest() or object.may_go_up_to(strength, now)))

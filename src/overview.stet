@@ -4,7 +4,7 @@ import extra/text_order
 import server/backend { Now, User }
 import ../share/lab_time
 import ./access
-import ./advancing { Advance }
+import ./advancing { Advance, ShutOut }
 import ./model/ladder { Strength }
 import ./model/object { Object }
 import ./model/tank { Tank }
@@ -22,6 +22,8 @@ pub data TankSummary {
   days_complete: time.Date?,  // when its objects will all have their days, unless they have now
   advance: Advance?,          // none at its last strength
   objects: List<ObjectSummary>,
+  lifted_out: Int,
+  shut_out: List<ShutOut>,  // those of them that couldn't go back after the advance
 }
 
 export query tanks(user: User, db: State, now: Now) -> List<TankSummary> {
@@ -41,6 +43,9 @@ export query objects(user: User, db: State, now: Now) -> List<ObjectSummary> {
 fn summarize(db: State, user: User, id: Str, tank: Tank, now: Moment) -> TankSummary {
   rows = access.objects_in(db, user, id)
   longest = rows.filter_map(((_, object)) => object.time_left(now)).max() else 0s
+  var shut_out =
+    tank.next_strength().map(next => advancing.shut_out(db, user, id, next, now)) else []
+  text_order.sort_by(edit shut_out, it => it.number)
   TankSummary {
     id,
     name: tank.name,
@@ -51,6 +56,8 @@ fn summarize(db: State, user: User, id: Str, tank: Tank, now: Moment) -> TankSum
     days_complete: if longest > 0s { lab_time.date(now + longest) } else { none },
     advance: advancing.next_advance(id, tank),
     objects: by_number(db, user, rows, now),
+    lifted_out: access.objects_out_of(db, user, id).size,
+    shut_out,
   }
 }
 

@@ -219,6 +219,16 @@ fn PlainLab.apply_alone(edit self, batch: BatchDeed, piece: Piece) -> Bool {
   }
 }
 
+// What's out of this tank, and couldn't be put back if that went up a strength.
+fn PlainLab.shut_out(self, vat: Vat) -> List<Piece> {
+  if @strengths[Int(vat)] == 60 { return [] }
+  Piece.all.filter(piece => {
+    var after = copy self
+    after.strengths[Int(vat)] += 20
+    @objects[Int(piece)].out_of == vat and not after.apply(:put_back(piece))
+  })
+}
+
 // ## The real lab
 
 data RealLab {
@@ -292,7 +302,8 @@ fn RealLab.apply(edit self, deed: Deed, plain: PlainLab) -> Bool {
     :finish(piece) => return is_accepted(@aiko, Server.moves.finish(Seen.of(@whereabouts(piece))))
     :advance(vat) => {
       offered = tank_summary(@aiko, @tank_ids[Int(vat)]).advance else return false
-      return is_accepted(@aiko, Server.advancing.advance(Seen.of(offered), []))
+      warned_of = plain.shut_out(vat).map(piece => @id(piece))
+      return is_accepted(@aiko, Server.advancing.advance(Seen.of(offered), warned_of))
     }
     :for_both(batch) => return act(@aiko, @action_for(batch), @object_ids).is_empty()
     :restart => {
@@ -327,7 +338,13 @@ fn RealLab.whereabouts(self, piece: Piece) -> Whereabouts {
 }
 
 fn RealLab.expect_to_show(self, plain: PlainLab) {
-  expect @taro.send(Server.overview.tanks()).map(tank => Int(tank.strength)) == plain.strengths
+  tanks = @taro.send(Server.overview.tanks())
+  expect tanks.map(tank => Int(tank.strength)) == plain.strengths
+  for vat in Vat.all {
+    expect tanks[Int(vat)].lifted_out == plain.objects.count(it => it.out_of == vat)
+    expect tanks[Int(vat)].shut_out.map(it => it.id) == plain.shut_out(vat).map(piece => @id(piece))
+  }
+
   for piece in Piece.all {
     object = plain.objects[Int(piece)]
     record = @taro.send(Server.records.of_object(@id(piece)))

@@ -109,8 +109,9 @@ pub fn tank_summary(client: TestClient, id: Str) -> TankSummary {
 
 // The call that this tank's Advance button would make if it were pressed now.
 pub fn advance_call(client: TestClient, tank_id: Str) -> ExportCall<()> {
-  offered = tank_summary(client, tank_id).advance else panic("it's at its last strength")
-  Server.advancing.advance(Seen.of(offered), [])
+  shown = tank_summary(client, tank_id)
+  offered = shown.advance else panic("it's at its last strength")
+  Server.advancing.advance(Seen.of(offered), shown.shut_out.map(it => it.id))
 }
 
 pub fn advance_tank(client: TestClient, tank_id: Str) { client.send(advance_call(client, tank_id)) }

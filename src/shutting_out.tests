@@ -37,7 +37,7 @@ test "a tank says what's out of it, and its question names what couldn't go back
     expect tab.is_visible("Ready to advance") and tab.is_visible("2 objects are out of this tank.")
     tab.click("Advance to 40%: Tank A")
     expect tab.texts(css("dialog p")) == [
-      "1 object that's out of this tank couldn't be put back at 40%: S-1 can't go up to 40% yet: it needs 30 more days. {usual_detail}",
+      "{usual_detail} 1 object that's out of this tank couldn't be put back at 40%: • S-1 can't go up to 40% yet: it needs 30 more days.",
     ]
 
     tab.click("Advance")
@@ -51,21 +51,23 @@ test "an empty tank's question counts them all, names ten, and fits a phone" {
   play(() => {
     aiko = conservator()
     tank = add_tank(aiko, "Tank A")
-    aiko.send(list_call(stakes(12), tank))
+    prefix = each("W-", "W".repeat(28))
+    aiko.send(list_call(stakes(12).replace("W-", prefix), tank))
     expect act(aiko, :lift_out, tank_summary(aiko, tank).objects.map(it => it.id)).is_empty()
 
     tab = aiko.open_tab(each("/", "/tanks/{tank}"))
-    tab.resize(390, 800)
+    tab.resize(390, 660)
     tab.click("Advance to 40%: Tank A")
     question = tab.texts(css("dialog p"))[0]
-    expect question.starts_with("12 objects that are out of this tank couldn't be put back at 40%:")
+    expect question.contains("12 objects that are out of this tank couldn't be put back at 40%:")
     for i in 1..=12 {
-      expect question.contains("W-{i} can't go up to 40% yet: it needs 10 more days") == (i <= 10)
+      expect question.contains("{prefix}{i} can't go up to 40% yet: it needs 10 more days")
+        == (i <= 10)
     }
 
     expect not tab.overflows_horizontally(css("html, dialog, dialog p"))
     for box in tab.bounding_boxes(css("dialog, dialog h2, dialog button")) {
-      expect box.y >= 0 and box.y + box.height <= 800
+      expect box.y >= 0 and box.y + box.height <= 660
     }
 
     tab.click("Advance")

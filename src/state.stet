@@ -13,11 +13,16 @@ import ./rules
 pub type UserName = Text
   where not it.is_blank() and it.char_count() <= 100, "Enter a name of up to 100 characters."
 
-pub data ObjectIndexes { tank: store.Index<Text>, number: store.Index<Text> }
+pub data ObjectIndexes {
+  tank: store.Index<Text>,
+  out_of: store.Index<Text>,
+  number: store.Index<Text>,
+}
 
 pub ObjectIndexes is store.Indexes<Text, Object> {
   fn add_keys(edit self, _id: Text, object: Object) {
     if object.soaking.bath is some(bath) { @tank.add(bath.tank_id) }
+    if object.lifted_from() is some(tank_id) { @out_of.add(tank_id) }
 
     // This can't be unique, since a lab may have twins that were saved when dashes were told apart.
     @number.add(spelling.key_of(object.label.number))

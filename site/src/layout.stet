@@ -50,7 +50,7 @@ pub view Shell(children: view()) in Layout {
     </header>
     <main class="flow">children()</main>
   </div>
-  <dialog.ConfirmDialog/>
+  <div class="question"><dialog.ConfirmDialog/></div>
   <toasts.ToastList/>
   <tooltips.Tooltips/>
 }

@@ -44,6 +44,14 @@ pub view DaysComplete(tank: TankSummary) {
   </span>
 }
 
+pub view LiftedOut(tank: TankSummary) {
+  if tank.lifted_out > 0 {
+    <p class="lifted-out">
+      "{tank.lifted_out.with_noun("object is", "objects are")} out of this tank."
+    </p>
+  }
+}
+
 // A tank's strengths, with the ones that it has been through filled in.
 pub view LadderSteps(ladder: [Int], strength: Int) {
   <ol class="ladder" aria-label="Strengths">
@@ -73,6 +81,28 @@ pub view TankDrawing(tank: TankSummary) {
   </div>
 }
 
+// A tank that has nothing in it, and nothing to come back, is refilled instead.
+pub fn offered_advance(tank: TankSummary) -> Advance? {
+  if tank.objects.is_empty() and tank.lifted_out == 0 { none } else { tank.advance }
+}
+
+const most_named = 10
+
+fn advance_detail(tank: TankSummary, next: Int) -> Text {
+  effect: Text = if tank.objects.is_empty() {
+    "There's nothing in this tank."
+  } else {
+    "Its objects start their days at {next}%, and will need weighing afresh. This can't be undone."
+  }
+
+  count = tank.shut_out.size
+  if count == 0 { return effect }
+  var lines = tank.shut_out[..min(count, most_named)].map(it => Text("• {it.reason}"))
+  if count > most_named { lines.push("and {count - most_named} more") }
+  counted = count.with_noun("object that's", "objects that are")
+  "{effect}\n\n{counted} out of this tank couldn't be put back at {next}%:\n{lines.join("\n")}"
+}
+
 // This stays drawn while the tank isn't ready, so that it notices if someone else advances it.
 pub view AdvanceButton(tank: TankSummary, advance: Advance) {
   live decision = calls.deciding_on(advance)
@@ -81,14 +111,15 @@ pub view AdvanceButton(tank: TankSummary, advance: Advance) {
     skip if running
 
     (name, next) = (copy tank.name, advance.next)
+    warned_of = tank.shut_out.map(it => it.id)
     is_sure = await dialog.confirm(
       "Advance {name} to {next}%?",
-      detail: "Its objects start their days at {next}%, and will need weighing afresh. This can't be undone.",
+      detail: advance_detail(tank, next),
       accept: "Advance",
     )
 
     if not is_sure { return }
-    await Server.advancing.advance(@decision.seen, [])
+    await Server.advancing.advance(@decision.seen, warned_of)
     toasts.show("{name} is now at {next}%.", kind: :success)
   }
 

@@ -11,7 +11,10 @@ import ./journal_list { JournalList }
 import ./layout { Shell }
 import ./object_table { ObjectCell, Row }
 import ./tank_forms { EditTankDialog, RefillDialog }
-import ./tank_parts { AdvanceButton, DaysComplete, LadderSteps, TankBadge, TankDrawing, holding_up }
+import ./tank_parts {
+  AdvanceButton, DaysComplete, LadderSteps, LiftedOut, TankBadge, TankDrawing, holding_up,
+  offered_advance,
+}
 
 view TankScreen(id: Text) at "/tanks/{id}" in Shell {
   live me = await Server.account.me()
@@ -34,6 +37,7 @@ view TankScreen(id: Text) at "/tanks/{id}" in Shell {
         <TankBadge tank={@tank}/>
       </div>
       <LadderSteps ladder={@tank.ladder} strength={@tank.strength}/>
+      <LiftedOut tank={@tank}/>
     </div>
   </div>
   <div class="row">
@@ -60,7 +64,8 @@ view TankControls(tank: TankSummary) {
   <button on.click={@is_editing = true}>"Edit"</button>
   if tank.objects.is_empty() {
     <button class="primary" on.click={@is_refilling = true}>"Refill"</button>
-  } else if tank.advance is some(advance) {
+  }
+  if offered_advance(tank) is some(advance) {
     <AdvanceButton tank={tank} advance={advance}/>
   }
   if @is_editing {

@@ -9,7 +9,8 @@ import ./layout { Shell }
 import ./object_parts { ObjectLink }
 import ./tank_forms { NewTankDialog }
 import ./tank_parts {
-  AdvanceButton, DaysComplete, LadderSteps, TankBadge, TankDrawing, holding_up, is_ready,
+  AdvanceButton, DaysComplete, LadderSteps, LiftedOut, TankBadge, TankDrawing, holding_up, is_ready,
+  offered_advance,
 }
 
 view TanksScreen() at "/" in Shell {
@@ -91,9 +92,10 @@ view TankCard(tank: TankSummary, is_conservator: Bool) {
       </div>
     </div>
     <Holdups tank={tank}/>
+    <LiftedOut tank={tank}/>
     <div class="row tank-foot">
       <DaysComplete tank={tank}/>
-      if is_conservator and not tank.objects.is_empty() and tank.advance is some(advance) {
+      if is_conservator and offered_advance(tank) is some(advance) {
         <AdvanceButton tank={tank} advance={advance}/>
       }
     </div>

@@ -36,7 +36,8 @@ pub fn Soaking.stays(self, now: Moment) -> List<Stay> {
 
 // What it soaked between two moments, oldest first, if it stays where it is until the second.
 pub fn Soaking.parts_between(self, from: Moment, to: Moment) -> List<Stay> {
-  @stays(to).filter(stay => stay.time_between(from, to) > 0s)
+  @stays(to)
+    .filter(stay => stay.time_between(from, to) > 0s)
     .map(stay => Stay { ..stay, since: max(stay.since, from), until: min(stay.until, to) })
 }
 
