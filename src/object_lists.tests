@@ -33,6 +33,28 @@ const three_objects =
 
 const six_lines = "W-5\tHoe\nｗー１\tBowl\n\nW-6\nw−5\tComb\nW-7\tPeg\tOak\tKawabe\tx"
 
+test "a number isn't free for having a character that doesn't show, or another space" {
+  play(() => {
+    aiko = conservator()
+    tank = add_tank(aiko, "Tank A")
+    _ = ["W-1", "K 5"].map(number => add_object(aiko, tank, number))
+    other = add_object(aiko, tank, "K5")
+    unseen = ["\u{200B}", "\u{200D}", "\u{AD}", "\u{200E}", "\u{FEFF}", "\u{0}"]
+    for twin in unseen.flat_map(it => [Text("{it}W-1"), "W-{it}1", "W-1{it}"]) + ["K  5"] {
+      expect aiko.send(list_call("{twin}\tHoe", tank)) fails e
+        and e.message.ends_with("is already the number of “Bowl”.")
+      expect add_object(aiko, tank, twin) fails e
+        and e.message == "That's already the number of “Bowl”."
+      expect aiko.send(Server.objects.update(other, Edit.of(entry("K5"), entry(twin)))) fails e
+        and e.message == "That's already the number of “Bowl”."
+    }
+
+    for twin in ["Tank  A", "Tank A\u{200B}"] {
+      expect add_tank(aiko, twin) fails e and e.message == "There's already a tank called Tank A."
+    }
+  })
+}
+
 test "a list is saved as it was shown, and then each object has a plan of its own" {
   play(() => {
     aiko = conservator()

@@ -34,6 +34,13 @@ test "every faulty line is reported, with its number as pasted" {
   ]
 }
 
+test "a cell in which nothing shows is empty, and such a line is blank" {
+  expect reading_of("\u{200B}\nW-2\t\u{200B}\nW-3\tHoe\t\u{AD} \u{200E}\t\t\u{0}") == Reading {
+    labels: [Label { number: "W-3", name: "Hoe" }],
+    faults: ["Line 2: it has no name."],
+  }
+}
+
 test "a cell may have as many characters as the form allows, and no more" {
   (position, column, limit) =
     each((0, "number", 30), (1, "name", 80), (2, "wood", 80), (3, "site", 80))
