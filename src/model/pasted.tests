@@ -1,3 +1,5 @@
+import ./spelling
+
 // The lab already has W-1, which is a hoe.
 fn reading_of(text: Str) -> Reading {
   read(rows(text), number => if spelling.key_of(number) == "w-1" { "Hoe" } else { none })
@@ -70,4 +72,14 @@ test "each line is read or reported, and no two that are read share a number" (
   expect labels.size + faults.size == text.lines().count(line => not unicode.trim(line).is_empty())
   keys = Set.of(labels.map(label => spelling.key_of(label.number)))
   expect keys.size == labels.size and not keys.has("w-1")
+}
+
+test "a list is read the same if its empty cells have things in them that don't show" (
+  pieces: List<Piece>,
+  gaps: List<spelling.Gap>,
+) {
+  text = pieces.map(piece => piece.text).join("")
+  litter = gaps.filter(gap => gap is not :tab).map(gap => gap.text).join("")
+  expect reading_of("{litter}\n{text.replace("\t", "\t{litter}\t")}")
+    == reading_of("\n{text.replace("\t", "\t\t")}")
 }

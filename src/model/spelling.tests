@@ -41,3 +41,36 @@ test "names with different symbols are never the same" (
 test "every kind of dash is the same as a hyphen" {
   expect key_of("W{each(ways_to_type(:dash))}1") == key_of("W-1")
 }
+
+test "no character that doesn't show makes a difference, wherever it is" {
+  ranges = unicode.property_ranges(each("Default_Ignorable_Code_Point", "Cc")) else never
+  for range in ranges.chunks(2) {
+    for code in range[0]..=range[1] {
+      it = Char(code)
+      if it is '\t' | '\n' | '\r' { continue }  // A browser draws these as spaces.
+      expect key_of("{it} W{it}-{it}1 {it} か{it}\u{3099} {it}") == key_of("W-1 が")
+    }
+  }
+}
+
+pub table Gap    | text: Str  | is_space: Bool {
+  space          | " "        | true
+  wide_space     | "\u{3000}" | true
+  no_break_space | "\u{A0}"   | true
+  tab            | "\t"       | true
+  zero_width     | "\u{200B}" | false
+  soft_hyphen    | "\u{AD}"   | false
+  null           | "\u{0}"    | false
+}
+
+test "what's between two words counts as one space if any of it is a space, and else as none" (
+  before: List<Gap>,
+  between: List<Gap>,
+  after: List<Gap>,
+) {
+  [start, middle, end] =
+    [before, between, after].map(gaps => gaps.map(it => it.text).join("")) else never
+  has_space = between.any(it => it.is_space)
+  key = key_of("{start}K{middle}5{end}")
+  expect (key == key_of("K 5")) == has_space and (key == key_of("K5")) == not has_space
+}
