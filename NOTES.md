@@ -39,7 +39,7 @@ None.
 - A weighing is in the name of whoever logged it, and is never dated in the future.
 - A weighing is filed at the strength that the object was in when it was taken. Only one a day counts at each strength.
 - A weight is filed only on the day and at the strength that it was typed for. On the weighing sheet, those are the ones that the sheet had when it was typed.
-- Every lab that an earlier release saved still opens, with all its records, and its lifted-out objects know where they came from.
+- Every lab that an earlier release saved still opens, with all its records. Its twins can still be worked on, and its lifted-out objects know where they came from.
 - The journal of who did what is never changed. Each line has the name of whoever made the change, and its time.
 
 ## Other things that a user would notice
@@ -68,13 +68,14 @@ None.
 - If the tank that's chosen on the weighing sheet is empty or gone, the sheet says so, and offers each tank that has something to weigh.
 - The weighing sheet asks before it logs a weight that's more than a tenth away from the last.
 - A tank's name or an object's number is taken if another has it, ignoring case, full-width letters and the kind of dash. U+2010 to U+2015, U+2212, U+30FC (ー) and their wide and narrow forms all count as "-". It's shown as it was typed.
-- Saved twins, such as W-1 and Wー1, can each keep their number or name and be worked on as usual. A new one has to be free, so a twin can't be changed to another spelling of the same.
+- Characters that don't show are ignored too, such as zero-width spaces and joiners, soft hyphens, direction marks and control characters. A run of spaces counts as one. A tab or a line break shows as a space, and so counts as one.
+- Saved twins, such as W-1 and Wー1, or two that differ by a character that doesn't show, can each keep their number or name and be worked on as usual. A new one has to be free, so a twin can't be changed to another spelling of the same.
 - An object can be deleted only if it has never been weighed, and a tank only if no object's record has it.
 - The calendar goes by days alone. It assumes that each tank advances as soon as it can, and that an object leaves for good once it has its days, if its plan doesn't have the tank's next strength next.
 - The sample can be loaded only into an empty lab, and its records can't be erased afterwards.
 
 ### Registering a list
-- A pasted line has a number, a name, and optionally a wood and a site, separated by tabs. There's no heading row, and quotes are ordinary characters. Spaces around cells, empty cells at a line's end and blank lines are ignored.
+- A pasted line has a number, a name, and optionally a wood and a site, separated by tabs. There's no heading row, and quotes are ordinary characters. Spaces around cells, empty cells at a line's end and blank lines are ignored. A cell in which nothing shows is empty, and a line of such cells is blank.
 - One plan, tolerance, tank and "Soaking since" are given for the whole list. Afterwards each object's plan is its own.
 - The objects are shown as they were read, with their count, before they're saved.
 - Every faulty line is reported at once, with all its reasons: a missing or overlong cell, too many cells, or a number that's taken or is on an earlier line, however it's spelled. Lines are numbered as pasted, blank ones included. A list of over 500 is only told the limit.

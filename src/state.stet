@@ -24,7 +24,7 @@ pub ObjectIndexes is store.Indexes<Text, Object> {
     if object.soaking.bath is some(bath) { @tank.add(bath.tank_id) }
     if object.lifted_from() is some(tank_id) { @out_of.add(tank_id) }
 
-    // This can't be unique, since a lab may have twins that were saved when dashes were told apart.
+    // This can't be unique, since a lab may have twins that were saved when more was told apart.
     @number.add(spelling.key_of(object.label.number))
   }
 }

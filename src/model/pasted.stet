@@ -10,12 +10,16 @@ pub data Row { line: Int, cells: List<Text> }
 pub fn rows(text: Str) -> List<Row> {
   var found = List<Row>()
   for i, line in text.replace("\r\n", "\n").replace("\r", "\n").lines() {
-    cells = line.split('\t').list().map(cell => Text(unicode.trim(cell)))
+    cells = line.split('\t').list().map(cell => read_cell(cell))
     last = cells.find_last_where(cell => not cell.is_empty()) else continue
     found.push(Row { line: i + 1, cells: cells[..last + 1] })
   }
 
   found
+}
+
+fn read_cell(cell: Str) -> Text {
+  if spelling.shows_nothing(cell) { "" } else { unicode.trim(cell) }
 }
 
 // Each row gives a label, or else a sentence that says all that's wrong with it.

@@ -5,11 +5,36 @@ import unicode
 // and gives ー for the hyphen key.
 pub fn key_of(name: Str) -> Text {
   var key = ""
-  for char in unicode.name_key(unicode.nfkc(name)).chars {
-    key.push_char(if is_dash(char) { '-' } else { char })
+  for char in unicode.name_key(unicode.nfkc(what_shows(name))).chars {
+    if not char.is_space() {
+      key.push_char(if is_dash(char) { '-' } else { char })
+    } else if not key.ends_with(" ") {
+      key.add(" ")
+    }
   }
 
   key
+}
+
+pub fn shows_nothing(text: Str) -> Bool { what_shows(text).is_blank() }
+
+// Text that's copied from a web page or a spreadsheet may have characters that nobody can see.
+fn what_shows(text: Str) -> Text {
+  var shown = ""
+  for char in text.chars {
+    if not is_unseen(char) { shown.push_char(if char == blank_braille { ' ' } else { char }) }
+  }
+
+  shown
+}
+
+// This looks just like a space, though Unicode calls it a symbol.
+const blank_braille = '\u{2800}'
+
+// A tab or a line break is a control character, but a browser draws it as a space.
+fn is_unseen(char: Char) -> Bool {
+  unicode.is_default_ignorable(char)
+    or (unicode.category(char) is :control | :format and char is not '\t' | '\n' | '\r')
 }
 
 // NFKC has already turned the wide and narrow forms into these, or into a hyphen.

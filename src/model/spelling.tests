@@ -58,6 +58,7 @@ pub table Gap    | text: Str  | is_space: Bool {
   wide_space     | "\u{3000}" | true
   no_break_space | "\u{A0}"   | true
   tab            | "\t"       | true
+  braille | "\u{2800}" | true
   zero_width     | "\u{200B}" | false
   soft_hyphen    | "\u{AD}"   | false
   null           | "\u{0}"    | false
