@@ -55,6 +55,20 @@ test "a number isn't free for having a character that doesn't show, or another s
   })
 }
 
+test "a circled, raised or lowered digit isn't a plain one" {
+  play(() => {
+    aiko = conservator()
+    tank = ["Tank 1", "Tank ①", "Tank ¹"].map(name => add_tank(aiko, name))[0]
+    typed: List<Text> = ["R-1①", "R-1②", "R-11", "R-12", "R-1²", "R-1₂"]
+    aiko.send(list_call(typed.map(it => "{it}\tPart {it}\n").join(""), tank))
+    expect numbers(aiko).sorted() == typed.sorted()
+    for (twin, holder) in [("ｒー１①", "R-1①"), ("Ｒ－１１", "R-11")] {
+      expect add_object(aiko, tank, twin) fails e
+        and e.message == "That's already the number of “Part {holder}”."
+    }
+  })
+}
+
 test "a list is saved as it was shown, and then each object has a plan of its own" {
   play(() => {
     aiko = conservator()
