@@ -22,7 +22,9 @@ pub fn shows_nothing(text: Str) -> Bool { what_shows(text).is_blank() }
 fn what_shows(text: Str) -> Text {
   var shown = ""
   for char in text.chars {
-    if not is_unseen(char) { shown.push_char(if char == blank_braille { ' ' } else { char }) }
+    if not is_unseen(char) {
+      shown.push_char(if char == blank_braille { ' ' } else { char })
+    }
   }
 
   shown

@@ -58,7 +58,7 @@ pub table Gap    | text: Str  | is_space: Bool {
   wide_space     | "\u{3000}" | true
   no_break_space | "\u{A0}"   | true
   tab            | "\t"       | true
-  braille | "\u{2800}" | true
+  braille        | "\u{2800}" | true
   zero_width     | "\u{200B}" | false
   soft_hyphen    | "\u{AD}"   | false
   null           | "\u{0}"    | false
@@ -74,4 +74,24 @@ test "what's between two words counts as one space if any of it is a space, and 
   has_space = between.any(it => it.is_space)
   key = key_of("{start}K{middle}5{end}")
   expect (key == key_of("K 5")) == has_space and (key == key_of("K5")) == not has_space
+}
+
+// Those whose decomposition in Unicode is <circle>, <super> or <sub>, and then digits.
+const marked_digits = "⓪①②③④⑤⑥⑦⑧⑨⑩⑪⑫⑬⑭⑮⑯⑰⑱⑲⑳㉑㉒㉓㉔㉕㉖㉗㉘㉙㉚㉛㉜㉝㉞㉟㊱㊲㊳㊴㊵㊶㊷㊸㊹㊺㊻㊼㊽㊾㊿⁰¹²³⁴⁵⁶⁷⁸⁹₀₁₂₃₄₅₆₇₈₉"
+
+test "each way to mark a digit makes a number of its own" {
+  var endings = List.filled_by(51, i => Text("{i}"))
+  for digit in marked_digits.chars { endings.push("{digit}") }
+  expect Set.of(endings.map(it => key_of("R-1{it}"))).size == endings.size
+}
+
+test "every other character is the same as its ordinary form, in either case" {
+  set_time_limit(2m)
+  for code in 0..0x30000 {
+    char = Char.of(code) else continue
+    plain = unicode.name_key(unicode.nfkc("R{char}1"))
+    if plain != "r{char}1" {
+      expect (key_of("R{char}1") == key_of(plain)) == not marked_digits.contains("{char}")
+    }
+  }
 }
