@@ -69,6 +69,7 @@ None.
 - The weighing sheet asks before it logs a weight that's more than a tenth away from the last.
 - A tank's name or an object's number is taken if another has it, ignoring case, full-width letters and the kind of dash. U+2010 to U+2015, U+2212, U+30FC (ー) and their wide and narrow forms all count as "-". It's shown as it was typed.
 - Characters that don't show are ignored too, such as zero-width spaces and joiners, soft hyphens, direction marks and control characters. A run of spaces counts as one. A tab or a line break shows as a space, and so counts as one.
+- A circled, raised or lowered digit differs from a plain one, and from the other two kinds, so R-1①, R-1², R-1₂ and R-12 are four numbers. A circled number such as ⑫ isn't ①②. Any other special form counts as its ordinary one, so ⑴ is (1), Ⅳ is IV and ㎡ is m2.
 - Saved twins, such as W-1 and Wー1, or two that differ by a character that doesn't show, can each keep their number or name and be worked on as usual. A new one has to be free, so a twin can't be changed to another spelling of the same.
 - An object can be deleted only if it has never been weighed, and a tank only if no object's record has it.
 - The calendar goes by days alone. It assumes that each tank advances as soon as it can, and that an object leaves for good once it has its days, if its plan doesn't have the tank's next strength next.

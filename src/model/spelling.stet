@@ -5,7 +5,7 @@ import unicode
 // and gives ー for the hyphen key.
 pub fn key_of(name: Str) -> Text {
   var key = ""
-  for char in unicode.name_key(unicode.nfkc(what_shows(name))).chars {
+  for char in unicode.name_key(ordinary_forms(what_shows(name))).chars {
     if not char.is_space() {
       key.push_char(if is_dash(char) { '-' } else { char })
     } else if not key.ends_with(" ") {
@@ -37,6 +37,27 @@ const blank_braille = '\u{2800}'
 fn is_unseen(char: Char) -> Bool {
   unicode.is_default_ignorable(char)
     or (unicode.category(char) is :control | :format and char is not '\t' | '\n' | '\r')
+}
+
+// NFKC would make a plain digit of the ① in W-1①, which is a fragment of W-1 and not W-11.
+fn ordinary_forms(text: Str) -> Text {
+  var done = "", waiting = ""
+  for char in text.chars {
+    if is_marked_digit(char) {
+      done.add("{unicode.nfkc(waiting)}{char}")
+      waiting.clear()
+    } else {
+      waiting.push_char(char)
+    }
+  }
+
+  done + unicode.nfkc(waiting)
+}
+
+// Circled, raised or lowered.
+fn is_marked_digit(char: Char) -> Bool {
+  char is '⓪' | '①'..='⑳' | '㉑'..='㉟' | '㊱'..='㊿' | '⁰' | '¹' | '²' | '³' | '⁴'..='⁹'
+    | '₀'..='₉'
 }
 
 // NFKC has already turned the wide and narrow forms into these, or into a hyphen.
