@@ -82,6 +82,10 @@ export mutation log_earlier(
   day: time.Date,
   time_of_day: time.TimeOfDay,
 ) {
+  claim if succeeds {
+    db.objects.row(id)?.weighings.last() is some(saved) and lab_time.date(saved.at) == day
+  }
+
   var object = access.object(db, user, id)
   minute = lab_time.moment(day, time.TimeOfDay { ..time_of_day, second: 0, ms: 0 })
   add_in_minute(edit object, grams, minute, tx.user_id, tx.now)
