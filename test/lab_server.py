@@ -3,6 +3,7 @@ import json
 import os
 import subprocess
 import time
+import urllib.error
 import urllib.request
 import uuid
 
@@ -30,3 +31,31 @@ def call(export, **arguments):
     headers = {"Content-Type": "application/json", "Idempotency-Key": str(uuid.uuid4())}
     request = urllib.request.Request(f"{URL}/_calls/{export}", json.dumps(arguments).encode(), headers)
     return json.loads(browser.open(request, timeout=60).read() or "null")
+
+
+def objects():
+    return {it["number"]: it for it in call("overview/objects")}
+
+
+def tanks():
+    return {it["name"]: it for it in call("overview/tanks")}
+
+
+def edit_object(object_id, **changes):
+    entry = call("objects/entry_of", id=object_id)
+    call("objects/update", id=object_id, change={"was": entry, "now": entry | changes})
+
+
+def edit_tank(tank, **changes):
+    setup = call("overview/tank", id=tank["id"])["setup"]
+    call("tanks/update", id=tank["id"], change={"was": setup, "now": setup | changes})
+
+
+def expect_refusal(reason, action):
+    try:
+        action()
+    except urllib.error.HTTPError as error:
+        reply = error.read().decode()
+        assert reason in reply, reply
+    else:
+        raise AssertionError(f"it wasn't refused with “{reason}”")

@@ -67,6 +67,9 @@ try:
     assert len(call("overview/tank", id=first)["objects"]) == COUNT
     assert len(act("refused put back", "put_back", ids)) == COUNT
     assert act("lift out again", "lift_out", ids) == []
+    emptied = timed("all out", "overview/tanks")[0]
+    assert emptied["lifted_out"] == len(emptied["shut_out"]) == COUNT
+    timed("all out", "advancing/advance", seen=emptied["advance"], warned_of=ids)
     assert act("move", {"move": second}, ids) == []
     assert len(act("refused finish", "finish", ids)) == COUNT
     steps = [{"strength": 1, "days": 1}] + [{"strength": it, "is_taken_out": True} for it in range(2, 101)]

@@ -8,38 +8,9 @@ old_lab.zip is the store that the server wrote at commit 12b0922, so today's cou
 """
 import datetime
 import pathlib
-import urllib.error
 import zipfile
 
-from lab_server import ADMIN, call, start_server
-
-
-def objects():
-    return {it["number"]: it for it in call("overview/objects")}
-
-
-def tanks():
-    return {it["name"]: it for it in call("overview/tanks")}
-
-
-def edit_object(object_id, **changes):
-    entry = call("objects/entry_of", id=object_id)
-    call("objects/update", id=object_id, change={"was": entry, "now": entry | changes})
-
-
-def edit_tank(tank, **changes):
-    setup = call("overview/tank", id=tank["id"])["setup"]
-    call("tanks/update", id=tank["id"], change={"was": setup, "now": setup | changes})
-
-
-def expect_refusal(reason, action):
-    try:
-        action()
-    except urllib.error.HTTPError as error:
-        reply = error.read().decode()
-        assert reason in reply, reply
-    else:
-        raise AssertionError(f"it wasn't refused with “{reason}”")
+from lab_server import ADMIN, call, edit_object, edit_tank, expect_refusal, objects, start_server, tanks
 
 
 def check_records():
