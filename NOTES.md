@@ -1,7 +1,7 @@
 # Notes
 
 ## Open questions
-None.
+- Should Refill also name the objects that couldn't be put back? An empty tank that's refilled at another strength can shut them out, as an advance does. For now only an advance asks, since a refill can be undone while the tank is empty.
 
 ## Rules that must always hold
 
@@ -52,7 +52,7 @@ None.
 - An advance can't be undone. An empty tank can be refilled at any of its strengths.
 - An object that's lifted out earns no days, and can't be weighed until it goes back. It doesn't hold up its tank. If the tank advances without it, it can't go back in until it's ready.
 - A tank's card and screen say how many objects are out of it, if any. Those are the ones that Put back would send there. An empty tank offers an advance only while some are out of it.
-- The question before an advance counts those that couldn't be put back at the new strength, and names the first ten by number, with their reasons. The advance is still allowed. If another has come to be shut out since the question was shown, it's refused, and can be asked for again. Refill has no such warning, since it can be undone while the tank is empty.
+- The question before an advance counts those that couldn't be put back at the new strength, and names the first ten by number, with their reasons. The advance is still allowed. If another has come to be shut out since the question was shown, it's refused, and can be asked for again.
 - A finished object shows no weight status, on any screen. Its weighings are still shown.
 - A correction doesn't reopen a finished treatment. It stays finished if a weighing is struck out or its plan is lengthened, until a conservator puts it back in a tank.
 - A tank or an object that was in use before the app can be given the day that it began. An object's days then count from the start of that day, or from when its tank came to that strength if that's later. So "Soaking since" can give up to a day more than the object has had.
@@ -92,6 +92,7 @@ None.
 ### Putting objects back
 - On the Objects screen, a lifted-out object's tank reads "Out of Tank A", with that tank's present name. That's a choice of its own in the Tank filter.
 - A search for just "Out of Tank A" gives only those objects, if Tank A is anywhere in the Tank column. Any other search matches each word by itself, so "Tank A" finds them too.
+- That search ignores accents and a word that's repeated, so it can't tell "Öl" from "Ol", or "Room 1 Bay 2 Tank 1" from "Room 1 Bay 2 Tank 2", and gives what's out of both. The Tank filter tells those apart.
 - A conservator puts an object back from its own screen, or the ticked ones from the Objects screen, each in its own tank. Both ask first. Its days go on from where they stopped, from the moment that it's confirmed.
 - An object that's in a tank, has never been in one, or is finished has nowhere to go back to. It has no "Out of" and no button, and it stops a batch with that reason.
 - Put back is a move, at the strength that the tank has now. So it's refused if the plan lacks that strength, or the tank has advanced and the object isn't ready. The question says so, and says if the bath is stronger or weaker than the one that it left.

@@ -37,6 +37,9 @@ The rest are proved of the functions that decide them.
 - A tank that a conservator adds isn't backdated to before 2000.
 - If two conservators agree to the same advance, one straight after the other, the second is refused and the tank is one strength higher.
 - An advance, a move, a finish or a weight from the weighing sheet goes through, and is saved as it was asked for, if the rules in NOTES.md allow it and what the person saw is still true.
+- A weight from the sheet is saved only on the day and at the strength that the sheet sent with it. That the sheet sends the ones that it had when the weight was typed is only tested.
+- An earlier weighing is dated on the day that was typed, within one minute and never in the future. The object was at no other strength at any moment of that minute. That it's the minute that was typed is only tested.
+- After an advance, any object that's out of that tank can be put back, unless it's among those that the request says the conservator was warned of. The list that the question is made from has just those that the new strength would shut out. That the question shows it, and the request has the same ones, is only tested.
 - After a move, an object earns exactly the time that passes, and only at its new bath's strength.
 - Advancing, moving, lifting out and finishing never change an object's plan.
 - Put back, alone or in a batch, sends an object to the tank that it was last lifted out of, and never to another. It goes in when that's confirmed, at the strength that the tank has then. It keeps its credited days, its description, its plan and its weighings, and has earned nothing while it was out.
@@ -58,16 +61,19 @@ The rest are proved of the functions that decide them.
 - A batch is proved to notice that a tank has changed strength since its question. That it notices a refill at the same strength is only tested.
 - That Lift out and Set days allow the same for one object as for a batch is only tested.
 - Days are counted by the server's clock, so keep it right. If it runs ahead, objects are credited with days that they haven't had, and one that's moved meanwhile keeps them when the clock is corrected. It can then be ready too soon.
-- While the clock is behind an object's last move, that object earns nothing, and its last weighing gets no older. If it's moved again then, the 12 hours and the 14 days aren't proved to be counted rightly. While the clock is behind its last weighing, a move or an advance is refused, though no holdup is shown.
+- While the clock is behind an object's last move, that object earns nothing, and its last weighing gets no older. If it's moved again then, the 12 hours and the 14 days aren't proved to be counted rightly. While the clock is behind its last weighing, a move, Put back or an advance is refused, though no holdup or warning is shown.
 - The rules are about changes, so they say nothing of what an earlier release saved. When a new release starts, it checks just two of them on every object: that it's counted at its tank's strength, and that it isn't in a bath if it's finished.
 - The proofs take Stet's store on trust, including that it runs simultaneous changes in turn.
 
 ## What's only checked at run time
-That only a conservator sets someone else's name, and that no object is given a number that another has. Two that were saved with the same one but for the kind of dash keep it until one is changed.
+That only a conservator sets someone else's name, and that no object is given a number that another has. Two that were saved with the same one, but for the kind of dash, a doubled space or a character that doesn't show, keep it until one is changed.
+
+That no change leaves an unaccepted invitation whose known sender is disabled, or has a lower role than when they sent it.
 
 ## What's only tested
-- Everything that the screens show, including the calendar, the chart and which reason is given for a weight that isn't steady, the wording of holdups and of the journal, and that a change gets a line in the journal at all.
+- Everything that the screens show, including the calendar, the chart, the count of what's out of a tank, the quoting of a weight that wasn't logged and which reason is given for a weight that isn't steady, the wording of holdups and of the journal, and that a change gets a line in the journal at all.
 - Who can sign in, see things, invite people and give roles, and that only conservators can tell an email address.
+- That an invitation's sender is saved, that disabling or demoting them withdraws just their unaccepted invitations, and that those links then let nobody in.
 - That the other requests go through and save what was typed, such as a plan, a backdated registration or an earlier weighing.
 - How a pasted list is read, that its faulty lines are reported, its limit of 500, and that each of its objects is saved as it was shown.
 - Which objects are ticked, that a batch's question is about those and shows them as they are, and the reason that's given for each object that stops it.
@@ -76,7 +82,7 @@ That only a conservator sets someone else's name, and that no object is given a 
 - The sample's made-up past.
 - Races, lost replies, crashes and restarts.
 
-src/plain_lab.tests takes the server and a plain model through the same generated steps, test/large_lab.py runs 300 objects through the built server, test/large_batch.py times each kind of batch with 500, and test/old_lab.py and test/lifted_lab.py start it on labs that earlier releases saved.
+src/plain_lab.tests takes the server and a plain model through the same generated steps, test/large_lab.py runs 300 objects through the built server, test/large_batch.py times each kind of batch with 500, and test/old_lab.py, test/lifted_lab.py and test/twins_lab.py start it on labs that earlier releases saved.
 
     stet prove --thorough && stet test --thorough --scripts
 
@@ -88,7 +94,7 @@ The tests of the paste screen, and of the layout on a phone, need Chromium.
 - The rest of src/ exports what the screens in site/src/ call.
 - After changing a saved type, run `stet accept` and commit saved/.
 
-The tables are extra/data_table, and the dialogs, toasts and tooltips are Stet's widgets. A list is pasted into extra/code_view's field, for its line numbers. The ticks aren't data_table's own selection, since a search clears that, and a list isn't read by its clipboard_text, which gives quotes a meaning. Put back asks in a dialog of its own, since `dialog.confirm` drops its question if someone else moves the object, and doesn't say why. The weighing sheet is a list of forms and not data_table's grid, since each weight is added once, with its own checks, and is never edited. Choosing a tank doesn't use the combobox, since a lab has few and each needs its reason shown. Stet has no part for charts, so those are drawn here.
+The tables are extra/data_table, and the dialogs, toasts and tooltips are Stet's widgets. A list is pasted into extra/code_view's field, for its line numbers. The ticks aren't data_table's own selection, since a search clears that, and a list isn't read by its clipboard_text, which gives quotes a meaning. Put back asks in a dialog of its own, since `dialog.confirm` drops its question if someone else moves the object, and doesn't say why. The weighing sheet is a list of forms and not data_table's grid, since each weight is added once, with its own checks, and is never edited. Choosing a tank doesn't use the combobox, since a lab has few and each needs its reason shown. The question before an advance is `dialog.confirm`, restyled so that its list scrolls. Stet has no part for charts, so those are drawn here.
 
 ## Putting it online
 For a hosting service, run `stet release --verify --target x86_64-linux-gnu` and then `stet deploy docker`, which adds a Dockerfile and out/backup. Ship everything in out/, and give it these settings. `stet doc DEPLOY BACKUPS` has the rest.
