@@ -1,6 +1,6 @@
 # Wood Treatment Calendar
 
-A conservation lab's tracker for excavated wood that soaks in ever stronger baths of wax. It counts each object's days, says whether its weight is steady, shows which objects are holding up each tank, and forecasts when each tank can advance. Conservators set plans, move objects and advance tanks. They can paste a list of up to 500 objects from a spreadsheet, and tick up to 500 to move, lift out, put back, finish or replan together. Technicians log weighings. NOTES.md has the rules, and any question that's still open.
+A conservation lab's tracker for excavated wood that soaks in ever stronger baths of wax. It counts each object's days, says whether its weight is steady, shows which objects are holding up each tank, and forecasts when each tank can advance. Conservators set plans, move objects and advance tanks. They can paste a list of up to 500 objects from a spreadsheet, and tick up to 500 to move, lift out, put back, finish or replan together. Technicians log weighings. NOTES.md has the rules.
 
     ADMIN_EMAIL=you@example.com ADMIN_PASSWORD=a-long-password stet run --watch
 
@@ -11,6 +11,8 @@ Disabling someone, or lowering their role, withdraws every unaccepted invitation
 - So does one that was saved before the app recorded senders, unless it has been sent again since. Withdraw it by hand, with its Delete button.
 
 A tank or an object that was in use before the app can be given the day that it began, from 2000-01-01 up to today. A wrong date in that range can't be caught, such as 2017 for 2027, and it gives the object those days. So check the year before you save.
+
+A search for "Out of" a tank ignores accents and a word that's repeated, so it can't tell "Öl" from "Ol", or "Room 1 Bay 2 Tank 1" from "Room 1 Bay 2 Tank 2", and gives what's out of both. The Tank filter tells those apart. An earlier weighing isn't marked as logged later.
 
 ## What's proved
 `stet prove` shows these for every change that the server can make, and each is checked again before a change is saved.
