@@ -1,22 +1,19 @@
-import calls { ExportCall, Seen }
-import time
+import calls { Seen }
 import server/access_test { Customer }
 import server/scenarios { Reply, TestClient, anonymous, checkpoint, wait }
 import server/two_worlds
 import ./account { joined, mailed_code, signed_in }
-import ./batches { act }
 import ./main { play }
 import ./model/revision { Revision, StepChange }
 import ./model/soaking { Bath }
 import ./moves { Return }
-import ./object_lists { list_call, listing_of }
+import ./object_lists
 import ./objects
 import ./people { invited }
-import ./records
 import ./reset
 import ./scenes {
-  add_object, add_tank, advance_call, advance_tank, day, entry, lift_out, move_object, put_back,
-  weigh, weigh_call,
+  act, add_object, add_tank, advance_call, advance_tank, day, entry, lift_out, list_call,
+  listing_of, log_at, log_at_call, move_object, put_back, weigh, weigh_call, whereabouts_of,
 }
 import ./weighings
 
@@ -59,12 +56,12 @@ test "nor does an address show in the records of its owner's work" with scenario
     )
 
     // These are refused, and a refusal might say too much about who got there first.
-    seen = Seen.of(bo.send(Server.records.of_object(bowl)).whereabouts)
+    seen = Seen.of(whereabouts_of(bo, bowl))
     way_back = Return { object_id: bowl, stays: 0, to: Bath { tank_id: tank, strength: 20 } }
     for outsider in [copy bo, anonymous()] {
       for call in [
         weigh_call(bowl, 1000),
-        logging_earlier(bowl, "2027-03-03"),
+        log_at_call(bowl, 1000, "2027-03-03", "09:00"),
         Server.weighings.strike_out(bowl, 1, "Not mine"),
         Server.moves.lift_out(seen),
         Server.moves.finish(seen),
@@ -84,13 +81,9 @@ fn join_and_work(mailbox: Str, admin: TestClient, bowl: Str) -> Reply {
   admin.send(Server.people.invite("Ann", "{mailbox}@example.com", :technician))
   anonymous().send(Server.reset.set_password(mailed_code(mailbox, since), "a-password"))
   ann = signed_in(mailbox)
-  ann.send(logging_earlier(bowl, "2027-03-02"))
+  log_at(ann, bowl, 1000, "2027-03-02", "09:00")
   ann.send(Server.weighings.strike_out(bowl, 0, "A slip"))
   ann.post_call(weigh_call(bowl, 1000))
-}
-
-fn logging_earlier(id: Str, date: Str) -> ExportCall<()> {
-  Server.weighings.log_earlier(id, 1000, day(date), time.TimeOfDay.parse("09:00") else never)
 }
 
 // List what a lower role may use after `except`, so that a route that's added later is refused too.

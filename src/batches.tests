@@ -6,33 +6,12 @@ import ./model/revision { StepChange }
 import ./objects { StepEntry }
 import ./records
 import ./scenes {
-  add_object, add_tank, advance_tank, conservator, entry, four_tanks, journal_of, lift_out,
-  make_steady, move_call, move_object, summary, tank_summary, technician, weigh, whereabouts_of,
+  act, add_object, add_tank, advance_tank, batch_call, conservator, delete_object, entry,
+  four_tanks, journal_of, lab_rows, lift_out, make_steady, move_object, refill, stops_of, summary,
+  tank_summary, technician, weigh,
 }
-import ./tanks
 
 with scenarios
-
-// The call that would confirm this batch if its question were shown now.
-pub fn batch_call(client: TestClient, action: Action, ids: [Text]) -> ExportCall<List<Stop>> {
-  Server.batches.confirm(Seen.of(client.send(Server.batches.ask(action, Set.of(ids))).batch))
-}
-
-// Returns each object that stops the batch, with its reason.
-pub fn stops_of(client: TestClient, call: ExportCall<List<Stop>>) -> List<Text> {
-  before = lab_rows()
-  stops = client.send(call)
-  expect not before.is_empty() and (stops.is_empty() or lab_rows() == before)
-  stops.map(stop => "{stop.number}: {stop.reason}")
-}
-
-pub fn act(client: TestClient, action: Action, ids: [Text]) -> List<Text> {
-  stops_of(client, batch_call(client, action, ids))
-}
-
-pub fn lab_rows() -> List<Text> {
-  ["tanks", "objects", "journal"].flat_map(name => stored_rows(name).map(row => row.value))
-}
 
 fn tanks_of(client: TestClient, ids: [Text]) -> List<Text> {
   ids.map(id => summary(client, id).tank?.name else "none")
@@ -255,7 +234,7 @@ test "an object that has been deleted or moved since the question stops the batc
     ]))
     meanwhile = each(Meanwhile.all)
     match meanwhile {
-      :deleted => aiko.send(Server.objects.delete(Seen.of(whereabouts_of(aiko, two))))
+      :deleted => delete_object(aiko, two)
       :moved => move_object(aiko, two, a)
       :moved_and_back => for tank in [a, b] { move_object(aiko, two, tank) }
       :lifted_out => lift_out(aiko, two)
@@ -277,10 +256,8 @@ test "a batch isn't moved to a tank that has been refilled since the question" {
     ids = ["W-1", "W-2"].map(number => add_object(aiko, a, number, days: 1))
     make_steady(aiko, ids)
     asked = batch_call(aiko, :move(b), ids)
-    aiko.send(Server.tanks.refill(Seen.of(Bath { tank_id: b, strength: 20 }), 40))
-    if each(true, false) {
-      aiko.send(Server.tanks.refill(Seen.of(Bath { tank_id: b, strength: 40 }), 20))
-    }
+    refill(aiko, b, 40)
+    if each(true, false) { refill(aiko, b, 20) }
 
     expect aiko.send(asked) fails e and e.message.starts_with("That tank has been refilled")
     expect tanks_of(aiko, ids) == ["Tank A", "Tank A"]

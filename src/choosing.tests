@@ -3,14 +3,11 @@ import calls { Seen }
 import test_tabs { BrowserTab, css }
 import server/scenarios { TestClient, wait }
 import ./main { play }
-import ./model/soaking { Bath }
-import ./object_lists { list_call, stakes }
 import ./objects
 import ./scenes {
-  add_object, add_tank, conservator, entry, four_tanks, journal_of, make_steady, move_object,
-  summary, tank_summary, technician, whereabouts_of,
+  add_object, add_tank, conservator, delete_object, entry, four_tanks, journal_of, list_call,
+  make_steady, move_object, refill, stakes, summary, tank_summary, technician,
 }
-import ./tanks
 
 with scenarios, test_tabs
 
@@ -182,9 +179,9 @@ test "an open question doesn't follow other people's changes, so they stop its b
     tab.click("Move")
     tab.click("Move here: Tank B")
     match change {
-      "deleted" => ken.send(Server.objects.delete(Seen.of(whereabouts_of(ken, two))))
+      "deleted" => delete_object(ken, two)
       "moved" => move_object(ken, two, c)
-      else => ken.send(Server.tanks.refill(Seen.of(Bath { tank_id: b, strength: 20 }), 40))
+      else => refill(ken, b, 40)
     }
 
     wait(5s)

@@ -1,19 +1,15 @@
 import tasks
 import test_tabs { css }
-import server/scenarios { TestClient, kill, move_clock, start, wait }
+import server/scenarios { kill, move_clock, start, wait }
 import ./main { play }
 import ./scenes {
-  add_object, add_tank, advance_call, advance_tank, conservator, entry, make_steady, move_call,
-  move_object, summary, tank_summary, technician, weigh,
+  add_object, add_tank, advance_call, advance_tank, conservator, entry, finish, lift_out,
+  make_steady, move_call, move_object, summary, tank_summary, technician, weigh, whereabouts_of,
 }
 import ./objects
 import ./weighings
 
 with scenarios
-
-fn seen_now(client: TestClient, id: Str) -> Seen<Whereabouts> {
-  Seen.of(client.send(Server.moves.destinations(id))[0].move.from)
-}
 
 test "an object keeps its days through moves and a restart, and earns none while it's out" {
   play(() => {
@@ -23,7 +19,7 @@ test "an object keeps its days through moves and a restart, and earns none while
     wait(13h)
     move_object(aiko, bowl, b)
     wait(13h)
-    aiko.send(Server.moves.lift_out(seen_now(aiko, bowl)))
+    lift_out(aiko, bowl)
     wait(30h)
     expect summary(aiko, bowl).status == :out_of_bath
     kill()
@@ -99,8 +95,8 @@ test "a weighing that a fast clock dated stops every kind of move, until it's st
 
     call = match way {
       "move" => move_call(aiko, bowl, b)
-      "lift out" => Server.moves.lift_out(seen_now(aiko, bowl))
-      "finish" => Server.moves.finish(seen_now(aiko, bowl))
+      "lift out" => Server.moves.lift_out(Seen.of(whereabouts_of(aiko, bowl)))
+      "finish" => Server.moves.finish(Seen.of(whereabouts_of(aiko, bowl)))
       else => advance_call(aiko, a)
     }
 
@@ -143,14 +139,14 @@ test "a treatment is finished only when it's ready at its last strength, and can
     (a, _) = (add_tank(aiko, "Tank A"), add_tank(aiko, "Tank B"))
     bowl = aiko.send(Server.objects.register(entry("W-1", 1, [20]), a, none))
     paddle = add_object(aiko, a, "W-2", days: 1)
-    expect aiko.send(Server.moves.finish(seen_now(aiko, bowl))) fails e
+    expect finish(aiko, bowl) fails e
       and e.message == "W-1 can't be finished yet: it needs 1 more day and 2 more weighings."
     make_steady(aiko, [bowl, paddle])
-    expect aiko.send(Server.moves.finish(seen_now(aiko, paddle))) fails e
+    expect finish(aiko, paddle) fails e
       and e.message == "W-2 can't be finished yet: it still has to go through 40%."
     expect advance_tank(aiko, a) fails e and e.message.contains("W-1 has no days planned at 40%")
 
-    aiko.send(Server.moves.finish(seen_now(aiko, bowl)))
+    finish(aiko, bowl)
     expect summary(aiko, bowl).status == :finished and tank_summary(aiko, a).objects.size == 1
     move_object(aiko, bowl, a)
     expect summary(aiko, bowl).status == :ready_to_finish
@@ -162,7 +158,7 @@ test "a technician can't move an object, lift it out or finish it" {
     (aiko, taro) = (conservator(), technician())
     (a, b) = (add_tank(aiko, "Tank A"), add_tank(aiko, "Tank B"))
     bowl = add_object(aiko, a, "W-1")
-    seen = seen_now(aiko, bowl)
+    seen = Seen.of(whereabouts_of(aiko, bowl))
     for call in [move_call(aiko, bowl, b), Server.moves.lift_out(seen), Server.moves.finish(seen)] {
       expect taro.send(call) fails e and e.message.starts_with("Only a conservator can")
     }

@@ -2,27 +2,15 @@ import calls { Edit, ExportCall }
 import tasks
 import test_tabs { BrowserTab, css }
 import server/scenarios { TestClient, kill, start, wait }
-import ./batches { lab_rows }
 import ./main { play }
 import ./overview
 import ./scenes {
-  add_object, add_tank, conservator, day, entry, four_tanks, journal_of, tank_summary, technician,
+  add_object, add_tank, conservator, day, entry, four_tanks, journal_of, lab_rows, list_call,
+  listing_of, stakes, tank_summary, technician,
 }
 import ./tanks { Setup }
 
 with scenarios
-
-// Its plan has 10 days at each of 20%, 40% and 60%.
-pub fn listing_of(lines: Str) -> Listing { Listing { lines, steps: entry("-").steps } }
-
-pub fn list_call(lines: Str, tank_id: Text?) -> ExportCall<()> {
-  Server.object_lists.register(listing_of(lines), tank_id, none)
-}
-
-// Lines for the objects W-1 to W-`count`.
-pub fn stakes(count: Int, site: Str = "Kawabe") -> Text {
-  List.filled_by(count, i => "W-{i + 1}\tStake\tOak\t{site}\n").join("")
-}
 
 fn numbers(client: TestClient) -> List<Text> {
   client.send(Server.overview.objects()).map(object => object.number)

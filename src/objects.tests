@@ -3,9 +3,9 @@ import server/scenarios { move_clock, wait }
 import ./main { play }
 import ./journal
 import ./overview
-import ./records
 import ./scenes {
   add_object, add_tank, advance_tank, conservator, day, entry, make_steady, summary, technician,
+  whereabouts_of,
 }
 import ./tanks { Setup }
 
@@ -118,7 +118,7 @@ test "an object that has been weighed can't be deleted" {
   play(() => {
     aiko = conservator()
     bowl = add_object(aiko, add_tank(aiko, "Tank A"), "W-1")
-    seen = Seen.of(aiko.send(Server.records.of_object(bowl)).whereabouts)
+    seen = Seen.of(whereabouts_of(aiko, bowl))
     expect technician().send(Server.objects.delete(seen)) fails e and e.kind is :forbidden
     make_steady(aiko, [bowl])
     expect aiko.send(Server.objects.delete(seen)) fails e

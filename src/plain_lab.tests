@@ -5,7 +5,7 @@ import time
 import server/scenarios { TestClient, kill, start, wait }
 import ./account { signed_in }
 import ./advancing
-import ./batches { Action, act }
+import ./batches { Action }
 import ./main { play }
 import ./model/revision { Revision, StepChange }
 import ./model/soaking { Bath }
@@ -15,7 +15,10 @@ import ./objects
 import ./overview
 import ./progress { ShownDays }
 import ./records
-import ./scenes { add_tank, conservator, entry, server_time, tank_summary, technician, weigh_call }
+import ./scenes {
+  act, add_tank, conservator, entry, finish, lift_out, put_back, server_time, tank_summary,
+  technician, weigh, weigh_call, whereabouts_of,
+}
 import ./weighings
 
 type Piece = bowl | paddle
@@ -333,9 +336,7 @@ fn RealLab.action_for(self, batch: BatchDeed) -> Action {
 
 fn RealLab.id(self, piece: Piece) -> Text { @object_ids[Int(piece)] }
 
-fn RealLab.whereabouts(self, piece: Piece) -> Whereabouts {
-  @aiko.send(Server.records.of_object(@id(piece))).whereabouts
-}
+fn RealLab.whereabouts(self, piece: Piece) -> Whereabouts { whereabouts_of(@aiko, @id(piece)) }
 
 fn RealLab.expect_to_show(self, plain: PlainLab) {
   tanks = @taro.send(Server.overview.tanks())

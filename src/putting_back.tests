@@ -4,17 +4,15 @@ import tasks
 import test_tabs { BrowserTab, css, role }
 import server/scenarios { TestClient, kill, move_clock, start, wait }
 import ./account { signed_in }
-import ./batches { act, batch_call, lab_rows, stops_of }
 import ./main { play }
 import ./model/soaking { Bath }
 import ./moves { Return }
-import ./object_lists { list_call, stakes }
 import ./objects
 import ./scenes {
-  add_object, add_tank, advance_tank, conservator, entry, finish, four_tanks, journal_of, lift_out,
-  make_steady, move_object, put_back, put_back_call, summary, tank_summary, technician, weigh,
+  act, add_object, add_tank, advance_tank, batch_call, conservator, entry, finish, four_tanks,
+  journal_of, lab_rows, lift_out, list_call, make_steady, move_object, put_back, put_back_call,
+  refill, rename, stakes, stops_of, summary, tank_summary, technician, weigh,
 }
-import ./tanks { Setup }
 import ./overview
 
 with scenarios, test_tabs
@@ -23,16 +21,6 @@ with scenarios, test_tabs
 fn tanks_shown(tab: BrowserTab) -> List<Text> { tab.texts(css("tbody tr > :nth-child(3)")) }
 
 fn tank_filter() -> Text { css("button:not(th *)", text: "Tank") }
-
-fn rename(client: TestClient, tank_id: Str, name: Str) {
-  setup = tank_summary(client, tank_id).setup
-  _ = client.send(Server.tanks.update(tank_id, Edit.of(setup, Setup { ..setup, name })))
-}
-
-fn refill(client: TestClient, tank_id: Str, strength: Int) {
-  seen = Seen.of(Bath { tank_id, strength: tank_summary(client, tank_id).strength })
-  client.send(Server.tanks.refill(seen, strength))
-}
 
 // Such as "Tank A, 3.0 days at 20%".
 fn place_of(client: TestClient, id: Str) -> Text {

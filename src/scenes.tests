@@ -1,12 +1,15 @@
 // What the scenes share. Each starts on 2027-03-01, just after 18:00 in Japan.
-import calls { ExportCall, Seen }
+import calls { Edit, ExportCall, Seen }
 import time
-import server/scenarios { TestClient, checkpoint, wait }
+import server/scenarios { TestClient, checkpoint, stored_rows, wait }
 import ../share/lab_time
 import ./advancing
+import ./batches { Action, Stop }
 import ./journal
+import ./model/soaking { Bath }
 import ./model/weights { Grams }
 import ./moves
+import ./object_lists { Listing }
 import ./objects { Entry, StepEntry }
 import ./overview { TankSummary }
 import ./people { invited }
@@ -15,9 +18,13 @@ import ./records
 import ./tanks { Setup }
 import ./weighings { OnScale }
 
+// ## People
+
 pub fn conservator(name: Str = "Aiko") -> TestClient { invited(name, :conservator).0 }
 
 pub fn technician(name: Str = "Taro") -> TestClient { invited(name, :technician).0 }
+
+// ## Time
 
 pub fn day(text: Str) -> time.Date { time.Date.parse(text) else panic("that isn't a date") }
 
@@ -32,6 +39,8 @@ pub fn wait_until(date: Str, clock: Str) {
   wait(lab_time.moment(day(date), time_of(clock)) - server_time())
 }
 
+// ## Tanks
+
 // Adds a tank that goes through 20%, 40% and 60%, and returns its id.
 pub fn add_tank(client: TestClient, name: Str, strength: Int = 20) -> Text {
   client.send(Server.tanks.add(Setup { name, strengths: "20, 40, 60" }, strength, none))
@@ -42,6 +51,31 @@ pub fn four_tanks(client: TestClient) -> (Text, Text, Text, Text) {
   (a, b) = (add_tank(client, "Tank A"), add_tank(client, "Tank B"))
   (a, b, add_tank(client, "Tank C", 40), add_tank(client, "Tank D", 60))
 }
+
+pub fn tank_summary(client: TestClient, id: Str) -> TankSummary {
+  client.send(Server.overview.tanks()).first_where(it => it.id == id) else panic("not listed")
+}
+
+// The call that this tank's Advance button would make if it were pressed now.
+pub fn advance_call(client: TestClient, tank_id: Str) -> ExportCall<()> {
+  shown = tank_summary(client, tank_id)
+  offered = shown.advance else panic("it's at its last strength")
+  Server.advancing.advance(Seen.of(offered), shown.shut_out.map(it => it.id))
+}
+
+pub fn advance_tank(client: TestClient, tank_id: Str) { client.send(advance_call(client, tank_id)) }
+
+pub fn rename(client: TestClient, tank_id: Str, name: Str) {
+  setup = tank_summary(client, tank_id).setup
+  _ = client.send(Server.tanks.update(tank_id, Edit.of(setup, Setup { ..setup, name })))
+}
+
+pub fn refill(client: TestClient, tank_id: Str, strength: Int) {
+  seen = Seen.of(Bath { tank_id, strength: tank_summary(client, tank_id).strength })
+  client.send(Server.tanks.refill(seen, strength))
+}
+
+// ## Objects
 
 // An object that needs the same number of days at each of these strengths.
 pub fn entry(number: Str, days: Int = 10, strengths: [Int] = [20, 40, 60]) -> Entry {
@@ -57,10 +91,23 @@ pub fn summary(client: TestClient, id: Str) -> ObjectSummary {
   client.send(Server.overview.objects()).first_where(it => it.id == id) else panic("not listed")
 }
 
-// A tank's or an object's lines, newest first.
-pub fn journal_of(client: TestClient, id: Str) -> List<Text> {
-  client.send(Server.journal.about(id)).map(line => line.text)
+// Its plan has 10 days at each of 20%, 40% and 60%.
+pub fn listing_of(lines: Str) -> Listing { Listing { lines, steps: entry("-").steps } }
+
+pub fn list_call(lines: Str, tank_id: Text?) -> ExportCall<()> {
+  Server.object_lists.register(listing_of(lines), tank_id, none)
 }
+
+// Lines for the objects W-1 to W-`count`.
+pub fn stakes(count: Int, site: Str = "Kawabe") -> Text {
+  List.filled_by(count, i => "W-{i + 1}\tStake\tOak\t{site}\n").join("")
+}
+
+pub fn delete_object(client: TestClient, id: Str) {
+  client.send(Server.objects.delete(Seen.of(whereabouts_of(client, id))))
+}
+
+// ## Weighings
 
 // The call that the weighing sheet would make for a weight that's typed now.
 pub fn weigh_call(object_id: Str, grams: Grams, strength: Int = 20) -> ExportCall<()> {
@@ -72,8 +119,35 @@ pub fn weigh(client: TestClient, object_id: Str, grams: Grams, strength: Int = 2
   client.send(weigh_call(object_id, grams, strength))
 }
 
+// The call that logs an earlier weighing. `clock` is the time in Japan.
+pub fn log_at_call(id: Str, grams: Grams, date: Str, clock: Str) -> ExportCall<()> {
+  Server.weighings.log_earlier(id, grams, day(date), time_of(clock))
+}
+
 pub fn log_at(client: TestClient, id: Str, grams: Grams, date: Str, clock: Str) {
-  client.send(Server.weighings.log_earlier(id, grams, day(date), time_of(clock)))
+  client.send(log_at_call(id, grams, date, clock))
+}
+
+// Weighs each object on two days running, so this takes 24 hours.
+pub fn make_steady(client: TestClient, ids: [Text], strength: Int = 20) {
+  for id in ids { weigh(client, id, 1000, strength) }
+  wait(24h)
+  for id in ids { weigh(client, id, 1001, strength) }
+}
+
+// ## Moves
+
+pub fn whereabouts_of(client: TestClient, id: Str) -> moves.Whereabouts {
+  client.send(Server.records.of_object(id)).whereabouts
+}
+
+pub fn move_call(client: TestClient, id: Str, tank_id: Str) -> ExportCall<()> {
+  offered = client.send(Server.moves.destinations(id)).first_where(it => it.tank_id == tank_id)
+  Server.moves.move(Seen.of(offered?.move else panic("that tank isn't offered")))
+}
+
+pub fn move_object(client: TestClient, id: Str, tank_id: Str) {
+  client.send(move_call(client, id, tank_id))
 }
 
 pub fn lift_out(client: TestClient, id: Str) {
@@ -92,35 +166,32 @@ pub fn finish(client: TestClient, id: Str) {
   client.send(Server.moves.finish(Seen.of(whereabouts_of(client, id))))
 }
 
-pub fn whereabouts_of(client: TestClient, id: Str) -> moves.Whereabouts {
-  client.send(Server.records.of_object(id)).whereabouts
+// ## Batches
+
+// The call that would confirm this batch if its question were shown now.
+pub fn batch_call(client: TestClient, action: Action, ids: [Text]) -> ExportCall<List<Stop>> {
+  Server.batches.confirm(Seen.of(client.send(Server.batches.ask(action, Set.of(ids))).batch))
 }
 
-// Weighs each object on two days running, so this takes 24 hours.
-pub fn make_steady(client: TestClient, ids: [Text], strength: Int = 20) {
-  for id in ids { weigh(client, id, 1000, strength) }
-  wait(24h)
-  for id in ids { weigh(client, id, 1001, strength) }
+// Returns each object that stops the batch, with its reason.
+pub fn stops_of(client: TestClient, call: ExportCall<List<Stop>>) -> List<Text> {
+  before = lab_rows()
+  stops = client.send(call)
+  expect not before.is_empty() and (stops.is_empty() or lab_rows() == before)
+  stops.map(stop => "{stop.number}: {stop.reason}")
 }
 
-pub fn tank_summary(client: TestClient, id: Str) -> TankSummary {
-  client.send(Server.overview.tanks()).first_where(it => it.id == id) else panic("not listed")
+pub fn act(client: TestClient, action: Action, ids: [Text]) -> List<Text> {
+  stops_of(client, batch_call(client, action, ids))
 }
 
-// The call that this tank's Advance button would make if it were pressed now.
-pub fn advance_call(client: TestClient, tank_id: Str) -> ExportCall<()> {
-  shown = tank_summary(client, tank_id)
-  offered = shown.advance else panic("it's at its last strength")
-  Server.advancing.advance(Seen.of(offered), shown.shut_out.map(it => it.id))
+// ## What was saved
+
+// A tank's or an object's lines, newest first.
+pub fn journal_of(client: TestClient, id: Str) -> List<Text> {
+  client.send(Server.journal.about(id)).map(line => line.text)
 }
 
-pub fn advance_tank(client: TestClient, tank_id: Str) { client.send(advance_call(client, tank_id)) }
-
-pub fn move_call(client: TestClient, id: Str, tank_id: Str) -> ExportCall<()> {
-  offered = client.send(Server.moves.destinations(id)).first_where(it => it.tank_id == tank_id)
-  Server.moves.move(Seen.of(offered?.move else panic("that tank isn't offered")))
-}
-
-pub fn move_object(client: TestClient, id: Str, tank_id: Str) {
-  client.send(move_call(client, id, tank_id))
+pub fn lab_rows() -> List<Text> {
+  ["tanks", "objects", "journal"].flat_map(name => stored_rows(name).map(row => row.value))
 }

@@ -3,12 +3,11 @@ import calls { Edit }
 import test_tabs { css, role }
 import server/scenarios { wait }
 import ./account { signed_in }
-import ./batches { act }
 import ./main { play }
-import ./object_lists { list_call, stakes }
 import ./objects
 import ./scenes {
-  add_object, add_tank, conservator, entry, finish, lift_out, make_steady, put_back, tank_summary,
+  act, add_object, add_tank, conservator, entry, finish, lift_out, list_call, make_steady, put_back,
+  stakes, tank_summary,
 }
 import ./weighings
 

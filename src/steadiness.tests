@@ -7,8 +7,8 @@ import ./model/weights { Grams }
 import ./objects
 import ./calendar
 import ./scenes {
-  add_object, add_tank, advance_tank, conservator, entry, finish, lift_out, log_at, move_object,
-  make_steady, summary, tank_summary, wait_until, weigh,
+  add_object, add_tank, advance_tank, conservator, entry, finish, lift_out, log_at, make_steady,
+  move_object, summary, tank_summary, wait_until, weigh,
 }
 import ./weighings
 

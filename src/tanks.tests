@@ -2,8 +2,8 @@ import test_tabs { css }
 import server/scenarios { wait }
 import ./main { play }
 import ./scenes {
-  add_object, add_tank, advance_call, advance_tank, conservator, day, move_object, tank_summary,
-  technician,
+  add_object, add_tank, advance_call, advance_tank, conservator, day, move_object, refill,
+  tank_summary, technician,
 }
 import ./overview
 
@@ -110,7 +110,7 @@ test "a tank with an object in it can't be refilled, and one with a past can't b
     aiko = conservator()
     (a, b) = (add_tank(aiko, "Tank A"), add_tank(aiko, "Tank B"))
     move_object(aiko, add_object(aiko, a, "W-1"), b)
-    expect aiko.send(Server.tanks.refill(Seen.of(Bath { tank_id: b, strength: 20 }), 60)) fails e
+    expect refill(aiko, b, 60) fails e
       and e.message == "Tank B has objects in it. Move them out before you refill it."
     expect aiko.send(Server.tanks.delete(each(copy a, copy b))) fails e
       and e.message.ends_with("is part of an object's record, so it has to be kept.")
@@ -121,10 +121,10 @@ test "only a conservator can change, refill or delete a tank" with test_tabs {
   play(() => {
     (aiko, taro) = (conservator(), technician())
     tank = add_tank(aiko, "Tank A")
-    (setup, bath) = (tank_summary(taro, tank).setup, Bath { tank_id: tank, strength: 20 })
+    setup = tank_summary(taro, tank).setup
     expect taro.send(Server.tanks.update(tank, Edit.of(setup, setup))) fails e
       and e.kind is :forbidden
-    expect taro.send(Server.tanks.refill(Seen.of(bath), 40)) fails e and e.kind is :forbidden
+    expect refill(taro, tank, 40) fails e and e.kind is :forbidden
     expect taro.send(Server.tanks.delete(tank)) fails e and e.kind is :forbidden
 
     tab = aiko.open_tab("/tanks/{tank}")

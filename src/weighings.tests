@@ -4,11 +4,10 @@ import server/scenarios { TestClient, kill, move_clock, start, wait }
 import ./main { play }
 import ./model/object
 import ./model/soaking { Bath }
-import ./objects
 import ./records
 import ./scenes {
-  add_object, add_tank, advance_tank, conservator, lift_out, log_at, make_steady, move_object,
-  put_back, summary, technician, wait_until, weigh, weigh_call, whereabouts_of,
+  add_object, add_tank, advance_tank, conservator, delete_object, lift_out, log_at, make_steady,
+  move_object, put_back, summary, technician, wait_until, weigh, weigh_call,
 }
 import ./tanks
 
@@ -368,11 +367,7 @@ test "the sheet always lists objects or says why not, and offers every tank in u
     address: Text = if choice is :all_tanks { "/weigh" } else { "/weigh?tank={tank}" }
     tab = technician().open_tab(if was_open { address } else { "/" })
 
-    if choice is :in_use {
-      in_use.insert(0, "Chosen")
-    } else {
-      aiko.send(Server.objects.delete(Seen.of(whereabouts_of(aiko, bowl))))
-    }
+    if choice is :in_use { in_use.insert(0, "Chosen") } else { delete_object(aiko, bowl) }
 
     if choice is :deleted { aiko.send(Server.tanks.delete(tank)) }
     if was_open { wait(5s) } else { tab.visit(address) }
