@@ -2,7 +2,7 @@ import calls { Seen }
 import server/access_test { Customer }
 import server/scenarios { Reply, TestClient, anonymous, checkpoint, wait }
 import server/two_worlds
-import ./account { joined, mailed_code, signed_in }
+import ./account { mailed_code, signed_in }
 import ./main { play }
 import ./model/revision { Revision, StepChange }
 import ./model/soaking { Bath }
@@ -13,7 +13,8 @@ import ./people { invited }
 import ./reset
 import ./scenes {
   act, add_object, add_tank, advance_call, advance_tank, day, entry, lift_out, list_call,
-  listing_of, log_at, log_at_call, move_object, put_back, weigh, weigh_call, whereabouts_of,
+  listing_of, log_at, log_at_call, move_object, put_back, technician, weigh, weigh_call,
+  whereabouts_of,
 }
 import ./weighings
 
@@ -105,12 +106,12 @@ const closed_to_strangers = """
 
 // This is called twice on one server.
 fn set_up_users(name: Str) -> Customer {
-  (admin, signed_out) = (signed_in("admin"), joined("old-{name}"))
+  (admin, signed_out) = (signed_in("admin"), technician("old-{name}"))
   expect signed_out.post("/_calls/sign_out", "").status() == 204
   ((leaver, leaver_id), (keeper, _)) =
     (invited("left-{name}", :conservator), invited("keeper-{name}", :conservator))
   admin.send(Server.people.set_disabled(leaver_id, true))
-  helper = joined(name)
+  helper = technician(name)
 
   // The test needs rows to work on, and calls that work, to copy.
   (first, second) = (add_tank(keeper, "{name} 1"), add_tank(keeper, "{name} 2"))

@@ -46,7 +46,6 @@ pub fn add(edit router: backend.Router) {
   weighings.add_routes(edit router)
   downloads.add(edit router)
   backend.add_sign_out(edit router, database)
-  router.background(() => account_mail.send_codes(database))
   router.background(() => account_mail.send_links(database))
 }
 
