@@ -2,21 +2,20 @@ import calls { Seen }
 import server/access_test { Customer }
 import server/scenarios { Reply, TestClient, anonymous, checkpoint, wait }
 import server/two_worlds
-import ./account { mailed_code, signed_in }
 import ./main { play }
 import ./model/revision { Revision, StepChange }
 import ./model/soaking { Bath }
 import ./moves { Return }
 import ./object_lists
 import ./objects
-import ./people { invited }
 import ./reset
 import ./scenes {
-  act, add_object, add_tank, advance_call, advance_tank, day, entry, lift_out, list_call,
-  listing_of, log_at, log_at_call, move_object, put_back, technician, weigh, weigh_call,
-  whereabouts_of,
+  act, add_object, add_tank, advance_call, advance_tank, day, entry, invited, lift_out, list_call,
+  listing_of, log_at, log_at_call, mailed_code, move_object, put_back, signed_in, technician, weigh,
+  weigh_call, whereabouts_of,
 }
 import ./weighings
+import ./people
 
 // The whole lab works on the same data, so this is about roles and people who have left. It finds
 // each export by itself, and fails if one lets in somebody whom `set_up_users` lists as refused.

@@ -3,7 +3,6 @@
 import calls { ExportCall, Seen }
 import time
 import server/scenarios { TestClient, kill, start, wait }
-import ./account { signed_in }
 import ./advancing
 import ./batches { Action }
 import ./main { play }
@@ -16,8 +15,8 @@ import ./overview
 import ./progress { ShownDays }
 import ./records
 import ./scenes {
-  act, add_tank, conservator, entry, finish, lift_out, put_back, server_time, tank_summary,
-  technician, weigh, weigh_call, whereabouts_of,
+  act, add_tank, conservator, entry, finish, lift_out, put_back, server_time, signed_in,
+  tank_summary, technician, weigh, weigh_call, whereabouts_of,
 }
 import ./weighings
 

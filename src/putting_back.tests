@@ -3,7 +3,6 @@ import calls { Edit, Seen }
 import tasks
 import test_tabs { BrowserTab, css, role }
 import server/scenarios { TestClient, kill, move_clock, start, wait }
-import ./account { signed_in }
 import ./main { play }
 import ./model/soaking { Bath }
 import ./moves { Return }
@@ -11,7 +10,7 @@ import ./objects
 import ./scenes {
   act, add_object, add_tank, advance_tank, batch_call, conservator, entry, finish, four_tanks,
   journal_of, lab_rows, lift_out, list_call, make_steady, move_object, put_back, put_back_call,
-  refill, rename, stakes, stops_of, summary, tank_summary, technician, weigh,
+  refill, rename, signed_in, stakes, stops_of, summary, tank_summary, technician, weigh,
 }
 import ./overview
 

@@ -1,8 +1,16 @@
 // What the scenes share. Each starts on 2027-03-01, just after 18:00 in Japan.
+//
+// `Server.FILE.NAME(…)` makes the call that the page would. A client's `send` sends it and returns
+// the result, or fails as it would on the page. `post_call` returns the whole reply.
 import calls { Edit, ExportCall, Seen }
+import test_tabs { BrowserTab }
 import time
-import server/scenarios { TestClient, checkpoint, stored_rows, wait }
+import server/scenarios {
+  Checkpoint, TestClient, anonymous, as_user, becomes_true, checkpoint, last_as_reply, stored_rows,
+  wait,
+}
 import ../share/lab_time
+import ./account
 import ./advancing
 import ./batches { Action, Stop }
 import ./journal
@@ -12,13 +20,49 @@ import ./moves
 import ./object_lists { Listing }
 import ./objects { Entry, StepEntry }
 import ./overview { TankSummary }
-import ./people { invited }
+import ./people
 import ./progress { ObjectSummary }
 import ./records
+import ./reset
+import ./roles { Role }
 import ./tanks { Setup }
 import ./weighings { OnScale }
 
 // ## People
+
+// The settings in `play` add an admin, who is `signed_in("admin")`.
+pub fn signed_in(name: Str) -> TestClient {
+  signing_in = Server.account.sign_in("{name}@example.com", "a-password")
+  as_user(name).with_login(anonymous().post_call(signing_in))
+}
+
+pub fn sign_in_by_form(tab: BrowserTab, name: Str, password: Str) {
+  tab.type("Email", "{name}@example.com")
+  tab.type("Password", password)
+  tab.click("Sign in")
+}
+
+// Returns the code in the newest mail to them, which starts with that or with a link that ends in
+// it.
+pub fn mailed_code(name: Str, since: Checkpoint) -> Text {
+  to_them: Text = "MAIL {name.lower_ascii()}@example.com"
+  expect becomes_true(20s, () => not since.outgoing_calls(to_them).is_empty())
+  line = copy last_as_reply(since.outgoing_calls(to_them)).body.lines()[0]
+  Text(line.cut('#').1 else line)
+}
+
+// Returns someone whom the admin has invited, and their account's id.
+pub fn invited(name: Str, role: Role = :technician) -> (TestClient, Text) {
+  (admin, since) = (signed_in("admin"), checkpoint())
+  admin.send(Server.people.invite(name, "{name.lower_ascii()}@example.com", role))
+  anonymous().send(Server.reset.set_password(mailed_code(name, since), "a-password"))
+  (signed_in(name), id_of(admin, name.lower_ascii()))
+}
+
+pub fn id_of(staff: TestClient, name: Str) -> Text {
+  everyone = staff.send(Server.people.list())
+  copy (everyone.first_where(it => it.email == "{name}@example.com") else panic("not listed")).id
+}
 
 pub fn conservator(name: Str = "Aiko") -> TestClient { invited(name, :conservator).0 }
 

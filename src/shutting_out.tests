@@ -2,12 +2,11 @@
 import calls { Edit }
 import test_tabs { css, role }
 import server/scenarios { wait }
-import ./account { signed_in }
 import ./main { play }
 import ./objects
 import ./scenes {
   act, add_object, add_tank, conservator, entry, finish, lift_out, list_call, make_steady, put_back,
-  stakes, tank_summary,
+  signed_in, stakes, tank_summary,
 }
 import ./weighings
 

@@ -1,14 +1,13 @@
 // When two close weights can be trusted. src/model/object.tests has the limits to the microsecond.
 import test_tabs { css }
 import server/scenarios { TestClient, wait }
-import ./account { signed_in }
 import ./main { play }
 import ./model/weights { Grams }
 import ./objects
 import ./calendar
 import ./scenes {
   add_object, add_tank, advance_tank, conservator, entry, finish, lift_out, log_at, make_steady,
-  move_object, summary, tank_summary, wait_until, weigh,
+  move_object, signed_in, summary, tank_summary, wait_until, weigh,
 }
 import ./weighings
 
