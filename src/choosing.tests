@@ -5,8 +5,8 @@ import server/scenarios { TestClient, wait }
 import ./main { play }
 import ./objects
 import ./scenes {
-  add_object, add_tank, conservator, delete_object, entry, four_tanks, journal_of, list_call,
-  make_steady, move_object, refill, stakes, summary, tank_summary, technician,
+  add_object, add_tank, bowl_in_a_tank, conservator, delete_object, entry, four_tanks, journal_of,
+  list_call, make_steady, move_object, refill, stakes, summary, tank_summary, technician,
 }
 
 with scenarios, test_tabs
@@ -74,7 +74,7 @@ test "an object that leaves a tank loses its tick there, even if it comes back" 
 test "on a phone, a tap on a tick chooses its object, and doesn't open it" {
   play(() => {
     aiko = conservator()
-    _ = add_object(aiko, add_tank(aiko, "Tank A"), "W-1")
+    _ = bowl_in_a_tank(aiko)
     tab = aiko.open_tab("/objects")
     tab.resize(390, 800)
     expect tab.bounding_box(css(".tick")).height >= 40.0

@@ -3,8 +3,9 @@ import test_tabs { css }
 import server/scenarios { kill, move_clock, start, wait }
 import ./main { play }
 import ./scenes {
-  add_object, add_tank, advance_call, advance_tank, conservator, entry, finish, lift_out,
-  make_steady, move_call, move_object, summary, tank_summary, technician, weigh, whereabouts_of,
+  add_object, add_tank, advance_call, advance_tank, bowl_in_a_tank, conservator, entry, finish,
+  lift_out, make_steady, move_call, move_object, summary, tank_summary, technician, weigh,
+  whereabouts_of,
 }
 import ./objects
 import ./weighings
@@ -193,7 +194,7 @@ test "a conservator moves an object, lifts it out and finishes it" with test_tab
 test "a technician isn't offered any of that" with test_tabs {
   play(() => {
     aiko = conservator()
-    bowl = add_object(aiko, add_tank(aiko, "Tank A"), "W-1")
+    bowl = bowl_in_a_tank(aiko)
     expect technician().open_tab("/objects/{bowl}").count(css("main > header button")) == 0
   })
 }

@@ -5,8 +5,8 @@ import server/scenarios { TestClient, kill, start, wait }
 import ./main { play }
 import ./overview
 import ./scenes {
-  add_object, add_tank, conservator, day, entry, four_tanks, journal_of, lab_rows, list_call,
-  listing_of, stakes, tank_summary, technician,
+  add_object, add_tank, bowl_in_a_tank, conservator, day, entry, four_tanks, journal_of, lab_rows,
+  list_call, listing_of, stakes, tank_summary, technician,
 }
 import ./tanks { Setup }
 
@@ -210,7 +210,7 @@ test "a conservator pastes a list, looks it over, and saves it once" with test_t
 test "the page reports every faulty line, and keeps what was typed" with test_tabs {
   play(() => {
     aiko = conservator()
-    _ = add_object(aiko, add_tank(aiko, "Tank A"), "W-1")
+    _ = bowl_in_a_tank(aiko)
     tab = aiko.open_tab("/objects")
     tab.click("Register a list")
     fill_in(tab, six_lines)

@@ -4,8 +4,8 @@ import ./main { play }
 import ./journal
 import ./overview
 import ./scenes {
-  add_object, add_tank, advance_tank, conservator, day, entry, make_steady, summary, technician,
-  whereabouts_of,
+  add_object, add_tank, advance_tank, bowl_in_a_tank, conservator, day, entry, make_steady, summary,
+  technician, whereabouts_of,
 }
 import ./tanks { Setup }
 
@@ -14,7 +14,7 @@ with scenarios
 test "an object's days are counted from when it goes into a tank" {
   play(() => {
     aiko = conservator()
-    bowl = add_object(aiko, add_tank(aiko, "Tank A"), "W-1")
+    bowl = bowl_in_a_tank(aiko)
     wait(61h)
     shown = summary(aiko, bowl)
     expect shown.progress?.days == 2.5 and shown.progress?.days_needed == 10
@@ -106,7 +106,7 @@ test "a technician can't register an object" {
 test "a plan has to keep the strength that its object is at" {
   play(() => {
     aiko = conservator()
-    bowl = add_object(aiko, add_tank(aiko, "Tank A"), "W-1")
+    bowl = bowl_in_a_tank(aiko)
     change = Edit.of(entry("W-1"), entry("W-1", strengths: [40, 60]))
     expect aiko.send(Server.objects.update(bowl, change)) fails e
       and e.message == "It's at 20% now, so set its days at 20%."
@@ -117,7 +117,7 @@ test "a plan has to keep the strength that its object is at" {
 test "an object that has been weighed can't be deleted" {
   play(() => {
     aiko = conservator()
-    bowl = add_object(aiko, add_tank(aiko, "Tank A"), "W-1")
+    bowl = bowl_in_a_tank(aiko)
     seen = Seen.of(whereabouts_of(aiko, bowl))
     expect technician().send(Server.objects.delete(seen)) fails e and e.kind is :forbidden
     make_steady(aiko, [bowl])
@@ -187,7 +187,7 @@ test "a technician sees the list, but isn't offered the form" with test_tabs {
 test "two conservators edit one plan, and neither undoes the other" with test_tabs {
   play(() => {
     (aiko, ken) = (conservator("Aiko"), conservator("Ken"))
-    bowl = add_object(aiko, add_tank(aiko, "Tank A"), "W-1")
+    bowl = bowl_in_a_tank(aiko)
     make_steady(aiko, [bowl])
     (first, second) = (aiko.open_tab("/objects/{bowl}"), ken.open_tab("/objects/{bowl}/edit"))
     second.type("Days at 60%", "")

@@ -2,7 +2,9 @@ import test_tabs { BrowserTab, css }
 import server/scenarios { wait }
 import ./main { play }
 import ./model/weights { Grams }
-import ./scenes { add_object, add_tank, advance_tank, conservator, move_object, technician, weigh }
+import ./scenes {
+  add_object, add_tank, advance_tank, bowl_in_a_tank, conservator, move_object, technician, weigh,
+}
 import ./weighings
 
 with scenarios, test_tabs
@@ -56,7 +58,7 @@ test "an address that names no object says so" {
 test "the chart puts each weight at its day and its height, and leaves out a struck one" {
   play(() => {
     aiko = conservator()
-    bowl = add_object(aiko, add_tank(aiko, "Tank A"), "W-1")
+    bowl = bowl_in_a_tank(aiko)
     for grams in [1000, 1075, 5000, 1100] {
       weigh(aiko, bowl, Grams(grams))
       wait(24h)

@@ -131,6 +131,11 @@ pub fn add_object(client: TestClient, tank_id: Str, number: Str, days: Int = 10)
   client.send(Server.objects.register(entry(number, days), tank_id, none))
 }
 
+// Adds Tank A with W-1 in it, and returns W-1's id.
+pub fn bowl_in_a_tank(client: TestClient) -> Text {
+  add_object(client, add_tank(client, "Tank A"), "W-1")
+}
+
 pub fn summary(client: TestClient, id: Str) -> ObjectSummary {
   client.send(Server.overview.objects()).first_where(it => it.id == id) else panic("not listed")
 }
@@ -234,6 +239,12 @@ pub fn act(client: TestClient, action: Action, ids: [Text]) -> List<Text> {
 // A tank's or an object's lines, newest first.
 pub fn journal_of(client: TestClient, id: Str) -> List<Text> {
   client.send(Server.journal.about(id)).map(line => line.text)
+}
+
+// An object's weighings, oldest first, as in "1000.00 g on 2027-03-01 at 20%".
+pub fn filed(client: TestClient, id: Str) -> List<Text> {
+  client.send(Server.records.of_object(id)).weighings
+    .map(it => "{it.grams} g on {it.day} at {it.strength}%")
 }
 
 pub fn lab_rows() -> List<Text> {
