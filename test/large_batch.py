@@ -1,18 +1,13 @@
 #!/usr/bin/env python3
 """Takes 500 objects, with the longest labels and plans, through each batch of the built server."""
-import datetime
 import time
 import urllib.error
 from concurrent.futures import ThreadPoolExecutor
 
-from lab_server import ADMIN, call, start_server
+from lab_server import call, days_ago, open_lab, running_server
 
 COUNT, MOST_SECONDS = 500, 5
 CELL = "𩸽" * 80  # Four bytes each.
-
-
-def days_ago(days):
-    return str(datetime.date.today() - datetime.timedelta(days=days))
 
 
 def timed(name, export, **arguments):
@@ -53,9 +48,7 @@ def make_steady(object_id):
         call("weighings/log_earlier", id=object_id, grams=1000, day=day, time_of_day="10:00")
 
 
-server = start_server()
-try:
-    call("account/sign_in", **ADMIN)
+with open_lab():
     first, second = add_tank("Tank A"), add_tank("Tank B")
     register(first)
     ids = [it["id"] for it in call("overview/objects")]
@@ -76,11 +69,6 @@ try:
     assert act("set days", {"set_days": {"steps": steps}}, ids) == []
     assert act("finish", "finish", ids) == []
 
-    server.kill()
-    server.wait()
-    server = start_server()
+with running_server():
     assert [it["status"] for it in call("overview/objects")] == ["finished"] * COUNT
     assert len(call("journal/about", id=second)) == 4
-finally:
-    server.kill()
-    server.wait()

@@ -1,16 +1,15 @@
 #!/usr/bin/env python3
 """Fills the built server with a large lab, and checks its answers, before and after a restart."""
-import datetime
 import time
 from concurrent.futures import ThreadPoolExecutor
 
-from lab_server import ADMIN, call, start_server
+from lab_server import call, days_ago, open_lab, running_server
 
 TANKS, OBJECTS_PER_TANK, WEEKS = 5, 60, 20
 
 
 def weeks_ago(weeks):
-    return str(datetime.date.today() - datetime.timedelta(weeks=weeks))
+    return days_ago(7 * weeks)
 
 
 def add_steady_object(tank_id, number):
@@ -38,17 +37,10 @@ def holdups_by_strength():
     return [(tank["strength"], sum(1 for it in tank["objects"] if it.get("holdup"))) for tank in tanks]
 
 
-server = start_server()
-try:
-    call("account/sign_in", **ADMIN)
+with open_lab():
     fill_lab()
     assert holdups_by_strength() == [(20, 0)] * TANKS
     call("advancing/advance", seen=call("overview/tanks")[0]["advance"], warned_of=[])
 
-    server.kill()
-    server.wait()
-    server = start_server()
+with running_server():
     assert holdups_by_strength() == [(40, OBJECTS_PER_TANK)] + [(20, 0)] * (TANKS - 1)
-finally:
-    server.kill()
-    server.wait()

@@ -5,10 +5,7 @@ lifted_lab.zip is the store that the server wrote at commit ffb3382. W-1 and W-2
     W-1 was moved from Tank A to Tank B, and lifted out alone.
     W-2 was lifted out of Tank A as a batch.
 """
-import pathlib
-import zipfile
-
-from lab_server import ADMIN, call, start_server
+from lab_server import call, open_lab
 
 
 def places():
@@ -18,12 +15,7 @@ def places():
     ]
 
 
-with zipfile.ZipFile(pathlib.Path(__file__).with_name("lifted_lab.zip")) as saved:
-    saved.extractall("data")
-
-server = start_server()
-try:
-    call("account/sign_in", **ADMIN)
+with open_lab("lifted_lab.zip"):
     assert places() == [(None, "Tank B", 4.1), (None, "Tank A", 4.1)]
 
     one, two = [it["id"] for it in call("overview/objects")]
@@ -31,6 +23,3 @@ try:
     question = call("batches/ask", action="put_back", ids=[two])
     assert call("batches/confirm", seen=question["batch"]) == []
     assert places() == [("Tank B", None, 4.1), ("Tank A", None, 4.1)]
-finally:
-    server.kill()
-    server.wait()

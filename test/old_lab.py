@@ -7,10 +7,8 @@ old_lab.zip is the store that the server wrote at commit 12b0922, so today's cou
     W-2 was finished, and tank C advanced with W-3, each on weights two minutes apart.
 """
 import datetime
-import pathlib
-import zipfile
 
-from lab_server import ADMIN, call, edit_object, edit_tank, expect_refusal, objects, start_server, tanks
+from lab_server import call, edit_object, edit_tank, expect_refusal, objects, open_lab, tanks
 
 
 def check_records():
@@ -70,16 +68,8 @@ def check_twins():
     assert set(objects()) == {"W-1", "W-2", "W-3", "W-5"} and set(tanks()) == {"Aー1", "B", "C"}
 
 
-with zipfile.ZipFile(pathlib.Path(__file__).with_name("old_lab.zip")) as saved:
-    saved.extractall("data")
-
-server = start_server()
-try:
-    call("account/sign_in", **ADMIN)
+with open_lab("old_lab.zip"):
     check_records()
     check_old_dates()
     check_batches()
     check_twins()
-finally:
-    server.kill()
-    server.wait()

@@ -6,10 +6,7 @@ twins_lab.zip is the store that the server wrote at commit 766e055. Each object 
     Another tank's name is the same but for a second space.
     Ben, an admin, has invited Mika as an admin, and she hasn't accepted.
 """
-import pathlib
-import zipfile
-
-from lab_server import ADMIN, call, edit_object, edit_tank, expect_refusal, objects, start_server, tanks
+from lab_server import call, edit_object, edit_tank, expect_refusal, objects, open_lab, tanks
 
 TWINS = ["W-1", "W-1\u200b"]
 
@@ -47,15 +44,7 @@ def check_invitation():
     assert set(people()) == {"Admin", "Ben"}
 
 
-with zipfile.ZipFile(pathlib.Path(__file__).with_name("twins_lab.zip")) as saved:
-    saved.extractall("data")
-
-server = start_server()
-try:
-    call("account/sign_in", **ADMIN)
+with open_lab("twins_lab.zip"):
     check_twins()
     check_what_is_out()
     check_invitation()
-finally:
-    server.kill()
-    server.wait()
