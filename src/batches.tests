@@ -7,8 +7,8 @@ import ./objects { StepEntry }
 import ./records
 import ./scenes {
   act, add_object, add_tank, advance_tank, batch_call, conservator, delete_object, entry,
-  four_tanks, journal_of, lab_rows, lift_out, make_steady, move_object, refill, stops_of, summary,
-  tank_summary, technician, weigh,
+  four_tanks, journal_of, lab_rows, lift_out, make_steady, move_call, move_object, put_back, refill,
+  stops_of, summary, tank_summary, technician, weigh,
 }
 
 with scenarios
@@ -246,6 +246,20 @@ test "an object that has been deleted or moved since the question stops the batc
 
     reason = if meanwhile is :deleted { "It has been deleted." } else { has_moved }
     for call in asked { expect stops_of(aiko, call) == ["W-2: {reason}"] }
+  })
+}
+
+test "having been out and back since the question stops a batch, but not a move alone" {
+  play(() => {
+    aiko = conservator()
+    (a, b, _, _) = four_tanks(aiko)
+    bowl = add_object(aiko, a, "W-1")
+    (alone, as_batch) = (move_call(aiko, bowl, b), batch_call(aiko, :move(b), [bowl]))
+    lift_out(aiko, bowl)
+    put_back(aiko, bowl)
+    expect stops_of(aiko, as_batch) == ["W-1: {has_moved}"]
+    aiko.send(alone)
+    expect tanks_of(aiko, [bowl]) == ["Tank B"]
   })
 }
 

@@ -6,7 +6,7 @@ import ./main { play }
 import ./objects
 import ./scenes {
   add_object, add_tank, bowl_in_a_tank, conservator, delete_object, entry, four_tanks, journal_of,
-  list_call, make_steady, move_object, refill, stakes, summary, tank_summary, technician,
+  lift_out, list_call, make_steady, move_object, refill, stakes, summary, tank_summary, technician,
 }
 
 with scenarios, test_tabs
@@ -147,6 +147,105 @@ test "a refusal names the objects that stop a move, and the rest are confirmed a
       == ["A", "B"].map(it => "In Tank {it} at 20%. Stronger. It will need weighing afresh.")
     tab.click("Move 2 objects")
     expect tank_summary(aiko, c).objects.map(it => it.number) == ["W-1", "W-2"]
+  })
+}
+
+test "a move's question says where each object is, and only the tanks that it touches get a line" {
+  play(() => {
+    aiko = conservator()
+    (a, b, c, _) = four_tanks(aiko)
+    _ = aiko.send(Server.objects.register(entry("W-1"), none, none))
+    (two, three) = (add_object(aiko, b, "W-2"), add_object(aiko, b, "W-3", days: 1))
+    make_steady(aiko, [three])
+    lift_out(aiko, two)
+    move_object(aiko, three, c)
+    earlier = [a, b, c].map(tank => journal_of(aiko, tank))
+
+    tab = aiko.open_tab("/objects")
+    tab.click("Choose all 3")
+    tab.click("Move")
+    tab.click("Move here: Tank A")
+    expect tab.texts(css(".batch-list small")) == [
+      "In no tank. Its first bath.",
+      "In no tank. The same strength. Its weights still count.",
+      "In Tank C at 40%. Weaker. It will need weighing afresh.",
+    ]
+    tab.click("Move 3 objects")
+    expect journal_of(aiko, a) == ["Moved 3 objects to Tank A at 20%"] + earlier[0]
+    expect journal_of(aiko, b) == earlier[1]
+    expect journal_of(aiko, c) == ["Moved 1 object to Tank A at 20%"] + earlier[2]
+  })
+}
+
+test "a lifted-out object is finished with the rest, and the tank that it left gets no line" {
+  play(() => {
+    aiko = conservator()
+    (a, b, _, _) = four_tanks(aiko)
+    ids = [(a, "W-1"), (b, "W-2")].map(
+      ((tank, number)) => aiko.send(Server.objects.register(entry(number, 1, [20]), tank, none))
+    )
+    make_steady(aiko, ids)
+    lift_out(aiko, ids[1])
+    earlier = [a, b].map(tank => journal_of(aiko, tank))
+
+    tab = aiko.open_tab("/objects")
+    tab.click("Choose all 2")
+    tab.click("Finish")
+    expect tab.texts(css(".batch-list small")) == ["In Tank A at 20%.", "In no tank."]
+    tab.click("Finish 2 objects")
+    expect journal_of(aiko, a) == ["Finished the treatment of 1 object"] + earlier[0]
+    expect journal_of(aiko, b) == earlier[1]
+    expect journal_of(aiko, ids[1])[0] == "Finished W-2's treatment"
+  })
+}
+
+// Reads the question that these presses lead to, and cancels it.
+fn question_after(tab: BrowserTab, presses: [Str]) -> List<Text> {
+  for press in presses { tab.click(press) }
+  shown = tab.texts(css("dialog hgroup > *, .batch-list li"))
+  tab.click("Cancel")
+  shown
+}
+
+test "each question counts every chosen object, says what will happen, and lists stops first" {
+  play(() => {
+    aiko = conservator()
+    (a, b, _, _) = four_tanks(aiko)
+    _ = add_object(aiko, a, "W-1")
+    lift_out(aiko, add_object(aiko, b, "W-2"))
+    tab = aiko.open_tab("/objects")
+    tab.click("Choose all 2")
+
+    expect question_after(tab, ["Move", "Move here: Tank A"]) == [
+      "Move 2 objects?",
+      "Each goes into Tank A at 20%, and keeps all the days that it has been credited.",
+      "W-1 It's already in Tank A.",
+      "W-2 Bowl In no tank. The same strength. Its weights still count.",
+    ]
+    expect question_after(tab, ["Lift out"]) == [
+      "Lift out 2 objects?",
+      "Their days stop until they go back into a tank.",
+      "W-2 It isn't in a tank.",
+      "W-1 Bowl In Tank A at 20%.",
+    ]
+    expect question_after(tab, ["Put back"]) == [
+      "Put back 2 objects?",
+      "Each goes into the tank that it was lifted out of, and keeps all the days that it has been credited.",
+      "W-1 It's in a tank, so it has nowhere to go back to.",
+      "W-2 Bowl Back in Tank B at 20%. The same strength. Its weights still count.",
+    ]
+    expect question_after(tab, ["Finish"]) == [
+      "Finish 2 objects?",
+      "They leave their tanks, and their records are kept.",
+      "W-1 W-1 can't be finished yet: it still has to go through 40%.",
+      "W-2 W-2 can't be finished yet: it still has to go through 40%.",
+    ]
+    expect question_after(tab, ["Set days", "Continue"]) == [
+      "Replan 2 objects?",
+      "The days that they have been credited stay as they are.",
+      "W-1 Bowl No change.",
+      "W-2 Bowl No change.",
+    ]
   })
 }
 

@@ -1,7 +1,11 @@
+import calls { Edit }
+import test_tabs { css }
 import server/scenarios { TestClient }
 import ./main { play }
+import ./objects { Entry }
 import ./scenes {
-  add_object, add_tank, advance_tank, conservator, make_steady, move_object, technician, weigh,
+  add_object, add_tank, advance_tank, conservator, delete_object, entry, make_steady, move_object,
+  refill, rename, technician, weigh,
 }
 import ./weighings
 
@@ -33,5 +37,34 @@ test "each tank and object has its own story, newest first" {
       "2027-03-01 Aiko: Registered W-1",
       "2027-03-01 Aiko: Added Tank A at 20%",
     ]
+  })
+}
+
+test "a tank's screen shows its six newest lines, and offers the rest" with test_tabs {
+  play(() => {
+    aiko = conservator()
+    tank = add_tank(aiko, "Tank A")
+    rename(aiko, tank, "Trough")
+    refill(aiko, tank, 20)
+    bowl = add_object(aiko, tank, "W-1")
+    change = Edit.of(entry("W-1"), Entry { ..entry("W-2"), name: "Comb" })
+    _ = aiko.send(Server.objects.update(bowl, change))
+    delete_object(aiko, bowl)
+    _ = add_object(aiko, tank, "W-3")
+
+    lines: List<Text> = [
+      "Registered W-3",
+      "Deleted W-2",
+      "Changed W-2: its number, from W-1; its description",
+      "Registered W-1",
+      "Refilled Trough at 20%",
+      "Renamed Tank A to Trough",
+      "Added Tank A at 20%",
+    ]
+    shown = lines.map(line => Text("{line} Aiko, Mar 1, 2027, 6:00 PM"))
+    tab = aiko.open_tab("/tanks/{tank}")
+    expect tab.texts(css(".journal li")) == shown[..6]
+    tab.click("Show all 7")
+    expect tab.texts(css(".journal li")) == shown
   })
 }

@@ -109,6 +109,28 @@ test "anyone can filter or search for what's out of a tank, apart from what's in
   })
 }
 
+test "only a search for just what's out of a tank is taken as a phrase" {
+  play(() => {
+    aiko = conservator()
+    (a, b, _, _) = four_tanks(aiko)
+    for (tank, number) in [(a, "W-1"), (b, "W-2")] {
+      lift_out(aiko, add_object(aiko, tank, number))
+    }
+
+    tab = aiko.open_tab("/objects")
+    for (search, found) in [
+      ("Out of Tank A", "W-1"),
+      ("Out of Tank B", "W-2"),
+      ("Out of Tank A Bowl", "W-1 W-2"),
+      ("Out of Tank D", ""),
+    ] {
+      tab.type("Search", search)
+      wait(1s)
+      expect tab.texts(css(".row-link")).join(" ") == found
+    }
+  })
+}
+
 // ## One object
 
 test "an object is put back from its own screen, once, and its days go on from the confirming" {
@@ -390,6 +412,22 @@ test "a tank that has changed since the question stops its own objects, as does 
     expect act(aiko, :put_back, ids) == [
       "W-2: It can't go back in Tank B. W-2 can't go up to 40% yet: it needs 10 more days and 2 more weighings.",
     ]
+  })
+}
+
+test "a refill at the same strength stops a batch, but not an object that's put back alone" {
+  play(() => {
+    aiko = conservator()
+    a = four_tanks(aiko).0
+    (one, two) = (add_object(aiko, a, "W-1"), add_object(aiko, a, "W-2"))
+    for id in [one, two] { lift_out(aiko, id) }
+    (alone, as_batch) = (put_back_call(aiko, one), batch_call(aiko, :put_back, [two]))
+    wait(1m)
+    refill(aiko, a, 20)
+    aiko.send(alone)
+    expect summary(aiko, one).tank?.id == a
+    expect stops_of(aiko, as_batch)
+      == ["W-2: Tank A has been refilled or advanced since you were asked."]
   })
 }
 

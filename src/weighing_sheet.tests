@@ -2,10 +2,11 @@
 import test_tabs { css }
 import server/scenarios { wait }
 import ./main { play }
+import ./people
 import ./tanks
 import ./scenes {
-  add_object, add_tank, bowl_in_a_tank, conservator, delete_object, make_steady, move_object,
-  summary, technician, weigh,
+  add_object, add_tank, bowl_in_a_tank, conservator, delete_object, invited, make_steady,
+  move_object, signed_in, summary, technician, weigh,
 }
 
 with scenarios, test_tabs
@@ -158,5 +159,18 @@ test "the sheet always lists objects or says why not, and offers every tank in u
       tab.type("Tank", name)
       expect tab.texts(css("main h2")) == ["{name}, 20%"] and tab.count(css("main .empty")) == 0
     }
+  })
+}
+
+test "a technician who's disabled while their sheet is open is shown only the sign-in form" {
+  play(() => {
+    _ = bowl_in_a_tank(conservator())
+    (taro, taro_id) = invited("Taro")
+    tab = taro.open_tab("/weigh")
+    expect tab.is_visible("W-1 Bowl")
+    signed_in("admin").send(Server.people.set_disabled(taro_id, true))
+    wait(5s)
+    expect tab.is_visible("Your session has ended.") and tab.is_visible("Sign in")
+    for word in ["W-1", "Tank A", "Weigh"] { expect not tab.screen().contains(word) }
   })
 }

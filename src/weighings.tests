@@ -6,9 +6,10 @@ import ./main { play }
 import ./model/object
 import ./model/soaking { Bath }
 import ./scenes {
-  add_object, add_tank, advance_tank, bowl_in_a_tank, conservator, filed, lift_out, log_at,
-  make_steady, move_object, put_back, summary, technician, wait_until, weigh, weigh_call,
+  add_object, add_tank, advance_tank, bowl_in_a_tank, conservator, entry, filed, finish, lift_out,
+  log_at, make_steady, move_object, put_back, summary, technician, wait_until, weigh, weigh_call,
 }
+import ./objects
 
 with scenarios
 
@@ -189,6 +190,33 @@ test "a weight isn't filed at a strength that, by the server's clock, it hasn't 
     wait(11m)
     weigh(aiko, bowl, 1002, strength: 40)
     expect summary(aiko, bowl).progress?.weighings == 1
+  })
+}
+
+test "a weight that arrives after its object was lifted out is refused, and quoted if it's late" {
+  play(() => {
+    (aiko, taro) = (conservator(), technician())
+    bowl = bowl_in_a_tank(aiko)
+    typed = weigh_call(bowl, 1000)
+    lift_out(aiko, bowl)
+    expect taro.send(typed) fails e
+      and e.message == "W-1 isn't in a bath, so its weight wouldn't count."
+    wait(24h)
+    expect taro.send(typed) fails e
+      and e.message
+        == "W-1's 1000.00 g wasn't logged, since it was typed on the sheet for 2027-03-01, and it's now 2027-03-02 in Japan. Log it on its own page, as an earlier weighing."
+  })
+}
+
+test "a finished object takes no earlier weighing, even from a day when it was soaking" {
+  play(() => {
+    aiko = conservator()
+    bowl = aiko.send(Server.objects.register(entry("W-1", 1, [20]), add_tank(aiko, "Tank A"), none))
+    wait(48h)
+    make_steady(aiko, [bowl])
+    finish(aiko, bowl)
+    expect log_at(aiko, bowl, 1000, "2027-03-02", "09:00") fails e
+      and e.message == "W-1 has finished its treatment."
   })
 }
 
