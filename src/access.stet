@@ -51,18 +51,18 @@ pub fn object_ids_in(db: State, _user: User, tank_id: Str) -> List<Text> {
 }
 
 // The objects that Put back would send to this tank.
-pub fn objects_out_of(db: State, _user: User, tank_id: Str) -> List<(Text, Object)> {
+pub fn objects_lifted_from(db: State, _user: User, tank_id: Str) -> List<(Text, Object)> {
   claim every (id, object) in result {
-    identical(db.objects.row(id), some(object)) and object.lifted_from() == tank_id
+    identical(db.objects.row(id), some(object)) and object.lifted_from_id() == tank_id
   }
 
   claim every id: Text {
-    if db.objects.row(id) is some(object) and object.lifted_from() == tank_id {
+    if db.objects.row(id) is some(object) and object.lifted_from_id() == tank_id {
       result.any(it => it.0 == id)
     }
   }
 
-  db.objects.all_with_key(it => it.out_of, tank_id).to_list()
+  db.objects.all_with_key(it => it.lifted_from, tank_id).to_list()
 }
 
 pub fn objects_numbered(db: State, _user: User, number: Str) -> List<(Text, Object)> {

@@ -57,7 +57,12 @@ test "nor does an address show in the records of its owner's work" with scenario
 
     // These are refused, and a refusal might say too much about who got there first.
     seen = Seen.of(whereabouts_of(bo, bowl))
-    way_back = Return { object_id: bowl, stays: 0, to: Bath { tank_id: tank, strength: 20 } }
+    returning = Return {
+      object_id: bowl,
+      past_stay_count: 0,
+      to: Bath { tank_id: tank, strength: 20 },
+    }
+
     for outsider in [copy bo, anonymous()] {
       for call in [
         weigh_call(bowl, 1000),
@@ -65,7 +70,7 @@ test "nor does an address show in the records of its owner's work" with scenario
         Server.weighings.strike_out(bowl, 1, "Not mine"),
         Server.moves.lift_out(seen),
         Server.moves.finish(seen),
-        Server.moves.put_back(Seen.of(way_back)),
+        Server.moves.put_back(Seen.of(returning)),
         advance_call(bo, tank),
         list_call("W-1\tHoe", tank),
       ] {

@@ -29,7 +29,7 @@ pub fn shut_out(db: State, user: User, tank_id: Str, strength: Int, now: Moment)
     result.any(it => it.id == id) == is_shut_out(db.objects.row(id), tank_id, strength, now)
   }
 
-  access.objects_out_of(db, user, tank_id).filter_map(((id, object)) => {
+  access.objects_lifted_from(db, user, tank_id).filter_map(((id, object)) => {
     ShutOut { id, number: object.label.number, reason: try moves.refusal(object, strength, now) }
   })
 }
@@ -37,7 +37,7 @@ pub fn shut_out(db: State, user: User, tank_id: Str, strength: Int, now: Moment)
 // It was last lifted out of this tank, and couldn't go back if that were at this strength.
 spec fn is_shut_out(object: Object?, tank_id: Str, strength: Int, now: Moment) -> Bool {
   object is some(it)
-    and it.lifted_from() == tank_id
+    and it.lifted_from_id() == tank_id
     and not (it.plan.has(strength)
       and (strength <= it.soaking.strongest() or it.may_go_up_to(strength, now)))
 }
@@ -76,7 +76,7 @@ fn make_advance(edit db: State, user: User, asked: Advance, warned_of: [Text], n
   // the clock is behind its last weighing.
   claim if succeeds {
     every id: Text {
-      if db.objects.row(id) is some(it) and it.lifted_from() == asked.tank_id {
+      if db.objects.row(id) is some(it) and it.lifted_from_id() == asked.tank_id {
         moves.may_go_back(db, it, now) or warned_of.has(id) or it.is_weighed_after(now)
       }
     }

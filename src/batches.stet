@@ -26,10 +26,16 @@ pub fn check_size(count: Int, field: Str? = none) {
 
 pub type Action = move(tank_id: Text) | lift_out | put_back | finish | set_days(Revision)
 
-// An object as it was when the question was shown. `stays` tells if it has been away and come back
-// since, and `number` names it if it has been deleted. Only Set days looks at its plan, and only
-// Put back at the tank that it came from.
-pub data Shown { number: Text, bath: Bath?, stays: Int, plan: Plan? = none, origin: Target? = none }
+// An object as it was when the question was shown. `past_stay_count` tells if it has been away and
+// come back since, and `number` names it if it has been deleted. Only Set days looks at its plan,
+// and only Put back at the tank that it came from.
+pub data Shown {
+  number: Text,
+  bath: Bath?,
+  past_stay_count: Int,
+  plan: Plan? = none,
+  lifted_from: Target? = none,
+}
 
 // A tank that objects are to go into. `since` tells this bath from a later one of the same
 // strength.
@@ -47,7 +53,7 @@ pub data Listed {
   number: Text,
   name: Text,
   tank: Text?,
-  lifted_from: Text?,
+  lifted_from_name: Text?,
   strength: Int?,
   plan_changes: List<Text>,
 }
@@ -100,9 +106,9 @@ fn shown(db: State, user: User, object: Object, action: Action) -> Shown {
   Shown {
     number: object.label.number,
     bath: object.soaking.bath,
-    stays: object.soaking.past.size,
+    past_stay_count: object.soaking.past.size,
     plan: if action is :set_days(_) { object.plan } else { none },
-    origin: if action is :put_back and object.lifted_from() is some(tank_id) {
+    lifted_from: if action is :put_back and object.lifted_from_id() is some(tank_id) {
       Target(tank_id, access.tank(db, user, tank_id))
     } else {
       none
@@ -126,7 +132,7 @@ fn listed(db: State, user: User, id: Str, object: Object, after: Object?) -> Lis
     number: object.label.number,
     name: object.label.name,
     tank: object.tank_id().map(tank_id => access.tank(db, user, tank_id).name),
-    lifted_from: object.lifted_from().map(tank_id => access.tank(db, user, tank_id).name),
+    lifted_from_name: object.lifted_from_id().map(tank_id => access.tank(db, user, tank_id).name),
     strength: object.soaking.strength(),
     plan_changes: after.map(changed => objects.describe_changes(object, changed)) else [],
   }
@@ -261,7 +267,7 @@ fn change_of(db: State, user: User, id: Str, seen: Shown, action: Action, now: M
     fail calls.invalid("Its treatment is finished. It can only be changed from its own screen.")
   }
 
-  if object.soaking.bath != seen.bath or object.soaking.past.size != seen.stays {
+  if object.soaking.bath != seen.bath or object.soaking.past.size != seen.past_stay_count {
     fail calls.invalid("It has changed tank or strength since you were asked.")
   }
 
@@ -273,12 +279,12 @@ fn change_of(db: State, user: User, id: Str, seen: Shown, action: Action, now: M
     }
     :lift_out => moves.take_out(edit object, now)
     :put_back => {
-      (tank_id, tank) = moves.origin(db, user, object)
-      if seen.origin != Target(tank_id, tank) {
+      (tank_id, tank) = moves.tank_lifted_from(db, user, object)
+      if seen.lifted_from != Target(tank_id, tank) {
         fail calls.invalid("{tank.name} has been refilled or advanced since you were asked.")
       }
 
-      moves.return_to_origin(db, user, edit object, now)
+      moves.go_back(db, user, edit object, now)
     }
     :finish => moves.end_treatment(edit object, now)
     :set_days(asked) => {
@@ -370,14 +376,14 @@ spec fn may_join(db: State, id: Text, seen: Shown, action: Action, now: Moment) 
   object = db.objects.row(id) else return false
   not object.is_finished
     and object.soaking.bath == seen.bath
-    and object.soaking.past.size == seen.stays
+    and object.soaking.past.size == seen.past_stay_count
     and match action {
       :move(tank_id) => db.tanks.row(tank_id) is some(tank)
         and moves.may_move(object, Bath { tank_id, strength: tank.strength }, now)
       :lift_out => object.soaking.bath is not none and not object.is_weighed_after(now)
       :put_back => moves.may_go_back(db, object, now)
         and object.soaking.past.last() is some(stay)
-        and is_as_shown(db, stay.bath.tank_id, seen.origin)
+        and is_as_shown(db, stay.bath.tank_id, seen.lifted_from)
       :finish => object.may_finish(now) and not object.is_weighed_after(now)
       :set_days(asked) => object.plan == seen.plan and match object.soaking.strength() {
         some(strength) => asked.days_at(strength, object.plan) is not none
@@ -395,7 +401,7 @@ spec fn is_done(db: State, id: Text, after: Object, action: Action, now: Moment)
       and moves.is_moved(before, after, Bath { tank_id, strength: tank.strength }, now)
     :lift_out => moves.is_moved(before, after, none, now)
     :put_back => moves.may_go_back(db, before, now)
-      and moves.is_moved(before, after, moves.last_tanks_bath(db, before), now)
+      and moves.is_moved(before, after, moves.bath_to_go_back_to(db, before), now)
     :finish => before.may_finish(now) and moves.is_moved(before, after, none, now)
     :set_days(asked) => identical(after, Object { ..before, plan: after.plan })
       and after.plan.tolerance == (asked.tolerance else before.plan.tolerance)

@@ -317,7 +317,7 @@ test "an empty batch is refused with the limit, and so is one of 501" {
       and e.message == "A batch has to have 1 to 500 objects, and this has 0."
     for count in [0, 501] {
       ids = List.filled_by(count, i => "{i}")
-      chosen = Map.of(ids, id => (id, Shown { number: id, bath: none, stays: 0 }))
+      chosen = Map.of(ids, id => (id, Shown { number: id, bath: none, past_stay_count: 0 }))
       batch = Batch { action: :lift_out, target: none, chosen }
       expect aiko.send(Server.batches.confirm(Seen.of(batch))) fails e
         and e.message == "A batch has to have 1 to 500 objects, and this has {count}."

@@ -11,7 +11,13 @@ import ./model/tank { Tank }
 import ./rules
 import ./state { State }
 
-// Where an object was when a conservator decided what to do with it.
+// Where an object was when a conservator decided what to do with it. This only tells if it's
+// somewhere else now, so a decision stands if the object has been away and come back meanwhile.
+//
+// A batch notices more: it's stopped by an object that has moved at all (`batches.Shown`), and by a
+// tank that has been refilled at the same strength (`batches.Target`). Keep that difference. This
+// is about one object that the conservator has before them, and a batch is about up to 500, on a
+// list that's never refreshed. Either way, the rules are checked when it's confirmed.
 pub data Whereabouts { object_id: Text, bath: Bath?, is_finished: Bool }
 
 pub fn whereabouts(object_id: Str, object: Object) -> Whereabouts {
@@ -40,27 +46,35 @@ export query destinations(user: User, db: State, now: Now, id: Text) -> List<Des
   found
 }
 
-// `stays` tells if the object has been in a tank, and out again, since a conservator was asked.
-pub data Return { object_id: Text, stays: Int, to: Bath }
+// What a conservator agrees to in Put back. `past_stay_count` tells if the object has been in a
+// tank, and out again, since they were asked, which may have changed the tank that it was lifted
+// from. Like a Move, and unlike a batch, this doesn't notice a refill at the same strength.
+pub data Return { object_id: Text, past_stay_count: Int, to: Bath }
 
 // What a conservator is asked before an object is put back. `tank` is that tank's name.
-pub data WayBack { tank: Text, offer: Return, refusal: Text? }
+pub data PutBackQuestion { tank: Text, offer: Return, refusal: Text? }
 
-pub fn way_back(db: State, user: User, id: Str, object: Object, now: Moment) -> WayBack? {
-  tank_id = try object.lifted_from()
+pub fn put_back_question(
+  db: State,
+  user: User,
+  id: Str,
+  object: Object,
+  now: Moment,
+) -> PutBackQuestion? {
+  tank_id = try object.lifted_from_id()
   tank = access.tank(db, user, tank_id)
   to = Bath { tank_id, strength: tank.strength }
-  WayBack {
+  PutBackQuestion {
     tank: tank.name,
-    offer: Return { object_id: id, stays: object.soaking.past.size, to },
+    offer: Return { object_id: id, past_stay_count: object.soaking.past.size, to },
     refusal: refusal(object, tank.strength, now),
   }
 }
 
 // The tank that an object was last lifted out of, with its id. Fails with the reason if there's
 // none.
-pub fn origin(db: State, user: User, object: Object) -> (Text, Tank) {
-  if object.lifted_from() is some(id) { return (id, access.tank(db, user, id)) }
+pub fn tank_lifted_from(db: State, user: User, object: Object) -> (Text, Tank) {
+  if object.lifted_from_id() is some(id) { return (id, access.tank(db, user, id)) }
   reason = match (object.is_finished, object.soaking.bath) {
     (true, _) => "Its treatment is finished"
     (false, some(_)) => "It's in a tank"
@@ -162,8 +176,8 @@ export mutation put_back(user: User, edit db: State, edit tx: Tx, seen: Seen<Ret
     == (access.is_conservator(tx.role)
       and (old db).objects.row(asked.object_id) is some(was)
       and may_go_back(old db, was, tx.now)
-      and was.soaking.past.size == asked.stays
-      and last_tanks_bath(old db, was) == asked.to)
+      and was.soaking.past.size == asked.past_stay_count
+      and bath_to_go_back_to(old db, was) == asked.to)
   claim if succeeds { moves_one(old db, db, asked.object_id, asked.to, tx.now) }
   claim if succeeds {
     db.objects.differs_only_at((old db).objects, asked.object_id)
@@ -172,8 +186,8 @@ export mutation put_back(user: User, edit db: State, edit tx: Tx, seen: Seen<Ret
   access.check_conservator(tx, "put an object back")
   id = seen.value.object_id
   var object = access.object(db, user, id)
-  (tank_id, tank) = origin(db, user, object)
-  if object.soaking.past.size != seen.value.stays {
+  (tank_id, tank) = tank_lifted_from(db, user, object)
+  if object.soaking.past.size != seen.value.past_stay_count {
     fail calls.invalid("It has been in a tank since you were asked, so it wasn't put back.")
   }
 
@@ -182,7 +196,7 @@ export mutation put_back(user: User, edit db: State, edit tx: Tx, seen: Seen<Ret
     message: "{tank.name} has changed strength since you were asked, so nothing was put back.",
   )
 
-  line = return_to_origin(db, user, edit object, tx.now)
+  line = go_back(db, user, edit object, tx.now)
   journal.write_about(edit db, edit tx, id, object, line)
   db.objects.put(id, object)
 }
@@ -242,13 +256,13 @@ pub fn take_out(edit object: Object, now: Moment) -> Text {
 }
 
 // The tank may have changed strength since the object left it, so this has all of a move's checks.
-pub fn return_to_origin(db: State, user: User, edit object: Object, now: Moment) -> Text {
+pub fn go_back(db: State, user: User, edit object: Object, now: Moment) -> Text {
   claim succeeds == may_go_back(db, old object, now)
   claim if succeeds {
-    is_moved(old object, object, last_tanks_bath(db, old object), now) and not object.is_finished
+    is_moved(old object, object, bath_to_go_back_to(db, old object), now) and not object.is_finished
   }
 
-  (tank_id, tank) = origin(db, user, object)
+  (tank_id, tank) = tank_lifted_from(db, user, object)
   _ = put_in(edit object, Bath { tank_id, strength: tank.strength }, tank.name, now) catch e {
     fail calls.invalid("It can't go back in {tank.name}. {e.message}")
   }
@@ -267,7 +281,7 @@ pub fn there_and_back(later: State, user: User, edit object: Object, lifted: Mom
   }
 
   _ = take_out(edit object, lifted)
-  _ = return_to_origin(later, user, edit object, back)
+  _ = go_back(later, user, edit object, back)
 }
 
 pub fn end_treatment(edit object: Object, now: Moment) -> Text {
@@ -295,7 +309,7 @@ pub spec fn may_move(object: Object, bath: Bath, now: Moment) -> Bool {
 }
 
 // The bath that's now in the tank where the object's last stay was.
-pub spec fn last_tanks_bath(db: State, object: Object) -> Bath? {
+pub spec fn bath_to_go_back_to(db: State, object: Object) -> Bath? {
   tank_id = (try object.soaking.past.last()).bath.tank_id
   Bath { tank_id, strength: (try db.tanks.row(tank_id)).strength }
 }
@@ -304,7 +318,7 @@ pub spec fn last_tanks_bath(db: State, object: Object) -> Bath? {
 pub spec fn may_go_back(db: State, object: Object, now: Moment) -> Bool {
   object.soaking.bath is none
     and not object.is_finished
-    and last_tanks_bath(db, object) is some(bath)
+    and bath_to_go_back_to(db, object) is some(bath)
     and may_move(object, bath, now)
 }
 

@@ -56,7 +56,7 @@ fn summarize(db: State, user: User, id: Str, tank: Tank, now: Moment) -> TankSum
     days_complete: if longest > 0s { lab_time.date(now + longest) } else { none },
     advance: advancing.next_advance(id, tank),
     objects: by_number(db, user, rows, now),
-    lifted_out: access.objects_out_of(db, user, id).size,
+    lifted_out: access.objects_lifted_from(db, user, id).size,
     shut_out,
   }
 }

@@ -65,7 +65,7 @@ data PlainObject {
   days: Int,  // at each strength
   last_strength: Int,
   vat: Vat? = :a,
-  out_of: Vat? = none,
+  lifted_from: Vat? = none,
   spell: Spell = Spell { strength: 20, number: 0 },
   strongest: Int = 20,
   half_days: List<Spell?> = [],  // where it has spent each one
@@ -102,7 +102,7 @@ fn PlainObject.may_go_up_to(self, strength: Int) -> Bool {
 fn PlainObject.go_into(edit self, vat: Vat, strength: Int) {
   if strength != @spell.strength { @spell = Spell { strength, number: @spell.number + 1 } }
   @vat = vat
-  @out_of = none
+  @lifted_from = none
   @strongest = max(@strongest, strength)
   @is_finished = false
 }
@@ -169,17 +169,17 @@ fn PlainLab.apply(edit self, deed: Deed) -> Bool {
     :lift_out(piece) => {
       edit object = @objects[Int(piece)]
       if object.vat is none { return false }
-      object.out_of = object.vat.take()
+      object.lifted_from = object.vat.take()
     }
     :put_back(piece) => {
-      vat = @objects[Int(piece)].out_of else return false
+      vat = @objects[Int(piece)].lifted_from else return false
       return @apply(:move(piece, vat))
     }
     :finish(piece) => {
       edit object = @objects[Int(piece)]
       is_done = object.is_ready() and object.spell.strength == object.last_strength
       if object.is_finished or not is_done { return false }
-      (object.vat, object.out_of) = (none, none)
+      (object.vat, object.lifted_from) = (none, none)
       object.is_finished = true
     }
     :advance(vat) => {
@@ -227,7 +227,7 @@ fn PlainLab.shut_out(self, vat: Vat) -> List<Piece> {
   Piece.all.filter(piece => {
     var after = copy self
     after.strengths[Int(vat)] += 20
-    @objects[Int(piece)].out_of == vat and not after.apply(:put_back(piece))
+    @objects[Int(piece)].lifted_from == vat and not after.apply(:put_back(piece))
   })
 }
 
@@ -298,7 +298,7 @@ fn RealLab.apply(edit self, deed: Deed, plain: PlainLab) -> Bool {
     :lift_out(piece) =>
       return is_accepted(@aiko, Server.moves.lift_out(Seen.of(@whereabouts(piece))))
     :put_back(piece) => {
-      offered = @aiko.send(Server.records.of_object(@id(piece))).way_back else return false
+      offered = @aiko.send(Server.records.of_object(@id(piece))).put_back_question else return false
       return is_accepted(@aiko, Server.moves.put_back(Seen.of(offered.offer)))
     }
     :finish(piece) => return is_accepted(@aiko, Server.moves.finish(Seen.of(@whereabouts(piece))))
@@ -341,7 +341,7 @@ fn RealLab.expect_to_show(self, plain: PlainLab) {
   tanks = @taro.send(Server.overview.tanks())
   expect tanks.map(tank => Int(tank.strength)) == plain.strengths
   for vat in Vat.all {
-    expect tanks[Int(vat)].lifted_out == plain.objects.count(it => it.out_of == vat)
+    expect tanks[Int(vat)].lifted_out == plain.objects.count(it => it.lifted_from == vat)
     expect tanks[Int(vat)].shut_out.map(it => it.id) == plain.shut_out(vat).map(piece => @id(piece))
   }
 
@@ -350,7 +350,7 @@ fn RealLab.expect_to_show(self, plain: PlainLab) {
     record = @taro.send(Server.records.of_object(@id(piece)))
     shown = record.summary
     expect shown.tank?.name == object.vat.map(vat => Text(vat.name))
-    expect shown.lifted_from == object.out_of.map(vat => Text(vat.name))
+    expect shown.lifted_from_name == object.lifted_from.map(vat => Text(vat.name))
     expect shown.progress?.strength == object.spell.strength
     expect shown.progress?.steadiness.name == object.steadiness()
     expect shown.progress?.is_steady == object.is_steady()

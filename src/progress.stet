@@ -41,7 +41,7 @@ pub data ObjectSummary {
   site: Text,
   status: Status,
   tank: TankLink?,
-  lifted_from: Text?,  // the name of the tank that it would be put back in
+  lifted_from_name: Text?,  // the tank that it would be put back in
   last_weight: LastWeight?,
   progress: Progress?,  // none until it has been in a bath
   holdup: Text?,        // why its tank can't advance, or at the last strength, why it isn't ready
@@ -71,7 +71,7 @@ pub fn summarize(db: State, user: User, id: Str, object: Object, now: Moment) ->
     site: object.label.site,
     status: status_of(object, now),
     tank: tank.map(((tank_id, its_tank)) => TankLink { id: tank_id, name: its_tank.name }),
-    lifted_from: object.lifted_from().map(tank_id => access.tank(db, user, tank_id).name),
+    lifted_from_name: object.lifted_from_id().map(tank_id => access.tank(db, user, tank_id).name),
     last_weight: last_weight(object),
     progress: progress_of(object, now),
     holdup: if waiting_for.is_empty() { none } else { holdups.describe(waiting_for) },

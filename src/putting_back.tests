@@ -281,7 +281,7 @@ test "a call that names another tank is refused" {
     (a, b, _, _) = four_tanks(aiko)
     bowl = add_object(aiko, a, "W-1")
     lift_out(aiko, bowl)
-    forged = Return { object_id: bowl, stays: 1, to: Bath { tank_id: b, strength: 20 } }
+    forged = Return { object_id: bowl, past_stay_count: 1, to: Bath { tank_id: b, strength: 20 } }
     expect aiko.send(Server.moves.put_back(Seen.of(forged))) fails e
       and e.code == "changed_elsewhere"
   })
@@ -443,7 +443,7 @@ test "all that's out of one tank is chosen by the filter and put back, on a phon
     tab.click("Put back")
     tab.click("Put back 30 objects")
     expect tank_summary(aiko, a).objects.size == 40
-    expect aiko.send(Server.overview.objects()).filter_map(it => it.lifted_from)
+    expect aiko.send(Server.overview.objects()).filter_map(it => it.lifted_from_name)
       == List.filled(5, Text("Tank B"))
   })
 }

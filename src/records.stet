@@ -7,7 +7,7 @@ import ./access
 import ./account
 import ./model/object { Object }
 import ./model/weights { Grams, Hundredths, Weighing }
-import ./moves { WayBack, Whereabouts }
+import ./moves { PutBackQuestion, Whereabouts }
 import ./progress { ObjectSummary, ShownDays }
 import ./state { State }
 
@@ -38,7 +38,7 @@ pub WeighingLine is fields.Fields
 pub data Record {
   summary: ObjectSummary,
   whereabouts: Whereabouts,
-  way_back: WayBack?,
+  put_back_question: PutBackQuestion?,
   notes: Text,
   tolerance: Hundredths,
   steps: List<StepLine>,
@@ -51,7 +51,7 @@ export query of_object(user: User, db: State, now: Now, id: Text) -> Record {
   Record {
     summary: progress.summarize(db, user, id, object, now),
     whereabouts: moves.whereabouts(id, object),
-    way_back: moves.way_back(db, user, id, object, now),
+    put_back_question: moves.put_back_question(db, user, id, object, now),
     notes: object.label.notes,
     tolerance: object.plan.tolerance,
     steps: step_lines(object, now),

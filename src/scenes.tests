@@ -205,8 +205,9 @@ pub fn lift_out(client: TestClient, id: Str) {
 
 // The call that would put this object back if its question were shown now.
 pub fn put_back_call(client: TestClient, id: Str) -> ExportCall<()> {
-  way_back = client.send(Server.records.of_object(id)).way_back else panic("it isn't offered")
-  Server.moves.put_back(Seen.of(way_back.offer))
+  question =
+    client.send(Server.records.of_object(id)).put_back_question else panic("it isn't offered")
+  Server.moves.put_back(Seen.of(question.offer))
 }
 
 pub fn put_back(client: TestClient, id: Str) { client.send(put_back_call(client, id)) }

@@ -14,15 +14,15 @@ pub type UserName = Text
   where not it.is_blank() and it.char_count() <= 100, "Enter a name of up to 100 characters."
 
 pub data ObjectIndexes {
-  tank: store.Index<Text>,
-  out_of: store.Index<Text>,
+  tank: store.Index<Text>,         // the id of the tank that it's in
+  lifted_from: store.Index<Text>,  // the id of the tank that it would be put back in
   number: store.Index<Text>,
 }
 
 pub ObjectIndexes is store.Indexes<Text, Object> {
   fn add_keys(edit self, _id: Text, object: Object) {
     if object.soaking.bath is some(bath) { @tank.add(bath.tank_id) }
-    if object.lifted_from() is some(tank_id) { @out_of.add(tank_id) }
+    if object.lifted_from_id() is some(tank_id) { @lifted_from.add(tank_id) }
 
     // This can't be unique, since a lab may have twins that were saved when more was told apart.
     @number.add(spelling.key_of(object.label.number))

@@ -10,7 +10,7 @@ from lab_server import call, open_lab
 
 def places():
     return [
-        (it.get("tank", {}).get("name"), it.get("lifted_from"), it["progress"]["days"])
+        (it.get("tank", {}).get("name"), it.get("lifted_from_name"), it["progress"]["days"])
         for it in call("overview/objects")
     ]
 
@@ -19,7 +19,7 @@ with open_lab("lifted_lab.zip"):
     assert places() == [(None, "Tank B", 4.1), (None, "Tank A", 4.1)]
 
     one, two = [it["id"] for it in call("overview/objects")]
-    call("moves/put_back", seen=call("records/of_object", id=one)["way_back"]["offer"])
+    call("moves/put_back", seen=call("records/of_object", id=one)["put_back_question"]["offer"])
     question = call("batches/ask", action="put_back", ids=[two])
     assert call("batches/confirm", seen=question["batch"]) == []
     assert places() == [("Tank B", None, 4.1), ("Tank A", None, 4.1)]

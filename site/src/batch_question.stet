@@ -75,9 +75,9 @@ fn detail_text(question: Question) -> Text {
 
 // Where an object is, and what the batch would do to it in particular.
 fn fate_text(question: Question, object: Listed) -> Text {
-  if (object.lifted_from, question.batch.chosen.get(object.id)?.origin)
-      is (some(name), some(origin)) {
-    strength = origin.bath.strength
+  if (object.lifted_from_name, question.batch.chosen.get(object.id)?.lifted_from)
+      is (some(name), some(lifted_from)) {
+    strength = lifted_from.bath.strength
     return "Back in {name} at {strength}%. {effect_text(object.strength, strength)}"
   }
 

@@ -2,17 +2,21 @@
 import calls { Seen }
 import icons { Icon }
 import widgets/dialog
-import ../../src/moves { Destination, WayBack, Whereabouts }
+import ../../src/moves { Destination, PutBackQuestion, Whereabouts }
 import ../../src/progress { ObjectSummary }
 import ./layout { FormButtons }
 
-pub view MoveControls(object: ObjectSummary, whereabouts: Whereabouts, way_back: WayBack?) {
+pub view MoveControls(
+  object: ObjectSummary,
+  whereabouts: Whereabouts,
+  put_back_question: PutBackQuestion?,
+) {
   live decision = calls.deciding_on(whereabouts)
   live may_finish = object.status is :ready_to_finish
   var is_moving = false
 
   // This doesn't follow other people's changes, so what's confirmed is what was shown.
-  var asked: WayBack? = none
+  var asked: PutBackQuestion? = none
 
   action lift_out() {
     skip if running
@@ -33,7 +37,7 @@ pub view MoveControls(object: ObjectSummary, whereabouts: Whereabouts, way_back:
   }
 
   if object.tank is not none { <button on.click={lift_out()}>"Lift out"</button> }
-  if way_back is some(shown) {
+  if put_back_question is some(shown) {
     <button on.click={@asked = shown}>"Put back in {shown.tank}"</button>
   }
   <button
@@ -52,27 +56,27 @@ pub view MoveControls(object: ObjectSummary, whereabouts: Whereabouts, way_back:
     <MoveDialog object={object} on.close={@is_moving = false}/>
   }
   if @asked is some(shown) {
-    <PutBackDialog object={object} way_back={shown} on.close={@asked = none}/>
+    <PutBackDialog object={object} question={shown} on.close={@asked = none}/>
   }
 }
 
 // dialog.confirm would drop its question when the button goes, and this stays to give the reason.
-view PutBackDialog(object: ObjectSummary, way_back: WayBack, on.close) {
-  live strength = way_back.offer.to.strength
+view PutBackDialog(object: ObjectSummary, question: PutBackQuestion, on.close) {
+  live strength = question.offer.to.strength
 
   <dialog.AlertDialog aria-label="Put back" on.close={on.close()}>
     <form
       on.submit={
         // allow(unchecked-edit): no refresh changes a question, and the server says what has changed
-        await Server.moves.put_back(Seen.of(way_back.offer))
+        await Server.moves.put_back(Seen.of(question.offer))
         await on.close()
       }
     >
       <hgroup>
-        <h2>"Put {object.number} back in {way_back.tank} at {@strength}%?"</h2>
+        <h2>"Put {object.number} back in {question.tank} at {@strength}%?"</h2>
         <p>"It keeps all the days that it has been credited."</p>
       </hgroup>
-      if way_back.refusal is some(reason) {
+      if question.refusal is some(reason) {
         <p class="alert warning">{reason}</p>
       } else {
         <p>{effect_text(object.progress?.strength, @strength)}</p>

@@ -9,8 +9,8 @@ pub fn change_text(percent: Hundredths) -> Text {
   if percent > 0 { "+{percent}%" } else { "{percent}%" }
 }
 
-// Its wood and its site, if they're known.
-pub fn origin_text(object: ObjectSummary) -> Text {
+// Either is left out if it isn't known.
+pub fn wood_and_site(object: ObjectSummary) -> Text {
   [object.wood, object.site].filter(part => not part.is_blank()).join(" · ")
 }
 

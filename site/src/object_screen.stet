@@ -7,7 +7,7 @@ import ../../src/records { Record, StayLine, StepLine }
 import ./journal_list { JournalList }
 import ./layout { Shell }
 import ./move_controls { MoveControls }
-import ./object_parts { DaysMeter, StatusBadge, WeightStatus, grams_text, origin_text }
+import ./object_parts { DaysMeter, StatusBadge, WeightStatus, grams_text, wood_and_site }
 import ./weighing_forms { EarlierWeighingDialog }
 import ./weighings_table { WeighingsTable }
 import ./weight_chart { WeightChart }
@@ -23,11 +23,15 @@ view ObjectScreen(id: Text) at "/objects/{id}" in Shell {
   <header>
     <hgroup>
       <h1>"{@object.number} {@object.name}"</h1>
-      <p>{origin_text(@object)}</p>
+      <p>{wood_and_site(@object)}</p>
     </hgroup>
     if @me.is_conservator {
       <a class="button" href="/objects/{id}/edit">"Edit plan"</a>
-      <MoveControls object={@object} whereabouts={@record.whereabouts} way_back={@record.way_back}/>
+      <MoveControls
+        object={@object}
+        whereabouts={@record.whereabouts}
+        put_back_question={@record.put_back_question}
+      />
     }
   </header>
   <Figures record={@record}/>

@@ -1,7 +1,7 @@
 // The rows and cells that the tables of objects share.
 import fields
 import ../../src/progress { ObjectSummary, ShownDays }
-import ./object_parts { DaysMeter, StatusBadge, WeightStatus, origin_text, status_text }
+import ./object_parts { DaysMeter, StatusBadge, WeightStatus, wood_and_site, status_text }
 
 // The table sorts, filters and searches by these fields.
 pub data Row {
@@ -32,10 +32,10 @@ pub fn Row.new(object: ObjectSummary) -> Row {
   }
 }
 
-pub fn out_of(tank_name: Str) -> Text { "Out of {tank_name}" }
+pub fn out_of_text(tank_name: Str) -> Text { "Out of {tank_name}" }
 
 fn tank_text(object: ObjectSummary) -> Text {
-  if object.lifted_from is some(name) { return out_of(name) }
+  if object.lifted_from_name is some(name) { return out_of_text(name) }
   object.tank?.name else ""
 }
 
@@ -44,7 +44,7 @@ pub view ObjectCell(object: ObjectSummary, field: Str) {
     ("number", _) => <a class="row-link" href="/objects/{object.id}">{object.number}</a>
     ("name", _) => <span class="titled">
       {object.name}
-      <small>{origin_text(object)}</small>
+      <small>{wood_and_site(object)}</small>
     </span>
     ("tank", _) => "{tank_text(object)}"
     ("holdup", _) => if object.holdup is some(holdup) {

@@ -7,7 +7,7 @@ import ../../src/progress { ObjectSummary }
 import ./batch_controls { BatchControls }
 import ./choosing { ChoiceBar, Tick }
 import ./layout { Shell }
-import ./object_table { ObjectCell, Row, out_of }
+import ./object_table { ObjectCell, Row, out_of_text }
 
 view ObjectsScreen(
   edit search: Text = "",
@@ -75,8 +75,10 @@ view ObjectsScreen(
 // of Tank B, which has an "a" in it.
 fn rows_to_search(objects: [ObjectSummary], query: Query) -> List<Row> {
   (rows, words) = (objects.map(object => Row(object)), query.search_words())
-  names = Set.of(objects.filter_map(it => it.lifted_from) + objects.filter_map(it => it.tank?.name))
-  named = names.into_list().filter(name => Query { search: out_of(name) }.search_words() == words)
+  names =
+    Set.of(objects.filter_map(it => it.lifted_from_name) + objects.filter_map(it => it.tank?.name))
+  named =
+    names.into_list().filter(name => Query { search: out_of_text(name) }.search_words() == words)
   if named.is_empty() { return rows }
-  rows.filter(row => row.object.lifted_from is some(name) and named.has(name))
+  rows.filter(row => row.object.lifted_from_name is some(name) and named.has(name))
 }

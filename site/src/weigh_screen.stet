@@ -7,7 +7,7 @@ import ../../src/overview { TankSummary }
 import ../../src/progress { LastWeight, ObjectSummary, Progress }
 import ../../src/weighings { OnScale }
 import ./layout { Shell }
-import ./object_parts { ObjectLink, WeightStatus, grams_text, origin_text }
+import ./object_parts { ObjectLink, WeightStatus, grams_text, wood_and_site }
 
 view WeighScreen(edit tank: Text = "", edit only_unsteady: Bool = false) at "/weigh" in Shell {
   live tanks = await Server.overview.tanks()
@@ -106,7 +106,7 @@ view WeighRow(object: ObjectSummary, progress: Progress, on.logged) {
   }
 
   <li tabindex="-1">
-    <div class="titled"><ObjectLink object={object}/><small>{origin_text(object)}</small></div>
+    <div class="titled"><ObjectLink object={object}/><small>{wood_and_site(object)}</small></div>
     <div class="titled last-weight">
       if object.last_weight is some(last) {
         <span class="number">{grams_text(last.grams)}</span>

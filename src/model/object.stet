@@ -64,7 +64,7 @@ pub data Object {
 pub fn Object.tank_id(self) -> Text? { @soaking.bath?.tank_id }
 
 // The id of the tank that it was last lifted out of, unless it has nowhere to go back to.
-pub fn Object.lifted_from(self) -> Text? {
+pub fn Object.lifted_from_id(self) -> Text? {
   claim (result is none) == (@is_finished or @soaking.bath is not none or @soaking.past.is_empty())
 
   // It hasn't been in another tank since.
