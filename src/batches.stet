@@ -3,6 +3,7 @@ import calls { Seen }
 import extra/text_order
 import server/backend { Now, Tx, User }
 import ./access
+import ./batch_wording
 import ./journal
 import ./model/ladder { Strength }
 import ./model/object { Object, Plan }
@@ -47,20 +48,12 @@ pub data Batch { action: Action, target: Target?, chosen: Map<Text, Shown> }
 // An object that stops a batch.
 pub data Stop { key id: Text, number: Text, reason: Text }
 
-// One object in a question.
-pub data Listed {
-  key id: Text,
-  number: Text,
-  name: Text,
-  tank: Text?,
-  lifted_from_name: Text?,
-  strength: Int?,
-  plan_changes: List<Text>,
-}
+// An object that could go through. `fate` says what would happen to it.
+pub data Listed { key id: Text, number: Text, name: Text, fate: Text }
 
-// `tank` is the target's name, and `stops` has the objects that would stop the batch if it were
-// confirmed now.
-pub data Question { batch: Batch, tank: Text?, objects: List<Listed>, stops: List<Stop> }
+// `detail` says what the batch would do. Each chosen object is in `stops` if it would stop the
+// batch now, and otherwise in `objects`.
+pub data Question { batch: Batch, detail: Text, objects: List<Listed>, stops: List<Stop> }
 
 // The strengths that Set days offers. A plan may have one that no tank has any longer.
 export query strengths(user: User, db: State, ids: Set<Text>) -> List<Strength> {
@@ -88,12 +81,13 @@ export query ask(user: User, db: State, now: Now, action: Action, ids: Set<Text>
   chosen = Map.of(rows, ((id, object)) => (id, shown(db, user, object, action)))
   batch = Batch { action, target: target_of(db, user, action), chosen }
   Trial { changes, stops } = try_out(db, user, batch, now)
-  Question {
-    batch,
-    tank: batch.target.map(target => access.tank(db, user, target.bath.tank_id).name),
-    objects: rows.map(((id, object)) => listed(db, user, id, object, changes.get(id)?.object)),
-    stops,
-  }
+  listed = rows.filter_map(((id, object)) => {
+    change = try changes.get(id)
+    fate = batch_wording.fate_text(db, user, object, change.object, change.outcome)
+    Listed { id, number: object.label.number, name: object.label.name, fate }
+  })
+
+  Question { batch, detail: batch_wording.detail_text(db, user, action), objects: listed, stops }
 }
 
 fn check_clear(action: Action) {
@@ -123,19 +117,6 @@ fn target_of(db: State, user: User, action: Action) -> Target? {
 
 fn Target.new(tank_id: Str, tank: Tank) -> Target {
   Target { bath: Bath { tank_id, strength: tank.strength }, since: tank.since }
-}
-
-// `after` is none if the object stops the batch.
-fn listed(db: State, user: User, id: Str, object: Object, after: Object?) -> Listed {
-  Listed {
-    id,
-    number: object.label.number,
-    name: object.label.name,
-    tank: object.tank_id().map(tank_id => access.tank(db, user, tank_id).name),
-    lifted_from_name: object.lifted_from_id().map(tank_id => access.tank(db, user, tank_id).name),
-    strength: object.soaking.strength(),
-    plan_changes: after.map(changed => objects.describe_changes(object, changed)) else [],
-  }
 }
 
 // Returns the objects that stop the batch, and changes nothing if there are any. They aren't a
@@ -175,7 +156,7 @@ export mutation confirm(user: User, edit db: State, edit tx: Tx, seen: Seen<Batc
   Trial { changes, stops } = try_out(db, user, batch, tx.now)
   if not stops.is_empty() { return stops }
 
-  write_journal(edit db, edit tx, user, batch.action, changes)
+  write_journal(edit db, edit tx, changes)
   save(edit db, changes)
   []
 }
@@ -202,9 +183,15 @@ fn save(edit db: State, changes: Map<Text, Change>) {
   }
 }
 
-// An object as a batch would leave it, and the tank that it was in, or else is put back in. It has
-// no line for its journal if it's as it was.
-data Change { object: Object, tank_id: Text?, line: Text? }
+// What was done to an object. A Tank here is the one that it went into.
+pub type Outcome = moved(Tank) | lifted_out | put_back(Tank) | finished | replanned(Revision)
+
+data Change {
+  object: Object,  // as the batch would leave it
+  outcome: Outcome,
+  line: Text?,          // for its own journal, unless it's as it was
+  tank_ids: Set<Text>,  // the tanks that it's in before and after
+}
 
 // Each chosen object is in one of these. `changes` is by id.
 data Trial { changes: Map<Text, Change> = Map(), stops: List<Stop> = [] }
@@ -216,9 +203,7 @@ fn try_out(db: State, user: User, batch: Batch, now: Moment) -> Trial {
   }
 
   claim every id, change in result.changes {
-    batch.chosen.has(id)
-      and is_done(db, id, change.object, batch.action, now)
-      and has_its_tank(db, change, batch.action)
+    batch.chosen.has(id) and is_done(db, id, change.object, batch.action, now)
   }
 
   var trial = Trial {}
@@ -237,9 +222,7 @@ fn try_out(db: State, user: User, batch: Batch, now: Moment) -> Trial {
     }
 
     invariant every other, change in trial.changes {
-      batch.chosen.has(other)
-        and is_done(db, other, change.object, batch.action, now)
-        and has_its_tank(db, change, batch.action)
+      batch.chosen.has(other) and is_done(db, other, change.object, batch.action, now)
     }
 
     change = change_of(db, user, id, seen, batch.action, now) catch e {
@@ -256,9 +239,7 @@ fn try_out(db: State, user: User, batch: Batch, now: Moment) -> Trial {
 // Fails with the reason if the object stops the batch.
 fn change_of(db: State, user: User, id: Str, seen: Shown, action: Action, now: Moment) -> Change {
   claim succeeds == may_join(db, id, seen, action, now)
-  claim if succeeds {
-    is_done(db, id, result.object, action, now) and has_its_tank(db, result, action)
-  }
+  claim if succeeds { is_done(db, id, result.object, action, now) }
 
   var object = access.find_object(db, user, id) else fail calls.invalid("It has been deleted.")
 
@@ -272,79 +253,55 @@ fn change_of(db: State, user: User, id: Str, seen: Shown, action: Action, now: M
   }
 
   was_in = object.tank_id()
-  line: Text? = match action {
+  (outcome, line): (Outcome, Text?) = match action {
     :move(tank_id) => {
       tank = access.tank(db, user, tank_id)
-      moves.put_in(edit object, Bath { tank_id, strength: tank.strength }, tank.name, now)
+      bath = Bath { tank_id, strength: tank.strength }
+      (:moved(tank), moves.put_in(edit object, bath, tank.name, now))
     }
-    :lift_out => moves.take_out(edit object, now)
+    :lift_out => (:lifted_out, moves.take_out(edit object, now))
     :put_back => {
       (tank_id, tank) = moves.tank_lifted_from(db, user, object)
       if seen.lifted_from != Target(tank_id, tank) {
         fail calls.invalid("{tank.name} has been refilled or advanced since you were asked.")
       }
 
-      moves.go_back(db, user, edit object, now)
+      (:put_back(tank), moves.go_back(db, user, edit object, now))
     }
-    :finish => moves.end_treatment(edit object, now)
-    :set_days(asked) => {
+    :finish => (:finished, moves.end_treatment(edit object, now))
+    :set_days(revision) => {
       if object.plan != seen.plan {
         fail calls.invalid("Its plan has changed since you were asked.")
       }
 
-      plan = asked.applied_to(object.plan)
+      plan = revision.applied_to(object.plan)
       objects.check_not_empty(plan.steps)
-      objects.amend(edit object, copy object.label, plan)
+      (:replanned(revision), objects.amend(edit object, copy object.label, plan))
     }
   }
 
-  tank_id = if action is :put_back { object.tank_id() } else { was_in }
-  Change { object, tank_id, line }
+  tank_ids = Set.of([was_in, object.tank_id()].filter_map(it => it))
+  Change { object, outcome, line, tank_ids }
 }
+
+// The objects that a batch counts for one tank all have the same outcome.
+data Tally { outcome: Outcome, count: Int = 0 }
 
 // Each object gets its own line, and each tank gets one for them all.
-fn write_journal(
-  edit db: State,
-  edit tx: Tx,
-  user: User,
-  action: Action,
-  changes: Map<Text, Change>,
-) {
-  proved require action is not :move(tank_id) or db.tanks.row(tank_id) is not none
-  proved require every _, change in changes { has_its_tank(db, change, action) }
+fn write_journal(edit db: State, edit tx: Tx, changes: Map<Text, Change>) {
   claim succeeds and identical(db, State { ..old db, journal: db.journal })
 
-  var counts = Map<Text, Int>()
+  var tallies = Map<Text, Tally>()
   for id, change in changes {
-    invariant action is not :put_back
-      or every tank_id, _ in counts { db.tanks.row(tank_id) is not none }
-
     line = change.line else continue
     journal.write(edit db, edit tx, [id], line)
-    if change.tank_id is some(tank_id) { counts.get_or_insert(tank_id, 0) += 1 }
+    for tank_id in change.tank_ids {
+      tallies.get_or_insert(tank_id, Tally { outcome: change.outcome }).count += 1
+    }
   }
 
-  if action is :move(tank_id) { counts[tank_id] = changes.size }
-  for tank_id, count in counts {
-    journal.write(edit db, edit tx, [tank_id], tank_line(db, user, action, tank_id, count))
-  }
-}
-
-// `own_id` is the tank whose journal gets the line.
-fn tank_line(db: State, user: User, action: Action, own_id: Str, count: Int) -> Text {
-  counted = count.with_noun("object", "objects")
-  match action {
-    :move(tank_id) => {
-      tank = access.tank(db, user, tank_id)
-      "Moved {counted} to {tank.name} at {tank.strength}%"
-    }
-    :lift_out => "Lifted {counted} out of the bath"
-    :put_back => {
-      tank = access.tank(db, user, own_id)
-      "Put {counted} back in {tank.name} at {tank.strength}%"
-    }
-    :finish => "Finished the treatment of {counted}"
-    :set_days(asked) => "Replanned {counted}: {asked.text()}"
+  for tank_id, tally in tallies {
+    journal.write(edit db, edit tx, [tank_id], batch_wording.tank_line(tally.outcome, tally.count))
   }
 }
 
@@ -358,11 +315,6 @@ spec fn is_target(db: State, action: Action, target: Target?) -> Bool {
 spec fn is_as_shown(db: State, tank_id: Text, target: Target?) -> Bool {
   db.tanks.row(tank_id) is some(tank)
     and target == Target { bath: Bath { tank_id, strength: tank.strength }, since: tank.since }
-}
-
-// Put back's line for a tank has that tank's name.
-spec fn has_its_tank(db: State, change: Change, action: Action) -> Bool {
-  action is not :put_back or (change.tank_id is some(id) and db.tanks.row(id) is not none)
 }
 
 spec fn names_stops(db: State, batch: Batch, stops: [Stop], now: Moment) -> Bool {

@@ -21,7 +21,7 @@ def timed(name, export, **arguments):
 
 def act(name, action, ids):
     question = timed(name, "batches/ask", action=action, ids=ids)
-    assert len(question["objects"]) == COUNT
+    assert len(question["objects"]) + len(question["stops"]) == COUNT
     return timed(name, "batches/confirm", seen=question["batch"])
 
 

@@ -36,7 +36,7 @@ pub view BatchControls(chosen: ticks, offers_put_back: Bool = false) {
 
     @question = none
     chosen.clear()
-    toasts.show("Done for {asked.objects.size.with_noun("object", "objects")}.", kind: :success)
+    toasts.show("Done for {asked.batch.chosen.size.with_noun("object", "objects")}.", kind: :success)
   }
 
   fn untick_stops(asked: Question) {

@@ -2,6 +2,7 @@
 import calls { Seen }
 import icons { Icon }
 import widgets/dialog
+import ../../share/move_effect { effect_text }
 import ../../src/moves { Destination, PutBackQuestion, Whereabouts }
 import ../../src/progress { ObjectSummary }
 import ./layout { FormButtons }
@@ -116,17 +117,6 @@ view MoveDialog(object: ObjectSummary, on.close) {
 fn order_of(destination: Destination, object: ObjectSummary) -> (Bool, Bool, Int) {
   strength = destination.move.to.strength
   (destination.refusal is not none, object.progress?.strength != strength, -strength)
-}
-
-pub fn effect_text(from: Int?, to: Int) -> Str {
-  strength = from else return "Its first bath."
-  if to == strength {
-    "The same strength. Its weights still count."
-  } else if to > strength {
-    "Stronger. It will need weighing afresh."
-  } else {
-    "Weaker. It will need weighing afresh."
-  }
 }
 
 view DestinationRow(destination: Destination, from: Int?, on.moved) {
