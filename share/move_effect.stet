@@ -1,4 +1,4 @@
-// What a move means for an object's weighings. A batch's question and the page's dialogs both say it.
+// What a move means for an object's weighings, as both the server and the page say it.
 
 // `from` is the strength that it was last at, if it has been in a bath.
 pub fn effect_text(from: Int?, to: Int) -> Str {

@@ -25,25 +25,32 @@ pub fn check_size(count: Int, field: Str? = none) {
   }
 }
 
+// What a conservator asks to have done.
 pub type Action = move(tank_id: Text) | lift_out | put_back | finish | set_days(Revision)
 
-// An object as it was when the question was shown. `past_stay_count` tells if it has been away and
-// come back since, and `number` names it if it has been deleted. Only Set days looks at its plan,
-// and only Put back at the tank that it came from.
-pub data Shown {
-  number: Text,
-  bath: Bath?,
-  past_stay_count: Int,
-  plan: Plan? = none,
-  lifted_from: Target? = none,
-}
+// What they agree to, once they have seen its question. `chosen` is by id.
+pub data Batch { terms: Terms, chosen: Map<Text, Shown> }
+
+// An action, with whatever else it alone depends on, as that was shown. The Maps are by object id.
+pub type Terms =
+  | move(to: Target)
+  | lift_out
+  | put_back(lifted_from: Map<Text, Target>)
+  | finish
+  | set_days(revision: Revision, plans: Map<Text, Plan>)
+
+// An object as it was when the question was shown. `number` names it if it has been deleted.
+// `past_stay_count` tells if it has been away and come back since, which `moves.Whereabouts`
+// doesn't.
+pub data Shown { number: Text, bath: Bath?, past_stay_count: Int }
 
 // A tank that objects are to go into. `since` tells this bath from a later one of the same
-// strength.
+// strength, which the plain Bath in a `moves.Move` or a `moves.Return` doesn't.
 pub data Target { bath: Bath, since: Moment }
 
-// What a conservator agrees to. `chosen` is by id.
-pub data Batch { action: Action, target: Target?, chosen: Map<Text, Shown> }
+fn Target.new(tank_id: Str, tank: Tank) -> Target {
+  Target { bath: Bath { tank_id, strength: tank.strength }, since: tank.since }
+}
 
 // An object that stops a batch.
 pub data Stop { key id: Text, number: Text, reason: Text }
@@ -53,7 +60,13 @@ pub data Listed { key id: Text, number: Text, name: Text, fate: Text }
 
 // `detail` says what the batch would do. Each chosen object is in `stops` if it would stop the
 // batch now, and otherwise in `objects`.
-pub data Question { batch: Batch, detail: Text, objects: List<Listed>, stops: List<Stop> }
+pub data Question {
+  action: Action,
+  batch: Batch,
+  detail: Text,
+  objects: List<Listed>,
+  stops: List<Stop>,
+}
 
 // The strengths that Set days offers. A plan may have one that no tank has any longer.
 export query strengths(user: User, db: State, ids: Set<Text>) -> List<Strength> {
@@ -76,10 +89,9 @@ export query ask(user: User, db: State, now: Now, action: Action, ids: Set<Text>
   }
 
   check_size(rows.size)
-  check_clear(action)
   text_order.sort_by(edit rows, ((_, object)) => object.label.number)
-  chosen = Map.of(rows, ((id, object)) => (id, shown(db, user, object, action)))
-  batch = Batch { action, target: target_of(db, user, action), chosen }
+  chosen = Map.of(rows, ((id, object)) => (id, shown(object)))
+  batch = Batch { terms: terms_of(db, user, action, rows), chosen }
   Trial { changes, stops } = try_out(db, user, batch, now)
   listed = rows.filter_map(((id, object)) => {
     change = try changes.get(id)
@@ -87,36 +99,47 @@ export query ask(user: User, db: State, now: Now, action: Action, ids: Set<Text>
     Listed { id, number: object.label.number, name: object.label.name, fate }
   })
 
-  Question { batch, detail: batch_wording.detail_text(db, user, action), objects: listed, stops }
+  detail = batch_wording.detail_text(db, user, action)
+  Question { action, batch, detail, objects: listed, stops }
 }
 
-fn check_clear(action: Action) {
-  if action is :set_days(asked) and asked.unclear_strength() is some(strength) {
-    fail calls.invalid("Choose one thing for {strength}%: give it days, or take it out.")
-  }
-}
-
-fn shown(db: State, user: User, object: Object, action: Action) -> Shown {
+fn shown(object: Object) -> Shown {
   Shown {
     number: object.label.number,
     bath: object.soaking.bath,
     past_stay_count: object.soaking.past.size,
-    plan: if action is :set_days(_) { object.plan } else { none },
-    lifted_from: if action is :put_back and object.lifted_from_id() is some(tank_id) {
-      Target(tank_id, access.tank(db, user, tank_id))
-    } else {
-      none
-    },
   }
 }
 
-fn target_of(db: State, user: User, action: Action) -> Target? {
-  :move(tank_id) = action else return none
+fn terms_of(db: State, user: User, action: Action, rows: [(Text, Object)]) -> Terms {
+  match action {
+    :move(tank_id) => :move(target_of(db, user, tank_id))
+    :lift_out => :lift_out
+    :put_back => {
+      var lifted_from = Map<Text, Target>()
+      for (id, object) in rows {
+        tank_id = object.lifted_from_id() else continue
+        lifted_from[id] = target_of(db, user, tank_id)
+      }
+
+      :put_back(lifted_from)
+    }
+    :finish => :finish
+    :set_days(revision) => {
+      check_clear(revision)
+      :set_days(revision, Map.of(rows, ((id, object)) => (id, object.plan)))
+    }
+  }
+}
+
+fn target_of(db: State, user: User, tank_id: Str) -> Target {
   Target(tank_id, access.tank(db, user, tank_id))
 }
 
-fn Target.new(tank_id: Str, tank: Tank) -> Target {
-  Target { bath: Bath { tank_id, strength: tank.strength }, since: tank.since }
+fn check_clear(revision: Revision) {
+  if revision.unclear_strength() is some(strength) {
+    fail calls.invalid("Choose one thing for {strength}%: give it days, or take it out.")
+  }
 }
 
 // Returns the objects that stop the batch, and changes nothing if there are any. They aren't a
@@ -126,8 +149,8 @@ export mutation confirm(user: User, edit db: State, edit tx: Tx, seen: Seen<Batc
   claim succeeds
     == (access.is_conservator(tx.role)
       and 1 <= asked.chosen.size <= 500
-      and (asked.action is not :set_days(revision) or revision.unclear_strength() is none)
-      and is_target(old db, asked.action, asked.target))
+      and (asked.terms is not :set_days(revision, _) or revision.unclear_strength() is none)
+      and (asked.terms is not :move(to) or is_as_shown(old db, to.bath.tank_id, to)))
 
   // It names just the objects that stop it.
   claim if succeeds { names_stops(old db, asked, result, tx.now) }
@@ -137,7 +160,7 @@ export mutation confirm(user: User, edit db: State, edit tx: Tx, seen: Seen<Batc
   claim if succeeds and result.is_empty() {
     identical(db.tanks, (old db).tanks) and every id: Text {
       if asked.chosen.has(id) {
-        db.objects.row(id) is some(object) and is_done(old db, id, object, asked.action, tx.now)
+        db.objects.row(id) is some(object) and is_done(old db, id, object, asked.terms, tx.now)
       } else {
         identical(db.objects.row(id), (old db).objects.row(id))
       }
@@ -147,11 +170,13 @@ export mutation confirm(user: User, edit db: State, edit tx: Tx, seen: Seen<Batc
   access.check_may_batch(tx.role)
   batch = seen.value
   check_size(batch.chosen.size)
-  check_clear(batch.action)
-  seen.check_unchanged(
-    Batch { ..batch, target: target_of(db, user, batch.action) },
-    message: "That tank has been refilled or advanced since you were asked, so nothing was moved.",
-  )
+  if batch.terms is :set_days(revision, _) { check_clear(revision) }
+  if batch.terms is :move(to) {
+    seen.check_unchanged(
+      Batch { ..batch, terms: :move(target_of(db, user, to.bath.tank_id)) },
+      message: "That tank has been refilled or advanced since you were asked, so nothing was moved.",
+    )
+  }
 
   Trial { changes, stops } = try_out(db, user, batch, tx.now)
   if not stops.is_empty() { return stops }
@@ -203,18 +228,18 @@ fn try_out(db: State, user: User, batch: Batch, now: Moment) -> Trial {
   }
 
   claim every id, change in result.changes {
-    batch.chosen.has(id) and is_done(db, id, change.object, batch.action, now)
+    batch.chosen.has(id) and is_done(db, id, change.object, batch.terms, now)
   }
 
   var trial = Trial {}
   for id, seen in batch.chosen {
     invariant every stop in trial.stops {
-      batch.chosen.get(stop.id) is some(was) and not may_join(db, stop.id, was, batch.action, now)
+      batch.chosen.get(stop.id) is some(was) and not may_join(db, stop.id, was, batch.terms, now)
     }
 
     invariant every other, was in batch.chosen {
       _rest.has(other)
-        or if may_join(db, other, was, batch.action, now) {
+        or if may_join(db, other, was, batch.terms, now) {
           trial.changes.has(other)
         } else {
           trial.stops.any(stop => stop.id == other)
@@ -222,10 +247,10 @@ fn try_out(db: State, user: User, batch: Batch, now: Moment) -> Trial {
     }
 
     invariant every other, change in trial.changes {
-      batch.chosen.has(other) and is_done(db, other, change.object, batch.action, now)
+      batch.chosen.has(other) and is_done(db, other, change.object, batch.terms, now)
     }
 
-    change = change_of(db, user, id, seen, batch.action, now) catch e {
+    change = change_of(db, user, id, seen, batch.terms, now) catch e {
       trial.stops.push(Stop { id, number: seen.number, reason: e.message })
       continue
     }
@@ -237,14 +262,14 @@ fn try_out(db: State, user: User, batch: Batch, now: Moment) -> Trial {
 }
 
 // Fails with the reason if the object stops the batch.
-fn change_of(db: State, user: User, id: Str, seen: Shown, action: Action, now: Moment) -> Change {
-  claim succeeds == may_join(db, id, seen, action, now)
-  claim if succeeds { is_done(db, id, result.object, action, now) }
+fn change_of(db: State, user: User, id: Str, seen: Shown, terms: Terms, now: Moment) -> Change {
+  claim succeeds == may_join(db, id, seen, terms, now)
+  claim if succeeds { is_done(db, id, result.object, terms, now) }
 
   var object = access.find_object(db, user, id) else fail calls.invalid("It has been deleted.")
 
   // Put back has its own reason for a finished object.
-  if object.is_finished and action is not :put_back {
+  if object.is_finished and terms is not :put_back(_) {
     fail calls.invalid("Its treatment is finished. It can only be changed from its own screen.")
   }
 
@@ -253,24 +278,25 @@ fn change_of(db: State, user: User, id: Str, seen: Shown, action: Action, now: M
   }
 
   was_in = object.tank_id()
-  (outcome, line): (Outcome, Text?) = match action {
-    :move(tank_id) => {
+  (outcome, line): (Outcome, Text?) = match terms {
+    :move(to) => {
+      tank_id = to.bath.tank_id
       tank = access.tank(db, user, tank_id)
       bath = Bath { tank_id, strength: tank.strength }
       (:moved(tank), moves.put_in(edit object, bath, tank.name, now))
     }
     :lift_out => (:lifted_out, moves.take_out(edit object, now))
-    :put_back => {
+    :put_back(lifted_from) => {
       (tank_id, tank) = moves.tank_lifted_from(db, user, object)
-      if seen.lifted_from != Target(tank_id, tank) {
+      if lifted_from.get(id) != Target(tank_id, tank) {
         fail calls.invalid("{tank.name} has been refilled or advanced since you were asked.")
       }
 
       (:put_back(tank), moves.go_back(db, user, edit object, now))
     }
     :finish => (:finished, moves.end_treatment(edit object, now))
-    :set_days(revision) => {
-      if object.plan != seen.plan {
+    :set_days(revision, plans) => {
+      if object.plan != plans.get(id) {
         fail calls.invalid("Its plan has changed since you were asked.")
       }
 
@@ -307,9 +333,8 @@ fn write_journal(edit db: State, edit tx: Tx, changes: Map<Text, Change>) {
 
 // ## What the claims mean
 
-spec fn is_target(db: State, action: Action, target: Target?) -> Bool {
-  :move(tank_id) = action else return target is none
-  is_as_shown(db, tank_id, target)
+spec fn bath_in(db: State, tank_id: Text) -> Bath? {
+  Bath { tank_id, strength: (try db.tanks.row(tank_id)).strength }
 }
 
 spec fn is_as_shown(db: State, tank_id: Text, target: Target?) -> Bool {
@@ -319,46 +344,46 @@ spec fn is_as_shown(db: State, tank_id: Text, target: Target?) -> Bool {
 
 spec fn names_stops(db: State, batch: Batch, stops: [Stop], now: Moment) -> Bool {
   stops.all(stop => batch.chosen.has(stop.id)) and every id, seen in batch.chosen {
-    may_join(db, id, seen, batch.action, now) != stops.any(stop => stop.id == id)
+    may_join(db, id, seen, batch.terms, now) != stops.any(stop => stop.id == id)
   }
 }
 
 // The object isn't finished, is as it was shown, and could have the same done to it alone.
-spec fn may_join(db: State, id: Text, seen: Shown, action: Action, now: Moment) -> Bool {
+spec fn may_join(db: State, id: Text, seen: Shown, terms: Terms, now: Moment) -> Bool {
   object = db.objects.row(id) else return false
   not object.is_finished
     and object.soaking.bath == seen.bath
     and object.soaking.past.size == seen.past_stay_count
-    and match action {
-      :move(tank_id) => db.tanks.row(tank_id) is some(tank)
-        and moves.may_move(object, Bath { tank_id, strength: tank.strength }, now)
+    and match terms {
+      :move(to) => bath_in(db, to.bath.tank_id) is some(bath) and moves.may_move(object, bath, now)
       :lift_out => object.soaking.bath is not none and not object.is_weighed_after(now)
-      :put_back => moves.may_go_back(db, object, now)
+      :put_back(lifted_from) => moves.may_go_back(db, object, now)
         and object.soaking.past.last() is some(stay)
-        and is_as_shown(db, stay.bath.tank_id, seen.lifted_from)
+        and is_as_shown(db, stay.bath.tank_id, lifted_from.get(id))
       :finish => object.may_finish(now) and not object.is_weighed_after(now)
-      :set_days(asked) => object.plan == seen.plan and match object.soaking.strength() {
-        some(strength) => asked.days_at(strength, object.plan) is not none
-        none => any strength in 1..=100 { asked.days_at(strength, object.plan) is not none }
-      }
+      :set_days(revision, plans) => object.plan == plans.get(id)
+        and match object.soaking.strength() {
+          some(strength) => revision.days_at(strength, object.plan) is not none
+          none => any strength in 1..=100 { revision.days_at(strength, object.plan) is not none }
+        }
     }
 }
 
 // `after` is the object with the action done to it, and nothing else.
-spec fn is_done(db: State, id: Text, after: Object, action: Action, now: Moment) -> Bool {
+spec fn is_done(db: State, id: Text, after: Object, terms: Terms, now: Moment) -> Bool {
   before = db.objects.row(id) else return false
-  not before.is_finished and after.is_finished == (action is :finish) and match action {
-    :move(tank_id) => db.tanks.row(tank_id) is some(tank)
-      and moves.may_move(before, Bath { tank_id, strength: tank.strength }, now)
-      and moves.is_moved(before, after, Bath { tank_id, strength: tank.strength }, now)
+  not before.is_finished and after.is_finished == (terms is :finish) and match terms {
+    :move(to) => bath_in(db, to.bath.tank_id) is some(bath)
+      and moves.may_move(before, bath, now)
+      and moves.is_moved(before, after, bath, now)
     :lift_out => moves.is_moved(before, after, none, now)
-    :put_back => moves.may_go_back(db, before, now)
+    :put_back(_) => moves.may_go_back(db, before, now)
       and moves.is_moved(before, after, moves.bath_to_go_back_to(db, before), now)
     :finish => before.may_finish(now) and moves.is_moved(before, after, none, now)
-    :set_days(asked) => identical(after, Object { ..before, plan: after.plan })
-      and after.plan.tolerance == (asked.tolerance else before.plan.tolerance)
+    :set_days(revision, _) => identical(after, Object { ..before, plan: after.plan })
+      and after.plan.tolerance == (revision.tolerance else before.plan.tolerance)
       and every strength in 1..=100 {
-        after.plan.days_at(strength) == asked.days_at(strength, before.plan)
+        after.plan.days_at(strength) == revision.days_at(strength, before.plan)
       }
   }
 }

@@ -171,7 +171,8 @@ test "Set days can't empty a plan, or say two things about a strength" {
     }
 
     var batch = aiko.send(Server.batches.ask(setting(40, 5), Set.of([bowl]))).batch
-    batch.action = :set_days(Revision { steps })
+    :set_days(_, plans) = copy batch.terms else never
+    batch.terms = :set_days(Revision { steps }, plans)
     expect aiko.send(Server.batches.confirm(Seen.of(batch))) fails e
       and e.message == "Choose one thing for 40%: give it days, or take it out."
   })
@@ -318,7 +319,7 @@ test "an empty batch is refused with the limit, and so is one of 501" {
     for count in [0, 501] {
       ids = List.filled_by(count, i => "{i}")
       chosen = Map.of(ids, id => (id, Shown { number: id, bath: none, past_stay_count: 0 }))
-      batch = Batch { action: :lift_out, target: none, chosen }
+      batch = Batch { terms: :lift_out, chosen }
       expect aiko.send(Server.batches.confirm(Seen.of(batch))) fails e
         and e.message == "A batch has to have 1 to 500 objects, and this has {count}."
     }

@@ -36,13 +36,16 @@ pub view BatchControls(chosen: ticks, offers_put_back: Bool = false) {
 
     @question = none
     chosen.clear()
-    toasts.show("Done for {asked.batch.chosen.size.with_noun("object", "objects")}.", kind: :success)
+    toasts.show(
+      "Done for {asked.batch.chosen.size.with_noun("object", "objects")}.",
+      kind: :success,
+    )
   }
 
   fn untick_stops(asked: Question) {
     @is_refused = true
     chosen.set(asked.stops.map(stop => stop.id), false)
-    if chosen.ids.is_empty() { @question = none } else { await ask(asked.batch.action) }
+    if chosen.ids.is_empty() { @question = none } else { await ask(asked.action) }
   }
 
   <button disabled={@is_empty} on.click={@filling = :tank}>"Move"</button>

@@ -49,7 +49,7 @@ pub view QuestionDialog(question: Question, is_refused: Bool, on.confirm, on.unt
 
 fn deed_text(question: Question) -> Text {
   counted = question.batch.chosen.size.with_noun("object", "objects")
-  match question.batch.action {
+  match question.action {
     :move(_) => "Move {counted}"
     :lift_out => "Lift out {counted}"
     :put_back => "Put back {counted}"
