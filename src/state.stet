@@ -1,7 +1,7 @@
 // What the server saves, and the rules that it follows. Rows are held in memory, and each change is
 // synced to a log on disk before the reply is sent.
 import server/members
-import server/saved_state
+import server/saved_state { Tx }
 import server/store
 import ./model/object { Object }
 import ./model/spelling
@@ -88,153 +88,33 @@ pub State is saved_state.Stored {
 
   // This runs after every change, whichever mutation made it. If a rule is broken, nothing is
   // saved.
-  fn rules(before: State, after: State, edit tx: saved_state.Tx) {
-    State { names, tanks, objects, journal, senders } = after
-    is_conservator = tx.role >= Role.conservator.rank()
+  fn rules(before: State, after: State, edit tx: Tx) {
+    // A new table won't compile until it's listed here. Give it rules too.
+    State { names: _, senders: _, tanks: _, objects: _, journal } = after
 
-    only_own_name = names.all_changes(before.names, (member_id, _, _) => member_id == tx.user_id)
-    tx.guard_rule("only a conservator can set someone else's name", only_own_name or is_conservator)
+    check_people(before, after, edit tx)
+    check_tanks(before, after, edit tx)
+    check_objects(before, after, edit tx)
+    check_weighings(before, after, edit tx)
 
-    // This looks at every row, since it's a change to the sender's account that would break it.
-    senders_stand = senders.all().to_list().all(((id, sender)) => {
-      rules.may_stay_invited(tx.members.get(id), tx.members.get(sender.id), sender.rank)
-    })
+    // The journal's rules stay here, since the `proved require` lines in those functions only pass
+    // on to the mutations, which have to prove them, if this function has such a line too.
+    old_lines_stand = journal.all_old_rows(before.journal, _ => false)
+    kept_old_lines_stand = tx.keeps_rule("the journal is never changed", old_lines_stand)
+    proved require kept_old_lines_stand
 
-    tx.guard_rule("an invitation doesn't outlast its sender's role", senders_stand)
-
-    numbers_are_free = objects.all_changes(before.objects, (_, old_object, new_object) => {
-      number = new_object?.label.number else return true
-      old_object?.label.number == number
-        or objects.count_by(it => it.number, spelling.key_of(number)) == 1
-    })
-
-    tx.guard_rule("an object isn't given a number that's taken", numbers_are_free)
-
-    may_change_tanks = tanks.all_changes(before.tanks, (_, _, _) => is_conservator)
-    kept_tanks = tx.keeps_rule("only a conservator can change a tank", may_change_tanks)
-    proved require kept_tanks
-
-    advances_are_earned = tanks.all_changes(before.tanks, (id, old_tank, new_tank) => {
-      old_tank?.strength == new_tank?.strength
-        or before.contents(id).all(object => rules.may_follow(object, old_tank, new_tank, tx.now))
-    })
-
-    kept_advances = tx.keeps_rule(
-      "a tank advances one step, when every object in it is ready",
-      advances_are_earned,
-    )
-    proved require kept_advances
-
-    used_tanks_stay = tanks.all_changes(before.tanks, (id, _, new_tank) => {
-      new_tank is not none
-        or objects.all().to_list().all(((_, object)) => rules.has_no_stay_in(object, id))
-    })
-
-    kept_used = tx.keeps_rule("a tank that's in an object's record is kept", used_tanks_stay)
-    proved require kept_used
-
-    baths_are_dated = tanks.all_changes(before.tanks, (_, old_tank, new_tank) => {
-      rules.dates_its_bath(old_tank, new_tank, tx.now)
-    })
-
-    kept_dates = tx.keeps_rule("a tank's date is when it came to its strength", baths_are_dated)
-    proved require kept_dates
-
-    starts_are_fair = objects.all_changes(before.objects, (_, old_object, new_object) => {
-      (none, some(object)) = (old_object, new_object) else return true
-      tank = if object.tank_id() is some(id) { tanks.get(id) } else { none }
-
-      // Only the sample's objects have a past. They come with the lab's first tanks.
-      is_sample = tank is not none and before.tanks.size() == 0
-      is_sample or rules.starts_afresh(object, tank, tx.now)
-    })
-
-    kept_starts = tx.keeps_rule(
-      "an object starts at its first strength, with no unearned days",
-      starts_are_fair,
-    )
-    proved require kept_starts
-
-    credit_is_exact = objects.all_changes(before.objects, (_, old_object, new_object) => {
-      rules.keeps_credit(old_object, new_object, tx.now)
-    })
-
-    kept_credit = tx.keeps_rule("an object keeps its exact credited days", credit_is_exact)
-    proved require kept_credit
-
-    stays_stand = objects.all_changes(before.objects, (_, old_object, new_object) => {
-      rules.keeps_stays(old_object, new_object, tx.now)
-    })
-
-    kept_stays = tx.keeps_rule("a stay begins at the move, and is never rewritten", stays_stand)
-    proved require kept_stays
-
-    steps_are_earned = objects.all_changes(before.objects, (_, old_object, new_object) => {
-      rules.goes_on_when_ready(old_object, new_object, tx.now)
-    })
-
-    kept_steps =
-      tx.keeps_rule("an object goes up or finishes only when it's ready", steps_are_earned)
-    proved require kept_steps
-
-    may_change_objects = objects.all_changes(before.objects, (_, old_object, new_object) => {
-      is_conservator or rules.only_weighings_differ(old_object, new_object)
-    })
-
-    kept_objects = tx.keeps_rule("a technician can only change weighings", may_change_objects)
-    proved require kept_objects
-
-    weighings_stand = objects.all_changes(before.objects, (_, old_object, new_object) => {
-      rules.keeps_weighings(old_object, new_object, tx.user_id, is_conservator)
-    })
-
-    kept_weighings = tx.keeps_rule("a weighing is never erased or rewritten", weighings_stand)
-    proved require kept_weighings
-
-    weighings_are_honest = objects.all_changes(before.objects, (_, old_object, new_object) => {
-      rules.signs_new_weighings(old_object, new_object, tx.user_id, tx.now)
-    })
-
-    kept_honest =
-      tx.keeps_rule("a weighing is its author's, and isn't postdated", weighings_are_honest)
-    proved require kept_honest
-
-    weighings_are_filed = objects.all_changes(before.objects, (_, old_object, new_object) => {
-      rules.files_new_weighings(old_object, new_object)
-    })
-
-    kept_filing =
-      tx.keeps_rule("a weighing is filed at the strength that it was taken at", weighings_are_filed)
-    proved require kept_filing
-
-    weighings_stay_filed = objects.all_changes(before.objects, (_, old_object, new_object) => {
-      rules.keeps_weighings_filed(old_object, new_object)
-    })
-
-    kept_filed = tx.keeps_rule("a move doesn't misfile a weighing", weighings_stay_filed)
-    proved require kept_filed
-
-    weighings_are_apart = objects.all_changes(before.objects, (_, old_object, new_object) => {
-      rules.spaces_new_weighings(old_object, new_object)
-    })
-
-    kept_apart = tx.keeps_rule("only one weighing a day counts at a strength", weighings_are_apart)
-    proved require kept_apart
-
-    journal_stands = journal.all_old_rows(before.journal, _ => false)
-    kept_journal = tx.keeps_rule("the journal is never changed", journal_stands)
-    proved require kept_journal
-
-    journal_is_signed = journal.all_new_values(
+    new_lines_are_signed = journal.all_new_values(
       before.journal,
       entry => (copy entry.author_id, entry.at),
       ((author_id, at)) => author_id == tx.user_id and at == tx.now,
     )
 
-    kept_signed = tx.keeps_rule("the journal says who made a change, and when", journal_is_signed)
-    proved require kept_signed
+    kept_new_lines_are_signed =
+      tx.keeps_rule("the journal says who made a change, and when", new_lines_are_signed)
+    proved require kept_new_lines_are_signed
   }
 
+  // These run after every change too, and on every row when a release first starts.
   fn invariants(before: State, after: State, edit checks: saved_state.Checks) {
     State { tanks, objects, .. } = after
 
@@ -265,4 +145,165 @@ pub State is saved_state.Stored {
     kept_finished = checks.keeps_rule("a finished object isn't in a bath", finished_ones_are_out)
     proved require kept_finished
   }
+}
+
+// ## The rules for a change, by subject
+// Each is checked before a change is saved. Those that use `keeps_rule` are also proved for every
+// mutation. The three that use `guard_rule` aren't, and each says why.
+
+fn is_conservator(tx: Tx) -> Bool { tx.role >= Role.conservator.rank() }
+
+fn check_people(before: State, after: State, edit tx: Tx) {
+  // This came with the starter as a check, and stays one, since no treatment depends on a name.
+  only_own_name = after.names.all_changes(before.names, (id, _, _) => id == tx.user_id)
+  tx.guard_rule(
+    "only a conservator can set someone else's name",
+    only_own_name or is_conservator(tx),
+  )
+
+  // This looks at every row, since it's a change to the sender's account that would break it. A
+  // proof starts from any rows and accounts at all, so it can't know that the untouched ones pass.
+  senders_stand = after.senders.all().to_list().all(((id, sender)) => {
+    rules.may_stay_invited(tx.members.get(id), tx.members.get(sender.id), sender.rank)
+  })
+
+  tx.guard_rule("an invitation doesn't outlast its sender's role", senders_stand)
+}
+
+fn check_tanks(before: State, after: State, edit tx: Tx) {
+  tanks = after.tanks
+
+  may_change_tanks = tanks.all_changes(before.tanks, (_, _, _) => is_conservator(tx))
+  kept_may_change_tanks = tx.keeps_rule("only a conservator can change a tank", may_change_tanks)
+  proved require kept_may_change_tanks
+
+  advances_are_earned = tanks.all_changes(before.tanks, (id, old_tank, new_tank) => {
+    old_tank?.strength == new_tank?.strength
+      or before.contents(id).all(object => rules.may_follow(object, old_tank, new_tank, tx.now))
+  })
+
+  kept_advances_are_earned =
+    tx.keeps_rule("a tank advances one step, when every object in it is ready", advances_are_earned)
+  proved require kept_advances_are_earned
+
+  used_tanks_stay = tanks.all_changes(before.tanks, (id, _, new_tank) => {
+    new_tank is not none
+      or after.objects.all().to_list().all(((_, object)) => rules.has_no_stay_in(object, id))
+  })
+
+  kept_used_tanks_stay =
+    tx.keeps_rule("a tank that's in an object's record is kept", used_tanks_stay)
+  proved require kept_used_tanks_stay
+
+  baths_are_dated = tanks.all_changes(before.tanks, (_, old_tank, new_tank) => {
+    rules.dates_its_bath(old_tank, new_tank, tx.now)
+  })
+
+  kept_baths_are_dated =
+    tx.keeps_rule("a tank's date is when it came to its strength", baths_are_dated)
+  proved require kept_baths_are_dated
+}
+
+fn check_objects(before: State, after: State, edit tx: Tx) {
+  objects = after.objects
+
+  // A proof would need claims that a pasted list's numbers, and the sample's, differ from each
+  // other and from the lab's in every spelling. `spelling.key_of` and the list's reader are only
+  // tested.
+  numbers_are_free = objects.all_changes(before.objects, (_, old_object, new_object) => {
+    number = new_object?.label.number else return true
+    old_object?.label.number == number
+      or objects.count_by(it => it.number, spelling.key_of(number)) == 1
+  })
+
+  tx.guard_rule("an object isn't given a number that's taken", numbers_are_free)
+
+  starts_are_fair = objects.all_changes(before.objects, (_, old_object, new_object) => {
+    (none, some(object)) = (old_object, new_object) else return true
+    tank = if object.tank_id() is some(id) { after.tanks.get(id) } else { none }
+
+    // Only the sample's objects have a past. They come with the lab's first tanks.
+    is_sample = tank is not none and before.tanks.size() == 0
+    is_sample or rules.starts_afresh(object, tank, tx.now)
+  })
+
+  kept_starts_are_fair =
+    tx.keeps_rule("an object starts at its first strength, with no unearned days", starts_are_fair)
+  proved require kept_starts_are_fair
+
+  credit_is_exact = objects.all_changes(before.objects, (_, old_object, new_object) => {
+    rules.keeps_credit(old_object, new_object, tx.now)
+  })
+
+  kept_credit_is_exact = tx.keeps_rule("an object keeps its exact credited days", credit_is_exact)
+  proved require kept_credit_is_exact
+
+  stays_stand = objects.all_changes(before.objects, (_, old_object, new_object) => {
+    rules.keeps_stays(old_object, new_object, tx.now)
+  })
+
+  kept_stays_stand = tx.keeps_rule("a stay begins at the move, and is never rewritten", stays_stand)
+  proved require kept_stays_stand
+
+  steps_are_earned = objects.all_changes(before.objects, (_, old_object, new_object) => {
+    rules.goes_on_when_ready(old_object, new_object, tx.now)
+  })
+
+  kept_steps_are_earned =
+    tx.keeps_rule("an object goes up or finishes only when it's ready", steps_are_earned)
+  proved require kept_steps_are_earned
+
+  may_change_objects = objects.all_changes(before.objects, (_, old_object, new_object) => {
+    is_conservator(tx) or rules.only_weighings_differ(old_object, new_object)
+  })
+
+  kept_may_change_objects =
+    tx.keeps_rule("a technician can only change weighings", may_change_objects)
+  proved require kept_may_change_objects
+}
+
+fn check_weighings(before: State, after: State, edit tx: Tx) {
+  objects = after.objects
+
+  // These two protect the weighings that an object already had.
+  old_ones_stand = objects.all_changes(before.objects, (_, old_object, new_object) => {
+    rules.keeps_weighings(old_object, new_object, tx.user_id, is_conservator(tx))
+  })
+
+  kept_old_ones_stand = tx.keeps_rule("a weighing is never erased or rewritten", old_ones_stand)
+  proved require kept_old_ones_stand
+
+  moves_misfile_none = objects.all_changes(before.objects, (_, old_object, new_object) => {
+    rules.keeps_weighings_filed(old_object, new_object)
+  })
+
+  kept_moves_misfile_none = tx.keeps_rule("a move doesn't misfile a weighing", moves_misfile_none)
+  proved require kept_moves_misfile_none
+
+  // These three test the weighings that a change adds.
+  new_ones_are_signed = objects.all_changes(before.objects, (_, old_object, new_object) => {
+    rules.signs_new_weighings(old_object, new_object, tx.user_id, tx.now)
+  })
+
+  kept_new_ones_are_signed =
+    tx.keeps_rule("a weighing is its author's, and isn't postdated", new_ones_are_signed)
+  proved require kept_new_ones_are_signed
+
+  new_ones_match_their_bath = objects.all_changes(before.objects, (_, old_object, new_object) => {
+    rules.files_new_weighings(old_object, new_object)
+  })
+
+  kept_new_ones_match_their_bath = tx.keeps_rule(
+    "a weighing is filed at the strength that it was taken at",
+    new_ones_match_their_bath,
+  )
+  proved require kept_new_ones_match_their_bath
+
+  new_ones_are_apart = objects.all_changes(before.objects, (_, old_object, new_object) => {
+    rules.spaces_new_weighings(old_object, new_object)
+  })
+
+  kept_new_ones_are_apart =
+    tx.keeps_rule("only one weighing a day counts at a strength", new_ones_are_apart)
+  proved require kept_new_ones_are_apart
 }
