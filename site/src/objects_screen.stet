@@ -3,11 +3,11 @@ import icons { Icon }
 import extra/data_table { Query }
 import ../../src/account
 import ../../src/overview
-import ../../src/progress { ObjectSummary }
 import ./batch_controls { BatchControls }
 import ./choosing { ChoiceBar, Tick }
 import ./layout { Shell }
-import ./object_table { ObjectCell, Row, out_of_text }
+import ./object_table { ObjectCell }
+import ./out_of_search { rows_to_search }
 
 view ObjectsScreen(
   edit search: Text = "",
@@ -69,16 +69,4 @@ view ObjectsScreen(
     }
   </data_table.Table>
   <data_table.Footer table={@table}/>
-}
-
-// The table matches each word by itself, so a search for "Out of Tank A" would also find what's out
-// of Tank B, which has an "a" in it.
-fn rows_to_search(objects: [ObjectSummary], query: Query) -> List<Row> {
-  (rows, words) = (objects.map(object => Row(object)), query.search_words())
-  names =
-    Set.of(objects.filter_map(it => it.lifted_from_name) + objects.filter_map(it => it.tank?.name))
-  named =
-    names.into_list().filter(name => Query { search: out_of_text(name) }.search_words() == words)
-  if named.is_empty() { return rows }
-  rows.filter(row => row.object.lifted_from_name is some(name) and named.has(name))
 }
