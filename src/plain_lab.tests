@@ -353,7 +353,6 @@ fn RealLab.expect_to_show(self, plain: PlainLab) {
     expect shown.lifted_from_name == object.lifted_from.map(vat => Text(vat.name))
     expect shown.progress?.strength == object.spell.strength
     expect shown.progress?.steadiness.name == object.steadiness()
-    expect shown.progress?.is_steady == object.is_steady()
     expect (shown.status is :finished) == object.is_finished
     expect record.steps.last()?.strength == object.last_strength
     for step in record.steps {

@@ -26,7 +26,6 @@ pub data Progress {
   is_weighed_today: Bool,
   change: Hundredths?,  // between its last two weights, as a percentage
   steadiness: Steadiness,
-  is_steady: Bool,
 }
 
 pub type Status = ready | ready_to_finish | soaking | out_of_bath | finished
@@ -93,7 +92,6 @@ fn last_weight(object: Object) -> LastWeight? {
 fn progress_of(object: Object, now: Moment) -> Progress? {
   strength = try object.soaking.strength()
   (counted, today) = (object.counted_weighings(), lab_time.date(now))
-  steadiness = object.steadiness(now)
   Progress {
     strength,
     days: shown_days(object.soaking.credit(strength, now)),
@@ -104,8 +102,7 @@ fn progress_of(object: Object, now: Moment) -> Progress? {
     is_weighed_today: object.weighing_on(today, strength) is not none,
     change: weights.last_two(counted)
       .map(((earlier, later)) => weights.percent_change(earlier.grams, later.grams)),
-    steadiness,
-    is_steady: steadiness is :steady,
+    steadiness: object.steadiness(now),
   }
 }
 

@@ -65,7 +65,9 @@ test "twelve hours between weighings are enough, whenever they're logged" {
     }
 
     shown = summary(aiko, bowl)
-    expect (shown.holdup else "") == holdup and shown.progress?.is_steady == holdup.is_empty()
+    expect (shown.holdup else "") == holdup
+    expect shown.progress is some(progress)
+      and (progress.steadiness is :steady) == holdup.is_empty()
   })
 }
 
@@ -120,7 +122,7 @@ test "the sheet stops hiding an object once its last weighing is too old" with t
     tank = add_tank(aiko, "Tank A")
     bowl = neglected_bowl(aiko, tank)
     wait_until("2027-03-16", "18:00")
-    expect summary(aiko, bowl).progress?.is_steady == true
+    expect summary(aiko, bowl).progress?.steadiness == :steady
     tab = aiko.open_tab("/weigh")
     tab.click("Hide steady objects")
     expect tab.is_visible("Every object in this tank is steady.")

@@ -5,6 +5,7 @@ import server/scenarios { kill, move_clock, start, wait }
 import ./main { play }
 import ./model/object
 import ./model/soaking { Bath }
+import ./model/weights { Steadiness }
 import ./scenes {
   add_object, add_tank, advance_tank, bowl_in_a_tank, conservator, entry, filed, finish, lift_out,
   log_at, make_steady, move_object, put_back, summary, technician, wait_until, weigh, weigh_call,
@@ -16,9 +17,9 @@ with scenarios
 test "an object is steady once its last two weights are close" {
   play(() => {
     (bowl, taro) = (bowl_in_a_tank(conservator()), technician())
-    for (grams, is_steady) in [(1000, false), (1020, false), (1025, true)] {
+    for (grams, steadiness) in [(1000, Steadiness.too_few), (1020, :changing), (1025, :steady)] {
       weigh(taro, bowl, Grams(grams))
-      expect summary(taro, bowl).progress?.is_steady == is_steady
+      expect summary(taro, bowl).progress?.steadiness == steadiness
       wait(24h)
     }
 

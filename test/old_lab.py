@@ -56,7 +56,7 @@ def check_twins():
 
         shown = objects()[number]
         assert (shown["name"], shown["progress"]["days_needed"]) == ("Board", 5)
-        assert shown["progress"]["is_steady"] and shown["tank"]["name"] == other_tank
+        assert shown["progress"]["steadiness"] == "steady" and shown["tank"]["name"] == other_tank
         assert tanks()[other_tank]["ladder"] == [20, 30]
 
     for number, taken in [("W-1", "Wー1"), ("Wー1", "W-1"), ("W-3", "W−1")]:

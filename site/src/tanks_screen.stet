@@ -65,8 +65,9 @@ view Totals(tanks: [TankSummary]) {
   live objects = tanks.flat_map(tank => tank.objects)
 
   // These have their days, so a weighing may be all that they need.
-  live to_weigh =
-    @objects.count(it => it.progress is some(done) and done.has_days and not done.is_steady)
+  live to_weigh = @objects.count(
+    it => it.progress is some(done) and done.has_days and done.steadiness is not :steady
+  )
 
   <dl class="stats">
     <div><dt>"Objects soaking"</dt><dd>{@objects.size}</dd></div>

@@ -63,8 +63,9 @@ view TankSheet(tank: TankSummary, only_unsteady: Bool) {
   live done = tank.objects.count(object => is_weighed(object))
 
   // One that has just become steady stays, so that the rows don't move under the technician.
-  live listed =
-    tank.objects.filter(it => not only_unsteady or it.progress?.is_steady != true or is_weighed(it))
+  live listed = tank.objects.filter(
+    it => not only_unsteady or it.progress?.steadiness != :steady or is_weighed(it)
+  )
 
   fn focus_after(position: Int) {
     rest = @listed[min(position + 1, @listed.size)..]
