@@ -107,19 +107,6 @@ pub fn check_clock(object: Object, now: Moment) {
   }
 }
 
-// The rules let a conservator change a plan, so they wouldn't notice a move that did.
-spec fn keeps_plans(before: State, after: State) -> Bool {
-  every id: Text {
-    identical(after.objects.row(id)?.plan, before.objects.row(id)?.plan)
-  }
-}
-
-// A batch claims the same of each of its objects.
-spec fn moves_one(before: State, after: State, id: Text, bath: Bath?, now: Moment) -> Bool {
-  (some(was), some(object)) = (before.objects.row(id), after.objects.row(id)) else return false
-  is_moved(was, object, bath, now)
-}
-
 // This also takes a finished object back into treatment.
 export mutation move(user: User, edit db: State, edit tx: Tx, seen: Seen<Move>) {
   // The rules would all hold if every move were refused, so this says when one goes through.
@@ -132,10 +119,6 @@ export mutation move(user: User, edit db: State, edit tx: Tx, seen: Seen<Move>) 
       and was.tank_id() != asked.to.tank_id
       and refusal(was, asked.to.strength, tx.now) is none
       and not was.is_weighed_after(tx.now))
-  claim if succeeds {
-    db.objects.row(asked.from.object_id)?.soaking.bath == asked.to
-  }
-
   claim if succeeds { keeps_plans(old db, db) }
   claim if succeeds {
     moves_one(old db, db, asked.from.object_id, asked.to, tx.now)
@@ -224,6 +207,15 @@ export mutation finish(user: User, edit db: State, edit tx: Tx, seen: Seen<Where
   db.objects.put(id, object)
 }
 
+fn why_unfinished(object: Object, now: Moment) -> Text {
+  reasons = match object.next_strength() {
+    some(next) => "still has to go through {next}%"
+    none => holdups.describe(holdups.until_ready(object, now))
+  }
+
+  "{object.label.number} can't be finished yet: it {reasons}."
+}
+
 // ## What's done to the object, whether it's alone or in a batch
 // Each of these fails with the reason, or else returns the line for the object's journal.
 
@@ -270,20 +262,6 @@ pub fn go_back(db: State, user: User, edit object: Object, now: Moment) -> Text 
   "Put {object.label.number} back in {tank.name} at {tank.strength}%"
 }
 
-// Nothing calls this. It proves that an object that's lifted out and put back ends up in the tank
-// that it was in, whatever has become of the tanks meanwhile, and earns nothing while it's out.
-pub fn there_and_back(later: State, user: User, edit object: Object, lifted: Moment, back: Moment) {
-  claim if succeeds { object.tank_id() == (old object).tank_id() }
-  claim if succeeds and (old object).soaking.since <= lifted <= back {
-    every strength in 1..=100 {
-      object.soaking.credit(strength, back) == (old object).soaking.credit(strength, lifted)
-    }
-  }
-
-  _ = take_out(edit object, lifted)
-  _ = go_back(later, user, edit object, back)
-}
-
 pub fn end_treatment(edit object: Object, now: Moment) -> Text {
   spec was = old object
   claim succeeds == (not was.is_finished and was.may_finish(now) and not was.is_weighed_after(now))
@@ -299,6 +277,37 @@ pub fn end_treatment(edit object: Object, now: Moment) -> Text {
   object.soaking.move_to(none, now)
   object.is_finished = true
   "Finished {object.label.number}'s treatment"
+}
+
+// ## What lifting out and putting back add up to
+
+// Nothing calls this. It proves that an object that's lifted out and put back ends up in the tank
+// that it was in, whatever has become of the tanks meanwhile, and earns nothing while it's out.
+pub fn there_and_back(later: State, user: User, edit object: Object, lifted: Moment, back: Moment) {
+  claim if succeeds { object.tank_id() == (old object).tank_id() }
+  claim if succeeds and (old object).soaking.since <= lifted <= back {
+    every strength in 1..=100 {
+      object.soaking.credit(strength, back) == (old object).soaking.credit(strength, lifted)
+    }
+  }
+
+  _ = take_out(edit object, lifted)
+  _ = go_back(later, user, edit object, back)
+}
+
+// ## What the claims mean
+
+// The rules let a conservator change a plan, so they wouldn't notice a move that did.
+spec fn keeps_plans(before: State, after: State) -> Bool {
+  every id: Text {
+    identical(after.objects.row(id)?.plan, before.objects.row(id)?.plan)
+  }
+}
+
+// A batch claims the same of each of its objects.
+spec fn moves_one(before: State, after: State, id: Text, bath: Bath?, now: Moment) -> Bool {
+  (some(was), some(object)) = (before.objects.row(id), after.objects.row(id)) else return false
+  is_moved(was, object, bath, now)
 }
 
 pub spec fn may_move(object: Object, bath: Bath, now: Moment) -> Bool {
@@ -333,13 +342,4 @@ pub spec fn is_moved(before: Object, after: Object, bath: Bath?, now: Moment) ->
       soaking: after.soaking,
       is_finished: after.is_finished,
     })
-}
-
-fn why_unfinished(object: Object, now: Moment) -> Text {
-  reasons = match object.next_strength() {
-    some(next) => "still has to go through {next}%"
-    none => holdups.describe(holdups.until_ready(object, now))
-  }
-
-  "{object.label.number} can't be finished yet: it {reasons}."
 }
