@@ -48,7 +48,7 @@
 - An object can be deleted only if it has never been weighed, and a tank only if no object's record has it.
 
 ### Weighing
-- Two weights are close enough if the later is within 0.5% of the earlier, up or down, unless a conservator sets another tolerance for the object. A weight is compared with the one before, however old that is.
+- A weight is compared with the one before, however old that is. The tolerance is a share of that earlier weight, up or down.
 - A second weighing on one day at one strength is refused until the first is struck out. One on the next day is accepted however soon it comes, and is one of the last two.
 - An object that isn't steady is given the first reason that applies: it has fewer than two weighings, its weight is still changing, its last weighing is too old, or its last two are too close together. The last two reasons ask for another weighing.
 - An earlier weighing's time stands for its whole minute. If the object soaked at just one strength during it, the weighing is filed there, dated at its first moment in the bath in that minute. If it soaked at more, it's refused, with the strengths named, and the minute before or after is asked for. If it was in no bath, it's refused.

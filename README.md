@@ -1,100 +1,101 @@
 # Wood Treatment Calendar
 
-A conservation lab's tracker for excavated wood that soaks in ever stronger baths of wax. It counts each object's days, says whether its weight is steady, shows which objects are holding up each tank, and forecasts when each tank can advance. Conservators set plans, move objects and advance tanks. They can paste a list of up to 500 objects from a spreadsheet, and tick up to 500 to move, lift out, put back, finish or replan together. Technicians log weighings. NOTES.md has the rules.
+A conservation lab preserves wet, excavated wood by soaking it in ever stronger baths of wax. Many objects share a tank, and its bath can be strengthened only when every one of them is ready. This web app counts each object's days, keeps its weighings, shows which objects are holding up each tank, and forecasts when each tank can advance.
 
-    ADMIN_EMAIL=you@example.com ADMIN_PASSWORD=a-long-password stet run --watch
+Conservators give each object a plan, which says how many days it needs at each strength. They also move objects and advance tanks, and can register or work on many objects at once. Technicians log weighings.
 
-Open http://127.0.0.1:8081 and sign in with those. That needs Node 22.15 or later. An empty lab offers a sample to try. Invite the others from People: `stet run` prints the mail that it would send. Any admin can demote or disable any other.
+- An object is **ready** when it has soaked for the days that its plan gives for its present strength, and its weight is steady.
+- Its weight is **steady** when its last two weights at that strength are within its tolerance, which is 0.5% unless a conservator sets another. It also has to have soaked for at least 12 hours between those two, and for at most 14 days since. A weight doesn't count if it was struck out, or the object has been at another strength since.
 
-Disabling someone, or lowering their role, withdraws every unaccepted invitation that they were the last to send. Enabling or promoting them restores none. That has two limits, so look through People afterwards:
-- An invitation that has been accepted stands. Disable that account too if you don't trust it.
-- So does one that was saved before the app recorded senders, unless it has been sent again since. Withdraw it by hand, with its Delete button.
+NOTES.md has the rest of the rules.
 
-A tank or an object that was in use before the app can be given the day that it began, from 2000-01-01 up to today. A wrong date in that range can't be caught, such as 2017 for 2027, and it gives the object those days. So check the year before you save.
+## Trying it
+This takes one object through its first bath. Its dates are in the past, so type them as they are on any day. Start an empty lab in a temporary folder, which needs Node 22.15 or later:
 
-A search for "Out of" a tank ignores accents and a word that's repeated, so it can't tell "Öl" from "Ol", or "Room 1 Bay 2 Tank 1" from "Room 1 Bay 2 Tank 2", and gives what's out of both. The Tank filter tells those apart. An earlier weighing isn't marked as logged later.
+    DATA=$(mktemp -d) ADMIN_EMAIL=you@example.com ADMIN_PASSWORD=a-long-password stet run --watch
 
-## What's proved
-`stet prove` shows these for every change that the server can make, and each is checked again before a change is saved.
-- A tank that holds objects changes strength only by one step up, and only when every object in it is ready. One that's lifted out isn't in it.
-- Whenever a tank's strength changes, it's dated from that moment, and no change backdates it afterwards.
-- An object goes into a stronger bath than it has known only when it's ready and its plan has that strength next. Its first bath needs no readiness. It's finished only when it's ready at the last strength in its plan.
-- A new object has no past. If it's registered in a tank, that's at the first strength in its plan, with no days from before the tank came to that strength, or from before 2000. This isn't proved of objects that are added together with a lab's first tanks, as the sample's are.
-- An object's record of where it has soaked is never rewritten. A move only ends one stay and begins the next, at that moment. So no change adds to or takes from its credited time, by even a microsecond, and a move between tanks of one strength makes no difference later either. The one exception is deleting an object that was never weighed.
-- An object is always counted at its tank's strength, a finished one is never in a bath, and a tank that's in an object's record isn't deleted.
-- A weighing is filed at the strength that the object was in when it was taken, and no later move makes that untrue while it counts. No two that count are from the same day and strength.
-- A weighing is in the name of whoever logged it, isn't dated in the future, and is never erased or rewritten. A technician can strike out only their own.
-- Only a conservator or an admin changes a tank, or anything about an object but its weighings.
-- The journal is only added to, and each line records who made the change, and when.
+1. Open http://127.0.0.1:8081, and sign in with that address and password.
+2. Press **Add a tank**. Give it the name `Tank A` and the strengths `20, 40`, set "At that strength since" to 5 January 2026, and press **Add tank**. It starts at 20%, the first of its strengths.
+3. Open **Tank A**, and press **Register an object**. Give it the number `W-1` and the name `Bowl`, with `30` days at 20% and `30` at 40%. Set "Soaking since" to 5 January 2026, and press **Register**. It has had its days, but its screen says "This object needs 2 more weighings."
+4. Press **Log an earlier weighing**. Enter `1000` grams on 2 February 2026 at 10:00 in the morning, and press **Log it**.
+5. Go to **Tanks** to see what holds the tank up. Its card says "W-1 Bowl needs 1 more weighing", and its Advance button is disabled.
+6. Go to **Weigh**, type `1002` beside W-1, and press Enter. That logs today's weight, and the row says "Steady, +0.20%".
+7. Go back to **Tanks**, where Tank A is now "Ready to advance". Press **Advance to 40%**, and then **Advance**. The tank is at 40%, and W-1 "needs 30 more days and 2 more weighings" there.
 
-The rest are proved of the functions that decide them.
+An empty lab also offers a larger sample to look around. To keep your records, leave out `DATA`, and they're saved in data/. Invite the others from People: `stet run` prints the mail that it would send. Any admin can demote or disable any other.
 
-### Being ready
-- An object is ready just when it has the days that its plan gives for its present strength, and its weight is steady.
-- Its weight is steady just when its last two weights are within its tolerance, and it has soaked for at least 12 hours between them and at most 14 days since. For those two limits, time in any tank counts, and time lifted out doesn't.
-- Those two weights are from different days. A weight counts unless it was struck out, is from another strength, or the object has been at another strength since.
-- In a tank that has a next strength, an object is said to hold it up just when its days, its weights or its plan would stop the advance.
+## Limits
+### Dates and the clock
+- A tank or an object that was in use before the app can be given the day that it began, from 2000-01-01 up to today. A wrong date in that range, such as 2017 for 2027, can't be caught, and gives the object those days. A wrong "Soaking since" can't be corrected once the object has been weighed, so check the year before you save.
+- Days are counted by the server's clock, so keep it right. If it runs ahead, objects are credited with days that they haven't had. One that's moved meanwhile keeps them when the clock is corrected, and can then be ready too soon.
+- While the clock is behind an object's last move, that object earns nothing, and its last weighing gets no older. While it's behind its last weighing, a move, Put back or an advance is refused, though no holdup or warning is shown.
 
-### One tank or object
-- A tank that a conservator adds isn't backdated to before 2000.
-- If two conservators agree to the same advance, one straight after the other, the second is refused and the tank is one strength higher.
-- An advance, a move, a finish or a weight from the weighing sheet goes through, and is saved as it was asked for, if the rules in NOTES.md allow it and what the person saw is still true.
-- A weight from the sheet is saved only on the day and at the strength that the sheet sent with it. That the sheet sends the ones that it had when the weight was typed is only tested.
-- An earlier weighing is dated on the day that was typed, within one minute and never in the future. The object was at no other strength at any moment of that minute. That it's the minute that was typed is only tested.
-- After an advance, any object that's out of that tank can be put back, unless it's among those that the request says the conservator was warned of. The list that the question is made from has just those that the new strength would shut out. That the question shows it, and the request has the same ones, is only tested.
-- After a move, an object earns exactly the time that passes, and only at its new bath's strength.
-- Advancing, moving, lifting out and finishing never change an object's plan.
-- Put back, alone or in a batch, sends an object to the tank that it was last lifted out of, and never to another. It goes in when that's confirmed, at the strength that the tank has then. It keeps its credited days, its description, its plan and its weighings, and has earned nothing while it was out.
-- Putting one object back goes through just when it's lifted out and isn't finished, it has been in no tank since the question was shown, its tank is at the strength that was shown, and it could be moved there. It changes no other object.
+### Tanks and objects
+- A pasted list or a batch can have up to 500 objects.
+- A pasted cell with a line break can become a second object, so look over the list before you save it.
+- Refill offers the weakest strength first, and doesn't name the objects that couldn't then be put back.
+- Deleting an object that's in no tank leaves no line on any screen.
+- Two objects that an earlier release saved with the same number, but for the kind of dash, a doubled space or a character that doesn't show, keep it until one is changed.
 
-### Batches
-- A batch of 1 to 500 goes through just when none of its objects stops it. A Move also needs its tank to be as it was shown, and Set days can't say two things about one strength.
-- If any objects stop a batch, just those are named, and nothing changes. An object stops it just when:
-  - it's deleted or finished, or has moved since the question was shown;
-  - the rules don't allow that action on it;
-  - for Set days, its plan has changed since; or
-  - for Put back, its own tank isn't as it was shown.
-- A batch that goes through changes only the chosen objects, and no tank. Those that it moves, lifts out, puts back or finishes all go at one moment, and keep their credited days, descriptions, plans and weighings.
-- Set days changes only plans, and in those only the days and the tolerance that were given or taken out.
-- Registering a list changes no tank, and no object that was there before.
+### Weighings
+- A finished object's weighing can be struck out, but not replaced.
+- An earlier weighing isn't queried however odd it is, and isn't marked as logged later.
 
-### Where the proofs stop
-- Technicians are proved to be kept out, but that conservators are let in is only tested. So is that a tank offers its next advance, and that the request for one is passed on to the function that's proved.
-- A batch is proved to notice that a tank has changed strength since its question. That it notices a refill at the same strength is only tested.
-- That Lift out and Set days allow the same for one object as for a batch is only tested.
-- Days are counted by the server's clock, so keep it right. If it runs ahead, objects are credited with days that they haven't had, and one that's moved meanwhile keeps them when the clock is corrected. It can then be ready too soon.
-- While the clock is behind an object's last move, that object earns nothing, and its last weighing gets no older. If it's moved again then, the 12 hours and the 14 days aren't proved to be counted rightly. While the clock is behind its last weighing, a move, Put back or an advance is refused, though no holdup or warning is shown.
-- The rules are about changes, so they say nothing of what an earlier release saved. When a new release starts, it checks just two of them on every object: that it's counted at its tank's strength, and that it isn't in a bath if it's finished.
-- The proofs take Stet's store on trust, including that it runs simultaneous changes in turn.
+### Searching
+- The search tells dashes apart, so Kー8 doesn't find K-8.
+- A search for "Out of Tank A" can list another tank's objects. That happens if the search has other words too, or if nothing is in Tank A or out of it. It also can't tell apart names that differ only by an accent or a repeated word, such as "Öl" and "Ol", or "Room 1 Bay 2 Tank 1" and "Room 1 Bay 2 Tank 2". The Tank filter tells those apart.
+- The filter "Out of the bath" omits the objects that are ready to finish.
 
-## What's only checked at run time
-That only a conservator sets someone else's name, and that no object is given a number that another has. Two that were saved with the same one, but for the kind of dash, a doubled space or a character that doesn't show, keep it until one is changed.
+### People
+- Two people can have one name, and the records show only names.
+- Disabling someone, or lowering their role, withdraws every unaccepted invitation that they were the last to send, and enabling or promoting them restores none. Two kinds of invitation stand, so look through People afterwards. If one has been accepted, disable that account too unless you trust it. If one was saved before the app recorded senders, and hasn't been sent again since, withdraw it with its Delete button.
 
-That no change leaves an unaccepted invitation whose known sender is disabled, or has a lower role than when they sent it.
-
-## What's only tested
-- Everything that the screens show, including the calendar, the chart, the count of what's out of a tank, the quoting of a weight that wasn't logged and which reason is given for a weight that isn't steady, the wording of holdups and of the journal, and that a change gets a line in the journal at all.
-- Who can sign in, see things, invite people and give roles, and that only conservators can tell an email address.
-- That an invitation's sender is saved, that disabling or demoting them withdraws just their unaccepted invitations, and that those links then let nobody in.
-- That the other requests go through and save what was typed, such as a plan, a backdated registration or an earlier weighing.
-- How a pasted list is read, that its faulty lines are reported, its limit of 500, and that each of its objects is saved as it was shown.
-- Which objects are ticked, that a batch's question is about those and shows them as they are, and the reason that's given for each object that stops it.
-- That "Out of" and Put back's questions name the right tank, the search and the filter for it, and that a lab from before Put back knows where its objects came from.
-- Which spellings count as the same number or name, and that a tank's name isn't taken.
-- The sample's made-up past.
-- Races, lost replies, crashes and restarts.
-
-src/plain_lab.tests takes the server and a plain model through the same generated steps, test/large_lab.py runs 300 objects through the built server, test/large_batch.py times each kind of batch with 500, and test/old_lab.py, test/lifted_lab.py and test/twins_lab.py start it on labs that earlier releases saved.
+## How it's checked
+This runs every proof and test. The tests of the paste screen, and of the layout on a phone, need Chromium.
 
     stet prove --thorough && stet test --thorough --scripts
 
-The tests of the paste screen, and of the layout on a phone, need Chromium.
+### What's proved
+These hold for every change that the server can make, and each is checked again before a change is saved.
+- A tank that holds objects changes strength only by one step up, and only when every object in it is ready. An object is always counted at its tank's strength.
+- After its first bath, an object goes into a stronger one than it has known only when it's ready and its plan has that strength next. It's finished only when it's ready at its last strength, and is then in no bath.
+- No change adds to or takes from an object's credited time, or rewrites where it has soaked, apart from deleting one that was never weighed. A new object has no days from before its tank came to that strength, unless it's added together with the lab's first tanks, as the sample's are.
+- A weighing is filed at the strength that the object was in, and in the name of whoever logged it. It isn't dated in the future, and is never erased or rewritten. No two that count are from the same day and strength.
+- A technician can change no tank, and nothing about an object but its weighings, and can strike out only their own.
+- The journal is only added to, and each line records who made the change, and when.
+
+These are proved of the functions that decide them.
+- "Ready" and "steady" mean just what's said above. In a tank that has a next strength, an object is said to hold it up just when its days, its weights or its plan would stop the advance.
+- An advance, a move, Put back, a finish or a weight from the sheet goes through, and is saved as it was asked for, if the rules allow it and what the person saw is still true.
+- If two conservators agree to the same advance, one straight after the other, the second is refused. An advance shuts out no lifted-out object but those that its request says the conservator was warned of.
+- Put back sends an object to the tank that it was last lifted out of, and it has earned nothing while it was out.
+- A weight from the sheet is saved only on the day and at the strength that were sent with it. An earlier weighing is dated on the day that was typed, in a minute when the object was at no other strength.
+- A batch is all or nothing. If any objects stop it, just those are named. If it goes through, it does what was asked to the chosen objects, and changes no other object and no tank.
+
+The proofs take Stet's store on trust, including that it runs simultaneous changes in turn. They're about changes, so they say nothing of what an earlier release saved. The 12 hours and the 14 days aren't proved to be counted rightly for an object that's moved while the clock is behind its last move.
+
+### What's checked at run time
+Three rules aren't proved, but a change that would break one is refused. Only a conservator sets someone else's name, no object is given a number that another has, and no unaccepted invitation is left whose known sender is disabled or demoted.
+
+When a new release starts, it also checks that every saved object is counted at its tank's strength, and isn't in a bath if it's finished.
+
+### What's only tested
+Everything else is only tested. That includes:
+- all that the screens show and send, such as the calendar, the searches, the questions, the wording of reasons and of the journal, and that a change gets a line in the journal at all;
+- who can sign in, see things, invite people and give roles, that invitations are withdrawn, and that conservators are let in where technicians are kept out;
+- that a tank offers its next advance, and that the request for one reaches the function that's proved;
+- that the other requests go through and save what was typed, such as a plan, a pasted list or the minute of an earlier weighing;
+- that a batch notices a refill at the same strength, and that Lift out and Set days allow the same for one object as for a batch;
+- which spellings count as the same number or name, and that a tank's name isn't taken;
+- the sample's made-up past, and races, lost replies, crashes and restarts.
+
+src/plain_lab.tests takes the server and a plain model through the same generated steps. The scripts in test/ run the built server with 500 objects, and on labs that earlier releases saved. src/readme.tests follows the example above.
 
 ## The code
 - src/model/ has the treatment as plain values and functions. Start with object.stet.
 - src/state.stet has the saved data and the rules that every change passes, and src/access.stet says who may do what. No table is `Private`, since everyone in the lab may see every row.
 - The rest of src/ exports what the screens in site/src/ call.
-- After changing a saved type, run `stet accept` and commit saved/.
+- AGENTS.md says what to keep to when you change it.
 
 The tables are extra/data_table, and the dialogs, toasts and tooltips are Stet's widgets. A list is pasted into extra/code_view's field, for its line numbers. The ticks aren't data_table's own selection, since a search clears that, and a list isn't read by its clipboard_text, which gives quotes a meaning. Put back asks in a dialog of its own, since `dialog.confirm` drops its question if someone else moves the object, and doesn't say why. The weighing sheet is a list of forms and not data_table's grid, since each weight is added once, with its own checks, and is never edited. Choosing a tank doesn't use the combobox, since a lab has few and each needs its reason shown. The question before an advance is `dialog.confirm`, restyled so that its list scrolls. Stet has no part for charts, so those are drawn here.
 
