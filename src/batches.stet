@@ -32,12 +32,13 @@ pub type Action = move(tank_id: Text) | lift_out | put_back | finish | set_days(
 pub data Batch { terms: Terms, chosen: Map<Text, Shown> }
 
 // An action, with whatever else it alone depends on, as that was shown. The Maps are by object id.
+// The revision is Frozen so that each object's Outcome shares it, and doesn't copy it.
 pub type Terms =
   | move(to: Target)
   | lift_out
   | put_back(lifted_from: Map<Text, Target>)
   | finish
-  | set_days(revision: Revision, plans: Map<Text, Plan>)
+  | set_days(revision: Frozen<Revision>, plans: Map<Text, Plan>)
 
 // An object as it was when the question was shown. `number` names it if it has been deleted.
 // `past_stay_count` tells if it has been away and come back since, which `moves.Whereabouts`
@@ -127,7 +128,7 @@ fn terms_of(db: State, user: User, action: Action, rows: [(Text, Object)]) -> Te
     :finish => :finish
     :set_days(revision) => {
       check_clear(revision)
-      :set_days(revision, Map.of(rows, ((id, object)) => (id, object.plan)))
+      :set_days(Frozen.of(revision), Map.of(rows, ((id, object)) => (id, object.plan)))
     }
   }
 }
@@ -209,7 +210,12 @@ fn save(edit db: State, changes: Map<Text, Change>) {
 }
 
 // What was done to an object. A Tank here is the one that it went into.
-pub type Outcome = moved(Tank) | lifted_out | put_back(Tank) | finished | replanned(Revision)
+pub type Outcome =
+  | moved(Tank)
+  | lifted_out
+  | put_back(Tank)
+  | finished
+  | replanned(Frozen<Revision>)
 
 data Change {
   object: Object,  // as the batch would leave it

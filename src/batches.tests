@@ -172,7 +172,7 @@ test "Set days can't empty a plan, or say two things about a strength" {
 
     var batch = aiko.send(Server.batches.ask(setting(40, 5), Set.of([bowl]))).batch
     :set_days(_, plans) = copy batch.terms else never
-    batch.terms = :set_days(Revision { steps }, plans)
+    batch.terms = :set_days(Frozen.of(Revision { steps }), plans)
     expect aiko.send(Server.batches.confirm(Seen.of(batch))) fails e
       and e.message == "Choose one thing for 40%: give it days, or take it out."
   })
